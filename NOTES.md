@@ -1,0 +1,42 @@
+# Notes
+
+## Open questions
+The brief leaves these open. Each says what the app does until the owner decides otherwise.
+
+- **What makes two entries the same evening?** The same phone number and the same date. Two people from one table can give two numbers, and a table can also seat two parties in a night. So an entry that shares its date and its table, or its date and its name, with one that has a gesture gets its own only if the manager confirms that it was a different party.
+- **Can a promise be taken back?** Yes, to mend a slip, until it's honored. Its cost returns to the month that it was made in, and the evening's history keeps both steps.
+- **Do promises expire?** No. One that's never used still counts against its month.
+- **Does a full-price visit count if the guest left unhappy again?** Yes, for the earlier gesture. The new bad evening is followed separately.
+- **Should the screens be in Spanish?** They're in English, as the brief is. Amounts are in whole pesos.
+
+## Rules that always hold
+Who may do what:
+- Nobody sees anything without an invitation.
+- A **host** records bad evenings, reads the book, adds notes, honors promises and records full-price visits. A host never sees a cost, the budget, the results, or more than the last four digits of a saved phone number.
+- A **manager** can also call guests, promise gestures, correct a guest's name or number, see the money and the results, and invite or disable hosts.
+- An **owner** can also set the budget, edit the menu of gestures and give out roles. Any owner can demote or disable another.
+
+The book:
+- A guest's evening is in the book only once, however their phone number is written.
+- Each bad evening gets one gesture. Nobody can replace it or add a second.
+- Only the manager who has taken the call can promise a gesture for that evening.
+- A gesture is honored only once, whoever is on duty, and that's never undone.
+- A promise counts against the budget of the month in which it's made, at that day's cost, whenever it's honored.
+- A month's promises never add up to more than its budget.
+- A guest is won back only by a full-price visit on a later day than the one with the gesture. A day on which any gesture was honored for them is never a full-price visit.
+- Once an evening has a gesture, its entry can't be changed, so it can't be moved aside to make room for another.
+- Nothing is recorded for a day that hasn't come, or in someone else's name.
+- No bad evening, and no line of its history, is ever removed.
+
+## Other rules
+- A day runs until 5 in the morning in Buenos Aires, so a table that leaves at 1 a.m. belongs to the night before. Months turn at that hour too.
+- A guest is known by their phone number. One with no area code is taken to be from Buenos Aires, and a foreign one needs its +. An evening recorded under a number that's in the book goes to that guest, under the name that the book has.
+- A budget carries on from month to month until it's changed, but unspent money doesn't. The owner can set this month's and next month's, and never to less than has been promised.
+- Changing or retiring a gesture on the menu doesn't change promises that were already made.
+- A manager can take over another's call. No answer puts the call back in the queue.
+- A call can be closed with no gesture, and reopened. Entries closed as a duplicate or a mistake are left out of the results.
+- A promise can be taken back by the manager who made it, or by an owner.
+- A gesture can be marked as honored on any day from its promise until today.
+- An entry can be corrected, and a full-price visit removed, by whoever recorded it or by a manager.
+- A guest has at most one full-price visit a day, and only after their first bad evening.
+- The results group evenings by the date of the bad evening, and count each bill once, even if it follows two gestures.
