@@ -1,9 +1,74 @@
-// The rows that the server saves. The page never gets one as it is.
+// The rows that the server saves, and their indexes.
+import time { Date }
+import server/private_rows { Private }
+import server/store
+import ../share/complaints { Closing, Complaint, Story }
 import ../share/money { Pesos }
+import ../share/phones { Phone }
 
 // A form shows the message that follows each `where`.
 pub type Name = Text
   where not it.is_blank() and it.char_count() <= 100, "Enter a name of up to 100 characters."
+
+// Who did something, by their user id, and when.
+pub data Stamp { by: Text, at: Moment }
+
+// ## Guests
+
+// The whole number is in a table of its own, which only managers can read.
+pub data Guest { name: Name, last_four: Text }
+
+pub data Contact { phone: Phone }
+
+pub data ContactIndexes { number: store.Index<Text> }
+
+pub ContactIndexes is store.Indexes<Text, Private<Contact>> {
+  fn add_keys(edit self, _guest_id: Text, contact: Private<Contact>) {
+    if phones.key_of(contact.read_for_index(@number).phone) is some(key) { @number.add_unique(key) }
+  }
+}
+
+// ## Evenings
+
+// A call stays taken once it has led to a promise.
+pub type Call = waiting | taken(Stamp) | closed(Closing)
+
+pub data Evening { guest_id: Text, complaint: Complaint, recorded: Stamp, call: Call = :waiting }
+
+pub data EveningIndexes {
+  guest: store.Index<Text>,
+  day: store.Index<Date>,
+  guest_and_day: store.Index<(Text, Date)>,
+}
+
+pub EveningIndexes is store.Indexes<Text, Evening> {
+  fn add_keys(edit self, _id: Text, evening: Evening) {
+    @guest.add(evening.guest_id)
+    @day.add(evening.complaint.day)
+
+    // This is what keeps a guest's evening from being in the book twice.
+    @guest_and_day.add_unique((evening.guest_id, evening.complaint.day))
+  }
+}
+
+// Hosts read these, so none of them holds a cost.
+pub type Event =
+  | recorded
+  | corrected
+  | noted(Story)
+  | call_taken
+  | call_put_back
+  | no_answer
+  | closed(Closing)
+  | reopened
+  | promised(gesture: Text)
+  | taken_back(gesture: Text)
+  | honored(day: Date)
+
+// A line of an evening's history.
+pub data Line { stamp: Stamp, event: Event }
+
+// ## Gestures
 
 // Something on the owner's menu that a manager can promise, and what it costs the house.
 pub data Gesture { name: Name, cost: Pesos, is_offered: Bool = true }

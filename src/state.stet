@@ -1,13 +1,20 @@
 // What the server saves. Rows are held in memory, and each change is synced to a log on disk before
 // the reply is sent.
 import server/members
+import server/private_rows { Private }
 import server/saved_state
 import server/store
 import ./roles { Role }
-import ./rows { Gesture, Name }
+import ./rows { Contact, ContactIndexes, Evening, EveningIndexes, Gesture, Guest, Line, Name }
+import ./rules
 
 pub type State {
   pub names: store.Table<Text, Name> = store.Table(),  // the staff's, by user id
+  pub guests: store.Table<Text, Guest> = store.Table(),
+  // By guest id.
+  pub contacts: store.Table<Text, Private<Contact>, store.InMemory, ContactIndexes> = store.Table(),
+  pub evenings: store.Table<Text, Evening, store.InMemory, EveningIndexes> = store.Table(),
+  pub history: store.Table<(Text, Text), Line> = store.Table(),  // by evening id, oldest first
   pub gestures: store.Table<Text, Gesture> = store.Table(),
 }
 
@@ -32,17 +39,48 @@ pub State is saved_state.Stored {
   // This runs after every change, whichever mutation made it. If a rule is broken, nothing is
   // saved.
   fn rules(before: State, after: State, edit tx: saved_state.Tx) {
-    // A new table won't compile until it's listed here.
-    State { names, gestures } = after
+    // A new table won't compile until it's listed here. Give it a rule in rules.stet.
+    State { names: _, guests: _, contacts: _, evenings: _, history: _, gestures: _ } = after
 
-    only_own_name = names.all_changes(before.names, (member_id, _, _) => member_id == tx.user_id)
     tx.guard_rule(
       "only a manager can set someone else's name",
-      only_own_name or tx.role >= Role.manager.rank(),
+      rules.names_set_by_managers(before, after, tx),
     )
 
-    by_owner = gestures.all_changes(before.gestures, (_, _, _) => tx.role >= Role.owner.rank())
-    kept_menu = tx.keeps_rule("only an owner can change the menu", by_owner)
+    kept_menu = tx.keeps_rule(
+      "only an owner can change the menu",
+      rules.menu_set_by_owners(before, after, tx),
+    )
     proved require kept_menu
+
+    kept_guests = tx.keeps_rule(
+      "only a manager can correct a guest",
+      rules.guests_corrected_by_managers(before, after, tx),
+    )
+    proved require kept_guests
+
+    kept_evenings = tx.keeps_rule(
+      "an evening stays in the book, under its guest and whoever recorded it",
+      rules.evenings_stay(before, after, tx),
+    )
+    proved require kept_evenings
+
+    kept_dates = tx.keeps_rule(
+      "an evening isn't recorded before it happens",
+      rules.evenings_have_happened(before, after, tx),
+    )
+    proved require kept_dates
+
+    kept_calls = tx.keeps_rule(
+      "only managers handle calls, each in their own name",
+      rules.calls_made_by_managers(before, after, tx),
+    )
+    proved require kept_calls
+
+    kept_history = tx.keeps_rule(
+      "the history is only added to, in one's own name",
+      rules.history_only_grows(before, after, tx),
+    )
+    proved require kept_history
   }
 }
