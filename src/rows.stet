@@ -1,5 +1,5 @@
 // The rows that the server saves, and their indexes.
-import time { Date }
+import time { Date, YearMonth }
 import server/private_rows { Private }
 import server/store
 import ../share/complaints { Closing, Complaint, Story }
@@ -72,3 +72,21 @@ pub data Line { stamp: Stamp, event: Event }
 
 // Something on the owner's menu that a manager can promise, and what it costs the house.
 pub data Gesture { name: Name, cost: Pesos, is_offered: Bool = true }
+
+// A promise is saved under its evening's id, so there's no room for a second. It keeps the name and
+// the cost that the gesture had that day, and `month` is the one whose budget paid for it.
+pub data Promise {
+  gesture_id: Text,
+  name: Name,
+  cost: Pesos,
+  month: YearMonth,
+  made: Stamp,
+  honored: Honor? = none,
+}
+
+pub data Honor { day: Date, recorded: Stamp }
+
+pub data Month { budget: Pesos, promised: Pesos } where promised <= budget
+
+// A visit at which the guest paid in full.
+pub data Visit { bill: Pesos?, recorded: Stamp }

@@ -3,7 +3,7 @@
 import server/saved_state { Tx }
 import ../share/calendar
 import ./roles { Role }
-import ./rows { Stamp }
+import ./rows { Promise, Stamp }
 import ./state { State }
 
 fn is_manager(tx: Tx) -> Bool { tx.role >= Role.manager.rank() }
@@ -53,5 +53,63 @@ pub fn calls_made_by_managers(before: State, after: State, tx: Tx) -> Bool {
 pub fn history_only_grows(before: State, after: State, tx: Tx) -> Bool {
   after.history.all_changes(before.history, (_, was, now) => {
     was is none and now is some(line) and is_own(line.stamp, tx)
+  })
+}
+
+pub fn visits_have_happened(before: State, after: State, tx: Tx) -> Bool {
+  after.visits.all_changes(before.visits, ((_, day), was, now) => match (was, now) {
+    (none, some(visit)) => is_own(visit.recorded, tx) and day <= calendar.day_of(tx.now)
+    (some(visit), none) => visit.recorded.by == tx.user_id or is_manager(tx)
+    else => false
+  })
+}
+
+// ## Promises
+
+pub fn promises_start_right(before: State, after: State, tx: Tx) -> Bool {
+  after.promises.all_changes(before.promises, (evening_id, was, now) => {
+    (none, some(promise)) = (was, now) else return true
+    evening = before.evenings.get(evening_id) else return false
+    gesture = before.gestures.get(promise.gesture_id) else return false
+    is_manager(tx)
+      and is_own(promise.made, tx)
+      and evening.call is :taken(caller)
+      and caller.by == tx.user_id
+      and gesture.is_offered
+      and promise.cost == gesture.cost
+      and promise.month == calendar.month_of(tx.now)
+      and promise.honored is none
+  })
+}
+
+// The one edit that a promise ever gets is the one that honors it.
+pub fn promises_are_honored_once(before: State, after: State, tx: Tx) -> Bool {
+  after.promises.all_changes(before.promises, (_, was, now) => {
+    (some(previous), some(promise)) = (was, now) else return true
+    honor = promise.honored else return false
+    previous == Promise { ..promise, honored: none }
+      and is_own(honor.recorded, tx)
+      and calendar.day_of(promise.made.at) <= honor.day <= calendar.day_of(tx.now)
+  })
+}
+
+pub fn promises_stay(before: State, after: State, tx: Tx) -> Bool {
+  after.promises.all_changes(before.promises, (_, was, now) => {
+    (some(promise), none) = (was, now) else return true
+    promise.honored is none and (is_owner(tx) or (is_manager(tx) and promise.made.by == tx.user_id))
+  })
+}
+
+// If its date could be changed, the same evening could be recorded and compensated again.
+pub fn promised_evenings_are_fixed(before: State, after: State) -> Bool {
+  after.evenings.all_changes(before.evenings, (id, _, _) => not before.promises.has(id))
+}
+
+// A manager's promise may add a month's row, but only with the budget that it had anyway.
+pub fn budgets_set_by_owners(before: State, after: State, tx: Tx) -> Bool {
+  after.months.all_changes(before.months, (month, _, now) => {
+    row = now else return false
+    row.budget == before.month(month).budget
+      or (is_owner(tx) and month >= calendar.month_of(tx.now))
   })
 }

@@ -1,11 +1,16 @@
 // What the server saves. Rows are held in memory, and each change is synced to a log on disk before
 // the reply is sent.
+import time { Date, YearMonth }
 import server/members
 import server/private_rows { Private }
 import server/saved_state
 import server/store
+import ../share/money { Pesos }
 import ./roles { Role }
-import ./rows { Contact, ContactIndexes, Evening, EveningIndexes, Gesture, Guest, Line, Name }
+import ./rows {
+  Contact, ContactIndexes, Evening, EveningIndexes, Gesture, Guest, Line, Month, Name, Promise,
+  Visit,
+}
 import ./rules
 
 pub type State {
@@ -16,6 +21,9 @@ pub type State {
   pub evenings: store.Table<Text, Evening, store.InMemory, EveningIndexes> = store.Table(),
   pub history: store.Table<(Text, Text), Line> = store.Table(),  // by evening id, oldest first
   pub gestures: store.Table<Text, Gesture> = store.Table(),
+  pub promises: store.Table<Text, Promise> = store.Table(),  // by evening id
+  pub months: store.Table<YearMonth, Month> = store.Table(),
+  pub visits: store.Table<(Text, Date), Visit> = store.Table(),  // by guest id and day
 }
 
 pub State is store.Tables
@@ -40,7 +48,17 @@ pub State is saved_state.Stored {
   // saved.
   fn rules(before: State, after: State, edit tx: saved_state.Tx) {
     // A new table won't compile until it's listed here. Give it a rule in rules.stet.
-    State { names: _, guests: _, contacts: _, evenings: _, history: _, gestures: _ } = after
+    State {
+      names: _,
+      guests: _,
+      contacts: _,
+      evenings: _,
+      history: _,
+      gestures: _,
+      promises: _,
+      months: _,
+      visits: _,
+    } = after
 
     tx.guard_rule(
       "only a manager can set someone else's name",
@@ -82,5 +100,65 @@ pub State is saved_state.Stored {
       rules.history_only_grows(before, after, tx),
     )
     proved require kept_history
+
+    kept_promising = tx.keeps_rule(
+      "only the manager who has the call promises, at the menu's cost, from this month's budget",
+      rules.promises_start_right(before, after, tx),
+    )
+    proved require kept_promising
+
+    kept_one_gesture = tx.keeps_rule(
+      "a promise is never replaced, and is honored only once",
+      rules.promises_are_honored_once(before, after, tx),
+    )
+    proved require kept_one_gesture
+
+    kept_taking_back = tx.keeps_rule(
+      "only its manager or an owner takes a promise back, and never once it's honored",
+      rules.promises_stay(before, after, tx),
+    )
+    proved require kept_taking_back
+
+    kept_entry = tx.keeps_rule(
+      "an evening that has a gesture can't be changed",
+      rules.promised_evenings_are_fixed(before, after),
+    )
+    proved require kept_entry
+
+    kept_budget = tx.keeps_rule(
+      "only an owner sets a budget, and not for a month that's over",
+      rules.budgets_set_by_owners(before, after, tx),
+    )
+    proved require kept_budget
+
+    kept_visits = tx.keeps_rule(
+      "a visit is recorded once it has happened, and removed by its recorder or a manager",
+      rules.visits_have_happened(before, after, tx),
+    )
+    proved require kept_visits
   }
+
+  // These are proved too, and a release tests them on the rows that it starts with.
+  fn invariants(before: State, after: State, edit checks: saved_state.Checks) {
+    // A Month's type keeps this total within its budget.
+    totals_add_up = after.promises.totals_match(
+      before.promises,
+      key: promise => promise.month,
+      amount: promise => promise.cost,
+      totals: after.months,
+      totals_before: before.months,
+      total: month => month.promised,
+    )
+    kept_totals = checks.keeps_rule("a month's total is the sum of its promises", totals_add_up)
+    proved require kept_totals
+  }
+}
+
+// A month that has no row yet has the latest earlier budget, and nothing promised from it.
+pub fn State.month(self, month: YearMonth) -> Month {
+  @months.get(month) else Month { budget: carried_budget(@months, month), promised: 0 }
+}
+
+fn carried_budget(months: store.Table<YearMonth, Month>, month: YearMonth) -> Pesos {
+  months.all().before(month).values().last()?.budget else 0
 }

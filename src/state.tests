@@ -2,7 +2,7 @@
 // rule were weakened or removed.
 import time { Date }
 import ../share/complaints { Complaint }
-import ./rows { Call, Stamp }
+import ./rows { Call, Honor, Stamp }
 
 fn march(day: Int) -> Date { Date.of(2027, 3, day) else panic("March has no such day") }
 
@@ -16,13 +16,44 @@ fn evening(day: Int, by: Str = "hugo", call: Call = :waiting) -> Evening {
   Evening { guest_id: "marta", complaint, recorded: stamp(by), call }
 }
 
-// Marta has had a bad evening, and Mora has taken the call.
+fn dessert(by: Str = "mora") -> Promise {
+  month = march(1).year_month()
+  Promise { gesture_id: "dessert", name: "Dessert", cost: 10, month, made: stamp(by) }
+}
+
+fn honored(by: Str, day: Int = 10) -> Promise {
+  Promise { ..dessert(), honored: Honor { day: march(day), recorded: stamp(by) } }
+}
+
+// Saves a promise and keeps its month's total right, with none of a mutation's checks.
+fn force_promise(edit db: State, id: Str, promise: Promise?) {
+  if db.promises.get(id) is some(previous) {
+    _ = db.months.update(previous.month, it => { it.promised -= previous.cost })
+    db.promises.remove(id)
+  }
+
+  next = promise else return
+  month = db.month(next.month)
+  db.months.put(next.month, Month { ..month, promised: month.promised + next.cost })
+  db.promises.put(id, next)
+}
+
+// Marta has had three bad evenings, and Mora has taken each call. One has no gesture yet, one has a
+// promise, and one's promise has been honored.
 fn sample() -> State {
   var db = State {}
   db.guests.put("marta", Guest { name: "Marta", last_four: "5678" })
   db.contacts.put("marta", Private("managers", Contact { phone: "4321-5678" }))
   db.evenings.put("calling", evening(1, call: :taken(stamp("mora"))))
   db.history.put(("calling", "1"), Line { stamp: stamp("hugo"), event: :recorded })
+  db.gestures.put("dessert", Gesture { name: "Dessert", cost: 10 })
+  db.gestures.put("retired", Gesture { name: "Cigar", cost: 10, is_offered: false })
+  db.months.put(march(1).year_month(), Month { budget: 100, promised: 0 })
+  db.evenings.put("promised", evening(2, call: :taken(stamp("mora"))))
+  force_promise(edit db, "promised", dessert())
+  db.evenings.put("honored", evening(3, call: :taken(stamp("mora"))))
+  force_promise(edit db, "honored", honored("hugo"))
+  db.visits.put(("marta", march(4)), Visit { bill: none, recorded: stamp("hugo") })
   db
 }
 
@@ -88,4 +119,77 @@ test "the history is only added to, in one's own name" {
   expect not is_allowed("mora", db => db.history.put(("calling", "2"), line))
   expect not is_allowed("olga", db => db.history.put(("calling", "1"), line))
   expect not is_allowed("olga", db => db.history.remove(("calling", "1")))
+}
+
+test "a visit is recorded once it has happened, and removed by its recorder or a manager" {
+  visit = Visit { bill: 90, recorded: stamp("hugo") }
+  expect is_allowed("hugo", db => db.visits.put(("marta", march(10)), visit))
+  expect not is_allowed("hugo", db => db.visits.put(("marta", march(each(4, 11))), visit))
+  expect not is_allowed("hana", db => db.visits.put(("marta", march(10)), visit))
+  expect is_allowed(each("hugo", "mora"), db => db.visits.remove(("marta", march(4))))
+  expect not is_allowed("hana", db => db.visits.remove(("marta", march(4))))
+}
+
+// ## Promises
+
+fn may_save(user_id: Str, evening_id: Str, promise: Promise?) -> Bool {
+  is_allowed(user_id, db => force_promise(edit db, evening_id, promise))
+}
+
+test "only the manager who has the call promises" {
+  expect may_save("mora", "calling", dessert())
+  other = each("hugo", "mateo", "olga")
+  expect not may_save(other, "calling", dessert(by: other))
+  expect not may_save("mora", "calling", dessert(by: "mateo"))
+  expect not may_save("mora", "no such evening", dessert())
+}
+
+test "a promise is made at the menu's cost, from this month's budget" {
+  wrong = each(
+    Promise { ..dessert(), cost: 9 },
+    Promise { ..dessert(), gesture_id: "retired" },
+    Promise { ..dessert(), month: YearMonth { year: 2027, month: 4 } },
+    honored("mora"),
+  )
+
+  expect not may_save("mora", "calling", wrong)
+}
+
+test "a promise is never replaced, and is honored only once" {
+  expect not may_save("mateo", "promised", dessert(by: "mateo"))
+  expect may_save("hana", "promised", honored("hana"))
+  expect not may_save("hana", "promised", Promise { ..honored("hana"), name: "Dinner" })
+  expect not may_save("hana", "promised", honored("hana", day: each(9, 11)))
+  expect not may_save("hana", "promised", honored("hugo"))
+  expect not may_save("hana", "honored", honored("hana"))
+  expect not may_save("olga", "honored", dessert())
+}
+
+test "only its manager or an owner takes a promise back, and never once it's honored" {
+  expect may_save(each("mora", "olga"), "promised", none)
+  expect not may_save(each("mateo", "hugo"), "promised", none)
+  expect not may_save("olga", "honored", none)
+}
+
+test "an evening that has a gesture can't be changed" {
+  moved = evening(9, call: :taken(stamp("mora")))
+  expect is_allowed("mora", db => db.evenings.put("calling", moved))
+  expect not is_allowed("mora", db => db.evenings.put("promised", moved))
+}
+
+test "only an owner sets a budget, and not for a month that's over" {
+  (february, april) = (YearMonth { year: 2027, month: 2 }, YearMonth { year: 2027, month: 4 })
+  raised = Month { budget: 500, promised: 0 }
+  expect is_allowed("olga", db => db.months.put(april, raised))
+  expect not is_allowed("mora", db => db.months.put(april, raised))
+  expect not is_allowed("olga", db => db.months.put(february, raised))
+}
+
+test "a month's total is the sum of its promises" {
+  expect not is_allowed("mora", db => db.promises.put("calling", dessert()))
+}
+
+test "a budget carries on to later months, and what was promised doesn't" {
+  expect sample().month(YearMonth { year: 2028, month: 1 }) == Month { budget: 100, promised: 0 }
+  expect sample().month(YearMonth { year: 2027, month: 2 }) == Month { budget: 0, promised: 0 }
 }
