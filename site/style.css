@@ -39,3 +39,8 @@ h2 { font-size: 1.35rem }
   .doorway { grid-template: auto 1fr / 1fr }
   .doorway > main { align-self: start }
 }
+
+/* Figures */
+.stats dd:first-of-type { font-family: var(--font-heading) }
+.bar { height: .6rem; border-radius: 1rem; background: var(--border); overflow: hidden }
+.bar > span { display: block; height: 100%; border-radius: inherit; background: var(--primary) }

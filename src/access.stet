@@ -1,10 +1,11 @@
 // Who may see and do what. Queries and mutations get their rows from these functions, and don't
 // test the user themselves. A `rank` is `user.role` in a query, and `tx.role` in a mutation.
 import calls
+import time { YearMonth }
 import server/backend { User }
 import ../share/permissions { Permission }
 import ./roles { Role }
-import ./rows { Gesture }
+import ./rows { Gesture, Month }
 import ./state { State }
 
 table lowest_role(permission: Permission) -> Role {
@@ -30,4 +31,14 @@ pub fn permit(rank: Int, permission: Permission) {
 pub fn menu(db: State, user: User) -> List<(Text, Gesture)> {
   permit(user.role, :see_money)
   db.gestures.all().to_list()
+}
+
+pub fn gesture(db: State, rank: Int, id: Str) -> Gesture {
+  permit(rank, :see_money)
+  db.gestures.get(id) else fail calls.not_found("That gesture isn't on the menu.")
+}
+
+pub fn month(db: State, rank: Int, wanted: YearMonth) -> Month {
+  permit(rank, :see_money)
+  db.month(wanted)
 }

@@ -43,8 +43,9 @@ pub view Shell(children: view()) in Layout {
     <header class="dark">
       <a class="brand" href="/"><Icon name={icons.beef}/>"Bring the Table Back"</a>
       <nav>
+        <a href="/" aria-current={current("")}><Icon name={icons.concierge_bell}/>"Front desk"</a>
         if @me.may.has(:see_money) {
-          <a href="/" aria-current={current("")}><Icon name={icons.wallet}/>"Budget"</a>
+          <a href="/budget" aria-current={current("budget")}><Icon name={icons.wallet}/>"Budget"</a>
         }
         if @me.may.has(:invite_hosts) {
           <a class="wide-only" href="/people" aria-current={current("people")}>

@@ -1,0 +1,7 @@
+// The host's screen.
+import ./layout { Shell }
+
+view DeskScreen() at "/" in Shell {
+  <title>"Front desk"</title>
+  <h1>"Front desk"</h1>
+}

@@ -1,0 +1,53 @@
+import test_tabs
+import server/scenarios
+import ./account { signed_in }
+import ./house { date, open_house, read, says, shows }
+import ./main { play }
+
+test "the owner sets a budget, which carries on until it's changed" with scenarios, test_tabs {
+  play(() => {
+    tab = signed_in("owner").open_tab("/budget")
+    expect read(tab, "h1") == ["Budget for March 2027"]
+    tab.click("Set the budget")
+    tab.type("Pesos a month", "450000")
+    tab.click("Save")
+    expect read(tab, ".stats dd") == ["$ 450.000", "$ 0", "$ 450.000"]
+
+    tab.click("Later month")
+    expect read(tab, ".stats dd")[0] == "$ 450.000"
+    tab.click("Set the budget")
+    tab.type("Pesos a month", "600000")
+    tab.click("Save")
+    tab.click("Later month")
+    expect read(tab, "h1") == ["Budget for May 2027"] and read(tab, ".stats dd")[0] == "$ 600.000"
+    expect not tab.is_visible("Set the budget")
+    tab.visit("/budget")
+    expect read(tab, ".stats dd")[0] == "$ 450.000"
+  })
+}
+
+test "an amount that's written with a dot is never taken for a thousandth of itself"
+    with scenarios, test_tabs {
+  play(() => {
+    tab = signed_in("owner").open_tab("/budget")
+    tab.click("Set the budget")
+    tab.type("Pesos a month", "450.000")
+    tab.click("Save")
+    expect read(tab, ".field-error") == ["Enter a whole number."]
+  })
+}
+
+test "only an owner sets a budget, and only this month's or next month's"
+    with scenarios, test_tabs {
+  play(() => {
+    house = open_house()
+    expect not house.mora.open_tab("/budget").is_visible("Set the budget")
+    raising = Server.budget.set(date(3, 1).year_month(), Edit.of(100_000, 900_000))
+    expect house.mora.send(raising) fails e and says(e, "Only an owner")
+    expect shows(house.hugo.open_tab("/budget"), "Only managers and owners can see the money.")
+    for month in [2, 5] {
+      expect house.set_budget(5, month: date(month, 1).year_month()) fails e
+        and says(e, "Only this month's")
+    }
+  })
+}

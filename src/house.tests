@@ -1,0 +1,55 @@
+// The restaurant that the scenes take place in. Each scene starts on Monday, 1 March 2027, at six
+// in the morning there.
+import calls { CallError, Edit }
+import test_tabs { BrowserTab, css }
+import time { Date, YearMonth }
+import server/scenarios { TestClient }
+import ../share/money { Pesos }
+import ./account { signed_in }
+import ./budget
+import ./menu { MenuItem }
+import ./people { invited }
+
+// Mora and Mateo are managers, and Hugo is a host.
+pub data House { owner: TestClient, mora: TestClient, mateo: TestClient, hugo: TestClient }
+
+// The budget is 100,000 pesos. A dessert costs 10,000, wine 30,000 and a dinner 70,000.
+pub fn open_house() -> House {
+  house = House {
+    owner: signed_in("owner"),
+    mora: invited("Mora", :manager).0,
+    mateo: invited("Mateo", :manager).0,
+    hugo: invited("Hugo").0,
+  }
+
+  house.owner.send(Server.menu.add("Dinner", 70_000))
+  house.owner.send(Server.menu.add("Dessert", 10_000))
+  house.owner.send(Server.menu.add("Wine", 30_000))
+  house.set_budget(100_000)
+  house
+}
+
+pub fn House.set_budget(self, amount: Pesos, month: YearMonth? = none) {
+  balance = @owner.send(Server.budget.balance(month))
+  _ = @owner.send(Server.budget.set(balance.month, Edit.of(balance.budget, amount)))
+}
+
+pub fn House.gesture(self, name: Str) -> MenuItem {
+  items = @owner.send(Server.menu.list())
+  copy (items.first_where(item => item.terms.name == name) else panic("it isn't on the menu"))
+}
+
+pub fn date(month: Int, day: Int) -> Date { Date.of(2027, month, day) else panic("no such day") }
+
+// The texts of the elements that match, with ordinary spaces.
+pub fn read(tab: BrowserTab, selector: Literal) -> List<Text> {
+  tab.texts(css(selector)).map(text => text.replace("\u{a0}", " "))
+}
+
+pub fn shows(tab: BrowserTab, text: Str) -> Bool {
+  tab.screen().replace("\u{a0}", " ").contains(text)
+}
+
+pub fn says(error: CallError, words: Str) -> Bool {
+  error.message.replace("\u{a0}", " ").contains(words)
+}
