@@ -44,3 +44,24 @@ h2 { font-size: 1.35rem }
 .stats dd:first-of-type { font-family: var(--font-heading) }
 .bar { height: .6rem; border-radius: 1rem; background: var(--border); overflow: hidden }
 .bar > span { display: block; height: 100%; border-radius: inherit; background: var(--primary) }
+
+/* Forms */
+.pair { display: grid; gap: 1rem; grid-template-columns: repeat(auto-fit, minmax(13rem, 1fr)) }
+.choices { display: flex; flex-flow: row wrap; gap: .5rem }
+.choices label { margin: 0; padding: .55rem .8rem; border: 1px solid var(--border); border-radius: var(--radius); cursor: pointer }
+.choices label:has(:checked) { border-color: var(--primary); background: color-mix(in srgb, var(--primary) 9%, transparent) }
+
+/* An evening */
+.badge.promised { background: light-dark(#f6e6bf, #4a3813); color: light-dark(#5f4306, #f3d99c) }
+.badge.honored { background: light-dark(#dde9f6, #1d3247); color: light-dark(#1d4670, #b5d3f2) }
+.main-and-side { display: grid; gap: 2rem; align-items: start }
+.story { white-space: pre-wrap; overflow-wrap: anywhere }
+.history { margin: 0; padding: 0; list-style: none }
+.history li { position: relative; margin: 0 0 0 .3rem; padding: 0 0 1rem 1.1rem; border-left: 1px solid var(--border) }
+.history li:last-child { border-color: transparent; padding-bottom: 0 }
+.history li::before { content: ""; position: absolute; top: .45rem; left: -.3rem; width: .55rem; height: .55rem; border-radius: 50%; background: var(--brass) }
+.history p, .history blockquote { margin: 0 }
+
+@media (min-width: 68rem) {
+  .main-and-side { grid-template-columns: minmax(0, 1fr) 19rem }
+}

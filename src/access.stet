@@ -3,9 +3,11 @@
 import calls
 import time { YearMonth }
 import server/backend { User }
+import server/private_rows { Private }
 import ../share/permissions { Permission }
+import ../share/phones { Phone }
 import ./roles { Role }
-import ./rows { Gesture, Month }
+import ./rows { Contact, Evening, Gesture, Guest, Month }
 import ./state { State }
 
 table lowest_role(permission: Permission) -> Role {
@@ -24,6 +26,39 @@ pub fn may(rank: Int, permission: Permission) -> Bool { rank >= lowest_role(perm
 
 pub fn permit(rank: Int, permission: Permission) {
   if not may(rank, permission) { fail calls.forbidden(refusal(permission)) }
+}
+
+// ## The book
+// Everyone who has been invited may read all of it, apart from phone numbers and costs.
+
+pub fn evening(db: State, _user: User, id: Str) -> Evening {
+  db.evenings.get(id) else fail calls.not_found("That evening isn't in the book.")
+}
+
+pub fn guest(db: State, _user: User, id: Str) -> Guest {
+  db.guests.get(id) else fail calls.not_found("That guest isn't in the book.")
+}
+
+// ## Phone numbers
+
+const contacts_owner = "managers"
+
+pub fn sealed_contact(phone: Phone) -> Private<Contact> {
+  Private(contacts_owner, Contact { phone })
+}
+
+// This is the only way to a saved number, as the claim in main.stet shows.
+pub fn phone(db: State, rank: Int, guest_id: Str) -> Phone? {
+  claim if result is not none { rank >= Role.manager.rank() }
+
+  if not may(rank, :call_guests) { return none }
+  contact = try db.contacts.get(guest_id)
+  contact.read(private_rows.read_as(contacts_owner))?.phone
+}
+
+// Anyone who already has a whole number may learn whose it is.
+pub fn guest_id_for(db: State, _user: User, typed: Str) -> Text? {
+  db.contacts.find(it => it.number, try phones.key_of(typed))?.0
 }
 
 // ## Money

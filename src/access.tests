@@ -5,48 +5,61 @@ import ./account { signed_in }
 import ./main { play }
 import ./people { invited }
 
-// This fails if a user can see or change what's another's, or use what's only for staff. It finds
-// each export by itself, so keep it when you replace the example. If the app is meant to share
-// something, list that here.
-test "each route keeps users apart" with scenarios {
+// The whole house shares one book, so this tests the roles, and that a visitor sees none of it. It
+// finds each export by itself.
+test "each role is refused what isn't for it" with scenarios {
   set_time_limit(5m)
-  access_test.run(play, set_up_users, [:shared("/_calls/reset/*")])
+  access_test.run(play, set_up_staff, [:shared("/*")])
 }
 
-// The test above lets a `:shared` route send anything. This one plays a scene twice, changing only
-// a secret, and fails if any route then sends an outsider something different. Copy it for each
-// thing that your app hides, such as a private title or a bid.
-test "only staff can tell what a member's email address is" with scenarios {
-  set_time_limit(5m)
-  two_worlds.run(play, worlds => {
-    (admin, (bo, _)) = (signed_in("owner"), invited("bo"))
-    _ = worlds.secretly_either(
-      owner: admin,
-      outsiders: [bo, anonymous()],
-      () => admin.post_call(Server.people.invite("Ann", "ann@example.com", :host)),
-      () => admin.post_call(Server.people.invite("Ann", "amy@example.com", :host)),
-    )
-  })
-}
-
-// List what a lower role may use after `except`, so that a route that's added later is refused too.
-const only_for_admins = """
-  /_calls/people/* except /_calls/people/list /_calls/people/invite /_calls/people/withdraw
-  /_calls/people/set_disabled
+// Each of these lists what the role may use after `except`, so that a new export is refused too.
+const not_for_hosts = """
+  /_calls/* except /_calls/account/* /_calls/reset/* /_calls/session /_calls/sign_out /_calls/live
+  /_calls/evenings/*
   """
 
-// This is called for each of two users, on one server. If the test can't make an export work, it
-// prints a line to add here, and a release waits for that.
-fn set_up_users(name: Str) -> Customer {
-  (user, signed_out, admin) = (invited(name).0, invited("old-{name}").0, signed_in("owner"))
+const not_for_managers = """
+  /_calls/people/* /_calls/menu/* /_calls/budget/* except /_calls/people/list /_calls/people/invite
+  /_calls/people/withdraw /_calls/people/set_disabled /_calls/menu/list /_calls/budget/balance
+  """
+
+const not_for_leavers = """
+  /_calls/* except /_calls/account/sign_in /_calls/reset/* /_calls/session /_calls/sign_out
+  /_calls/live
+  """
+
+// This is called twice, on one server.
+fn set_up_staff(name: Str) -> Customer {
+  (owner, (host, _), (manager, _)) =
+    (signed_in("owner"), invited(name), invited("boss-{name}", :manager))
+  (signed_out, _) = invited("old-{name}")
   expect signed_out.post("/_calls/sign_out", "").status() == 204
-  ((clerk, _), (leaver, leaver_id)) =
-    (invited("clerk-{name}", :manager), invited("left-{name}", :manager))
+  (leaver, leaver_id) = invited("left-{name}", :manager)
+  owner.send(Server.people.set_disabled(leaver_id, true))
   Customer {
-    people: [user],
-    staff: [copy admin, copy clerk],  // They may see every user's data.
-    staff_only: ["/_calls/people/*", "/_calls/menu/*", "/_calls/budget/*"],
-    refused: [(signed_out, "/_calls/account/me"), (clerk, only_for_admins)],
-    leavers: [(leaver, admin.new_call(Server.people.set_disabled(leaver_id, true)))],
+    people: [owner, copy manager, copy host],
+    refused: [
+      (host, not_for_hosts),
+      (manager, not_for_managers),
+      (signed_out, not_for_leavers),
+      (leaver, not_for_leavers),
+    ],
   }
+}
+
+// ## Secrets
+// Each of these plays a scene twice, changing only a secret, and fails if any route then sends an
+// outsider something different.
+
+test "a host can't tell what a colleague's email address is" with scenarios {
+  set_time_limit(5m)
+  two_worlds.run(play, worlds => {
+    (owner, (bo, _)) = (signed_in("owner"), invited("bo"))
+    _ = worlds.secretly_either(
+      owner: owner,
+      outsiders: [bo, anonymous()],
+      () => owner.post_call(Server.people.invite("Ann", "ann@example.com", :host)),
+      () => owner.post_call(Server.people.invite("Ann", "amy@example.com", :host)),
+    )
+  })
 }

@@ -3,7 +3,13 @@
 import calls { CallError, Edit }
 import test_tabs { BrowserTab, css }
 import time { Date, YearMonth }
-import server/scenarios { TestClient }
+import server/scenarios { TestClient, checkpoint }
+import ../share/calendar
+import ../share/complaints { Complaint, Problem, TableNumber }
+import ../share/phones { Phone }
+import ./evenings
+import ./rows { Name }
+import ./summaries { Summary }
 import ../share/money { Pesos }
 import ./account { signed_in }
 import ./budget
@@ -38,6 +44,29 @@ pub fn House.gesture(self, name: Str) -> MenuItem {
   items = @owner.send(Server.menu.list())
   copy (items.first_where(item => item.terms.name == name) else panic("it isn't on the menu"))
 }
+
+pub fn today() -> Date { calendar.day_of(Moment.from_ms(checkpoint().at)) }
+
+// Has Hugo record a bad evening, and returns its id.
+pub fn House.record(
+  self,
+  name: Name = "Marta",
+  phone: Phone = "11 4321-5678",
+  day: Date? = none,
+  at_table: TableNumber? = none,
+  problem: Problem = :steak,
+) -> Text {
+  complaint = Complaint {
+    day: day else today(),
+    table_number: at_table,
+    problem,
+    story: "It was burnt.",
+  }
+
+  @hugo.send(Server.evenings.record(name, phone, complaint))
+}
+
+pub fn House.summary(self, id: Str) -> Summary { copy @hugo.send(Server.evenings.one(id)).summary }
 
 pub fn date(month: Int, day: Int) -> Date { Date.of(2027, month, day) else panic("no such day") }
 

@@ -8,8 +8,8 @@ import server/store
 import ../share/money { Pesos }
 import ./roles { Role }
 import ./rows {
-  Contact, ContactIndexes, Evening, EveningIndexes, Gesture, Guest, Line, Month, Name, Promise,
-  Visit,
+  Contact, ContactIndexes, Evening, EveningIndexes, Event, Gesture, Stamp, Guest, Line, Month, Name,
+  Promise, Visit,
 }
 import ./rules
 
@@ -153,6 +153,13 @@ pub State is saved_state.Stored {
     proved require kept_totals
   }
 }
+
+// Adds a line to an evening's history, in the name of whoever is making this change.
+pub fn State.log(edit self, edit tx: saved_state.Tx, evening_id: Str, take event: Event) {
+  @history.insert((evening_id, tx.new_id()), Line { stamp: stamp(tx), event })
+}
+
+pub fn stamp(tx: saved_state.Tx) -> Stamp { Stamp { by: tx.user_id, at: tx.now } }
 
 // A month that has no row yet has the latest earlier budget, and nothing promised from it.
 pub fn State.month(self, month: YearMonth) -> Month {

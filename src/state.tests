@@ -2,27 +2,27 @@
 // rule were weakened or removed.
 import time { Date }
 import ../share/complaints { Complaint }
-import ./rows { Call, Honor, Stamp }
+import ./rows { Call, Honor }
 
 fn march(day: Int) -> Date { Date.of(2027, 3, day) else panic("March has no such day") }
 
 // Every change here is made on the 10th of March.
 fn now() -> Moment { march(10).start_of_day() + 23h }
 
-fn stamp(by: Str) -> Stamp { Stamp { by, at: now() } }
+fn signed(by: Str) -> Stamp { Stamp { by, at: now() } }
 
 fn evening(day: Int, by: Str = "hugo", call: Call = :waiting) -> Evening {
   complaint = Complaint { day: march(day), table_number: 4, problem: :steak, story: "Burnt." }
-  Evening { guest_id: "marta", complaint, recorded: stamp(by), call }
+  Evening { guest_id: "marta", complaint, recorded: signed(by), call }
 }
 
 fn dessert(by: Str = "mora") -> Promise {
   month = march(1).year_month()
-  Promise { gesture_id: "dessert", name: "Dessert", cost: 10, month, made: stamp(by) }
+  Promise { gesture_id: "dessert", name: "Dessert", cost: 10, month, made: signed(by) }
 }
 
 fn honored(by: Str, day: Int = 10) -> Promise {
-  Promise { ..dessert(), honored: Honor { day: march(day), recorded: stamp(by) } }
+  Promise { ..dessert(), honored: Honor { day: march(day), recorded: signed(by) } }
 }
 
 // Saves a promise and keeps its month's total right, with none of a mutation's checks.
@@ -44,16 +44,16 @@ fn sample() -> State {
   var db = State {}
   db.guests.put("marta", Guest { name: "Marta", last_four: "5678" })
   db.contacts.put("marta", Private("managers", Contact { phone: "4321-5678" }))
-  db.evenings.put("calling", evening(1, call: :taken(stamp("mora"))))
-  db.history.put(("calling", "1"), Line { stamp: stamp("hugo"), event: :recorded })
+  db.evenings.put("calling", evening(1, call: :taken(signed("mora"))))
+  db.history.put(("calling", "1"), Line { stamp: signed("hugo"), event: :recorded })
   db.gestures.put("dessert", Gesture { name: "Dessert", cost: 10 })
   db.gestures.put("retired", Gesture { name: "Cigar", cost: 10, is_offered: false })
   db.months.put(march(1).year_month(), Month { budget: 100, promised: 0 })
-  db.evenings.put("promised", evening(2, call: :taken(stamp("mora"))))
+  db.evenings.put("promised", evening(2, call: :taken(signed("mora"))))
   force_promise(edit db, "promised", dessert())
-  db.evenings.put("honored", evening(3, call: :taken(stamp("mora"))))
+  db.evenings.put("honored", evening(3, call: :taken(signed("mora"))))
   force_promise(edit db, "honored", honored("hugo"))
-  db.visits.put(("marta", march(4)), Visit { bill: none, recorded: stamp("hugo") })
+  db.visits.put(("marta", march(4)), Visit { bill: none, recorded: signed("hugo") })
   db
 }
 
@@ -106,7 +106,7 @@ test "an evening isn't recorded before it happens" {
 }
 
 test "only managers handle calls, each in their own name" {
-  taken = evening(1, call: :taken(stamp("mateo")))
+  taken = evening(1, call: :taken(signed("mateo")))
   expect is_allowed("mateo", db => db.evenings.put("calling", taken))
   expect not is_allowed("mora", db => db.evenings.put("calling", taken))
   expect not is_allowed("hugo", db => db.evenings.put("calling", evening(1)))
@@ -114,7 +114,7 @@ test "only managers handle calls, each in their own name" {
 }
 
 test "the history is only added to, in one's own name" {
-  line = Line { stamp: stamp("olga"), event: :no_answer }
+  line = Line { stamp: signed("olga"), event: :no_answer }
   expect is_allowed("olga", db => db.history.put(("calling", "2"), line))
   expect not is_allowed("mora", db => db.history.put(("calling", "2"), line))
   expect not is_allowed("olga", db => db.history.put(("calling", "1"), line))
@@ -122,7 +122,7 @@ test "the history is only added to, in one's own name" {
 }
 
 test "a visit is recorded once it has happened, and removed by its recorder or a manager" {
-  visit = Visit { bill: 90, recorded: stamp("hugo") }
+  visit = Visit { bill: 90, recorded: signed("hugo") }
   expect is_allowed("hugo", db => db.visits.put(("marta", march(10)), visit))
   expect not is_allowed("hugo", db => db.visits.put(("marta", march(each(4, 11))), visit))
   expect not is_allowed("hana", db => db.visits.put(("marta", march(10)), visit))
@@ -172,7 +172,7 @@ test "only its manager or an owner takes a promise back, and never once it's hon
 }
 
 test "an evening that has a gesture can't be changed" {
-  moved = evening(9, call: :taken(stamp("mora")))
+  moved = evening(9, call: :taken(signed("mora")))
   expect is_allowed("mora", db => db.evenings.put("calling", moved))
   expect not is_allowed("mora", db => db.evenings.put("promised", moved))
 }

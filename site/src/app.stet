@@ -6,7 +6,9 @@ import ./layout { Doorway }
 import ./account_screen
 import ./budget_screen
 import ./desk_screen
+import ./evening_screen
 import ./people_screen
+import ./record_screen
 import ./reset_screens
 import ./sign_in { SignInForm }
 

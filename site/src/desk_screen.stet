@@ -3,5 +3,7 @@ import ./layout { Shell }
 
 view DeskScreen() at "/" in Shell {
   <title>"Front desk"</title>
-  <h1>"Front desk"</h1>
+  <header>
+    <h1>"Front desk"</h1><a class="button primary" href="/record">"Record a bad evening"</a>
+  </header>
 }

@@ -1,5 +1,8 @@
 // Small views that several screens use.
 import widgets/dialog
+import ../../share/stages { Stage }
+
+pub view StageBadge(stage: Stage) { <span class="badge {stage.tone}">{stage.label}</span> }
 
 // A dialog for one short form.
 pub view FormDialog(title: Str, on.close, children: view()) {

@@ -1,0 +1,10 @@
+// Dates and times as the screens write them.
+import locale
+import time { Date }
+
+pub fn short_day(day: Date) -> Text { locale.date(day, :month_and_day) }
+
+// A time is always the restaurant's, even on the phone of an owner who is abroad.
+pub fn house_time(at: Moment) -> Text {
+  locale.date_time(at, zone: "America/Argentina/Buenos_Aires")
+}

@@ -1,0 +1,34 @@
+// One bad evening: what happened, how far its apology has come, and what to do next.
+import locale
+import ../../src/evenings
+import ./history_section { HistorySection }
+import ./layout { Shell }
+import ./parts { StageBadge }
+
+view EveningScreen(id: Text) at "/evenings/{id}" in Shell {
+  live page = await Server.evenings.one(id)
+  live summary = @page.summary
+  live complaint = @summary.complaint
+
+  <title>{@summary.guest.name}</title>
+  <header>
+    <hgroup>
+      <h1>{@summary.guest.name}</h1>
+      <p>
+        {locale.date(@complaint.day, :full)}
+        if @complaint.table_number is some(number) { " · Table {number}" }
+        " · Phone ends in {@summary.guest.last_four}"
+      </p>
+    </hgroup>
+    <StageBadge stage={@summary.stage}/>
+  </header>
+  <div class="main-and-side">
+    <div class="stack">
+      <article class="card stack" id="complaint">
+        <h2>{@complaint.problem.label}</h2>
+        <p class="story">{@complaint.story}</p>
+      </article>
+    </div>
+    <HistorySection lines={@page.history}/>
+  </div>
+}

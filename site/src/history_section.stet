@@ -1,0 +1,35 @@
+// Who has done what about an evening.
+import ../../src/evenings { HistoryLine }
+import ../../src/rows { Event }
+import ./dates { house_time, short_day }
+
+pub view HistorySection(lines: [HistoryLine]) {
+  <aside class="stack">
+    <h2>"History"</h2>
+    <ol class="history">
+      for line in lines {
+        <li>
+          <p><b>{line.by}</b>" {describe(line.event)}"</p>
+          if line.event is :noted(note) { <blockquote class="story">{note}</blockquote> }
+          <small class="muted">{house_time(line.at)}</small>
+        </li>
+      }
+    </ol>
+  </aside>
+}
+
+fn describe(event: Event) -> Text {
+  match event {
+    :recorded => "recorded the evening"
+    :corrected => "corrected the entry"
+    :noted(_) => "added a note"
+    :call_taken => "took the call"
+    :call_put_back => "put the call back"
+    :no_answer => "called, and got no answer"
+    :closed(closing) => "closed it: {closing.label}"
+    :reopened => "reopened it"
+    :promised(gesture) => "promised {gesture}"
+    :taken_back(gesture) => "took back {gesture}"
+    :honored(day) => "marked it honored on {short_day(day)}"
+  }
+}

@@ -1,0 +1,84 @@
+// Where a host writes down a guest who left unhappy.
+import router
+import widgets/toasts
+import ../../share/calendar
+import ../../share/complaints { Problem }
+import ../../share/phones
+import ../../src/evenings
+import ./layout { Field, Shell }
+
+view RecordScreen() at "/record" in Shell {
+  var today = calendar.day_of(Clock.now())
+  var typed_phone = ""
+
+  <title>"Record a bad evening"</title>
+  <header>
+    <hgroup>
+      <h1>"Record a bad evening"</h1>
+      <p>"One entry for the whole table. A manager will call them."</p>
+    </hgroup>
+  </header>
+  <form
+    class="card form-card"
+    on.submit={
+      id = await Server.evenings.record(form)
+      toasts.show("It's in the book, and in the managers' calls.", kind: :success)
+      router.replace("/evenings/{id}")
+    }
+  >
+    <div class="pair">
+      <Field
+        label="Phone"
+        name="phone"
+        type="tel"
+        placeholder="11 4321-5678"
+        autocomplete="off"
+        data-never-store=""
+        required
+        autofocus
+        on.input={@typed_phone = value}
+      />
+      <Field label="Guest's name" name="name" autocomplete="off" required/>
+    </div>
+    if phones.key_of(@typed_phone) is not none { <KnownGuest phone={@typed_phone}/> }
+    <div class="pair">
+      <Field label="Evening" name="day" type="date" value={@today} required/>
+      <Field label="Table (if known)" name="table_number" inputmode="numeric" autocomplete="off"/>
+    </div>
+    <fieldset class="choices" name="problem">
+      <legend>"What went wrong?"</legend>
+      for problem in Problem.all {
+        <label>
+          <input type="radio" name="problem" value={problem.name} required/>{problem.label}
+        </label>
+      }
+    </fieldset>
+    <label>
+      "What happened"
+      <textarea
+        name="story"
+        rows="4"
+        placeholder="What the manager should know before calling"
+        required
+      ></textarea>
+    </label>
+    <footer>
+      <button class="primary">"Put it in the book"</button>
+      <button type="button" on.click={router.push("/")}>"Cancel"</button>
+    </footer>
+  </form>
+}
+
+view KnownGuest(phone: Text) {
+  live found = Server.evenings.guest_with(phone)
+
+  if @found is some(some(guest)) {
+    <p class="alert" role="status">
+      <span>
+        "That number is in the book as "
+        <a href="/guests/{guest.id}">{guest.name}</a>
+        ", so this evening will go under that name."
+      </span>
+    </p>
+  }
+}

@@ -1,0 +1,81 @@
+// Recording a bad evening, and reading one.
+import calls
+import time { Date }
+import server/backend { Tx, User }
+import ../share/calendar { day_text }
+import ../share/complaints { Complaint }
+import ../share/phones { Phone }
+import ./access
+import ./account { name_of }
+import ./rows { Evening, Event, Guest, Name }
+import ./state { State }
+import ./summaries { GuestName, Summary, summary }
+
+pub data HistoryLine { key id: Text, by: Text, at: Moment, event: Event }
+
+pub data EveningPage { summary: Summary, phone: Text?, history: List<HistoryLine> }
+
+export query one(user: User, db: State, id: Text) -> EveningPage {
+  evening = access.evening(db, user, id)
+  EveningPage {
+    summary: summary(db, id, evening),
+    phone: access.phone(db, user.role, evening.guest_id),
+    history: history_of(db, id),
+  }
+}
+
+fn history_of(db: State, evening_id: Str) -> List<HistoryLine> {
+  db.history.all().under(evening_id).map(row => {
+    (stamp, event) = (row.value().stamp, row.value().event)
+    HistoryLine { id: row.key().1, by: name_of(db, stamp.by), at: stamp.at, event }
+  })
+}
+
+// Lets the form say, as a number is typed, that the book already knows it.
+export query guest_with(user: User, db: State, phone: Text) -> GuestName? {
+  access.guest_id_for(db, user, phone).map(id => summaries.guest_name(db, id))
+}
+
+// Returns the evening's id.
+export mutation record(
+  user: User,
+  edit db: State,
+  edit tx: Tx,
+  name: Name,
+  phone: Phone,
+  complaint: Complaint,
+) -> Text {
+  guest_id = access.guest_id_for(db, user, phone) else add_guest(edit db, edit tx, name, phone)
+  check_day(db, guest_id, complaint.day, tx.now)
+  id = tx.new_id()
+  db.evenings.insert(id, Evening { guest_id, complaint, recorded: state.stamp(tx) })
+  db.log(edit tx, id, :recorded)
+  id
+}
+
+fn add_guest(edit db: State, edit tx: Tx, name: Name, phone: Phone) -> Text {
+  id = tx.new_id()
+  db.guests.insert(id, Guest { name, last_four: phones.last_four(phone) })
+  db.contacts.insert(id, access.sealed_contact(phone))
+  id
+}
+
+fn check_day(db: State, guest_id: Str, day: Date, now: Moment) {
+  today = calendar.day_of(now)
+  if day > today {
+    fail calls.invalid(
+      "That day hasn't come yet. Until 5 a.m., it's still the night before.",
+      field: "day",
+    )
+  }
+
+  if time.days_between(day, today) > 366 {
+    fail calls.invalid("That's over a year ago. Check the date.", field: "day")
+  }
+
+  (_, earlier) = db.evenings.find(it => it.guest_and_day, (guest_id, day)) else return
+  (guest, recorder) = (summaries.guest_name(db, guest_id).name, name_of(db, earlier.recorded.by))
+  fail calls.invalid(
+    "{recorder} has already recorded {guest}'s evening of {day_text(day)}. Add a note to that entry instead."
+  )
+}

@@ -1,0 +1,72 @@
+import test_tabs { BrowserTab }
+import server/scenarios { anonymous }
+import ./house { date, open_house, read, says, shows }
+import ./main { play }
+
+fn fill_in(tab: BrowserTab, name: Str, phone: Str) {
+  tab.click("Record a bad evening")
+  tab.type("Phone", phone)
+  tab.type("Guest's name", name)
+  tab.type("Table (if known)", "12")
+  tab.click("Slow service")
+  tab.type("What happened", "An hour for the provoleta.")
+}
+
+test "a host records a bad evening, which is dated tonight" with scenarios, test_tabs {
+  play(() => {
+    tab = open_house().hugo.open_tab("/")
+    fill_in(tab, "Marta Paz", "11 4321-5678")
+    tab.click("Put it in the book")
+    expect read(tab, "hgroup > *")
+      == ["Marta Paz", "Monday, March 1, 2027 · Table 12 · Phone ends in 5678"]
+    expect read(tab, "#complaint h2, #complaint p")
+      == ["Slow service", "An hour for the provoleta."]
+    expect read(tab, ".history p") == ["Hugo recorded the evening"]
+    expect shows(tab, "6:00") and shows(tab, "To call")
+  })
+}
+
+test "an evening isn't recorded twice, however the number is written" with scenarios, test_tabs {
+  play(() => {
+    house = open_house()
+    _ = house.record("Marta Paz", "11 4321-5678")
+    tab = house.mora.open_tab("/")
+    fill_in(tab, "Sra. Paz", "+54 9 11 4321 5678")
+    expect shows(tab, "That number is in the book as") and tab.is_visible("Marta Paz")
+    tab.click("Put it in the book")
+    expect shows(tab, "Hugo has already recorded Marta Paz's evening of 1 March 2027.")
+
+    tab.type("Evening", "2027-02-28")
+    tab.click("Put it in the book")
+    expect read(tab, "h1") == ["Marta Paz"] and shows(tab, "February 28")
+  })
+}
+
+test "a number that isn't one is pointed out" with scenarios, test_tabs {
+  play(() => {
+    tab = open_house().hugo.open_tab("/")
+    fill_in(tab, "Marta", "4321")
+    tab.click("Put it in the book")
+    expect shows(tab, "Enter a number such as 11 4321-5678.")
+  })
+}
+
+test "a day that hasn't come, or is long gone, is refused and saves no guest" with scenarios {
+  play(() => {
+    house = open_house()
+    expect house.record(day: date(3, 2)) fails e and says(e, "hasn't come yet")
+    expect house.record(day: Date { year: 27, month: 3, day: 1 }) fails e
+      and says(e, "over a year ago")
+    expect house.hugo.send(Server.evenings.guest_with("11 4321-5678")) is none
+  })
+}
+
+test "a manager gets the whole number, a host doesn't, and a stranger gets nothing" with scenarios {
+  play(() => {
+    house = open_house()
+    reading = Server.evenings.one(house.record(phone: "15-4321-5678"))
+    expect house.mora.send(reading).phone == "15-4321-5678"
+    expect house.hugo.send(reading).phone is none
+    expect anonymous().send(reading) fails e and e.kind is :signed_out
+  })
+}

@@ -1,0 +1,67 @@
+// What every screen shows of a bad evening. Hosts get these, so they hold no cost or whole number.
+import time { Date }
+import ../share/calendar
+import ../share/complaints { Closing, Complaint }
+import ../share/stages { Stage }
+import ./account { name_of }
+import ./progress { Returns }
+import ./rows { Evening, Promise }
+import ./state { State }
+
+pub data Summary {
+  key id: Text,
+  guest: GuestName,
+  complaint: Complaint,
+  stage: Stage,
+  caller: Text?,  // the manager who has the call
+  closing: Closing?,
+  gesture: PromisedGesture?,
+}
+
+pub data GuestName { id: Text, name: Text, last_four: Text }
+
+pub data PromisedGesture {
+  name: Text,
+  promised_by: Text,
+  promised_on: Date,
+  honored_on: Date?,
+  won_back_on: Date?,
+}
+
+pub fn summary(db: State, id: Str, evening: Evening) -> Summary {
+  promise = db.promises.get(id)
+  returns = returns_of(db, evening.guest_id)
+  Summary {
+    id,
+    guest: guest_name(db, evening.guest_id),
+    complaint: evening.complaint,
+    stage: progress.stage_of(evening.call, promise, returns),
+    caller: if evening.call is :taken(stamp) { name_of(db, stamp.by) } else { none },
+    closing: if evening.call is :closed(closing) { closing } else { none },
+    gesture: promise.map(made => promised_gesture(db, made, returns)),
+  }
+}
+
+pub fn guest_name(db: State, id: Str) -> GuestName {
+  guest = db.guests.get(id) else panic("a guest is never removed")
+  GuestName { id, name: guest.name, last_four: guest.last_four }
+}
+
+fn promised_gesture(db: State, promise: Promise, returns: Returns) -> PromisedGesture {
+  honored_on = promise.honored?.day
+  PromisedGesture {
+    name: promise.name,
+    promised_by: name_of(db, promise.made.by),
+    promised_on: calendar.day_of(promise.made.at),
+    honored_on,
+    won_back_on: if honored_on is some(day) { returns.won_back_on(day) } else { none },
+  }
+}
+
+pub fn returns_of(db: State, guest_id: Str) -> Returns {
+  evening_ids = db.evenings.all_with_key(it => it.guest, guest_id).keys()
+  Returns {
+    paid_days: db.visits.all().under(guest_id).keys().map(key => key.1),
+    gesture_days: evening_ids.filter_map(id => db.promises.get(id)?.honored?.day),
+  }
+}
