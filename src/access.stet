@@ -2,12 +2,12 @@
 // test the user themselves. A `rank` is `user.role` in a query, and `tx.role` in a mutation.
 import calls
 import time { YearMonth }
-import server/backend { User }
+import server/backend { Tx, User }
 import server/private_rows { Private }
 import ../share/permissions { Permission }
 import ../share/phones { Phone }
 import ./roles { Role }
-import ./rows { Contact, Evening, Gesture, Guest, Month }
+import ./rows { Contact, Evening, Gesture, Guest, Month, Stamp }
 import ./state { State }
 
 table lowest_role(permission: Permission) -> Role {
@@ -37,6 +37,17 @@ pub fn evening(db: State, _user: User, id: Str) -> Evening {
 
 pub fn guest(db: State, _user: User, id: Str) -> Guest {
   db.guests.get(id) else fail calls.not_found("That guest isn't in the book.")
+}
+
+// Whether this person may correct something that was recorded with `stamp`.
+pub fn may_amend(user_id: Str, rank: Int, stamp: Stamp) -> Bool {
+  stamp.by == user_id or may(rank, :call_guests)
+}
+
+pub fn permit_amending(tx: Tx, stamp: Stamp) {
+  if not may_amend(tx.user_id, tx.role, stamp) {
+    fail calls.forbidden("Only a manager, or whoever recorded this, can change it.")
+  }
 }
 
 // ## Phone numbers

@@ -1,9 +1,9 @@
-// Recording a bad evening, and reading one.
-import calls
+// Recording a bad evening, reading it, and adding to it.
+import calls { Edit }
 import time { Date }
 import server/backend { Tx, User }
 import ../share/calendar { day_text }
-import ../share/complaints { Complaint }
+import ../share/complaints { Complaint, Story }
 import ../share/phones { Phone }
 import ./access
 import ./account { name_of }
@@ -13,7 +13,12 @@ import ./summaries { GuestName, Summary, summary }
 
 pub data HistoryLine { key id: Text, by: Text, at: Moment, event: Event }
 
-pub data EveningPage { summary: Summary, phone: Text?, history: List<HistoryLine> }
+pub data EveningPage {
+  summary: Summary,
+  phone: Text?,
+  history: List<HistoryLine>,
+  may_correct: Bool,
+}
 
 export query one(user: User, db: State, id: Text) -> EveningPage {
   evening = access.evening(db, user, id)
@@ -21,6 +26,7 @@ export query one(user: User, db: State, id: Text) -> EveningPage {
     summary: summary(db, id, evening),
     phone: access.phone(db, user.role, evening.guest_id),
     history: history_of(db, id),
+    may_correct: access.may_amend(user.id, user.role, evening.recorded) and not db.promises.has(id),
   }
 }
 
@@ -58,6 +64,35 @@ fn add_guest(edit db: State, edit tx: Tx, name: Name, phone: Phone) -> Text {
   db.guests.insert(id, Guest { name, last_four: phones.last_four(phone) })
   db.contacts.insert(id, access.sealed_contact(phone))
   id
+}
+
+export mutation correct(
+  user: User,
+  edit db: State,
+  edit tx: Tx,
+  id: Text,
+  change: Edit<Complaint>,
+) -> Complaint {
+  evening = access.evening(db, user, id)
+  access.permit_amending(tx, evening.recorded)
+  if db.promises.has(id) {
+    fail calls.invalid("This evening has its gesture, so the entry is final. Add a note instead.")
+  }
+
+  complaint = change.over(evening.complaint)
+  if complaint == evening.complaint { return complaint }
+  if complaint.day != evening.complaint.day {
+    check_day(db, evening.guest_id, complaint.day, tx.now)
+  }
+
+  db.evenings.put(id, Evening { ..evening, complaint })
+  db.log(edit tx, id, :corrected)
+  complaint
+}
+
+export mutation add_note(user: User, edit db: State, edit tx: Tx, id: Text, note: Story) {
+  _ = access.evening(db, user, id)
+  db.log(edit tx, id, :noted(note))
 }
 
 fn check_day(db: State, guest_id: Str, day: Date, now: Moment) {

@@ -2,6 +2,7 @@ import test_tabs { BrowserTab }
 import server/scenarios { anonymous }
 import ./house { date, open_house, read, says, shows }
 import ./main { play }
+import ./people { invited }
 
 fn fill_in(tab: BrowserTab, name: Str, phone: Str) {
   tab.click("Record a bad evening")
@@ -68,5 +69,36 @@ test "a manager gets the whole number, a host doesn't, and a stranger gets nothi
     expect house.mora.send(reading).phone == "15-4321-5678"
     expect house.hugo.send(reading).phone is none
     expect anonymous().send(reading) fails e and e.kind is :signed_out
+  })
+}
+
+test "a host corrects their entry and adds a note, and the history shows both"
+    with scenarios, test_tabs {
+  play(() => {
+    house = open_house()
+    tab = house.hugo.open_tab("/evenings/{house.record(at_table: 4)}")
+    tab.click("Correct")
+    tab.type("Table (if known)", "14")
+    tab.type("What went wrong?", "bill")
+    tab.click("Save")
+    tab.type("Note", "She prefers mornings.")
+    tab.click("Add note")
+    expect shows(tab, "Table 14") and read(tab, "#complaint h2") == ["Wrong bill"]
+    expect read(tab, ".history p")
+      == ["Hugo recorded the evening", "Hugo corrected the entry", "Hugo added a note"]
+    expect read(tab, ".history blockquote") == ["She prefers mornings."]
+  })
+}
+
+test "another host can't correct an entry, and nobody can move it onto another"
+    with scenarios, test_tabs {
+  play(() => {
+    (house, (hana, _)) = (open_house(), invited("Hana"))
+    (id, _) = (house.record(), house.record(day: date(2, 20)))
+    was = copy house.summary(id).complaint
+    moving = Server.evenings.correct(id, Edit.of(was, Complaint { ..was, day: date(2, 20) }))
+    expect not hana.open_tab("/evenings/{id}").is_visible("Correct")
+    expect hana.send(moving) fails e and says(e, "Only a manager, or whoever recorded this")
+    expect house.mora.send(moving) fails e and says(e, "already recorded")
   })
 }

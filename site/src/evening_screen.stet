@@ -1,6 +1,7 @@
 // One bad evening: what happened, how far its apology has come, and what to do next.
 import locale
 import ../../src/evenings
+import ./complaint_card { ComplaintCard }
 import ./history_section { HistorySection }
 import ./layout { Shell }
 import ./parts { StageBadge }
@@ -24,11 +25,8 @@ view EveningScreen(id: Text) at "/evenings/{id}" in Shell {
   </header>
   <div class="main-and-side">
     <div class="stack">
-      <article class="card stack" id="complaint">
-        <h2>{@complaint.problem.label}</h2>
-        <p class="story">{@complaint.story}</p>
-      </article>
+      <ComplaintCard id={id} complaint={@complaint} may_correct={@page.may_correct}/>
     </div>
-    <HistorySection lines={@page.history}/>
+    <HistorySection evening_id={id} lines={@page.history}/>
   </div>
 }

@@ -3,7 +3,7 @@ import ../../src/evenings { HistoryLine }
 import ../../src/rows { Event }
 import ./dates { house_time, short_day }
 
-pub view HistorySection(lines: [HistoryLine]) {
+pub view HistorySection(evening_id: Text, lines: [HistoryLine]) {
   <aside class="stack">
     <h2>"History"</h2>
     <ol class="history">
@@ -15,6 +15,22 @@ pub view HistorySection(lines: [HistoryLine]) {
         </li>
       }
     </ol>
+    <form
+      on.submit={
+        await Server.evenings.add_note(evening_id, form)
+        form.reset()
+      }
+    >
+      <div>
+        <textarea
+          name="note"
+          aria-label="Note"
+          placeholder="A note for the whole team"
+          required
+        ></textarea>
+      </div>
+      <footer><button class="small">"Add note"</button></footer>
+    </form>
   </aside>
 }
 
