@@ -65,3 +65,14 @@ h2 { font-size: 1.35rem }
 @media (min-width: 68rem) {
   .main-and-side { grid-template-columns: minmax(0, 1fr) 19rem }
 }
+
+/* Cards in a grid, for calls and for promises */
+.tickets { display: grid; gap: 1rem; grid-template-columns: repeat(auto-fill, minmax(min(100%, 18rem), 1fr)); margin: 0; padding: 0; list-style: none }
+.ticket { position: relative; display: flex; flex-direction: column; gap: .4rem; margin: 0; overflow-wrap: anywhere }
+.ticket h3 { font: 600 1.2rem var(--font-heading) }
+.ticket h3 a { color: inherit; text-decoration: none }
+.ticket > :last-child { margin-top: auto; padding-top: .4rem }
+.ticket:has(.cover:hover) { border-color: var(--primary) }
+.cover::after { content: ""; position: absolute; inset: 0 }
+.excerpt { display: -webkit-box; -webkit-box-orient: vertical; -webkit-line-clamp: 2; overflow: hidden }
+.count { margin-inline-start: auto; background: var(--brass); color: var(--leather) }

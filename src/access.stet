@@ -6,6 +6,7 @@ import server/backend { Tx, User }
 import server/private_rows { Private }
 import ../share/permissions { Permission }
 import ../share/phones { Phone }
+import ./account { name_of }
 import ./roles { Role }
 import ./rows { Contact, Evening, Gesture, Guest, Month, Stamp }
 import ./state { State }
@@ -47,6 +48,41 @@ pub fn may_amend(user_id: Str, rank: Int, stamp: Stamp) -> Bool {
 pub fn permit_amending(tx: Tx, stamp: Stamp) {
   if not may_amend(tx.user_id, tx.role, stamp) {
     fail calls.forbidden("Only a manager, or whoever recorded this, can change it.")
+  }
+}
+
+// ## Calls
+
+pub fn has_call(user_id: Str, evening: Evening) -> Bool {
+  evening.call is :taken(stamp) and stamp.by == user_id
+}
+
+// The evenings that have no gesture and aren't closed, oldest first.
+pub fn open_calls(db: State, user: User) -> List<(Text, Evening)> {
+  permit(user.role, :call_guests)
+  by_day = db.evenings.all_by(it => it.day).to_list()
+  by_day.filter(((id, evening)) => evening.call is not :closed(_) and not db.promises.has(id))
+}
+
+// An evening's call is over once it has its gesture.
+pub fn evening_to_call(db: State, user: User, tx: Tx, id: Str) -> Evening {
+  permit(tx.role, :call_guests)
+  if db.promises.get(id) is some(promise) {
+    fail calls.invalid(
+      "{name_of(db, promise.made.by)} has already promised {promise.name} for this evening, and an evening gets one gesture."
+    )
+  }
+
+  evening(db, user, id)
+}
+
+pub fn own_call(db: State, user: User, tx: Tx, id: Str) -> Evening {
+  found = evening_to_call(db, user, tx, id)
+  match found.call {
+    :taken(stamp) if stamp.by == tx.user_id => found
+    :taken(stamp) => fail calls.invalid("{name_of(db, stamp.by)} has this call now.")
+    :waiting => fail calls.invalid("Take the call first.")
+    :closed(_) => fail calls.invalid("This call has been closed.")
   }
 }
 

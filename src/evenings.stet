@@ -18,15 +18,20 @@ pub data EveningPage {
   phone: Text?,
   history: List<HistoryLine>,
   may_correct: Bool,
+  may_call: Bool,
+  has_call: Bool,
 }
 
 export query one(user: User, db: State, id: Text) -> EveningPage {
   evening = access.evening(db, user, id)
+  may_call = access.may(user.role, :call_guests)
   EveningPage {
     summary: summary(db, id, evening),
     phone: access.phone(db, user.role, evening.guest_id),
     history: history_of(db, id),
     may_correct: access.may_amend(user.id, user.role, evening.recorded) and not db.promises.has(id),
+    may_call,
+    has_call: may_call and access.has_call(user.id, evening),
   }
 }
 

@@ -1,6 +1,6 @@
 // The restaurant that the scenes take place in. Each scene starts on Monday, 1 March 2027, at six
 // in the morning there.
-import calls { CallError, Edit }
+import calls { CallError, Edit, Seen }
 import test_tabs { BrowserTab, css }
 import time { Date, YearMonth }
 import server/scenarios { TestClient, checkpoint }
@@ -13,6 +13,7 @@ import ./summaries { Summary }
 import ../share/money { Pesos }
 import ./account { signed_in }
 import ./budget
+import ./calling
 import ./menu { MenuItem }
 import ./people { invited }
 
@@ -64,6 +65,10 @@ pub fn House.record(
   }
 
   @hugo.send(Server.evenings.record(name, phone, complaint))
+}
+
+pub fn House.take_call(self, manager: TestClient, id: Str) {
+  manager.send(Server.calling.take_call(Seen.of(@summary(id))))
 }
 
 pub fn House.summary(self, id: Str) -> Summary { copy @hugo.send(Server.evenings.one(id)).summary }

@@ -4,6 +4,7 @@ import server/http
 import ./account
 import ./account_mail
 import ./budget
+import ./calling
 import ./evenings
 import ./menu
 import ./people
@@ -21,6 +22,7 @@ pub fn config() -> http.Config {
 pub fn add(edit router: backend.Router) {
   account.add_routes(edit router)
   budget.add_routes(edit router)
+  calling.add_routes(edit router)
   evenings.add_routes(edit router)
   menu.add_routes(edit router)
   people.add_routes(edit router)

@@ -5,6 +5,7 @@ import site
 import ./layout { Doorway }
 import ./account_screen
 import ./budget_screen
+import ./calls_screen
 import ./desk_screen
 import ./evening_screen
 import ./people_screen

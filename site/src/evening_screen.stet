@@ -1,6 +1,7 @@
 // One bad evening: what happened, how far its apology has come, and what to do next.
 import locale
 import ../../src/evenings
+import ./call_card { CallCard }
 import ./complaint_card { ComplaintCard }
 import ./history_section { HistorySection }
 import ./layout { Shell }
@@ -26,6 +27,7 @@ view EveningScreen(id: Text) at "/evenings/{id}" in Shell {
   <div class="main-and-side">
     <div class="stack">
       <ComplaintCard id={id} complaint={@complaint} may_correct={@page.may_correct}/>
+      <CallCard page={@page}/>
     </div>
     <HistorySection evening_id={id} lines={@page.history}/>
   </div>

@@ -5,6 +5,7 @@ import router
 import widgets/dialog
 import widgets/toasts
 import ../../src/account
+import ../../src/calling
 import ./sign_in { SignInAgain }
 
 // Goes around every screen.
@@ -44,6 +45,11 @@ pub view Shell(children: view()) in Layout {
       <a class="brand" href="/"><Icon name={icons.beef}/>"Bring the Table Back"</a>
       <nav>
         <a href="/" aria-current={current("")}><Icon name={icons.concierge_bell}/>"Front desk"</a>
+        if @me.may.has(:call_guests) {
+          <a href="/calls" aria-current={current("calls")}>
+            <Icon name={icons.phone}/>"Calls"<WaitingCount/>
+          </a>
+        }
         if @me.may.has(:see_money) {
           <a href="/budget" aria-current={current("budget")}><Icon name={icons.wallet}/>"Budget"</a>
         }
@@ -71,6 +77,12 @@ pub view Shell(children: view()) in Layout {
     </header>
     <main class="flow">children()</main>
   </div>
+}
+
+view WaitingCount() {
+  live waiting = Server.calling.waiting_count()
+
+  if @waiting is some(count) and count > 0 { <span class="badge count">"{count}"</span> }
 }
 
 fn current(section: Str) -> Literal? {

@@ -1,0 +1,94 @@
+// The call to the guest: taking it, making it, and writing down how it ended.
+import calls { Seen }
+import icons { Icon }
+import widgets/dialog
+import ../../share/complaints { Closing }
+import ../../src/calling
+import ../../src/evenings { EveningPage }
+import ../../src/summaries { Summary }
+import ./parts { FormButtons, FormDialog }
+
+// This is for an evening that has no gesture.
+pub view CallCard(page: EveningPage) {
+  live summary = page.summary
+
+  <article class="card stack" id="call">
+    if @summary.closing is some(closing) {
+      <h2>"Closed with no gesture"</h2>
+      <p>"{closing.label}."</p>
+      if page.may_call {
+        <div><button on.click={await Server.calling.reopen(@summary.id)}>"Reopen"</button></div>
+      }
+    } else if page.has_call {
+      <OwnCall summary={@summary} phone={page.phone else ""}/>
+    } else if @summary.caller is some(caller) {
+      <h2>"{caller} has this call"</h2>
+      <p>"Nobody else can promise anything for this evening meanwhile."</p>
+      if page.may_call { <TakeOverButton summary={@summary} caller={caller}/> }
+    } else {
+      <h2>"Waiting for a manager's call"</h2>
+      <p>"Nothing has been promised yet."</p>
+      if page.may_call {
+        <div>
+          <button class="primary" on.click={await Server.calling.take_call(Seen.of(@summary))}>
+            <Icon name={icons.phone}/>"Take this call"
+          </button>
+        </div>
+      }
+    }
+  </article>
+}
+
+view TakeOverButton(summary: Summary, caller: Text) {
+  <div>
+    <button
+      on.click={
+        seen = Seen.of(summary)
+        detail = "Check with {caller} first. They may already have offered something on the phone."
+        if await dialog.confirm(
+          "Take over from {caller}?",
+          detail: detail,
+          accept: "Take it over",
+        ) {
+          await Server.calling.take_call(seen)
+        }
+      }
+    >
+      "Take over"
+    </button>
+  </div>
+}
+
+view OwnCall(summary: Summary, phone: Text) {
+  var is_closing = false
+
+  <div class="row">
+    <h2>"Your call"</h2>
+    <a class="button end" id="dial" href={Href.tel(phone)}><Icon name={icons.phone}/>{phone}</a>
+  </div>
+  <div class="row other-endings">
+    <button on.click={await Server.calling.put_back(summary.id, true)}>"No answer"</button>
+    <button on.click={@is_closing = true}>"Close with no gesture"</button>
+    <button class="ghost" on.click={await Server.calling.put_back(summary.id, false)}>
+      "Put it back"
+    </button>
+  </div>
+  if @is_closing {
+    <CloseDialog id={summary.id} on.close={@is_closing = false}/>
+  }
+}
+
+view CloseDialog(id: Text, on.close) {
+  <FormDialog title="Why is there no gesture?" on.close={on.close()}>
+    <form on.submit={await Server.calling.close(id, form)}>
+      <fieldset name="closing" aria-label="Reason">
+        for closing in Closing.all {
+          <label>
+            <input type="radio" name="closing" value={closing.name} required/>{closing.label}
+          </label>
+        }
+      </fieldset>
+      <FormButtons submit="Close the call" on.cancel={on.close()}/>
+    </form>
+  </FormDialog>
+}

@@ -1,0 +1,64 @@
+// The managers' queue of guests to call.
+import ../../share/money { pesos }
+import ../../src/budget
+import ../../src/calling { QueuedCall }
+import ./dates { short_day }
+import ./layout { Shell }
+
+view CallsScreen() at "/calls" in Shell {
+  live queue = await Server.calling.queue()
+  live balance = await Server.budget.balance(none)
+  live mine = @queue.filter(call => call.is_mine)
+  live waiting = @queue.filter(call => call.summary.stage is :to_call)
+  live others = @queue.filter(call => call.summary.stage is :calling and not call.is_mine)
+
+  <title>"Calls"</title>
+  <header>
+    <hgroup>
+      <h1>"Calls"</h1>
+      <p>"{pesos(@balance.left)} of this month's {pesos(@balance.budget)} is left to promise."</p>
+    </hgroup>
+  </header>
+  if @waiting.is_empty() { <p class="empty">"Nobody is waiting for a call."</p> }
+  <CallGroup id="mine" title="Yours to finish" calls={@mine}/>
+  <CallGroup id="waiting" title="Waiting for a call" calls={@waiting}/>
+  <CallGroup id="others" title="With other managers" calls={@others}/>
+}
+
+view CallGroup(title: Str, calls: [QueuedCall], ...div) {
+  if calls.is_empty() { return }
+
+  <div class="stack" ...>
+    <h2>{title}</h2>
+    <ul class="tickets">
+      for call in calls key call.summary.id { <CallTicket call={call}/> }
+    </ul>
+  </div>
+}
+
+view CallTicket(call: QueuedCall) {
+  live summary = call.summary
+
+  <li class="card ticket">
+    <div class="row">
+      <h3><a class="cover" href="/evenings/{@summary.id}">{@summary.guest.name}</a></h3>
+      <span class="badge end" class.danger={call.days_waiting >= 3}>{age(call.days_waiting)}</span>
+    </div>
+    <p><b>{@summary.complaint.problem.label}</b></p>
+    <p class="excerpt">{@summary.complaint.story}</p>
+    <small class="muted">
+      {short_day(@summary.complaint.day)}
+      if @summary.complaint.table_number is some(number) { " · Table {number}" }
+      if call.unanswered > 0 { " · {call.unanswered.with_noun("call", "calls")} unanswered" }
+      if @summary.caller is some(caller) and not call.is_mine { " · {caller} has it" }
+    </small>
+  </li>
+}
+
+fn age(days: Int) -> Text {
+  match days {
+    0 => "Today"
+    1 => "Yesterday"
+    else => "{days} days ago"
+  }
+}

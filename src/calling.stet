@@ -1,0 +1,63 @@
+// The managers' calls. A manager takes a call before dialing, so that two of them don't each offer
+// the guest something on the phone before either has written it down.
+import calls { Seen }
+import time
+import server/backend { Now, Tx, User }
+import ../share/calendar
+import ../share/complaints { Closing }
+import ./access
+import ./rows { Call, Evening, Event }
+import ./state { State }
+import ./summaries { Summary, summary }
+
+pub data QueuedCall { summary: Summary, is_mine: Bool, days_waiting: Int, unanswered: Int }
+
+// Whoever has waited longest comes first.
+export query queue(user: User, db: State, now: Now) -> List<QueuedCall> {
+  access.open_calls(db, user).map(((id, evening)) => QueuedCall {
+    summary: summary(db, id, evening),
+    is_mine: access.has_call(user.id, evening),
+    days_waiting: time.days_between(evening.complaint.day, calendar.day_of(now)),
+    unanswered: db.history.all().under(id).values().count(line => line.event is :no_answer),
+  })
+}
+
+export query waiting_count(user: User, db: State) -> Int {
+  access.open_calls(db, user).count(((_, evening)) => evening.call is :waiting)
+}
+
+// This also takes over another manager's call, but only from someone who has seen that it's theirs.
+export mutation take_call(user: User, edit db: State, edit tx: Tx, seen: Seen<Summary>) {
+  id = seen.value.id
+  evening = access.evening_to_call(db, user, tx, id)
+  if access.has_call(tx.user_id, evening) { return }
+  if evening.call is :closed(_) { fail calls.invalid("This call has been closed.") }
+  current = summary(db, id, evening)
+  if current.caller is some(caller) {
+    seen.check_unchanged(current, "{caller} has just taken this call.")
+  }
+
+  set_call(edit db, edit tx, id, evening, :taken(state.stamp(tx)), :call_taken)
+}
+
+export mutation put_back(user: User, edit db: State, edit tx: Tx, id: Text, was_tried: Bool) {
+  evening = access.own_call(db, user, tx, id)
+  event: Event = if was_tried { :no_answer } else { :call_put_back }
+  set_call(edit db, edit tx, id, evening, :waiting, event)
+}
+
+export mutation close(user: User, edit db: State, edit tx: Tx, id: Text, closing: Closing) {
+  evening = access.own_call(db, user, tx, id)
+  set_call(edit db, edit tx, id, evening, :closed(closing), :closed(closing))
+}
+
+export mutation reopen(user: User, edit db: State, edit tx: Tx, id: Text) {
+  evening = access.evening_to_call(db, user, tx, id)
+  if evening.call is not :closed(_) { fail calls.invalid("This call is already open.") }
+  set_call(edit db, edit tx, id, evening, :waiting, :reopened)
+}
+
+fn set_call(edit db: State, edit tx: Tx, id: Str, evening: Evening, call: Call, event: Event) {
+  db.evenings.put(id, Evening { ..evening, call })
+  db.log(edit tx, id, event)
+}
