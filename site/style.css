@@ -76,3 +76,10 @@ h2 { font-size: 1.35rem }
 .cover::after { content: ""; position: absolute; inset: 0 }
 .excerpt { display: -webkit-box; -webkit-box-orient: vertical; -webkit-line-clamp: 2; overflow: hidden }
 .count { margin-inline-start: auto; background: var(--brass); color: var(--leather) }
+
+/* A call and its gesture */
+.offers label { flex: 1 1 13rem }
+.offers small { display: block; color: var(--muted-foreground) }
+.offers label:has(:disabled) { opacity: .55; cursor: not-allowed }
+.other-endings { padding-top: 1rem; border-top: 1px solid var(--border) }
+.voucher { border-top: 3px solid var(--brass) }

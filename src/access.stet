@@ -4,11 +4,12 @@ import calls
 import time { YearMonth }
 import server/backend { Tx, User }
 import server/private_rows { Private }
+import ../share/money { Pesos }
 import ../share/permissions { Permission }
 import ../share/phones { Phone }
 import ./account { name_of }
 import ./roles { Role }
-import ./rows { Contact, Evening, Gesture, Guest, Month, Stamp }
+import ./rows { Contact, Evening, Gesture, Guest, Month, Promise, Stamp }
 import ./state { State }
 
 table lowest_role(permission: Permission) -> Role {
@@ -86,6 +87,27 @@ pub fn own_call(db: State, user: User, tx: Tx, id: Str) -> Evening {
   }
 }
 
+// ## Promises
+
+pub fn may_take_back(user_id: Str, rank: Int, promise: Promise) -> Bool {
+  is_theirs = may(rank, :call_guests) and promise.made.by == user_id
+  promise.honored is none and (is_theirs or may(rank, :set_budget))
+}
+
+pub fn promise_to_take_back(db: State, tx: Tx, id: Str) -> Promise {
+  permit(tx.role, :call_guests)
+  promise = db.promises.get(id) else fail calls.invalid("That promise has already been taken back.")
+  if promise.honored is not none {
+    fail calls.invalid("That gesture has been honored, so it stays.")
+  }
+
+  if not may_take_back(tx.user_id, tx.role, promise) {
+    fail calls.forbidden("Only the manager who made a promise, or an owner, can take it back.")
+  }
+
+  promise
+}
+
 // ## Phone numbers
 
 const contacts_owner = "managers"
@@ -123,4 +145,10 @@ pub fn gesture(db: State, rank: Int, id: Str) -> Gesture {
 pub fn month(db: State, rank: Int, wanted: YearMonth) -> Month {
   permit(rank, :see_money)
   db.month(wanted)
+}
+
+pub fn cost(db: State, user: User, evening_id: Str) -> Pesos? {
+  claim if result is not none { user.role >= Role.manager.rank() }
+
+  if may(user.role, :see_money) { db.promises.get(evening_id)?.cost } else { none }
 }

@@ -16,10 +16,12 @@ pub data HistoryLine { key id: Text, by: Text, at: Moment, event: Event }
 pub data EveningPage {
   summary: Summary,
   phone: Text?,
+  cost: Int?,
   history: List<HistoryLine>,
   may_correct: Bool,
   may_call: Bool,
   has_call: Bool,
+  may_take_back: Bool,
 }
 
 export query one(user: User, db: State, id: Text) -> EveningPage {
@@ -28,10 +30,13 @@ export query one(user: User, db: State, id: Text) -> EveningPage {
   EveningPage {
     summary: summary(db, id, evening),
     phone: access.phone(db, user.role, evening.guest_id),
+    cost: access.cost(db, user, id),
     history: history_of(db, id),
     may_correct: access.may_amend(user.id, user.role, evening.recorded) and not db.promises.has(id),
     may_call,
     has_call: may_call and access.has_call(user.id, evening),
+    may_take_back: db.promises.get(id) is some(promise)
+      and access.may_take_back(user.id, user.role, promise),
   }
 }
 

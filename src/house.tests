@@ -1,9 +1,9 @@
 // The restaurant that the scenes take place in. Each scene starts on Monday, 1 March 2027, at six
 // in the morning there.
-import calls { CallError, Edit, Seen }
+import calls { CallError, Edit, ExportCall, Seen }
 import test_tabs { BrowserTab, css }
 import time { Date, YearMonth }
-import server/scenarios { TestClient, checkpoint }
+import server/scenarios { TestClient, checkpoint, move_clock }
 import ../share/calendar
 import ../share/complaints { Complaint, Problem, TableNumber }
 import ../share/phones { Phone }
@@ -16,6 +16,7 @@ import ./budget
 import ./calling
 import ./menu { MenuItem }
 import ./people { invited }
+import ./promises
 
 // Mora and Mateo are managers, and Hugo is a host.
 pub data House { owner: TestClient, mora: TestClient, mateo: TestClient, hugo: TestClient }
@@ -69,6 +70,27 @@ pub fn House.record(
 
 pub fn House.take_call(self, manager: TestClient, id: Str) {
   manager.send(Server.calling.take_call(Seen.of(@summary(id))))
+}
+
+pub fn House.promising(self, id: Str, gesture: Str) -> ExportCall<()> {
+  Server.promises.make(id, Seen.of(@owner.send(Server.menu.list())), @gesture(gesture).id)
+}
+
+// Has Mora take the call and promise the gesture.
+pub fn House.promise(self, id: Str, gesture: Str) {
+  @take_call(@mora, id)
+  @mora.send(@promising(id, gesture))
+}
+
+pub fn House.promised_in(self, month: Int) -> Int {
+  @owner.send(Server.budget.balance(date(month, 1).year_month())).promised
+}
+
+// Moves the clock to the same hour of a later day. Everyone signs in again, as sessions expire.
+pub fn House.skip_to(edit self, day: Date) {
+  move_clock(24h * time.days_between(today(), day))
+  (@owner, @mora) = (signed_in("owner"), signed_in("Mora"))
+  (@mateo, @hugo) = (signed_in("Mateo"), signed_in("Hugo"))
 }
 
 pub fn House.summary(self, id: Str) -> Summary { copy @hugo.send(Server.evenings.one(id)).summary }

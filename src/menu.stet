@@ -14,10 +14,12 @@ fn terms_of(gesture: rows.Gesture) -> Terms {
   Terms { name: gesture.name, cost: gesture.cost, is_offered: gesture.is_offered }
 }
 
+export query list(user: User, db: State) -> List<MenuItem> { items(db, user) }
+
 // The cheapest come first, and those that are no longer offered come last.
-export query list(user: User, db: State) -> List<MenuItem> {
-  items = access.menu(db, user).map(((id, gesture)) => MenuItem { id, terms: terms_of(gesture) })
-  items.sorted_by(item => (not item.terms.is_offered, item.terms.cost))
+pub fn items(db: State, user: User) -> List<MenuItem> {
+  unsorted = access.menu(db, user).map(((id, gesture)) => MenuItem { id, terms: terms_of(gesture) })
+  unsorted.sorted_by(item => (not item.terms.is_offered, item.terms.cost))
 }
 
 export mutation add(edit db: State, edit tx: Tx, name: Name, cost: Pesos) {

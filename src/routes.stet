@@ -8,6 +8,7 @@ import ./calling
 import ./evenings
 import ./menu
 import ./people
+import ./promises
 import ./reset
 import ./state { database }
 
@@ -26,6 +27,7 @@ pub fn add(edit router: backend.Router) {
   evenings.add_routes(edit router)
   menu.add_routes(edit router)
   people.add_routes(edit router)
+  promises.add_routes(edit router)
   reset.add_routes(edit router)
   backend.add_sign_out(edit router, database)
   router.background(() => account_mail.send_links(database))

@@ -7,6 +7,7 @@ import ../../src/calling
 import ../../src/evenings { EveningPage }
 import ../../src/summaries { Summary }
 import ./parts { FormButtons, FormDialog }
+import ./promise_form { PromiseForm }
 
 // This is for an evening that has no gesture.
 pub view CallCard(page: EveningPage) {
@@ -66,6 +67,7 @@ view OwnCall(summary: Summary, phone: Text) {
     <h2>"Your call"</h2>
     <a class="button end" id="dial" href={Href.tel(phone)}><Icon name={icons.phone}/>{phone}</a>
   </div>
+  <PromiseForm id={summary.id}/>
   <div class="row other-endings">
     <button on.click={await Server.calling.put_back(summary.id, true)}>"No answer"</button>
     <button on.click={@is_closing = true}>"Close with no gesture"</button>

@@ -3,6 +3,7 @@ import locale
 import ../../src/evenings
 import ./call_card { CallCard }
 import ./complaint_card { ComplaintCard }
+import ./gesture_card { GestureCard }
 import ./history_section { HistorySection }
 import ./layout { Shell }
 import ./parts { StageBadge }
@@ -27,7 +28,11 @@ view EveningScreen(id: Text) at "/evenings/{id}" in Shell {
   <div class="main-and-side">
     <div class="stack">
       <ComplaintCard id={id} complaint={@complaint} may_correct={@page.may_correct}/>
-      <CallCard page={@page}/>
+      if @summary.gesture is some(gesture) {
+        <GestureCard page={@page} gesture={gesture}/>
+      } else {
+        <CallCard page={@page}/>
+      }
     </div>
     <HistorySection evening_id={id} lines={@page.history}/>
   </div>

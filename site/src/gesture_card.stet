@@ -1,0 +1,45 @@
+// An evening's gesture, and what's left to do about it.
+import calls { Seen }
+import widgets/dialog
+import ../../share/money { pesos }
+import ../../src/evenings { EveningPage }
+import ../../src/promises
+import ../../src/summaries { PromisedGesture, Summary }
+import ./dates { short_day }
+
+pub view GestureCard(page: EveningPage, gesture: PromisedGesture) {
+  <article class="card stack voucher" id="gesture">
+    <hgroup>
+      <h2>{gesture.name}</h2>
+      <p>
+        "Promised by {gesture.promised_by} on {short_day(gesture.promised_on)}"
+        if page.cost is some(cost) { ", at a cost of {pesos(cost)}" }
+      </p>
+    </hgroup>
+    <div class="row">
+      if page.may_take_back {
+        <TakeBackButton summary={page.summary} name={gesture.name}/>
+      }
+    </div>
+  </article>
+}
+
+view TakeBackButton(summary: Summary, name: Text) {
+  <button
+    class="ghost"
+    on.click={
+      seen = Seen.of(summary)
+      detail = "This is for a slip. Hosts will no longer find the promise, and its cost goes back to the month it was made in."
+      if await dialog.confirm(
+        "Take back {name}?",
+        detail: detail,
+        accept: "Take it back",
+        is_destructive: true,
+      ) {
+        await Server.promises.take_back(seen)
+      }
+    }
+  >
+    "Take back"
+  </button>
+}

@@ -1,0 +1,67 @@
+// Promising a gesture, and taking back one that was a slip.
+import calls { Seen }
+import server/backend { Tx, User }
+import ../share/calendar
+import ../share/money { Pesos, pesos }
+import ./access
+import ./menu { MenuItem }
+import ./rows { Month, Promise }
+import ./state { State }
+import ./summaries { Summary, summary }
+
+export mutation make(
+  user: User,
+  edit db: State,
+  edit tx: Tx,
+  id: Text,
+  offers: Seen<List<MenuItem>>,
+  gesture_id: Text,
+) {
+  _ = access.own_call(db, user, tx, id)
+  offers.check_unchanged(
+    menu.items(db, user),
+    "The owner has just changed the menu. Look at it again.",
+  )
+  gesture = access.gesture(db, tx.role, gesture_id)
+  if not gesture.is_offered { fail calls.invalid("{gesture.name} is no longer offered.") }
+
+  month = calendar.month_of(tx.now)
+  db.months.put(month, charged(access.month(db, tx.role, month), gesture.cost))
+  db.promises.insert(id, Promise {
+    gesture_id,
+    name: gesture.name,
+    cost: gesture.cost,
+    month,
+    made: state.stamp(tx),
+  })
+
+  db.log(edit tx, id, :promised(gesture.name))
+}
+
+// The rules would all hold if every promise were refused, so this claims exactly when one fits.
+fn charged(month: Month, cost: Pesos) -> Month {
+  claim succeeds == (month.promised + cost <= month.budget)
+  claim if succeeds {
+    result.budget == month.budget and result.promised == month.promised + cost
+  }
+
+  left = month.budget - month.promised
+  if cost > left {
+    fail calls.invalid(
+      "That costs {pesos(cost)}, and only {pesos(left)} is left in this month's budget."
+    )
+  }
+
+  Month { ..month, promised: month.promised + cost }
+}
+
+// The cost goes back to the month that paid for it, and the call to the manager who had it.
+export mutation take_back(user: User, edit db: State, edit tx: Tx, seen: Seen<Summary>) {
+  id = seen.value.id
+  promise = access.promise_to_take_back(db, tx, id)
+  seen.check_unchanged(summary(db, id, access.evening(db, user, id)))
+  month = db.months.get(promise.month) else panic("a promise's month has a row")
+  db.months.put(promise.month, Month { ..month, promised: month.promised - promise.cost })
+  db.promises.remove(id)
+  db.log(edit tx, id, :taken_back(promise.name))
+}
