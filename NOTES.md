@@ -3,7 +3,7 @@
 ## Open questions
 The brief leaves these open. Each says what the app does until the owner decides otherwise.
 
-- **What makes two entries the same evening?** The same phone number and the same date. Two people from one table can give two numbers, and a table can also seat two parties in a night. So an entry that shares its date and its table, or its date and its name, with one that has a gesture gets its own only if the manager confirms that it was a different party.
+- **What makes two entries the same evening?** The same phone number and the same date. Two people from one table can give two numbers, and a table can also seat two parties in a night. A number or a date can be mistyped too. So if an entry with a gesture has the same date and table, the same date and name, or the same guest less than a week apart, the manager has to confirm that it was another occasion before promising anything.
 - **Can a promise be taken back?** Yes, to mend a slip, until it's honored. Its cost returns to the month that it was made in, and the evening's history keeps both steps.
 - **Do promises expire?** No. One that's never used still counts against its month.
 - **Does a full-price visit count if the guest left unhappy again?** Yes, for the earlier gesture. The new bad evening is followed separately.

@@ -7,6 +7,7 @@ import ../share/complaints { Complaint, Story }
 import ../share/phones { Phone }
 import ./access
 import ./account { name_of }
+import ./lookalikes { Lookalike }
 import ./rows { Evening, Event, Guest, Name }
 import ./state { State }
 import ./summaries { GuestName, Summary, summary }
@@ -18,6 +19,7 @@ pub data EveningPage {
   phone: Text?,
   cost: Int?,
   history: List<HistoryLine>,
+  lookalikes: List<Lookalike>,
   may_correct: Bool,
   may_call: Bool,
   has_call: Bool,
@@ -32,6 +34,7 @@ export query one(user: User, db: State, id: Text) -> EveningPage {
     phone: access.phone(db, user.role, evening.guest_id),
     cost: access.cost(db, user, id),
     history: history_of(db, id),
+    lookalikes: lookalikes.find(db, id, evening),
     may_correct: access.may_amend(user.id, user.role, evening.recorded) and not db.promises.has(id),
     may_call,
     has_call: may_call and access.has_call(user.id, evening),

@@ -72,8 +72,13 @@ pub fn House.take_call(self, manager: TestClient, id: Str) {
   manager.send(Server.calling.take_call(Seen.of(@summary(id))))
 }
 
-pub fn House.promising(self, id: Str, gesture: Str) -> ExportCall<()> {
-  Server.promises.make(id, Seen.of(@owner.send(Server.menu.list())), @gesture(gesture).id)
+pub fn House.promising(self, id: Str, gesture: Str, set_apart: List<Text> = []) -> ExportCall<()> {
+  Server.promises.make(
+    id,
+    Seen.of(@owner.send(Server.menu.list())),
+    @gesture(gesture).id,
+    set_apart,
+  )
 }
 
 // Has Mora take the call and promise the gesture.

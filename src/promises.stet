@@ -4,6 +4,7 @@ import server/backend { Tx, User }
 import ../share/calendar
 import ../share/money { Pesos, pesos }
 import ./access
+import ./lookalikes
 import ./menu { MenuItem }
 import ./rows { Month, Promise }
 import ./state { State }
@@ -16,8 +17,10 @@ export mutation make(
   id: Text,
   offers: Seen<List<MenuItem>>,
   gesture_id: Text,
+  set_apart: List<Text>,
 ) {
-  _ = access.own_call(db, user, tx, id)
+  evening = access.own_call(db, user, tx, id)
+  lookalikes.check_not_compensated(db, id, evening, set_apart)
   offers.check_unchanged(
     menu.items(db, user),
     "The owner has just changed the menu. Look at it again.",

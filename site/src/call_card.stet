@@ -5,7 +5,9 @@ import widgets/dialog
 import ../../share/complaints { Closing }
 import ../../src/calling
 import ../../src/evenings { EveningPage }
+import ../../src/lookalikes { Lookalike }
 import ../../src/summaries { Summary }
+import ./lookalike_notice { LookalikeNotice, SetApartBoxes }
 import ./parts { FormButtons, FormDialog }
 import ./promise_form { PromiseForm }
 
@@ -13,6 +15,7 @@ import ./promise_form { PromiseForm }
 pub view CallCard(page: EveningPage) {
   live summary = page.summary
 
+  if @summary.closing is none { <LookalikeNotice lookalikes={page.lookalikes}/> }
   <article class="card stack" id="call">
     if @summary.closing is some(closing) {
       <h2>"Closed with no gesture"</h2>
@@ -21,7 +24,7 @@ pub view CallCard(page: EveningPage) {
         <div><button on.click={await Server.calling.reopen(@summary.id)}>"Reopen"</button></div>
       }
     } else if page.has_call {
-      <OwnCall summary={@summary} phone={page.phone else ""}/>
+      <OwnCall summary={@summary} lookalikes={page.lookalikes} phone={page.phone else ""}/>
     } else if @summary.caller is some(caller) {
       <h2>"{caller} has this call"</h2>
       <p>"Nobody else can promise anything for this evening meanwhile."</p>
@@ -60,14 +63,14 @@ view TakeOverButton(summary: Summary, caller: Text) {
   </div>
 }
 
-view OwnCall(summary: Summary, phone: Text) {
+view OwnCall(summary: Summary, lookalikes: [Lookalike], phone: Text) {
   var is_closing = false
 
   <div class="row">
     <h2>"Your call"</h2>
     <a class="button end" id="dial" href={Href.tel(phone)}><Icon name={icons.phone}/>{phone}</a>
   </div>
-  <PromiseForm id={summary.id}/>
+  <PromiseForm id={summary.id}><SetApartBoxes lookalikes={lookalikes}/></PromiseForm>
   <div class="row other-endings">
     <button on.click={await Server.calling.put_back(summary.id, true)}>"No answer"</button>
     <button on.click={@is_closing = true}>"Close with no gesture"</button>

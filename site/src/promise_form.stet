@@ -5,20 +5,20 @@ import ../../src/budget
 import ../../src/menu { MenuItem }
 import ../../src/promises
 
-pub view PromiseForm(id: Text) {
+pub view PromiseForm(id: Text, children: view()) {
   live items = Server.menu.list()
   live balance = Server.budget.balance(none)
 
   if @items is some(items) and @balance is some(balance) {
     if items.any(item => item.terms.is_offered) {
-      <Offers id={id} items={items} left={balance.left}/>
+      <Offers id={id} items={items} left={balance.left}>children()</Offers>
     } else {
       <p class="empty">"There's nothing to promise until the owner puts a gesture on the menu."</p>
     }
   }
 }
 
-view Offers(id: Text, items: List<MenuItem>, left: Int) {
+view Offers(id: Text, items: List<MenuItem>, left: Int, children: view()) {
   live decision = calls.deciding_on(items)
 
   <form on.submit={await Server.promises.make(id, @decision.seen, form)}>
@@ -44,6 +44,7 @@ view Offers(id: Text, items: List<MenuItem>, left: Int) {
         </label>
       }
     </fieldset>
+    children()
     <footer><button class="primary">"Promise it"</button></footer>
   </form>
 }

@@ -1,0 +1,52 @@
+// Warns, before anyone dials, that another entry may be the same evening.
+import icons { Icon }
+import ../../src/lookalikes { Likeness, Lookalike }
+import ./dates { short_day }
+
+pub view LookalikeNotice(lookalikes: [Lookalike]) {
+  if lookalikes.is_empty() { return }
+
+  <div class="alert warning" id="lookalikes">
+    <Icon name={icons.triangle_alert}/>
+    <div>
+      <b>"This may be the same evening as another entry"</b>
+      for other in lookalikes key other.summary.id {
+        <p>
+          <a href="/evenings/{other.summary.id}">
+            "{other.summary.guest.name}, {short_day(other.summary.complaint.day)}"
+          </a>
+          " {reason(other.likeness)}. {outcome(other)}"
+        </p>
+      }
+    </div>
+  </div>
+}
+
+table reason(likeness: Likeness) -> Str {
+  :same_table => "was at the same table"
+  :same_name  => "has the same name, with another number"
+  :same_week  => "is the same guest, within a week"
+}
+
+fn outcome(other: Lookalike) -> Text {
+  if other.summary.gesture is some(gesture) {
+    return "{gesture.promised_by} promised {gesture.name}."
+  }
+
+  if other.summary.caller is some(caller) {
+    "{caller} has that call."
+  } else {
+    "It has no gesture."
+  }
+}
+
+// A box to tick for each of them that has a gesture. The server refuses a promise without those.
+pub view SetApartBoxes(lookalikes: [Lookalike]) {
+  for other in lookalikes key other.summary.id {
+    if other.summary.gesture is none { continue }
+    <label>
+      <input type="checkbox" name="set_apart" value={other.summary.id}/>
+      "This isn't the same occasion as {other.summary.guest.name}'s on {short_day(other.summary.complaint.day)}"
+    </label>
+  }
+}

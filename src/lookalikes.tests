@@ -1,0 +1,70 @@
+import test_tabs
+import server/scenarios { wait }
+import ./house { date, open_house, read, says, shows }
+import ./main { play }
+
+test "a second guest from one table gets a gesture only if it was another party"
+    with scenarios, test_tabs {
+  play(() => {
+    house = open_house()
+    ana = house.record("Ana", "4000-0001", at_table: 7)
+    tab = house.mateo.open_tab("/evenings/{house.record("Beto", "4000-0002", at_table: 7)}")
+    expect read(tab, "#lookalikes p") == ["Ana, Mar 1 was at the same table. It has no gesture."]
+    house.promise(ana, "Wine")
+    wait(3s)
+    expect read(tab, "#lookalikes p") == ["Ana, Mar 1 was at the same table. Mora promised Wine."]
+
+    tab.click("Take this call")
+    tab.click("Dessert")
+    tab.click("Promise it")
+    expect shows(tab, "This may be the evening for which Mora promised Ana Wine.")
+    tab.click("This isn't the same occasion as Ana's on Mar 1")
+    tab.click("Promise it")
+    expect house.promised_in(3) == 40_000
+  })
+}
+
+test "a mistyped number or a wrong date doesn't earn a second gesture" with scenarios {
+  play(() => {
+    house = open_house()
+    house.promise(house.record("Marta Pérez", "4000-0001", day: date(2, 22)), "Dessert")
+    mistyped = house.record("marta  perez", "4000-0010", day: date(2, 22))
+    later = house.record("Marta", "4000-0001", day: date(2, 28))
+    earlier = house.record("Marta", "4000-0001", day: date(2, 16))
+    for id in [mistyped, later, earlier] {
+      expect house.promise(id, "Dessert") fails e and says(e, "This may be the evening")
+    }
+  })
+}
+
+test "another table, another night or another week needs no confirming" with scenarios {
+  play(() => {
+    house = open_house()
+    for id in [
+      house.record("Ana", "4000-0001", at_table: 7),
+      house.record("Beto", "4000-0002", at_table: 8),
+      house.record("Cora", "4000-0003", day: date(2, 28), at_table: 7),
+      house.record("Ana", "4000-0001", day: date(2, 22), at_table: 7),
+      house.record("Dani", "4000-0004"),
+      house.record("Eva", "4000-0005"),
+    ] {
+      house.promise(id, "Dessert")
+    }
+  })
+}
+
+test "confirming one entry doesn't cover another that has had a gesture since" with scenarios {
+  play(() => {
+    house = open_house()
+    ids = [
+      house.record("Ana", "4000-0001", at_table: 7),
+      house.record("Beto", "4000-0002", at_table: 7),
+      house.record("Cora", "4000-0003", at_table: 7),
+    ]
+    house.promise(ids[0], "Dessert")
+    for id in ids[1..] { house.take_call(house.mora, id) }
+    house.mora.send(house.promising(ids[1], "Dessert", set_apart: [ids[0]]))
+    expect house.mora.send(house.promising(ids[2], "Dessert", set_apart: [ids[0]])) fails e
+      and says(e, "promised Beto")
+  })
+}
