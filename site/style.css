@@ -83,3 +83,10 @@ h2 { font-size: 1.35rem }
 .offers label:has(:disabled) { opacity: .55; cursor: not-allowed }
 .other-endings { padding-top: 1rem; border-top: 1px solid var(--border) }
 .voucher { border-top: 3px solid var(--brass) }
+
+/* The front desk */
+.look-up { min-height: 3.25rem; font-size: 1.1rem; background: var(--card) }
+.look-up input { font-size: inherit }
+.gesture { font: italic 1.25rem var(--font-heading); color: var(--primary-text) }
+.ticket button { position: relative }
+.ticket .muted { font-size: .85rem }

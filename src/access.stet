@@ -4,6 +4,7 @@ import calls
 import time { YearMonth }
 import server/backend { Tx, User }
 import server/private_rows { Private }
+import ../share/calendar { day_text }
 import ../share/money { Pesos }
 import ../share/permissions { Permission }
 import ../share/phones { Phone }
@@ -35,6 +36,11 @@ pub fn permit(rank: Int, permission: Permission) {
 
 pub fn evening(db: State, _user: User, id: Str) -> Evening {
   db.evenings.get(id) else fail calls.not_found("That evening isn't in the book.")
+}
+
+// The newest come first.
+pub fn evenings(db: State, _user: User) -> List<(Text, Evening)> {
+  db.evenings.all_by(it => it.day).reversed().to_list()
 }
 
 pub fn guest(db: State, _user: User, id: Str) -> Guest {
@@ -88,6 +94,22 @@ pub fn own_call(db: State, user: User, tx: Tx, id: Str) -> Evening {
 }
 
 // ## Promises
+
+// Whoever is on duty may honor a promise, but only one of them.
+pub fn promise_to_honor(db: State, _user: User, id: Str) -> Promise {
+  claim succeeds == (db.promises.row(id) is some(saved) and saved.honored is none)
+
+  promise = db.promises.get(id)
+    else fail calls.invalid("There's no promise for this evening now. Ask a manager.")
+  if promise.honored is some(honor) {
+    (day, host) = (day_text(honor.day), name_of(db, honor.recorded.by))
+    fail calls.invalid(
+      "{promise.name} was already honored on {day}, by {host}. Don't give it again."
+    )
+  }
+
+  promise
+}
 
 pub fn may_take_back(user_id: Str, rank: Int, promise: Promise) -> Bool {
   is_theirs = may(rank, :call_guests) and promise.made.by == user_id

@@ -108,16 +108,18 @@ export mutation add_note(user: User, edit db: State, edit tx: Tx, id: Text, note
   db.log(edit tx, id, :noted(note))
 }
 
-fn check_day(db: State, guest_id: Str, day: Date, now: Moment) {
-  today = calendar.day_of(now)
-  if day > today {
+pub fn check_has_come(day: Date, now: Moment) {
+  if day > calendar.day_of(now) {
     fail calls.invalid(
       "That day hasn't come yet. Until 5 a.m., it's still the night before.",
       field: "day",
     )
   }
+}
 
-  if time.days_between(day, today) > 366 {
+fn check_day(db: State, guest_id: Str, day: Date, now: Moment) {
+  check_has_come(day, now)
+  if time.days_between(day, calendar.day_of(now)) > 366 {
     fail calls.invalid("That's over a year ago. Check the date.", field: "day")
   }
 

@@ -87,6 +87,10 @@ pub fn House.promise(self, id: Str, gesture: Str) {
   @mora.send(@promising(id, gesture))
 }
 
+pub fn House.honor(self, id: Str, day: Date? = none) {
+  @hugo.send(Server.promises.honor(Seen.of(@summary(id)), day else today()))
+}
+
 pub fn House.promised_in(self, month: Int) -> Int {
   @owner.send(Server.budget.balance(date(month, 1).year_month())).promised
 }

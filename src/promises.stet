@@ -1,12 +1,14 @@
-// Promising a gesture, and taking back one that was a slip.
+// Promising a gesture, honoring it, and taking back one that was a slip.
 import calls { Seen }
+import time { Date }
 import server/backend { Tx, User }
-import ../share/calendar
+import ../share/calendar { day_text }
 import ../share/money { Pesos, pesos }
 import ./access
+import ./evenings
 import ./lookalikes
 import ./menu { MenuItem }
-import ./rows { Month, Promise }
+import ./rows { Honor, Month, Promise }
 import ./state { State }
 import ./summaries { Summary, summary }
 
@@ -56,6 +58,24 @@ fn charged(month: Month, cost: Pesos) -> Month {
   }
 
   Month { ..month, promised: month.promised + cost }
+}
+
+export mutation honor(user: User, edit db: State, edit tx: Tx, seen: Seen<Summary>, day: Date) {
+  id = seen.value.id
+  promise = access.promise_to_honor(db, user, id)
+  current = summary(db, id, access.evening(db, user, id))
+  seen.check_unchanged(
+    current,
+    "This promise has changed, and it's now {promise.name} for {current.guest.name}. Cancel, and open it again.",
+  )
+  evenings.check_has_come(day, tx.now)
+  promised_on = calendar.day_of(promise.made.at)
+  if day < promised_on {
+    fail calls.invalid("It was only promised on {day_text(promised_on)}.", field: "day")
+  }
+
+  db.promises.put(id, Promise { ..promise, honored: Honor { day, recorded: state.stamp(tx) } })
+  db.log(edit tx, id, :honored(day))
 }
 
 // The cost goes back to the month that paid for it, and the call to the manager who had it.

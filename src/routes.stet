@@ -5,6 +5,7 @@ import ./account
 import ./account_mail
 import ./budget
 import ./calling
+import ./desk
 import ./evenings
 import ./menu
 import ./people
@@ -24,6 +25,7 @@ pub fn add(edit router: backend.Router) {
   account.add_routes(edit router)
   budget.add_routes(edit router)
   calling.add_routes(edit router)
+  desk.add_routes(edit router)
   evenings.add_routes(edit router)
   menu.add_routes(edit router)
   people.add_routes(edit router)

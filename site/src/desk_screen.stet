@@ -1,9 +1,98 @@
-// The host's screen.
+// The host's screen: find a guest who has come back, and honor what they were promised.
+import calls
+import icons { Icon }
+import locale
+import ../../src/desk { Shelf }
+import ../../src/summaries { Summary }
+import ./dates { short_day }
+import ./honor_dialog { HonorButton, HonorDialog }
 import ./layout { Shell }
+import ./parts { StageBadge }
 
 view DeskScreen() at "/" in Shell {
+  // This may be a phone number, so it's kept out of the address.
+  var search = ""
+  var honoring: Summary? = none
+  live everyone = await Server.desk.look_up("")
+  live found = Server.desk.look_up(@search)
+  live latest = calls.keep_previous(@found)
+  live shown = @latest.value else @everyone
+
   <title>"Front desk"</title>
   <header>
-    <h1>"Front desk"</h1><a class="button primary" href="/record">"Record a bad evening"</a>
+    <hgroup><h1>"Front desk"</h1><p>{locale.date(@everyone.today, :full)}</p></hgroup>
+    <a class="button primary" href="/record">
+      <Icon name={icons.notebook_pen}/>"Record a bad evening"
+    </a>
   </header>
+  <div class="input look-up">
+    <Icon name={icons.search}/>
+    <input
+      type="search"
+      aria-label="Find a guest"
+      placeholder="Name, phone or its last 4 digits"
+      data-never-store=""
+      value={edit @search}
+    />
+  </div>
+  if @shown.promised.total + @shown.honored.total + @shown.others.total == 0 {
+    <p class="empty">
+      if @search.is_blank() {
+        "No guest is owed anything. Promises appear here as managers make them."
+      } else {
+        "Nobody in the book matches that. For a phone, type all of it or its last four digits."
+      }
+    </p>
+  }
+  <ShelfOf id="promised" title="Owed a gesture" shelf={@shown.promised}>
+    view footer(summary) {
+      <HonorButton summary={summary} on.click={@honoring = summary}/>
+    }
+  </ShelfOf>
+  <ShelfOf id="honored" title="Had their gesture, not back since" shelf={@shown.honored}/>
+  <ShelfOf id="others" title="Nothing owed" shelf={@shown.others}>
+    view footer(summary) { <StageBadge stage={summary.stage}/> }
+  </ShelfOf>
+  if @honoring is some(summary) {
+    <HonorDialog summary={summary} on.close={@honoring = none}/>
+  }
+}
+
+view ShelfOf(title: Str, shelf: Shelf, footer: view(Summary), ...div) {
+  if shelf.total == 0 { return }
+
+  <div class="stack" ...>
+    <h2>"{title} " <span class="muted">"{shelf.total}"</span></h2>
+    <ul class="tickets">
+      for summary in shelf.newest {
+        <Ticket summary={summary}>footer(summary)</Ticket>
+      }
+    </ul>
+    if shelf.total > shelf.newest.size {
+      <p class="muted">
+        "These are the latest {shelf.newest.size}. Search to find any of the others."
+      </p>
+    }
+  </div>
+}
+
+view Ticket(summary: Summary, children: view()) {
+  <li class="card ticket" class.voucher={summary.stage is :promised}>
+    <div class="row">
+      <h3><a class="cover" href="/evenings/{summary.id}">{summary.guest.name}</a></h3>
+      <small class="muted end">"Tel. …{summary.guest.last_four}"</small>
+    </div>
+    if summary.gesture is some(gesture) {
+      <p class="gesture">{gesture.name}</p>
+      <p class="muted detail">
+        if gesture.honored_on is some(day) {
+          "Honored on {short_day(day)}"
+        } else {
+          "Promised by {gesture.promised_by} on {short_day(gesture.promised_on)}"
+        }
+      </p>
+    }
+    <p class="muted">"{summary.complaint.problem.label}, {short_day(summary.complaint.day)}"</p>
+    <div class="row">children()</div>
+  </li>
 }

@@ -6,8 +6,11 @@ import ../../src/evenings { EveningPage }
 import ../../src/promises
 import ../../src/summaries { PromisedGesture, Summary }
 import ./dates { short_day }
+import ./honor_dialog { HonorButton, HonorDialog }
 
 pub view GestureCard(page: EveningPage, gesture: PromisedGesture) {
+  var honoring: Summary? = none
+
   <article class="card stack voucher" id="gesture">
     <hgroup>
       <h2>{gesture.name}</h2>
@@ -17,11 +20,17 @@ pub view GestureCard(page: EveningPage, gesture: PromisedGesture) {
       </p>
     </hgroup>
     <div class="row">
+      if gesture.honored_on is none {
+        <HonorButton class="primary" summary={page.summary} on.click={@honoring = page.summary}/>
+      }
       if page.may_take_back {
         <TakeBackButton summary={page.summary} name={gesture.name}/>
       }
     </div>
   </article>
+  if @honoring is some(summary) {
+    <HonorDialog summary={summary} on.close={@honoring = none}/>
+  }
 }
 
 view TakeBackButton(summary: Summary, name: Text) {

@@ -4,6 +4,7 @@ import icons { Icon }
 import router
 import widgets/dialog
 import widgets/toasts
+import ../../share/calendar
 import ../../src/account
 import ../../src/calling
 import ./sign_in { SignInAgain }
@@ -39,6 +40,14 @@ pub view Shell(children: view()) in Layout {
   live me = await Server.account.me()
 
   task live { await Server.follow_changes() }
+
+  // The desk's tablet is left on overnight, and nothing is saved when a day or a month turns.
+  task turn_days {
+    loop {
+      await sleep(calendar.until_tomorrow(Clock.now()) + 1m)
+      Server.refresh()
+    }
+  }
 
   <div class="shell side">
     <header class="dark">

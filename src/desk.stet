@@ -1,0 +1,50 @@
+// What the front desk needs when a guest walks in.
+import text_search
+import time { Date }
+import server/backend { Now, User }
+import ../share/calendar
+import ./access
+import ./state { State }
+import ./summaries { Summary }
+
+// The newest of the evenings that match, and how many match in all.
+pub data Shelf { newest: List<Summary>, total: Int }
+
+// `others` is only filled by a search, so that a host can tell a guest that nothing is owed.
+pub data Desk { today: Date, promised: Shelf, honored: Shelf, others: Shelf }
+
+const shelf_size = 12
+
+export query look_up(user: User, db: State, now: Now, search: Text) -> Desk {
+  found = matching(db, user, search)
+  is_searching = not search.is_blank()
+  Desk {
+    today: calendar.day_of(now),
+    promised: shelf(found, it => it.stage is :promised),
+    honored: shelf(found, it => it.stage is :honored),
+    others: shelf(
+      found,
+      it => is_searching and it.stage is not :promised and it.stage is not :honored,
+    ),
+  }
+}
+
+fn shelf(found: [Summary], belongs: fn(Summary) -> Bool) -> Shelf {
+  var newest = found.filter(belongs)
+  total = newest.size
+  newest.truncate(shelf_size)
+  Shelf { newest, total }
+}
+
+// Finds evenings by any words of the guest's name, by their whole number or by its last four
+// digits. The newest come first.
+pub fn matching(db: State, user: User, search: Str) -> List<Summary> {
+  by_number = access.guest_id_for(db, user, search)
+  words = search.split(' ').list().filter(word => not word.is_empty())
+  access.evenings(db, user).filter_map(((id, evening)) => {
+    guest = summaries.guest_name(db, evening.guest_id)
+    is_match = guest.id == by_number
+      or words.all(word => word == guest.last_four or text_search.contains(guest.name, word))
+    if is_match { summaries.summary(db, id, evening) } else { none }
+  })
+}

@@ -1,0 +1,104 @@
+import calls { Seen }
+import test_tabs
+import server/scenarios { move_clock, wait }
+import ./house { date, open_house, read, says, shows }
+import ./main { play }
+import ./promises
+
+test "a host finds a promise and honors it, at no further cost" with scenarios, test_tabs {
+  play(() => {
+    var house = open_house()
+    house.promise(house.record("Ana", "4000-0001", day: date(2, 26)), "Wine")
+    house.promise(house.record("Beto", "4000-0002"), "Dessert")
+    house.skip_to(date(4, 3))
+    tab = house.hugo.open_tab("/")
+    expect read(tab, "#promised h2, #promised h3") == ["Owed a gesture 2", "Beto", "Ana"]
+    expect read(tab, "#promised .gesture") == ["Dessert", "Wine"]
+    expect read(tab, "#promised .detail")[1] == "Promised by Mora on Mar 1"
+
+    tab.click("Honor Ana's gesture")
+    tab.click("Mark it honored")
+    expect read(tab, "#promised h3") == ["Beto"]
+    expect read(tab, "#honored h3, #honored .detail") == ["Ana", "Honored on Apr 3"]
+    expect (house.promised_in(3), house.promised_in(4)) == (40_000, 0)
+  })
+}
+
+test "a guest is found by name, by number or by its last four digits" with scenarios, test_tabs {
+  play(() => {
+    house = open_house()
+    tab = house.hugo.open_tab("/")
+    expect shows(tab, "No guest is owed anything.")
+    house.promise(house.record("Inés Muñoz", "11 4321-5678"), "Wine")
+    house.promise(house.record("Beto Paz", "11 5678-0002"), "Dessert")
+    _ = house.record("Ana Paz", "4000-0003")
+    for search in ["munoz INES ", "5678", "+54 9 11 4321 5678"] {
+      tab.type("Find a guest", search)
+      wait(3s)
+      expect read(tab, "h3") == ["Inés Muñoz"]
+    }
+
+    tab.type("Find a guest", "paz")
+    wait(1s)
+    expect read(tab, "#promised h3") == ["Beto Paz"]
+    expect read(tab, "#others h3, #others .badge") == ["Ana Paz", "To call"]
+    tab.type("Find a guest", "4321")
+    wait(1s)
+    expect shows(tab, "Nobody in the book matches that.")
+  })
+}
+
+test "a host whose colleague got there first is told who, and when" with scenarios, test_tabs {
+  is_at_desk = each(true, false)
+  play(() => {
+    house = open_house()
+    id = house.record()
+    house.promise(id, "Wine")
+    tab = house.mateo.open_tab(if is_at_desk { "/" } else { "/evenings/{id}" })
+    tab.click("Honor Marta's gesture")
+    house.honor(id)
+    wait(3s)
+    tab.click("Mark it honored")
+    expect shows(tab, "Wine was already honored on 1 March 2027, by Hugo. Don't give it again.")
+    expect house.owner.send(Server.promises.take_back(Seen.of(house.summary(id)))) fails e
+      and says(e, "has been honored")
+  })
+}
+
+test "a gesture that was taken back or swapped since the host saw it isn't honored" with scenarios {
+  play(() => {
+    house = open_house()
+    id = house.record()
+    house.promise(id, "Dinner")
+    dinner = Seen.of(house.summary(id))
+    house.mora.send(Server.promises.take_back(dinner))
+    honoring = Server.promises.honor(dinner, date(3, 1))
+    expect house.hugo.send(honoring) fails e and says(e, "no promise")
+    house.promise(id, "Dessert")
+    expect house.hugo.send(honoring) fails e and says(e, "it's now Dessert")
+  })
+}
+
+test "a gesture is honored on a day from its promise until today" with scenarios {
+  play(() => {
+    var house = open_house()
+    id = house.record(day: date(2, 20))
+    house.promise(id, "Wine")
+    house.skip_to(date(3, 5))
+    expect house.honor(id, day: date(2, 28)) fails e and says(e, "promised on 1 March 2027")
+    expect house.honor(id, day: date(3, 6)) fails e and says(e, "hasn't come yet")
+    house.honor(id, day: date(3, 4))
+    expect house.summary(id).gesture?.honored_on == date(3, 4)
+  })
+}
+
+test "a desk that's left open turns to the new day at five" with scenarios, test_tabs {
+  play(() => {
+    house = open_house()
+    move_clock(22h + 57m)
+    tab = house.hugo.open_tab("/")
+    expect shows(tab, "Monday, March 1")
+    wait(5m)
+    expect shows(tab, "Tuesday, March 2")
+  })
+}
