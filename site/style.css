@@ -90,3 +90,12 @@ h2 { font-size: 1.35rem }
 .gesture { font: italic 1.25rem var(--font-heading); color: var(--primary-text) }
 .ticket button { position: relative }
 .ticket .muted { font-size: .85rem }
+
+/* The four steps of an apology */
+.track { display: grid; grid-template-columns: repeat(4, 1fr); margin: 0; padding: 0; list-style: none }
+.track li { position: relative; display: grid; justify-items: center; margin: 0; font-size: .85rem; color: var(--muted-foreground) }
+.track li + li::before { content: ""; position: absolute; top: 1.2rem; right: calc(50% + 1.6rem); width: calc(100% - 3.2rem); border-top: 2px dotted var(--border) }
+.track .mark { display: grid; place-items: center; width: 2.5rem; height: 2.5rem; margin-bottom: .3rem; border: 1px solid var(--border); border-radius: 50% }
+.track .done b { color: var(--foreground) }
+.track .done .mark { border-color: var(--primary); background: var(--primary); color: var(--primary-foreground) }
+.track li + .done::before { border-top: 2px solid var(--primary) }

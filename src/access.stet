@@ -47,6 +47,13 @@ pub fn guest(db: State, _user: User, id: Str) -> Guest {
   db.guests.get(id) else fail calls.not_found("That guest isn't in the book.")
 }
 
+// The newest come first.
+pub fn evenings_of(db: State, user: User, guest_id: Str) -> List<(Text, Evening)> {
+  _ = guest(db, user, guest_id)
+  theirs = db.evenings.all_with_key(it => it.guest, guest_id).to_list()
+  theirs.sorted_by(((_, evening)) => evening.complaint.day).reversed()
+}
+
 // Whether this person may correct something that was recorded with `stamp`.
 pub fn may_amend(user_id: Str, rank: Int, stamp: Stamp) -> Bool {
   stamp.by == user_id or may(rank, :call_guests)

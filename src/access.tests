@@ -15,7 +15,7 @@ test "each role is refused what isn't for it" with scenarios {
 // Each of these lists what the role may use after `except`, so that a new export is refused too.
 const not_for_hosts = """
   /_calls/* except /_calls/account/* /_calls/reset/* /_calls/session /_calls/sign_out /_calls/live
-  /_calls/evenings/* /_calls/desk/* /_calls/promises/honor
+  /_calls/evenings/* /_calls/desk/* /_calls/promises/honor /_calls/visits/*
   """
 
 const not_for_managers = """

@@ -17,6 +17,7 @@ import ./calling
 import ./menu { MenuItem }
 import ./people { invited }
 import ./promises
+import ./visits
 
 // Mora and Mateo are managers, and Hugo is a host.
 pub data House { owner: TestClient, mora: TestClient, mateo: TestClient, hugo: TestClient }
@@ -89,6 +90,11 @@ pub fn House.promise(self, id: Str, gesture: Str) {
 
 pub fn House.honor(self, id: Str, day: Date? = none) {
   @hugo.send(Server.promises.honor(Seen.of(@summary(id)), day else today()))
+}
+
+// Has Hugo record a full-price visit by this evening's guest.
+pub fn House.visit(self, id: Str, day: Date, bill: Pesos? = none) {
+  @hugo.send(Server.visits.record(@summary(id).guest.id, day, bill))
 }
 
 pub fn House.promised_in(self, month: Int) -> Int {

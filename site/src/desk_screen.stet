@@ -3,16 +3,18 @@ import calls
 import icons { Icon }
 import locale
 import ../../src/desk { Shelf }
-import ../../src/summaries { Summary }
+import ../../src/summaries { GuestName, Summary }
 import ./dates { short_day }
 import ./honor_dialog { HonorButton, HonorDialog }
 import ./layout { Shell }
 import ./parts { StageBadge }
+import ./visit_dialog { VisitButton, VisitDialog }
 
 view DeskScreen() at "/" in Shell {
   // This may be a phone number, so it's kept out of the address.
   var search = ""
   var honoring: Summary? = none
+  var visiting: GuestName? = none
   live everyone = await Server.desk.look_up("")
   live found = Server.desk.look_up(@search)
   live latest = calls.keep_previous(@found)
@@ -49,13 +51,18 @@ view DeskScreen() at "/" in Shell {
       <HonorButton summary={summary} on.click={@honoring = summary}/>
     }
   </ShelfOf>
-  <ShelfOf id="honored" title="Had their gesture, not back since" shelf={@shown.honored}/>
+  <ShelfOf id="honored" title="Had their gesture, not back since" shelf={@shown.honored}>
+    view footer(summary) {
+      <VisitButton guest={summary.guest} on.click={@visiting = summary.guest}/>
+    }
+  </ShelfOf>
   <ShelfOf id="others" title="Nothing owed" shelf={@shown.others}>
     view footer(summary) { <StageBadge stage={summary.stage}/> }
   </ShelfOf>
   if @honoring is some(summary) {
     <HonorDialog summary={summary} on.close={@honoring = none}/>
   }
+  if @visiting is some(guest) { <VisitDialog guest={guest} on.close={@visiting = none}/> }
 }
 
 view ShelfOf(title: Str, shelf: Shelf, footer: view(Summary), ...div) {

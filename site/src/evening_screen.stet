@@ -7,6 +7,7 @@ import ./gesture_card { GestureCard }
 import ./history_section { HistorySection }
 import ./layout { Shell }
 import ./parts { StageBadge }
+import ./track { Track }
 
 view EveningScreen(id: Text) at "/evenings/{id}" in Shell {
   live page = await Server.evenings.one(id)
@@ -27,6 +28,7 @@ view EveningScreen(id: Text) at "/evenings/{id}" in Shell {
   </header>
   <div class="main-and-side">
     <div class="stack">
+      <Track summary={@summary}/>
       <ComplaintCard id={id} complaint={@complaint} may_correct={@page.may_correct}/>
       if @summary.gesture is some(gesture) {
         <GestureCard page={@page} gesture={gesture}/>

@@ -7,9 +7,11 @@ import ../../src/promises
 import ../../src/summaries { PromisedGesture, Summary }
 import ./dates { short_day }
 import ./honor_dialog { HonorButton, HonorDialog }
+import ./visit_dialog { VisitButton, VisitDialog }
 
 pub view GestureCard(page: EveningPage, gesture: PromisedGesture) {
   var honoring: Summary? = none
+  var is_visiting = false
 
   <article class="card stack voucher" id="gesture">
     <hgroup>
@@ -22,6 +24,10 @@ pub view GestureCard(page: EveningPage, gesture: PromisedGesture) {
     <div class="row">
       if gesture.honored_on is none {
         <HonorButton class="primary" summary={page.summary} on.click={@honoring = page.summary}/>
+      } else if gesture.won_back_on is some(day) {
+        <p class="success">"They came back on {short_day(day)} and paid in full."</p>
+      } else {
+        <VisitButton class="primary" guest={page.summary.guest} on.click={@is_visiting = true}/>
       }
       if page.may_take_back {
         <TakeBackButton summary={page.summary} name={gesture.name}/>
@@ -30,6 +36,9 @@ pub view GestureCard(page: EveningPage, gesture: PromisedGesture) {
   </article>
   if @honoring is some(summary) {
     <HonorDialog summary={summary} on.close={@honoring = none}/>
+  }
+  if @is_visiting {
+    <VisitDialog guest={page.summary.guest} on.close={@is_visiting = false}/>
   }
 }
 

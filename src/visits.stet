@@ -1,0 +1,41 @@
+// The visits at which a guest paid in full, which are what wins them back.
+import calls
+import time { Date }
+import server/backend { Tx, User }
+import ../share/calendar { day_text }
+import ../share/money { Pesos }
+import ./access
+import ./account { name_of }
+import ./evenings
+import ./rows { Visit }
+import ./state { State }
+import ./summaries
+
+export mutation record(
+  user: User,
+  edit db: State,
+  edit tx: Tx,
+  guest_id: Text,
+  day: Date,
+  bill: Pesos?,
+) {
+  evenings.check_has_come(day, tx.now)
+  if not access.evenings_of(db, user, guest_id).any(((_, evening)) => evening.complaint.day < day) {
+    fail calls.invalid("A return visit has to be later than the bad evening.", field: "day")
+  }
+
+  if summaries.returns_of(db, guest_id).gesture_days.has(day) {
+    fail calls.invalid(
+      "They had a gesture on {day_text(day)}, so that visit wasn't at full price.",
+      field: "day",
+    )
+  }
+
+  if db.visits.get((guest_id, day)) is some(earlier) {
+    fail calls.invalid(
+      "{name_of(db, earlier.recorded.by)} has already recorded their visit of {day_text(day)}."
+    )
+  }
+
+  db.visits.insert((guest_id, day), Visit { bill, recorded: state.stamp(tx) })
+}
