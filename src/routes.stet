@@ -7,6 +7,7 @@ import ./budget
 import ./calling
 import ./desk
 import ./evenings
+import ./guests
 import ./menu
 import ./people
 import ./promises
@@ -28,6 +29,7 @@ pub fn add(edit router: backend.Router) {
   calling.add_routes(edit router)
   desk.add_routes(edit router)
   evenings.add_routes(edit router)
+  guests.add_routes(edit router)
   menu.add_routes(edit router)
   people.add_routes(edit router)
   promises.add_routes(edit router)

@@ -55,6 +55,7 @@ pub EveningIndexes is store.Indexes<Text, Evening> {
 pub type Event =
   | recorded
   | corrected
+  | guest_corrected
   | noted(Story)
   | call_taken
   | call_put_back

@@ -1,5 +1,5 @@
 // The visits at which a guest paid in full, which are what wins them back.
-import calls
+import calls { Seen }
 import time { Date }
 import server/backend { Tx, User }
 import ../share/calendar { day_text }
@@ -10,6 +10,21 @@ import ./evenings
 import ./rows { Visit }
 import ./state { State }
 import ./summaries
+
+pub data PaidVisit { guest_id: Text, day: Date, bill: Pesos? }
+
+pub data ListedVisit { visit: PaidVisit, recorded_by: Text, had_gesture: Bool, may_remove: Bool }
+
+// The newest come first.
+pub fn list(db: State, user: User, guest_id: Str) -> List<ListedVisit> {
+  gesture_days = summaries.returns_of(db, guest_id).gesture_days
+  db.visits.all().under(guest_id).reversed().to_list().map((((_, day), visit)) => ListedVisit {
+    visit: PaidVisit { guest_id, day, bill: visit.bill },
+    recorded_by: name_of(db, visit.recorded.by),
+    had_gesture: gesture_days.has(day),
+    may_remove: access.may_amend(user.id, user.role, visit.recorded),
+  })
+}
 
 export mutation record(
   user: User,
@@ -38,4 +53,12 @@ export mutation record(
   }
 
   db.visits.insert((guest_id, day), Visit { bill, recorded: state.stamp(tx) })
+}
+
+export mutation remove(edit db: State, edit tx: Tx, seen: Seen<PaidVisit>) {
+  key = (seen.value.guest_id, seen.value.day)
+  visit = db.visits.get(key) else return
+  access.permit_amending(tx, visit.recorded)
+  seen.check_unchanged(PaidVisit { ..seen.value, bill: visit.bill })
+  db.visits.remove(key)
 }

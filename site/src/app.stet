@@ -8,6 +8,7 @@ import ./budget_screen
 import ./calls_screen
 import ./desk_screen
 import ./evening_screen
+import ./guest_screen
 import ./people_screen
 import ./record_screen
 import ./reset_screens

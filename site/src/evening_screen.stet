@@ -1,4 +1,5 @@
 // One bad evening: what happened, how far its apology has come, and what to do next.
+import icons { Icon }
 import locale
 import ../../src/evenings
 import ./call_card { CallCard }
@@ -24,7 +25,12 @@ view EveningScreen(id: Text) at "/evenings/{id}" in Shell {
         " · Phone ends in {@summary.guest.last_four}"
       </p>
     </hgroup>
-    <StageBadge stage={@summary.stage}/>
+    <div class="row">
+      <StageBadge stage={@summary.stage}/>
+      <a class="button" href="/guests/{@summary.guest.id}">
+        <Icon name={icons.user}/>"Guest's page"
+      </a>
+    </div>
   </header>
   <div class="main-and-side">
     <div class="stack">

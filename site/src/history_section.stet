@@ -38,6 +38,7 @@ fn describe(event: Event) -> Text {
   match event {
     :recorded => "recorded the evening"
     :corrected => "corrected the entry"
+    :guest_corrected => "corrected the guest's details"
     :noted(_) => "added a note"
     :call_taken => "took the call"
     :call_put_back => "put the call back"

@@ -1,0 +1,61 @@
+// One guest's page: their bad evenings, their visits, and how to reach them.
+import calls { Edit }
+import server/backend { Tx, User }
+import ../share/phones { Phone }
+import ./access
+import ./rows { Guest, Name }
+import ./state { State }
+import ./summaries { GuestName, Summary, summary }
+import ./visits { ListedVisit }
+
+pub data Details { name: Name, phone: Phone }
+
+// Only those who may correct the details are sent them.
+pub data GuestPage {
+  guest: GuestName,
+  details: Details?,
+  evenings: List<Summary>,
+  visits: List<ListedVisit>,
+}
+
+export query one(user: User, db: State, id: Text) -> GuestPage {
+  name = access.guest(db, user, id).name
+  GuestPage {
+    guest: summaries.guest_name(db, id),
+    details: access.phone(db, user.role, id).map(phone => Details { name, phone }),
+    evenings: access.evenings_of(db, user, id).map(((key, evening)) => summary(db, key, evening)),
+    visits: visits.list(db, user, id),
+  }
+}
+
+export mutation correct(
+  user: User,
+  edit db: State,
+  edit tx: Tx,
+  id: Text,
+  change: Edit<Details>,
+) -> Details {
+  access.permit(tx.role, :call_guests)
+  name = access.guest(db, user, id).name
+  saved = Details {
+    name,
+    phone: access.phone(db, tx.role, id) else panic("every guest has a number"),
+  }
+
+  details = change.over(saved)
+  if details == saved { return details }
+  if access.guest_id_for(db, user, details.phone) is some(other_id) and other_id != id {
+    other = access.guest(db, user, other_id)
+    fail calls.invalid("That number is already in the book, as {other.name}'s.", field: "phone")
+  }
+
+  db.guests.put(id, Guest { name: details.name, last_four: phones.last_four(details.phone) })
+  db.contacts.put(id, access.sealed_contact(details.phone))
+
+  // A new name or number changes who can claim a promise, so it shows in each evening's history.
+  for (evening_id, _) in access.evenings_of(db, user, id) {
+    db.log(edit tx, evening_id, :guest_corrected)
+  }
+
+  details
+}
