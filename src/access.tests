@@ -16,7 +16,7 @@ test "each role is refused what isn't for it" with scenarios {
 const not_for_hosts = """
   /_calls/* except /_calls/account/* /_calls/reset/* /_calls/session /_calls/sign_out /_calls/live
   /_calls/evenings/* /_calls/desk/* /_calls/promises/honor /_calls/visits/*
-  /_calls/guests/one
+  /_calls/guests/one /_calls/book/*
   """
 
 const not_for_managers = """

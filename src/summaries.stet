@@ -1,4 +1,5 @@
 // What every screen shows of a bad evening. Hosts get these, so they hold no cost or whole number.
+import fields
 import time { Date }
 import ../share/calendar
 import ../share/complaints { Closing, Complaint }
@@ -17,6 +18,8 @@ pub data Summary {
   closing: Closing?,
   gesture: PromisedGesture?,
 }
+
+pub Summary is fields.Fields
 
 pub data GuestName { id: Text, name: Text, last_four: Text }
 

@@ -4,6 +4,7 @@ import calls { CallError }
 import site
 import ./layout { Doorway }
 import ./account_screen
+import ./book_screen
 import ./budget_screen
 import ./calls_screen
 import ./desk_screen

@@ -59,6 +59,7 @@ pub view Shell(children: view()) in Layout {
             <Icon name={icons.phone}/>"Calls"<WaitingCount/>
           </a>
         }
+        <a href="/book" aria-current={current("book")}><Icon name={icons.book_open}/>"The book"</a>
         if @me.may.has(:see_money) {
           <a href="/budget" aria-current={current("budget")}><Icon name={icons.wallet}/>"Budget"</a>
         }

@@ -1,0 +1,26 @@
+// Every bad evening, a page at a time.
+import text_search
+import extra/data_table { Query, ServerPage }
+import server/backend { User }
+import ./desk
+import ./state { State }
+import ./summaries { Summary }
+
+export query page(user: User, db: State, query: Query) -> ServerPage<Summary> {
+  (stages, problems) = (query.filter_values("stage"), query.filter_values("problem"))
+  var found = desk.matching(db, user, query.search)
+  found.retain(it => stages.is_empty() or stages.has(it.stage.name))
+  found.retain(it => problems.is_empty() or problems.has(it.complaint.problem.name))
+
+  order = query.order("-day")
+  found.reverse()
+  match order.field {
+    "guest" => found.sort_by(it => text_search.fold(it.guest.name))
+    "problem" => found.sort_by(it => it.complaint.problem.label)
+    "stage" => found.sort_by(it => Int(it.stage))
+    else => {}  // They're by day now, oldest first.
+  }
+
+  if order.is_descending { found.reverse() }
+  query.page_of(found)
+}

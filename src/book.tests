@@ -1,0 +1,42 @@
+import test_tabs
+import server/scenarios { wait }
+import ./house { date, open_house, read, shows }
+import ./main { play }
+
+test "the book lists every evening, and can be sorted, filtered and searched"
+    with scenarios, test_tabs {
+  play(() => {
+    house = open_house()
+    tab = house.hugo.open_tab("/book")
+    expect shows(tab, "No bad evenings have been recorded.")
+    house.promise(house.record("Beto", "4000-0002", day: date(2, 20), problem: :slow), "Wine")
+    _ = house.record("Cora", "4000-0003")
+    _ = house.record("Ángela", "4000-0001", day: date(2, 10), problem: :slow)
+    wait(3s)
+    expect read(tab, ".row-link") == ["Cora", "Beto", "Ángela"]
+    expect read(tab, "tbody td, tbody th")[5..10]
+      == ["Beto", "Feb 20, 2027", "Slow service", "Wine", "Promised"]
+
+    tab.visit("/book?sort=guest")
+    expect read(tab, ".row-link") == ["Ángela", "Beto", "Cora"]
+    tab.visit("/book?filter=stage:to_call")
+    expect read(tab, ".row-link") == ["Cora", "Ángela"]
+    tab.visit("/book?filter=stage:to_call,problem:slow")
+    expect read(tab, ".row-link") == ["Ángela"]
+    tab.visit("/book")
+    tab.type("Search", "0002")
+    wait(1s)
+    expect read(tab, ".row-link") == ["Beto"]
+  })
+}
+
+test "the second page starts where the first one ends" with scenarios, test_tabs {
+  play(() => {
+    house = open_house()
+    for day in 1..=27 { _ = house.record(day: date(2, day)) }
+    tab = house.hugo.open_tab("/book?page=2")
+    expect read(tab, ".row-link").size == 2
+      and shows(tab, "Feb 2, 2027")
+      and shows(tab, "Feb 1, 2027")
+  })
+}
