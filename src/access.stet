@@ -176,6 +176,11 @@ pub fn month(db: State, rank: Int, wanted: YearMonth) -> Month {
   db.month(wanted)
 }
 
+pub fn promises_in(db: State, user: User, wanted: YearMonth) -> List<(Text, Promise)> {
+  permit(user.role, :see_money)
+  db.promises.all().to_list().filter(((_, promise)) => promise.month == wanted)
+}
+
 pub fn cost(db: State, user: User, evening_id: Str) -> Pesos? {
   claim if result is not none { user.role >= Role.manager.rank() }
 

@@ -22,6 +22,7 @@ const not_for_hosts = """
 const not_for_managers = """
   /_calls/people/* /_calls/menu/* /_calls/budget/* except /_calls/people/list /_calls/people/invite
   /_calls/people/withdraw /_calls/people/set_disabled /_calls/menu/list /_calls/budget/balance
+  /_calls/budget/charges
   """
 
 const not_for_leavers = """

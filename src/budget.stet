@@ -1,12 +1,16 @@
 // Each month's budget, and what has been promised from it.
 import calls { Edit }
-import time { YearMonth }
+import fields
+import time { Date, YearMonth }
 import server/backend { Now, Tx, User }
 import ../share/calendar
 import ../share/money { Pesos, pesos }
+import ../share/stages { Stage }
 import ./access
+import ./account { name_of }
 import ./rows { Month }
 import ./state { State }
+import ./summaries
 
 pub data Balance { month: YearMonth, budget: Pesos, promised: Pesos, left: Pesos, may_set: Bool }
 
@@ -16,6 +20,34 @@ export query balance(user: User, db: State, now: Now, month: YearMonth?) -> Bala
   Month { budget, promised } = access.month(db, user.role, shown)
   may_set = access.may(user.role, :set_budget) and is_open(shown, now)
   Balance { month: shown, budget, promised, left: budget - promised, may_set }
+}
+
+pub data Charge {
+  evening_id: Text,
+  guest: Text,
+  day: Date,
+  manager: Text,
+  gesture: Text,
+  stage: Stage,
+  cost: Pesos,
+}
+
+pub Charge is fields.Fields
+
+// The promises that make up a month's total.
+export query charges(user: User, db: State, now: Now, month: YearMonth?) -> List<Charge> {
+  access.promises_in(db, user, month else calendar.month_of(now)).map(((id, promise)) => {
+    summary = summaries.summary(db, id, access.evening(db, user, id))
+    Charge {
+      evening_id: id,
+      guest: summary.guest.name,
+      day: calendar.day_of(promise.made.at),
+      manager: name_of(db, promise.made.by),
+      gesture: promise.name,
+      stage: summary.stage,
+      cost: promise.cost,
+    }
+  })
 }
 
 fn is_open(month: YearMonth, now: Moment) -> Bool {

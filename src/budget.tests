@@ -1,4 +1,4 @@
-import test_tabs
+import test_tabs { css }
 import server/scenarios
 import ./account { signed_in }
 import ./house { date, open_house, read, says, shows }
@@ -49,5 +49,28 @@ test "only an owner sets a budget, and only this month's or next month's"
       expect house.set_budget(5, month: date(month, 1).year_month()) fails e
         and says(e, "Only this month's")
     }
+  })
+}
+
+test "each month lists the promises that it paid for, whenever they're honored"
+    with scenarios, test_tabs {
+  play(() => {
+    var house = open_house()
+    (ana, beto) = (house.record("Ana", "4000-0001"), house.record("Beto", "4000-0002"))
+    house.promise(ana, "Dinner")
+    house.skip_to(date(3, 31))
+    house.promise(house.record("Cora", "4000-0003"), "Dessert")
+    house.skip_to(date(4, 1))
+    house.honor(ana)
+    house.promise(beto, "Wine")
+
+    tab = house.mateo.open_tab("/budget")
+    expect read(tab, "#ledger tbody tr > *")
+      == ["Beto", "Apr 1", "Mora", "Wine", "Promised", "$ 30.000"]
+    expect read(tab, ".stats dd") == ["$ 100.000", "$ 30.000", "$ 70.000"]
+    tab.click("Earlier month")
+    expect read(tab, "#ledger .row-link, #ledger .badge") == ["Cora", "Promised", "Ana", "Honored"]
+    expect read(tab, ".stats dd") == ["$ 100.000", "$ 80.000", "$ 20.000"]
+    expect tab.attribute(css(".bar span"), "style")?.contains("80%") == true
   })
 }

@@ -8,12 +8,14 @@ import ../../src/account
 import ../../src/budget { Balance }
 import ../../src/menu
 import ./layout { Shell }
+import ./ledger_section { LedgerSection }
 import ./menu_section { MenuSection }
 import ./parts { Bar, FormButtons, FormDialog, PesosField }
 
 view BudgetScreen(month: YearMonth? = none) at "/budget" in Shell {
   live me = await Server.account.me()
   live balance = await Server.budget.balance(month)
+  live charges = await Server.budget.charges(month)
   live items = await Server.menu.list()
   var is_setting = false
 
@@ -43,6 +45,7 @@ view BudgetScreen(month: YearMonth? = none) at "/budget" in Shell {
     </dl>
     <Bar part={@balance.promised} whole={@balance.budget}/>
   </div>
+  <LedgerSection charges={@charges}/>
   <MenuSection items={@items} may_edit={@me.may.has(:set_budget)}/>
   if @is_setting {
     <BudgetDialog balance={@balance} on.close={@is_setting = false}/>
