@@ -44,6 +44,9 @@ h2 { font-size: 1.35rem }
 .stats dd:first-of-type { font-family: var(--font-heading) }
 .bar { height: .6rem; border-radius: 1rem; background: var(--border); overflow: hidden }
 .bar > span { display: block; height: 100%; border-radius: inherit; background: var(--primary) }
+.bar-row { display: grid; grid-template-columns: 1fr auto auto; gap: .25rem .75rem; align-items: baseline }
+.bar-row .bar { grid-column: 1 / -1 }
+.rate { display: inline-grid; grid-template-columns: 7rem 2.8rem; align-items: center; gap: .5rem }
 
 /* Forms */
 .pair { display: grid; gap: 1rem; grid-template-columns: repeat(auto-fit, minmax(13rem, 1fr)) }

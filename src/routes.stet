@@ -13,6 +13,7 @@ import ./menu
 import ./people
 import ./promises
 import ./reset
+import ./results
 import ./state { database }
 import ./visits
 
@@ -36,6 +37,7 @@ pub fn add(edit router: backend.Router) {
   people.add_routes(edit router)
   promises.add_routes(edit router)
   reset.add_routes(edit router)
+  results.add_routes(edit router)
   visits.add_routes(edit router)
   backend.add_sign_out(edit router, database)
   router.background(() => account_mail.send_links(database))

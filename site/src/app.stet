@@ -13,6 +13,7 @@ import ./guest_screen
 import ./people_screen
 import ./record_screen
 import ./reset_screens
+import ./results_screen
 import ./sign_in { SignInForm }
 
 const config = site.Config {}

@@ -61,6 +61,9 @@ pub view Shell(children: view()) in Layout {
         }
         <a href="/book" aria-current={current("book")}><Icon name={icons.book_open}/>"The book"</a>
         if @me.may.has(:see_money) {
+          <a href="/results" aria-current={current("results")}>
+            <Icon name={icons.trending_up}/>"Results"
+          </a>
           <a href="/budget" aria-current={current("budget")}><Icon name={icons.wallet}/>"Budget"</a>
         }
         if @me.may.has(:invite_hosts) {
