@@ -7,17 +7,22 @@
   --font-heading: "Iowan Old Style", "Palatino Linotype", Georgia, "Liberation Serif", serif;
   --leather: #2c1416;
   --brass: #dcb573;
-  --paper: light-dark(#faf6ef, #171312);
+  --background: light-dark(#faf7f1, #171312);
+  --font-size: 15px;
 }
 
-body { background: var(--paper) }
 h1 { font-size: 2.1rem }
-h2 { font-size: 1.35rem }
+h2 { font: 600 1.4rem / 1.25 var(--font-heading) }
+.card p { margin: 0 }
+.flow > section, .columns > section { border-top: 1px solid var(--brass) }
 
 /* The frame */
 .shell > header, .shell > header > nav { background: var(--leather) }
-.brand { font-family: var(--font-heading); font-size: 1.15rem }
+.brand { font-family: var(--font-heading); font-size: 1.15rem; line-height: 1.15 }
+.shell > header nav a { color: #e3d3c3 }
+.shell.side > header nav a:is(:hover, [aria-current]) { background: #ffffff14; color: white }
 .brand svg, .shell > header [aria-current] svg { color: var(--brass) }
+.count { margin-inline-start: auto; background: var(--brass); color: var(--leather) }
 .account { flex-wrap: nowrap; justify-content: space-between }
 .account > a { display: flex; align-items: center; gap: .6rem; color: inherit; text-decoration: none }
 .account small { display: block; color: var(--muted-foreground); text-transform: capitalize }
@@ -41,6 +46,7 @@ h2 { font-size: 1.35rem }
 }
 
 /* Figures */
+.stats > div { padding-top: 0; border: 0 }
 .stats dd:first-of-type { font-family: var(--font-heading) }
 .bar { height: .6rem; border-radius: 1rem; background: var(--border); overflow: hidden }
 .bar > span { display: block; height: 100%; border-radius: inherit; background: var(--primary) }
@@ -55,7 +61,7 @@ h2 { font-size: 1.35rem }
 .choices label:has(:checked) { border-color: var(--primary); background: color-mix(in srgb, var(--primary) 9%, transparent) }
 
 /* An evening */
-.badge.promised { background: light-dark(#f6e6bf, #4a3813); color: light-dark(#5f4306, #f3d99c) }
+.badge.promised { background: light-dark(#eee3f5, #3a2847); color: light-dark(#59307a, #dcc2f0) }
 .badge.honored { background: light-dark(#dde9f6, #1d3247); color: light-dark(#1d4670, #b5d3f2) }
 .main-and-side { display: grid; gap: 2rem; align-items: start }
 .story { white-space: pre-wrap; overflow-wrap: anywhere }
@@ -63,22 +69,27 @@ h2 { font-size: 1.35rem }
 .history li { position: relative; margin: 0 0 0 .3rem; padding: 0 0 1rem 1.1rem; border-left: 1px solid var(--border) }
 .history li:last-child { border-color: transparent; padding-bottom: 0 }
 .history li::before { content: ""; position: absolute; top: .45rem; left: -.3rem; width: .55rem; height: .55rem; border-radius: 50%; background: var(--brass) }
-.history p, .history blockquote { margin: 0 }
+.history p { margin: 0 }
+.history blockquote { margin: .3rem 0; padding: .5rem .7rem; border: 1px solid var(--border); border-radius: var(--radius); background: var(--card); color: inherit }
+.main-and-side form { max-width: none }
+.main-and-side .stack > form > footer { padding-top: 0; border: 0 }
 
 @media (min-width: 68rem) {
   .main-and-side { grid-template-columns: minmax(0, 1fr) 19rem }
 }
 
 /* Cards in a grid, for calls and for promises */
+.shelf { --gap: .75rem; margin-top: 2rem }
 .tickets { display: grid; gap: 1rem; grid-template-columns: repeat(auto-fill, minmax(min(100%, 18rem), 1fr)); margin: 0; padding: 0; list-style: none }
 .ticket { position: relative; display: flex; flex-direction: column; gap: .4rem; margin: 0; overflow-wrap: anywhere }
 .ticket h3 { font: 600 1.2rem var(--font-heading) }
+.ticket > .row:first-child { flex-wrap: nowrap; align-items: baseline }
+.ticket .end { flex: none }
 .ticket h3 a { color: inherit; text-decoration: none }
 .ticket > :last-child { margin-top: auto; padding-top: .4rem }
 .ticket:has(.cover:hover) { border-color: var(--primary) }
 .cover::after { content: ""; position: absolute; inset: 0 }
 .excerpt { display: -webkit-box; -webkit-box-orient: vertical; -webkit-line-clamp: 2; overflow: hidden }
-.count { margin-inline-start: auto; background: var(--brass); color: var(--leather) }
 
 /* A call and its gesture */
 .offers label { flex: 1 1 13rem }
@@ -88,11 +99,11 @@ h2 { font-size: 1.35rem }
 .voucher { border-top: 3px solid var(--brass) }
 
 /* The front desk */
-.look-up { min-height: 3.25rem; font-size: 1.1rem; background: var(--card) }
-.look-up input { font-size: inherit }
+.look-up { width: 100%; min-height: 3.25rem; font-size: 1.1rem }
 .gesture { font: italic 1.25rem var(--font-heading); color: var(--primary-text) }
 .ticket button { position: relative }
 .ticket .muted { font-size: .85rem }
+.ticket .muted + .muted { margin-top: -.3rem }
 
 /* The four steps of an apology */
 .track { display: grid; grid-template-columns: repeat(4, 1fr); margin: 0; padding: 0; list-style: none }

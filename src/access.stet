@@ -83,7 +83,7 @@ pub fn evening_to_call(db: State, user: User, tx: Tx, id: Str) -> Evening {
   permit(tx.role, :call_guests)
   if db.promises.get(id) is some(promise) {
     fail calls.invalid(
-      "{name_of(db, promise.made.by)} has already promised {promise.name} for this evening, and an evening gets one gesture."
+      "{name_of(db, promise.made.by)} has already promised “{promise.name}” for this evening, and an evening gets one gesture."
     )
   }
 
@@ -111,7 +111,7 @@ pub fn promise_to_honor(db: State, _user: User, id: Str) -> Promise {
   if promise.honored is some(honor) {
     (day, host) = (day_text(honor.day), name_of(db, honor.recorded.by))
     fail calls.invalid(
-      "{promise.name} was already honored on {day}, by {host}. Don't give it again."
+      "“{promise.name}” was already honored on {day}, by {host}. Don't give it again."
     )
   }
 

@@ -59,7 +59,7 @@ test "a host whose colleague got there first is told who, and when" with scenari
     house.honor(id)
     wait(3s)
     tab.click("Mark it honored")
-    expect shows(tab, "Wine was already honored on 1 March 2027, by Hugo. Don't give it again.")
+    expect shows(tab, "“Wine” was already honored on 1 March 2027, by Hugo. Don't give it again.")
     expect house.owner.send(Server.promises.take_back(Seen.of(house.summary(id)))) fails e
       and says(e, "has been honored")
   })
@@ -75,7 +75,7 @@ test "a gesture that was taken back or swapped since the host saw it isn't honor
     honoring = Server.promises.honor(dinner, date(3, 1))
     expect house.hugo.send(honoring) fails e and says(e, "no promise")
     house.promise(id, "Dessert")
-    expect house.hugo.send(honoring) fails e and says(e, "it's now Dessert")
+    expect house.hugo.send(honoring) fails e and says(e, "it's now “Dessert”")
   })
 }
 

@@ -53,7 +53,7 @@ pub fn check_not_compensated(db: State, id: Str, evening: Evening, set_apart: [T
     gesture = other.summary.gesture else continue
     if set_apart.has(other.summary.id) { continue }
     fail calls.invalid(
-      "This may be the evening for which {gesture.promised_by} promised {other.summary.guest.name} {gesture.name}. Confirm that it isn't, or close this one as the same party."
+      "This may be the evening for which {gesture.promised_by} promised {other.summary.guest.name} “{gesture.name}”. Confirm that it isn't, or close this one as the same party."
     )
   }
 }

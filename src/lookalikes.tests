@@ -12,12 +12,12 @@ test "a second guest from one table gets a gesture only if it was another party"
     expect read(tab, "#lookalikes p") == ["Ana, Mar 1 was at the same table. It has no gesture."]
     house.promise(ana, "Wine")
     wait(3s)
-    expect read(tab, "#lookalikes p") == ["Ana, Mar 1 was at the same table. Mora promised Wine."]
+    expect read(tab, "#lookalikes p") == ["Ana, Mar 1 was at the same table. Mora promised “Wine”."]
 
     tab.click("Take this call")
     tab.click("Dessert")
     tab.click("Promise it")
-    expect shows(tab, "This may be the evening for which Mora promised Ana Wine.")
+    expect shows(tab, "This may be the evening for which Mora promised Ana “Wine”.")
     tab.click("This isn't the same occasion as Ana's on Mar 1")
     tab.click("Promise it")
     expect house.promised_in(3) == 40_000

@@ -28,7 +28,7 @@ export mutation make(
     "The owner has just changed the menu. Look at it again.",
   )
   gesture = access.gesture(db, tx.role, gesture_id)
-  if not gesture.is_offered { fail calls.invalid("{gesture.name} is no longer offered.") }
+  if not gesture.is_offered { fail calls.invalid("“{gesture.name}” is no longer offered.") }
 
   month = calendar.month_of(tx.now)
   db.months.put(month, charged(access.month(db, tx.role, month), gesture.cost))
@@ -66,7 +66,7 @@ export mutation honor(user: User, edit db: State, edit tx: Tx, seen: Seen<Summar
   current = summary(db, id, access.evening(db, user, id))
   seen.check_unchanged(
     current,
-    "This promise has changed, and it's now {promise.name} for {current.guest.name}. Cancel, and open it again.",
+    "This promise has changed, and it's now “{promise.name}” for {current.guest.name}. Cancel, and open it again.",
   )
   evenings.check_has_come(day, tx.now)
   promised_on = calendar.day_of(promise.made.at)

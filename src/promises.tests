@@ -37,7 +37,7 @@ test "an evening gets one gesture, from the manager who has its call" with scena
     house.mora.send(house.promising(id, "Wine"))
     for manager in [copy house.mora, copy house.mateo] {
       expect manager.send(house.promising(id, "Dessert")) fails e
-        and says(e, "Mora has already promised Wine")
+        and says(e, "Mora has already promised “Wine”")
       expect house.take_call(manager, id) fails e and says(e, "an evening gets one gesture")
     }
 
@@ -112,7 +112,7 @@ test "a manager takes back their own slip, and a colleague can't" with scenarios
     tab.click("Promise it")
     expect house.promised_in(3) == 10_000
     expect read(tab, ".history p")[2..]
-      == ["Mora promised Dinner", "Mora took back Dinner", "Mora promised Dessert"]
+      == ["Mora promised “Dinner”", "Mora took back “Dinner”", "Mora promised “Dessert”"]
   })
 }
 

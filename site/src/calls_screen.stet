@@ -28,7 +28,7 @@ view CallsScreen() at "/calls" in Shell {
 view CallGroup(title: Str, calls: [QueuedCall], ...div) {
   if calls.is_empty() { return }
 
-  <div class="stack" ...>
+  <div class="stack shelf" ...>
     <h2>{title}</h2>
     <ul class="tickets">
       for call in calls key call.summary.id { <CallTicket call={call}/> }

@@ -27,16 +27,14 @@ view DeskScreen() at "/" in Shell {
       <Icon name={icons.notebook_pen}/>"Record a bad evening"
     </a>
   </header>
-  <div class="input look-up">
-    <Icon name={icons.search}/>
-    <input
-      type="search"
-      aria-label="Find a guest"
-      placeholder="Name, phone or its last 4 digits"
-      data-never-store=""
-      value={edit @search}
-    />
-  </div>
+  <input
+    class="look-up"
+    type="search"
+    aria-label="Find a guest"
+    placeholder="Name, phone or its last 4 digits"
+    data-never-store=""
+    value={edit @search}
+  />
   if @shown.promised.total + @shown.honored.total + @shown.others.total == 0 {
     <p class="empty">
       if @search.is_blank() {
@@ -57,7 +55,12 @@ view DeskScreen() at "/" in Shell {
     }
   </ShelfOf>
   <ShelfOf id="others" title="Nothing owed" shelf={@shown.others}>
-    view footer(summary) { <StageBadge stage={summary.stage}/> }
+    view footer(summary) {
+      <StageBadge stage={summary.stage}/>
+      if summary.stage is :won_back {
+        <VisitButton guest={summary.guest} on.click={@visiting = summary.guest}/>
+      }
+    }
   </ShelfOf>
   if @honoring is some(summary) {
     <HonorDialog summary={summary} on.close={@honoring = none}/>
@@ -68,7 +71,7 @@ view DeskScreen() at "/" in Shell {
 view ShelfOf(title: Str, shelf: Shelf, footer: view(Summary), ...div) {
   if shelf.total == 0 { return }
 
-  <div class="stack" ...>
+  <div class="stack shelf" ...>
     <h2>"{title} " <span class="muted">"{shelf.total}"</span></h2>
     <ul class="tickets">
       for summary in shelf.newest {

@@ -49,7 +49,7 @@ view TakeBackButton(summary: Summary, name: Text) {
       seen = Seen.of(summary)
       detail = "This is for a slip. Hosts will no longer find the promise, and its cost goes back to the month it was made in."
       if await dialog.confirm(
-        "Take back {name}?",
+        "Take back “{name}”?",
         detail: detail,
         accept: "Take it back",
         is_destructive: true,

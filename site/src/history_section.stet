@@ -45,8 +45,8 @@ fn describe(event: Event) -> Text {
     :no_answer => "called, and got no answer"
     :closed(closing) => "closed it: {closing.label}"
     :reopened => "reopened it"
-    :promised(gesture) => "promised {gesture}"
-    :taken_back(gesture) => "took back {gesture}"
+    :promised(gesture) => "promised “{gesture}”"
+    :taken_back(gesture) => "took back “{gesture}”"
     :honored(day) => "marked it honored on {short_day(day)}"
   }
 }

@@ -25,7 +25,7 @@ pub view HonorDialog(summary: Summary, on.close) {
     <form
       on.submit={
         await Server.promises.honor(Seen.of(summary), form)
-        toasts.show("{gesture.name} is honored.", kind: :success)
+        toasts.show("“{gesture.name}” is honored.", kind: :success)
         on.close()
       }
     >

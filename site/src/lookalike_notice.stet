@@ -30,7 +30,7 @@ table reason(likeness: Likeness) -> Str {
 
 fn outcome(other: Lookalike) -> Text {
   if other.summary.gesture is some(gesture) {
-    return "{gesture.promised_by} promised {gesture.name}."
+    return "{gesture.promised_by} promised “{gesture.name}”."
   }
 
   if other.summary.caller is some(caller) {

@@ -23,7 +23,7 @@ view Offers(id: Text, items: List<MenuItem>, left: Int, children: view()) {
 
   <form on.submit={await Server.promises.make(id, @decision.seen, form)}>
     <fieldset class="choices offers" name="gesture_id">
-      <legend>"What did you promise? {pesos(left)} is left this month."</legend>
+      <legend>"What will you promise? {pesos(left)} is left this month."</legend>
       for item in items if item.terms.is_offered {
         is_too_dear = item.terms.cost > left
         <label>
