@@ -54,6 +54,8 @@ fn ten_digits(national: Str) -> Text? {
 }
 
 fn without_fifteen(number: Str) -> Text? {
+  require number.size == 12
+
   for area_size in 2..=4 {
     if number[area_size..].strip_prefix("15") is some(local) {
       return "{number[..area_size]}{local}"

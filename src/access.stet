@@ -27,6 +27,10 @@ table refusal(permission: Permission) -> Str {
 
 pub fn may(rank: Int, permission: Permission) -> Bool { rank >= lowest_role(permission).rank() }
 
+// A host has none of the permissions, and a manager can't raise their own budget or role.
+claim every permission: Permission { not may(Role.host.rank(), permission) }
+claim not may(Role.manager.rank(), :set_budget) and not may(Role.manager.rank(), :give_roles)
+
 pub fn permit(rank: Int, permission: Permission) {
   if not may(rank, permission) { fail calls.forbidden(refusal(permission)) }
 }

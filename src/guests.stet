@@ -53,9 +53,6 @@ export mutation correct(
   db.contacts.put(id, access.sealed_contact(details.phone))
 
   // A new name or number changes who can claim a promise, so it shows in each evening's history.
-  for (evening_id, _) in access.evenings_of(db, user, id) {
-    db.log(edit tx, evening_id, :guest_corrected)
-  }
-
+  db.log_for_guest(edit tx, id, :guest_corrected)
   details
 }

@@ -102,7 +102,10 @@ pub fn promises_stay(before: State, after: State, tx: Tx) -> Bool {
 
 // If its date could be changed, the same evening could be recorded and compensated again.
 pub fn promised_evenings_are_fixed(before: State, after: State) -> Bool {
-  after.evenings.all_changes(before.evenings, (id, _, _) => not before.promises.has(id))
+  after.evenings.all_changes(
+    before.evenings,
+    (id, was, _) => was is none or not before.promises.has(id),
+  )
 }
 
 // A manager's promise may add a month's row, but only with the budget that it had anyway.

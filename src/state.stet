@@ -159,6 +159,21 @@ pub fn State.log(edit self, edit tx: saved_state.Tx, evening_id: Str, take event
   @history.insert((evening_id, tx.new_id()), Line { stamp: stamp(tx), event })
 }
 
+// Adds the same line to the history of each of a guest's evenings.
+pub fn State.log_for_guest(edit self, edit tx: saved_state.Tx, guest_id: Str, take event: Event) {
+  (line_id, line) = (tx.new_id(), Line { stamp: stamp(tx), event })
+  spec earlier = @history
+  for evening_id in @evenings.all_with_key(it => it.guest, guest_id).keys() {
+    // So far, the history has only gained copies of this line.
+    invariant every key: (Text, Text) {
+      @history.row(key) == earlier.row(key)
+        or (earlier.row(key) is none and @history.row(key) == line)
+    }
+
+    @history.insert((evening_id, line_id), line)
+  }
+}
+
 pub fn stamp(tx: saved_state.Tx) -> Stamp { Stamp { by: tx.user_id, at: tx.now } }
 
 // A month that has no row yet has the latest earlier budget, and nothing promised from it.

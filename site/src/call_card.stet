@@ -1,5 +1,5 @@
 // The call to the guest: taking it, making it, and writing down how it ended.
-import calls { Seen }
+import calls
 import icons { Icon }
 import widgets/dialog
 import ../../share/complaints { Closing }
@@ -32,29 +32,34 @@ pub view CallCard(page: EveningPage) {
     } else {
       <h2>"Waiting for a manager's call"</h2>
       <p>"Nothing has been promised yet."</p>
-      if page.may_call {
-        <div>
-          <button class="primary" on.click={await Server.calling.take_call(Seen.of(@summary))}>
-            <Icon name={icons.phone}/>"Take this call"
-          </button>
-        </div>
-      }
+      if page.may_call { <TakeButton summary={@summary}/> }
     }
   </article>
 }
 
+view TakeButton(summary: Summary) {
+  live decision = calls.deciding_on(summary)
+
+  <div>
+    <button class="primary" on.click={await Server.calling.take_call(@decision.seen)}>
+      <Icon name={icons.phone}/>"Take this call"
+    </button>
+  </div>
+}
+
 view TakeOverButton(summary: Summary, caller: Text) {
+  live decision = calls.deciding_on(summary)
+
   <div>
     <button
       on.click={
-        seen = Seen.of(summary)
         detail = "Check with {caller} first. They may already have offered something on the phone."
         if await dialog.confirm(
           "Take over from {caller}?",
           detail: detail,
           accept: "Take it over",
         ) {
-          await Server.calling.take_call(seen)
+          await Server.calling.take_call(@decision.seen)
         }
       }
     >

@@ -1,5 +1,5 @@
 // An evening's gesture, and what's left to do about it.
-import calls { Seen }
+import calls
 import widgets/dialog
 import ../../share/money { pesos }
 import ../../src/evenings { EveningPage }
@@ -43,10 +43,11 @@ pub view GestureCard(page: EveningPage, gesture: PromisedGesture) {
 }
 
 view TakeBackButton(summary: Summary, name: Text) {
+  live decision = calls.deciding_on(summary)
+
   <button
     class="ghost"
     on.click={
-      seen = Seen.of(summary)
       detail = "This is for a slip. Hosts will no longer find the promise, and its cost goes back to the month it was made in."
       if await dialog.confirm(
         "Take back “{name}”?",
@@ -54,7 +55,7 @@ view TakeBackButton(summary: Summary, name: Text) {
         accept: "Take it back",
         is_destructive: true,
       ) {
-        await Server.promises.take_back(seen)
+        await Server.promises.take_back(@decision.seen)
       }
     }
   >

@@ -1,5 +1,5 @@
 // One guest: each of their bad evenings, and each time that they've paid in full since.
-import calls { Seen }
+import calls
 import editing { Draft }
 import icons { Icon }
 import locale
@@ -68,6 +68,7 @@ view EveningCard(summary: Summary) {
 
 view VisitRow(listed: ListedVisit) {
   live day = locale.date(listed.visit.day)
+  live decision = calls.deciding_on(listed.visit)
 
   <li>
     <div>
@@ -86,13 +87,12 @@ view VisitRow(listed: ListedVisit) {
         class="ghost icon"
         aria-label="Remove the visit of {@day}"
         on.click={
-          seen = Seen.of(listed.visit)
           if await dialog.confirm(
             "Remove the visit of {@day}?",
             accept: "Remove",
             is_destructive: true,
           ) {
-            await Server.visits.remove(seen)
+            await Server.visits.remove(@decision.seen)
           }
         }
       >

@@ -24,6 +24,7 @@ pub view HonorDialog(summary: Summary, on.close) {
   <FormDialog title="Honor {summary.guest.name}'s gesture" on.close={on.close()}>
     <form
       on.submit={
+        // allow(unchecked-edit): No refresh changes `summary`, and the day only suggests today.
         await Server.promises.honor(Seen.of(summary), form)
         toasts.show("“{gesture.name}” is honored.", kind: :success)
         on.close()

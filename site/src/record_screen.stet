@@ -21,6 +21,7 @@ view RecordScreen() at "/record" in Shell {
   <form
     class="card form-card"
     on.submit={
+      // allow(unchecked-edit): This only adds an evening, and suggests today for it.
       id = await Server.evenings.record(form)
       toasts.show("It's in the book, and in the managers' calls.", kind: :success)
       router.replace("/evenings/{id}")

@@ -19,6 +19,7 @@ pub view VisitDialog(guest: GuestName, on.close) {
   <FormDialog title="{guest.name} came back and paid in full" on.close={on.close()}>
     <form
       on.submit={
+        // allow(unchecked-edit): This only adds a visit, and suggests today for it.
         await Server.visits.record(guest.id, form)
         toasts.show("The visit is in the book.", kind: :success)
         on.close()
