@@ -1,0 +1,164 @@
+// What happens between people: acting at the same moment, lost replies and restarts.
+import calls { Edit, ExportCall, Seen }
+import tasks
+import test_tabs
+import server/scenarios { TestClient, kill, power_loss, start, wait }
+import ./budget
+import ./calling
+import ./evenings
+import ./house { date, open_house, read, says, shows }
+import ./main { play }
+import ./promises
+import ./rows { Event }
+
+// Sends the calls together, and returns how many were accepted. The rest have to be refused with a
+// reason, and not by a broken rule.
+fn accepted(attempts: List<(TestClient, ExportCall<()>)>) -> Int {
+  statuses = tasks.map_index(attempts.size, i => attempts[i].0.post_call(attempts[i].1).status())
+  expect statuses.all(status => status == 200 or status == 400)
+  statuses.count(status => status == 200)
+}
+
+fn events(reader: TestClient, id: Str) -> List<Event> {
+  reader.send(Server.evenings.one(id)).history.map(line => copy line.event)
+}
+
+test "of two hosts who record one evening at once, one is refused" with scenarios {
+  play(() => {
+    house = open_house()
+    simulate(only: [], () => {
+      _ = tasks.all(
+        () => house.record("Marta", "4321-5678") catch e { Text(e.message) },
+        () => house.record("M. Paz", "+54 9 11 4321 5678") catch e { Text(e.message) },
+      )
+      expect house.mora.send(Server.calling.queue()).size == 1
+    })
+  })
+}
+
+test "of three managers who take a call and promise at once, one does" with scenarios {
+  play(() => {
+    house = open_house()
+    id = house.record()
+    managers = [copy house.mora, copy house.mateo, copy house.owner]
+    (taking, promising) =
+      (Server.calling.take_call(Seen.of(house.summary(id))), house.promising(id, "Wine"))
+    simulate(only: [], () => {
+      expect accepted(managers.map(manager => (copy manager, copy taking))) == 1
+      expect accepted(managers.map(manager => (copy manager, copy promising))) == 1
+      expect house.promised_in(3) == 30_000
+    })
+  })
+}
+
+test "two managers can't both spend the last of the budget" with scenarios {
+  play(() => {
+    house = open_house()
+    (ana, beto) = (house.record("Ana", "4000-0001"), house.record("Beto", "4000-0002"))
+    house.take_call(house.mora, ana)
+    house.take_call(house.mateo, beto)
+    simulate(only: [], () => {
+      expect accepted([
+        (copy house.mora, house.promising(ana, "Dinner")),
+        (copy house.mateo, house.promising(beto, "Dinner")),
+      ]) == 1
+      expect house.promised_in(3) == 70_000
+    })
+  })
+}
+
+test "two managers can't each compensate a guest from one table unawares" with scenarios {
+  play(() => {
+    house = open_house()
+    (ana, beto) = (
+      house.record("Ana", "4000-0001", at_table: 7),
+      house.record("Beto", "4000-0002", at_table: 7),
+    )
+    house.take_call(house.mora, ana)
+    house.take_call(house.mateo, beto)
+    simulate(only: [], () => {
+      expect accepted([
+        (copy house.mora, house.promising(ana, "Wine")),
+        (copy house.mateo, house.promising(beto, "Wine")),
+      ]) == 1
+    })
+  })
+}
+
+test "a gesture is honored once or taken back, when all of those are tried at once" with scenarios {
+  play(() => {
+    house = open_house()
+    id = house.record()
+    house.promise(id, "Wine")
+    seen = Seen.of(house.summary(id))
+    honoring = Server.promises.honor(seen, date(3, 1))
+    simulate(only: [], () => {
+      expect accepted([
+        (copy house.hugo, copy honoring),
+        (copy house.mateo, copy honoring),
+        (copy house.mora, Server.promises.take_back(seen)),
+      ]) == 1
+      is_honored = house.summary(id).stage is :honored
+      expect house.promised_in(3) == if is_honored { 30_000 } else { 0 }
+    })
+  })
+}
+
+test "a budget that's set from an old screen doesn't undo a newer one" with scenarios {
+  play(() => {
+    house = open_house()
+    house.set_budget(200_000)
+    stale = Server.budget.set(date(3, 1).year_month(), Edit.of(100_000, 150_000))
+    expect house.owner.send(stale) fails e and says(e, "changed")
+  })
+}
+
+test "a promise and its honoring each happen once when their replies are lost"
+    with scenarios, test_tabs {
+  play(() => {
+    house = open_house()
+    id = house.record()
+    tab = house.mora.open_tab("/evenings/{id}")
+    tab.click("Take this call")
+    tab.click("Wine")
+    tab.set_network(:lost_reply(1))
+    tab.click("Promise it")
+    wait(20s)
+    tab.click("Honor Marta's gesture")
+    tab.set_network(:lost_reply(1))
+    tab.click("Mark it honored")
+    wait(3s)
+    expect shows(tab, "“Wine” is honored.") and read(tab, ".form-error").is_empty()
+    expect events(house.hugo, id)
+      == [:recorded, :call_taken, :promised("Wine"), :honored(date(3, 1))]
+    expect house.promised_in(3) == 30_000
+  })
+}
+
+test "a restart or a power cut forgets neither a promise nor that it was honored" with scenarios {
+  play(() => {
+    house = open_house()
+    id = house.record()
+    house.promise(id, "Dinner")
+    kill()
+    start([])
+    expect house.record(phone: "15 4321 5678") fails e and says(e, "already recorded")
+    house.honor(id)
+    power_loss()
+    start([])
+    expect house.honor(id) fails e and says(e, "already honored")
+    expect house.promised_in(3) == 70_000
+  })
+}
+
+test "a promise at one in the morning on the 1st is paid for by the month before" with scenarios {
+  play(() => {
+    var house = open_house()
+    house.skip_to(date(3, 31))
+    scenarios.move_clock(19h)
+    house.promise(house.record("Ana", "4000-0001"), "Dinner")
+    scenarios.move_clock(4h)
+    house.promise(house.record("Beto", "4000-0002"), "Wine")
+    expect (house.promised_in(3), house.promised_in(4)) == (70_000, 30_000)
+  })
+}
