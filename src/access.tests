@@ -1,9 +1,21 @@
+import calls { Edit, Seen }
+import test_tabs
 import server/access_test { Customer }
 import server/scenarios { anonymous }
 import server/two_worlds
 import ./account { signed_in }
+import ./guests
+import ./house { House, date, open_house }
 import ./main { play }
+import ./menu
 import ./people { invited }
+import ./promises
+import ../share/complaints { Problem }
+import ../share/phones { Phone }
+import ./rows { Name }
+import ./evenings
+import ./calling
+import ./visits
 
 // The whole house shares one book, so this tests the roles, and that a visitor sees none of it. It
 // finds each export by itself.
@@ -38,6 +50,10 @@ fn set_up_staff(name: Str) -> Customer {
   expect signed_out.post("/_calls/sign_out", "").status() == 204
   (leaver, leaver_id) = invited("left-{name}", :manager)
   owner.send(Server.people.set_disabled(leaver_id, true))
+  fill_book(
+    House { owner: copy owner, mora: copy manager, mateo: copy manager, hugo: copy host },
+    name,
+  )
   Customer {
     people: [owner, copy manager, copy host],
     refused: [
@@ -49,19 +65,87 @@ fn set_up_staff(name: Str) -> Customer {
   }
 }
 
+// Gives the test something to try each export on.
+fn fill_book(house: House, name: Str) {
+  guest = Name.of("Guest of {name}") else panic("that's a name")
+  phone: Phone = if name == access_test.names[0] { "4000-0001" } else { "4000-0002" }
+  ids = Problem.all.map(
+    problem => house.record(
+      guest,
+      phone,
+      day: date(1, 1 + Int(problem)),
+      at_table: 7,
+      problem: problem,
+    )
+  )
+  house.visit(ids[0], date(2, 1), bill: 50_000)
+}
+
 // ## Secrets
 // Each of these plays a scene twice, changing only a secret, and fails if any route then sends an
 // outsider something different.
 
+// A host tries the writes that two_worlds can't make up by itself.
+fn try_writes(house: House, id: Str) {
+  seen = Seen.of(house.summary(id))
+  details = guests.Details { name: "Marta", phone: "4000-0000" }
+  (host, guest_id, complaint) = (house.hugo, seen.value.guest.id, seen.value.complaint)
+  _ = host.post_call(Server.guests.correct(guest_id, Edit.of(details, details)))
+  _ = host.post_call(Server.evenings.correct(id, Edit.of(complaint, complaint)))
+  _ = host.post_call(Server.calling.put_back(id, true))
+  _ = host.post_call(Server.calling.close(id, :apology))
+  _ = host.post_call(Server.calling.reopen(id))
+  _ = host.post_call(Server.promises.make(id, Seen.of([]), house.gesture("Wine").id, []))
+  _ = host.post_call(Server.promises.take_back(seen))
+  _ = host.post_call(Server.promises.honor(seen, date(3, 1)))
+  _ = host.post_call(Server.visits.record(guest_id, date(2, 28), none))
+}
+
 test "a host can't tell what a colleague's email address is" with scenarios {
   set_time_limit(5m)
   two_worlds.run(play, worlds => {
-    (owner, (bo, _)) = (signed_in("owner"), invited("bo"))
+    house = open_house()
     _ = worlds.secretly_either(
-      owner: owner,
-      outsiders: [bo, anonymous()],
-      () => owner.post_call(Server.people.invite("Ann", "ann@example.com", :host)),
-      () => owner.post_call(Server.people.invite("Ann", "amy@example.com", :host)),
+      owner: house.owner,
+      outsiders: [copy house.hugo, anonymous()],
+      () => house.owner.post_call(Server.people.invite("Ann", "ann@example.com", :host)),
+      () => house.owner.post_call(Server.people.invite("Ann", "amy@example.com", :host)),
     )
+    id = house.record(day: date(2, 1))
+    house.promise(id, "Wine")
+    try_writes(house, id)
+  })
+}
+
+test "a host can't tell what a gesture cost, or what's left of the budget" with scenarios {
+  set_time_limit(5m)
+  two_worlds.run(play, worlds => {
+    house = open_house()
+    _ = worlds.secretly_either(
+      owner: house.owner,
+      outsiders: [copy house.hugo, anonymous()],
+      () => house.owner.post_call(Server.menu.add("Flan", 11_111)),
+      () => house.owner.post_call(Server.menu.add("Flan", 22_222)),
+    )
+    id = house.record(day: date(2, 1))
+    house.promise(id, "Flan")
+    try_writes(house, id)
+  })
+}
+
+// Two worlds can't test this one, since a host who knows a whole number may look it up.
+test "no screen sends a host more of a number than its last four digits" with scenarios, test_tabs {
+  play(() => {
+    house = open_house()
+    id = house.record(phone: "11 7654-5678")
+    house.promise(id, "Wine")
+    for (reader, may_see) in [(copy house.mora, true), (copy house.hugo, false)] {
+      tab = reader.open_tab("/")
+      for address in ["/book", "/evenings/{id}", "/guests/{house.summary(id).guest.id}"] {
+        tab.visit(address)
+      }
+
+      expect tab.received_text().contains("7654") == may_see
+    }
   })
 }
