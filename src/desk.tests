@@ -1,6 +1,7 @@
 import calls { Seen }
 import test_tabs
 import server/scenarios { move_clock, wait }
+import ./account { signed_in }
 import ./house { date, open_house, read, says, shows }
 import ./main { play }
 import ./promises
@@ -100,5 +101,15 @@ test "a desk that's left open turns to the new day at five" with scenarios, test
     expect shows(tab, "Monday, March 1")
     wait(5m)
     expect shows(tab, "Tuesday, March 2")
+  })
+}
+
+test "a new owner is told what managers need, until it's done" with scenarios, test_tabs {
+  play(() => {
+    tab = signed_in("owner").open_tab("/")
+    expect read(tab, "#first-steps a") == ["Set this month's budget", "Put a gesture on the menu"]
+    _ = open_house()
+    wait(3s)
+    expect read(tab, "#first-steps").is_empty()
   })
 }

@@ -2,9 +2,11 @@
 import calls
 import icons { Icon }
 import locale
+import ../../src/account
 import ../../src/desk { Shelf }
 import ../../src/summaries { GuestName, Summary }
 import ./dates { short_day }
+import ./first_steps { FirstSteps }
 import ./honor_dialog { HonorButton, HonorDialog }
 import ./layout { Shell }
 import ./parts { StageBadge }
@@ -15,6 +17,7 @@ view DeskScreen() at "/" in Shell {
   var search = ""
   var honoring: Summary? = none
   var visiting: GuestName? = none
+  live me = await Server.account.me()
   live everyone = await Server.desk.look_up("")
   live found = Server.desk.look_up(@search)
   live latest = calls.keep_previous(@found)
@@ -27,6 +30,7 @@ view DeskScreen() at "/" in Shell {
       <Icon name={icons.notebook_pen}/>"Record a bad evening"
     </a>
   </header>
+  if @me.may.has(:set_budget) { <FirstSteps/> }
   <input
     class="look-up"
     type="search"
