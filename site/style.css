@@ -13,7 +13,7 @@
 
 h1 { font-size: 2.1rem }
 h2 { font: 600 1.4rem / 1.25 var(--font-heading) }
-.card p { margin: 0 }
+.card p, dialog form p { margin: 0 }
 .flow > section, .columns > section { border-top: 1px solid var(--brass) }
 
 /* The frame */
@@ -26,12 +26,14 @@ h2 { font: 600 1.4rem / 1.25 var(--font-heading) }
 .account { flex-wrap: nowrap; justify-content: space-between }
 .account > a { display: flex; align-items: center; gap: .6rem; color: inherit; text-decoration: none }
 .account small { display: block; color: var(--muted-foreground); text-transform: capitalize }
+.role { text-transform: capitalize }
 .form-card { max-width: 36rem }
 
 /* Signing in */
 .doorway { display: grid; min-height: 100dvh; grid-template-columns: 1fr 1fr }
 .doorway > aside { display: grid; align-content: center; gap: 1rem; padding: 8%; background: var(--leather); color: #f3e7d6 }
 .doorway > aside svg { width: 3.5rem; height: 3.5rem; color: var(--brass) }
+.doorway > aside p { margin: 0 }
 .doorway > main { width: min(100%, 28rem); padding: 2rem; place-self: center }
 .wordmark { font: 600 clamp(2rem, 4.5vw, 3.5rem) / 1.1 var(--font-heading) }
 .signed-out { visibility: hidden }
@@ -47,7 +49,7 @@ h2 { font: 600 1.4rem / 1.25 var(--font-heading) }
 
 /* Figures */
 .stats > div { padding-top: 0; border: 0 }
-.stats dd:first-of-type { font-family: var(--font-heading) }
+.stats dd:first-of-type { font-family: var(--font-heading); font-size: clamp(1.4rem, 2.4vw, 2rem) }
 .bar { height: .6rem; border-radius: 1rem; background: var(--border); overflow: hidden }
 .bar > span { display: block; height: 100%; border-radius: inherit; background: var(--primary) }
 .bar-row { display: grid; grid-template-columns: 1fr auto auto; gap: .25rem .75rem; align-items: baseline }
@@ -100,7 +102,7 @@ h2 { font: 600 1.4rem / 1.25 var(--font-heading) }
 
 /* The front desk */
 .look-up { width: 100%; min-height: 3.25rem; font-size: 1.1rem }
-.gesture { font: italic 1.25rem var(--font-heading); color: var(--primary-text) }
+.gesture { font: italic 1.25rem var(--font-heading); color: var(--primary-text); outline: 0 }
 .ticket button { position: relative }
 .ticket .muted { font-size: .85rem }
 .ticket .muted + .muted { margin-top: -.3rem }

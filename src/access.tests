@@ -10,7 +10,7 @@ import ./main { play }
 import ./menu
 import ./people { invited }
 import ./promises
-import ../share/complaints { Problem }
+import ../share/complaints { Complaint, Problem }
 import ../share/phones { Phone }
 import ./rows { Name }
 import ./evenings
@@ -91,7 +91,11 @@ fn try_writes(house: House, id: Str) {
   details = guests.Details { name: "Marta", phone: "4000-0000" }
   (host, guest_id, complaint) = (house.hugo, seen.value.guest.id, seen.value.complaint)
   _ = host.post_call(Server.guests.correct(guest_id, Edit.of(details, details)))
-  _ = host.post_call(Server.evenings.correct(id, Edit.of(complaint, complaint)))
+  _ = host.post_call(Server.evenings.correct(id, Edit.of(complaint, Complaint {
+    ..complaint,
+    table_number: 9,
+  })))
+
   _ = host.post_call(Server.calling.put_back(id, true))
   _ = host.post_call(Server.calling.close(id, :apology))
   _ = host.post_call(Server.calling.reopen(id))

@@ -32,6 +32,10 @@ test "an evening isn't recorded twice, however the number is written" with scena
     house = open_house()
     _ = house.record("Marta Paz", "11 4321-5678")
     tab = house.mora.open_tab("/")
+    tab.click("Record a bad evening")
+    tab.type("Phone", "4321-5678")
+    expect tab.value("Guest's name") == "Marta Paz"
+    tab.click("Cancel")
     fill_in(tab, "Sra. Paz", "+54 9 11 4321 5678")
     expect shows(tab, "That number is in the book as") and tab.is_visible("Marta Paz")
     tab.click("Put it in the book")

@@ -57,3 +57,13 @@ test "an owner can disable another, even the first, but not themselves" with sce
     expect ann.send(Server.people.set_disabled(ann_id, true)) fails e and e.kind is :forbidden
   })
 }
+
+test "an owner is asked before making someone else one" with scenarios, test_tabs {
+  play(() => {
+    ((ann, _), office) = (invited("ann"), signed_in("owner").open_tab("/people"))
+    office.click("Make ann@example.com owner")
+    expect ann.send(Server.account.me()).role is :host
+    office.click("Make owner")
+    expect ann.send(Server.account.me()).role is :owner
+  })
+}

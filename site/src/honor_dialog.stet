@@ -30,7 +30,8 @@ pub view HonorDialog(summary: Summary, on.close) {
         on.close()
       }
     >
-      <p class="gesture">{gesture.name}</p>
+      // The focus starts here, so that a phone doesn't open its date picker.
+      <p class="gesture" tabindex="-1" autofocus>{gesture.name}</p>
       <p>
         "Mark it before you serve it. A gesture is honored only once, and this can't be undone."
       </p>

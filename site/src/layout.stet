@@ -23,8 +23,9 @@ pub view Layout(children: view()) {
   if Server.session_ended { <title>"Sign in again"</title> }
 }
 
-// Goes around the screens that need no account.
-pub view Doorway(children: view()) in Layout {
+// Goes around the screens that need no account. It isn't a layout, since the error page is drawn
+// only in those that it shares with the screen that was refused.
+pub view Doorway(children: view()) {
   <div class="doorway">
     <aside class="dark">
       <Icon name={icons.beef}/>

@@ -1,4 +1,6 @@
 // The staff's list of accounts. For anyone else the query is refused, and they get the error page.
+import avatar { Avatar }
+import widgets/dialog
 import ../../src/account
 import ../../src/people { Person }
 import ../../src/roles { Role }
@@ -10,7 +12,12 @@ view PeopleScreen() at "/people" in Shell {
   live is_owner = @me.may.has(:give_roles)
 
   <title>"Staff"</title>
-  <h1>"Staff"</h1>
+  <header>
+    <hgroup>
+      <h1>"Staff"</h1>
+      <p>"Hosts record and honor. Managers also call and promise. Owners also set the budget."</p>
+    </hgroup>
+  </header>
   <ul class="list">
     for person in @everyone { <PersonRow person={person} is_owner={@is_owner}/> }
   </ul>
@@ -41,12 +48,14 @@ view PeopleScreen() at "/people" in Shell {
 
 view PersonRow(person: Person, is_owner: Bool) {
   <li tabindex="-1">
+    <Avatar name={person.name}/>
     <div>
-      "{person.name} ({person.email})"
+      "{person.name} "
+      <span class="badge role">{person.role.name}</span>
       <small>
-        {person.role.name}
-        if person.is_invited { ", invited" }
-        if person.is_disabled { ", disabled" }
+        {person.email}
+        if person.is_invited { " · invited" }
+        if person.is_disabled { " · disabled" }
       </small>
     </div>
     if person.may_change {
@@ -54,7 +63,7 @@ view PersonRow(person: Person, is_owner: Bool) {
         <button
           class="small ghost"
           aria-label="Make {person.email} {role.name}"
-          on.click={await Server.people.set_role(person.id, role)}
+          on.click={await give_role(person, role)}
         >
           "Make {role.name}"
         </button>
@@ -78,4 +87,19 @@ view PersonRow(person: Person, is_owner: Bool) {
       }
     }
   </li>
+}
+
+fn give_role(person: Person, role: Role) {
+  if role is :owner {
+    detail = "They'll be able to set the budget, and to demote or disable you."
+    if not await dialog.confirm(
+      "Make {person.name} an owner?",
+      detail: detail,
+      accept: "Make owner",
+    ) {
+      return
+    }
+  }
+
+  await Server.people.set_role(person.id, role)
 }

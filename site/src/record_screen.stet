@@ -3,13 +3,15 @@ import router
 import widgets/toasts
 import ../../share/calendar
 import ../../share/complaints { Problem }
-import ../../share/phones
 import ../../src/evenings
+import ../../src/summaries { GuestName }
 import ./layout { Field, Shell }
 
 view RecordScreen() at "/record" in Shell {
   var today = calendar.day_of(Clock.now())
   var typed_phone = ""
+  live found = Server.evenings.guest_with(@typed_phone)
+  live known = @found else none
 
   <title>"Record a bad evening"</title>
   <header>
@@ -39,9 +41,15 @@ view RecordScreen() at "/record" in Shell {
         autofocus
         on.input={@typed_phone = value}
       />
-      <Field label="Guest's name" name="name" autocomplete="off" required/>
+      <Field
+        label="Guest's name"
+        name="name"
+        value={@known?.name else ""}
+        autocomplete="off"
+        required
+      />
     </div>
-    if phones.key_of(@typed_phone) is not none { <KnownGuest phone={@typed_phone}/> }
+    if @known is some(guest) { <KnownGuest guest={guest}/> }
     <div class="pair">
       <Field label="Evening" name="day" type="date" value={@today} required/>
       <Field label="Table (if known)" name="table_number" inputmode="numeric" autocomplete="off"/>
@@ -70,16 +78,12 @@ view RecordScreen() at "/record" in Shell {
   </form>
 }
 
-view KnownGuest(phone: Text) {
-  live found = Server.evenings.guest_with(phone)
-
-  if @found is some(some(guest)) {
-    <p class="alert" role="status">
-      <span>
-        "That number is in the book as "
-        <a href="/guests/{guest.id}">{guest.name}</a>
-        ", so this evening will go under that name."
-      </span>
-    </p>
-  }
+view KnownGuest(guest: GuestName) {
+  <p class="alert" role="status">
+    <span>
+      "That number is in the book as "
+      <a href="/guests/{guest.id}">{guest.name}</a>
+      ", so this evening will go under that name."
+    </span>
+  </p>
 }
