@@ -21,6 +21,7 @@ test "a second guest from one table gets a gesture only if it was another party"
     tab.click("This isn't the same occasion as Ana's on Mar 1")
     tab.click("Promise it")
     expect house.promised_in(3) == 40_000
+    expect read(tab, ".history p").has("Mateo confirmed that a similar entry was another occasion")
   })
 }
 

@@ -40,6 +40,7 @@ export mutation make(
     made: state.stamp(tx),
   })
 
+  if not set_apart.is_empty() { db.log(edit tx, id, :set_apart) }
   db.log(edit tx, id, :promised(gesture.name))
 }
 

@@ -62,6 +62,7 @@ pub type Event =
   | no_answer
   | closed(Closing)
   | reopened
+  | set_apart
   | promised(gesture: Text)
   | taken_back(gesture: Text)
   | honored(day: Date)

@@ -45,6 +45,7 @@ fn describe(event: Event) -> Text {
     :no_answer => "called, and got no answer"
     :closed(closing) => "closed it: {closing.label}"
     :reopened => "reopened it"
+    :set_apart => "confirmed that a similar entry was another occasion"
     :promised(gesture) => "promised “{gesture}”"
     :taken_back(gesture) => "took back “{gesture}”"
     :honored(day) => "marked it honored on {short_day(day)}"
