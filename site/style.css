@@ -26,6 +26,8 @@ h2 { font: 600 1.4rem / 1.25 var(--font-heading) }
 .account { flex-wrap: nowrap; justify-content: space-between }
 .account > a { display: flex; align-items: center; gap: .6rem; color: inherit; text-decoration: none }
 .account small { display: block; color: var(--muted-foreground); text-transform: capitalize }
+.person-buttons { flex: none }
+.list > li:has(.person-buttons) { flex-wrap: wrap }
 .role { text-transform: capitalize }
 .form-card { max-width: 36rem }
 

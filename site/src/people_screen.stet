@@ -58,35 +58,39 @@ view PersonRow(person: Person, is_owner: Bool) {
         if person.is_disabled { " · disabled" }
       </small>
     </div>
-    if person.may_change {
-      for role in Role.all.filter(it => is_owner and it != person.role) key role {
-        <button
-          class="small ghost"
-          aria-label="Make {person.email} {role.name}"
-          on.click={await give_role(person, role)}
-        >
-          "Make {role.name}"
-        </button>
-      }
-      verb = if person.is_disabled { "Enable" } else { "Disable" }
-      <button
-        class="small ghost"
-        aria-label="{verb} {person.email}"
-        on.click={await Server.people.set_disabled(person.id, not person.is_disabled)}
-      >
-        {verb}
-      </button>
-      if person.is_invited {
-        <button
-          class="small ghost"
-          aria-label="Delete {person.email}"
-          on.click={await Server.people.withdraw(person.id)}
-        >
-          "Delete"
-        </button>
-      }
-    }
+    if person.may_change { <PersonButtons person={person} is_owner={is_owner}/> }
   </li>
+}
+
+view PersonButtons(person: Person, is_owner: Bool) {
+  <div class="row person-buttons">
+    for role in Role.all.filter(it => is_owner and it != person.role) key role {
+      <button
+        class="small"
+        aria-label="Make {person.email} {role.name}"
+        on.click={await give_role(person, role)}
+      >
+        "Make {role.name}"
+      </button>
+    }
+    verb = if person.is_disabled { "Enable" } else { "Disable" }
+    <button
+      class="small"
+      aria-label="{verb} {person.email}"
+      on.click={await Server.people.set_disabled(person.id, not person.is_disabled)}
+    >
+      {verb}
+    </button>
+    if person.is_invited {
+      <button
+        class="small"
+        aria-label="Delete {person.email}"
+        on.click={await Server.people.withdraw(person.id)}
+      >
+        "Delete"
+      </button>
+    }
+  </div>
 }
 
 fn give_role(person: Person, role: Role) {
