@@ -91,7 +91,8 @@ fn try_writes(house: House, id: Str) {
   details = guests.Details { name: "Marta", phone: "4000-0000" }
   (host, guest_id, complaint) = (house.hugo, seen.value.guest.id, seen.value.complaint)
   _ = host.post_call(Server.guests.correct(guest_id, Edit.of(details, details)))
-  _ = host.post_call(Server.evenings.correct(id, Edit.of(complaint, Complaint {
+  open_id = house.record("Beto", "4000-0002", day: complaint.day)
+  _ = host.post_call(Server.evenings.correct(open_id, Edit.of(complaint, Complaint {
     ..complaint,
     table_number: 9,
   })))

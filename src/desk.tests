@@ -113,3 +113,22 @@ test "a new owner is told what managers need, until it's done" with scenarios, t
     expect read(tab, "#first-steps").is_empty()
   })
 }
+
+test "the desk shows the latest twelve promises, and a search finds an older one"
+    with scenarios, test_tabs {
+  play(() => {
+    house = open_house()
+    house.set_budget(500_000)
+    house.promise(house.record("Ana", "4000-0001", day: date(3, 1).plus_days(-200)), "Dessert")
+    for week in 0..12 {
+      house.promise(house.record(day: date(3, 1).plus_days(-7 * week)), "Dessert")
+    }
+
+    tab = house.hugo.open_tab("/")
+    expect read(tab, "#promised h2") == ["Owed a gesture 13"] and read(tab, "h3").size == 12
+    expect shows(tab, "These are the latest 12.") and not tab.is_visible("Ana")
+    tab.type("Find a guest", "ana")
+    wait(1s)
+    expect read(tab, "h3") == ["Ana"]
+  })
+}

@@ -1,0 +1,85 @@
+#!/usr/bin/env python3
+"""Fills the built server with years' worth of bad evenings, and checks its totals at that size."""
+import datetime
+import http.client
+import json
+import os
+import subprocess
+import time
+import uuid
+
+EVENINGS = 2_000
+COST = 15_000
+PORT = int(os.environ["PORT"])
+OWNER = {"email": "owner@example.com", "password": "a-long-password-for-a-test"}
+cookie = ""
+
+
+def call(export, **arguments):
+    global cookie
+    connection = http.client.HTTPConnection("127.0.0.1", PORT, timeout=30)
+    headers = {
+        "content-type": "application/json",
+        "origin": f"http://127.0.0.1:{PORT}",
+        "idempotency-key": str(uuid.uuid4()),
+        "cookie": cookie,
+    }
+    connection.request("POST", f"/_calls/{export}", json.dumps(arguments), headers)
+    reply = connection.getresponse()
+    body = reply.read()
+    connection.close()
+    assert reply.status == 200, (export, reply.status, body)
+    cookie = reply.getheader("set-cookie", cookie).split(";")[0]
+    return json.loads(body)
+
+
+def sign_in():
+    for _ in range(200):
+        try:
+            return call("account/sign_in", **OWNER)
+        except ConnectionRefusedError:
+            time.sleep(0.1)
+    raise SystemExit("the server didn't start")
+
+
+def fill_book():
+    """Every second evening gets a promise."""
+    today = datetime.date.fromisoformat(call("desk/look_up", search="")["today"])
+    call("budget/set", month=f"{today:%Y-%m}", change={"was": 0, "now": EVENINGS * COST})
+    call("menu/add", name="Flan", cost=COST)
+    menu = call("menu/list")
+    for n in range(EVENINGS):
+        day = today - datetime.timedelta(days=n % 360)
+        complaint = {"day": str(day), "problem": "slow", "story": "An hour for the asado. " * 10}
+        id = call("evenings/record", name=f"Guest {n}", phone=f"4000-{n:04}", complaint=complaint)
+        if n % 2 == 0:
+            call("calling/take_call", seen=call("evenings/one", id=id)["summary"])
+            call("promises/make", id=id, offers=menu, gesture_id=menu[0]["id"], set_apart=[])
+
+
+def timed(export, **arguments):
+    start = time.monotonic()
+    result = call(export, **arguments)
+    print(f"{export}: {(time.monotonic() - start) * 1000:.0f} ms")
+    return result
+
+
+def check_totals():
+    assert timed("desk/look_up", search="")["promised"]["total"] == EVENINGS // 2
+    assert timed("desk/look_up", search="4000-1234")["promised"]["total"] == 1
+    assert len(timed("calling/queue")) == EVENINGS // 2
+    assert timed("book/page", query={"sort": "guest"})["total"] == EVENINGS
+    total = timed("results/report", period="ever")["total"]
+    assert (total["evenings"], total["promised"]) == (EVENINGS, EVENINGS // 2)
+
+
+settings = {"ADMIN_EMAIL": OWNER["email"], "ADMIN_PASSWORD": OWNER["password"]}
+with open("server.log", "w") as log:
+    server = subprocess.Popen([os.environ["PROGRAM"]], env=os.environ | settings, stderr=log)
+    try:
+        sign_in()
+        fill_book()
+        check_totals()
+    finally:
+        server.terminate()
+        server.wait()
