@@ -19,6 +19,10 @@ test "the book lists every evening, and can be sorted, filtered and searched"
 
     tab.visit("/book?sort=guest")
     expect read(tab, ".row-link") == ["Ángela", "Beto", "Cora"]
+    tab.visit("/book?sort=stage")
+    expect read(tab, "tbody .badge") == ["To call", "To call", "Promised"]
+    tab.visit("/book?sort=problem")
+    expect read(tab, ".row-link") == ["Ángela", "Beto", "Cora"]
     tab.visit("/book?filter=stage:to_call")
     expect read(tab, ".row-link") == ["Cora", "Ángela"]
     tab.visit("/book?filter=stage:to_call,problem:slow")

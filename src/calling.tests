@@ -22,6 +22,7 @@ test "the queue has the longest wait first, and says who has which call" with sc
     expect read(tab, "#waiting small")[0] == "Feb 25 · Table 7 · 1 call unanswered"
     expect read(tab, "#mine h3, #mine .badge") == ["Cora", "Yesterday"]
     expect read(tab, "#others h3, #others small") == ["Dani", "Mar 1 · Mateo has it"]
+    expect read(tab, ".badge.danger") == ["4 days ago"]
     expect read(tab, "nav .badge") == ["2"]
   })
 }

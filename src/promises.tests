@@ -11,7 +11,7 @@ test "a manager promises a gesture, which counts against the budget at once"
     with scenarios, test_tabs {
   play(() => {
     house = open_house()
-    tab = house.mora.open_tab("/evenings/{house.record()}")
+    tab = house.mora.open_tab("/evenings/{house.record(day: date(2, 26))}")
     tab.click("Take this call")
     expect read(tab, ".offers small") == ["$ 10.000", "$ 30.000", "$ 70.000"]
     tab.click("Wine")
@@ -125,5 +125,17 @@ test "taking back last month's promise adds nothing to this month's budget" with
     house.promise(house.record("Beto", "4000-0002"), "Dinner")
     house.owner.send(Server.promises.take_back(Seen.of(house.summary(march))))
     expect (house.promised_in(3), house.promised_in(4)) == (0, 70_000)
+  })
+}
+
+test "a gesture that has been retired isn't offered on a call" with scenarios, test_tabs {
+  play(() => {
+    house = open_house()
+    wine = house.gesture("Wine")
+    retired = Terms { ..wine.terms, is_offered: false }
+    _ = house.owner.send(Server.menu.update(wine.id, Edit.of(wine.terms, retired)))
+    tab = house.mora.open_tab("/evenings/{house.record()}")
+    tab.click("Take this call")
+    expect read(tab, ".offers small") == ["$ 10.000", "$ 70.000"]
   })
 }

@@ -1,9 +1,11 @@
+import calls { Edit }
 import test_tabs { css }
 import server/scenarios
 import ../share/complaints { Closing }
 import ./calling
 import ./house { House, date, open_house, read, shows }
 import ./main { play }
+import ./menu { Terms }
 
 // By 20 April:
 // - Ana has had two gestures, and then paid 50,000 once, which follows both.
@@ -92,5 +94,17 @@ test "an empty book has no results, and a host sees none" with scenarios, test_t
     house = open_house()
     expect shows(house.mora.open_tab("/results"), "There were no bad evenings in this time.")
     expect shows(house.hugo.open_tab("/results"), "Only managers and owners can see the money.")
+  })
+}
+
+test "a gesture keeps its results, at its old cost, when it's renamed and repriced" with scenarios {
+  play(() => {
+    house = busy_spring()
+    wine = house.gesture("Wine")
+    malbec = Terms { name: "Malbec", cost: 99_000, is_offered: false }
+    _ = house.owner.send(Server.menu.update(wine.id, Edit.of(wine.terms, malbec)))
+    gestures = house.owner.send(Server.results.report(:ever)).gestures
+    expect gestures.first_where(it => it.name == "Malbec")?.tally
+      == Tally { evenings: 2, promised: 2, honored: 2, won_back: 1, spent: 60_000 }
   })
 }
