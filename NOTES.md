@@ -7,6 +7,7 @@ The brief leaves these open. Each says what the app does until the owner decides
 - **Can a promise be taken back?** Yes, to mend a slip, until it's honored. Its cost returns to the month that it was made in, and the evening's history keeps both steps.
 - **Do promises expire?** No. One that's never used still counts against its month.
 - **Does a full-price visit count if the guest left unhappy again?** Yes, for the earlier gesture. The new bad evening is followed separately.
+- **Must a guest be erased if they ask?** The app has no way to. A manager can overwrite their name and number, but what was written about their evenings stays.
 - **Should the screens be in Spanish?** They're in English, as the brief is. Amounts are in whole pesos.
 
 ## Rules that always hold
@@ -32,12 +33,13 @@ The book:
 - A day runs until 5 in the morning in Buenos Aires, so a table that leaves at 1 a.m. belongs to the night before. Months turn at that hour too.
 - A bad evening can be recorded up to a year late. An older date is taken for a slip.
 - A guest is known by their phone number. One with no area code is taken to be from Buenos Aires, and a foreign one needs its +. An evening recorded under a number that's in the book goes to that guest, under the name that the book has.
+- A host who already has a whole number can look up whose it is, and so could confirm a guess at one.
 - A budget carries on from month to month until it's changed, but unspent money doesn't. The owner can set this month's and next month's, and never to less than has been promised.
-- Changing or retiring a gesture on the menu doesn't change promises that were already made.
+- Changing or retiring a gesture on the menu doesn't change promises that were already made. The results list a renamed gesture under its new name.
 - A manager can take over another's call. No answer puts the call back in the queue.
 - A call can be closed with no gesture, and reopened. Entries closed as a duplicate or a mistake are left out of the results.
 - A promise can be taken back by the manager who made it, or by an owner.
 - A gesture can be marked as honored on any day from its promise until today.
 - An entry can be corrected, and a full-price visit removed, by whoever recorded it or by a manager.
-- A guest has at most one full-price visit a day, and only after their first bad evening.
+- A guest has at most one full-price visit a day, and it's refused unless it's later than their first bad evening. If a gesture is then honored for the same day, the visit stays on their page but doesn't count.
 - The results group evenings by the date of the bad evening, and count each bill once, even if it follows two gestures.
