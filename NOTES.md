@@ -3,11 +3,12 @@
 ## Open questions
 The brief leaves these open. Each says what the app does until the owner decides otherwise.
 
-- **What makes two entries the same evening?** The same phone number and the same date. Two people from one table can give two numbers, and a table can also seat two parties in a night. A number or a date can be mistyped too. So if an entry with a gesture has the same date and table, the same date and name, or the same guest less than a week apart, the manager has to confirm that it was another occasion before promising anything.
+- **What makes two entries the same evening?** The same phone number and the same date. Two people from one table can give two numbers, and a table can also seat two parties in a night. A number or a date can be mistyped too. So if an entry with a gesture has the same date and table, the same date and name, or the same guest or number less than a week apart, the manager has to confirm that it was another occasion before promising anything.
+- **Whose is a number that has been corrected?** Nobody's, since a mistyped number may be another guest's. So an evening that's recorded under it gets in the book, as a new guest's, but it counts as similar to the first guest's evenings that are less than a week away. An old name counts in the same way, on the same date.
 - **Can a promise be taken back?** Yes, to mend a slip, until it's honored. Its cost returns to the month that it was made in, and the evening's history keeps both steps.
 - **Do promises expire?** No. One that's never used still counts against its month.
 - **Does a full-price visit count if the guest left unhappy again?** Yes, for the earlier gesture. The new bad evening is followed separately.
-- **Must a guest be erased if they ask?** The app has no way to. A manager can overwrite their name and number, but what was written about their evenings stays.
+- **Must a guest be erased if they ask?** The app has no way to. A manager can overwrite their name and number, and no screen then shows the old ones. But those stay saved, to recognize a second entry, and so does what was written about their evenings.
 - **Should the screens be in Spanish?** They're in English, as the brief is. Amounts are in whole pesos.
 
 ## Rules that always hold
@@ -25,7 +26,7 @@ The book:
 - A promise counts against the budget of the month in which it's made, at that day's cost, whenever it's honored.
 - A month's promises never add up to more than its budget.
 - A guest is won back only by a full-price visit on a later day than the one with the gesture. A day on which any gesture was honored for them is never a full-price visit.
-- Once an evening has a gesture, its entry can't be changed, so it can't be moved aside to make room for another.
+- Once an evening has a gesture, its entry can't be changed, so it can't be moved aside to make room for another. Nor does correcting its guest's name or number hide it: it's still compared by every name and number that they've had.
 - Nothing is recorded for a day that hasn't come, or in someone else's name.
 - No bad evening, and no line of its history, is ever removed.
 
@@ -33,7 +34,7 @@ The book:
 - A day runs until 5 in the morning in Buenos Aires, so a table that leaves at 1 a.m. belongs to the night before. Months turn at that hour too.
 - A bad evening can be recorded up to a year late. An older date is taken for a slip.
 - A guest is known by their phone number. One with no area code is taken to be from Buenos Aires, and a foreign one needs its +. An evening recorded under a number that's in the book goes to that guest, under the name that the book has.
-- A host who already has a whole number can look up whose it is, and so could confirm a guess at one.
+- A host who already has a whole number can look up whose it is, and so could confirm a guess at one. By recording an evening under it, they could also confirm a guess at a number that has been corrected.
 - A budget carries on from month to month until it's changed, but unspent money doesn't. The owner can set this month's and next month's, and never to less than has been promised.
 - Changing or retiring a gesture on the menu doesn't change promises that were already made. The results list a renamed gesture under its new name.
 - A manager can take over another's call. No answer puts the call back in the queue.

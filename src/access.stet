@@ -3,14 +3,15 @@
 import calls
 import time { YearMonth }
 import server/backend { Tx, User }
-import server/private_rows { Private }
+import server/private_rows
 import ../share/calendar { day_text }
 import ../share/money { Pesos }
 import ../share/permissions { Permission }
 import ../share/phones { Phone }
 import ./account { name_of }
+import ./numbers
 import ./roles { Role }
-import ./rows { Contact, Evening, Gesture, Guest, Month, Promise, Stamp }
+import ./rows { Evening, Gesture, Guest, Month, Promise, Stamp }
 import ./state { State }
 
 table lowest_role(permission: Permission) -> Role {
@@ -143,19 +144,13 @@ pub fn promise_to_take_back(db: State, tx: Tx, id: Str) -> Promise {
 
 // ## Phone numbers
 
-const contacts_owner = "managers"
-
-pub fn sealed_contact(phone: Phone) -> Private<Contact> {
-  Private(contacts_owner, Contact { phone })
-}
-
 // This is the only way to a saved number, as the claim in main.stet shows.
 pub fn phone(db: State, rank: Int, guest_id: Str) -> Phone? {
   claim if result is not none { rank >= Role.manager.rank() }
 
   if not may(rank, :call_guests) { return none }
   contact = try db.contacts.get(guest_id)
-  contact.read(private_rows.read_as(contacts_owner))?.phone
+  contact.read(private_rows.read_as(numbers.owner))?.phone
 }
 
 // Anyone who already has a whole number may learn whose it is.

@@ -8,6 +8,7 @@ import ../share/phones { Phone }
 import ./access
 import ./account { name_of }
 import ./lookalikes { Lookalike }
+import ./numbers
 import ./rows { Evening, Event, Guest, Name }
 import ./state { State }
 import ./summaries { GuestName, Summary, summary }
@@ -75,7 +76,7 @@ export mutation record(
 fn add_guest(edit db: State, edit tx: Tx, name: Name, phone: Phone) -> Text {
   id = tx.new_id()
   db.guests.insert(id, Guest { name, last_four: phones.last_four(phone) })
-  db.contacts.insert(id, access.sealed_contact(phone))
+  db.contacts.insert(id, numbers.first(phone))
   id
 }
 

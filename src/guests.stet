@@ -3,6 +3,7 @@ import calls { Edit }
 import server/backend { Tx, User }
 import ../share/phones { Phone }
 import ./access
+import ./numbers
 import ./rows { Guest, Name }
 import ./state { State }
 import ./summaries { GuestName, Summary, summary }
@@ -36,9 +37,10 @@ export mutation correct(
   change: Edit<Details>,
 ) -> Details {
   access.permit(tx.role, :call_guests)
-  name = access.guest(db, user, id).name
+  guest = access.guest(db, user, id)
+  contact = db.contacts.get(id) else panic("every guest has a number")
   saved = Details {
-    name,
+    name: guest.name,
     phone: access.phone(db, tx.role, id) else panic("every guest has a number"),
   }
 
@@ -49,10 +51,16 @@ export mutation correct(
     fail calls.invalid("That number is already in the book, as {other.name}'s.", field: "phone")
   }
 
-  db.guests.put(id, Guest { name: details.name, last_four: phones.last_four(details.phone) })
-  db.contacts.put(id, access.sealed_contact(details.phone))
+  db.guests.put(id, corrected(guest, details))
+  db.contacts.put(id, numbers.corrected(contact, details.phone))
 
   // A new name or number changes who can claim a promise, so it shows in each evening's history.
   db.log_for_guest(edit tx, id, :guest_corrected)
   details
+}
+
+fn corrected(guest: Guest, details: Details) -> Guest {
+  var former_names = copy guest.former_names
+  if guest.name != details.name { former_names.push(guest.name) }
+  Guest { name: details.name, last_four: phones.last_four(details.phone), former_names }
 }

@@ -14,6 +14,7 @@ import ../share/money { Pesos }
 import ./account { signed_in }
 import ./budget
 import ./calling
+import ./guests { Details }
 import ./menu { MenuItem }
 import ./people { invited }
 import ./promises
@@ -67,6 +68,13 @@ pub fn House.record(
   }
 
   @hugo.send(Server.evenings.record(name, phone, complaint))
+}
+
+// Has Mora correct the details of this evening's guest.
+pub fn House.correct_guest(self, id: Str, name: Name, phone: Phone) {
+  guest_id = copy @summary(id).guest.id
+  was = copy (@mora.send(Server.guests.one(guest_id)).details else panic("a manager gets these"))
+  _ = @mora.send(Server.guests.correct(guest_id, Edit.of(was, Details { name, phone })))
 }
 
 pub fn House.take_call(self, manager: TestClient, id: Str) {

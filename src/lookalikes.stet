@@ -2,49 +2,65 @@
 // guest on the same date, so these are the ways in which a second entry can still get in.
 import calls
 import text_search
-import time
-import ./rows { Evening }
+import time { Date }
+import ./numbers
+import ./rows { Evening, Guest }
 import ./state { State }
 import ./summaries { Summary, summary }
 
-pub type Likeness = same_table | same_name | same_week
+pub type Likeness = same_table | same_name | same_week | same_number
 
 pub data Lookalike { summary: Summary, likeness: Likeness }
 
 // A guest who rings on Monday about Saturday is easily recorded under the wrong date.
-const days_apart = 6
+const week = 7
 
 pub fn find(db: State, id: Str, evening: Evening) -> List<Lookalike> {
-  same_day = db.evenings.all_with_key(it => it.day, evening.complaint.day).to_list()
-  same_guest = db.evenings.all_with_key(it => it.guest, evening.guest_id).to_list()
-  (same_day + same_guest).filter_map(((other_id, other)) => {
+  nearby(db, evening.complaint.day).filter_map(((other_id, other)) => {
     if other_id == id { return none }
     likeness = try compare(db, evening, other)
     Lookalike { summary: summary(db, other_id, other), likeness }
   })
 }
 
+// The evenings that are less than a week from `day`.
+fn nearby(db: State, day: Date) -> List<(Text, Evening)> {
+  db.evenings.all_by(it => it.day).after(day.plus_days(-week)).before(day.plus_days(week)).to_list()
+}
+
+// This is for two evenings that are less than a week apart. It goes by every name and number that
+// their guests have had, or else a correction would hide one from the other.
 fn compare(db: State, evening: Evening, other: Evening) -> Likeness? {
-  (ours, theirs) = (evening.complaint, other.complaint)
-  if evening.guest_id == other.guest_id {
-    return if time.days_between(ours.day, theirs.day).abs() <= days_apart {
-      :same_week
-    } else {
-      none
-    }
+  if evening.guest_id == other.guest_id { return :same_week }
+  if db.contacts.get(evening.guest_id) is some(our_numbers)
+      and db.contacts.get(other.guest_id) is some(their_numbers)
+      and numbers.overlap(our_numbers, their_numbers) {
+    return :same_number
   }
 
+  (ours, theirs) = (evening.complaint, other.complaint)
+  if ours.day != theirs.day { return none }
   if ours.table_number is not none and ours.table_number == theirs.table_number {
     return :same_table
   }
 
-  if name_words(db, evening) == name_words(db, other) { :same_name } else { none }
+  (guest, other_guest) = (try db.guests.get(evening.guest_id), try db.guests.get(other.guest_id))
+  if names_overlap(guest, other_guest) { :same_name } else { none }
+}
+
+pub fn names_overlap(ours: Guest, theirs: Guest) -> Bool {
+  has_had(theirs, ours.name) or ours.former_names.any(name => has_had(theirs, name))
+}
+
+fn has_had(guest: Guest, name: Str) -> Bool {
+  words = name_words(name)
+  name_words(guest.name) == words or guest.former_names.any(it => name_words(it) == words)
 }
 
 // One host types "Marta Pérez" and another "perez  marta", so this ignores accents, case and order.
-fn name_words(db: State, evening: Evening) -> List<Text> {
-  name = text_search.fold(summaries.guest_name(db, evening.guest_id).name)
-  name.split(' ').list().filter(word => not word.is_empty()).map(word => Text(word)).sorted()
+fn name_words(name: Str) -> List<Text> {
+  folded = text_search.fold(name)
+  folded.split(' ').list().filter(word => not word.is_empty()).map(word => Text(word)).sorted()
 }
 
 // `set_apart` has the ids of the entries that the manager has confirmed were another occasion.

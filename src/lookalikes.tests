@@ -69,3 +69,58 @@ test "confirming one entry doesn't cover another that has had a gesture since" w
       and says(e, "promised Beto")
   })
 }
+
+// ## Corrections
+
+test "correcting a number doesn't hide an evening's gesture" with scenarios, test_tabs {
+  play(() => {
+    house = open_house()
+    marta = house.record("Marta Pérez", "11 4321-5678", day: date(2, 26))
+    house.promise(marta, "Wine")
+    house.correct_guest(marta, "Marta Pérez", "11 5000-0000")
+    again = house.record("Sra. Pérez", "11 4321-5678", day: date(2, 26))
+    house.take_call(house.mateo, again)
+    expect house.mateo.send(house.promising(again, "Wine")) fails e
+      and says(e, "Mora promised Marta Pérez “Wine”")
+    expect read(house.mateo.open_tab("/evenings/{again}"), "#lookalikes p")
+      == ["Marta Pérez, Feb 26 has had the same number, within a week. Mora promised “Wine”."]
+
+    // The number may really be someone else's.
+    house.mateo.send(house.promising(again, "Wine", set_apart: [marta]))
+  })
+}
+
+test "each number that either guest has had counts, for less than a week" with scenarios {
+  play(() => {
+    house = open_house()
+    marta = house.record("Marta", "4000-0001", day: date(2, 15))
+    house.correct_guest(marta, "Marta", "4000-0002")
+    house.promise(marta, "Dessert")
+    house.correct_guest(marta, "Marta", "4000-0003")
+    house.correct_guest(marta, "Marta", "4000-0004")
+    first = house.record("Ana", "+54 9 11 4000 0001", day: date(2, 9))
+    moved_too = house.record("Beto", "4000-0002", day: date(2, 21))
+    house.correct_guest(moved_too, "Beto", "4000-0005")
+    moved_onto = house.record("Cora", "4000-0006", day: date(2, 15))
+    house.correct_guest(moved_onto, "Cora", "4000-0003")
+    for id in [first, moved_too, moved_onto] {
+      expect house.promise(id, "Dessert") fails e and says(e, "promised Marta")
+    }
+
+    house.promise(house.record("Ana", "4000-0001", day: date(2, 8)), "Dessert")
+    house.promise(house.record("Cora", "4000-0003", day: date(2, 22)), "Dessert")
+  })
+}
+
+test "correcting a name doesn't hide an evening's gesture" with scenarios {
+  play(() => {
+    house = open_house()
+    marta = house.record("Marta Pérez", "4000-0001")
+    house.promise(marta, "Wine")
+    house.correct_guest(marta, "Marta Paz", "4000-0001")
+    house.correct_guest(marta, "Sra. Paz", "4000-0001")
+    for id in [house.record("marta perez", "4000-0002"), house.record("Marta Paz", "4000-0003")] {
+      expect house.promise(id, "Wine") fails e and says(e, "promised Sra. Paz")
+    }
+  })
+}

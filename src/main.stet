@@ -13,12 +13,13 @@ import server/http
 import server/private_rows
 import server/saved_state
 import ./access
+import ./numbers
 import ./people
 import ./routes
 import ./state { database }
 
-// Only access.phone can look at a guest's saved number.
-claim never uses private_rows.read_as except [access.phone]
+// Only access.phone can give out a guest's saved number. The others return a Bool or a sealed row.
+claim never uses private_rows.read_as except [access.phone, numbers.corrected, numbers.overlap]
 
 fn main() {
   system.private_file_modes()  // so that this machine's other users can't read what it saves

@@ -16,9 +16,10 @@ pub data Stamp { by: Text, at: Moment }
 // ## Guests
 
 // The whole number is in a table of its own, which only managers can read.
-pub data Guest { name: Name, last_four: Text }
+// What a correction replaces is kept, only to recognize an evening that's recorded again under it.
+pub data Guest { name: Name, last_four: Text, former_names: List<Name> = [] }
 
-pub data Contact { phone: Phone }
+pub data Contact { phone: Phone, former_phones: List<Phone> = [] }
 
 pub data ContactIndexes { number: store.Index<Text> }
 

@@ -23,9 +23,10 @@ pub view LookalikeNotice(lookalikes: [Lookalike]) {
 }
 
 table reason(likeness: Likeness) -> Str {
-  :same_table => "was at the same table"
-  :same_name  => "has the same name, with another number"
-  :same_week  => "is the same guest, within a week"
+  :same_table  => "was at the same table"
+  :same_name   => "has had the same name, with another number"
+  :same_number => "has had the same number, within a week"
+  :same_week   => "is the same guest, within a week"
 }
 
 fn outcome(other: Lookalike) -> Text {

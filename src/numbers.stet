@@ -1,0 +1,28 @@
+// The numbers that a guest has had. These functions look inside a saved contact, but none of them
+// gives a number out, so anyone may call them.
+import server/private_rows { Private }
+import ../share/phones { Phone }
+import ./rows { Contact }
+
+pub const owner = "managers"
+
+pub fn first(phone: Phone) -> Private<Contact> { Private(owner, Contact { phone }) }
+
+// The number that's replaced is kept, since an evening may yet be recorded under it.
+pub fn corrected(saved: Private<Contact>, phone: Phone) -> Private<Contact> {
+  var contact = copy (saved.read(private_rows.read_as(owner)) else panic("managers own these"))
+  if contact.phone != phone { contact.former_phones.push(contact.phone) }
+  Private(owner, Contact { ..contact, phone })
+}
+
+// Whether two guests have ever had the same number, however it was written.
+pub fn overlap(ours: Private<Contact>, theirs: Private<Contact>) -> Bool {
+  reader = private_rows.read_as(owner)
+  (some(our), some(their)) = (ours.read(reader), theirs.read(reader)) else return false
+  has_had(their, our.phone) or our.former_phones.any(phone => has_had(their, phone))
+}
+
+fn has_had(contact: Contact, phone: Phone) -> Bool {
+  key = phones.key_of(phone)
+  phones.key_of(contact.phone) == key or contact.former_phones.any(it => phones.key_of(it) == key)
+}
