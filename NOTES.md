@@ -21,6 +21,7 @@ Who may do what:
 The book:
 - A guest's evening is in the book only once, however their phone number is written.
 - Each bad evening gets one gesture. Nobody can replace it or add a second.
+- An evening that's similar to one with a gesture gets its own only if the manager confirms, for each such entry, that it was another occasion. Its history then says who did.
 - Only the manager who has taken the call can promise a gesture for that evening.
 - A gesture is honored only once, whoever is on duty, and that's never undone.
 - A promise counts against the budget of the month in which it's made, at that day's cost, whenever it's honored.

@@ -2,9 +2,11 @@
 // guest on the same date, so these are the ways in which a second entry can still get in.
 import calls
 import text_search
-import time { Date }
+import time { Date, days_between }
+import ./account { name_of }
 import ./numbers
 import ./rows { Evening, Guest }
+import ./rules
 import ./state { State }
 import ./summaries { Summary, summary }
 
@@ -13,19 +15,44 @@ pub type Likeness = same_table | same_name | same_week | same_number
 pub data Lookalike { summary: Summary, likeness: Likeness }
 
 // A guest who rings on Monday about Saturday is easily recorded under the wrong date.
-const week = 7
+const days_apart = 6
 
+// What a manager is shown, and so can confirm, is just what the rule on promises asks about.
 pub fn find(db: State, id: Str, evening: Evening) -> List<Lookalike> {
-  nearby(db, evening.complaint.day).filter_map(((other_id, other)) => {
+  proved require db.evenings.row(id) == evening
+  claim every other_id: Text {
+    (any found in result { found.summary.id == other_id })
+      == (other_id != id and rules.are_similar(db, id, other_id))
+  }
+
+  nearby(db, evening.complaint.day).filter_map(other_id => {
     if other_id == id { return none }
+    other = try db.evenings.get(other_id)
     likeness = try compare(db, evening, other)
     Lookalike { summary: summary(db, other_id, other), likeness }
   })
 }
 
-// The evenings that are less than a week from `day`.
-fn nearby(db: State, day: Date) -> List<(Text, Evening)> {
-  db.evenings.all_by(it => it.day).after(day.plus_days(-week)).before(day.plus_days(week)).to_list()
+// Returns the ids of the evenings that are less than a week from `day`.
+fn nearby(db: State, day: Date) -> List<Text> {
+  claim every id: Text {
+    result.has(id)
+      == (db.evenings.row(id) is some(other) and -7 < days_between(day, other.complaint.day) < 7)
+  }
+
+  var ids = List<Text>()
+  for gap in -days_apart..=days_apart {
+    invariant every id: Text {
+      ids.has(id)
+        == (db.evenings.row(id) is some(other)
+          and -7 < days_between(day, other.complaint.day) < gap)
+    }
+
+    other_day = day.plus_days(gap) else continue
+    ids += db.evenings.all_with_key(it => it.day, other_day).keys()
+  }
+
+  ids
 }
 
 // This is for two evenings that are less than a week apart. It goes by every name and number that
@@ -63,13 +90,37 @@ fn name_words(name: Str) -> List<Text> {
   folded.split(' ').list().filter(word => not word.is_empty()).map(word => Text(word)).sorted()
 }
 
-// `set_apart` has the ids of the entries that the manager has confirmed were another occasion.
-pub fn check_not_compensated(db: State, id: Str, evening: Evening, set_apart: [Text]) {
-  for other in find(db, id, evening) {
-    gesture = other.summary.gesture else continue
-    if set_apart.has(other.summary.id) { continue }
-    fail calls.invalid(
-      "This may be the evening for which {gesture.promised_by} promised {other.summary.guest.name} “{gesture.name}”. Confirm that it isn't, or close this one as the same party."
-    )
+pub spec fn needs_confirming(db: State, id: Str, other_id: Str) -> Bool {
+  other_id != id and db.promises.row(other_id) is not none and rules.are_similar(db, id, other_id)
+}
+
+// `confirmed` has the ids of the entries that the manager says were another occasion. This returns
+// those of them that needed it.
+pub fn set_apart(db: State, id: Str, evening: Evening, confirmed: [Text]) -> List<Text> {
+  proved require db.evenings.row(id) == evening
+  claim succeeds == every other_id: Text {
+    if needs_confirming(db, id, other_id) { confirmed.has(other_id) }
   }
+
+  claim if succeeds {
+    every other_id: Text { result.has(other_id) == needs_confirming(db, id, other_id) }
+  }
+
+  needed = nearby(db, evening.complaint.day).filter(other_id => {
+    other = db.evenings.get(other_id) else return false
+    other_id != id and db.promises.has(other_id) and compare(db, evening, other) is not none
+  })
+
+  if needed.first_where(other_id => not confirmed.has(other_id)) is some(other_id) {
+    fail calls.invalid(warning(db, other_id))
+  }
+
+  needed
+}
+
+fn warning(db: State, id: Str) -> Text {
+  (some(evening), some(promise)) = (db.evenings.get(id), db.promises.get(id))
+    else panic("only an evening that has a gesture needs confirming")
+  (manager, guest) = (name_of(db, promise.made.by), summaries.guest_name(db, evening.guest_id).name)
+  "This may be the evening for which {manager} promised {guest} “{promise.name}”. Confirm that it isn't, or close this one as the same party."
 }

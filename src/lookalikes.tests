@@ -1,5 +1,6 @@
 import test_tabs
 import server/scenarios { wait }
+import ./evenings
 import ./house { date, open_house, read, says, shows }
 import ./main { play }
 
@@ -67,6 +68,17 @@ test "confirming one entry doesn't cover another that has had a gesture since" w
     house.mora.send(house.promising(ids[1], "Dessert", set_apart: [ids[0]]))
     expect house.mora.send(house.promising(ids[2], "Dessert", set_apart: [ids[0]])) fails e
       and says(e, "promised Beto")
+  })
+}
+
+test "the history has no confirmation that wasn't needed" with scenarios {
+  play(() => {
+    house = open_house()
+    (ana, beto) = (house.record("Ana", "4000-0001"), house.record("Beto", "4000-0002"))
+    house.promise(ana, "Dessert")
+    house.take_call(house.mora, beto)
+    house.mora.send(house.promising(beto, "Dessert", set_apart: [ana, "no such evening"]))
+    expect house.hugo.send(Server.evenings.one(beto)).history.all(it => it.event is not :set_apart)
   })
 }
 

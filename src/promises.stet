@@ -22,7 +22,7 @@ export mutation make(
   set_apart: List<Text>,
 ) {
   evening = access.own_call(db, user, tx, id)
-  lookalikes.check_not_compensated(db, id, evening, set_apart)
+  confirmed = lookalikes.set_apart(db, id, evening, set_apart)
   offers.check_unchanged(
     menu.items(db, user),
     "The owner has just changed the menu. Look at it again.",
@@ -38,9 +38,10 @@ export mutation make(
     cost: gesture.cost,
     month,
     made: state.stamp(tx),
+    set_apart: confirmed,
   })
 
-  if not set_apart.is_empty() { db.log(edit tx, id, :set_apart) }
+  if not confirmed.is_empty() { db.log(edit tx, id, :set_apart) }
   db.log(edit tx, id, :promised(gesture.name))
 }
 

@@ -85,6 +85,8 @@ pub data Promise {
   month: YearMonth,
   made: Stamp,
   honored: Honor? = none,
+  // the similar evenings that its manager confirmed were other occasions
+  set_apart: List<Text> = [],
 }
 
 pub data Honor { day: Date, recorded: Stamp }

@@ -1,9 +1,12 @@
 // The rules that every change has to follow. `State.rules` names each one, and has it proved for
 // every mutation. The mutations check first, so that they can say what's wrong in their own words.
+import time
 import server/saved_state { Tx }
 import ../share/calendar
+import ./lookalikes
+import ./numbers
 import ./roles { Role }
-import ./rows { Promise, Stamp }
+import ./rows { Evening, Event, Promise, Stamp }
 import ./state { State }
 
 fn is_manager(tx: Tx) -> Bool { tx.role >= Role.manager.rank() }
@@ -79,6 +82,55 @@ pub fn promises_start_right(before: State, after: State, tx: Tx) -> Bool {
       and promise.cost == gesture.cost
       and promise.month == calendar.month_of(tx.now)
       and promise.honored is none
+  })
+}
+
+pub fn similar_evenings_are_confirmed(before: State, after: State) -> Bool {
+  after.promises.all_changes(before.promises, (id, was, now) => {
+    (none, some(promise)) = (was, now) else return true
+    after.promises.all().keys().all(other_id => {
+      other_id == id or promise.set_apart.has(other_id) or not are_similar(after, id, other_id)
+    })
+  })
+}
+
+// This doesn't call `lookalikes.compare` or use an index, so that a slip there isn't one here too.
+pub fn are_similar(db: State, id: Str, other_id: Str) -> Bool {
+  (some(one), some(other)) = (db.evenings.get(id), db.evenings.get(other_id)) else return false
+  gap = time.days_between(one.complaint.day, other.complaint.day)
+  if gap < -6 or gap > 6 { return false }
+  one.guest_id == other.guest_id
+    or share_a_number(db, one.guest_id, other.guest_id)
+    or (gap == 0 and (share_a_table(one, other) or share_a_name(db, one.guest_id, other.guest_id)))
+}
+
+fn share_a_table(one: Evening, other: Evening) -> Bool {
+  one.complaint.table_number is some(number) and other.complaint.table_number == number
+}
+
+fn share_a_number(db: State, guest_id: Str, other_id: Str) -> Bool {
+  (some(one), some(other)) =
+    (db.contacts.get(guest_id), db.contacts.get(other_id)) else return false
+  numbers.overlap(one, other)
+}
+
+fn share_a_name(db: State, guest_id: Str, other_id: Str) -> Bool {
+  (some(one), some(other)) = (db.guests.get(guest_id), db.guests.get(other_id)) else return false
+  lookalikes.names_overlap(one, other)
+}
+
+pub fn confirmations_are_in_history(before: State, after: State) -> Bool {
+  after.promises.all_changes(before.promises, (id, was, now) => {
+    (none, some(promise)) = (was, now) else return true
+    promise.set_apart.is_empty() or is_logged(before, after, id, :set_apart)
+  })
+}
+
+// Whether this change adds the event to an evening's history. `history_only_grows` says whose name
+// the line is in.
+fn is_logged(before: State, after: State, evening_id: Str, event: Event) -> Bool {
+  not after.history.all_changes(before.history, ((id, _), _, line) => {
+    id != evening_id or line?.event != event
   })
 }
 

@@ -107,6 +107,18 @@ pub State is saved_state.Stored {
     )
     proved require kept_promising
 
+    kept_confirming = tx.keeps_rule(
+      "a promise sets apart each similar evening that has a gesture",
+      rules.similar_evenings_are_confirmed(before, after),
+    )
+    proved require kept_confirming
+
+    kept_confirmer = tx.keeps_rule(
+      "the history says who set a similar evening apart",
+      rules.confirmations_are_in_history(before, after),
+    )
+    proved require kept_confirmer
+
     kept_one_gesture = tx.keeps_rule(
       "a promise is never replaced, and is honored only once",
       rules.promises_are_honored_once(before, after, tx),

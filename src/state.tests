@@ -1,7 +1,7 @@
 // These tests break each rule on purpose. The mutations never do, so nothing else would notice if a
 // rule were weakened or removed.
 import time { Date }
-import ../share/complaints { Complaint }
+import ../share/complaints { Complaint, TableNumber }
 import ./rows { Call, Honor }
 
 fn march(day: Int) -> Date { Date.of(2027, 3, day) else panic("March has no such day") }
@@ -38,8 +38,8 @@ fn force_promise(edit db: State, id: Str, promise: Promise?) {
   db.promises.put(id, next)
 }
 
-// Marta has had three bad evenings, and Mora has taken each call. One has no gesture yet, one has a
-// promise, and one's promise has been honored.
+// Marta has had three bad evenings, and Mora has taken each call. The first has no gesture yet. A
+// week later, one has a promise, and the next one's promise has been honored.
 fn sample() -> State {
   var db = State {}
   db.guests.put("marta", Guest { name: "Marta", last_four: "5678" })
@@ -49,9 +49,9 @@ fn sample() -> State {
   db.gestures.put("dessert", Gesture { name: "Dessert", cost: 10 })
   db.gestures.put("retired", Gesture { name: "Cigar", cost: 10, is_offered: false })
   db.months.put(march(1).year_month(), Month { budget: 100, promised: 0 })
-  db.evenings.put("promised", evening(2, call: :taken(signed("mora"))))
+  db.evenings.put("promised", evening(8, call: :taken(signed("mora"))))
   force_promise(edit db, "promised", dessert())
-  db.evenings.put("honored", evening(3, call: :taken(signed("mora"))))
+  db.evenings.put("honored", evening(9, call: :taken(signed("mora"))))
   force_promise(edit db, "honored", honored("hugo"))
   db.visits.put(("marta", march(4)), Visit { bill: none, recorded: signed("hugo") })
   db
@@ -65,7 +65,10 @@ table role_of(user_id: Str) -> Role {
 
 // Returns whether the rules let this person make the edit.
 fn is_allowed(user_id: Str, make_edit: fn(edit State)) -> Bool {
-  before = sample()
+  is_allowed_on(sample(), user_id, make_edit)
+}
+
+fn is_allowed_on(before: State, user_id: Str, make_edit: fn(edit State)) -> Bool {
   var after = copy before, tx = saved_state.fake_tx(user_id, now(), role_of(user_id).rank())
   make_edit(edit after)
   saved_state.run_rules(before, after, edit tx)
@@ -92,8 +95,8 @@ test "only a manager can correct a guest" {
 }
 
 test "an evening stays in the book, under its guest and whoever recorded it" {
-  expect is_allowed("hugo", db => db.evenings.put("new", evening(9)))
-  expect not is_allowed("mora", db => db.evenings.put("new", evening(9)))
+  expect is_allowed("hugo", db => db.evenings.put("new", evening(5)))
+  expect not is_allowed("mora", db => db.evenings.put("new", evening(5)))
   expect not is_allowed("olga", db => db.evenings.remove("calling"))
   expect not is_allowed("olga", db => _ =
     db.evenings.update("calling", it => { it.guest_id = "x" }))
@@ -110,7 +113,7 @@ test "only managers handle calls, each in their own name" {
   expect is_allowed("mateo", db => db.evenings.put("calling", taken))
   expect not is_allowed("mora", db => db.evenings.put("calling", taken))
   expect not is_allowed("hugo", db => db.evenings.put("calling", evening(1)))
-  expect not is_allowed("hugo", db => db.evenings.put("new", evening(9, call: :closed(:apology))))
+  expect not is_allowed("hugo", db => db.evenings.put("new", evening(5, call: :closed(:apology))))
 }
 
 test "the history is only added to, in one's own name" {
@@ -155,6 +158,69 @@ test "a promise is made at the menu's cost, from this month's budget" {
   expect not may_save("mora", "calling", wrong)
 }
 
+// Beto has had a gesture for his evening, and now Mora promises one for Marta's, of 1 March at
+// table 4.
+fn may_promise_beside(
+  beto: Guest = Guest { name: "Beto", last_four: "0002" },
+  contact: Contact = Contact { phone: "4000-0002" },
+  other: Evening = betos(1),
+  set_apart: List<Text> = [],
+  line_under: Text? = none,
+) -> Bool {
+  var before = sample()
+  before.guests.put("beto", beto)
+  before.contacts.put("beto", Private("managers", contact))
+  before.evenings.put("beto's", other)
+  force_promise(edit before, "beto's", dessert())
+  is_allowed_on(before, "mora", db => {
+    force_promise(edit db, "calling", Promise { ..dessert(), set_apart })
+    if line_under is some(id) {
+      db.history.put((id, "2"), Line { stamp: signed("mora"), event: :set_apart })
+    }
+  })
+}
+
+fn betos(day: Int, table_number: TableNumber = 5) -> Evening {
+  complaint = Complaint { ..evening(day).complaint, table_number }
+  Evening { ..evening(day), guest_id: "beto", complaint }
+}
+
+test "a promise sets apart each similar evening that has a gesture" {
+  expect may_promise_beside()
+  expect not may_promise_beside(other: betos(1, table_number: 4))
+  expect may_promise_beside(other: betos(2, table_number: 4))
+  expect not may_promise_beside(other: evening(7))
+
+  renamed = Guest { name: "Beto", last_four: "0002", former_names: ["MARTA"] }
+  expect not may_promise_beside(beto: each(renamed, Guest { name: "marta", last_four: "0002" }))
+  expect may_promise_beside(beto: renamed, other: betos(2))
+
+  renumbered = Contact { phone: "4000-0002", former_phones: ["15 4321 5678"] }
+  expect not may_promise_beside(contact: renumbered, other: betos(each(1, 7)))
+  expect may_promise_beside(contact: renumbered, other: betos(8))
+
+  expect may_promise_beside(other: evening(7), set_apart: ["beto's"], line_under: "calling")
+  expect not may_promise_beside(other: evening(7), set_apart: ["promised"], line_under: "calling")
+}
+
+test "two similar evenings can't get their gestures in one change" {
+  var before = sample()
+  before.evenings.put("again", Evening {
+    ..betos(1, table_number: 4),
+    call: :taken(signed("mora")),
+  })
+
+  expect is_allowed_on(before, "mora", db => force_promise(edit db, "again", dessert()))
+  expect not is_allowed_on(before, "mora", db => {
+    for id in ["calling", "again"] { force_promise(edit db, id, dessert()) }
+  })
+}
+
+test "the history says who set a similar evening apart" {
+  expect not may_promise_beside(other: evening(7), set_apart: ["beto's"])
+  expect not may_promise_beside(other: evening(7), set_apart: ["beto's"], line_under: "beto's")
+}
+
 test "a promise is never replaced, and is honored only once" {
   expect not may_save("mateo", "promised", dessert(by: "mateo"))
   expect may_save("hana", "promised", honored("hana"))
@@ -172,7 +238,7 @@ test "only its manager or an owner takes a promise back, and never once it's hon
 }
 
 test "an evening that has a gesture can't be changed" {
-  moved = evening(9, call: :taken(signed("mora")))
+  moved = evening(5, call: :taken(signed("mora")))
   expect is_allowed("mora", db => db.evenings.put("calling", moved))
   expect not is_allowed("mora", db => db.evenings.put("promised", moved))
 }
