@@ -1,5 +1,6 @@
 // These tests break each rule on purpose. The mutations never do, so nothing else would notice if a
-// rule were weakened or removed.
+// rule were weakened or removed. Each refusal names its rule, so that another can't stand in for
+// it.
 import time { Date }
 import ../share/complaints { Complaint, TableNumber }
 import ./rows { Call, Honor }
@@ -63,91 +64,101 @@ table role_of(user_id: Str) -> Role {
   else              => :host
 }
 
-// Returns whether the rules let this person make the edit.
-fn is_allowed(user_id: Str, make_edit: fn(edit State)) -> Bool {
-  is_allowed_on(sample(), user_id, make_edit)
+// Returns the name of the first rule that this person would break by making the edit.
+fn verdict(user_id: Str, make_edit: fn(edit State)) -> Text? {
+  verdict_on(sample(), user_id, make_edit)
 }
 
-fn is_allowed_on(before: State, user_id: Str, make_edit: fn(edit State)) -> Bool {
+fn verdict_on(before: State, user_id: Str, make_edit: fn(edit State)) -> Text? {
   var after = copy before, tx = saved_state.fake_tx(user_id, now(), role_of(user_id).rank())
   make_edit(edit after)
   saved_state.run_rules(before, after, edit tx)
-  tx.broken_rule is none
+  tx.broken_rule.map(rule => Text(rule.text()))
 }
 
 test "only a manager can set someone else's name" {
-  expect is_allowed("hugo", db => db.names.put("hugo", "Hugo"))
-  expect not is_allowed("hugo", db => db.names.put("mora", "Mora"))
-  expect is_allowed("mora", db => db.names.put("hugo", "Hugo"))
+  rule = "only a manager can set someone else's name"
+  expect verdict("hugo", db => db.names.put("hugo", "Hugo")) is none
+  expect verdict("hugo", db => db.names.put("mora", "Mora")) == rule
+  expect verdict("mora", db => db.names.put("hugo", "Hugo")) is none
 }
 
 test "only an owner can change the menu" {
+  rule = "only an owner can change the menu"
   wine = Gesture { name: "Wine", cost: 30 }
-  expect is_allowed("olga", db => db.gestures.put("wine", wine))
-  expect not is_allowed("mora", db => db.gestures.put("wine", wine))
+  expect verdict("olga", db => db.gestures.put("wine", wine)) is none
+  expect verdict("mora", db => db.gestures.put("wine", wine)) == rule
 }
 
 test "only a manager can correct a guest" {
+  rule = "only a manager can correct a guest"
   renamed = Guest { name: "Martha", last_four: "5678" }
-  expect is_allowed("mora", db => db.guests.put("marta", renamed))
-  expect not is_allowed("hugo", db => db.guests.put("marta", renamed))
-  expect not is_allowed("hugo", db => db.contacts.remove("marta"))
+  expect verdict("mora", db => db.guests.put("marta", renamed)) is none
+  expect verdict("hugo", db => db.guests.put("marta", renamed)) == rule
+  expect verdict("hugo", db => db.contacts.remove("marta")) == rule
 }
 
 test "an evening stays in the book, under its guest and whoever recorded it" {
-  expect is_allowed("hugo", db => db.evenings.put("new", evening(5)))
-  expect not is_allowed("mora", db => db.evenings.put("new", evening(5)))
-  expect not is_allowed("olga", db => db.evenings.remove("calling"))
-  expect not is_allowed("olga", db => _ =
-    db.evenings.update("calling", it => { it.guest_id = "x" }))
-  expect not is_allowed("olga", db => db.evenings.put("calling", evening(1, by: "olga")))
+  rule = "an evening stays in the book, under its guest and whoever recorded it"
+  expect verdict("hugo", db => db.evenings.put("new", evening(5))) is none
+  expect verdict("mora", db => db.evenings.put("new", evening(5))) == rule
+  expect verdict("olga", db => db.evenings.remove("calling")) == rule
+  expect verdict("olga", db => _ = db.evenings.update("calling", it => { it.guest_id = "x" }))
+    == rule
+  expect verdict("olga", db => db.evenings.put("calling", evening(1, by: "olga"))) == rule
 }
 
 test "an evening isn't recorded before it happens" {
-  expect is_allowed("hugo", db => db.evenings.put("new", evening(10)))
-  expect not is_allowed("hugo", db => db.evenings.put(each("new", "calling"), evening(11)))
+  rule = "an evening isn't recorded before it happens"
+  expect verdict("hugo", db => db.evenings.put("new", evening(10))) is none
+  expect verdict("hugo", db => db.evenings.put(each("new", "calling"), evening(11))) == rule
 }
 
 test "only managers handle calls, each in their own name" {
+  rule = "only managers handle calls, each in their own name"
   taken = evening(1, call: :taken(signed("mateo")))
-  expect is_allowed("mateo", db => db.evenings.put("calling", taken))
-  expect not is_allowed("mora", db => db.evenings.put("calling", taken))
-  expect not is_allowed("hugo", db => db.evenings.put("calling", evening(1)))
-  expect not is_allowed("hugo", db => db.evenings.put("new", evening(5, call: :closed(:apology))))
+  expect verdict("mateo", db => db.evenings.put("calling", taken)) is none
+  expect verdict("mora", db => db.evenings.put("calling", taken)) == rule
+  expect verdict("hugo", db => db.evenings.put("calling", evening(1))) == rule
+  expect verdict("hugo", db => db.evenings.put("new", evening(5, call: :closed(:apology)))) == rule
 }
 
 test "the history is only added to, in one's own name" {
+  rule = "the history is only added to, in one's own name"
   line = Line { stamp: signed("olga"), event: :no_answer }
-  expect is_allowed("olga", db => db.history.put(("calling", "2"), line))
-  expect not is_allowed("mora", db => db.history.put(("calling", "2"), line))
-  expect not is_allowed("olga", db => db.history.put(("calling", "1"), line))
-  expect not is_allowed("olga", db => db.history.remove(("calling", "1")))
+  expect verdict("olga", db => db.history.put(("calling", "2"), line)) is none
+  expect verdict("mora", db => db.history.put(("calling", "2"), line)) == rule
+  expect verdict("olga", db => db.history.put(("calling", "1"), line)) == rule
+  expect verdict("olga", db => db.history.remove(("calling", "1"))) == rule
 }
 
 test "a visit is recorded once it has happened, and removed by its recorder or a manager" {
+  rule = "a visit is recorded once it has happened, and removed by its recorder or a manager"
   visit = Visit { bill: 90, recorded: signed("hugo") }
-  expect is_allowed("hugo", db => db.visits.put(("marta", march(10)), visit))
-  expect not is_allowed("hugo", db => db.visits.put(("marta", march(each(4, 11))), visit))
-  expect not is_allowed("hana", db => db.visits.put(("marta", march(10)), visit))
-  expect is_allowed(each("hugo", "mora"), db => db.visits.remove(("marta", march(4))))
-  expect not is_allowed("hana", db => db.visits.remove(("marta", march(4))))
+  expect verdict("hugo", db => db.visits.put(("marta", march(10)), visit)) is none
+  expect verdict("hugo", db => db.visits.put(("marta", march(each(4, 11))), visit)) == rule
+  expect verdict("hana", db => db.visits.put(("marta", march(10)), visit)) == rule
+  expect verdict(each("hugo", "mora"), db => db.visits.remove(("marta", march(4)))) is none
+  expect verdict("hana", db => db.visits.remove(("marta", march(4)))) == rule
 }
 
 // ## Promises
 
-fn may_save(user_id: Str, evening_id: Str, promise: Promise?) -> Bool {
-  is_allowed(user_id, db => force_promise(edit db, evening_id, promise))
+fn saving(user_id: Str, evening_id: Str, promise: Promise?) -> Text? {
+  verdict(user_id, db => force_promise(edit db, evening_id, promise))
 }
 
 test "only the manager who has the call promises" {
-  expect may_save("mora", "calling", dessert())
+  rule = "only the manager who has the call promises, at the menu's cost, from this month's budget"
+  expect saving("mora", "calling", dessert()) is none
   other = each("hugo", "mateo", "olga")
-  expect not may_save(other, "calling", dessert(by: other))
-  expect not may_save("mora", "calling", dessert(by: "mateo"))
-  expect not may_save("mora", "no such evening", dessert())
+  expect saving(other, "calling", dessert(by: other)) == rule
+  expect saving("mora", "calling", dessert(by: "mateo")) == rule
+  expect saving("mora", "no such evening", dessert()) == rule
 }
 
 test "a promise is made at the menu's cost, from this month's budget" {
+  rule = "only the manager who has the call promises, at the menu's cost, from this month's budget"
   wrong = each(
     Promise { ..dessert(), cost: 9 },
     Promise { ..dessert(), gesture_id: "retired" },
@@ -155,24 +166,24 @@ test "a promise is made at the menu's cost, from this month's budget" {
     honored("mora"),
   )
 
-  expect not may_save("mora", "calling", wrong)
+  expect saving("mora", "calling", wrong) == rule
 }
 
 // Beto has had a gesture for his evening, and now Mora promises one for Marta's, of 1 March at
 // table 4.
-fn may_promise_beside(
+fn promising_beside(
   beto: Guest = Guest { name: "Beto", last_four: "0002" },
   contact: Contact = Contact { phone: "4000-0002" },
   other: Evening = betos(1),
   set_apart: List<Text> = [],
   line_under: Text? = none,
-) -> Bool {
+) -> Text? {
   var before = sample()
   before.guests.put("beto", beto)
   before.contacts.put("beto", Private("managers", contact))
   before.evenings.put("beto's", other)
   force_promise(edit before, "beto's", dessert())
-  is_allowed_on(before, "mora", db => {
+  verdict_on(before, "mora", db => {
     force_promise(edit db, "calling", Promise { ..dessert(), set_apart })
     if line_under is some(id) {
       db.history.put((id, "2"), Line { stamp: signed("mora"), event: :set_apart })
@@ -186,73 +197,81 @@ fn betos(day: Int, table_number: TableNumber = 5) -> Evening {
 }
 
 test "a promise sets apart each similar evening that has a gesture" {
-  expect may_promise_beside()
-  expect not may_promise_beside(other: betos(1, table_number: 4))
-  expect may_promise_beside(other: betos(2, table_number: 4))
-  expect not may_promise_beside(other: evening(7))
+  rule = "a promise sets apart each similar evening that has a gesture"
+  expect promising_beside() is none
+  expect promising_beside(other: betos(1, table_number: 4)) == rule
+  expect promising_beside(other: betos(2, table_number: 4)) is none
+  expect promising_beside(other: evening(7)) == rule
 
   renamed = Guest { name: "Beto", last_four: "0002", former_names: ["MARTA"] }
-  expect not may_promise_beside(beto: each(renamed, Guest { name: "marta", last_four: "0002" }))
-  expect may_promise_beside(beto: renamed, other: betos(2))
+  expect promising_beside(beto: each(renamed, Guest { name: "marta", last_four: "0002" })) == rule
+  expect promising_beside(beto: renamed, other: betos(2)) is none
 
   renumbered = Contact { phone: "4000-0002", former_phones: ["15 4321 5678"] }
-  expect not may_promise_beside(contact: renumbered, other: betos(each(1, 7)))
-  expect may_promise_beside(contact: renumbered, other: betos(8))
+  expect promising_beside(contact: renumbered, other: betos(each(1, 7))) == rule
+  expect promising_beside(contact: renumbered, other: betos(8)) is none
 
-  expect may_promise_beside(other: evening(7), set_apart: ["beto's"], line_under: "calling")
-  expect not may_promise_beside(other: evening(7), set_apart: ["promised"], line_under: "calling")
+  expect promising_beside(other: evening(7), set_apart: ["beto's"], line_under: "calling") is none
+  expect promising_beside(other: evening(7), set_apart: ["promised"], line_under: "calling") == rule
 }
 
 test "two similar evenings can't get their gestures in one change" {
+  rule = "a promise sets apart each similar evening that has a gesture"
   var before = sample()
   before.evenings.put("again", Evening {
     ..betos(1, table_number: 4),
     call: :taken(signed("mora")),
   })
 
-  expect is_allowed_on(before, "mora", db => force_promise(edit db, "again", dessert()))
-  expect not is_allowed_on(before, "mora", db => {
+  expect verdict_on(before, "mora", db => force_promise(edit db, "again", dessert())) is none
+  expect verdict_on(before, "mora", db => {
     for id in ["calling", "again"] { force_promise(edit db, id, dessert()) }
-  })
+  }) == rule
 }
 
 test "the history says who set a similar evening apart" {
-  expect not may_promise_beside(other: evening(7), set_apart: ["beto's"])
-  expect not may_promise_beside(other: evening(7), set_apart: ["beto's"], line_under: "beto's")
+  rule = "the history says who set a similar evening apart"
+  expect promising_beside(other: evening(7), set_apart: ["beto's"]) == rule
+  expect promising_beside(other: evening(7), set_apart: ["beto's"], line_under: "beto's") == rule
 }
 
 test "a promise is never replaced, and is honored only once" {
-  expect not may_save("mateo", "promised", dessert(by: "mateo"))
-  expect may_save("hana", "promised", honored("hana"))
-  expect not may_save("hana", "promised", Promise { ..honored("hana"), name: "Dinner" })
-  expect not may_save("hana", "promised", honored("hana", day: each(9, 11)))
-  expect not may_save("hana", "promised", honored("hugo"))
-  expect not may_save("hana", "honored", honored("hana"))
-  expect not may_save("olga", "honored", dessert())
+  rule = "a promise is never replaced, and is honored only once"
+  expect saving("mateo", "promised", dessert(by: "mateo")) == rule
+  expect saving("hana", "promised", honored("hana")) is none
+  expect saving("hana", "promised", Promise { ..honored("hana"), name: "Dinner" }) == rule
+  expect saving("hana", "promised", honored("hana", day: each(9, 11))) == rule
+  expect saving("hana", "promised", honored("hugo")) == rule
+  expect saving("hana", "honored", honored("hana")) == rule
+  expect saving("olga", "honored", dessert()) == rule
 }
 
 test "only its manager or an owner takes a promise back, and never once it's honored" {
-  expect may_save(each("mora", "olga"), "promised", none)
-  expect not may_save(each("mateo", "hugo"), "promised", none)
-  expect not may_save("olga", "honored", none)
+  rule = "only its manager or an owner takes a promise back, and never once it's honored"
+  expect saving(each("mora", "olga"), "promised", none) is none
+  expect saving(each("mateo", "hugo"), "promised", none) == rule
+  expect saving("olga", "honored", none) == rule
 }
 
 test "an evening that has a gesture can't be changed" {
+  rule = "an evening that has a gesture can't be changed"
   moved = evening(5, call: :taken(signed("mora")))
-  expect is_allowed("mora", db => db.evenings.put("calling", moved))
-  expect not is_allowed("mora", db => db.evenings.put("promised", moved))
+  expect verdict("mora", db => db.evenings.put("calling", moved)) is none
+  expect verdict("mora", db => db.evenings.put("promised", moved)) == rule
 }
 
 test "only an owner sets a budget, and not for a month that's over" {
+  rule = "only an owner sets a budget, and not for a month that's over"
   (february, april) = (YearMonth { year: 2027, month: 2 }, YearMonth { year: 2027, month: 4 })
   raised = Month { budget: 500, promised: 0 }
-  expect is_allowed("olga", db => db.months.put(april, raised))
-  expect not is_allowed("mora", db => db.months.put(april, raised))
-  expect not is_allowed("olga", db => db.months.put(february, raised))
+  expect verdict("olga", db => db.months.put(april, raised)) is none
+  expect verdict("mora", db => db.months.put(april, raised)) == rule
+  expect verdict("olga", db => db.months.put(february, raised)) == rule
 }
 
 test "a month's total is the sum of its promises" {
-  expect not is_allowed("mora", db => db.promises.put("calling", dessert()))
+  rule = "a month's total is the sum of its promises"
+  expect verdict("mora", db => db.promises.put("calling", dessert())) == rule
 }
 
 test "a budget carries on to later months, and what was promised doesn't" {
