@@ -29,7 +29,7 @@ The book:
 - A guest is won back only by a full-price visit on a later day than the one with the gesture. A day on which any gesture was honored for them is never a full-price visit.
 - Once an evening has a gesture, its entry can't be changed, so it can't be moved aside to make room for another. Nor does correcting its guest's name or number hide it: it's still compared by every name and number that they've had.
 - Nothing is recorded for a day that hasn't come, or in someone else's name.
-- No bad evening, and no line of its history, is ever removed.
+- No guest, no bad evening, and no line of its history, is ever removed.
 
 ## Other rules
 - A day runs until 5 in the morning in Buenos Aires, so a table that leaves at 1 a.m. belongs to the night before. Months turn at that hour too.

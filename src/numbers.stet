@@ -15,6 +15,14 @@ pub fn corrected(saved: Private<Contact>, phone: Phone) -> Private<Contact> {
   Private(owner, Contact { ..contact, phone })
 }
 
+// Whether `now` still has every number that `was` had.
+pub fn are_kept(was: Private<Contact>, now: Private<Contact>) -> Bool {
+  reader = private_rows.read_as(owner)
+  (some(previous), some(contact)) = (was.read(reader), now.read(reader)) else return false
+  (contact.phone == previous.phone or contact.former_phones.has(previous.phone))
+    and previous.former_phones.all(phone => contact.former_phones.has(phone))
+}
+
 // Whether two guests have ever had the same number, however it was written.
 pub fn overlap(ours: Private<Contact>, theirs: Private<Contact>) -> Bool {
   reader = private_rows.read_as(owner)

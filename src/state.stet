@@ -77,6 +77,12 @@ pub State is saved_state.Stored {
     )
     proved require kept_guests
 
+    kept_past = tx.keeps_rule(
+      "a guest stays in the book, with every name and number that they've had",
+      rules.guests_keep_their_past(before, after),
+    )
+    proved require kept_past
+
     kept_evenings = tx.keeps_rule(
       "an evening stays in the book, under its guest and whoever recorded it",
       rules.evenings_stay(before, after, tx),
@@ -163,6 +169,12 @@ pub State is saved_state.Stored {
     )
     kept_totals = checks.keeps_rule("a month's total is the sum of its promises", totals_add_up)
     proved require kept_totals
+
+    kept_references = checks.keeps_rule(
+      "every evening has a guest, whose number is sealed for the managers",
+      rules.evenings_have_guests(before, after),
+    )
+    proved require kept_references
   }
 }
 

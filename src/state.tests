@@ -3,6 +3,7 @@
 // it.
 import time { Date }
 import ../share/complaints { Complaint, TableNumber }
+import ../share/phones { Phone }
 import ./rows { Call, Honor }
 
 fn march(day: Int) -> Date { Date.of(2027, 3, day) else panic("March has no such day") }
@@ -15,6 +16,10 @@ fn signed(by: Str) -> Stamp { Stamp { by, at: now() } }
 fn evening(day: Int, by: Str = "hugo", call: Call = :waiting) -> Evening {
   complaint = Complaint { day: march(day), table_number: 4, problem: :steak, story: "Burnt." }
   Evening { guest_id: "marta", complaint, recorded: signed(by), call }
+}
+
+fn sealed(phone: Phone, former_phones: List<Phone> = []) -> Private<Contact> {
+  Private("managers", Contact { phone, former_phones })
 }
 
 fn dessert(by: Str = "mora") -> Promise {
@@ -44,7 +49,7 @@ fn force_promise(edit db: State, id: Str, promise: Promise?) {
 fn sample() -> State {
   var db = State {}
   db.guests.put("marta", Guest { name: "Marta", last_four: "5678" })
-  db.contacts.put("marta", Private("managers", Contact { phone: "4321-5678" }))
+  db.contacts.put("marta", sealed("4321-5678"))
   db.evenings.put("calling", evening(1, call: :taken(signed("mora"))))
   db.history.put(("calling", "1"), Line { stamp: signed("hugo"), event: :recorded })
   db.gestures.put("dessert", Gesture { name: "Dessert", cost: 10 })
@@ -92,10 +97,45 @@ test "only an owner can change the menu" {
 
 test "only a manager can correct a guest" {
   rule = "only a manager can correct a guest"
-  renamed = Guest { name: "Martha", last_four: "5678" }
+  renamed = Guest { name: "Martha", last_four: "5678", former_names: ["Marta"] }
   expect verdict("mora", db => db.guests.put("marta", renamed)) is none
   expect verdict("hugo", db => db.guests.put("marta", renamed)) == rule
   expect verdict("hugo", db => db.contacts.remove("marta")) == rule
+}
+
+test "a guest stays in the book, with every name that they've had" {
+  rule = "a guest stays in the book, with every name and number that they've had"
+  var before = sample()
+  before.guests.put("marta", Guest { name: "B", last_four: "5678", former_names: ["A"] })
+  renamed = Guest { name: "C", last_four: "5678", former_names: ["A", "B"] }
+  expect verdict_on(before, "mora", db => db.guests.put("marta", renamed)) is none
+  forgetful = Guest { ..renamed, former_names: [each("A", "B")] }
+  expect verdict_on(before, "olga", db => db.guests.put("marta", forgetful)) == rule
+  expect verdict("olga", db => db.guests.remove("marta")) == rule
+}
+
+test "a guest stays in the book, with every number that they've had" {
+  rule = "a guest stays in the book, with every name and number that they've had"
+  var before = sample()
+  before.contacts.put("marta", sealed("4000-0002", ["4000-0001"]))
+  renumbered = sealed("4000-0003", ["4000-0001", "4000-0002"])
+  expect verdict_on(before, "mora", db => db.contacts.put("marta", renumbered)) is none
+  forgetful = sealed("4000-0003", [each("4000-0001", "4000-0002")])
+  expect verdict_on(before, "olga", db => db.contacts.put("marta", forgetful)) == rule
+  expect verdict("olga", db => db.contacts.remove("marta")) == rule
+}
+
+test "every evening has a guest, whose number is sealed for the managers" {
+  rule = "every evening has a guest, whose number is sealed for the managers"
+  expect verdict("hugo", db => db.evenings.put("new", betos(5))) == rule
+  expect verdict("hugo", db => db.contacts.put("beto", sealed("4000-0002"))) == rule
+  owner = each("managers", "hugo")
+  adding = verdict("hugo", db => {
+    db.guests.put("beto", Guest { name: "Beto", last_four: "0002" })
+    db.contacts.put("beto", Private(owner, Contact { phone: "4000-0002" }))
+  })
+
+  expect adding == if owner == "managers" { none } else { rule }
 }
 
 test "an evening stays in the book, under its guest and whoever recorded it" {
@@ -218,6 +258,8 @@ test "a promise sets apart each similar evening that has a gesture" {
 test "two similar evenings can't get their gestures in one change" {
   rule = "a promise sets apart each similar evening that has a gesture"
   var before = sample()
+  before.guests.put("beto", Guest { name: "Beto", last_four: "0002" })
+  before.contacts.put("beto", sealed("4000-0002"))
   before.evenings.put("again", Evening {
     ..betos(1, table_number: 4),
     call: :taken(signed("mora")),
