@@ -29,6 +29,7 @@ The book:
 - A guest is won back only by a full-price visit on a later day than the one with the gesture. A day on which any gesture was honored for them is never a full-price visit.
 - Once an evening has a gesture, its entry can't be changed, so it can't be moved aside to make room for another. Nor does correcting its guest's name or number hide it: it's still compared by every name and number that they've had.
 - Nothing is recorded for a day that hasn't come, or in someone else's name.
+- Each step of an entry, its call or its promise is written in its history, and so is a correction of its guest.
 - No guest, no bad evening, and no line of its history, is ever removed.
 
 ## Other rules

@@ -19,7 +19,12 @@ import ./routes
 import ./state { database }
 
 // Only access.phone can give out a guest's saved number. The others return a Bool or a sealed row.
-claim never uses private_rows.read_as except [access.phone, numbers.corrected, numbers.are_kept, numbers.overlap]
+claim never uses private_rows.read_as except [
+  access.phone,
+  numbers.corrected,
+  numbers.are_kept,
+  numbers.overlap,
+]
 
 fn main() {
   system.private_file_modes()  // so that this machine's other users can't read what it saves

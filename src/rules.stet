@@ -6,7 +6,7 @@ import ../share/calendar
 import ./lookalikes
 import ./numbers
 import ./roles { Role }
-import ./rows { Evening, Event, Promise, Stamp }
+import ./rows { Call, Evening, Event, Promise, Stamp }
 import ./state { State }
 
 fn is_manager(tx: Tx) -> Bool { tx.role >= Role.manager.rank() }
@@ -80,12 +80,6 @@ pub fn calls_made_by_managers(before: State, after: State, tx: Tx) -> Bool {
   })
 }
 
-pub fn history_only_grows(before: State, after: State, tx: Tx) -> Bool {
-  after.history.all_changes(before.history, (_, was, now) => {
-    was is none and now is some(line) and is_own(line.stamp, tx)
-  })
-}
-
 pub fn visits_have_happened(before: State, after: State, tx: Tx) -> Bool {
   after.visits.all_changes(before.visits, ((_, day), was, now) => match (was, now) {
     (none, some(visit)) => is_own(visit.recorded, tx) and day <= calendar.day_of(tx.now)
@@ -106,6 +100,7 @@ pub fn promises_start_right(before: State, after: State, tx: Tx) -> Bool {
       and evening.call is :taken(caller)
       and caller.by == tx.user_id
       and gesture.is_offered
+      and promise.name == gesture.name
       and promise.cost == gesture.cost
       and promise.month == calendar.month_of(tx.now)
       and promise.honored is none
@@ -146,21 +141,6 @@ fn share_a_name(db: State, guest_id: Str, other_id: Str) -> Bool {
   lookalikes.names_overlap(one, other)
 }
 
-pub fn confirmations_are_in_history(before: State, after: State) -> Bool {
-  after.promises.all_changes(before.promises, (id, was, now) => {
-    (none, some(promise)) = (was, now) else return true
-    promise.set_apart.is_empty() or is_logged(before, after, id, :set_apart)
-  })
-}
-
-// Whether this change adds the event to an evening's history. `history_only_grows` says whose name
-// the line is in.
-fn is_logged(before: State, after: State, evening_id: Str, event: Event) -> Bool {
-  not after.history.all_changes(before.history, ((id, _), _, line) => {
-    id != evening_id or line?.event != event
-  })
-}
-
 // The one edit that a promise ever gets is the one that honors it.
 pub fn promises_are_honored_once(before: State, after: State, tx: Tx) -> Bool {
   after.promises.all_changes(before.promises, (_, was, now) => {
@@ -194,4 +174,82 @@ pub fn budgets_set_by_owners(before: State, after: State, tx: Tx) -> Bool {
     row.budget == before.month(month).budget
       or (is_owner(tx) and month >= calendar.month_of(tx.now))
   })
+}
+
+// ## The history
+
+pub fn history_only_grows(before: State, after: State, tx: Tx) -> Bool {
+  after.history.all_changes(before.history, (_, was, now) => {
+    was is none and now is some(line) and is_own(line.stamp, tx)
+  })
+}
+
+// Whether this change adds the event to an evening's history. The rule above says whose name the
+// line is in.
+fn is_logged(before: State, after: State, evening_id: Str, event: Event) -> Bool {
+  claim result == any line_id: Text {
+    before.history.row((evening_id, line_id)) is none
+      and after.history.row((evening_id, line_id))?.event == event
+  }
+
+  keys = after.history.all().under(evening_id).keys()
+  keys.any(key => not before.history.has(key) and after.history.get(key)?.event == event)
+}
+
+pub fn confirmations_are_in_history(before: State, after: State) -> Bool {
+  after.promises.all_changes(before.promises, (id, was, now) => {
+    (none, some(promise)) = (was, now) else return true
+    promise.set_apart.is_empty() or is_logged(before, after, id, :set_apart)
+  })
+}
+
+// A promise that's taken back leaves nothing else behind.
+pub fn promises_are_in_history(before: State, after: State) -> Bool {
+  after.promises.all_changes(before.promises, (id, was, now) => match (was, now) {
+    (none, some(promise)) => is_logged(before, after, id, :promised(promise.name))
+    (some(promise), none) => is_logged(before, after, id, :taken_back(promise.name))
+    else => now?.honored is some(honor) and is_logged(before, after, id, :honored(honor.day))
+  })
+}
+
+pub fn evenings_are_in_history(before: State, after: State) -> Bool {
+  after.evenings.all_changes(before.evenings, (id, was, now) => {
+    evening = now else return true
+    previous = was else return is_logged(before, after, id, :recorded)
+    (evening.complaint == previous.complaint or is_logged(before, after, id, :corrected))
+      and (evening.call == previous.call or is_call_logged(before, after, id, evening.call))
+  })
+}
+
+fn is_call_logged(before: State, after: State, id: Str, call: Call) -> Bool {
+  match call {
+    :taken(_) => is_logged(before, after, id, :call_taken)
+    :closed(closing) => is_logged(before, after, id, :closed(closing))
+    :waiting => is_logged(before, after, id, :call_put_back)
+      or is_logged(before, after, id, :no_answer)
+      or is_logged(before, after, id, :reopened)
+  }
+}
+
+// A new name or number changes who can claim a promise.
+pub fn corrected_guests_are_in_history(before: State, after: State) -> Bool {
+  after.guests.all_changes(
+    before.guests,
+    (id, was, _) => was is none or is_correction_logged(before, after, id),
+  )
+    and after.contacts.all_changes(
+      before.contacts,
+      (id, was, _) => was is none or is_correction_logged(before, after, id),
+    )
+}
+
+fn is_correction_logged(before: State, after: State, guest_id: Str) -> Bool {
+  claim result == every id: Text {
+    if before.evenings.row(id)?.guest_id == guest_id {
+      is_logged(before, after, id, :guest_corrected)
+    }
+  }
+
+  evening_ids = before.evenings.all_with_key(it => it.guest, guest_id).keys()
+  evening_ids.all(id => is_logged(before, after, id, :guest_corrected))
 }

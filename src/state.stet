@@ -154,6 +154,24 @@ pub State is saved_state.Stored {
       rules.visits_have_happened(before, after, tx),
     )
     proved require kept_visits
+
+    kept_evening_lines = tx.keeps_rule(
+      "the history shows each step of an entry and its call",
+      rules.evenings_are_in_history(before, after),
+    )
+    proved require kept_evening_lines
+
+    kept_promise_lines = tx.keeps_rule(
+      "the history shows each promise that's made, honored or taken back",
+      rules.promises_are_in_history(before, after),
+    )
+    proved require kept_promise_lines
+
+    kept_guest_lines = tx.keeps_rule(
+      "a guest's correction shows in the history of each of their evenings",
+      rules.corrected_guests_are_in_history(before, after),
+    )
+    proved require kept_guest_lines
   }
 
   // These are proved too, and a release tests them on the rows that it starts with.
@@ -187,7 +205,14 @@ pub fn State.log(edit self, edit tx: saved_state.Tx, evening_id: Str, take event
 pub fn State.log_for_guest(edit self, edit tx: saved_state.Tx, guest_id: Str, take event: Event) {
   (line_id, line) = (tx.new_id(), Line { stamp: stamp(tx), event })
   spec earlier = @history
-  for evening_id in @evenings.all_with_key(it => it.guest, guest_id).keys() {
+  evening_ids = @evenings.all_with_key(it => it.guest, guest_id).keys()
+  for done, evening_id in evening_ids {
+    // Each evening so far has gained the line.
+    invariant every i in 0..done {
+      earlier.row((evening_ids[i], line_id)) is none
+        and @history.row((evening_ids[i], line_id)) == line
+    }
+
     // So far, the history has only gained copies of this line.
     invariant every key: (Text, Text) {
       @history.row(key) == earlier.row(key)

@@ -69,17 +69,28 @@ table role_of(user_id: Str) -> Role {
   else              => :host
 }
 
-// Returns the name of the first rule that this person would break by making the edit.
-fn verdict(user_id: Str, make_edit: fn(edit State)) -> Text? {
-  verdict_on(sample(), user_id, make_edit)
+// Returns the name of the first rule that this person would break by making the edit, and adding
+// `lines` to the evenings' histories.
+fn verdict(user_id: Str, make_edit: fn(edit State), lines: List<(Text, Event)> = []) -> Text? {
+  verdict_on(sample(), user_id, make_edit, lines: lines)
 }
 
-fn verdict_on(before: State, user_id: Str, make_edit: fn(edit State)) -> Text? {
+fn verdict_on(
+  before: State,
+  user_id: Str,
+  make_edit: fn(edit State),
+  lines: List<(Text, Event)> = [],
+) -> Text? {
   var after = copy before, tx = saved_state.fake_tx(user_id, now(), role_of(user_id).rank())
   make_edit(edit after)
+  for (id, event) in lines { after.log(edit tx, id, event) }
   saved_state.run_rules(before, after, edit tx)
   tx.broken_rule.map(rule => Text(rule.text()))
 }
+
+const corrections: List<(Text, Event)> = [
+  ("calling", :guest_corrected), ("promised", :guest_corrected), ("honored", :guest_corrected),
+]
 
 test "only a manager can set someone else's name" {
   rule = "only a manager can set someone else's name"
@@ -98,7 +109,7 @@ test "only an owner can change the menu" {
 test "only a manager can correct a guest" {
   rule = "only a manager can correct a guest"
   renamed = Guest { name: "Martha", last_four: "5678", former_names: ["Marta"] }
-  expect verdict("mora", db => db.guests.put("marta", renamed)) is none
+  expect verdict("mora", db => db.guests.put("marta", renamed), lines: corrections) is none
   expect verdict("hugo", db => db.guests.put("marta", renamed)) == rule
   expect verdict("hugo", db => db.contacts.remove("marta")) == rule
 }
@@ -108,7 +119,8 @@ test "a guest stays in the book, with every name that they've had" {
   var before = sample()
   before.guests.put("marta", Guest { name: "B", last_four: "5678", former_names: ["A"] })
   renamed = Guest { name: "C", last_four: "5678", former_names: ["A", "B"] }
-  expect verdict_on(before, "mora", db => db.guests.put("marta", renamed)) is none
+  expect verdict_on(before, "mora", db => db.guests.put("marta", renamed), lines: corrections)
+    is none
   forgetful = Guest { ..renamed, former_names: [each("A", "B")] }
   expect verdict_on(before, "olga", db => db.guests.put("marta", forgetful)) == rule
   expect verdict("olga", db => db.guests.remove("marta")) == rule
@@ -119,7 +131,8 @@ test "a guest stays in the book, with every number that they've had" {
   var before = sample()
   before.contacts.put("marta", sealed("4000-0002", ["4000-0001"]))
   renumbered = sealed("4000-0003", ["4000-0001", "4000-0002"])
-  expect verdict_on(before, "mora", db => db.contacts.put("marta", renumbered)) is none
+  expect verdict_on(before, "mora", db => db.contacts.put("marta", renumbered), lines: corrections)
+    is none
   forgetful = sealed("4000-0003", [each("4000-0001", "4000-0002")])
   expect verdict_on(before, "olga", db => db.contacts.put("marta", forgetful)) == rule
   expect verdict("olga", db => db.contacts.remove("marta")) == rule
@@ -127,7 +140,8 @@ test "a guest stays in the book, with every number that they've had" {
 
 test "every evening has a guest, whose number is sealed for the managers" {
   rule = "every evening has a guest, whose number is sealed for the managers"
-  expect verdict("hugo", db => db.evenings.put("new", betos(5))) == rule
+  expect verdict("hugo", db => db.evenings.put("new", betos(5)), lines: [("new", :recorded)])
+    == rule
   expect verdict("hugo", db => db.contacts.put("beto", sealed("4000-0002"))) == rule
   owner = each("managers", "hugo")
   adding = verdict("hugo", db => {
@@ -140,7 +154,8 @@ test "every evening has a guest, whose number is sealed for the managers" {
 
 test "an evening stays in the book, under its guest and whoever recorded it" {
   rule = "an evening stays in the book, under its guest and whoever recorded it"
-  expect verdict("hugo", db => db.evenings.put("new", evening(5))) is none
+  expect verdict("hugo", db => db.evenings.put("new", evening(5)), lines: [("new", :recorded)])
+    is none
   expect verdict("mora", db => db.evenings.put("new", evening(5))) == rule
   expect verdict("olga", db => db.evenings.remove("calling")) == rule
   expect verdict("olga", db => _ = db.evenings.update("calling", it => { it.guest_id = "x" }))
@@ -150,14 +165,17 @@ test "an evening stays in the book, under its guest and whoever recorded it" {
 
 test "an evening isn't recorded before it happens" {
   rule = "an evening isn't recorded before it happens"
-  expect verdict("hugo", db => db.evenings.put("new", evening(10))) is none
+  expect verdict("hugo", db => db.evenings.put("new", evening(10)), lines: [("new", :recorded)])
+    is none
   expect verdict("hugo", db => db.evenings.put(each("new", "calling"), evening(11))) == rule
 }
 
 test "only managers handle calls, each in their own name" {
   rule = "only managers handle calls, each in their own name"
   taken = evening(1, call: :taken(signed("mateo")))
-  expect verdict("mateo", db => db.evenings.put("calling", taken)) is none
+  expect verdict("mateo", db => db.evenings.put("calling", taken), lines: [
+    ("calling", :call_taken),
+  ]) is none
   expect verdict("mora", db => db.evenings.put("calling", taken)) == rule
   expect verdict("hugo", db => db.evenings.put("calling", evening(1))) == rule
   expect verdict("hugo", db => db.evenings.put("new", evening(5, call: :closed(:apology)))) == rule
@@ -185,7 +203,16 @@ test "a visit is recorded once it has happened, and removed by its recorder or a
 // ## Promises
 
 fn saving(user_id: Str, evening_id: Str, promise: Promise?) -> Text? {
-  verdict(user_id, db => force_promise(edit db, evening_id, promise))
+  event: Event = match promise {
+    none => :taken_back("Dessert")
+    some(saved) => if saved.honored is some(honor) {
+      :honored(honor.day)
+    } else {
+      :promised(saved.name)
+    }
+  }
+
+  verdict(user_id, db => force_promise(edit db, evening_id, promise), lines: [(evening_id, event)])
 }
 
 test "only the manager who has the call promises" {
@@ -201,6 +228,7 @@ test "a promise is made at the menu's cost, from this month's budget" {
   rule = "only the manager who has the call promises, at the menu's cost, from this month's budget"
   wrong = each(
     Promise { ..dessert(), cost: 9 },
+    Promise { ..dessert(), name: "Dinner" },
     Promise { ..dessert(), gesture_id: "retired" },
     Promise { ..dessert(), month: YearMonth { year: 2027, month: 4 } },
     honored("mora"),
@@ -223,12 +251,10 @@ fn promising_beside(
   before.contacts.put("beto", Private("managers", contact))
   before.evenings.put("beto's", other)
   force_promise(edit before, "beto's", dessert())
-  verdict_on(before, "mora", db => {
-    force_promise(edit db, "calling", Promise { ..dessert(), set_apart })
-    if line_under is some(id) {
-      db.history.put((id, "2"), Line { stamp: signed("mora"), event: :set_apart })
-    }
-  })
+  var lines: List<(Text, Event)> = [("calling", :promised("Dessert"))]
+  if line_under is some(id) { lines.push((id, :set_apart)) }
+  promise = Promise { ..dessert(), set_apart }
+  verdict_on(before, "mora", db => force_promise(edit db, "calling", promise), lines: lines)
 }
 
 fn betos(day: Int, table_number: TableNumber = 5) -> Evening {
@@ -265,7 +291,9 @@ test "two similar evenings can't get their gestures in one change" {
     call: :taken(signed("mora")),
   })
 
-  expect verdict_on(before, "mora", db => force_promise(edit db, "again", dessert())) is none
+  expect verdict_on(before, "mora", db => force_promise(edit db, "again", dessert()), lines: [
+    ("again", :promised("Dessert")),
+  ]) is none
   expect verdict_on(before, "mora", db => {
     for id in ["calling", "again"] { force_promise(edit db, id, dessert()) }
   }) == rule
@@ -298,7 +326,8 @@ test "only its manager or an owner takes a promise back, and never once it's hon
 test "an evening that has a gesture can't be changed" {
   rule = "an evening that has a gesture can't be changed"
   moved = evening(5, call: :taken(signed("mora")))
-  expect verdict("mora", db => db.evenings.put("calling", moved)) is none
+  expect verdict("mora", db => db.evenings.put("calling", moved), lines: [("calling", :corrected)])
+    is none
   expect verdict("mora", db => db.evenings.put("promised", moved)) == rule
 }
 
@@ -313,10 +342,59 @@ test "only an owner sets a budget, and not for a month that's over" {
 
 test "a month's total is the sum of its promises" {
   rule = "a month's total is the sum of its promises"
-  expect verdict("mora", db => db.promises.put("calling", dessert())) == rule
+  lines: List<(Text, Event)> = [("calling", :promised("Dessert"))]
+  expect verdict("mora", db => db.promises.put("calling", dessert()), lines: lines) == rule
 }
 
 test "a budget carries on to later months, and what was promised doesn't" {
   expect sample().month(YearMonth { year: 2028, month: 1 }) == Month { budget: 100, promised: 0 }
   expect sample().month(YearMonth { year: 2027, month: 2 }) == Month { budget: 0, promised: 0 }
+}
+
+// ## The history
+
+// Whether the edit needs just this line, so that no other event and no other evening will do.
+fn needs_line(rule: Str, id: Str, event: Event, make_edit: fn(edit State)) -> Bool {
+  verdict("mora", make_edit, lines: [(id, event)]) is none
+    and verdict("mora", make_edit, lines: [(id, :noted("Hm.")), ("honored", event)]) == rule
+}
+
+test "the history shows each step of an entry and its call" {
+  rule = "the history shows each step of an entry and its call"
+  expect needs_line(rule, "new", :recorded, db => db.evenings.put("new", evening(5, by: "mora")))
+  edits: List<(Evening, Event)> = [
+    (evening(5, call: :taken(signed("mora"))), :corrected),
+    (evening(1), :no_answer),
+    (evening(1, call: :closed(:apology)), :closed(:apology)),
+  ]
+  for (edited, event) in edits {
+    expect needs_line(rule, "calling", event, db => db.evenings.put("calling", edited))
+  }
+
+  expect verdict(
+    "mateo",
+    db => db.evenings.put("calling", evening(1, call: :taken(signed("mateo")))),
+  ) == rule
+}
+
+test "the history shows each promise that's made, honored or taken back" {
+  rule = "the history shows each promise that's made, honored or taken back"
+  steps: List<(Text, Promise?, Event)> = [
+    ("calling", dessert(), :promised("Dessert")),
+    ("promised", honored("mora"), :honored(march(10))),
+    ("promised", none, :taken_back("Dessert")),
+  ]
+  for (id, promise, event) in steps {
+    expect needs_line(rule, id, event, db => force_promise(edit db, id, promise))
+  }
+}
+
+test "a guest's correction shows in the history of each of their evenings" {
+  rule = "a guest's correction shows in the history of each of their evenings"
+  var lines = copy corrections
+  lines.remove(each(0..3))
+  renamed = Guest { name: "Martha", last_four: "5678", former_names: ["Marta"] }
+  renumbered = sealed("5000-5678", ["4321-5678"])
+  expect verdict("mora", db => db.guests.put("marta", renamed), lines: lines) == rule
+  expect verdict("mora", db => db.contacts.put("marta", renumbered), lines: lines) == rule
 }
