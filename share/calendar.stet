@@ -6,11 +6,30 @@ import time { Date, YearMonth }
 // morning. So a day begins at eight, UTC.
 const day_starts_after: Duration = 8h
 
-pub fn day_of(moment: Moment) -> Date { time.date(moment - day_starts_after) }
+// The store's rules use this calendar too, so they can't notice a slip in it. Its claims do, as
+// they start afresh from five in the morning, at three hours behind UTC.
+spec fn opens(day: Date) -> Moment { day.start_of_day() + 5h + 3h }
 
-pub fn month_of(moment: Moment) -> YearMonth { day_of(moment).year_month() }
+// From 1970 to the end of the year 9999.
+spec fn is_in_use(moment: Moment) -> Bool { 0 <= moment.ms() < 253_402_300_800_000 }
+
+pub fn day_of(moment: Moment) -> Date {
+  claim if is_in_use(moment) { opens(result) <= moment < opens(result) + 24h }
+
+  time.date(moment - day_starts_after)
+}
+
+pub fn month_of(moment: Moment) -> YearMonth {
+  claim if is_in_use(moment) {
+    opens(result.first_day()) <= moment < opens(result.last_day()) + 24h
+  }
+
+  day_of(moment).year_month()
+}
 
 pub fn next_month(month: YearMonth) -> YearMonth {
+  claim result.year * 12 + result.month == month.year * 12 + month.month + 1
+
   month.plus_months(1) else panic("the calendar runs until the year 9999")
 }
 

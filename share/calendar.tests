@@ -1,3 +1,5 @@
+import tzdata
+
 fn at(text: Str) -> Moment { time.parse(text) else panic("that isn't a time") }
 
 test "a table that leaves after midnight belongs to the night before" {
@@ -13,3 +15,14 @@ test "New Year's Eve is paid for by December" {
 
 expect until_tomorrow(at("2027-03-06T04:30:00-03:00")) == 30m
 expect until_tomorrow(at("2027-03-06T05:00:00-03:00")) == 24h
+
+// The calendar's claims take it that Buenos Aires is always three hours behind UTC.
+test "each day from 2010 to 2049 turns at five, by the time zone database" {
+  zone = tzdata.load("America/Argentina/Buenos_Aires") else panic("that's a zone")
+  for days in 0..14_610 {
+    five = at("2010-01-01T08:00:00Z") + 24h * days
+    local = zone.to_local(five)
+    expect local.time.hour == 5 and local.time.minute == 0
+    expect day_of(five) == local.date and day_of(five - 1ms) == local.date.plus_days(-1)
+  }
+}

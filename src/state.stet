@@ -225,11 +225,29 @@ pub fn State.log_for_guest(edit self, edit tx: saved_state.Tx, guest_id: Str, ta
 
 pub fn stamp(tx: saved_state.Tx) -> Stamp { Stamp { by: tx.user_id, at: tx.now } }
 
-// A month that has no row yet has the latest earlier budget, and nothing promised from it.
+// A month that has no row yet has the latest earlier budget, and nothing promised from it. The rule
+// on budgets calls this too, so it can't notice a slip here, and the claims have to.
 pub fn State.month(self, month: YearMonth) -> Month {
+  claim result.promised == (@months.row(month)?.promised else 0)
+  claim every set_in: YearMonth {
+    if @is_latest_row(set_in, month) { @months.row(set_in)?.budget == result.budget }
+  }
+
+  claim if every earlier: YearMonth { earlier > month or @months.row(earlier) is none } {
+    result.budget == 0
+  }
+
   @months.get(month) else Month { budget: carried_budget(@months, month), promised: 0 }
 }
 
+// Whether `set_in` is the last month, up to and including `month`, that has a row.
+pub spec fn State.is_latest_row(self, set_in: YearMonth, month: YearMonth) -> Bool {
+  set_in <= month and @months.row(set_in) is not none and every later: YearMonth {
+    if set_in < later <= month { @months.row(later) is none }
+  }
+}
+
 fn carried_budget(months: store.Table<YearMonth, Month>, month: YearMonth) -> Pesos {
-  months.all().before(month).values().last()?.budget else 0
+  latest = months.all().before(month).keys().max() else return 0
+  months.get(latest)?.budget else panic("that month has a row")
 }
