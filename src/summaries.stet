@@ -8,6 +8,7 @@ import ./account { name_of }
 import ./progress { Returns }
 import ./rows { Evening, Promise }
 import ./state { State }
+import ./won_back
 
 pub data Summary {
   key id: Text,
@@ -32,6 +33,19 @@ pub data PromisedGesture {
 }
 
 pub fn summary(db: State, id: Str, evening: Evening) -> Summary {
+  proved require db.evenings.row(id) == evening
+  claim result.id == id and result.guest.id == evening.guest_id
+  claim (result.stage is :won_back) == won_back.after(db, id)
+  claim if result.gesture?.won_back_on is some(first) {
+    won_back.by_visit(db, id, evening.guest_id, first)
+  }
+
+  claim every day: Date {
+    if won_back.by_visit(db, id, evening.guest_id, day) {
+      result.gesture?.won_back_on is some(first) and first <= day
+    }
+  }
+
   promise = db.promises.get(id)
   returns = returns_of(db, evening.guest_id)
   Summary {
@@ -62,7 +76,16 @@ fn promised_gesture(db: State, promise: Promise, returns: Returns) -> PromisedGe
 }
 
 pub fn returns_of(db: State, guest_id: Str) -> Returns {
+  claim every day: Date {
+    result.paid_days.has(day) == (db.visits.row((guest_id, day)) is not none)
+  }
+
+  claim every day: Date {
+    result.gesture_days.has(day) == won_back.had_gesture_on(db, guest_id, day)
+  }
+
   evening_ids = db.evenings.all_with_key(it => it.guest, guest_id).keys()
+  prove every id in evening_ids { db.evenings.row(id)?.guest_id == guest_id }
   Returns {
     paid_days: db.visits.all().under(guest_id).keys().map(key => key.1),
     gesture_days: evening_ids.filter_map(id => db.promises.get(id)?.honored?.day),
