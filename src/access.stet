@@ -48,6 +48,10 @@ pub fn evenings(db: State, _user: User) -> List<(Text, Evening)> {
   db.evenings.all_by(it => it.day).reversed().to_list()
 }
 
+pub fn evenings_as_recorded(db: State, _user: User) -> List<(Text, Evening)> {
+  db.evenings.all().to_list()
+}
+
 pub fn guest(db: State, _user: User, id: Str) -> Guest {
   db.guests.get(id) else fail calls.not_found("That guest isn't in the book.")
 }

@@ -9,6 +9,7 @@ import ./access
 import ./rows { Promise }
 import ./state { State }
 import ./summaries { Summary }
+import ./won_back
 
 // Each count includes those after it. `spent` is the cost of the gestures that were honored.
 pub data Tally { evenings: Int, promised: Int, honored: Int, won_back: Int, spent: Int }
@@ -43,60 +44,96 @@ pub data Report {
 data Case { summary: Summary, promise: Promise? }
 
 export query report(user: User, db: State, now: Now, period: Period) -> Report {
+  claim if succeeds { is_tally(db, covered(db, result.since), result.total) }
+  claim if succeeds {
+    are_by_gesture(db, covered(db, result.since), result.gestures)
+  }
+
+  claim if succeeds { are_takings(db, covered(db, result.since), result.takings) }
+
   access.permit(user.role, :see_money)
   since = period.first_day(calendar.day_of(now))
   cases = cases_since(db, user, since)
-  won_back = cases.filter(it => it.summary.stage is :won_back)
+  wins = cases.filter(it => it.summary.stage is :won_back)
   Report {
     since,
-    total: tally(cases),
-    guests_won_back: Set.of(won_back.map(it => it.summary.guest.id)).size,
-    takings: takings(db, won_back),
+    total: tally(db, cases),
+    guests_won_back: Set.of(wins.map(it => it.summary.guest.id)).size,
+    takings: takings(db, cases),
     gestures: by_gesture(db, user, cases),
-    problems: by_problem(cases),
-    outcomes: cases.filter_map(it => outcome(it.summary)),
+    problems: by_problem(db, cases),
+    outcomes: outcomes(cases),
   }
 }
 
 fn cases_since(db: State, user: User, since: Date?) -> List<Case> {
-  access.evenings(db, user).filter_map(((id, evening)) => {
-    if since is some(first) and evening.complaint.day < first { return none }
-    if evening.call is :closed(closing) and not closing.was_real { return none }
-    Case { summary: summaries.summary(db, id, evening), promise: db.promises.get(id) }
+  claim ids_of(result) == covered(db, since) and are_from(db, result)
+
+  rows = access.evenings_as_recorded(db, user).filter(((_, evening)) => {
+    if since is some(first) and evening.complaint.day < first { return false }
+    if evening.call is :closed(closing) { closing.was_real } else { true }
+  })
+
+  rows.map(((id, evening)) => Case {
+    summary: summaries.summary(db, id, evening),
+    promise: db.promises.get(id),
   })
 }
 
-fn tally(cases: [Case]) -> Tally {
-  promises = cases.filter_map(it => it.promise)
-  honored = promises.filter(it => it.honored is not none)
+fn tally(db: State, cases: [Case]) -> Tally {
+  proved require are_from(db, cases)
+  claim is_tally(db, ids_of(cases), result)
+
   Tally {
     evenings: cases.size,
-    promised: promises.size,
-    honored: honored.size,
+    promised: cases.count(it => it.promise is not none),
+    honored: cases.count(it => it.promise?.honored is not none),
     won_back: cases.count(it => it.summary.stage is :won_back),
-    spent: honored.sum(it => Int(it.cost)),
+    spent: cases.sum(it => if it.promise is some(made) and made.honored is not none {
+      Int(made.cost)
+    } else {
+      0
+    }),
   }
 }
 
 // A gesture that has been renamed goes by its new name.
 fn by_gesture(db: State, user: User, cases: [Case]) -> List<GestureTally> {
+  proved require are_from(db, cases)
+  claim if succeeds { are_by_gesture(db, ids_of(cases), result) }
+
   tallies = access.menu(db, user).map(((id, gesture)) => GestureTally {
     id,
     name: gesture.name,
-    tally: tally(cases.filter(it => it.promise?.gesture_id == id)),
+    tally: tally(db, with_gesture(db, cases, id)),
   })
 
   tallies.filter(it => it.tally.promised > 0)
 }
 
+fn with_gesture(db: State, cases: [Case], gesture_id: Str) -> List<Case> {
+  proved require are_from(db, cases)
+  claim ids_of(result) == given(db, ids_of(cases), gesture_id) and are_from(db, result)
+
+  cases.filter(it => it.promise?.gesture_id == gesture_id)
+}
+
 // The commonest come first.
-fn by_problem(cases: [Case]) -> List<ProblemTally> {
+fn by_problem(db: State, cases: [Case]) -> List<ProblemTally> {
+  proved require are_from(db, cases)
+
   tallies = Problem.all.map(problem => ProblemTally {
     problem,
-    tally: tally(cases.filter(it => it.summary.complaint.problem == problem)),
+    tally: tally(db, cases.filter(it => it.summary.complaint.problem == problem)),
   })
 
   tallies.filter(it => it.tally.evenings > 0).sorted_by(it => -it.tally.evenings)
+}
+
+// The latest evenings come first.
+fn outcomes(cases: [Case]) -> List<Outcome> {
+  dated = cases.filter_map(it => (it.summary.complaint.day, try outcome(it.summary)))
+  dated.sorted_by(it => it.0).reversed().map(it => copy it.1)
 }
 
 fn outcome(summary: Summary) -> Outcome? {
@@ -110,18 +147,118 @@ fn outcome(summary: Summary) -> Outcome? {
   }
 }
 
-// One visit can follow two of a guest's gestures, so the visits are gathered in a Map.
-fn takings(db: State, won_back: [Case]) -> Takings {
-  var bills = Map<(Text, Date), Int?>()
-  for case in won_back {
-    guest_id = case.summary.guest.id
-    honor = case.promise?.honored else continue
-    returns = summaries.returns_of(db, guest_id)
-    for (key, visit) in db.visits.all().under(guest_id).to_list() {
-      if returns.counts(key.1, honor.day) { bills[key] = visit.bill }
+// One visit can follow two of a guest's gestures, and counts once.
+fn takings(db: State, cases: [Case]) -> Takings {
+  proved require are_from(db, cases)
+  claim are_takings(db, ids_of(cases), result)
+
+  keys = visits_after(db, cases)
+  visits = db.visits.all().to_list().filter(((key, _)) => keys.has(key))
+  Takings {
+    visits: visits.size,
+    with_bill: visits.count(((_, visit)) => visit.bill is not none),
+    billed: visits.sum(((_, visit)) => Int(visit.bill else 0)),
+  }
+}
+
+// Returns the keys of the full-price visits that followed any of these gestures.
+fn visits_after(db: State, cases: [Case]) -> Set<(Text, Date)> {
+  proved require are_from(db, cases)
+  claim every key: (Text, Date) { result.has(key) == follows_any(db, ids_of(cases), key) }
+
+  var keys = Set<(Text, Date)>()
+  for done, case in cases {
+    invariant every key: (Text, Date) {
+      keys.has(key) == any i in 0..done { won_back.by_visit(db, cases[i].summary.id, key.0, key.1) }
+    }
+
+    spec earlier = keys
+    days = days_after(db, case)
+    for at, day in days {
+      invariant every key: (Text, Date) {
+        keys.has(key)
+          == (earlier.has(key) or (key.0 == case.summary.guest.id and days[..at].has(key.1)))
+      }
+
+      keys.add((case.summary.guest.id, day))
     }
   }
 
-  amounts = bills.values().filter_map(bill => bill)
-  Takings { visits: bills.size, with_bill: amounts.size, billed: amounts.sum() }
+  keys
+}
+
+fn days_after(db: State, case: Case) -> List<Date> {
+  proved require is_from(db, case)
+  claim every day: Date {
+    result.has(day) == won_back.by_visit(db, case.summary.id, case.summary.guest.id, day)
+  }
+
+  honor = case.promise?.honored else return []
+  returns = summaries.returns_of(db, case.summary.guest.id)
+  returns.paid_days.filter(day => returns.counts(day, honor.day))
+}
+
+// ## What the figures mean
+// Only the claims use these. Each `ids` is a list of evenings.
+
+// The evenings from `since` on, apart from those that shouldn't have been in the book.
+spec fn covered(db: State, since: Date?) -> [Text] {
+  rows = db.evenings.entries().filter(((_, evening)) => {
+    (if since is some(first) { first <= evening.complaint.day })
+      and evening.call is not :closed(:duplicate | :mistake)
+  })
+
+  rows.map(row => row.0)
+}
+
+spec fn is_tally(db: State, ids: [Text], figures: Tally) -> Bool {
+  figures.evenings == ids.size
+    and figures.promised == ids.count(id => db.promises.row(id) is not none)
+    and figures.honored == ids.count(id => db.promises.row(id)?.honored is not none)
+    and figures.won_back == ids.count(id => won_back.after(db, id))
+    and figures.spent == ids.sum(id => spent_on(db, id))
+}
+
+spec fn spent_on(db: State, id: Str) -> Int {
+  if db.promises.row(id) is some(promise) and promise.honored is not none {
+    promise.cost
+  } else {
+    0
+  }
+}
+
+spec fn given(db: State, ids: [Text], gesture_id: Str) -> [Text] {
+  ids.filter(id => db.promises.row(id)?.gesture_id == gesture_id)
+}
+
+spec fn are_by_gesture(db: State, ids: [Text], rows: [GestureTally]) -> Bool {
+  (every row in rows { is_tally(db, given(db, ids, row.id), row.tally) })
+    and every (gesture_id, _) in db.gestures.entries() {
+      given(db, ids, gesture_id).is_empty() or any row in rows { row.id == gesture_id }
+    }
+}
+
+spec fn follows_any(db: State, ids: [Text], visit: (Text, Date)) -> Bool {
+  any id in ids { won_back.by_visit(db, id, visit.0, visit.1) }
+}
+
+spec fn are_takings(db: State, ids: [Text], figures: Takings) -> Bool {
+  visits = db.visits.entries().filter(((key, _)) => follows_any(db, ids, key))
+  figures.visits == visits.size
+    and figures.with_bill == visits.count(((_, visit)) => visit.bill is not none)
+    and figures.billed == visits.sum(((_, visit)) => visit.bill else 0)
+}
+
+spec fn ids_of(cases: [Case]) -> [Text] { cases.map(it => it.summary.id) }
+
+spec fn are_from(db: State, cases: [Case]) -> Bool {
+  every case in cases { is_from(db, case) }
+}
+
+// Whether a case says what the book does.
+spec fn is_from(db: State, case: Case) -> Bool {
+  id = case.summary.id
+  db.evenings.row(id)?.guest_id == case.summary.guest.id
+    and case.promise == db.promises.row(id)
+    and (case.summary.stage is :won_back) == won_back.after(db, id)
 }
