@@ -58,6 +58,21 @@ pub fn guest(db: State, _user: User, id: Str) -> Guest {
 
 // The newest come first.
 pub fn evenings_of(db: State, user: User, guest_id: Str) -> List<(Text, Evening)> {
+  claim succeeds == (db.guests.row(guest_id) is not none)
+  claim if succeeds {
+    every (id, evening) in result {
+      db.evenings.row(id) == evening and evening.guest_id == guest_id
+    }
+  }
+
+  claim if succeeds {
+    every id: Text {
+      if db.evenings.row(id)?.guest_id == guest_id {
+        any found in result { found.0 == id }
+      }
+    }
+  }
+
   _ = guest(db, user, guest_id)
   theirs = db.evenings.all_with_key(it => it.guest, guest_id).to_list()
   theirs.sorted_by(((_, evening)) => evening.complaint.day).reversed()

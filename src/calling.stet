@@ -6,6 +6,7 @@ import server/backend { Now, Tx, User }
 import ../share/calendar
 import ../share/complaints { Closing }
 import ./access
+import ./roles { Role }
 import ./rows { Call, Evening, Event }
 import ./state { State }
 import ./summaries { Summary, summary }
@@ -28,6 +29,16 @@ export query waiting_count(user: User, db: State) -> Int {
 
 // This also takes over another manager's call, but only from someone who has seen that it's theirs.
 export mutation take_call(user: User, edit db: State, edit tx: Tx, seen: Seen<Summary>) {
+  claim if old tx.role >= Role.manager.rank()
+      and (old db).promises.row(seen.value.id) is none
+      and (old db).evenings.row(seen.value.id)?.call is some(:waiting) {
+    succeeds
+  }
+
+  claim if succeeds {
+    db.evenings.row(seen.value.id)?.call is some(:taken(stamp)) and stamp.by == old tx.user_id
+  }
+
   id = seen.value.id
   evening = access.evening_to_call(db, user, tx, id)
   if access.has_call(tx.user_id, evening) { return }

@@ -56,6 +56,19 @@ export query guest_with(user: User, db: State, phone: Text) -> GuestName? {
   access.guest_id_for(db, user, phone).map(id => summaries.guest_name(db, id))
 }
 
+spec fn has_number(db: State, guest_id: Str, phone: Phone) -> Bool {
+  phones.key_of(phone) is some(key)
+    and db.contacts.rows_with(it => it.number, key).get(guest_id) is not none
+}
+
+spec fn is_in_book(db: State, phone: Phone, day: Date) -> Bool {
+  any id: Text {
+    db.evenings.row(id) is some(evening)
+      and evening.complaint.day == day
+      and has_number(db, evening.guest_id, phone)
+  }
+}
+
 // Returns the evening's id.
 export mutation record(
   user: User,
@@ -65,8 +78,20 @@ export mutation record(
   phone: Phone,
   complaint: Complaint,
 ) -> Text {
-  guest_id = access.guest_id_for(db, user, phone) else add_guest(edit db, edit tx, name, phone)
-  check_day(db, guest_id, complaint.day, tx.now)
+  claim succeeds
+    == (0 <= time.days_between(complaint.day, calendar.day_of(old tx.now)) <= 366
+      and not is_in_book(old db, phone, complaint.day))
+  claim if succeeds {
+    db.evenings.row(result) is some(saved)
+      and saved.complaint == complaint
+      and (has_number(old db, saved.guest_id, phone)
+        or db.contacts.row(saved.guest_id) == numbers.first(phone))
+  }
+
+  check_is_recent(complaint.day, tx.now)
+  known_id = access.guest_id_for(db, user, phone)
+  if known_id is some(known) { check_day_is_free(db, known, complaint.day) }
+  guest_id = known_id else add_guest(edit db, edit tx, name, phone)
   id = tx.new_id()
   db.evenings.insert(id, Evening { guest_id, complaint, recorded: state.stamp(tx) })
   db.log(edit tx, id, :recorded)
@@ -96,7 +121,8 @@ export mutation correct(
   complaint = change.over(evening.complaint)
   if complaint == evening.complaint { return complaint }
   if complaint.day != evening.complaint.day {
-    check_day(db, evening.guest_id, complaint.day, tx.now)
+    check_is_recent(complaint.day, tx.now)
+    check_day_is_free(db, evening.guest_id, complaint.day)
   }
 
   db.evenings.put(id, Evening { ..evening, complaint })
@@ -118,12 +144,14 @@ pub fn check_has_come(day: Date, now: Moment) {
   }
 }
 
-fn check_day(db: State, guest_id: Str, day: Date, now: Moment) {
+fn check_is_recent(day: Date, now: Moment) {
   check_has_come(day, now)
   if time.days_between(day, calendar.day_of(now)) > 366 {
     fail calls.invalid("That's over a year ago. Check the date.", field: "day")
   }
+}
 
+fn check_day_is_free(db: State, guest_id: Str, day: Date) {
   (_, earlier) = db.evenings.find(it => it.guest_and_day, (guest_id, day)) else return
   (guest, recorder) = (summaries.guest_name(db, guest_id).name, name_of(db, earlier.recorded.by))
   fail calls.invalid(

@@ -90,18 +90,21 @@ fn name_words(name: Str) -> List<Text> {
   folded.split(' ').list().filter(word => not word.is_empty()).map(word => Text(word)).sorted()
 }
 
-pub spec fn needs_confirming(db: State, id: Str, other_id: Str) -> Bool {
+spec fn needs_confirming(db: State, id: Str, other_id: Str) -> Bool {
   other_id != id and db.promises.row(other_id) is not none and rules.are_similar(db, id, other_id)
+}
+
+pub spec fn are_confirmed(db: State, id: Str, confirmed: [Text]) -> Bool {
+  every other_id: Text {
+    if needs_confirming(db, id, other_id) { confirmed.has(other_id) }
+  }
 }
 
 // `confirmed` has the ids of the entries that the manager says were another occasion. This returns
 // those of them that needed it.
 pub fn set_apart(db: State, id: Str, evening: Evening, confirmed: [Text]) -> List<Text> {
   proved require db.evenings.row(id) == evening
-  claim succeeds == every other_id: Text {
-    if needs_confirming(db, id, other_id) { confirmed.has(other_id) }
-  }
-
+  claim succeeds == are_confirmed(db, id, confirmed)
   claim if succeeds {
     every other_id: Text { result.has(other_id) == needs_confirming(db, id, other_id) }
   }

@@ -1,4 +1,5 @@
-// Promising a gesture, honoring it, and taking back one that was a slip.
+// Promising a gesture, honoring it, and taking back one that was a slip. The store's rules would
+// all hold if every call were refused, so each mutation claims exactly when it's accepted.
 import calls { Seen }
 import time { Date }
 import server/backend { Tx, User }
@@ -8,9 +9,24 @@ import ./access
 import ./evenings
 import ./lookalikes
 import ./menu { MenuItem }
+import ./roles { Role }
 import ./rows { Honor, Month, Promise }
 import ./state { State }
 import ./summaries { Summary, summary }
+
+// Whether the caller is a manager who has this evening's call, which has led to no gesture yet.
+spec fn has_open_call(db: State, tx: Tx, id: Str) -> Bool {
+  tx.role >= Role.manager.rank()
+    and db.promises.row(id) is none
+    and db.evenings.row(id)?.call is some(:taken(caller))
+    and caller.by == tx.user_id
+}
+
+fn can_afford(db: State, gesture_id: Str, now: Moment) -> Bool {
+  gesture = db.gestures.get(gesture_id) else return false
+  month = db.month(calendar.month_of(now))
+  gesture.is_offered and month.promised + gesture.cost <= month.budget
+}
 
 export mutation make(
   user: User,
@@ -21,6 +37,18 @@ export mutation make(
   gesture_id: Text,
   set_apart: List<Text>,
 ) {
+  claim succeeds
+    == (has_open_call(old db, old tx, id)
+      and lookalikes.are_confirmed(old db, id, set_apart)
+      and user.role >= Role.manager.rank()
+      and offers.value == menu.items(old db, user)
+      and can_afford(old db, gesture_id, old tx.now))
+  claim if succeeds {
+    db.promises.row(id) is some(saved)
+      and saved.gesture_id == gesture_id
+      and every other_id in saved.set_apart { set_apart.has(other_id) }
+  }
+
   evening = access.own_call(db, user, tx, id)
   confirmed = lookalikes.set_apart(db, id, evening, set_apart)
   offers.check_unchanged(
@@ -45,7 +73,6 @@ export mutation make(
   db.log(edit tx, id, :promised(gesture.name))
 }
 
-// The rules would all hold if every promise were refused, so this claims exactly when one fits.
 fn charged(month: Month, cost: Pesos) -> Month {
   claim succeeds == (month.promised + cost <= month.budget)
   claim if succeeds {
@@ -63,6 +90,13 @@ fn charged(month: Month, cost: Pesos) -> Month {
 }
 
 export mutation honor(user: User, edit db: State, edit tx: Tx, seen: Seen<Summary>, day: Date) {
+  claim succeeds
+    == ((old db).promises.row(seen.value.id) is some(saved)
+      and saved.honored is none
+      and calendar.day_of(saved.made.at) <= day <= calendar.day_of(old tx.now)
+      and summaries.is_current(old db, seen.value))
+  claim if succeeds { db.promises.row(seen.value.id)?.honored?.day == day }
+
   id = seen.value.id
   promise = access.promise_to_honor(db, user, id)
   current = summary(db, id, access.evening(db, user, id))
@@ -82,6 +116,14 @@ export mutation honor(user: User, edit db: State, edit tx: Tx, seen: Seen<Summar
 
 // The cost goes back to the month that paid for it, and the call to the manager who had it.
 export mutation take_back(user: User, edit db: State, edit tx: Tx, seen: Seen<Summary>) {
+  claim succeeds
+    == ((old db).promises.row(seen.value.id) is some(saved)
+      and saved.honored is none
+      and (old tx.role >= Role.owner.rank()
+        or (old tx.role >= Role.manager.rank() and saved.made.by == old tx.user_id))
+      and summaries.is_current(old db, seen.value))
+  claim if succeeds { db.promises.row(seen.value.id) is none }
+
   id = seen.value.id
   promise = access.promise_to_take_back(db, tx, id)
   seen.check_unchanged(summary(db, id, access.evening(db, user, id)))

@@ -59,6 +59,11 @@ pub fn summary(db: State, id: Str, evening: Evening) -> Summary {
   }
 }
 
+// Whether a screen that shows this is up to date.
+pub spec fn is_current(db: State, shown: Summary) -> Bool {
+  db.evenings.row(shown.id) is some(evening) and shown == summary(db, shown.id, evening)
+}
+
 pub fn guest_name(db: State, id: Str) -> GuestName {
   guest = db.guests.get(id) else panic("a guest is never removed")
   GuestName { id, name: guest.name, last_four: guest.last_four }

@@ -10,6 +10,7 @@ import ./evenings
 import ./rows { Visit }
 import ./state { State }
 import ./summaries
+import ./won_back
 
 pub data PaidVisit { guest_id: Text, day: Date, bill: Pesos? }
 
@@ -26,6 +27,14 @@ pub fn list(db: State, user: User, guest_id: Str) -> List<ListedVisit> {
   })
 }
 
+spec fn had_evening_before(db: State, guest_id: Str, day: Date) -> Bool {
+  db.guests.row(guest_id) is not none and any id: Text {
+    db.evenings.row(id) is some(evening)
+      and evening.guest_id == guest_id
+      and evening.complaint.day < day
+  }
+}
+
 export mutation record(
   user: User,
   edit db: State,
@@ -34,6 +43,15 @@ export mutation record(
   day: Date,
   bill: Pesos?,
 ) {
+  claim succeeds
+    == (day <= calendar.day_of(old tx.now)
+      and had_evening_before(old db, guest_id, day)
+      and not won_back.had_gesture_on(old db, guest_id, day)
+      and (old db).visits.row((guest_id, day)) is none)
+  claim if succeeds {
+    db.visits.row((guest_id, day)) is some(saved) and saved.bill == bill
+  }
+
   evenings.check_has_come(day, tx.now)
   if not access.evenings_of(db, user, guest_id).any(((_, evening)) => evening.complaint.day < day) {
     fail calls.invalid("A return visit has to be later than the bad evening.", field: "day")
