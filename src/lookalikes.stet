@@ -84,9 +84,11 @@ fn has_had(guest: Guest, name: Str) -> Bool {
   name_words(guest.name) == words or guest.former_names.any(it => name_words(it) == words)
 }
 
-// One host types "Marta Pérez" and another "perez  marta", so this ignores accents, case and order.
+// One host types "Marta Pérez" and another "perez, marta", so this ignores accents, case, order and
+// the marks between words.
 fn name_words(name: Str) -> List<Text> {
-  folded = text_search.fold(name)
+  var folded = text_search.fold(name)
+  for mark in [",", ".", "-", "\t"] { folded = folded.replace(mark, " ") }
   folded.split(' ').list().filter(word => not word.is_empty()).map(word => Text(word)).sorted()
 }
 

@@ -39,6 +39,15 @@ test "a mistyped number or a wrong date doesn't earn a second gesture" with scen
   })
 }
 
+test "a surname that's put first, with a comma, doesn't earn a second gesture" with scenarios {
+  play(() => {
+    house = open_house()
+    house.promise(house.record("José Díaz", "4000-0001"), "Dessert")
+    again = house.record(each("Diaz, Jose", "DIAZ-JOSE", "José\tDíaz."), "4000-0002")
+    expect house.promise(again, "Dessert") fails e and says(e, "This may be the evening")
+  })
+}
+
 test "another table, another night or another week needs no confirming" with scenarios {
   play(() => {
     house = open_house()
