@@ -75,7 +75,12 @@ fn compare(db: State, evening: Evening, other: Evening) -> Likeness? {
   if names_overlap(guest, other_guest) { :same_name } else { none }
 }
 
+// The rule on similar evenings calls this too, so it has a claim of its own.
 pub fn names_overlap(ours: Guest, theirs: Guest) -> Bool {
+  claim result == any one in [ours.name] + ours.former_names {
+    any other in [theirs.name] + theirs.former_names { name_words(one) == name_words(other) }
+  }
+
   has_had(theirs, ours.name) or ours.former_names.any(name => has_had(theirs, name))
 }
 

@@ -23,8 +23,13 @@ pub fn are_kept(was: Private<Contact>, now: Private<Contact>) -> Bool {
     and previous.former_phones.all(phone => contact.former_phones.has(phone))
 }
 
-// Whether two guests have ever had the same number, however it was written.
+// Whether two guests have ever had the same number, however it was written. The rule on similar
+// evenings calls this too, so it has a claim of its own.
 pub fn overlap(ours: Private<Contact>, theirs: Private<Contact>) -> Bool {
+  claim result == any one in all_of(ours) {
+    any other in all_of(theirs) { phones.key_of(one) == phones.key_of(other) }
+  }
+
   reader = private_rows.read_as(owner)
   (some(our), some(their)) = (ours.read(reader), theirs.read(reader)) else return false
   has_had(their, our.phone) or our.former_phones.any(phone => has_had(their, phone))
@@ -33,4 +38,9 @@ pub fn overlap(ours: Private<Contact>, theirs: Private<Contact>) -> Bool {
 fn has_had(contact: Contact, phone: Phone) -> Bool {
   key = phones.key_of(phone)
   phones.key_of(contact.phone) == key or contact.former_phones.any(it => phones.key_of(it) == key)
+}
+
+spec fn all_of(saved: Private<Contact>) -> [Phone] {
+  contact = saved.read(private_rows.read_as(owner)) else return []
+  [contact.phone] + contact.former_phones
 }
