@@ -154,3 +154,29 @@ test "no screen sends a host more of a number than its last four digits" with sc
     }
   })
 }
+
+// The number is corrected, since looking up one that's in the book does tell whose it is.
+test "a host can't tell what a guest's number used to be" with scenarios {
+  set_time_limit(5m)
+  two_worlds.run(play, worlds => {
+    house = open_house()
+    id = house.record(day: date(2, 1))
+    house.promise(id, "Wine")
+    guest_id = copy house.summary(id).guest.id
+    was = guests.Details { name: "Marta", phone: "11 4321-5678" }
+    _ = worlds.secretly_either(
+      owner: house.mora,
+      outsiders: [copy house.hugo, anonymous()],
+      () => house.mora.post_call(Server.guests.correct(guest_id, Edit.of(was, guests.Details {
+        ..was,
+        phone: "11 7654-5678",
+      }))),
+      () => house.mora.post_call(Server.guests.correct(guest_id, Edit.of(was, guests.Details {
+        ..was,
+        phone: "11 8765-5678",
+      }))),
+    )
+    house.correct_guest(id, "Marta", "11 5000-0000")
+    try_writes(house, id)
+  })
+}

@@ -9,6 +9,7 @@ import ./access
 import ./account { name_of }
 import ./lookalikes { Lookalike }
 import ./numbers
+import ./roles { Role }
 import ./rows { Evening, Event, Guest, Name }
 import ./state { State }
 import ./summaries { GuestName, Summary, summary }
@@ -28,6 +29,10 @@ pub data EveningPage {
 }
 
 export query one(user: User, db: State, id: Text) -> EveningPage {
+  claim if succeeds and user.role < Role.manager.rank() {
+    result.phone is none and result.cost is none
+  }
+
   evening = access.evening(db, user, id)
   may_call = access.may(user.role, :call_guests)
   EveningPage {

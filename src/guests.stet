@@ -4,6 +4,7 @@ import server/backend { Tx, User }
 import ../share/phones { Phone }
 import ./access
 import ./numbers
+import ./roles { Role }
 import ./rows { Guest, Name }
 import ./state { State }
 import ./summaries { GuestName, Summary, summary }
@@ -20,6 +21,8 @@ pub data GuestPage {
 }
 
 export query one(user: User, db: State, id: Text) -> GuestPage {
+  claim if succeeds and user.role < Role.manager.rank() { result.details is none }
+
   name = access.guest(db, user, id).name
   GuestPage {
     guest: summaries.guest_name(db, id),
@@ -36,6 +39,8 @@ export mutation correct(
   id: Text,
   change: Edit<Details>,
 ) -> Details {
+  claim if succeeds { old tx.role >= Role.manager.rank() }
+
   access.permit(tx.role, :call_guests)
   guest = access.guest(db, user, id)
   contact = db.contacts.get(id) else panic("every guest has a number")

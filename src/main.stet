@@ -14,7 +14,10 @@ import server/private_rows
 import server/saved_state
 import ./access
 import ./numbers
+import ./evenings
+import ./guests
 import ./people
+import ./privacy
 import ./routes
 import ./state { database }
 
@@ -25,6 +28,9 @@ claim never uses private_rows.read_as except [
   numbers.are_kept,
   numbers.overlap,
 ]
+
+// Each of these claims that only a manager gets anything from it.
+claim never uses access.phone except [evenings.one, guests.one, guests.correct]
 
 fn main() {
   system.private_file_modes()  // so that this machine's other users can't read what it saves
