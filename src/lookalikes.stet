@@ -34,7 +34,7 @@ pub fn find(db: State, id: Str, evening: Evening) -> List<Lookalike> {
 }
 
 // Returns the ids of the evenings that are less than a week from `day`.
-fn nearby(db: State, day: Date) -> List<Text> {
+pub fn nearby(db: State, day: Date) -> List<Text> {
   claim every id: Text {
     result.has(id)
       == (db.evenings.row(id) is some(other) and -7 < days_between(day, other.complaint.day) < 7)

@@ -110,13 +110,24 @@ pub fn promises_start_right(before: State, after: State, tx: Tx) -> Bool {
 pub fn similar_evenings_are_confirmed(before: State, after: State) -> Bool {
   after.promises.all_changes(before.promises, (id, was, now) => {
     (none, some(promise)) = (was, now) else return true
-    after.promises.all().keys().all(other_id => {
-      other_id == id or promise.set_apart.has(other_id) or not are_similar(after, id, other_id)
-    })
+    are_set_apart(after, id, promise.set_apart)
   })
 }
 
-// This doesn't call `lookalikes.compare` or use an index, so that a slip there isn't one here too.
+// The claim shows that nothing is missed by looking only at the week on each side.
+fn are_set_apart(db: State, id: Str, set_apart: [Text]) -> Bool {
+  claim result == lookalikes.are_confirmed(db, id, set_apart)
+
+  evening = db.evenings.get(id) else return true
+  lookalikes.nearby(db, evening.complaint.day).all(other_id => {
+    other_id == id
+      or not db.promises.has(other_id)
+      or set_apart.has(other_id)
+      or not are_similar(db, id, other_id)
+  })
+}
+
+// This doesn't call `lookalikes.compare`, so that a slip there isn't one here too.
 pub fn are_similar(db: State, id: Str, other_id: Str) -> Bool {
   (some(one), some(other)) = (db.evenings.get(id), db.evenings.get(other_id)) else return false
   gap = time.days_between(one.complaint.day, other.complaint.day)
