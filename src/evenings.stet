@@ -11,6 +11,7 @@ import ./lookalikes { Lookalike }
 import ./numbers
 import ./roles { Role }
 import ./rows { Evening, Event, Guest, Name }
+import ./rules
 import ./state { State }
 import ./summaries { GuestName, Summary, summary }
 
@@ -31,6 +32,13 @@ pub data EveningPage {
 export query one(user: User, db: State, id: Text) -> EveningPage {
   claim if succeeds and user.role < Role.manager.rank() {
     result.phone is none and result.cost is none
+  }
+
+  claim if succeeds {
+    every other_id: Text {
+      (any found in result.lookalikes { found.summary.id == other_id })
+        == (other_id != id and rules.are_similar(db, id, other_id))
+    }
   }
 
   evening = access.evening(db, user, id)
