@@ -22,21 +22,39 @@ Open http://127.0.0.1:8081 and sign in as the owner. Set the budget and the menu
 The server is in src/, the page in site/, and what both use in share/. Start reading at src/rows.stet (the data), src/rules.stet and src/access.stet.
 
 ## What's proved and what's tested
-Proved of every change that the server can save, given that Stet's store works as documented:
+The proofs take it that Stet's store works as documented, and that signing in found the right person. They say nothing of a call that panics, which saves nothing, or of the screens.
+
+**Proved of every change that the server can save,** and checked again as it's saved. No change can skip these proofs. They don't cover what an earlier release saved, apart from the totals and that each evening has a guest, which a new release checks as it starts.
 - An entry has at most one promise. It's never replaced, is honored at most once, and is never removed or changed after that. Until then, only its manager or an owner can take it back.
-- Only the manager who has the call makes a promise, at the menu's cost, and against the month in which it's made. Which month a moment falls in is only tested.
+- Only the manager who has the call makes a promise, at the menu's cost, and against the month in which it's made.
+- A promise has to set apart every similar entry that has a gesture, and the history then says who did. NOTES.md says what's similar. Whether two spellings are one name or one number is only tested.
+- Only a manager corrects a guest, who keeps every name and number that they've had. Entries are compared by all of those.
 - Each month's total is the sum of its promises, and is never over its budget.
-- Only an owner changes the menu or a budget. Carrying a budget on to the next month is only tested.
-- An entry that has a gesture can't be changed, and no entry or line of history is removed. That each step writes its line is only tested.
+- Only an owner changes the menu or a budget, and never a past month's.
+- An entry that has a gesture can't be changed, and no guest, entry or line of history is removed.
+- Recording or correcting an entry, each step of its call or its promise, and correcting its guest all write their line of history. That no line is written without its step is only tested.
+- No evening, honoring or visit is dated after today, or recorded in someone else's name.
 
-Proved of the function that decides:
-- A guest is won back exactly when they have a paid visit on a later day than the gesture, on which they had no other gesture. Gathering a guest's days for it, and adding up the results, are only tested.
-- The budget refuses a promise only if it doesn't fit.
-- One function reads saved phone numbers, and it gives a host none. That no reply to a host has a whole number in it is only tested.
+**Proved of the calendar and the budget,** which those rules share with the code:
+- Days and months turn at 5 a.m., three hours behind UTC, from 1970 to 9999. That this is Buenos Aires's time is tested against the time zone database.
+- A month with no budget of its own has the latest earlier one, or else nothing.
 
-Checked by the store on every save, and tested: a guest is in the book once for each date, and a number belongs to one guest.
+**Proved of today's mutations.** One that's added later needs claims of its own.
+- Recording an evening or a visit, and making, honoring or taking back a promise, are each accepted exactly when their rules allow it and any screen that they were sent from is up to date. A manager can always take a call that's waiting. That the other valid steps are accepted is only tested.
+- A promise sets apart only entries that its manager confirmed, and an evening's page is sent just the entries that the rule counts as similar.
 
-Only tested: recognizing a number however it's written, spotting entries that may be the same evening, what each role can read, hiding costs from hosts, people acting at once, lost replies, restarts, and everything on the screens.
+**Proved of what the queries work out from the saved rows:**
+- An evening shows as won back exactly when its guest has a paid visit on a later day than its gesture, on which none of their gestures was honored. The day that's shown is the first of those.
+- The results count the evenings, promises, gestures honored, evenings won back and money spent correctly, in all and for each gesture. The takings have each visit that followed a gesture once, and no other. The day on which a period begins, the count of guests, the figures by problem and the list of outcomes are only tested.
+
+**Proved of what a host is sent:**
+- The budgets and the menu make no difference to a host's replies, or refusals, from the queries in src/privacy.stet. Those are all that a host has on the book today.
+- One function gives out a saved phone number. Three exports call it, and none returns a number to a host. An evening's page gives a host no cost.
+- That no other reply or refusal gives away a promise's cost or a number is only tested. For costs and former numbers, a scene is played twice with different secrets. That can't be done for a current number, since a host may look one up, so a test searches what their screens are sent.
+
+**Checked by the store on every save, and tested:** a guest is in the book once for each date, a number belongs to one guest at a time, and only a manager sets a colleague's name.
+
+**Only tested:** inviting people and giving roles, which exports each role can use, people acting at once, lost replies, restarts, and everything on the screens. src/model.tests also plays long random shifts against a plain model of the book.
 
 The app can't know that two entries with different names, numbers and tables were one party, and it takes a manager's word that two similar ones weren't.
 
