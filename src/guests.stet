@@ -6,6 +6,7 @@ import ./access
 import ./numbers
 import ./roles { Role }
 import ./rows { Guest, Name }
+import ./rules
 import ./state { State }
 import ./summaries { GuestName, Summary, summary }
 import ./visits { ListedVisit }
@@ -40,6 +41,12 @@ export mutation correct(
   change: Edit<Details>,
 ) -> Details {
   claim if succeeds { old tx.role >= Role.manager.rank() }
+  claim if succeeds {
+    identical(db, old db)
+      or (db.guests.differs_only_at(old db.guests, id)
+        and db.contacts.differs_only_at(old db.contacts, id)
+        and rules.shows_correction(old db, db, id))
+  }
 
   access.permit(tx.role, :call_guests)
   guest = access.guest(db, user, id)

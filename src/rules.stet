@@ -197,11 +197,15 @@ pub fn history_only_grows(before: State, after: State, tx: Tx) -> Bool {
 
 // Whether this change adds the event to an evening's history. The rule above says whose name the
 // line is in.
-fn is_logged(before: State, after: State, evening_id: Str, event: Event) -> Bool {
-  claim result == any line_id: Text {
+spec fn has_gained(before: State, after: State, evening_id: Str, event: Event) -> Bool {
+  any line_id: Text {
     before.history.row((evening_id, line_id)) is none
       and after.history.row((evening_id, line_id))?.event == event
   }
+}
+
+fn is_logged(before: State, after: State, evening_id: Str, event: Event) -> Bool {
+  claim result == has_gained(before, after, evening_id, event)
 
   keys = after.history.all().under(evening_id).keys()
   keys.any(key => not before.history.has(key) and after.history.get(key)?.event == event)
@@ -254,12 +258,16 @@ pub fn corrected_guests_are_in_history(before: State, after: State) -> Bool {
     )
 }
 
-fn is_correction_logged(before: State, after: State, guest_id: Str) -> Bool {
-  claim result == every id: Text {
+pub spec fn shows_correction(before: State, after: State, guest_id: Str) -> Bool {
+  every id: Text {
     if before.evenings.row(id)?.guest_id == guest_id {
-      is_logged(before, after, id, :guest_corrected)
+      has_gained(before, after, id, :guest_corrected)
     }
   }
+}
+
+fn is_correction_logged(before: State, after: State, guest_id: Str) -> Bool {
+  claim result == shows_correction(before, after, guest_id)
 
   evening_ids = before.evenings.all_with_key(it => it.guest, guest_id).keys()
   evening_ids.all(id => is_logged(before, after, id, :guest_corrected))

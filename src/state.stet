@@ -203,6 +203,20 @@ pub fn State.log(edit self, edit tx: saved_state.Tx, evening_id: Str, take event
 
 // Adds the same line to the history of each of a guest's evenings.
 pub fn State.log_for_guest(edit self, edit tx: saved_state.Tx, guest_id: Str, take event: Event) {
+  spec wanted = Line { stamp: stamp(old tx), event: old event }
+  claim every key: (Text, Text) {
+    @history.row(key) == (old @history).row(key)
+      or ((old @history).row(key) is none and @history.row(key) == wanted)
+  }
+
+  claim every id: Text {
+    if @evenings.row(id)?.guest_id == guest_id {
+      any line_id: Text {
+        (old @history).row((id, line_id)) is none and @history.row((id, line_id)) == wanted
+      }
+    }
+  }
+
   (line_id, line) = (tx.new_id(), Line { stamp: stamp(tx), event })
   spec earlier = @history
   evening_ids = @evenings.all_with_key(it => it.guest, guest_id).keys()
