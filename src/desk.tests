@@ -132,3 +132,17 @@ test "the desk shows the latest twelve promises, and a search finds an older one
     expect read(tab, "h3") == ["Ana"]
   })
 }
+
+test "a promise is found by a name that's typed with other marks" with scenarios, test_tabs {
+  play(() => {
+    house = open_house()
+    house.promise(house.record("José Díaz", "4000-0001"), "Wine")
+    house.promise(house.record("Luz D'Angelo", "4000-0002"), "Dessert")
+    tab = house.hugo.open_tab("/")
+    for (search, name) in [("Diaz, Jose", "José Díaz"), ("D´Angelo", "Luz D'Angelo")] {
+      tab.type("Find a guest", search)
+      wait(1s)
+      expect read(tab, "#promised h3") == [Text(name)]
+    }
+  })
+}

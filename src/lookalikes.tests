@@ -48,6 +48,16 @@ test "a surname that's put first, with a comma, doesn't earn a second gesture" w
   })
 }
 
+test "an apostrophe that's typed as an accent, or left out, doesn't earn a second gesture"
+    with scenarios {
+  play(() => {
+    house = open_house()
+    house.promise(house.record("Luz D'Angelo", "4000-0001"), "Dessert")
+    again = house.record(each("Luz D´Angelo", "Luz Dangelo"), "4000-0002")
+    expect house.promise(again, "Dessert") fails e and says(e, "This may be the evening")
+  })
+}
+
 test "another table, another night or another week needs no confirming" with scenarios {
   play(() => {
     house = open_house()
