@@ -1,8 +1,15 @@
+import random
 import test_tabs
+import unicode
+import extra/data_table { Query }
 import server/scenarios { wait }
+import ../share/phones { Phone }
+import ./book
+import ./desk
 import ./evenings
 import ./house { date, open_house, read, says, shows }
 import ./main { play }
+import ./rows { Name }
 
 test "a second guest from one table gets a gesture only if it was another party"
     with scenarios, test_tabs {
@@ -152,6 +159,54 @@ test "correcting a name doesn't hide an evening's gesture" with scenarios {
     house.correct_guest(marta, "Sra. Paz", "4000-0001")
     for id in [house.record("marta perez", "4000-0002"), house.record("Marta Paz", "4000-0003")] {
       expect house.promise(id, "Wine") fails e and says(e, "promised Sra. Paz")
+    }
+  })
+}
+
+// ## However a name is written
+
+const name_parts: List<Text> = ["José", "Muñoz", "D'Angelo", "O'Farrell", "Paz", "Οδυσσέας"]
+const gaps: List<Text> = [" ", ", ", ".", "-", "\t", "\u{a0}", " – ", "/", " (", ") ", ";", " \""]
+const apostrophes: List<Text> = ["'", "’", "´", "`", ""]
+
+// Writes the parts in any order and case, with any marks between them.
+fn any_spelling(parts: [Text], edit dice: random.Rng) -> Name {
+  var shuffled = List.filled_by(parts.size, i => copy parts[i]), typed = ""
+  dice.shuffle(edit shuffled)
+  for part in shuffled {
+    cased = if dice.below(2) == 0 { unicode.upper(part) } else { copy part }
+    typed.add(cased.replace("'", apostrophes[dice.below(apostrophes.size)]))
+    typed.add(gaps[dice.below(gaps.size)])
+  }
+
+  Name.of(typed) else panic("that's a name")
+}
+
+test "the desk, the book and the warning all know a name by its words, and by nothing else" (
+  seed: u32,
+) with scenarios {
+  set_time_limit(5m)
+  play(() => {
+    var dice = random.new(seed)
+    house = open_house()
+    for first in 0..name_parts.size - 1 {
+      (parts, day) = (name_parts[first..first + 2], date(2, 1 + first))
+      ids = List.filled_by(2, i => {
+        phone = Phone.of("4000-00{first}{i}") else panic("that's a number")
+        house.record(any_spelling(parts, edit dice), phone, day: day)
+      })
+
+      // This guest has just one of the words.
+      stranger = Phone.of("5000-000{first}") else panic("that's a number")
+      _ = house.record(any_spelling(parts[..1], edit dice), stranger, day: day)
+
+      search = any_spelling(parts, edit dice)
+      at_desk = house.hugo.send(Server.desk.look_up(search)).others.newest
+      in_book = house.hugo.send(Server.book.page(Query { search })).rows
+      alike = house.hugo.send(Server.evenings.one(ids[0])).lookalikes
+      expect at_desk.map(it => copy it.id).sorted() == ids
+      expect in_book.map(it => copy it.id).sorted() == ids
+      expect alike.map(it => copy it.summary.id) == [copy ids[1]]
     }
   })
 }
