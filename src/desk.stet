@@ -1,11 +1,11 @@
 // What the front desk needs when a guest walks in.
-import text_search
 import time { Date }
 import server/backend { Now, User }
 import ../share/calendar
 import ./access
+import ./names { words_of }
 import ./state { State }
-import ./summaries { Summary }
+import ./summaries { GuestName, Summary }
 
 // The newest of the evenings that match, and how many match in all.
 pub data Shelf { newest: List<Summary>, total: Int }
@@ -40,11 +40,17 @@ fn shelf(found: [Summary], belongs: fn(Summary) -> Bool) -> Shelf {
 // digits. The newest come first.
 pub fn matching(db: State, user: User, search: Str) -> List<Summary> {
   by_number = access.guest_id_for(db, user, search)
-  words = search.split(' ').list().filter(word => not word.is_empty())
+  words = words_of(search)
   access.evenings(db, user).filter_map(((id, evening)) => {
     guest = summaries.guest_name(db, evening.guest_id)
-    is_match = guest.id == by_number
-      or words.all(word => word == guest.last_four or text_search.contains(guest.name, word))
+    is_match = guest.id == by_number or has_words(guest, words)
     if is_match { summaries.summary(db, id, evening) } else { none }
   })
+}
+
+// A word may be just a part of one in the name, since the desk searches as the host types.
+fn has_words(guest: GuestName, words: [Text]) -> Bool {
+  if words.is_empty() { return true }
+  name = words_of(guest.name).join(" ")
+  words.all(word => word == guest.last_four or name.contains(word))
 }

@@ -1,9 +1,9 @@
 // Finding the entries that may be one bad evening, recorded twice. The book itself refuses the same
 // guest on the same date, so these are the ways in which a second entry can still get in.
 import calls
-import text_search
 import time { Date, days_between }
 import ./account { name_of }
+import ./names { words_of }
 import ./numbers
 import ./rows { Evening, Guest }
 import ./rules
@@ -78,23 +78,15 @@ fn compare(db: State, evening: Evening, other: Evening) -> Likeness? {
 // The rule on similar evenings calls this too, so it has a claim of its own.
 pub fn names_overlap(ours: Guest, theirs: Guest) -> Bool {
   claim result == any one in [ours.name] + ours.former_names {
-    any other in [theirs.name] + theirs.former_names { name_words(one) == name_words(other) }
+    any other in [theirs.name] + theirs.former_names { words_of(one) == words_of(other) }
   }
 
   has_had(theirs, ours.name) or ours.former_names.any(name => has_had(theirs, name))
 }
 
 fn has_had(guest: Guest, name: Str) -> Bool {
-  words = name_words(name)
-  name_words(guest.name) == words or guest.former_names.any(it => name_words(it) == words)
-}
-
-// One host types "Marta Pérez" and another "perez, marta", so this ignores accents, case, order and
-// the marks between words.
-fn name_words(name: Str) -> List<Text> {
-  var folded = text_search.fold(name)
-  for mark in [",", ".", "-", "\t"] { folded = folded.replace(mark, " ") }
-  folded.split(' ').list().filter(word => not word.is_empty()).map(word => Text(word)).sorted()
+  words = words_of(name)
+  words_of(guest.name) == words or guest.former_names.any(it => words_of(it) == words)
 }
 
 spec fn needs_confirming(db: State, id: Str, other_id: Str) -> Bool {
