@@ -73,6 +73,26 @@ def check_totals():
     assert (total["evenings"], total["promised"]) == (EVENINGS, EVENINGS // 2)
 
 
+def seconds_for(export, **arguments):
+    start = time.monotonic()
+    call(export, **arguments)
+    return time.monotonic() - start
+
+
+def check_long_requests():
+    """A long request has to be read, but mustn't be gone through again for every evening."""
+    reading = seconds_for("desk/look_up", search="z " * 400_000)  # This matches nobody.
+    for export, arguments in [
+        ("desk/look_up", {"search": "t " * 400_000}),
+        ("book/page", {"query": {"search": "t " * 400_000}}),
+        ("book/page", {"query": {"filter": ",".join(f"stage:{n}" for n in range(60_000))}}),
+        ("book/page", {"query": {"filter": ",".join(f"problem:{n}" for n in range(60_000))}}),
+    ]:
+        seconds = seconds_for(export, **arguments)
+        print(f"{export}, with a long request: {seconds * 1000:.0f} ms")
+        assert seconds < 10 * reading + 1, (export, seconds, reading)
+
+
 settings = {"ADMIN_EMAIL": OWNER["email"], "ADMIN_PASSWORD": OWNER["password"]}
 with open("server.log", "w") as log:
     server = subprocess.Popen([os.environ["PROGRAM"]], env=os.environ | settings, stderr=log)
@@ -80,6 +100,7 @@ with open("server.log", "w") as log:
         sign_in()
         fill_book()
         check_totals()
+        check_long_requests()
     finally:
         server.terminate()
         server.wait()
