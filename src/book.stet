@@ -1,4 +1,5 @@
 // Every bad evening, a page at a time.
+import calls
 import text_search
 import extra/data_table { Query, ServerPage }
 import server/backend { User }
@@ -6,7 +7,15 @@ import ./desk
 import ./state { State }
 import ./summaries { Summary }
 
+// Reading a filter or an order takes time by the square of its size. With every box ticked, they
+// come to about 200 bytes.
+const max_choices_size = 2_000
+
 export query page(user: User, db: State, query: Query) -> ServerPage<Summary> {
+  if query.filter.size + query.sort.size > max_choices_size {
+    fail calls.invalid("That's more filters than the book has.")
+  }
+
   (stages, problems) = (query.filter_values("stage"), query.filter_values("problem"))
   var found = desk.matching(db, user, query.search)
   found.retain(it => stages.is_empty() or stages.has(it.stage.name))

@@ -1,5 +1,7 @@
 import test_tabs
 import server/scenarios { wait }
+import ../share/complaints { Problem }
+import ../share/stages { Stage }
 import ./house { date, open_house, read, shows }
 import ./main { play }
 
@@ -42,5 +44,15 @@ test "the second page starts where the first one ends" with scenarios, test_tabs
     expect read(tab, ".row-link").size == 2
       and shows(tab, "Feb 2, 2027")
       and shows(tab, "Feb 1, 2027")
+  })
+}
+
+test "a filter with every box ticked isn't refused as too long" with scenarios {
+  play(() => {
+    house = open_house()
+    _ = house.record()
+    boxes = Stage.all.map(it => "stage:{it.name}") + Problem.all.map(it => "problem:{it.name}")
+    query = Query { filter: boxes.join(","), sort: "-guest,-day,-problem,-stage" }
+    expect house.hugo.send(Server.book.page(query)).total == 1
   })
 }

@@ -40,7 +40,7 @@ fn shelf(found: [Summary], belongs: fn(Summary) -> Bool) -> Shelf {
 // digits. The newest come first.
 pub fn matching(db: State, user: User, search: Str) -> List<Summary> {
   by_number = access.guest_id_for(db, user, search)
-  words = words_of(search)
+  words = Set.of(words_of(search))  // so that repeating a word adds no work
   access.evenings(db, user).filter_map(((id, evening)) => {
     guest = summaries.guest_name(db, evening.guest_id)
     is_match = guest.id == by_number or has_words(guest, words)
@@ -49,7 +49,7 @@ pub fn matching(db: State, user: User, search: Str) -> List<Summary> {
 }
 
 // A word may be just a part of one in the name, since the desk searches as the host types.
-fn has_words(guest: GuestName, words: [Text]) -> Bool {
+fn has_words(guest: GuestName, words: Set<Text>) -> Bool {
   if words.is_empty() { return true }
   name = words_of(guest.name).join(" ")
   words.all(word => word == guest.last_four or name.contains(word))

@@ -15,7 +15,7 @@ OWNER = {"email": "owner@example.com", "password": "a-long-password-for-a-test"}
 cookie = ""
 
 
-def call(export, **arguments):
+def call(export, status=200, **arguments):
     global cookie
     connection = http.client.HTTPConnection("127.0.0.1", PORT, timeout=30)
     headers = {
@@ -28,7 +28,7 @@ def call(export, **arguments):
     reply = connection.getresponse()
     body = reply.read()
     connection.close()
-    assert reply.status == 200, (export, reply.status, body)
+    assert reply.status == status, (export, reply.status, body)
     cookie = reply.getheader("set-cookie", cookie).split(";")[0]
     return json.loads(body)
 
@@ -82,11 +82,12 @@ def seconds_for(export, **arguments):
 def check_long_requests():
     """A long request has to be read, but mustn't be gone through again for every evening."""
     reading = seconds_for("desk/look_up", search="z " * 400_000)  # This matches nobody.
+    choices = ",".join(f"stage:{n}" for n in range(60_000))
     for export, arguments in [
         ("desk/look_up", {"search": "t " * 400_000}),
         ("book/page", {"query": {"search": "t " * 400_000}}),
-        ("book/page", {"query": {"filter": ",".join(f"stage:{n}" for n in range(60_000))}}),
-        ("book/page", {"query": {"filter": ",".join(f"problem:{n}" for n in range(60_000))}}),
+        ("book/page", {"status": 400, "query": {"filter": choices}}),
+        ("book/page", {"status": 400, "query": {"sort": choices}}),
     ]:
         seconds = seconds_for(export, **arguments)
         print(f"{export}, with a long request: {seconds * 1000:.0f} ms")
