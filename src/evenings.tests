@@ -106,3 +106,11 @@ test "another host can't correct an entry, and nobody can move it onto another"
     expect house.mora.send(moving) fails e and says(e, "already recorded")
   })
 }
+
+test "a foreign number is one guest's, with or without the 0 that's dialed at home" with scenarios {
+  play(() => {
+    house = open_house()
+    house.promise(house.record("Marta Paz", "+598 99 123 456"), "Wine")
+    expect house.record("Sra. Paz", "+598 099 123 456") fails e and says(e, "already recorded")
+  })
+}
