@@ -41,3 +41,10 @@ test "different numbers never share a key, however they're written" (local: u32)
 test "any text is either refused or has four last digits" (typed: Text) {
   if Phone.of(typed) is some(phone) { expect last_four(phone).size == 4 }
 }
+
+test "only a prefix that's optional in its country is ignored" {
+  expect are_same("+44 (0)20 7946 0958", "0044 20 7946 0958")
+  expect not are_same("+39 0331 123456", "+39 331 123456")
+  expect not are_same("+49 30 1234567", "+49 3 1234567")
+  expect not are_same("+1 202 555 0100", "+1 22 555 0100")
+}

@@ -174,7 +174,9 @@ pub fn phone(db: State, rank: Int, guest_id: Str) -> Phone? {
 
 // Anyone who already has a whole number may learn whose it is.
 pub fn guest_id_for(db: State, _user: User, typed: Str) -> Text? {
-  db.contacts.find(it => it.number, try phones.key_of(typed))?.0
+  key = try phones.key_of(typed)
+  if db.contacts.find(it => it.number, key) is some(holder) { return holder.0 }
+  db.contacts.find(it => it.number, try phones.other_key(key))?.0
 }
 
 // ## Money

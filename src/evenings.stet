@@ -69,9 +69,18 @@ export query guest_with(user: User, db: State, phone: Text) -> GuestName? {
   access.guest_id_for(db, user, phone).map(id => summaries.guest_name(db, id))
 }
 
+spec fn has_key(db: State, guest_id: Str, key: Text) -> Bool {
+  db.contacts.rows_with(it => it.number, key).get(guest_id) is not none
+}
+
+// A foreign number's other key counts unless some guest has the number just as it's written.
 spec fn has_number(db: State, guest_id: Str, phone: Phone) -> Bool {
   phones.key_of(phone) is some(key)
-    and db.contacts.rows_with(it => it.number, key).get(guest_id) is not none
+    and if any holder: Text { has_key(db, holder, key) } {
+      has_key(db, guest_id, key)
+    } else {
+      phones.other_key(key) is some(other) and has_key(db, guest_id, other)
+    }
 }
 
 spec fn is_in_book(db: State, phone: Phone, day: Date) -> Bool {

@@ -27,7 +27,7 @@ pub fn are_kept(was: Private<Contact>, now: Private<Contact>) -> Bool {
 // evenings calls this too, so it has a claim of its own.
 pub fn overlap(ours: Private<Contact>, theirs: Private<Contact>) -> Bool {
   claim result == any one in all_of(ours) {
-    any other in all_of(theirs) { phones.key_of(one) == phones.key_of(other) }
+    any other in all_of(theirs) { phones.are_same(one, other) }
   }
 
   reader = private_rows.read_as(owner)
@@ -36,8 +36,8 @@ pub fn overlap(ours: Private<Contact>, theirs: Private<Contact>) -> Bool {
 }
 
 fn has_had(contact: Contact, phone: Phone) -> Bool {
-  key = phones.key_of(phone)
-  phones.key_of(contact.phone) == key or contact.former_phones.any(it => phones.key_of(it) == key)
+  phones.are_same(phone, contact.phone)
+    or contact.former_phones.any(it => phones.are_same(phone, it))
 }
 
 spec fn all_of(saved: Private<Contact>) -> [Phone] {

@@ -398,3 +398,15 @@ test "a guest's correction shows in the history of each of their evenings" {
   expect verdict("mora", db => db.guests.put("marta", renamed), lines: lines) == rule
   expect verdict("mora", db => db.contacts.put("marta", renumbered), lines: lines) == rule
 }
+
+// An earlier release could save these.
+test "two guests whose numbers differ by a foreign prefix each keep theirs, and count as similar" {
+  var db = sample()
+  db.contacts.put("marta", sealed("+598 99 123 456"))
+  db.guests.put("twin", Guest { name: "Sra. Paz", last_four: "3456" })
+  db.contacts.put("twin", sealed("+598 099 123 456"))
+  db.evenings.put("twin's", Evening { ..evening(7), guest_id: "twin" })
+  expect rules.are_similar(db, "twin's", "promised") and rules.are_similar(db, "promised", "twin's")
+  expect db.contacts.find(it => it.number, "59899123456")?.0 == "marta"
+  expect db.contacts.find(it => it.number, "598099123456")?.0 == "twin"
+}
