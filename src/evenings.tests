@@ -114,3 +114,14 @@ test "a foreign number is one guest's, with or without the 0 that's dialed at ho
     expect house.record("Sra. Paz", "+598 099 123 456") fails e and says(e, "already recorded")
   })
 }
+
+test "a form that's left open overnight dates the evening tonight" with scenarios, test_tabs {
+  play(() => {
+    house = open_house()
+    scenarios.move_clock(22h + 57m)
+    tab = house.hugo.open_tab("/record")
+    expect tab.value("Evening") == "2027-03-01"
+    scenarios.wait(5m)
+    expect tab.value("Evening") == "2027-03-02"
+  })
+}
