@@ -3,6 +3,7 @@ import server/scenarios { anonymous }
 import ./house { date, open_house, read, says, shows }
 import ./main { play }
 import ./people { invited }
+import ./calling
 
 fn fill_in(tab: BrowserTab, name: Str, phone: Str) {
   tab.click("Record a bad evening")
@@ -124,4 +125,34 @@ test "a form that's left open overnight dates the evening tonight" with scenario
     scenarios.wait(5m)
     expect tab.value("Evening") == "2027-03-02"
   })
+}
+
+// A tablet that's asleep runs no timers, which is what moving the clock imitates.
+test "an evening is dated by the day on which the host began to write, unless they chose one"
+    with scenarios, test_tabs {
+  (days_idle, days_writing) = (each(0, 1, 2), each(0, 1))
+  (is_asleep, chooses) = (each(true, false), each(true, false))
+  play(() => {
+    house = open_house()
+    scenarios.move_clock(22h + 57m)
+    tab = house.hugo.open_tab("/record")
+    pass_days(days_idle, is_asleep)
+    if chooses { tab.type("Evening", "2027-02-20") }
+    tab.type("Phone", "11 4321-5678")
+    pass_days(days_writing, is_asleep)
+    tab.type("Guest's name", "Marta")
+    tab.click("Slow service")
+    tab.type("What happened", "An hour for the provoleta.")
+    tab.click("Put it in the book")
+    saved = house.mora.send(Server.calling.queue()).map(it => it.summary.complaint.day)
+    expect saved == [if chooses { date(2, 20) } else { date(3, 1 + days_idle) }]
+  })
+}
+
+// Each of these days runs from three minutes before five in the morning.
+fn pass_days(days: Int, is_asleep: Bool) {
+  for _ in 0..days {
+    if is_asleep { scenarios.move_clock(5m) } else { scenarios.wait(5m) }
+    scenarios.move_clock(24h - 5m)
+  }
 }
