@@ -34,6 +34,7 @@ The book:
 
 ## Other rules
 - A day runs until 5 in the morning in Buenos Aires, so a table that leaves at 1 a.m. belongs to the night before. Months turn at that hour too.
+- The form for a bad evening suggests the day on which the host begins to fill it in, by their device's clock.
 - A bad evening can be recorded up to a year late. An older date is taken for a slip.
 - A guest is known by their phone number. One with no area code is taken to be from Buenos Aires, and a foreign one needs its +. A 0 after the country's code makes no difference, except in Italy, and nor does Mexico's 1. An evening recorded under a number that's in the book goes to that guest, under the name that the book has.
 - Two names are the same if they have the same words, whatever their order, case, accents and apostrophes, and any marks between them, such as commas or hyphens. A search reads a name in the same way, and also finds part of a word.

@@ -9,9 +9,26 @@ import ./layout { Field, Shell }
 
 view RecordScreen() at "/record" in Shell {
   var today = calendar.day_of(Clock.now())
+  var has_begun = false
   var typed_phone = ""
   live found = Server.evenings.guest_with(@typed_phone)
   live known = @found else none
+
+  // The form may be left open for days. Once the host has begun, its date mustn't change.
+  task turn_days {
+    run while not @has_begun
+
+    loop {
+      await sleep(calendar.until_tomorrow(Clock.now()))
+      @today = calendar.day_of(Clock.now())
+    }
+  }
+
+  // This reads the clock again, since a tablet that has been asleep runs its timers late.
+  fn begin() {
+    if not @has_begun { @today = calendar.day_of(Clock.now()) }
+    @has_begun = true
+  }
 
   <title>"Record a bad evening"</title>
   <header>
@@ -22,6 +39,7 @@ view RecordScreen() at "/record" in Shell {
   </header>
   <form
     class="card form-card"
+    on.input={begin()}
     on.submit={
       // allow(unchecked-edit): This only adds an evening, and suggests today for it.
       id = await Server.evenings.record(form)
