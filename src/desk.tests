@@ -146,3 +146,18 @@ test "a promise is found by a name that's typed with other marks" with scenarios
     }
   })
 }
+
+test "a host is told if a promise is taken back while they're honoring it from its evening's page"
+    with scenarios, test_tabs {
+  play(() => {
+    house = open_house()
+    id = house.record()
+    house.promise(id, "Wine")
+    tab = house.hugo.open_tab("/evenings/{id}")
+    tab.click("Honor Marta's gesture")
+    house.mora.send(Server.promises.take_back(Seen.of(house.summary(id))))
+    wait(3s)
+    tab.click("Mark it honored")
+    expect shows(tab, "There's no promise for this evening now.")
+  })
+}
