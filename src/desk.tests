@@ -5,6 +5,7 @@ import ./account { signed_in }
 import ./house { date, open_house, read, says, shows }
 import ./main { play }
 import ./promises
+import ./calling
 
 test "a host finds a promise and honors it, at no further cost" with scenarios, test_tabs {
   play(() => {
@@ -159,5 +160,39 @@ test "a host is told if a promise is taken back while they're honoring it from i
     wait(3s)
     tab.click("Mark it honored")
     expect shows(tab, "There's no promise for this evening now.")
+  })
+}
+
+type Meanwhile = nothing | honored | taken_back | swapped | closed | renamed
+
+test "the dialog for honoring closes only when it's the host's own press that honored the gesture"
+    with scenarios, test_tabs {
+  is_at_desk = each(true, false)
+  meanwhile = Meanwhile.all[each(0..Meanwhile.all.size)]
+  play(() => {
+    house = open_house()
+    id = house.record()
+    house.promise(id, "Wine")
+    tab = house.mateo.open_tab(if is_at_desk { "/" } else { "/evenings/{id}" })
+    tab.click("Honor Marta's gesture")
+    if meanwhile is :taken_back | :swapped | :closed {
+      house.mora.send(Server.promises.take_back(Seen.of(house.summary(id))))
+      wait(3s)
+    }
+
+    match meanwhile {
+      :nothing | :taken_back => {}
+      :honored => house.honor(id)
+      :swapped => house.promise(id, "Dessert")
+      :closed => house.mora.send(Server.calling.close(id, :mistake))
+      :renamed => house.correct_guest(id, "Ana", "4000-0001")
+    }
+
+    wait(3s)
+    tab.click("Mark it honored")
+    is_refused = meanwhile is not :nothing
+    expect tab.is_visible("Mark it honored") == is_refused
+    expect read(tab, "dialog .form-error").size == if is_refused { 1 } else { 0 }
+    expect (house.summary(id).stage is :honored) == (meanwhile is :nothing | :honored)
   })
 }
