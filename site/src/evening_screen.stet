@@ -2,10 +2,12 @@
 import icons { Icon }
 import locale
 import ../../src/evenings
+import ../../src/summaries { Summary }
 import ./call_card { CallCard }
 import ./complaint_card { ComplaintCard }
 import ./gesture_card { GestureCard }
 import ./history_section { HistorySection }
+import ./honor_dialog { HonorDialog }
 import ./layout { Shell }
 import ./parts { StageBadge }
 import ./track { Track }
@@ -14,6 +16,7 @@ view EveningScreen(id: Text) at "/evenings/{id}" in Shell {
   live page = await Server.evenings.one(id)
   live summary = @page.summary
   live complaint = @summary.complaint
+  var honoring: Summary? = none
 
   <title>{@summary.guest.name}</title>
   <header>
@@ -37,11 +40,15 @@ view EveningScreen(id: Text) at "/evenings/{id}" in Shell {
       <Track summary={@summary}/>
       <ComplaintCard id={id} complaint={@complaint} may_correct={@page.may_correct}/>
       if @summary.gesture is some(gesture) {
-        <GestureCard page={@page} gesture={gesture}/>
+        <GestureCard page={@page} gesture={gesture} on.honor={@honoring = @summary}/>
       } else {
         <CallCard page={@page}/>
       }
     </div>
     <HistorySection evening_id={id} lines={@page.history}/>
   </div>
+  // This isn't in the gesture's card, which goes if the promise is taken back.
+  if @honoring is some(chosen) {
+    <HonorDialog summary={chosen} on.close={@honoring = none}/>
+  }
 }

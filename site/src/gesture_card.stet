@@ -6,11 +6,10 @@ import ../../src/evenings { EveningPage }
 import ../../src/promises
 import ../../src/summaries { PromisedGesture, Summary }
 import ./dates { short_day }
-import ./honor_dialog { HonorButton, HonorDialog }
+import ./honor_dialog { HonorButton }
 import ./visit_dialog { VisitButton, VisitDialog }
 
-pub view GestureCard(page: EveningPage, gesture: PromisedGesture) {
-  var honoring: Summary? = none
+pub view GestureCard(page: EveningPage, gesture: PromisedGesture, on.honor) {
   var is_visiting = false
 
   <article class="card stack voucher" id="gesture">
@@ -23,7 +22,7 @@ pub view GestureCard(page: EveningPage, gesture: PromisedGesture) {
     </hgroup>
     <div class="row">
       if gesture.honored_on is none {
-        <HonorButton class="primary" summary={page.summary} on.click={@honoring = page.summary}/>
+        <HonorButton class="primary" summary={page.summary} on.click={on.honor()}/>
       } else if gesture.won_back_on is some(day) {
         <p class="success">"They came back on {short_day(day)} and paid in full."</p>
       } else {
@@ -34,9 +33,6 @@ pub view GestureCard(page: EveningPage, gesture: PromisedGesture) {
       }
     </div>
   </article>
-  if @honoring is some(summary) {
-    <HonorDialog summary={summary} on.close={@honoring = none}/>
-  }
   if @is_visiting {
     <VisitDialog guest={page.summary.guest} on.close={@is_visiting = false}/>
   }
