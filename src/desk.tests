@@ -196,3 +196,18 @@ test "the dialog for honoring closes only when it's the host's own press that ho
     expect (house.summary(id).stage is :honored) == (meanwhile is :nothing | :honored)
   })
 }
+
+test "the desk doesn't say that nobody matches while the network is down"
+    with scenarios, test_tabs {
+  play(() => {
+    house = open_house()
+    house.promise(house.record("Ana", "4000-0001"), "Wine")
+    tab = house.hugo.open_tab("/")
+    tab.type("Find a guest", "Anna")
+    wait(1s)
+    tab.set_network(:offline)
+    tab.type("Find a guest", "Ana")
+    wait(1s)
+    expect not shows(tab, "Nobody in the book matches that.")
+  })
+}
