@@ -211,3 +211,23 @@ test "the desk doesn't say that nobody matches while the network is down"
     expect not shows(tab, "Nobody in the book matches that.")
   })
 }
+
+test "the desk says that there's nobody only if that's so for what's typed now"
+    with scenarios, test_tabs {
+  (earlier, search) = (each("", "Ana", "Cora"), each("", "Ana", "Beto", "Dani"))
+  (is_owed, is_down) = (each(true, false), each(true, false))
+  set_time_limit(5m)
+  play(() => {
+    house = open_house()
+    (ana, _) = (house.record("Ana", "4000-0001"), house.record("Beto", "4000-0002"))
+    if is_owed { house.promise(ana, "Wine") }
+    tab = house.hugo.open_tab("/")
+    tab.type("Find a guest", earlier)
+    wait(1s)
+    if is_down { tab.set_network(:offline) }
+    tab.type("Find a guest", search)
+    wait(1s)
+    expect shows(tab, "No guest is owed anything.") == (search == "" and not is_owed)
+    expect shows(tab, "Nobody in the book matches that.") == (search == "Dani" and not is_down)
+  })
+}
