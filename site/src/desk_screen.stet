@@ -21,7 +21,7 @@ view DeskScreen() at "/" in Shell {
   live everyone = await Server.desk.look_up("")
   live found = Server.desk.look_up(@search)
   live latest = calls.keep_previous(@found)
-  live shown = @latest.value else @everyone
+  live shown = if @search.is_blank() { @everyone } else { @latest.value else @everyone }
 
   <title>"Front desk"</title>
   <header>
@@ -43,6 +43,9 @@ view DeskScreen() at "/" in Shell {
     <p class="empty">
       if @search.is_blank() {
         "No guest is owed anything. Promises appear here as managers make them."
+      } else if @found is none {
+        // What's shown is still the answer to an earlier search.
+        "Searching…"
       } else {
         "Nobody in the book matches that. For a phone, type all of it or its last four digits."
       }
