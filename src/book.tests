@@ -56,3 +56,14 @@ test "a filter with every box ticked isn't refused as too long" with scenarios {
     expect house.hugo.send(Server.book.page(query)).total == 1
   })
 }
+
+test "a number that's searched for in the book stays out of the address" with scenarios, test_tabs {
+  play(() => {
+    house = open_house()
+    _ = house.record(phone: "11 7654-5678")
+    tab = house.mora.open_tab("/book")
+    tab.type("Search", "11 7654-5678")
+    wait(1s)
+    expect read(tab, ".row-link") == ["Marta"] and not tab.address().contains("7654")
+  })
+}
