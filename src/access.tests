@@ -1,7 +1,7 @@
 import calls { Edit, Seen }
 import test_tabs
 import server/access_test { Customer }
-import server/scenarios { anonymous }
+import server/scenarios { anonymous, wait }
 import server/two_worlds
 import ./account { signed_in }
 import ./guests
@@ -151,6 +151,34 @@ test "no screen sends a host more of a number than its last four digits" with sc
       }
 
       expect tab.received_text().contains("7654") == may_see
+    }
+  })
+}
+
+// Managers and hosts share the desk's tablet.
+test "a number that's typed on any screen stays out of the address and the device's storage"
+    with scenarios, test_tabs {
+  play(() => {
+    house = open_house()
+    guest_id = copy house.summary(house.record(phone: "11 7654-5678")).guest.id
+    for (address, field) in [
+      ("/", "Find a guest"),
+      ("/book", "Search"),
+      ("/record", "Phone"),
+      ("/guests/{guest_id}", "Phone"),
+    ] {
+      tab = house.mora.open_tab(address)
+      if address.starts_with("/guests") { tab.click("Correct") }
+      tab.type(field, "11 7654-5679")
+      wait(5s)
+      expect not tab.address().contains("7654-")
+      tab.reload()
+      for area in test_tabs.TabStorageArea.all {
+        saved = tab.stored_keys(area).filter_map(key => tab.stored(area, key))
+        expect not saved.any(text => text.contains("7654-"))
+      }
+
+      expect not tab.is_visible(field) or tab.value(field) == ""
     }
   })
 }
