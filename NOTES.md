@@ -39,6 +39,7 @@ The book:
 - A guest is known by their phone number. One with no area code is taken to be from Buenos Aires, and a foreign one needs its +. A 0 after the country's code makes no difference, except in Italy, and nor does Mexico's 1. An evening recorded under a number that's in the book goes to that guest, under the name that the book has.
 - Two names are the same if they have the same words, whatever their order, case, accents and apostrophes, and any marks between them, such as commas or hyphens. A search reads a name in the same way, and also finds part of a word.
 - A host who already has a whole number can look up whose it is, and so could confirm a guess at one. By recording an evening under it, they could also confirm a guess at a number that has been corrected.
+- A search is never put in the address or stored on the device, since it may be a number. The book keeps its own until the page is reloaded or its user signs out.
 - A budget carries on from month to month until it's changed, but unspent money doesn't. The owner can set this month's and next month's, and never to less than has been promised.
 - Changing or retiring a gesture on the menu doesn't change promises that were already made. The results list a renamed gesture under its new name.
 - A manager can take over another's call. No answer puts the call back in the queue.

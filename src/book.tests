@@ -67,3 +67,34 @@ test "a number that's searched for in the book stays out of the address" with sc
     expect read(tab, ".row-link") == ["Marta"] and not tab.address().contains("7654")
   })
 }
+
+test "going back to the book returns to the same search and page" with scenarios, test_tabs {
+  play(() => {
+    house = open_house()
+    for day in 1..=26 { _ = house.record(day: date(2, day)) }
+    _ = house.record("Beto", "4000-0002", day: date(1, 1))
+    tab = house.hugo.open_tab("/book")
+    tab.type("Search", "marta")
+    wait(1s)
+    tab.click("Next page")
+    wait(1s)
+    tab.click("Marta")
+    tab.back()
+    wait(1s)
+    expect tab.value("Search") == "marta" and read(tab, ".row-link") == ["Marta"]
+  })
+}
+
+test "the next person to sign in doesn't get the last one's search" with scenarios, test_tabs {
+  play(() => {
+    tab = open_house().mora.open_tab("/book")
+    tab.type("Search", "11 7654-5678")
+    wait(1s)
+    tab.click("Sign out")
+    tab.type("Email", "hugo@example.com")
+    tab.type("Password", "a-password")
+    tab.click("Sign in")
+    tab.click("The book")
+    expect tab.value("Search") == ""
+  })
+}

@@ -1,4 +1,5 @@
 // The whole book, to search, filter and sort.
+import calls
 import locale
 import extra/data_table { FilterOption, Query }
 import ../../share/complaints { Problem }
@@ -8,8 +9,11 @@ import ../../src/summaries { Summary }
 import ./layout { Shell }
 import ./parts { StageBadge }
 
+// This may be a phone number, so it's kept out of the address. It's up here so that it's still
+// there after Back, and it goes with a reload or a sign-out.
+var search = ""
+
 view BookScreen(
-  edit search: Text = "",
   edit filter: Text = "",
   edit sort: Text = "",
   edit page: Int = 1,
@@ -23,22 +27,16 @@ view BookScreen(
     page_size: @page_size,
   }
 
-  live found = await Server.book.page(Query {
-    search: @search,
-    filter: @filter,
-    sort: @sort,
-    page: @page,
-    page_size: @page_size,
-  })
-
+  live found = Server.book.page(@query)
+  live latest = calls.keep_previous(@found)
   live table = data_table.table(
-    @found.rows,
+    @latest.value?.rows,
     row => row.id,
     columns(),
     @query,
     default_sort: "-day",
-    server_total: @found.total,
-    is_loading: @found.query != @query,
+    server_total: @latest.value?.total else 0,
+    is_loading: @found is none,
     on.query: (@search, @filter, @sort, @page, @page_size) = value.parts(),
   )
 
@@ -48,13 +46,15 @@ view BookScreen(
       <h1>"The book"</h1><p>"Every bad evening, and how far its apology has come."</p>
     </hgroup>
   </header>
-  <data_table.DataTable
-    table={@table}
-    label="Bad evenings"
-    empty="No bad evenings have been recorded."
-  >
-    view cell(summary, field) { <Cell summary={summary} field={field}/> }
-  </data_table.DataTable>
+  <div data-never-store="">
+    <data_table.DataTable
+      table={@table}
+      label="Bad evenings"
+      empty="No bad evenings have been recorded."
+    >
+      view cell(summary, field) { <Cell summary={summary} field={field}/> }
+    </data_table.DataTable>
+  </div>
 }
 
 fn columns() -> List<data_table.Column> {

@@ -47,6 +47,7 @@ view EveningScreen(id: Text) at "/evenings/{id}" in Shell {
     </div>
     <HistorySection evening_id={id} lines={@page.history}/>
   </div>
+
   // This isn't in the gesture's card, which goes if the promise is taken back.
   if @honoring is some(chosen) {
     <HonorDialog summary={chosen} on.close={@honoring = none}/>
