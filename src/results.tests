@@ -108,3 +108,18 @@ test "a gesture keeps its results, at its old cost, when it's renamed and repric
       == Tally { evenings: 2, promised: 2, honored: 2, won_back: 1, spent: 60_000 }
   })
 }
+
+test "both of the results' tables call a renamed gesture by its new name"
+    with scenarios, test_tabs {
+  play(() => {
+    house = busy_spring()
+    wine = house.gesture("Wine")
+    malbec = Terms { ..wine.terms, name: "Malbec" }
+    _ = house.owner.send(Server.menu.update(wine.id, Edit.of(wine.terms, malbec)))
+    tab = house.owner.open_tab("/results")
+    expect read(tab, "#gestures tbody tr > *").chunks(6).map(row => copy row[0])
+      == ["Dessert", "Malbec", "Dinner"]
+    expect read(tab, "#outcomes tbody tr > *").chunks(4).map(row => copy row[1])
+      == ["Dessert", "Dessert", "Malbec", "Malbec"]
+  })
+}
