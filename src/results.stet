@@ -50,6 +50,9 @@ export query report(user: User, db: State, now: Now, period: Period) -> Report {
   }
 
   claim if succeeds { are_takings(db, covered(db, result.since), result.takings) }
+  claim if succeeds {
+    every listed in result.outcomes { has_menu_name(db, listed) }
+  }
 
   access.permit(user.role, :see_money)
   since = period.first_day(calendar.day_of(now))
@@ -236,6 +239,11 @@ spec fn are_by_gesture(db: State, ids: [Text], rows: [GestureTally]) -> Bool {
     and every (gesture_id, _) in db.gestures.entries() {
       given(db, ids, gesture_id).is_empty() or any row in rows { row.id == gesture_id }
     }
+}
+
+spec fn has_menu_name(db: State, listed: Outcome) -> Bool {
+  db.promises.row(listed.evening_id) is some(promise)
+    and db.gestures.row(promise.gesture_id)?.name == listed.gesture
 }
 
 spec fn follows_any(db: State, ids: [Text], visit: (Text, Date)) -> Bool {
