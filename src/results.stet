@@ -65,7 +65,7 @@ export query report(user: User, db: State, now: Now, period: Period) -> Report {
     takings: takings(db, cases),
     gestures: by_gesture(db, user, cases),
     problems: by_problem(db, cases),
-    outcomes: outcomes(cases),
+    outcomes: outcomes(db, cases),
   }
 }
 
@@ -134,17 +134,17 @@ fn by_problem(db: State, cases: [Case]) -> List<ProblemTally> {
 }
 
 // The latest evenings come first.
-fn outcomes(cases: [Case]) -> List<Outcome> {
-  dated = cases.filter_map(it => (it.summary.complaint.day, try outcome(it.summary)))
+fn outcomes(db: State, cases: [Case]) -> List<Outcome> {
+  dated = cases.filter_map(it => (it.summary.complaint.day, try outcome(db, it.summary)))
   dated.sorted_by(it => it.0).reversed().map(it => copy it.1)
 }
 
-fn outcome(summary: Summary) -> Outcome? {
-  gesture = try summary.gesture
+fn outcome(db: State, summary: Summary) -> Outcome? {
+  (gesture, promise) = (try summary.gesture, try db.promises.get(summary.id))
   Outcome {
     evening_id: summary.id,
     guest: summary.guest.name,
-    gesture: gesture.name,
+    gesture: db.gestures.get(promise.gesture_id)?.name else panic("a gesture stays on the menu"),
     honored_on: try gesture.honored_on,
     won_back_on: gesture.won_back_on,
   }
