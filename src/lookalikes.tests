@@ -10,6 +10,7 @@ import ./evenings
 import ./house { date, open_house, read, says, shows }
 import ./main { play }
 import ./rows { Name }
+import ./calling
 
 test "a second guest from one table gets a gesture only if it was another party"
     with scenarios, test_tabs {
@@ -259,5 +260,22 @@ test "a foreign number finds its guest and their evening however it's written, a
       again = house.hugo.send(Server.evenings.one(house.record("Beto", second, day: day)))
       expect again.lookalikes.map(it => copy it.summary.id) == [copy id]
     }
+  })
+}
+
+// ## What the warning says
+
+test "the warning says that a guest's other entry was part of another party's"
+    with scenarios, test_tabs {
+  play(() => {
+    house = open_house()
+    house.promise(house.record("Ana", "4000-0001", day: date(2, 27), at_table: 7), "Wine")
+    beto = house.record("Beto", "4000-0002", day: date(2, 27), at_table: 7)
+    house.take_call(house.mora, beto)
+    house.mora.send(Server.calling.close(beto, :duplicate))
+    tab = house.mateo.open_tab("/evenings/{house.record("Beto", "4000-0002")}")
+    expect read(tab, "#lookalikes p") == [
+      "Beto, Feb 27 is the same guest, within a week. It was closed: Same party as another entry.",
+    ]
   })
 }
