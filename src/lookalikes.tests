@@ -3,6 +3,7 @@ import test_tabs
 import unicode
 import extra/data_table { Query }
 import server/scenarios { wait }
+import ../share/complaints { Closing }
 import ../share/phones { Phone }
 import ./book
 import ./desk
@@ -277,5 +278,22 @@ test "the warning says that a guest's other entry was part of another party's"
     expect read(tab, "#lookalikes p") == [
       "Beto, Feb 27 is the same guest, within a week. It was closed: Same party as another entry.",
     ]
+  })
+}
+
+test "the warning says how the other entry's call ended, however it did" with scenarios, test_tabs {
+  play(() => {
+    house = open_house()
+    other = house.record(day: date(2, 27))
+    tab = house.mateo.open_tab("/evenings/{house.record()}")
+    for closing in Closing.all {
+      house.take_call(house.mora, other)
+      wait(3s)
+      expect read(tab, "#lookalikes p")[0].ends_with("Mora has that call.")
+      house.mora.send(Server.calling.close(other, closing))
+      wait(3s)
+      expect read(tab, "#lookalikes p")[0].ends_with("{closing.label}.")
+      house.mora.send(Server.calling.reopen(other))
+    }
   })
 }
