@@ -34,6 +34,7 @@ fn outcome(other: Lookalike) -> Text {
     return "{gesture.promised_by} promised “{gesture.name}”."
   }
 
+  if other.summary.closing is some(closing) { return "It was closed: {closing.label}." }
   if other.summary.caller is some(caller) {
     "{caller} has that call."
   } else {
