@@ -83,3 +83,12 @@ test "a host is offered no calls, and can't take one" with scenarios, test_tabs 
     expect house.take_call(house.hugo, id) fails e and says(e, "Only a manager")
   })
 }
+
+test "a number that's written with a slash can be dialed" with scenarios, test_tabs {
+  play(() => {
+    house = open_house()
+    tab = house.mora.open_tab("/evenings/{house.record(phone: "011/4321-5678")}")
+    tab.click("Take this call")
+    expect tab.attribute(test_tabs.css("#dial"), "href") == "tel:01143215678"
+  })
+}
