@@ -94,6 +94,8 @@ fn without_fifteen(number: Str) -> Text? {
   none
 }
 
+pub fn dial_link(phone: Str) -> Href? { Href.tel(phone) }
+
 // This is as much of a saved number as a host sees.
 pub fn last_four(phone: Phone) -> Text {
   key = key_of(phone) else panic("a Phone has a key")

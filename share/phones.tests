@@ -48,3 +48,15 @@ test "only a prefix that's optional in its country is ignored" {
   expect not are_same("+49 30 1234567", "+49 3 1234567")
   expect not are_same("+1 202 555 0100", "+1 22 555 0100")
 }
+
+test "every number that's accepted has a link, which dials that number" {
+  number = each("1143215678", "+5491143215678", "0059899123456", "+44(0)2079460958")
+  for code in 0..0x2100 {
+    mark = Char.of(u32(code)) else continue
+    for at in 0..=number.size {
+      phone = Phone.of("{number[..at]}{mark}{number[at..]}") else continue
+      link = "{dial_link(phone) else panic("{phone} has no link")}"
+      expect Phone.of(link.strip_prefix("tel:") else "") is some(dialed) and are_same(phone, dialed)
+    }
+  }
+}

@@ -3,6 +3,7 @@ import calls
 import icons { Icon }
 import widgets/dialog
 import ../../share/complaints { Closing }
+import ../../share/phones
 import ../../src/calling
 import ../../src/evenings { EveningPage }
 import ../../src/lookalikes { Lookalike }
@@ -73,7 +74,9 @@ view OwnCall(summary: Summary, lookalikes: [Lookalike], phone: Text) {
 
   <div class="row">
     <h2>"Your call"</h2>
-    <a class="button end" id="dial" href={Href.tel(phone)}><Icon name={icons.phone}/>{phone}</a>
+    <a class="button end" id="dial" href={phones.dial_link(phone)}>
+      <Icon name={icons.phone}/>{phone}
+    </a>
   </div>
   <PromiseForm id={summary.id}><SetApartBoxes lookalikes={lookalikes}/></PromiseForm>
   <div class="row other-endings">
