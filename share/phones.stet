@@ -94,7 +94,15 @@ fn without_fifteen(number: Str) -> Text? {
   none
 }
 
-pub fn dial_link(phone: Str) -> Href? { Href.tel(phone) }
+// A link allows fewer marks than the form does. Brackets stay, so that a "(0)" isn't dialed.
+pub fn dial_link(phone: Str) -> Href? {
+  var dialed: Text = if phone.has('+') { "+" } else { "" }
+  for c in phone.chars {
+    if c is '0'..='9' | '(' | ')' { dialed.push_char(c) }
+  }
+
+  Href.tel(dialed)
+}
 
 // This is as much of a saved number as a host sees.
 pub fn last_four(phone: Phone) -> Text {

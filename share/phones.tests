@@ -56,7 +56,8 @@ test "every number that's accepted has a link, which dials that number" {
     for at in 0..=number.size {
       phone = Phone.of("{number[..at]}{mark}{number[at..]}") else continue
       link = "{dial_link(phone) else panic("{phone} has no link")}"
-      expect Phone.of(link.strip_prefix("tel:") else "") is some(dialed) and are_same(phone, dialed)
+      meant = Phone.of(phone.replace("(0)", "")) else panic("it's still a number")
+      expect Phone.of(link.strip_prefix("tel:") else "") is some(dialed) and are_same(meant, dialed)
     }
   }
 }
