@@ -41,6 +41,7 @@ The proofs take it that Stet's store works as documented, and that signing in fo
 
 **Proved of today's mutations.** One that's added later needs claims of its own.
 - Recording an evening or a visit, and making, honoring or taking back a promise, are each accepted exactly when their rules allow it and any screen that they were sent from is up to date. A manager can always take a call that's waiting. That the other valid steps are accepted is only tested.
+- Making, honoring or taking back a promise changes no other promise.
 - A promise sets apart only entries that its manager confirmed, and an evening's page is sent just the entries that the rule counts as similar.
 
 **Proved of what the queries work out from the saved rows:**

@@ -49,6 +49,8 @@ export mutation make(
       and every other_id in saved.set_apart { set_apart.has(other_id) }
   }
 
+  claim if succeeds { db.promises.differs_only_at(old db.promises, id) }
+
   evening = access.own_call(db, user, tx, id)
   confirmed = lookalikes.set_apart(db, id, evening, set_apart)
   offers.check_unchanged(
@@ -96,6 +98,7 @@ export mutation honor(user: User, edit db: State, edit tx: Tx, seen: Seen<Summar
       and calendar.day_of(saved.made.at) <= day <= calendar.day_of(old tx.now)
       and summaries.is_current(old db, seen.value))
   claim if succeeds { db.promises.row(seen.value.id)?.honored?.day == day }
+  claim if succeeds { db.promises.differs_only_at(old db.promises, seen.value.id) }
 
   id = seen.value.id
   promise = access.promise_to_honor(db, user, id)
@@ -123,6 +126,7 @@ export mutation take_back(user: User, edit db: State, edit tx: Tx, seen: Seen<Su
         or (old tx.role >= Role.manager.rank() and saved.made.by == old tx.user_id))
       and summaries.is_current(old db, seen.value))
   claim if succeeds { db.promises.row(seen.value.id) is none }
+  claim if succeeds { db.promises.differs_only_at(old db.promises, seen.value.id) }
 
   id = seen.value.id
   promise = access.promise_to_take_back(db, tx, id)
