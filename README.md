@@ -27,7 +27,7 @@ The proofs take it that Stet's store works as documented, and that signing in fo
 **Proved of every change that the server can save,** and checked again as it's saved. No change can skip these proofs. They don't cover what an earlier release saved, apart from the totals and that each evening has a guest, which a new release checks as it starts.
 - An entry has at most one promise. It's never replaced, is honored at most once, and is never removed or changed after that. Until then, only its manager or an owner can take it back.
 - Only the manager who has the call makes a promise, at the menu's cost, and against the month in which it's made.
-- A promise has to set apart every similar entry that has a gesture, and the history then says who did. NOTES.md says what's similar. Whether two spellings are one name or one number is only tested.
+- When a promise is made, it has to set apart every similar entry that has a gesture, and the history then says who did. Nothing is asked of entries that only become similar later. NOTES.md says what's similar. Whether two spellings are one name or one number is only tested.
 - Only a manager corrects a guest, who keeps every name and number that they've had. Entries are compared by all of those.
 - Each month's total is the sum of its promises, and is never over its budget.
 - Only an owner changes the menu or a budget, and never a past month's.
@@ -46,16 +46,16 @@ The proofs take it that Stet's store works as documented, and that signing in fo
 
 **Proved of what the queries work out from the saved rows:**
 - An evening shows as won back exactly when its guest has a paid visit on a later day than its gesture, on which none of their gestures was honored. The day that's shown is the first of those.
-- The results count the evenings, promises, gestures honored, evenings won back and money spent correctly, in all and for each gesture. The takings have each visit that followed a gesture once, and no other. The day on which a period begins, the count of guests, the figures by problem and the list of outcomes are only tested.
+- The results count the evenings, promises, gestures honored, evenings won back and money spent correctly, in all and for each gesture. The takings have each visit that followed a gesture once, and no other. Each outcome has its gesture's name on the menu. The day on which a period begins, the count of guests, the figures by problem and the rest of the outcomes are only tested.
 
 **Proved of what a host is sent:**
 - The budgets and the menu make no difference to a host's replies, or refusals, from the queries in src/privacy.stet. Those are all that a host has on the book today.
-- One function gives out a saved phone number. Three exports call it, and none returns a number to a host. An evening's page gives a host no cost.
-- That no other reply or refusal gives away a promise's cost or a number is only tested. For costs and former numbers, a scene is played twice with different secrets. That can't be done for a current number, since a host may look one up, so a test searches what their screens are sent.
+- An evening's page and a guest's page leave a host's copy of the phone number empty, and the evening's page does the same with the cost. Only those two, and a manager's correction, can take a number from a guest's row. The index that finds a guest by their number isn't sealed, so a new query could give numbers away through it.
+- That no other reply or refusal gives away a promise's cost or a number is only tested. For costs and former numbers, a scene is played twice with different secrets. That can't be done for a current number, since a host may look one up, so a test searches what their screens are sent. A host who tries numbers until one fits can find it (NOTES.md).
 
-**Checked by the store on every save, and tested:** a guest is in the book once for each date, a number belongs to one guest at a time, and only a manager sets a colleague's name.
+**Checked by the store on every save, and tested:** a guest is in the book once for each date, a number belongs to one guest at a time, and only a manager sets a colleague's name. That a foreign number is the same one with its leading 0 is only tested.
 
-**Only tested:** inviting people and giving roles, which exports each role can use, people acting at once, lost replies, restarts, and everything on the screens. src/model.tests also plays long random shifts against a plain model of the book.
+**Only tested:** finding a guest's promise at the desk, inviting people and giving roles, which exports each role can use, people acting at once, lost replies, restarts, and everything on the screens. src/model.tests also plays long random shifts against a plain model of the book.
 
 The app can't know that two entries with different names, numbers and tables were one party, and it takes a manager's word that two similar ones weren't.
 

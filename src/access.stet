@@ -163,7 +163,7 @@ pub fn promise_to_take_back(db: State, tx: Tx, id: Str) -> Promise {
 
 // ## Phone numbers
 
-// This is the only way to a saved number, as the claims in main.stet show.
+// This is the only way to the number in a guest's row, as the claims in main.stet show.
 pub fn phone(db: State, rank: Int, guest_id: Str) -> Phone? {
   claim if result is not none { rank >= Role.manager.rank() }
 

@@ -21,7 +21,8 @@ import ./privacy
 import ./routes
 import ./state { database }
 
-// Only access.phone can give out a guest's saved number. The others return a Bool or a sealed row.
+// Only access.phone can take a number out of a guest's row. The others return a Bool or a sealed
+// row. This doesn't cover the keys of the contacts' index, which are whole numbers too.
 claim never uses private_rows.read_as except [
   access.phone,
   numbers.corrected,
