@@ -70,6 +70,18 @@ pub fn House.record(
   @hugo.send(Server.evenings.record(name, phone, complaint))
 }
 
+// Has Hugo correct an entry's date and table.
+pub fn House.correct(self, id: Str, day: Date, at_table: TableNumber?) {
+  was = copy @summary(id).complaint
+  change = Edit.of(was, Complaint { ..was, day, table_number: at_table })
+  _ = @hugo.send(Server.evenings.correct(id, change))
+}
+
+// The ids of the entries that are similar to this one, as they were recorded.
+pub fn House.similar_to(self, id: Str) -> List<Text> {
+  @hugo.send(Server.evenings.one(id)).lookalikes.map(it => copy it.summary.id).sorted()
+}
+
 // Has Mora correct the details of this evening's guest.
 pub fn House.correct_guest(self, id: Str, name: Name, phone: Phone) {
   guest_id = copy @summary(id).guest.id

@@ -165,6 +165,28 @@ test "correcting a name doesn't hide an evening's gesture" with scenarios {
   })
 }
 
+test "an entry is compared by each date that it has had, with the tables that it had on that date"
+    with scenarios {
+  play(() => {
+    house = open_house()
+    marta = house.record("Marta Pérez", "11 4321-5678", day: date(2, 27), at_table: 7)
+    house.promise(marta, "Wine")
+    juan = house.record("Juan Gómez", "11 5555-0002", day: date(2, 27), at_table: 7)
+    for day in [date(2, 27), date(2, 10)] {
+      house.correct(juan, day, 9)
+      expect house.promise(juan, "Wine") fails e and says(e, "promised Marta Pérez")
+    }
+
+    at_nine = house.record("Cora", "4000-0003", day: date(2, 10), at_table: 9)
+    at_seven = house.record("Dani", "4000-0004", day: date(2, 10), at_table: 7)
+    again = house.record("Juan Gómez", "11 5555-0002", day: date(2, 27))
+    expect house.similar_to(at_seven).is_empty()
+    for id in [marta, at_nine, again] { expect house.similar_to(id) == [copy juan] }
+    expect house.similar_to(juan) == [copy marta, copy at_nine, copy again]
+    house.mora.send(house.promising(juan, "Wine", set_apart: [marta]))
+  })
+}
+
 // ## However a name is written
 
 const name_parts: List<Text> = ["José", "Muñoz", "D'Angelo", "O'Farrell", "Paz", "Οδυσσέας"]
