@@ -152,6 +152,15 @@ fn share_a_name(db: State, guest_id: Str, other_id: Str) -> Bool {
   lookalikes.names_overlap(one, other)
 }
 
+// Otherwise someone could clear a warning, and nobody would have to confirm anything.
+pub spec fn stay_similar(before: State, after: State) -> Bool {
+  every id: Text {
+    every other_id: Text {
+      if are_similar(before, id, other_id) { are_similar(after, id, other_id) }
+    }
+  }
+}
+
 // The one edit that a promise ever gets is the one that honors it.
 pub fn promises_are_honored_once(before: State, after: State, tx: Tx) -> Bool {
   after.promises.all_changes(before.promises, (_, was, now) => {

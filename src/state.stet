@@ -172,6 +172,11 @@ pub State is saved_state.Stored {
       rules.corrected_guests_are_in_history(before, after),
     )
     proved require kept_guest_lines
+
+    // This is about every pair of entries, so it's proved, but isn't tested on each save.
+    if not tx.skips_proof {
+      proved require rules.stay_similar(before, after)
+    }
   }
 
   // These are proved too, and a release tests them on the rows that it starts with.
