@@ -147,9 +147,18 @@ export mutation correct(
     check_day_is_free(db, evening.guest_id, complaint.day)
   }
 
-  db.evenings.put(id, Evening { ..evening, complaint })
-  db.log(edit tx, id, :corrected)
+  db.evenings.put(id, corrected(evening, complaint))
+  db.log(edit tx, id, :corrected_from(evening.complaint, complaint))
   complaint
+}
+
+fn corrected(evening: Evening, complaint: Complaint) -> Evening {
+  var changed = Evening { ..evening, complaint }
+  if not changed.seatings().has(evening.seating()) {
+    changed.former_seatings.push(evening.seating())
+  }
+
+  changed
 }
 
 export mutation add_note(user: User, edit db: State, edit tx: Tx, id: Text, note: Story) {

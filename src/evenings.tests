@@ -91,7 +91,30 @@ test "a host corrects their entry and adds a note, and the history shows both"
     expect shows(tab, "Table 14") and read(tab, "#complaint h2") == ["Wrong bill"]
     expect read(tab, ".history p")
       == ["Hugo recorded the evening", "Hugo corrected the entry", "Hugo added a note"]
-    expect read(tab, ".history blockquote") == ["She prefers mornings."]
+    expect read(tab, ".history blockquote div")
+      == ["The table was 4.", "The problem was “Steak not as ordered”."]
+    expect read(tab, ".history blockquote.story") == ["She prefers mornings."]
+  })
+}
+
+test "each correction's line shows the old value of what changed, and of nothing else"
+    with scenarios, test_tabs {
+  play(() => {
+    house = open_house()
+    id = house.record(day: date(2, 27), at_table: 7)
+    house.correct(id, date(2, 27), 9)
+    house.correct(id, date(2, 10), 9)
+    house.correct(id, date(2, 10), none)
+    was = copy house.summary(id).complaint
+    retold = Complaint { ..was, table_number: 7, story: "It was raw." }
+    _ = house.hugo.send(Server.evenings.correct(id, Edit.of(was, retold)))
+    expect read(house.hugo.open_tab("/evenings/{id}"), ".history blockquote div") == [
+      "The table was 7.",
+      "The date was Feb 27, 2027.",
+      "The table was 9.",
+      "It had no table.",
+      "It said: It was burnt.",
+    ]
   })
 }
 

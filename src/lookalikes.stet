@@ -5,12 +5,12 @@ import time { Date, days_between }
 import ./account { name_of }
 import ./names { words_of }
 import ./numbers
-import ./rows { Evening, Guest }
+import ./rows { Evening, Guest, Seating }
 import ./rules
 import ./state { State }
 import ./summaries { Summary, summary }
 
-pub type Likeness = same_table | same_name | same_week | same_number
+pub type Likeness = same_table | same_name | same_week | same_number | before_correction
 
 pub data Lookalike { summary: Summary, likeness: Likeness }
 
@@ -25,7 +25,7 @@ pub fn find(db: State, id: Str, evening: Evening) -> List<Lookalike> {
       == (other_id != id and rules.are_similar(db, id, other_id))
   }
 
-  nearby(db, evening.complaint.day).filter_map(other_id => {
+  nearby(db, evening).filter_map(other_id => {
     if other_id == id { return none }
     other = try db.evenings.get(other_id)
     likeness = try compare(db, evening, other)
@@ -33,45 +33,65 @@ pub fn find(db: State, id: Str, evening: Evening) -> List<Lookalike> {
   })
 }
 
-// Returns the ids of the evenings that are less than a week from `day`.
-pub fn nearby(db: State, day: Date) -> List<Text> {
+// Returns the ids of the evenings that have been less than a week from this one, by any dates.
+pub fn nearby(db: State, evening: Evening) -> List<Text> {
   claim every id: Text {
-    result.has(id)
-      == (db.evenings.row(id) is some(other) and -7 < days_between(day, other.complaint.day) < 7)
-  }
-
-  var ids = List<Text>()
-  for gap in -days_apart..=days_apart {
-    invariant every id: Text {
-      ids.has(id)
-        == (db.evenings.row(id) is some(other)
-          and -7 < days_between(day, other.complaint.day) < gap)
+    if db.evenings.row(id) is some(other)
+        and are_within_a_week(evening.seatings(), other.seatings()) {
+      result.has(id)
     }
-
-    other_day = day.plus_days(gap) else continue
-    ids += db.evenings.all_with_key(it => it.day, other_day).keys()
   }
 
-  ids
+  days = Set.of(evening.seatings().flat_map(it => days_around(it.day))).keys()
+  Set.of(days.flat_map(day => db.evenings.all_with_key(it => it.any_day, day).keys())).keys()
 }
 
-// This is for two evenings that are less than a week apart. It goes by every name and number that
-// their guests have had, or else a correction would hide one from the other.
+fn days_around(day: Date) -> List<Date> {
+  claim every other: Date { result.has(other) == (-7 < days_between(day, other) < 7) }
+
+  var days = List<Date>()
+  for gap in -days_apart..=days_apart {
+    invariant every other: Date { days.has(other) == (-7 < days_between(day, other) < gap) }
+
+    days.push(day.plus_days(gap) else continue)
+  }
+
+  days
+}
+
+fn are_within_a_week(ours: [Seating], theirs: [Seating]) -> Bool {
+  ours.any(one => theirs.any(other => days_between(one.day, other.day).abs() <= days_apart))
+}
+
+// This goes by every date and table that the entries have had, and every name and number that their
+// guests have had, or else a correction would hide one from the other.
 fn compare(db: State, evening: Evening, other: Evening) -> Likeness? {
-  if evening.guest_id == other.guest_id { return :same_week }
-  if db.contacts.get(evening.guest_id) is some(our_numbers)
-      and db.contacts.get(other.guest_id) is some(their_numbers)
+  (guest_id, other_id) = (evening.guest_id, other.guest_id)
+  as_written = compare_at(db, guest_id, [evening.seating()], other_id, [other.seating()])
+  is_corrected = not evening.former_seatings.is_empty() or not other.former_seatings.is_empty()
+  if as_written is not none or not is_corrected { return as_written }
+  compare_at(db, guest_id, evening.seatings(), other_id, other.seatings())
+    .map(_ => Likeness.before_correction)
+}
+
+fn compare_at(
+  db: State,
+  guest_id: Str,
+  ours: [Seating],
+  other_id: Str,
+  theirs: [Seating],
+) -> Likeness? {
+  if not are_within_a_week(ours, theirs) { return none }
+  if guest_id == other_id { return :same_week }
+  if db.contacts.get(guest_id) is some(our_numbers)
+      and db.contacts.get(other_id) is some(their_numbers)
       and numbers.overlap(our_numbers, their_numbers) {
     return :same_number
   }
 
-  (ours, theirs) = (evening.complaint, other.complaint)
-  if ours.day != theirs.day { return none }
-  if ours.table_number is not none and ours.table_number == theirs.table_number {
-    return :same_table
-  }
-
-  (guest, other_guest) = (try db.guests.get(evening.guest_id), try db.guests.get(other.guest_id))
+  if ours.any(one => one.table_number is not none and theirs.has(one)) { return :same_table }
+  if not ours.any(one => theirs.any(other => one.day == other.day)) { return none }
+  (guest, other_guest) = (try db.guests.get(guest_id), try db.guests.get(other_id))
   if names_overlap(guest, other_guest) { :same_name } else { none }
 }
 
@@ -108,7 +128,7 @@ pub fn set_apart(db: State, id: Str, evening: Evening, confirmed: [Text]) -> Lis
     every other_id: Text { result.has(other_id) == needs_confirming(db, id, other_id) }
   }
 
-  needed = nearby(db, evening.complaint.day).filter(other_id => {
+  needed = nearby(db, evening).filter(other_id => {
     other = db.evenings.get(other_id) else return false
     other_id != id and db.promises.has(other_id) and compare(db, evening, other) is not none
   })

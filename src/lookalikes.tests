@@ -166,7 +166,7 @@ test "correcting a name doesn't hide an evening's gesture" with scenarios {
 }
 
 test "an entry is compared by each date that it has had, with the tables that it had on that date"
-    with scenarios {
+    with scenarios, test_tabs {
   play(() => {
     house = open_house()
     marta = house.record("Marta Pérez", "11 4321-5678", day: date(2, 27), at_table: 7)
@@ -183,6 +183,9 @@ test "an entry is compared by each date that it has had, with the tables that it
     expect house.similar_to(at_seven).is_empty()
     for id in [marta, at_nine, again] { expect house.similar_to(id) == [copy juan] }
     expect house.similar_to(juan) == [copy marta, copy at_nine, copy again]
+    expect read(house.mora.open_tab("/evenings/{juan}"), "#lookalikes p").has(
+      "Marta Pérez, Feb 27 was similar before a date or a table was corrected. Mora promised “Wine”."
+    )
     house.mora.send(house.promising(juan, "Wine", set_apart: [marta]))
   })
 }

@@ -2,7 +2,7 @@
 import time { Date, YearMonth }
 import server/private_rows { Private }
 import server/store
-import ../share/complaints { Closing, Complaint, Story }
+import ../share/complaints { Closing, Complaint, Story, TableNumber }
 import ../share/money { Pesos }
 import ../share/phones { Phone }
 
@@ -34,11 +34,27 @@ pub ContactIndexes is store.Indexes<Text, Private<Contact>> {
 // A call stays taken once it has led to a promise.
 pub type Call = waiting | taken(Stamp) | closed(Closing)
 
-pub data Evening { guest_id: Text, complaint: Complaint, recorded: Stamp, call: Call = :waiting }
+// A date that an entry has had, and a table that it had on that date.
+pub data Seating { day: Date, table_number: TableNumber? }
+
+pub data Evening {
+  guest_id: Text,
+  complaint: Complaint,
+  recorded: Stamp,
+  call: Call = :waiting,
+  former_seatings: List<Seating> = [],  // what corrections have replaced
+}
+
+pub fn Evening.seating(self) -> Seating {
+  Seating { day: @complaint.day, table_number: @complaint.table_number }
+}
+
+pub fn Evening.seatings(self) -> List<Seating> { @former_seatings + [@seating()] }
 
 pub data EveningIndexes {
   guest: store.Index<Text>,
   day: store.Index<Date>,
+  any_day: store.Index<Date>,  // each date that an entry has had
   guest_and_day: store.Index<(Text, Date)>,
 }
 
@@ -46,16 +62,23 @@ pub EveningIndexes is store.Indexes<Text, Evening> {
   fn add_keys(edit self, _id: Text, evening: Evening) {
     @guest.add(evening.guest_id)
     @day.add(evening.complaint.day)
+    add_each(edit @any_day, evening.seatings().map(it => it.day))
 
     // This is what keeps a guest's evening from being in the book twice.
     @guest_and_day.add_unique((evening.guest_id, evening.complaint.day))
   }
 }
 
+fn add_each<K: store.SavedKey + Equal>(edit index: store.Index<K>, keys: [K]) {
+  claim every key: K { index.has(key) == ((old index).has(key) or keys.has(key)) }
+
+  for key in keys { index.add(key) }
+}
+
 // Hosts read these, so none of them holds a cost.
 pub type Event =
   | recorded
-  | corrected
+  | corrected  // Only earlier releases wrote this, and they didn't keep what the entry had said.
   | guest_corrected
   | noted(Story)
   | call_taken
@@ -67,6 +90,7 @@ pub type Event =
   | promised(gesture: Text)
   | taken_back(gesture: Text)
   | honored(day: Date)
+  | corrected_from(was: Complaint, now: Complaint)
 
 // A line of an evening's history.
 pub data Line { stamp: Stamp, event: Event }

@@ -6,7 +6,7 @@ import ../share/calendar
 import ./lookalikes
 import ./numbers
 import ./roles { Role }
-import ./rows { Call, Evening, Event, Promise, Stamp }
+import ./rows { Call, Evening, Event, Promise, Seating, Stamp }
 import ./state { State }
 
 fn is_manager(tx: Tx) -> Bool { tx.role >= Role.manager.rank() }
@@ -65,6 +65,14 @@ pub fn evenings_stay(before: State, after: State, tx: Tx) -> Bool {
   })
 }
 
+pub fn evenings_keep_their_past(before: State, after: State) -> Bool {
+  after.evenings.all_changes(before.evenings, (_, was, now) => {
+    (some(previous), some(evening)) = (was, now) else return true
+    kept = Set.of(evening.seatings())
+    previous.seatings().all(seating => kept.has(seating))
+  })
+}
+
 pub fn evenings_have_happened(before: State, after: State, tx: Tx) -> Bool {
   today = calendar.day_of(tx.now)
   after.evenings.all_new_values(before.evenings, it => it.complaint.day, day => day <= today)
@@ -119,7 +127,7 @@ fn are_set_apart(db: State, id: Str, set_apart: [Text]) -> Bool {
   claim result == lookalikes.are_confirmed(db, id, set_apart)
 
   evening = db.evenings.get(id) else return true
-  lookalikes.nearby(db, evening.complaint.day).all(other_id => {
+  lookalikes.nearby(db, evening).all(other_id => {
     other_id == id
       or not db.promises.has(other_id)
       or set_apart.has(other_id)
@@ -130,15 +138,18 @@ fn are_set_apart(db: State, id: Str, set_apart: [Text]) -> Bool {
 // This doesn't call `lookalikes.compare`, so that a slip there isn't one here too.
 pub fn are_similar(db: State, id: Str, other_id: Str) -> Bool {
   (some(one), some(other)) = (db.evenings.get(id), db.evenings.get(other_id)) else return false
-  gap = time.days_between(one.complaint.day, other.complaint.day)
-  if gap < -6 or gap > 6 { return false }
-  one.guest_id == other.guest_id
-    or share_a_number(db, one.guest_id, other.guest_id)
-    or (gap == 0 and (share_a_table(one, other) or share_a_name(db, one.guest_id, other.guest_id)))
+  one.seatings().any(ours => other.seatings().any(theirs => {
+    gap = time.days_between(ours.day, theirs.day)
+    if gap < -6 or gap > 6 { return false }
+    one.guest_id == other.guest_id
+      or share_a_number(db, one.guest_id, other.guest_id)
+      or (gap == 0
+        and (share_a_table(ours, theirs) or share_a_name(db, one.guest_id, other.guest_id)))
+  }))
 }
 
-fn share_a_table(one: Evening, other: Evening) -> Bool {
-  one.complaint.table_number is some(number) and other.complaint.table_number == number
+fn share_a_table(ours: Seating, theirs: Seating) -> Bool {
+  ours.table_number is some(number) and theirs.table_number == number
 }
 
 fn share_a_number(db: State, guest_id: Str, other_id: Str) -> Bool {
@@ -159,6 +170,12 @@ pub spec fn stay_similar(before: State, after: State) -> Bool {
       if are_similar(before, id, other_id) { are_similar(after, id, other_id) }
     }
   }
+}
+
+pub proof fn past_keeps_entries_similar(before: State, after: State, tx: Tx) {
+  require guests_keep_their_past(before, after)
+  require evenings_stay(before, after, tx) and evenings_keep_their_past(before, after)
+  claim stay_similar(before, after)
 }
 
 // The one edit that a promise ever gets is the one that honors it.
@@ -240,7 +257,8 @@ pub fn evenings_are_in_history(before: State, after: State) -> Bool {
   after.evenings.all_changes(before.evenings, (id, was, now) => {
     evening = now else return true
     previous = was else return is_logged(before, after, id, :recorded)
-    (evening.complaint == previous.complaint or is_logged(before, after, id, :corrected))
+    (evening.complaint == previous.complaint
+        or is_logged(before, after, id, :corrected_from(previous.complaint, evening.complaint)))
       and (evening.call == previous.call or is_call_logged(before, after, id, evening.call))
   })
 }

@@ -89,6 +89,12 @@ pub State is saved_state.Stored {
     )
     proved require kept_evenings
 
+    kept_seatings = tx.keeps_rule(
+      "an entry keeps all that it has been compared by",
+      rules.evenings_keep_their_past(before, after),
+    )
+    proved require kept_seatings
+
     kept_dates = tx.keeps_rule(
       "an evening isn't recorded before it happens",
       rules.evenings_have_happened(before, after, tx),
@@ -172,11 +178,6 @@ pub State is saved_state.Stored {
       rules.corrected_guests_are_in_history(before, after),
     )
     proved require kept_guest_lines
-
-    // This is about every pair of entries, so it's proved, but isn't tested on each save.
-    if not tx.skips_proof {
-      proved require rules.stay_similar(before, after)
-    }
   }
 
   // These are proved too, and a release tests them on the rows that it starts with.

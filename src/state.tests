@@ -4,7 +4,7 @@
 import time { Date }
 import ../share/complaints { Complaint, TableNumber }
 import ../share/phones { Phone }
-import ./rows { Call, Honor }
+import ./rows { Call, Honor, Seating }
 
 fn march(day: Int) -> Date { Date.of(2027, 3, day) else panic("March has no such day") }
 
@@ -17,6 +17,13 @@ fn evening(day: Int, by: Str = "hugo", call: Call = :waiting) -> Evening {
   complaint = Complaint { day: march(day), table_number: 4, problem: :steak, story: "Burnt." }
   Evening { guest_id: "marta", complaint, recorded: signed(by), call }
 }
+
+// The entry of 1 March whose call Mora has, once its date is corrected, and the line that says so.
+fn moved() -> Evening {
+  Evening { ..evening(5, call: :taken(signed("mora"))), former_seatings: [evening(1).seating()] }
+}
+
+fn moving() -> Event { :corrected_from(evening(1).complaint, evening(5).complaint) }
 
 fn sealed(phone: Phone, former_phones: List<Phone> = []) -> Private<Contact> {
   Private("managers", Contact { phone, former_phones })
@@ -167,7 +174,27 @@ test "an evening isn't recorded before it happens" {
   rule = "an evening isn't recorded before it happens"
   expect verdict("hugo", db => db.evenings.put("new", evening(10)), lines: [("new", :recorded)])
     is none
-  expect verdict("hugo", db => db.evenings.put(each("new", "calling"), evening(11))) == rule
+  tomorrow = Evening { ..evening(11), former_seatings: moved().former_seatings }
+  expect verdict("hugo", db => db.evenings.put(each("new", "calling"), tomorrow)) == rule
+}
+
+test "an entry keeps each date that it has had, with its tables" {
+  rule = "an entry keeps all that it has been compared by"
+  var before = sample()
+  before.evenings.put("calling", moved())
+  again = Evening {
+    ..moved(),
+    complaint: evening(6).complaint,
+    former_seatings: moved().seatings(),
+  }
+
+  line = Event.corrected_from(moved().complaint, again.complaint)
+  expect verdict_on(before, "hugo", db => db.evenings.put("calling", again), lines: [
+    ("calling", line),
+  ]) is none
+  var forgetful = copy again
+  forgetful.former_seatings[each(0, 1)].table_number = 9
+  expect verdict_on(before, "olga", db => db.evenings.put("calling", forgetful)) == rule
 }
 
 test "only managers handle calls, each in their own name" {
@@ -325,10 +352,12 @@ test "only its manager or an owner takes a promise back, and never once it's hon
 
 test "an evening that has a gesture can't be changed" {
   rule = "an evening that has a gesture can't be changed"
-  moved = evening(5, call: :taken(signed("mora")))
-  expect verdict("mora", db => db.evenings.put("calling", moved), lines: [("calling", :corrected)])
+  expect verdict("mora", db => db.evenings.put("calling", moved()), lines: [("calling", moving())])
     is none
-  expect verdict("mora", db => db.evenings.put("promised", moved)) == rule
+  expect verdict("mora", db => db.evenings.put("promised", Evening {
+    ..moved(),
+    former_seatings: [evening(8).seating()],
+  })) == rule
 }
 
 test "only an owner sets a budget, and not for a month that's over" {
@@ -363,7 +392,7 @@ test "the history shows each step of an entry and its call" {
   rule = "the history shows each step of an entry and its call"
   expect needs_line(rule, "new", :recorded, db => db.evenings.put("new", evening(5, by: "mora")))
   edits: List<(Evening, Event)> = [
-    (evening(5, call: :taken(signed("mora"))), :corrected),
+    (moved(), moving()),
     (evening(1), :no_answer),
     (evening(1, call: :closed(:apology)), :closed(:apology)),
   ]

@@ -1,4 +1,6 @@
 // Who has done what about an evening.
+import locale
+import ../../share/complaints { Complaint }
 import ../../src/evenings { HistoryLine }
 import ../../src/rows { Event }
 import ./dates { house_time, short_day }
@@ -11,6 +13,7 @@ pub view HistorySection(evening_id: Text, lines: [HistoryLine]) {
         <li>
           <p><b>{line.by}</b>" {describe(line.event)}"</p>
           if line.event is :noted(note) { <blockquote class="story">{note}</blockquote> }
+          if line.event is :corrected_from(was, now) { <OldValues was={was} now={now}/> }
           <small class="muted">{house_time(line.at)}</small>
         </li>
       }
@@ -34,10 +37,27 @@ pub view HistorySection(evening_id: Text, lines: [HistoryLine]) {
   </aside>
 }
 
+view OldValues(was: Complaint, now: Complaint) {
+  <blockquote>
+    if was.day != now.day { <div>"The date was {locale.date(was.day)}."</div> }
+    if was.table_number != now.table_number {
+      <div>
+        if was.table_number is some(number) {
+          "The table was {number}."
+        } else {
+          "It had no table."
+        }
+      </div>
+    }
+    if was.problem != now.problem { <div>"The problem was “{was.problem.label}”."</div> }
+    if was.story != now.story { <div class="story">"It said: {was.story}"</div> }
+  </blockquote>
+}
+
 fn describe(event: Event) -> Text {
   match event {
     :recorded => "recorded the evening"
-    :corrected => "corrected the entry"
+    :corrected | :corrected_from(_, _) => "corrected the entry"
     :guest_corrected => "corrected the guest's details"
     :noted(_) => "added a note"
     :call_taken => "took the call"

@@ -23,10 +23,11 @@ pub view LookalikeNotice(lookalikes: [Lookalike]) {
 }
 
 table reason(likeness: Likeness) -> Str {
-  :same_table  => "was at the same table"
-  :same_name   => "has had the same name, with another number"
-  :same_number => "has had the same number, within a week"
-  :same_week   => "is the same guest, within a week"
+  :same_table        => "was at the same table"
+  :same_name         => "has had the same name, with another number"
+  :same_number       => "has had the same number, within a week"
+  :same_week         => "is the same guest, within a week"
+  :before_correction => "was similar before a date or a table was corrected"
 }
 
 fn outcome(other: Lookalike) -> Text {
