@@ -5,7 +5,7 @@ import test_tabs { BrowserTab, css }
 import time { Date, YearMonth }
 import server/scenarios { TestClient, checkpoint, move_clock }
 import ../share/calendar
-import ../share/complaints { Complaint, Problem, TableNumber }
+import ../share/complaints { Closing, Complaint, Problem, TableNumber }
 import ../share/phones { Phone }
 import ./evenings
 import ./rows { Name }
@@ -91,6 +91,13 @@ pub fn House.correct_guest(self, id: Str, name: Name, phone: Phone) {
 
 pub fn House.take_call(self, manager: TestClient, id: Str) {
   manager.send(Server.calling.take_call(Seen.of(@summary(id))))
+}
+
+// Has Mora take the call and close it.
+pub fn House.close(self, id: Str, closing: Closing, naming: Text? = none) {
+  @take_call(@mora, id)
+  _ = naming  // A closing can't name an entry yet.
+  @mora.send(Server.calling.close(id, closing))
 }
 
 pub fn House.promising(self, id: Str, gesture: Str, set_apart: List<Text> = []) -> ExportCall<()> {

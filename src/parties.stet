@@ -1,0 +1,1 @@
+// Entries that a manager has closed as the same party as another.
