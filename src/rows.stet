@@ -43,6 +43,12 @@ pub data Evening {
   recorded: Stamp,
   call: Call = :waiting,
   former_seatings: List<Seating> = [],  // what corrections have replaced
+  named: List<Text> = [],  // each entry that it has been closed as the same party as, in order
+}
+
+// The entry that this one is closed as the same party as. An earlier release's closings name none.
+pub fn Evening.same_party_as(self) -> Text? {
+  if @call is :closed(:duplicate) { @named.last() } else { none }
 }
 
 pub fn Evening.seating(self) -> Seating {
@@ -55,6 +61,7 @@ pub data EveningIndexes {
   guest: store.Index<Text>,
   day: store.Index<Date>,
   any_day: store.Index<Date>,  // each date that an entry has had
+  named: store.Index<Text>,
   guest_and_day: store.Index<(Text, Date)>,
 }
 
@@ -63,6 +70,7 @@ pub EveningIndexes is store.Indexes<Text, Evening> {
     @guest.add(evening.guest_id)
     @day.add(evening.complaint.day)
     add_each(edit @any_day, evening.seatings().map(it => it.day))
+    add_each(edit @named, evening.named)
 
     // This is what keeps a guest's evening from being in the book twice.
     @guest_and_day.add_unique((evening.guest_id, evening.complaint.day))

@@ -70,6 +70,7 @@ pub fn evenings_keep_their_past(before: State, after: State) -> Bool {
     (some(previous), some(evening)) = (was, now) else return true
     kept = Set.of(evening.seatings())
     previous.seatings().all(seating => kept.has(seating))
+      and previous.named.all(id => evening.named.has(id))
   })
 }
 
@@ -94,6 +95,46 @@ pub fn visits_have_happened(before: State, after: State, tx: Tx) -> Bool {
     (some(visit), none) => visit.recorded.by == tx.user_id or is_manager(tx)
     else => false
   })
+}
+
+// ## Parties
+
+pub fn same_party_is_named(before: State, after: State) -> Bool {
+  after.evenings.all_changes(before.evenings, (id, was, now) => {
+    evening = now else return true
+    previous = was else return evening.named.is_empty()
+    if evening.call == previous.call or evening.call is not :closed(:duplicate) {
+      return evening.named == previous.named
+    }
+
+    named_id = evening.same_party_as() else return false
+    other = after.evenings.get(named_id) else return false
+    named_id != id and -7 < time.days_between(evening.complaint.day, other.complaint.day) < 7
+  })
+}
+
+pub fn named_entries_count(before: State, after: State) -> Bool {
+  after.evenings.all_changes(before.evenings, (id, was, now) => {
+    named = now?.same_party_as()
+    if named != was?.same_party_as() and named is some(named_id) and not counts(after.evenings.get(named_id)) {
+      return false
+    }
+
+    if counts(now) or not counts(was) { return true }
+    naming = after.evenings.all_with_key(it => it.named, id).keys()
+    naming.all(other_id => after.evenings.get(other_id)?.same_party_as() != id)
+  })
+}
+
+// Whether the results count this entry.
+fn counts(evening: Evening?) -> Bool {
+  evening is some(saved) and saved.call is not :closed(:duplicate | :mistake)
+}
+
+pub spec fn every_party_counts(db: State) -> Bool {
+  every id: Text {
+    if db.evenings.row(id)?.same_party_as() is some(named_id) { counts(db.evenings.row(named_id)) }
+  }
 }
 
 // ## Promises

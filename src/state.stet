@@ -107,6 +107,12 @@ pub State is saved_state.Stored {
     )
     proved require kept_calls
 
+    kept_naming = tx.keeps_rule(
+      "closing as the same party names another entry, less than a week away",
+      rules.same_party_is_named(before, after),
+    )
+    proved require kept_naming
+
     kept_history = tx.keeps_rule(
       "the history is only added to, in one's own name",
       rules.history_only_grows(before, after, tx),
@@ -199,8 +205,17 @@ pub State is saved_state.Stored {
       rules.evenings_have_guests(before, after),
     )
     proved require kept_references
+
+    kept_parties = checks.keeps_rule(
+      "an entry that's named as the same party stays in the results",
+      rules.named_entries_count(before, after),
+    )
+    proved require kept_parties
+    proved require if rules.every_party_counts(before) and checks.have_passed() { rules.every_party_counts(after) }
   }
 }
+
+pub proof fn new_book_counts_every_party() { claim rules.every_party_counts(State {}) }
 
 // Adds a line to an evening's history, in the name of whoever is making this change.
 pub fn State.log(edit self, edit tx: saved_state.Tx, evening_id: Str, take event: Event) {
