@@ -114,6 +114,14 @@ pub fn evening_to_call(db: State, user: User, tx: Tx, id: Str) -> Evening {
   evening(db, user, id)
 }
 
+// Whether the caller is a manager who has this evening's call, which has led to no gesture yet.
+pub spec fn has_open_call(db: State, tx: Tx, id: Str) -> Bool {
+  tx.role >= Role.manager.rank()
+    and db.promises.row(id) is none
+    and db.evenings.row(id)?.call is some(:taken(caller))
+    and caller.by == tx.user_id
+}
+
 pub fn own_call(db: State, user: User, tx: Tx, id: Str) -> Evening {
   found = evening_to_call(db, user, tx, id)
   match found.call {

@@ -6,6 +6,8 @@ import server/backend { Now, Tx, User }
 import ../share/calendar
 import ../share/complaints { Closing }
 import ./access
+import ./lookalikes
+import ./parties
 import ./roles { Role }
 import ./rows { Call, Evening, Event }
 import ./state { State }
@@ -57,8 +59,62 @@ export mutation put_back(user: User, edit db: State, edit tx: Tx, id: Text, was_
   set_call(edit db, edit tx, id, evening, :waiting, event)
 }
 
-export mutation close(user: User, edit db: State, edit tx: Tx, id: Text, closing: Closing) {
-  evening = access.own_call(db, user, tx, id)
+// The entries that this one could be closed as the same party as, the nearest in date first.
+export query possible_parties(user: User, db: State, id: Text) -> List<Summary> {
+  access.permit(user.role, :call_guests)
+  evening = access.evening(db, user, id)
+  found = lookalikes.nearby(db, evening).filter_map(other_id => {
+    other = try db.evenings.get(other_id)
+    if parties.objection(id, evening, other_id, other) is not none { return none }
+    summary(db, other_id, other)
+  })
+
+  found.sorted_by(it => time.days_between(evening.complaint.day, it.complaint.day).abs())
+}
+
+spec fn may_name(db: State, id: Str, named_id: Str) -> Bool {
+  named_id != id
+    and db.evenings.row(id) is some(evening)
+    and db.evenings.row(named_id) is some(named)
+    and -7 < time.days_between(evening.complaint.day, named.complaint.day) < 7
+    and named.call is not :closed(:duplicate | :mistake)
+}
+
+// Only a closing as the same party reads `same_party_as`.
+export mutation close(
+  user: User,
+  edit db: State,
+  edit tx: Tx,
+  id: Text,
+  closing: Closing,
+  same_party_as: Text? = none,
+) {
+  claim succeeds
+    == (access.has_open_call(old db, old tx, id)
+      and (if closing is :duplicate {
+        same_party_as is some(named_id) and may_name(old db, id, named_id)
+      })
+      and (if closing is :duplicate | :mistake {
+        every other_id: Text { (old db).evenings.row(other_id)?.same_party_as() != id }
+      }))
+
+  claim if succeeds and closing is :duplicate {
+    db.evenings.row(id)?.same_party_as() == same_party_as
+  }
+
+  var evening = access.own_call(db, user, tx, id)
+  if not closing.was_real { parties.check_is_not_named(db, id) }
+  if closing is :duplicate {
+    named_id =
+      same_party_as else fail calls.invalid("Choose the other entry.", field: "same_party_as")
+    if parties.objection(id, evening, named_id, access.evening(db, user, named_id))
+        is some(reason) {
+      fail calls.invalid(reason, field: "same_party_as")
+    }
+
+    evening.named.push(named_id)
+  }
+
   set_call(edit db, edit tx, id, evening, :closed(closing), :closed(closing))
 }
 

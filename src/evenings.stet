@@ -9,6 +9,7 @@ import ./access
 import ./account { name_of }
 import ./lookalikes { Lookalike }
 import ./numbers
+import ./parties
 import ./roles { Role }
 import ./rows { Evening, Event, Guest, Name }
 import ./rules
@@ -23,6 +24,8 @@ pub data EveningPage {
   cost: Int?,
   history: List<HistoryLine>,
   lookalikes: List<Lookalike>,
+  same_party_as: Summary?,
+  closed_into: List<Summary>,  // the entries that are closed as the same party as this one
   may_correct: Bool,
   may_call: Bool,
   has_call: Bool,
@@ -48,7 +51,9 @@ export query one(user: User, db: State, id: Text) -> EveningPage {
     phone: access.phone(db, user.role, evening.guest_id),
     cost: access.cost(db, user, id),
     history: history_of(db, id),
-    lookalikes: lookalikes.find(db, id, evening),
+    lookalikes: lookalikes.find(db, id),
+    same_party_as: evening.same_party_as().map(other_id => summaries.of(db, other_id)),
+    closed_into: parties.closed_into(db, id).map(other_id => summaries.of(db, other_id)),
     may_correct: access.may_amend(user.id, user.role, evening.recorded) and not db.promises.has(id),
     may_call,
     has_call: may_call and access.has_call(user.id, evening),

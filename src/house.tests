@@ -96,8 +96,7 @@ pub fn House.take_call(self, manager: TestClient, id: Str) {
 // Has Mora take the call and close it.
 pub fn House.close(self, id: Str, closing: Closing, naming: Text? = none) {
   @take_call(@mora, id)
-  _ = naming  // A closing can't name an entry yet.
-  @mora.send(Server.calling.close(id, closing))
+  @mora.send(Server.calling.close(id, closing, same_party_as: naming))
 }
 
 pub fn House.promising(self, id: Str, gesture: Str, set_apart: List<Text> = []) -> ExportCall<()> {

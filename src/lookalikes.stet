@@ -5,12 +5,20 @@ import time { Date, days_between }
 import ./account { name_of }
 import ./names { words_of }
 import ./numbers
+import ./parties
 import ./rows { Evening, Guest, Seating }
 import ./rules
 import ./state { State }
-import ./summaries { Summary, summary }
+import ./summaries { Summary }
 
-pub type Likeness = same_table | same_name | same_week | same_number | before_correction
+pub type Likeness =
+  | same_table
+  | same_name
+  | same_week
+  | same_number
+  | before_correction
+  | same_party
+  | through_party
 
 pub data Lookalike { summary: Summary, likeness: Likeness }
 
@@ -18,19 +26,38 @@ pub data Lookalike { summary: Summary, likeness: Likeness }
 const days_apart = 6
 
 // What a manager is shown, and so can confirm, is just what the rule on promises asks about.
-pub fn find(db: State, id: Str, evening: Evening) -> List<Lookalike> {
-  proved require db.evenings.row(id) == evening
+pub fn find(db: State, id: Str) -> List<Lookalike> {
   claim every other_id: Text {
     (any found in result { found.summary.id == other_id })
       == (other_id != id and rules.are_similar(db, id, other_id))
   }
 
-  nearby(db, evening).filter_map(other_id => {
+  candidates(db, id).filter_map(other_id => {
     if other_id == id { return none }
-    other = try db.evenings.get(other_id)
-    likeness = try compare(db, evening, other)
-    Lookalike { summary: summary(db, other_id, other), likeness }
+    likeness = try compare(db, id, other_id)
+    Lookalike { summary: summaries.of(db, other_id), likeness }
   })
+}
+
+// Returns the ids that are worth comparing with this one, so that nothing has to read the whole
+// book.
+pub fn candidates(db: State, id: Str) -> List<Text> {
+  claim every other_id: Text {
+    if rules.are_similar(db, id, other_id) { result.has(other_id) }
+  }
+
+  found = parties.members(db, id).flat_map(member => neighbors(db, member))
+  named = found.filter_map(other_id => db.evenings.get(other_id)?.same_party_as())
+  without_repeats(found + named)
+}
+
+fn neighbors(db: State, id: Str) -> List<Text> {
+  claim every other_id: Text {
+    if rules.are_alike(db, id, other_id) { result.has(other_id) }
+  }
+
+  evening = db.evenings.get(id) else return []
+  nearby(db, evening) + evening.named + db.evenings.all_with_key(it => it.named, id).keys()
 }
 
 // Returns the ids of the evenings that have been less than a week from this one, by any dates.
@@ -42,8 +69,14 @@ pub fn nearby(db: State, evening: Evening) -> List<Text> {
     }
   }
 
-  days = Set.of(evening.seatings().flat_map(it => days_around(it.day))).keys()
-  Set.of(days.flat_map(day => db.evenings.all_with_key(it => it.any_day, day).keys())).keys()
+  days = without_repeats(evening.seatings().flat_map(it => days_around(it.day)))
+  without_repeats(days.flat_map(day => db.evenings.all_with_key(it => it.any_day, day).keys()))
+}
+
+fn without_repeats<T: Key + Copy>(items: [T]) -> List<T> {
+  claim every item: T { result.has(item) == items.has(item) }
+
+  Set.of(items).into_list()
 }
 
 fn days_around(day: Date) -> List<Date> {
@@ -63,15 +96,30 @@ fn are_within_a_week(ours: [Seating], theirs: [Seating]) -> Bool {
   ours.any(one => theirs.any(other => days_between(one.day, other.day).abs() <= days_apart))
 }
 
+fn compare(db: State, id: Str, other_id: Str) -> Likeness? {
+  claim (result is not none) == rules.are_similar(db, id, other_id)
+
+  if compare_entries(db, id, other_id) is some(likeness) { return likeness }
+  (ours, theirs) = (parties.members(db, id), parties.members(db, other_id))
+  is_linked = ours.any(one => theirs.any(other => {
+    (one != id or other != other_id) and compare_entries(db, one, other) is not none
+  }))
+
+  if is_linked { :through_party } else { none }
+}
+
 // This goes by every date and table that the entries have had, and every name and number that their
 // guests have had, or else a correction would hide one from the other.
-fn compare(db: State, evening: Evening, other: Evening) -> Likeness? {
-  (guest_id, other_id) = (evening.guest_id, other.guest_id)
-  as_written = compare_at(db, guest_id, [evening.seating()], other_id, [other.seating()])
-  is_corrected = not evening.former_seatings.is_empty() or not other.former_seatings.is_empty()
+fn compare_entries(db: State, id: Str, other_id: Str) -> Likeness? {
+  claim (result is not none) == rules.are_alike(db, id, other_id)
+
+  (one, other) = (try db.evenings.get(id), try db.evenings.get(other_id))
+  if one.named.has(other_id) or other.named.has(id) { return :same_party }
+  as_written = compare_at(db, one.guest_id, [one.seating()], other.guest_id, [other.seating()])
+  is_corrected = not one.former_seatings.is_empty() or not other.former_seatings.is_empty()
   if as_written is not none or not is_corrected { return as_written }
-  compare_at(db, guest_id, evening.seatings(), other_id, other.seatings())
-    .map(_ => Likeness.before_correction)
+  ever = compare_at(db, one.guest_id, one.seatings(), other.guest_id, other.seatings())
+  if ever is none { none } else { :before_correction }
 }
 
 fn compare_at(
@@ -121,16 +169,14 @@ pub spec fn are_confirmed(db: State, id: Str, confirmed: [Text]) -> Bool {
 
 // `confirmed` has the ids of the entries that the manager says were another occasion. This returns
 // those of them that needed it.
-pub fn set_apart(db: State, id: Str, evening: Evening, confirmed: [Text]) -> List<Text> {
-  proved require db.evenings.row(id) == evening
+pub fn set_apart(db: State, id: Str, confirmed: [Text]) -> List<Text> {
   claim succeeds == are_confirmed(db, id, confirmed)
   claim if succeeds {
     every other_id: Text { result.has(other_id) == needs_confirming(db, id, other_id) }
   }
 
-  needed = nearby(db, evening).filter(other_id => {
-    other = db.evenings.get(other_id) else return false
-    other_id != id and db.promises.has(other_id) and compare(db, evening, other) is not none
+  needed = candidates(db, id).filter(other_id => {
+    other_id != id and db.promises.has(other_id) and compare(db, id, other_id) is not none
   })
 
   if needed.first_where(other_id => not confirmed.has(other_id)) is some(other_id) {

@@ -295,12 +295,13 @@ test "the warning says that a guest's other entry was part of another party's"
     with scenarios, test_tabs {
   play(() => {
     house = open_house()
-    house.promise(house.record("Ana", "4000-0001", day: date(2, 27), at_table: 7), "Wine")
+    ana = house.record("Ana", "4000-0001", day: date(2, 27), at_table: 7)
+    house.promise(ana, "Wine")
     beto = house.record("Beto", "4000-0002", day: date(2, 27), at_table: 7)
-    house.take_call(house.mora, beto)
-    house.mora.send(Server.calling.close(beto, :duplicate))
+    house.close(beto, :duplicate, naming: ana)
     tab = house.mateo.open_tab("/evenings/{house.record("Beto", "4000-0002")}")
     expect read(tab, "#lookalikes p") == [
+      "Ana, Feb 27 is similar through an entry that's closed as the same party. Mora promised “Wine”.",
       "Beto, Feb 27 is the same guest, within a week. It was closed: Same party as another entry.",
     ]
   })
@@ -311,11 +312,12 @@ test "the warning says how the other entry's call ended, however it did" with sc
     house = open_house()
     other = house.record(day: date(2, 27))
     tab = house.mateo.open_tab("/evenings/{house.record()}")
+    ana = house.record("Ana", "4000-0001")
     for closing in Closing.all {
       house.take_call(house.mora, other)
       wait(3s)
       expect read(tab, "#lookalikes p")[0].ends_with("Mora has that call.")
-      house.mora.send(Server.calling.close(other, closing))
+      house.mora.send(Server.calling.close(other, closing, same_party_as: ana))
       wait(3s)
       expect read(tab, "#lookalikes p")[0].ends_with("{closing.label}.")
       house.mora.send(Server.calling.reopen(other))

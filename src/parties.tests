@@ -1,6 +1,7 @@
+import test_tabs { css }
 import server/scenarios
 import ./calling
-import ./house { House, date, open_house, says }
+import ./house { House, date, open_house, read, says, shows }
 import ./main { play }
 import ./results
 
@@ -44,5 +45,82 @@ test "two entries can't each be closed as the other's party" with scenarios {
     house.close(ana, :duplicate, naming: beto)
     expect house.close(beto, :duplicate, naming: ana) fails e and e.kind is :invalid
     expect house.mora.send(Server.results.report(:ever)).total.evenings == 1
+  })
+}
+
+test "a manager chooses the other entry, and each page then links to the other"
+    with scenarios, test_tabs {
+  play(() => {
+    house = open_house()
+    _ = (
+      house.record("Ana", "4000-0001", day: date(2, 20)),
+      house.record("Beto", "4000-0002", day: date(2, 21)),
+    )
+    house.close(house.record("Cora", "4000-0003"), :mistake)
+    marta = house.record("Marta", "11 4321-5678", day: date(2, 27), at_table: 7)
+    house.promise(marta, "Wine")
+    juan = house.record("Juan", "11 5555-0002", day: date(2, 27))
+    tab = house.mateo.open_tab("/evenings/{juan}")
+    for button in ["Take this call", "Close with no gesture", "Same party as another entry"] {
+      tab.click(button)
+    }
+
+    expect read(tab, "dialog option")
+      == ["Choose one", "Marta (…5678), Feb 27, table 7", "Beto (…0002), Feb 21"]
+    tab.click("Close the call")
+    expect house.summary(juan).closing is none
+    tab.type("Which entry?", marta)
+    tab.click("Close the call")
+    expect read(tab, "#call p") == ["Same party as Marta, Feb 27."]
+    tab.click(css("#call a"))
+    expect tab.address() == "/evenings/{marta}" and read(tab, "#party p") == ["Juan, Feb 27"]
+    tab.click(css("#party a"))
+    tab.click("Reopen")
+    expect read(tab, "#lookalikes p")
+      == ["Marta, Feb 27 was marked as the same party as this one. Mora promised “Wine”."]
+    tab.visit("/evenings/{marta}")
+    expect not shows(tab, "Closed as the same party")
+  })
+}
+
+test "the named entry has to be another, less than a week away, that the results count"
+    with scenarios {
+  play(() => {
+    house = open_house()
+    id = house.record(day: date(2, 27))
+    far = house.record("Ana", "4000-0001", day: date(2, 20))
+    near = house.record("Beto", "4000-0002", day: date(2, 21))
+    mistaken = house.record("Cora", "4000-0003", day: date(2, 27))
+    house.close(mistaken, :mistake)
+    merged = house.record("Dani", "4000-0004", day: date(2, 27))
+    house.close(merged, :duplicate, naming: near)
+    expect house.close(id, :duplicate) fails e and says(e, "Choose the other entry")
+    for (named, reason) in [
+      (id[..], "as itself"), (far[..], "a week or more"), (mistaken[..], "Recorded by mistake"),
+      (merged[..], "Same party as another"), ("nothing", "isn't in the book"),
+    ] {
+      expect house.close(id, :duplicate, naming: Text(named)) fails e and says(e, reason)
+    }
+
+    house.close(id, :duplicate, naming: near)
+  })
+}
+
+test "a named entry stays in the results until those that name it are reopened" with scenarios {
+  play(() => {
+    house = open_house()
+    (ana, beto) = (house.record("Ana", "4000-0001"), house.record("Beto", "4000-0002"))
+    cora = house.record("Cora", "4000-0003")
+    for _ in 0..2 {
+      house.close(beto, :duplicate, naming: ana)
+      expect house.close(ana, :mistake) fails e and says(e, "Beto's entry is closed as")
+      expect house.close(ana, :duplicate, naming: cora) fails e
+        and says(e, "Beto's entry is closed as")
+      house.mora.send(Server.calling.reopen(beto))
+    }
+
+    house.close(ana, :mistake)
+    house.close(beto, :duplicate, naming: cora)
+    expect house.similar_to(ana) == [copy beto, copy cora]
   })
 }

@@ -14,14 +14,6 @@ import ./rows { Honor, Month, Promise }
 import ./state { State }
 import ./summaries { Summary, summary }
 
-// Whether the caller is a manager who has this evening's call, which has led to no gesture yet.
-spec fn has_open_call(db: State, tx: Tx, id: Str) -> Bool {
-  tx.role >= Role.manager.rank()
-    and db.promises.row(id) is none
-    and db.evenings.row(id)?.call is some(:taken(caller))
-    and caller.by == tx.user_id
-}
-
 fn can_afford(db: State, gesture_id: Str, now: Moment) -> Bool {
   gesture = db.gestures.get(gesture_id) else return false
   month = db.month(calendar.month_of(now))
@@ -38,7 +30,7 @@ export mutation make(
   set_apart: List<Text>,
 ) {
   claim succeeds
-    == (has_open_call(old db, old tx, id)
+    == (access.has_open_call(old db, old tx, id)
       and lookalikes.are_confirmed(old db, id, set_apart)
       and user.role >= Role.manager.rank()
       and offers.value == menu.items(old db, user)
@@ -51,8 +43,8 @@ export mutation make(
 
   claim if succeeds { db.promises.differs_only_at(old db.promises, id) }
 
-  evening = access.own_call(db, user, tx, id)
-  confirmed = lookalikes.set_apart(db, id, evening, set_apart)
+  _ = access.own_call(db, user, tx, id)
+  confirmed = lookalikes.set_apart(db, id, set_apart)
   offers.check_unchanged(
     menu.items(db, user),
     "The owner has just changed the menu. Look at it again.",

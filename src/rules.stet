@@ -5,6 +5,7 @@ import server/saved_state { Tx }
 import ../share/calendar
 import ./lookalikes
 import ./numbers
+import ./parties
 import ./roles { Role }
 import ./rows { Call, Evening, Event, Promise, Seating, Stamp }
 import ./state { State }
@@ -116,7 +117,9 @@ pub fn same_party_is_named(before: State, after: State) -> Bool {
 pub fn named_entries_count(before: State, after: State) -> Bool {
   after.evenings.all_changes(before.evenings, (id, was, now) => {
     named = now?.same_party_as()
-    if named != was?.same_party_as() and named is some(named_id) and not counts(after.evenings.get(named_id)) {
+    if named != was?.same_party_as()
+        and named is some(named_id)
+        and not counts(after.evenings.get(named_id)) {
       return false
     }
 
@@ -163,12 +166,11 @@ pub fn similar_evenings_are_confirmed(before: State, after: State) -> Bool {
   })
 }
 
-// The claim shows that nothing is missed by looking only at the week on each side.
+// The claim shows that nothing is missed by looking only at the candidates.
 fn are_set_apart(db: State, id: Str, set_apart: [Text]) -> Bool {
   claim result == lookalikes.are_confirmed(db, id, set_apart)
 
-  evening = db.evenings.get(id) else return true
-  lookalikes.nearby(db, evening).all(other_id => {
+  lookalikes.candidates(db, id).all(other_id => {
     other_id == id
       or not db.promises.has(other_id)
       or set_apart.has(other_id)
@@ -178,7 +180,15 @@ fn are_set_apart(db: State, id: Str, set_apart: [Text]) -> Bool {
 
 // This doesn't call `lookalikes.compare`, so that a slip there isn't one here too.
 pub fn are_similar(db: State, id: Str, other_id: Str) -> Bool {
+  (ours, theirs) = (parties.members(db, id), parties.members(db, other_id))
+  ours.any(one => theirs.any(other => are_alike(db, one, other)))
+}
+
+// Whether two entries are similar in themselves, leaving aside those that are closed as their
+// party.
+pub fn are_alike(db: State, id: Str, other_id: Str) -> Bool {
   (some(one), some(other)) = (db.evenings.get(id), db.evenings.get(other_id)) else return false
+  if one.named.has(other_id) or other.named.has(id) { return true }
   one.seatings().any(ours => other.seatings().any(theirs => {
     gap = time.days_between(ours.day, theirs.day)
     if gap < -6 or gap > 6 { return false }
@@ -216,6 +226,12 @@ pub spec fn stay_similar(before: State, after: State) -> Bool {
 pub proof fn past_keeps_entries_similar(before: State, after: State, tx: Tx) {
   require guests_keep_their_past(before, after)
   require evenings_stay(before, after, tx) and evenings_keep_their_past(before, after)
+  require every id: Text {
+    if before.evenings.row(id)?.same_party_as() is some(named_id) {
+      after.evenings.row(id)?.same_party_as() == named_id
+    }
+  }
+
   claim stay_similar(before, after)
 }
 

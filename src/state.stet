@@ -211,7 +211,9 @@ pub State is saved_state.Stored {
       rules.named_entries_count(before, after),
     )
     proved require kept_parties
-    proved require if rules.every_party_counts(before) and checks.have_passed() { rules.every_party_counts(after) }
+    proved require if rules.every_party_counts(before) and checks.have_passed() {
+      rules.every_party_counts(after)
+    }
   }
 }
 

@@ -59,6 +59,13 @@ pub fn summary(db: State, id: Str, evening: Evening) -> Summary {
   }
 }
 
+// This is for an id that the book itself gave.
+pub fn of(db: State, id: Str) -> Summary {
+  claim result.id == id
+
+  summary(db, id, db.evenings.get(id) else panic("an evening is never removed"))
+}
+
 // Whether a screen that shows this is up to date.
 pub spec fn is_current(db: State, shown: Summary) -> Bool {
   db.evenings.row(shown.id) is some(evening) and shown == summary(db, shown.id, evening)

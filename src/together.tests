@@ -9,6 +9,7 @@ import ./evenings
 import ./house { date, open_house, read, says, shows }
 import ./main { play }
 import ./promises
+import ./results
 import ./rows { Event }
 
 // Sends the calls together, and returns how many were accepted. The rest have to be refused with a
@@ -100,6 +101,27 @@ test "a gesture is honored once or taken back, when all of those are tried at on
       ]) == 1
       is_honored = house.summary(id).stage is :honored
       expect house.promised_in(3) == if is_honored { 30_000 } else { 0 }
+    })
+  })
+}
+
+test "of two managers who close two entries as each other's party at once, one does"
+    with scenarios {
+  play(() => {
+    house = open_house()
+    marta = house.record("Marta Pérez", "11 4321-5678", day: date(2, 27), at_table: 7)
+    juan = house.record("Juan Gómez", "11 5555-0002", day: date(2, 27), at_table: 7)
+    house.take_call(house.mora, marta)
+    house.take_call(house.mateo, juan)
+    simulate(only: [], () => {
+      expect accepted([
+        (copy house.mora, Server.calling.close(marta, :duplicate, same_party_as: juan)),
+        (copy house.mateo, Server.calling.close(juan, :duplicate, same_party_as: marta)),
+      ]) == 1
+      remaining = if house.summary(marta).closing is none { marta } else { juan }
+      expect house.close(remaining, :mistake) fails e and says(e, "has to stay in the results")
+      house.close(remaining, :apology)
+      expect house.mora.send(Server.results.report(:ever)).total.evenings == 1
     })
   })
 }

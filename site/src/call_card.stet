@@ -8,8 +8,9 @@ import ../../src/calling
 import ../../src/evenings { EveningPage }
 import ../../src/lookalikes { Lookalike }
 import ../../src/summaries { Summary }
+import ./dates { short_day }
 import ./lookalike_notice { LookalikeNotice, SetApartBoxes }
-import ./parts { FormButtons, FormDialog }
+import ./parts { EntryLink, FormButtons, FormDialog }
 import ./promise_form { PromiseForm }
 
 // This is for an evening that has no gesture.
@@ -20,7 +21,11 @@ pub view CallCard(page: EveningPage) {
   <article class="card stack" id="call">
     if @summary.closing is some(closing) {
       <h2>"Closed with no gesture"</h2>
-      <p>"{closing.label}."</p>
+      if page.same_party_as is some(named) {
+        <p>"Same party as "<EntryLink summary={named}/>"."</p>
+      } else {
+        <p>"{closing.label}."</p>
+      }
       if page.may_call {
         <div><button on.click={await Server.calling.reopen(@summary.id)}>"Reopen"</button></div>
       }
@@ -92,16 +97,49 @@ view OwnCall(summary: Summary, lookalikes: [Lookalike], phone: Text) {
 }
 
 view CloseDialog(id: Text, on.close) {
+  var is_same_party = false
+
   <FormDialog title="Why is there no gesture?" on.close={on.close()}>
     <form on.submit={await Server.calling.close(id, form)}>
       <fieldset name="closing" aria-label="Reason">
         for closing in Closing.all {
           <label>
-            <input type="radio" name="closing" value={closing.name} required/>{closing.label}
+            <input
+              type="radio"
+              name="closing"
+              value={closing.name}
+              required
+              on.change={@is_same_party = closing is :duplicate}
+            />
+            {closing.label}
           </label>
         }
       </fieldset>
+      if @is_same_party { <PartyField id={id}/> }
       <FormButtons submit="Close the call" on.cancel={on.close()}/>
     </form>
   </FormDialog>
+}
+
+view PartyField(id: Text) {
+  live found = Server.calling.possible_parties(id)
+  entries = @found else return
+
+  <div>
+    <label>
+      "Which entry?"
+      <select name="same_party_as" required>
+        <option value="">
+          if entries.is_empty() { "There's none less than a week away" } else { "Choose one" }
+        </option>
+        for entry in entries { <option value={entry.id}>{describe(entry)}</option> }
+      </select>
+    </label>
+  </div>
+}
+
+fn describe(entry: Summary) -> Text {
+  var text = "{entry.guest.name} (…{entry.guest.last_four}), {short_day(entry.complaint.day)}"
+  if entry.complaint.table_number is some(number) { text.add(", table {number}") }
+  text
 }

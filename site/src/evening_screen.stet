@@ -9,7 +9,7 @@ import ./gesture_card { GestureCard }
 import ./history_section { HistorySection }
 import ./honor_dialog { HonorDialog }
 import ./layout { Shell }
-import ./parts { StageBadge }
+import ./parts { EntryLink, StageBadge }
 import ./track { Track }
 
 view EveningScreen(id: Text) at "/evenings/{id}" in Shell {
@@ -44,6 +44,7 @@ view EveningScreen(id: Text) at "/evenings/{id}" in Shell {
       } else {
         <CallCard page={@page}/>
       }
+      <PartyCard entries={@page.closed_into}/>
     </div>
     <HistorySection evening_id={id} lines={@page.history}/>
   </div>
@@ -52,4 +53,13 @@ view EveningScreen(id: Text) at "/evenings/{id}" in Shell {
   if @honoring is some(chosen) {
     <HonorDialog summary={chosen} on.close={@honoring = none}/>
   }
+}
+
+view PartyCard(entries: [Summary]) {
+  if entries.is_empty() { return }
+
+  <article class="card stack" id="party">
+    <h2>"Closed as the same party as this entry"</h2>
+    for entry in entries { <p><EntryLink summary={entry}/></p> }
+  </article>
 }

@@ -2,6 +2,7 @@
 import icons { Icon }
 import ../../src/lookalikes { Likeness, Lookalike }
 import ./dates { short_day }
+import ./parts { EntryLink }
 
 pub view LookalikeNotice(lookalikes: [Lookalike]) {
   if lookalikes.is_empty() { return }
@@ -12,9 +13,7 @@ pub view LookalikeNotice(lookalikes: [Lookalike]) {
       <b>"This may be the same evening as another entry"</b>
       for other in lookalikes key other.summary.id {
         <p>
-          <a href="/evenings/{other.summary.id}">
-            "{other.summary.guest.name}, {short_day(other.summary.complaint.day)}"
-          </a>
+          <EntryLink summary={other.summary}/>
           " {reason(other.likeness)}. {outcome(other)}"
         </p>
       }
@@ -28,6 +27,8 @@ table reason(likeness: Likeness) -> Str {
   :same_number       => "has had the same number, within a week"
   :same_week         => "is the same guest, within a week"
   :before_correction => "was similar before a date or a table was corrected"
+  :same_party        => "was marked as the same party as this one"
+  :through_party     => "is similar through an entry that's closed as the same party"
 }
 
 fn outcome(other: Lookalike) -> Text {

@@ -1,8 +1,14 @@
 // Small views that several screens use.
 import widgets/dialog
 import ../../share/stages { Stage }
+import ../../src/summaries { Summary }
+import ./dates { short_day }
 
 pub view StageBadge(stage: Stage) { <span class="badge {stage.tone}">{stage.label}</span> }
+
+pub view EntryLink(summary: Summary) {
+  <a href="/evenings/{summary.id}">"{summary.guest.name}, {short_day(summary.complaint.day)}"</a>
+}
 
 // A dialog for one short form.
 pub view FormDialog(title: Str, on.close, children: view()) {
