@@ -1,0 +1,1 @@
+// Promises that can't be honored until a manager has looked at them.
