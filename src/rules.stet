@@ -246,6 +246,29 @@ pub fn promises_are_honored_once(before: State, after: State, tx: Tx) -> Bool {
   })
 }
 
+// This is the harm itself, and doesn't go by which promise is held.
+pub fn second_gestures_are_confirmed(before: State, after: State) -> Bool {
+  after.promises.all_changes(before.promises, (id, was, now) => {
+    was?.honored is not none or now?.honored is none or is_apart_from_honored(after, id)
+  })
+}
+
+fn is_apart_from_honored(db: State, id: Str) -> Bool {
+  claim result == every other_id: Text { not repeats(db, id, other_id) }
+
+  lookalikes.candidates(db, id).all(other_id => not repeats(db, id, other_id))
+}
+
+// Whether the other entry has had its gesture, and may be the same occasion as this one.
+fn repeats(db: State, id: Str, other_id: Str) -> Bool {
+  (some(ours), some(theirs)) = (db.promises.get(id), db.promises.get(other_id)) else return false
+  other_id != id
+    and theirs.honored is not none
+    and not ours.set_apart.has(other_id)
+    and not theirs.set_apart.has(id)
+    and are_similar(db, id, other_id)
+}
+
 pub fn promises_stay(before: State, after: State, tx: Tx) -> Bool {
   after.promises.all_changes(before.promises, (_, was, now) => {
     (some(promise), none) = (was, now) else return true

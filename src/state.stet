@@ -143,6 +143,12 @@ pub State is saved_state.Stored {
     )
     proved require kept_one_gesture
 
+    kept_one_occasion = tx.keeps_rule(
+      "no gesture is honored after a similar entry's, unless they've been set apart",
+      rules.second_gestures_are_confirmed(before, after),
+    )
+    proved require kept_one_occasion
+
     kept_taking_back = tx.keeps_rule(
       "only its manager or an owner takes a promise back, and never once it's honored",
       rules.promises_stay(before, after, tx),
