@@ -101,6 +101,7 @@ fn try_writes(house: House, id: Str) {
   _ = host.post_call(Server.calling.close(id, :apology))
   _ = host.post_call(Server.calling.reopen(id))
   _ = host.post_call(Server.promises.make(id, Seen.of([]), house.gesture("Wine").id, []))
+  _ = host.post_call(Server.promises.free(id, [open_id]))
   _ = host.post_call(Server.promises.take_back(seen))
   _ = host.post_call(Server.promises.honor(seen, date(3, 1)))
   _ = host.post_call(Server.visits.record(guest_id, date(2, 28), none))

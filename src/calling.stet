@@ -6,6 +6,7 @@ import server/backend { Now, Tx, User }
 import ../share/calendar
 import ../share/complaints { Closing }
 import ./access
+import ./holds
 import ./lookalikes
 import ./parties
 import ./roles { Role }
@@ -23,6 +24,18 @@ export query queue(user: User, db: State, now: Now) -> List<QueuedCall> {
     days_waiting: time.days_between(evening.complaint.day, calendar.day_of(now)),
     unanswered: db.history.all().under(id).values().count(line => line.event is :no_answer),
   })
+}
+
+// The promises that are on hold, in the order that their evenings were recorded.
+export query held(user: User, db: State) -> List<Summary> {
+  claim if succeeds {
+    every id: Text {
+      (any listed in result { listed.id == id }) == not holds.is_free(db, id)
+    }
+  }
+
+  access.permit(user.role, :call_guests)
+  db.promises.all().keys().filter(id => holds.is_held(db, id)).map(id => summaries.of(db, id))
 }
 
 export query waiting_count(user: User, db: State) -> Int {

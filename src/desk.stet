@@ -3,6 +3,7 @@ import time { Date }
 import server/backend { Now, User }
 import ../share/calendar
 import ./access
+import ./holds
 import ./names { words_of }
 import ./state { State }
 import ./summaries { GuestName, Summary }
@@ -11,16 +12,19 @@ import ./summaries { GuestName, Summary }
 pub data Shelf { newest: List<Summary>, total: Int }
 
 // `others` is only filled by a search, so that a host can tell a guest that nothing is owed.
-pub data Desk { today: Date, promised: Shelf, honored: Shelf, others: Shelf }
+// `held` has the ids of those in `promised.newest` that can't be honored for now.
+pub data Desk { today: Date, promised: Shelf, held: List<Text>, honored: Shelf, others: Shelf }
 
 const shelf_size = 12
 
 export query look_up(user: User, db: State, now: Now, search: Text) -> Desk {
   found = matching(db, user, search)
   is_searching = not search.is_blank()
+  promised = shelf(found, it => it.stage is :promised)
   Desk {
     today: calendar.day_of(now),
-    promised: shelf(found, it => it.stage is :promised),
+    held: promised.newest.map(it => copy it.id).filter(id => holds.is_held(db, id)),
+    promised,
     honored: shelf(found, it => it.stage is :honored),
     others: shelf(
       found,

@@ -7,6 +7,7 @@ import ../share/complaints { Complaint, Story }
 import ../share/phones { Phone }
 import ./access
 import ./account { name_of }
+import ./holds
 import ./lookalikes { Lookalike }
 import ./numbers
 import ./parties
@@ -24,6 +25,7 @@ pub data EveningPage {
   cost: Int?,
   history: List<HistoryLine>,
   lookalikes: List<Lookalike>,
+  held_by: List<Text>,  // the ids of the lookalikes that hold its promise
   same_party_as: Summary?,
   closed_into: List<Summary>,  // the entries that are closed as the same party as this one
   may_correct: Bool,
@@ -52,6 +54,7 @@ export query one(user: User, db: State, id: Text) -> EveningPage {
     cost: access.cost(db, user, id),
     history: history_of(db, id),
     lookalikes: lookalikes.find(db, id),
+    held_by: holds.holders(db, id),
     same_party_as: evening.same_party_as().map(other_id => summaries.of(db, other_id)),
     closed_into: parties.closed_into(db, id).map(other_id => summaries.of(db, other_id)),
     may_correct: access.may_amend(user.id, user.role, evening.recorded) and not db.promises.has(id),

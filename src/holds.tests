@@ -1,6 +1,10 @@
-import server/scenarios
-import ./house { House, date, open_house, says }
+import calls { Seen }
+import test_tabs { css }
+import server/scenarios { wait }
+import ./calling
+import ./house { House, date, open_house, read, says, shows }
 import ./main { play }
+import ./promises
 
 // Marta is in the book twice, once misspelled. Returns the entry with the wine, and then the one
 // with the dinner, which was promised later.
@@ -17,12 +21,112 @@ fn correct_spelling(house: House, id: Str) {
   house.correct_guest(id, "Marta Pérez", "11 5555-0001")
 }
 
+fn held(house: House) -> List<Text> {
+  house.mateo.send(Server.calling.held()).map(it => copy it.id)
+}
+
+fn take_back(house: House, id: Str) {
+  house.mora.send(Server.promises.take_back(Seen.of(house.summary(id))))
+}
+
 test "two gestures that a correction makes alike aren't both honored" with scenarios {
   play(() => {
     house = open_house()
     (wine, dinner) = two_gestures(house)
     correct_spelling(house, dinner)
+    expect held(house) == [copy dinner] and house.promised_in(3) == 100_000
+    expect house.honor(dinner) fails e and says(e, "Ask a manager")
     house.honor(wine)
     expect house.honor(dinner) fails e and says(e, "Ask a manager")
+    freeing = Server.promises.free(dinner, [wine])
+    expect house.hugo.send(freeing) fails e and says(e, "Only a manager")
+    house.mateo.send(freeing)
+    expect house.mora.send(freeing) fails e and says(e, "no longer on hold")
+    house.honor(dinner)
+  })
+}
+
+test "the desk says to ask a manager, who finds the promise under Calls and frees it"
+    with scenarios, test_tabs {
+  play(() => {
+    house = open_house()
+    (wine, dinner) = two_gestures(house)
+    desk = house.hugo.open_tab("/")
+    desk.click("Honor Marta Peres's gesture")
+    correct_spelling(house, dinner)
+    wait(3s)
+    desk.click("Mark it honored")
+    expect shows(desk, "“Dinner” is on hold")
+    desk.click("Cancel")
+    expect read(desk, "#promised .gesture, #promised .badge, #promised button")
+      == ["Dinner", "On hold. Ask a manager.", "Wine", "Honor it"]
+    desk.visit("/evenings/{dinner}")
+    expect read(desk, "#gesture .badge, #gesture button") == ["On hold. Ask a manager."]
+
+    tab = house.mateo.open_tab("/calls")
+    expect read(tab, "#held h3, #held .gesture") == ["Marta Pérez", "Dinner"]
+    tab.click("Marta Pérez")
+    expect read(tab, "#lookalikes p")
+      == ["Marta Pérez, Feb 27 has had the same name, with another number. Mora promised “Wine”."]
+    expect tab.attribute(css("#lookalikes a"), "href") == "/evenings/{wine}"
+    tab.click("Free the promise")
+    expect shows(tab, "Confirm that it isn't")
+    tab.click("This isn't the same occasion as Marta Pérez's on Feb 27")
+    tab.click("Free the promise")
+    expect read(tab, ".history p").last()
+      == "Mateo confirmed that a similar entry was another occasion"
+    wait(3s)
+    expect read(desk, "#gesture .badge, #gesture button") == ["Honor it"] and held(house).is_empty()
+  })
+}
+
+test "taking back the other promise frees a held one, with no confirming" with scenarios {
+  play(() => {
+    house = open_house()
+    (wine, dinner) = two_gestures(house)
+    correct_spelling(house, dinner)
+    take_back(house, wine)
+    house.honor(dinner)
+  })
+}
+
+test "if the later promise has been honored, the earlier one is held" with scenarios {
+  play(() => {
+    house = open_house()
+    (wine, dinner) = two_gestures(house)
+    house.honor(dinner)
+    correct_spelling(house, dinner)
+    expect held(house) == [copy wine]
+    expect house.honor(wine) fails e and says(e, "Ask a manager")
+    take_back(house, wine)
+    expect held(house).is_empty() and house.promised_in(3) == 70_000
+  })
+}
+
+test "it's the later promise that's held, and each entry that holds it has to be confirmed"
+    with scenarios {
+  play(() => {
+    house = open_house()
+    first = house.record("Sra. Pérez", "4000-0003", day: date(2, 27))
+    (wine, dinner) = two_gestures(house)
+    house.promise(first, "Dessert")
+    correct_spelling(house, dinner)
+    house.correct_guest(first, "Marta Pérez", "4000-0003")
+    expect held(house) == [copy first, copy dinner]
+    expect house.mateo.send(Server.promises.free(first, [wine])) fails e and says(e, "“Dinner”")
+    house.mateo.send(Server.promises.free(first, [wine, dinner]))
+    expect held(house) == [copy dinner]
+  })
+}
+
+test "a closing that ties two gestures together is accepted, and holds the later" with scenarios {
+  play(() => {
+    house = open_house()
+    (wine, dinner) = two_gestures(house)
+    between = house.record("Marta Peres", "11 5555-0001", day: date(2, 28))
+    house.close(between, :duplicate, naming: wine)
+    expect held(house) == [copy dinner]
+    house.mora.send(Server.calling.reopen(between))
+    expect held(house).is_empty()
   })
 }

@@ -96,7 +96,7 @@ fn are_within_a_week(ours: [Seating], theirs: [Seating]) -> Bool {
   ours.any(one => theirs.any(other => days_between(one.day, other.day).abs() <= days_apart))
 }
 
-fn compare(db: State, id: Str, other_id: Str) -> Likeness? {
+pub fn compare(db: State, id: Str, other_id: Str) -> Likeness? {
   claim (result is not none) == rules.are_similar(db, id, other_id)
 
   if compare_entries(db, id, other_id) is some(likeness) { return likeness }
@@ -180,15 +180,17 @@ pub fn set_apart(db: State, id: Str, confirmed: [Text]) -> List<Text> {
   })
 
   if needed.first_where(other_id => not confirmed.has(other_id)) is some(other_id) {
-    fail calls.invalid(warning(db, other_id))
+    fail calls.invalid(
+      "{warning(db, other_id)} Confirm that it isn't, or close this one as the same party."
+    )
   }
 
   needed
 }
 
-fn warning(db: State, id: Str) -> Text {
+pub fn warning(db: State, id: Str) -> Text {
   (some(evening), some(promise)) = (db.evenings.get(id), db.promises.get(id))
     else panic("only an evening that has a gesture needs confirming")
   (manager, guest) = (name_of(db, promise.made.by), summaries.guest_name(db, evening.guest_id).name)
-  "This may be the evening for which {manager} promised {guest} “{promise.name}”. Confirm that it isn't, or close this one as the same party."
+  "This may be the evening for which {manager} promised {guest} “{promise.name}”."
 }

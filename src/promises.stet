@@ -1,5 +1,5 @@
-// Promising a gesture, honoring it, and taking back one that was a slip. The store's rules would
-// all hold if every call were refused, so each mutation claims exactly when it's accepted.
+// Promising a gesture, freeing it, honoring it, and taking back a slip. The store's rules would all
+// hold if every call were refused, so each mutation claims exactly when it's accepted.
 import calls { Seen }
 import time { Date }
 import server/backend { Tx, User }
@@ -7,6 +7,7 @@ import ../share/calendar { day_text }
 import ../share/money { Pesos, pesos }
 import ./access
 import ./evenings
+import ./holds
 import ./lookalikes
 import ./menu { MenuItem }
 import ./roles { Role }
@@ -83,10 +84,45 @@ fn charged(month: Month, cost: Pesos) -> Month {
   Month { ..month, promised: month.promised + cost }
 }
 
+// `set_apart` has the ids of the entries that the manager says were another occasion.
+export mutation free(edit db: State, edit tx: Tx, id: Text, set_apart: List<Text>) {
+  claim succeeds
+    == (old tx.role >= Role.manager.rank()
+      and not holds.is_free(old db, id)
+      and every other_id: Text {
+        if holds.is_held_by(old db, id, other_id) { set_apart.has(other_id) }
+      })
+
+  claim if succeeds {
+    (old db).promises.row(id) is some(was)
+      and db.promises.row(id) is some(saved)
+      and every other_id: Text {
+        saved.set_apart.has(other_id)
+          == (was.set_apart.has(other_id) or holds.is_held_by(old db, id, other_id))
+      }
+  }
+
+  claim if succeeds { db.promises.differs_only_at(old db.promises, id) }
+
+  access.permit(tx.role, :call_guests)
+  holders = holds.holders(db, id)
+  if holders.is_empty() { fail calls.invalid("This promise is no longer on hold.") }
+  if holders.first_where(other_id => not set_apart.has(other_id)) is some(other_id) {
+    fail calls.invalid(
+      "{lookalikes.warning(db, other_id)} Confirm that it isn't, or take a promise back."
+    )
+  }
+
+  promise = db.promises.get(id) else panic("only a promise is held")
+  db.promises.put(id, Promise { ..promise, set_apart: promise.set_apart + holders })
+  db.log(edit tx, id, :set_apart)
+}
+
 export mutation honor(user: User, edit db: State, edit tx: Tx, seen: Seen<Summary>, day: Date) {
   claim succeeds
     == ((old db).promises.row(seen.value.id) is some(saved)
       and saved.honored is none
+      and holds.is_free(old db, seen.value.id)
       and calendar.day_of(saved.made.at) <= day <= calendar.day_of(old tx.now)
       and summaries.is_current(old db, seen.value))
   claim if succeeds { db.promises.row(seen.value.id)?.honored?.day == day }
@@ -94,6 +130,12 @@ export mutation honor(user: User, edit db: State, edit tx: Tx, seen: Seen<Summar
 
   id = seen.value.id
   promise = access.promise_to_honor(db, user, id)
+  if holds.is_held(db, id) {
+    fail calls.invalid(
+      "“{promise.name}” is on hold, since this evening may have another gesture. Ask a manager."
+    )
+  }
+
   current = summary(db, id, access.evening(db, user, id))
   seen.check_unchanged(
     current,

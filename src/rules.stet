@@ -235,15 +235,21 @@ pub proof fn past_keeps_entries_similar(before: State, after: State, tx: Tx) {
   claim stay_similar(before, after)
 }
 
-// The one edit that a promise ever gets is the one that honors it.
+// Until the edit that honors it, the only one that a promise gets is a manager's, to set more
+// apart.
 pub fn promises_are_honored_once(before: State, after: State, tx: Tx) -> Bool {
   after.promises.all_changes(before.promises, (_, was, now) => {
     (some(previous), some(promise)) = (was, now) else return true
-    honor = promise.honored else return false
+    honor = promise.honored else return is_manager(tx) and sets_more_apart(previous, promise)
     previous == Promise { ..promise, honored: none }
       and is_own(honor.recorded, tx)
       and calendar.day_of(promise.made.at) <= honor.day <= calendar.day_of(tx.now)
   })
+}
+
+fn sets_more_apart(previous: Promise, promise: Promise) -> Bool {
+  previous == Promise { ..promise, set_apart: previous.set_apart }
+    and previous.set_apart.all(id => promise.set_apart.has(id))
 }
 
 // This is the harm itself, and doesn't go by which promise is held.
@@ -319,8 +325,14 @@ fn is_logged(before: State, after: State, evening_id: Str, event: Event) -> Bool
 
 pub fn confirmations_are_in_history(before: State, after: State) -> Bool {
   after.promises.all_changes(before.promises, (id, was, now) => {
-    (none, some(promise)) = (was, now) else return true
-    promise.set_apart.is_empty() or is_logged(before, after, id, :set_apart)
+    promise = now else return true
+    is_unchanged = if was is some(previous) {
+      promise.set_apart == previous.set_apart
+    } else {
+      promise.set_apart.is_empty()
+    }
+
+    is_unchanged or is_logged(before, after, id, :set_apart)
   })
 }
 
@@ -329,7 +341,10 @@ pub fn promises_are_in_history(before: State, after: State) -> Bool {
   after.promises.all_changes(before.promises, (id, was, now) => match (was, now) {
     (none, some(promise)) => is_logged(before, after, id, :promised(promise.name))
     (some(promise), none) => is_logged(before, after, id, :taken_back(promise.name))
-    else => now?.honored is some(honor) and is_logged(before, after, id, :honored(honor.day))
+    else => {
+      honor = now?.honored else return true
+      is_logged(before, after, id, :honored(honor.day))
+    }
   })
 }
 

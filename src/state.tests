@@ -4,6 +4,7 @@
 import time { Date }
 import ../share/complaints { Complaint, TableNumber }
 import ../share/phones { Phone }
+import ./holds
 import ./rows { Call, Honor, Seating }
 
 fn march(day: Int) -> Date { Date.of(2027, 3, day) else panic("March has no such day") }
@@ -52,7 +53,7 @@ fn force_promise(edit db: State, id: Str, promise: Promise?) {
 }
 
 // Marta has had three bad evenings, and Mora has taken each call. The first has no gesture yet. A
-// week later, one has a promise, and the next one's promise has been honored.
+// week later, one has a promise, and the next one's promise has set it apart and been honored.
 fn sample() -> State {
   var db = State {}
   db.guests.put("marta", Guest { name: "Marta", last_four: "5678" })
@@ -65,7 +66,7 @@ fn sample() -> State {
   db.evenings.put("promised", evening(8, call: :taken(signed("mora"))))
   force_promise(edit db, "promised", dessert())
   db.evenings.put("honored", evening(9, call: :taken(signed("mora"))))
-  force_promise(edit db, "honored", honored("hugo"))
+  force_promise(edit db, "honored", Promise { ..honored("hugo"), set_apart: ["promised"] })
   db.visits.put(("marta", march(4)), Visit { bill: none, recorded: signed("hugo") })
   db
 }
@@ -389,8 +390,42 @@ test "a promise is never replaced, and is honored only once" {
   expect saving("hana", "promised", Promise { ..honored("hana"), name: "Dinner" }) == rule
   expect saving("hana", "promised", honored("hana", day: each(9, 11))) == rule
   expect saving("hana", "promised", honored("hugo")) == rule
-  expect saving("hana", "honored", honored("hana")) == rule
-  expect saving("olga", "honored", dessert()) == rule
+  expect saving("hana", "honored", Promise { ..honored("hana"), set_apart: ["promised"] }) == rule
+  expect saving("olga", "honored", Promise { ..dessert(), set_apart: ["promised"] }) == rule
+}
+
+// This person saves `promise` for an entry that's similar to one that has had its gesture. Nobody
+// has set the two apart, as in a book that an earlier release saved.
+fn saving_held(user_id: Str, promise: Promise, event: Event) -> Text? {
+  var before = sample()
+  force_promise(edit before, "honored", honored("hugo"))
+  verdict_on(before, user_id, db => force_promise(edit db, "promised", promise), lines: [
+    ("promised", event),
+  ])
+}
+
+test "no gesture is honored after a similar entry's, unless they've been set apart" {
+  rule = "no gesture is honored after a similar entry's, unless they've been set apart"
+  expect saving("hana", "promised", honored("hana")) is none
+  expect saving_held("hana", honored("hana"), :honored(march(10))) == rule
+}
+
+test "only a manager frees a promise, which changes nothing else of it, and the history says who" {
+  rule = "a promise is never replaced, and is honored only once"
+  freed = Promise { ..dessert(), set_apart: ["honored"] }
+  expect saving_held("mateo", freed, :set_apart) is none
+  expect saving_held("hugo", freed, :set_apart) == rule
+  expect saving_held("mateo", Promise { ..freed, name: "Dinner" }, :set_apart) == rule
+  expect saving_held("hugo", Promise { ..freed, honored: honored("hugo").honored }, :set_apart)
+    == rule
+  expect saving_held("mateo", freed, :no_answer)
+    == "the history says who set a similar evening apart"
+}
+
+test "of two promises that were made at the very same time, just one is held" {
+  var db = sample()
+  force_promise(edit db, "honored", dessert())
+  expect holds.is_held(db, "promised") != holds.is_held(db, "honored")
 }
 
 test "only its manager or an owner takes a promise back, and never once it's honored" {

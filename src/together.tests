@@ -126,6 +126,20 @@ test "of two managers who close two entries as each other's party at once, one d
   })
 }
 
+test "of two managers who free a promise at once, one does" with scenarios {
+  play(() => {
+    house = open_house()
+    (ana, again) = (house.record("Ana", "4000-0001"), house.record("Anna", "4000-0002"))
+    for id in [ana, again] { house.promise(id, "Wine") }
+    house.correct_guest(again, "Ana", "4000-0002")
+    freeing = Server.promises.free(again, [ana])
+    simulate(only: [], () => {
+      expect accepted([(copy house.mora, copy freeing), (copy house.mateo, copy freeing)]) == 1
+      expect events(house.hugo, again).count(event => event is :set_apart) == 1
+    })
+  })
+}
+
 test "a budget that's set from an old screen doesn't undo a newer one" with scenarios {
   play(() => {
     house = open_house()

@@ -2,11 +2,13 @@
 import ../../share/money { pesos }
 import ../../src/budget
 import ../../src/calling { QueuedCall }
+import ../../src/summaries { Summary }
 import ./dates { short_day }
 import ./layout { Shell }
 
 view CallsScreen() at "/calls" in Shell {
   live queue = await Server.calling.queue()
+  live held = await Server.calling.held()
   live balance = await Server.budget.balance(none)
   live mine = @queue.filter(call => call.is_mine)
   live waiting = @queue.filter(call => call.summary.stage is :to_call)
@@ -19,10 +21,32 @@ view CallsScreen() at "/calls" in Shell {
       <p>"{pesos(@balance.left)} of this month's {pesos(@balance.budget)} is left to promise."</p>
     </hgroup>
   </header>
+  <HeldPromises held={@held}/>
   if @waiting.is_empty() { <p class="empty">"Nobody is waiting for a call."</p> }
   <CallGroup id="mine" title="Yours to finish" calls={@mine}/>
   <CallGroup id="waiting" title="Waiting for a call" calls={@waiting}/>
   <CallGroup id="others" title="With other managers" calls={@others}/>
+}
+
+view HeldPromises(held: [Summary]) {
+  if held.is_empty() { return }
+
+  <div class="stack shelf" id="held">
+    <h2>"Promises on hold"</h2>
+    <ul class="tickets">
+      for summary in held {
+        gesture = summary.gesture else continue
+        <li class="card ticket voucher">
+          <h3><a class="cover" href="/evenings/{summary.id}">{summary.guest.name}</a></h3>
+          <p class="gesture">{gesture.name}</p>
+          <p>"A similar entry has a gesture too."</p>
+          <small class="muted">
+            "{short_day(summary.complaint.day)} · Promised by {gesture.promised_by}"
+          </small>
+        </li>
+      }
+    </ul>
+  </div>
 }
 
 view CallGroup(title: Str, calls: [QueuedCall], ...div) {

@@ -53,7 +53,11 @@ view DeskScreen() at "/" in Shell {
   }
   <ShelfOf id="promised" title="Owed a gesture" shelf={@shown.promised}>
     view footer(summary) {
-      <HonorButton summary={summary} on.click={@honoring = summary}/>
+      if @shown.held.has(summary.id) {
+        <span class="badge warning">"On hold. Ask a manager."</span>
+      } else {
+        <HonorButton summary={summary} on.click={@honoring = summary}/>
+      }
     }
   </ShelfOf>
   <ShelfOf id="honored" title="Had their gesture, not back since" shelf={@shown.honored}>

@@ -3,15 +3,19 @@ import calls
 import widgets/dialog
 import ../../share/money { pesos }
 import ../../src/evenings { EveningPage }
+import ../../src/lookalikes { Lookalike }
 import ../../src/promises
 import ../../src/summaries { PromisedGesture, Summary }
 import ./dates { short_day }
 import ./honor_dialog { HonorButton }
+import ./lookalike_notice { LookalikeNotice, SetApartBoxes }
 import ./visit_dialog { VisitButton, VisitDialog }
 
 pub view GestureCard(page: EveningPage, gesture: PromisedGesture, on.honor) {
   var is_visiting = false
+  live holders = page.lookalikes.filter(other => page.held_by.has(other.summary.id))
 
+  <LookalikeNotice lookalikes={@holders}/>
   <article class="card stack voucher" id="gesture">
     <hgroup>
       <h2>{gesture.name}</h2>
@@ -21,7 +25,11 @@ pub view GestureCard(page: EveningPage, gesture: PromisedGesture, on.honor) {
       </p>
     </hgroup>
     <div class="row">
-      if gesture.honored_on is none {
+      if not @holders.is_empty() {
+        <span class="badge warning">
+          if page.may_call { "On hold" } else { "On hold. Ask a manager." }
+        </span>
+      } else if gesture.honored_on is none {
         <HonorButton class="primary" summary={page.summary} on.click={on.honor()}/>
       } else if gesture.won_back_on is some(day) {
         <p class="success">"They came back on {short_day(day)} and paid in full."</p>
@@ -32,10 +40,20 @@ pub view GestureCard(page: EveningPage, gesture: PromisedGesture, on.honor) {
         <TakeBackButton summary={page.summary} name={gesture.name}/>
       }
     </div>
+    if page.may_call and not @holders.is_empty() {
+      <FreeForm id={page.summary.id} holders={@holders}/>
+    }
   </article>
   if @is_visiting {
     <VisitDialog guest={page.summary.guest} on.close={@is_visiting = false}/>
   }
+}
+
+view FreeForm(id: Text, holders: [Lookalike]) {
+  <form on.submit={await Server.promises.free(id, form)}>
+    <SetApartBoxes lookalikes={holders}/>
+    <footer><button class="primary">"Free the promise"</button></footer>
+  </form>
 }
 
 view TakeBackButton(summary: Summary, name: Text) {
