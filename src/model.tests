@@ -6,7 +6,8 @@ import time { Date }
 import server/scenarios { kill, start }
 import ../share/money { Pesos }
 import ../share/phones { Phone }
-import ../share/complaints { TableNumber }
+import ../share/complaints { Closing, TableNumber }
+import ./calling
 import ./house { House, date, open_house }
 import ./main { play }
 import ./promises
@@ -32,11 +33,31 @@ const gestures: List<(Text, Int)> = [("Dessert", 10_000), ("Wine", 30_000), ("Di
 
 // A day is a count from 1 March. A guest's latest name and number come last.
 data Guest { names: List<Int>, numbers: List<Int>, bills: Map<Int, Int> = Map() }
-data Gift { cost: Int, month: Int, day: Int, honored: Int? = none }
-data Entry { id: Text, guest: Int, day: Int, at_table: TableNumber?, gift: Gift? = none }
+
+data Gift {
+  cost: Int,
+  month: Int,
+  day: Int,
+  turn: Int,
+  apart_from: List<Text>,
+  honored: Int? = none,
+}
+
+data Entry {
+  id: Text,
+  guest: Int,
+  day: Int,
+  seats: List<(Int, TableNumber?)>,  // each day and table that it has had
+  gift: Gift? = none,
+  closing: Closing? = none,
+  party_of: Text? = none,
+}
 
 type Model {
   today: Int = 0,
+  turn: Int = 0,
+  // each entry that was ever closed as another's party, and that one
+  ties: List<(Text, Text)> = [],
   guests: List<Guest> = [],
   entries: List<Entry> = [],
   budgets: List<Int> = List.filled(13, 100_000),  // by month
@@ -71,10 +92,55 @@ fn Model.won_back_on(self, entry: Entry) -> Int? {
 
 fn Model.are_alike(self, one: Entry, other: Entry) -> Bool {
   (ours, theirs) = (@guests[one.guest], @guests[other.guest])
-  if ours.numbers.any(n => theirs.numbers.has(n)) { return (one.day - other.day).abs() < 7 }
-  is_same_table = one.at_table is not none and one.at_table == other.at_table
-  one.day == other.day and (is_same_table or ours.names.any(n => theirs.names.has(n)))
+  if @ties.has((copy one.id, copy other.id)) or @ties.has((copy other.id, copy one.id)) {
+    return true
+  }
+
+  one.seats.any(((day, at_table)) => other.seats.any(((other_day, other_table)) => {
+    if ours.numbers.any(n => theirs.numbers.has(n)) { return (day - other_day).abs() < 7 }
+    is_same_table = at_table is not none and at_table == other_table
+    day == other_day and (is_same_table or ours.names.any(n => theirs.names.has(n)))
+  }))
 }
+
+// Whatever is similar to a closed entry is similar to the one that it names, until that adds
+// nothing.
+fn Model.similar_pairs(self) -> Set<(Text, Text)> {
+  var pairs = Set<(Text, Text)>()
+  for one in @entries {
+    for other in @entries {
+      if @are_alike(one, other) { pairs.put((copy one.id, copy other.id)) }
+    }
+  }
+
+  loop {
+    known = pairs.keys()
+    for (closed, other) in known {
+      named = @entries.first_where(it => it.id == closed)?.party_of else continue
+      pairs.put((copy named, copy other))
+      pairs.put((copy other, copy named))
+    }
+
+    if pairs.size == known.size { return pairs }
+  }
+}
+
+fn Model.similar_to(self, entry: Entry) -> List<Entry> {
+  pairs = @similar_pairs()
+  @entries.filter(it => it.id != entry.id and pairs.has((copy entry.id, copy it.id)))
+}
+
+fn Model.holders_of(self, entry: Entry) -> List<Text> {
+  ours = entry.gift else return []
+  if ours.honored is not none { return [] }
+  @similar_to(entry).filter_map(other => {
+    theirs = try other.gift
+    if ours.apart_from.has(other.id) or theirs.apart_from.has(entry.id) { return none }
+    if ours.turn > theirs.turn or theirs.honored is not none { copy other.id } else { none }
+  })
+}
+
+fn Entry.counts(self) -> Bool { @closing is not some(:duplicate | :mistake) }
 
 // ## Steps
 // Each expects the server to accept it just when the model does.
@@ -117,7 +183,12 @@ fn Shift.record(edit self) {
     @model.guests.push(Guest { names: [name], numbers: [number] })
   }
 
-  @model.entries.push(Entry { id, guest: holder else @model.guests.size - 1, day, at_table })
+  @model.entries.push(Entry {
+    id,
+    guest: holder else @model.guests.size - 1,
+    day,
+    seats: [(day, at_table)],
+  })
 }
 
 fn Shift.correct_guest(edit self, entry: Entry) {
@@ -130,10 +201,47 @@ fn Shift.correct_guest(edit self, entry: Entry) {
   @model.guests[entry.guest].numbers.push(number)
 }
 
+fn Shift.correct(edit self, entry: Entry) -> Entry {
+  (day, at_table) =
+    (if @dice.below(2) == 0 { entry.day } else { @some_day() }, TableNumber.of(@dice.below(3)))
+  is_valid = day <= @model.today
+    and not @model.entries.any(
+      it => it.id != entry.id and it.guest == entry.guest and it.day == day
+    )
+    and entry.gift is none
+  expect is_accepted(() => @house.correct(entry.id, on(day), at_table)) == is_valid
+  if is_valid {
+    Entry { ..entry, day, seats: entry.seats + [(day, at_table)] }
+  } else {
+    entry
+  }
+}
+
+fn Shift.close_or_reopen(edit self, entry: Entry) -> Entry {
+  if entry.closing is not none {
+    @house.mora.send(Server.calling.reopen(entry.id))
+    return Entry { ..entry, closing: none, party_of: none }
+  }
+
+  closing = [Closing.duplicate, :duplicate, :duplicate, :mistake, :apology][@dice.below(5)]
+  at = @some_entry()
+  other = copy @model.entries[at]
+  may_name = other.id != entry.id and (other.day - entry.day).abs() < 7 and other.counts()
+  is_valid = entry.gift is none
+    and (closing is :apology or not @model.entries.any(it => it.party_of == entry.id))
+    and (closing is not :duplicate or may_name)
+  expect is_accepted(() => @house.close(entry.id, closing, naming: other.id)) == is_valid
+  if not is_valid { return entry }
+  if closing is not :duplicate { return Entry { ..entry, closing } }
+  @model.ties.push((copy entry.id, copy other.id))
+  Entry { ..entry, closing, party_of: other.id }
+}
+
 fn Shift.promise(edit self, entry: Entry) -> Gift? {
   (name, cost) = gestures[@dice.below(gestures.size)]
-  expect is_accepted(() => @house.take_call(@house.mora, entry.id)) == (entry.gift is none)
-  alike = @model.entries.filter(it => it.gift is not none and @model.are_alike(entry, it))
+  is_open = entry.gift is none and entry.closing is none
+  expect is_accepted(() => @house.take_call(@house.mora, entry.id)) == is_open
+  alike = @model.similar_to(entry).filter(it => it.gift is not none)
   ids = alike.map(it => copy it.id)
   for left_out in ids {
     others = ids.filter(id => id != left_out)
@@ -143,15 +251,36 @@ fn Shift.promise(edit self, entry: Entry) -> Gift? {
   }
 
   month: Int = on(@model.today).month
-  is_valid = entry.gift is none and @model.promised_in(month) + cost <= @model.budgets[month]
+  is_valid = is_open and @model.promised_in(month) + cost <= @model.budgets[month]
   expect is_accepted(() => @house.mora.send(@house.promising(entry.id, name, set_apart: ids)))
     == is_valid
-  if is_valid { Gift { cost, month, day: @model.today } } else { entry.gift }
+  if is_valid {
+    Gift { cost, month, day: @model.today, turn: @model.turn, apart_from: ids }
+  } else {
+    entry.gift
+  }
+}
+
+fn Shift.free(self, entry: Entry) -> Gift? {
+  ids = @model.holders_of(entry)
+  for left_out in ids {
+    others = ids.filter(id => id != left_out)
+    expect not is_accepted(() => @house.mateo.send(Server.promises.free(entry.id, others)))
+  }
+
+  // Confirming one that doesn't hold it mustn't count for later.
+  everyone = @model.entries.map(it => copy it.id)
+  expect is_accepted(() => @house.mateo.send(Server.promises.free(entry.id, everyone)))
+    == not ids.is_empty()
+  entry.gift.map(gift => Gift { ..gift, apart_from: gift.apart_from + ids })
 }
 
 fn Shift.honor(edit self, entry: Entry) -> Gift? {
   day = @some_day()
-  is_valid = entry.gift is some(gift) and gift.honored is none and gift.day <= day <= @model.today
+  is_valid = entry.gift is some(gift)
+    and gift.honored is none
+    and gift.day <= day <= @model.today
+    and @model.holders_of(entry).is_empty()
   expect is_accepted(() => @house.honor(entry.id, day: on(day))) == is_valid
   if is_valid { entry.gift.map(gift => Gift { ..gift, honored: day }) } else { entry.gift }
 }
@@ -181,13 +310,17 @@ fn Shift.set_budget(edit self) {
   if is_valid { @model.budgets[month..].fill(amount) }
 }
 
+// One of the latest six.
+fn Shift.some_entry(edit self) -> Int {
+  @model.entries.size - 1 - @dice.below(min(6, @model.entries.size))
+}
+
 fn Shift.step(edit self) {
   if @model.entries.is_empty() { return @record() }
-
-  // One of the latest six.
-  at = @model.entries.size - 1 - @dice.below(min(6, @model.entries.size))
+  @model.turn += 1
+  at = @some_entry()
   entry = copy @model.entries[at]
-  match @dice.below(24) {
+  match @dice.below(31) {
     0..=4 => @record()
     5..=6 => @correct_guest(entry)
     7..=11 => @model.entries[at].gift = @promise(entry)
@@ -195,6 +328,9 @@ fn Shift.step(edit self) {
     16 => @model.entries[at].gift = @take_back(entry)
     17..=20 => @visit(entry)
     21 => @set_budget()
+    22..=23 => @model.entries[at] = @correct(entry)
+    24..=27 => @model.entries[at] = @close_or_reopen(entry)
+    28 => @model.entries[at].gift = @free(entry)
     else => {
       @model.today = min(@model.today + [1, 1, 6, 7][@dice.below(4)], 300)
       @house.skip_to(on(@model.today))
@@ -209,8 +345,11 @@ fn Shift.compare(self) {
     expect (shown is none) == (entry.gift is none)
     expect shown?.honored_on == entry.gift?.honored.map(day => on(day))
     expect shown?.won_back_on == model.won_back_on(entry).map(day => on(day))
+    expect @house.similar_to(entry.id) == model.similar_to(entry).map(it => copy it.id)
   }
 
+  held = model.entries.filter(entry => not model.holders_of(entry).is_empty())
+  expect @house.mora.send(Server.calling.held()).map(it => copy it.id) == held.map(it => copy it.id)
   for month in 2..=12 { expect @house.promised_in(month) == model.promised_in(month) }
 
   var billed = 0
@@ -222,7 +361,8 @@ fn Shift.compare(self) {
 
   won = model.entries.filter(entry => model.won_back_on(entry) is not none)
   report = @house.owner.send(Server.results.report(:ever))
-  expect (report.total.evenings, report.total.won_back) == (model.entries.size, won.size)
+  expect (report.total.evenings, report.total.won_back)
+    == (model.entries.count(it => it.counts()), won.size)
   expect report.guests_won_back == Set.of(won.map(entry => entry.guest)).size
   expect report.takings.billed == billed
 }
@@ -232,7 +372,7 @@ test "the server agrees with a plain model of the book" (seed: u32) with scenari
   play(() => {
     var shift = Shift { house: open_house(), dice: random.new(seed) }
     for _ in 0..2 {
-      for _ in 0..75 { shift.step() }
+      for _ in 0..100 { shift.step() }
       kill()
       start([])
       shift.compare()
