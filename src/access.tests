@@ -139,7 +139,6 @@ test "a host can't tell what a gesture cost, or what's left of the budget" with 
   })
 }
 
-// Two worlds can't test this one, since a host who knows a whole number may look it up.
 test "no screen sends a host more of a number than its last four digits" with scenarios, test_tabs {
   play(() => {
     house = open_house()
@@ -208,4 +207,25 @@ test "a host can't tell what a guest's number used to be" with scenarios {
     house.correct_guest(id, "Marta", "11 5000-0000")
     try_writes(house, id)
   })
+}
+
+// A host who guesses a whole number may learn whose it is, as by recording an evening under it.
+test "a host can't tell a guest's number from another with the same last four digits"
+    with scenarios {
+  set_time_limit(5m)
+  two_worlds.run(
+    play,
+    worlds => {
+      house = open_house()
+      _ = house.record("Juan", "11 8765-0002")
+      complaint = Complaint { day: date(2, 1), table_number: none, problem: :slow, story: "Slow." }
+      _ = worlds.secretly_either(
+        owner: house.mora,
+        outsiders: [copy house.hugo, anonymous()],
+        () => house.mora.post_call(Server.evenings.record("Marta", "11 7654-5678", complaint)),
+        () => house.mora.post_call(Server.evenings.record("Marta", "11 9876-5678", complaint)),
+      )
+    },
+    except: ["POST /_calls/evenings/record"],
+  )
 }
