@@ -11,7 +11,7 @@ import ../share/phones { Phone }
 import ./account { name_of }
 import ./numbers
 import ./roles { Role }
-import ./rows { Evening, Gesture, Guest, Month, Promise, Stamp }
+import ./rows { Evening, Gesture, Guest, Month, Promise, Stamp, guest_with_key }
 import ./state { State }
 
 table lowest_role(permission: Permission) -> Role {
@@ -183,8 +183,8 @@ pub fn phone(db: State, rank: Int, guest_id: Str) -> Phone? {
 // Anyone who already has a whole number may learn whose it is.
 pub fn guest_id_for(db: State, _user: User, typed: Str) -> Text? {
   key = try phones.key_of(typed)
-  if db.contacts.find(it => it.number, key) is some(holder) { return holder.0 }
-  db.contacts.find(it => it.number, try phones.other_key(key))?.0
+  if guest_with_key(db.contacts, key) is some(id) { return id }
+  guest_with_key(db.contacts, try phones.other_key(key))
 }
 
 // ## Money

@@ -16,6 +16,7 @@ import ./rows { Name }
 import ./evenings
 import ./calling
 import ./visits
+import ./desk
 
 // The whole house shares one book, so this tests the roles, and that a visitor sees none of it. It
 // finds each export by itself.
@@ -225,6 +226,9 @@ test "a host can't tell a guest's number from another with the same last four di
         () => house.mora.post_call(Server.evenings.record("Marta", "11 7654-5678", complaint)),
         () => house.mora.post_call(Server.evenings.record("Marta", "11 9876-5678", complaint)),
       )
+      id = copy house.hugo.send(Server.desk.look_up("Marta")).others.newest[0].id
+      house.promise(id, "Wine")
+      try_writes(house, id)
     },
     except: ["POST /_calls/evenings/record"],
   )

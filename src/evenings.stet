@@ -12,7 +12,7 @@ import ./lookalikes { Lookalike }
 import ./numbers
 import ./parties
 import ./roles { Role }
-import ./rows { Evening, Event, Guest, Name }
+import ./rows { Evening, Event, Guest, Name, has_key }
 import ./rules
 import ./state { State }
 import ./summaries { GuestName, Summary, summary }
@@ -77,17 +77,13 @@ export query guest_with(user: User, db: State, phone: Text) -> GuestName? {
   access.guest_id_for(db, user, phone).map(id => summaries.guest_name(db, id))
 }
 
-spec fn has_key(db: State, guest_id: Str, key: Text) -> Bool {
-  db.contacts.rows_with(it => it.number, key).get(guest_id) is not none
-}
-
 // A foreign number's other key counts unless some guest has the number just as it's written.
 spec fn has_number(db: State, guest_id: Str, phone: Phone) -> Bool {
   phones.key_of(phone) is some(key)
-    and if any holder: Text { has_key(db, holder, key) } {
-      has_key(db, guest_id, key)
+    and if any holder: Text { has_key(db.contacts, holder, key) } {
+      has_key(db.contacts, guest_id, key)
     } else {
-      phones.other_key(key) is some(other) and has_key(db, guest_id, other)
+      phones.other_key(key) is some(other) and has_key(db.contacts, guest_id, other)
     }
 }
 

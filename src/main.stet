@@ -22,7 +22,7 @@ import ./routes
 import ./state { database }
 
 // Only access.phone can take a number out of a guest's row. The others return a Bool or a sealed
-// row. This doesn't cover the keys of the contacts' index, which are whole numbers too.
+// row. The keys of the contacts' index are whole numbers too, so rows.stet keeps that private.
 claim never uses private_rows.read_as except [
   access.phone,
   numbers.corrected,

@@ -21,12 +21,26 @@ pub data Guest { name: Name, last_four: Text, former_names: List<Name> = [] }
 
 pub data Contact { phone: Phone, former_phones: List<Phone> = [] }
 
-pub data ContactIndexes { number: store.Index<Text> }
+// These keys are whole numbers, which a walk or a page's cursor would give away. So the field is
+// private, and other modules can only ask who has a key that they already know.
+pub type ContactIndexes { number: store.Index<Text> }
 
 pub ContactIndexes is store.Indexes<Text, Private<Contact>> {
+  may edit, build
+
   fn add_keys(edit self, _guest_id: Text, contact: Private<Contact>) {
     if phones.key_of(contact.read_for_index(@number).phone) is some(key) { @number.add_unique(key) }
   }
+}
+
+pub type Contacts = store.Table<Text, Private<Contact>, store.InMemory, ContactIndexes>
+
+pub fn guest_with_key(contacts: Contacts, key: Text) -> Text? {
+  contacts.find(it => it.number, key)?.0
+}
+
+pub spec fn has_key(contacts: Contacts, guest_id: Str, key: Text) -> Bool {
+  contacts.rows_with(it => it.number, key).get(guest_id) is not none
 }
 
 // ## Evenings

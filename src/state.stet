@@ -2,22 +2,20 @@
 // the reply is sent.
 import time { Date, YearMonth }
 import server/members
-import server/private_rows { Private }
 import server/saved_state
 import server/store
 import ../share/money { Pesos }
 import ./roles { Role }
 import ./rows {
-  Contact, ContactIndexes, Evening, EveningIndexes, Event, Gesture, Stamp, Guest, Line, Month, Name,
-  Promise, Visit,
+  Contacts, Evening, EveningIndexes, Event, Gesture, Stamp, Guest, Line, Month, Name, Promise,
+  Visit,
 }
 import ./rules
 
 pub type State {
   pub names: store.Table<Text, Name> = store.Table(),  // the staff's, by user id
   pub guests: store.Table<Text, Guest> = store.Table(),
-  // By guest id.
-  pub contacts: store.Table<Text, Private<Contact>, store.InMemory, ContactIndexes> = store.Table(),
+  pub contacts: Contacts = store.Table(),  // by guest id
   pub evenings: store.Table<Text, Evening, store.InMemory, EveningIndexes> = store.Table(),
   pub history: store.Table<(Text, Text), Line> = store.Table(),  // by evening id, oldest first
   pub gestures: store.Table<Text, Gesture> = store.Table(),

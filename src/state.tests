@@ -2,10 +2,11 @@
 // rule were weakened or removed. Each refusal names its rule, so that another can't stand in for
 // it.
 import time { Date }
+import server/private_rows { Private }
 import ../share/complaints { Complaint, TableNumber }
 import ../share/phones { Phone }
 import ./holds
-import ./rows { Call, Honor, Seating }
+import ./rows { Call, Contact, Honor, Seating }
 
 fn march(day: Int) -> Date { Date.of(2027, 3, day) else panic("March has no such day") }
 
@@ -521,6 +522,6 @@ test "two guests whose numbers differ by a foreign prefix each keep theirs, and 
   db.contacts.put("twin", sealed("+598 099 123 456"))
   db.evenings.put("twin's", Evening { ..evening(7), guest_id: "twin" })
   expect rules.are_similar(db, "twin's", "promised") and rules.are_similar(db, "promised", "twin's")
-  expect db.contacts.find(it => it.number, "59899123456")?.0 == "marta"
-  expect db.contacts.find(it => it.number, "598099123456")?.0 == "twin"
+  expect rows.guest_with_key(db.contacts, "59899123456") == "marta"
+  expect rows.guest_with_key(db.contacts, "598099123456") == "twin"
 }
