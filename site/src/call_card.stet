@@ -100,6 +100,7 @@ view CloseDialog(id: Text, on.close) {
   var is_same_party = false
 
   <FormDialog title="Why is there no gesture?" on.close={on.close()}>
+    // allow(unchecked-edit): No reason or entry starts out chosen.
     <form on.submit={await Server.calling.close(id, form)}>
       <fieldset name="closing" aria-label="Reason">
         for closing in Closing.all {

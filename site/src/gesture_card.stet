@@ -50,6 +50,7 @@ pub view GestureCard(page: EveningPage, gesture: PromisedGesture, on.honor) {
 }
 
 view FreeForm(id: Text, holders: [Lookalike]) {
+  // allow(unchecked-edit): No box starts out ticked.
   <form on.submit={await Server.promises.free(id, form)}>
     <SetApartBoxes lookalikes={holders}/>
     <footer><button class="primary">"Free the promise"</button></footer>
