@@ -68,9 +68,34 @@ def check_totals():
     assert timed("desk/look_up", search="")["promised"]["total"] == EVENINGS // 2
     assert timed("desk/look_up", search="4000-1234")["promised"]["total"] == 1
     assert len(timed("calling/queue")) == EVENINGS // 2
+    assert timed("calling/held") == []
     assert timed("book/page", query={"sort": "guest"})["total"] == EVENINGS
     total = timed("results/report", period="ever")["total"]
     assert (total["evenings"], total["promised"]) == (EVENINGS, EVENINGS // 2)
+
+
+def check_many_dates():
+    """An entry that has had every date of the year is compared with the whole book."""
+    first, last = (
+        call("desk/look_up", search=f"4000-{n:04}")["promised"]["newest"][0]
+        for n in (0, EVENINGS - 2)
+    )
+    was = first["complaint"]
+    today = datetime.date.fromisoformat(was["day"])
+    id = call("evenings/record", name=last["guest"]["name"], phone="5000-0000", complaint=was)
+    for days_ago in reversed(range(360)):
+        now = was | {"day": str(today - datetime.timedelta(days=days_ago))}
+        was = call("evenings/correct", id=id, change={"was": was, "now": now})
+
+    # It has had the last guest's name and date, so this ties their gesture to the first one's.
+    call("calling/take_call", seen=timed("evenings/one", id=id)["summary"])
+    assert first in timed("calling/possible_parties", id=id)
+    timed("calling/close", id=id, closing="duplicate", same_party_as=first["id"])
+    assert timed("calling/held") == [last]
+    timed("promises/honor", status=400, seen=last, day=last["gesture"]["promised_on"])
+    timed("promises/free", id=last["id"], set_apart=[first["id"]])
+    for summary in (first, last):
+        timed("promises/honor", seen=summary, day=summary["gesture"]["promised_on"])
 
 
 def seconds_for(export, **arguments):
@@ -101,6 +126,7 @@ with open("server.log", "w") as log:
         sign_in()
         fill_book()
         check_totals()
+        check_many_dates()
         check_long_requests()
     finally:
         server.terminate()
