@@ -13,7 +13,7 @@ import ./numbers
 import ./parties
 import ./roles { Role }
 import ./rows { Evening, Event, Guest, Name, has_key }
-import ./rules
+import ./similarity { are_similar }
 import ./state { State }
 import ./summaries { GuestName, Summary, summary }
 
@@ -42,7 +42,7 @@ export query one(user: User, db: State, id: Text) -> EveningPage {
   claim if succeeds {
     every other_id: Text {
       (any found in result.lookalikes { found.summary.id == other_id })
-        == (other_id != id and rules.are_similar(db, id, other_id))
+        == (other_id != id and are_similar(db, id, other_id))
     }
   }
 

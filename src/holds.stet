@@ -2,7 +2,7 @@
 // book each time and is never saved, so it doesn't matter how or when two entries became similar.
 import ./lookalikes
 import ./rows { Promise }
-import ./rules
+import ./similarity { are_similar }
 import ./state { State }
 
 // Of two promises that were made at the very same time, the later entry's counts as the later.
@@ -13,7 +13,7 @@ pub spec fn is_held_by(db: State, id: Str, other_id: Str) -> Bool {
     and (is_later or theirs.honored is not none)
     and not ours.set_apart.has(other_id)
     and not theirs.set_apart.has(id)
-    and rules.are_similar(db, id, other_id)
+    and are_similar(db, id, other_id)
 }
 
 pub spec fn is_free(db: State, id: Str) -> Bool {

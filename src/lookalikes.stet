@@ -7,7 +7,7 @@ import ./names { words_of }
 import ./numbers
 import ./parties
 import ./rows { Evening, Guest, Seating }
-import ./rules
+import ./similarity { are_similar }
 import ./state { State }
 import ./summaries { Summary }
 
@@ -29,13 +29,14 @@ const days_apart = 6
 pub fn find(db: State, id: Str) -> List<Lookalike> {
   claim every other_id: Text {
     (any found in result { found.summary.id == other_id })
-      == (other_id != id and rules.are_similar(db, id, other_id))
+      == (other_id != id and are_similar(db, id, other_id))
   }
 
-  candidates(db, id).filter_map(other_id => {
-    if other_id == id { return none }
-    likeness = try compare(db, id, other_id)
-    Lookalike { summary: summaries.of(db, other_id), likeness }
+  found =
+    candidates(db, id).filter(other_id => other_id != id and compare(db, id, other_id) is not none)
+  found.map(other_id => Lookalike {
+    summary: summaries.of(db, other_id),
+    likeness: compare(db, id, other_id) else panic("it was just found similar"),
   })
 }
 
@@ -43,17 +44,32 @@ pub fn find(db: State, id: Str) -> List<Lookalike> {
 // book.
 pub fn candidates(db: State, id: Str) -> List<Text> {
   claim every other_id: Text {
-    if rules.are_similar(db, id, other_id) { result.has(other_id) }
+    if are_similar(db, id, other_id) { result.has(other_id) }
   }
 
   found = parties.members(db, id).flat_map(member => neighbors(db, member))
-  named = found.filter_map(other_id => db.evenings.get(other_id)?.same_party_as())
-  without_repeats(found + named)
+  prove every member: Text {
+    every other_id: Text {
+      if similarity.stands_for(db, id, member) and similarity.are_alike(db, member, other_id) {
+        found.has(other_id)
+      }
+    }
+  }
+
+  without_repeats(found + named_by(db, found))
+}
+
+fn named_by(db: State, ids: [Text]) -> List<Text> {
+  claim every id in ids {
+    if db.evenings.row(id)?.same_party_as() is some(named_id) { result.has(named_id) }
+  }
+
+  ids.filter_map(id => db.evenings.get(id)?.same_party_as())
 }
 
 fn neighbors(db: State, id: Str) -> List<Text> {
   claim every other_id: Text {
-    if rules.are_alike(db, id, other_id) { result.has(other_id) }
+    if similarity.are_alike(db, id, other_id) { result.has(other_id) }
   }
 
   evening = db.evenings.get(id) else return []
@@ -63,14 +79,51 @@ fn neighbors(db: State, id: Str) -> List<Text> {
 // Returns the ids of the evenings that have been less than a week from this one, by any dates.
 pub fn nearby(db: State, evening: Evening) -> List<Text> {
   claim every id: Text {
-    if db.evenings.row(id) is some(other)
-        and are_within_a_week(evening.seatings(), other.seatings()) {
-      result.has(id)
+    every ours: Seating {
+      every day: Date {
+        if evening.has_had(ours)
+            and was_dated(db, id, day)
+            and -7 < days_between(ours.day, day) < 7 {
+          result.has(id)
+        }
+      }
     }
   }
 
   days = without_repeats(evening.seatings().flat_map(it => days_around(it.day)))
-  without_repeats(days.flat_map(day => db.evenings.all_with_key(it => it.any_day, day).keys()))
+  prove every ours: Seating {
+    every day: Date {
+      if evening.has_had(ours) and -7 < days_between(ours.day, day) < 7 { days.has(day) }
+    }
+  }
+
+  without_repeats(ever_dated(db, days))
+}
+
+fn ever_dated(db: State, days: [Date]) -> List<Text> {
+  claim every id: Text {
+    every day in days {
+      if was_dated(db, id, day) { result.has(id) }
+    }
+  }
+
+  var ids = List<Text>()
+  for done, day in days {
+    invariant every id: Text {
+      every i in 0..done {
+        if was_dated(db, id, days[i]) { ids.has(id) }
+      }
+    }
+
+    ids += db.evenings.all_with_key(it => it.any_day, day).keys()
+  }
+
+  ids
+}
+
+spec fn was_dated(db: State, id: Str, day: Date) -> Bool {
+  db.evenings.row(id) is some(evening)
+    and any seating: Seating { evening.has_had(seating) and seating.day == day }
 }
 
 fn without_repeats<T: Key + Copy>(items: [T]) -> List<T> {
@@ -97,7 +150,7 @@ fn are_within_a_week(ours: [Seating], theirs: [Seating]) -> Bool {
 }
 
 pub fn compare(db: State, id: Str, other_id: Str) -> Likeness? {
-  claim (result is not none) == rules.are_similar(db, id, other_id)
+  claim (result is not none) == are_similar(db, id, other_id)
 
   if compare_entries(db, id, other_id) is some(likeness) { return likeness }
   (ours, theirs) = (parties.members(db, id), parties.members(db, other_id))
@@ -111,7 +164,7 @@ pub fn compare(db: State, id: Str, other_id: Str) -> Likeness? {
 // This goes by every date and table that the entries have had, and every name and number that their
 // guests have had, or else a correction would hide one from the other.
 fn compare_entries(db: State, id: Str, other_id: Str) -> Likeness? {
-  claim (result is not none) == rules.are_alike(db, id, other_id)
+  claim (result is not none) == similarity.are_alike(db, id, other_id)
 
   (one, other) = (try db.evenings.get(id), try db.evenings.get(other_id))
   if one.named.has(other_id) or other.named.has(id) { return :same_party }
@@ -129,6 +182,10 @@ fn compare_at(
   other_id: Str,
   theirs: [Seating],
 ) -> Likeness? {
+  claim (result is not none) == any one in ours {
+    any other in theirs { similarity.match_at(db, guest_id, one, other_id, other) }
+  }
+
   if not are_within_a_week(ours, theirs) { return none }
   if guest_id == other_id { return :same_week }
   if db.contacts.get(guest_id) is some(our_numbers)
@@ -143,11 +200,8 @@ fn compare_at(
   if names_overlap(guest, other_guest) { :same_name } else { none }
 }
 
-// The rule on similar evenings calls this too, so it has a claim of its own.
-pub fn names_overlap(ours: Guest, theirs: Guest) -> Bool {
-  claim result == any one in [ours.name] + ours.former_names {
-    any other in [theirs.name] + theirs.former_names { words_of(one) == words_of(other) }
-  }
+fn names_overlap(ours: Guest, theirs: Guest) -> Bool {
+  claim result == similarity.are_namesakes(ours, theirs)
 
   has_had(theirs, ours.name) or ours.former_names.any(name => has_had(theirs, name))
 }
@@ -158,7 +212,7 @@ fn has_had(guest: Guest, name: Str) -> Bool {
 }
 
 spec fn needs_confirming(db: State, id: Str, other_id: Str) -> Bool {
-  other_id != id and db.promises.row(other_id) is not none and rules.are_similar(db, id, other_id)
+  other_id != id and db.promises.row(other_id) is not none and are_similar(db, id, other_id)
 }
 
 pub spec fn are_confirmed(db: State, id: Str, confirmed: [Text]) -> Bool {

@@ -10,6 +10,8 @@ pub fn first(phone: Phone) -> Private<Contact> { Private(owner, Contact { phone 
 
 // The number that's replaced is kept, since an evening may yet be recorded under it.
 pub fn corrected(saved: Private<Contact>, phone: Phone) -> Private<Contact> {
+  claim every had in all_of(saved) { all_of(result).has(had) }
+
   var contact = copy (saved.read(private_rows.read_as(owner)) else panic("managers own these"))
   if contact.phone != phone { contact.former_phones.push(contact.phone) }
   Private(owner, Contact { ..contact, phone })
@@ -23,12 +25,15 @@ pub fn are_kept(was: Private<Contact>, now: Private<Contact>) -> Bool {
     and previous.former_phones.all(phone => contact.former_phones.has(phone))
 }
 
-// Whether two guests have ever had the same number, however it was written. The rule on similar
-// evenings calls this too, so it has a claim of its own.
-pub fn overlap(ours: Private<Contact>, theirs: Private<Contact>) -> Bool {
-  claim result == any one in all_of(ours) {
+// Whether two guests have ever had the same number, however it was written.
+pub spec fn have_shared(ours: Private<Contact>, theirs: Private<Contact>) -> Bool {
+  any one in all_of(ours) {
     any other in all_of(theirs) { phones.are_same(one, other) }
   }
+}
+
+pub fn overlap(ours: Private<Contact>, theirs: Private<Contact>) -> Bool {
+  claim result == have_shared(ours, theirs)
 
   reader = private_rows.read_as(owner)
   (some(our), some(their)) = (ours.read(reader), theirs.read(reader)) else return false
@@ -40,7 +45,7 @@ fn has_had(contact: Contact, phone: Phone) -> Bool {
     or contact.former_phones.any(it => phones.are_same(phone, it))
 }
 
-spec fn all_of(saved: Private<Contact>) -> [Phone] {
+pub spec fn all_of(saved: Private<Contact>) -> [Phone] {
   contact = saved.read(private_rows.read_as(owner)) else return []
   [contact.phone] + contact.former_phones
 }

@@ -3,6 +3,7 @@
 import calls
 import time { days_between }
 import ./rows { Evening }
+import ./similarity
 import ./state { State }
 import ./summaries
 
@@ -19,7 +20,7 @@ pub fn closed_into(db: State, id: Str) -> List<Text> {
 // The entry itself, and those that it stands for.
 pub fn members(db: State, id: Str) -> List<Text> {
   claim every other_id: Text {
-    result.has(other_id) == (other_id == id or db.evenings.row(other_id)?.same_party_as() == id)
+    result.has(other_id) == similarity.stands_for(db, id, other_id)
   }
 
   closed_into(db, id) + [Text(id)]

@@ -69,7 +69,16 @@ pub fn Evening.seating(self) -> Seating {
   Seating { day: @complaint.day, table_number: @complaint.table_number }
 }
 
-pub fn Evening.seatings(self) -> List<Seating> { @former_seatings + [@seating()] }
+pub spec fn Evening.has_had(self, seating: Seating) -> Bool {
+  (seating.day == @complaint.day and seating.table_number == @complaint.table_number)
+    or @former_seatings.has(seating)
+}
+
+pub fn Evening.seatings(self) -> List<Seating> {
+  claim every seating: Seating { result.has(seating) == @has_had(seating) }
+
+  @former_seatings + [@seating()]
+}
 
 pub data EveningIndexes {
   guest: store.Index<Text>,

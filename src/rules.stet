@@ -7,7 +7,8 @@ import ./lookalikes
 import ./numbers
 import ./parties
 import ./roles { Role }
-import ./rows { Call, Evening, Event, Promise, Seating, Stamp }
+import ./rows { Call, Evening, Event, Promise, Stamp }
+import ./similarity { are_similar }
 import ./state { State }
 
 fn is_manager(tx: Tx) -> Bool { tx.role >= Role.manager.rank() }
@@ -115,18 +116,22 @@ pub fn same_party_is_named(before: State, after: State) -> Bool {
 }
 
 pub fn named_entries_count(before: State, after: State) -> Bool {
-  after.evenings.all_changes(before.evenings, (id, was, now) => {
-    named = now?.same_party_as()
-    if named != was?.same_party_as()
-        and named is some(named_id)
-        and not counts(after.evenings.get(named_id)) {
-      return false
-    }
-
-    if counts(now) or not counts(was) { return true }
-    naming = after.evenings.all_with_key(it => it.named, id).keys()
-    naming.all(other_id => after.evenings.get(other_id)?.same_party_as() != id)
+  counts_when_named = after.evenings.all_changes(before.evenings, (_, was, now) => {
+    named_id = now?.same_party_as() else return true
+    was?.same_party_as() == named_id or counts(after.evenings.get(named_id))
   })
+
+  keeps_counting = after.evenings.all_changes(before.evenings, (id, was, now) => {
+    counts(now) or not counts(was) or is_unnamed(after, id)
+  })
+
+  counts_when_named and keeps_counting
+}
+
+fn is_unnamed(db: State, id: Str) -> Bool {
+  claim result == every other_id: Text { db.evenings.row(other_id)?.same_party_as() != id }
+
+  parties.closed_into(db, id).is_empty()
 }
 
 // Whether the results count this entry.
@@ -174,65 +179,8 @@ fn are_set_apart(db: State, id: Str, set_apart: [Text]) -> Bool {
     other_id == id
       or not db.promises.has(other_id)
       or set_apart.has(other_id)
-      or not are_similar(db, id, other_id)
+      or lookalikes.compare(db, id, other_id) is none
   })
-}
-
-// This doesn't call `lookalikes.compare`, so that a slip there isn't one here too.
-pub fn are_similar(db: State, id: Str, other_id: Str) -> Bool {
-  (ours, theirs) = (parties.members(db, id), parties.members(db, other_id))
-  ours.any(one => theirs.any(other => are_alike(db, one, other)))
-}
-
-// Whether two entries are similar in themselves, leaving aside those that are closed as their
-// party.
-pub fn are_alike(db: State, id: Str, other_id: Str) -> Bool {
-  (some(one), some(other)) = (db.evenings.get(id), db.evenings.get(other_id)) else return false
-  if one.named.has(other_id) or other.named.has(id) { return true }
-  one.seatings().any(ours => other.seatings().any(theirs => {
-    gap = time.days_between(ours.day, theirs.day)
-    if gap < -6 or gap > 6 { return false }
-    one.guest_id == other.guest_id
-      or share_a_number(db, one.guest_id, other.guest_id)
-      or (gap == 0
-        and (share_a_table(ours, theirs) or share_a_name(db, one.guest_id, other.guest_id)))
-  }))
-}
-
-fn share_a_table(ours: Seating, theirs: Seating) -> Bool {
-  ours.table_number is some(number) and theirs.table_number == number
-}
-
-fn share_a_number(db: State, guest_id: Str, other_id: Str) -> Bool {
-  (some(one), some(other)) =
-    (db.contacts.get(guest_id), db.contacts.get(other_id)) else return false
-  numbers.overlap(one, other)
-}
-
-fn share_a_name(db: State, guest_id: Str, other_id: Str) -> Bool {
-  (some(one), some(other)) = (db.guests.get(guest_id), db.guests.get(other_id)) else return false
-  lookalikes.names_overlap(one, other)
-}
-
-// Otherwise someone could clear a warning, and nobody would have to confirm anything.
-pub spec fn stay_similar(before: State, after: State) -> Bool {
-  every id: Text {
-    every other_id: Text {
-      if are_similar(before, id, other_id) { are_similar(after, id, other_id) }
-    }
-  }
-}
-
-pub proof fn past_keeps_entries_similar(before: State, after: State, tx: Tx) {
-  require guests_keep_their_past(before, after)
-  require evenings_stay(before, after, tx) and evenings_keep_their_past(before, after)
-  require every id: Text {
-    if before.evenings.row(id)?.same_party_as() is some(named_id) {
-      after.evenings.row(id)?.same_party_as() == named_id
-    }
-  }
-
-  claim stay_similar(before, after)
 }
 
 // Until the edit that honors it, the only one that a promise gets is a manager's, to set more
@@ -262,12 +210,20 @@ pub fn second_gestures_are_confirmed(before: State, after: State) -> Bool {
 fn is_apart_from_honored(db: State, id: Str) -> Bool {
   claim result == every other_id: Text { not repeats(db, id, other_id) }
 
-  lookalikes.candidates(db, id).all(other_id => not repeats(db, id, other_id))
+  ours = db.promises.get(id) else return true
+  lookalikes.candidates(db, id).all(other_id => {
+    theirs = db.promises.get(other_id) else return true
+    other_id == id
+      or theirs.honored is none
+      or ours.set_apart.has(other_id)
+      or theirs.set_apart.has(id)
+      or lookalikes.compare(db, id, other_id) is none
+  })
 }
 
 // Whether the other entry has had its gesture, and may be the same occasion as this one.
-fn repeats(db: State, id: Str, other_id: Str) -> Bool {
-  (some(ours), some(theirs)) = (db.promises.get(id), db.promises.get(other_id)) else return false
+spec fn repeats(db: State, id: Str, other_id: Str) -> Bool {
+  (some(ours), some(theirs)) = (db.promises.row(id), db.promises.row(other_id)) else return false
   other_id != id
     and theirs.honored is not none
     and not ours.set_apart.has(other_id)

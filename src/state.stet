@@ -11,6 +11,7 @@ import ./rows {
   Visit,
 }
 import ./rules
+import ./similarity
 
 pub type State {
   pub names: store.Table<Text, Name> = store.Table(),  // the staff's, by user id
@@ -188,6 +189,11 @@ pub State is saved_state.Stored {
       rules.corrected_guests_are_in_history(before, after),
     )
     proved require kept_guest_lines
+
+    // `similarity.entries_stay_similar` rests on this.
+    if not tx.skips_proof {
+      proved require similarity.loses_nothing(before, after)
+    }
   }
 
   // These are proved too, and a release tests them on the rows that it starts with.

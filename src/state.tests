@@ -6,6 +6,7 @@ import server/private_rows { Private }
 import ../share/complaints { Complaint, TableNumber }
 import ../share/phones { Phone }
 import ./holds
+import ./lookalikes
 import ./rows { Call, Contact, Honor, Seating }
 
 fn march(day: Int) -> Date { Date.of(2027, 3, day) else panic("March has no such day") }
@@ -521,7 +522,8 @@ test "two guests whose numbers differ by a foreign prefix each keep theirs, and 
   db.guests.put("twin", Guest { name: "Sra. Paz", last_four: "3456" })
   db.contacts.put("twin", sealed("+598 099 123 456"))
   db.evenings.put("twin's", Evening { ..evening(7), guest_id: "twin" })
-  expect rules.are_similar(db, "twin's", "promised") and rules.are_similar(db, "promised", "twin's")
+  expect lookalikes.compare(db, "twin's", "promised") is some(:same_number)
+  expect lookalikes.compare(db, "promised", "twin's") is some(:same_number)
   expect rows.guest_with_key(db.contacts, "59899123456") == "marta"
   expect rows.guest_with_key(db.contacts, "598099123456") == "twin"
 }
