@@ -4,10 +4,15 @@ A Buenos Aires steakhouse's book of disappointed guests. It follows each apology
 
 1. A **host** records a guest who left unhappy.
 2. A **manager** takes the call, so that no other does, and promises one gesture from the month's budget.
-3. When the guest returns, whoever is at the **front desk** looks up the promise and marks it honored.
+3. When the guest returns, whoever is at the **front desk** looks up the promise and marks it honored. If a similar entry turns out to have a gesture too, one of them is held until a manager frees it.
 4. If they come again and pay in full, they're won back. **Results** shows which gestures did that, and at what cost.
 
-The **owner** sets the budget and the menu of gestures. NOTES.md has the rules, and the questions that the brief left open.
+The **owner** sets the budget and the menu of gestures. NOTES.md has the rules, and the questions that are still open.
+
+It has these limits:
+- A host who guesses a whole number may learn whose it is, since hosts take the numbers down anyway. With the last four digits, a Buenos Aires number takes at most 10,000 tries.
+- A guest is one number, and two guests aren't merged. Someone with two numbers is won back only by a visit that's recorded under the one that had the gesture.
+- It can't know that two entries with different names, numbers and tables were one party until a manager says so, and it takes a manager's word that two similar ones weren't.
 
 ## Starting it
 It's written in Stet, and needs Node 22.15 or later to build.
@@ -19,20 +24,23 @@ Open http://127.0.0.1:8081 and sign in as the owner. Set the budget and the menu
     stet test --scripts    # the tests, and then the built server with 2,000 evenings and in Chromium
     stet prove             # the proofs
 
-The server is in src/, the page in site/, and what both use in share/. Start reading at src/rows.stet (the data), src/rules.stet and src/access.stet.
+The server is in src/, the page in site/, and what both use in share/. Start reading at src/rows.stet (the data), src/rules.stet, src/similarity.stet and src/access.stet.
 
 ## What's proved and what's tested
 The proofs take it that Stet's store works as documented, and that signing in found the right person. They say nothing of a call that panics, which saves nothing, or of the screens.
 
-**Proved of every change that the server can save,** and checked again as it's saved. No change can skip these proofs. They don't cover what an earlier release saved, apart from the totals and that each evening has a guest, which a new release checks as it starts.
+**Proved of every change that the server can save,** and checked again as it's saved. No change can skip these proofs. They don't cover what an earlier release saved, apart from the totals, that each evening has a guest and that each named entry stays in the results, which a new release checks as it starts.
 - An entry has at most one promise. It's never replaced, is honored at most once, and is never removed or changed after that. Until then, only its manager or an owner can take it back.
 - Only the manager who has the call makes a promise, at the menu's cost, and against the month in which it's made.
-- When a promise is made, it has to set apart every similar entry that has a gesture, and the history then says who did. Nothing is asked of entries that only become similar later. NOTES.md says what's similar. Whether two spellings are one name or one number is only tested.
+- When a promise is made, it has to set apart every similar entry that has a gesture, and the history then says who did. NOTES.md says what's similar. Whether two spellings are one name or one number is only tested.
+- No gesture is honored once a similar entry's has been, unless a manager has set the two apart. The history says who did.
+- Closing an entry as the same party names another, less than a week away. While it's closed, that one is never closed as the same party or a mistake, so the results count it.
+- An entry keeps every date and table that it has had, and every entry that it has named. From that and the next line, it's proved that only reopening an entry that was closed as the same party can make two entries stop being similar.
 - Only a manager corrects a guest, who keeps every name and number that they've had. Entries are compared by all of those.
 - Each month's total is the sum of its promises, and is never over its budget.
 - Only an owner changes the menu or a budget, and never a past month's.
 - An entry that has a gesture can't be changed, and no guest, entry or line of history is removed.
-- Recording or correcting an entry, each step of its call or its promise, and correcting its guest all write their line of history. That no line is written without its step is only tested.
+- Recording or correcting an entry, each step of its call or its promise, and correcting its guest all write their line of history. An entry's correction saves what it said before in that line. That no line is written without its step is only tested.
 - No evening, honoring or visit is dated after today, or recorded in someone else's name.
 
 **Proved of the calendar and the budget,** which those rules share with the code:
@@ -40,9 +48,9 @@ The proofs take it that Stet's store works as documented, and that signing in fo
 - A month with no budget of its own has the latest earlier one, or else nothing.
 
 **Proved of today's mutations.** One that's added later needs claims of its own.
-- Recording an evening or a visit, and making, honoring or taking back a promise, are each accepted exactly when their rules allow it and any screen that they were sent from is up to date. A manager can always take a call that's waiting. That the other valid steps are accepted is only tested.
-- Making, honoring or taking back a promise changes no other promise.
-- A promise sets apart only entries that its manager confirmed, and an evening's page is sent just the entries that the rule counts as similar.
+- Recording an evening or a visit, closing a call, and making, freeing, honoring or taking back a promise, are each accepted exactly when their rules allow it and any menu or promise that was sent with them is up to date. So a held promise is never honored. A manager can always take a call that's waiting. That the other valid steps are accepted is only tested.
+- Making, freeing, honoring or taking back a promise changes no other promise.
+- A promise sets apart only entries that a manager confirmed. An evening's page is sent just the entries that the rule counts as similar, and Calls just the promises that are held. That the desk and an evening's page show a hold is only tested.
 
 **Proved of what the queries work out from the saved rows:**
 - An evening shows as won back exactly when its guest has a paid visit on a later day than its gesture, on which none of their gestures was honored. The day that's shown is the first of those.
@@ -50,18 +58,16 @@ The proofs take it that Stet's store works as documented, and that signing in fo
 
 **Proved of what a host is sent:**
 - The budgets and the menu make no difference to a host's replies, or refusals, from the queries in src/privacy.stet. Those are all that a host has on the book today.
-- An evening's page and a guest's page leave a host's copy of the phone number empty, and the evening's page does the same with the cost. Only those two, and a manager's correction, can take a number from a guest's row. The index that finds a guest by their number isn't sealed, so a new query could give numbers away through it.
-- That no other reply or refusal gives away a promise's cost or a number is only tested. For costs and former numbers, a scene is played twice with different secrets. That can't be done for a current number, since a host may look one up, so a test searches what their screens are sent. A host who tries numbers until one fits can find it (NOTES.md).
+- An evening's page and a guest's page leave a host's copy of the phone number empty, and the evening's page does the same with the cost. Only those two, and a manager's correction, can take a number from a guest's row. The index that finds a guest by their number is private to src/rows.stet, so a query elsewhere that walks it doesn't compile. test/planted_leak.py tries one.
+- That no other reply or refusal gives away a promise's cost or a number is only tested. A scene is played twice with different costs, numbers or former numbers, and a host tries every export in both. For a current number that leaves out recording an evening, which may confirm a guess.
 
 **Checked by the store on every save, and tested:** a guest is in the book once for each date, a number belongs to one guest at a time, and only a manager sets a colleague's name. That a foreign number is the same one with its leading 0 is only tested.
 
 **Only tested:** finding a guest's promise at the desk, inviting people and giving roles, which exports each role can use, people acting at once, lost replies, restarts, and everything on the screens. src/model.tests also plays long random shifts against a plain model of the book.
 
-The app can't know that two entries with different names, numbers and tables were one party, and it takes a manager's word that two similar ones weren't.
-
 ## Stet's parts
 It uses the starter's look, data_table, dialog, toasts, avatar and icons. It leaves these:
-- combobox, since the desk's search shows cards with their own buttons, and not options to pick.
+- combobox, since the desk's search shows cards with their own buttons, and not options to pick, and the entries that a closing can name are few enough for a plain select.
 - tabs, since the results' periods filter one screen.
 - menus, since no row has more than four buttons, and they're quicker to reach in the open.
 - relative_time, since waits are counted in the restaurant's days, which end at 5 a.m.
