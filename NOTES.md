@@ -3,32 +3,33 @@
 ## Open questions
 Each says what the app does until the owner decides otherwise.
 
-- **Which dates have to be less than a week apart, to close an entry as the same party?** The two that the entries have now. So one whose date was corrected far away is still similar to the other, but can't name it until the date is corrected back. The alternative is to accept any dates that they've had.
-- **Should reopening free a promise?** It does, with nobody confirming, if the promise was held only through the entry that's reopened. The two are then no longer similar.
-- **Should a story's old text be hidden from hosts?** It isn't, since the history shows every old value. So a correction can't remove a phone number that someone typed in a story.
+- **Should a held promise leave Calls once it has lapsed?** It doesn't, since lapsing changes no hold. It stays in the list and in the count beside Calls until it's freed or one of the promises is taken back.
+- **Which name does a renewed promise have, if its gesture has been renamed?** The one that the guest was promised. Only its cost comes from today's menu.
+- **Can a manager end a reminder that stopped being listed while they had it?** No. If its promise lapses, is honored or is held during the call, they can only add a note. If it's then freed, the reminder is still theirs.
 
 ## Rules that always hold
 Who may do what:
 - Nobody sees anything without an invitation.
-- A **host** records bad evenings, reads the book, adds notes, honors promises and records full-price visits. A host is never shown a cost, the budget, the results, or more than the last four digits of a saved phone number. One who guesses a whole number may learn whose it is, even a number that has been corrected, and their tries aren't limited.
-- A **manager** can also call guests, promise gestures, correct a guest's name or number, see the money and the results, and invite or disable hosts.
-- An **owner** can also set the budget, edit the menu of gestures and give out roles. Any owner can demote or disable another.
+- A **host** records bad evenings, reads the book, adds notes, honors promises that haven't lapsed and records full-price visits. A host is never sent a cost, the budget, the results, a story's old text, or more than the last four digits of a saved phone number. One who guesses a whole number may learn whose it is, even a number that has been corrected, and their tries aren't limited.
+- A **manager** can also call and remind guests, promise gestures, renew or honor lapsed ones, correct a guest's name or number, see the money and the results, and invite or disable hosts.
+- An **owner** can also set the budget and how long promises last, edit the menu of gestures and give out roles. Any owner can demote or disable another.
 
 The book:
 - A guest's evening is in the book only once, however their phone number is written, as long as a foreign one has its +.
-- Each bad evening gets one gesture. Nobody can replace it or add a second.
+- Each bad evening gets one gesture. Nobody can replace it or add a second, and lapsing, reminding and renewing never do.
 - An evening that's similar to one with a gesture gets its own only if the manager confirms, for each entry that's similar at that time, that it was another occasion. Its history then says who did.
 - No gesture is honored once a similar entry's has been, unless a manager has confirmed that they were different occasions.
 - No correction makes two entries stop being similar.
 - A party never drops out of the results because its entries were closed as one another.
 - Only the manager who has taken the call can promise a gesture for that evening.
 - A gesture is honored only once, whoever is on duty, and that's never undone.
-- A promise counts against the budget of the month in which it's made, at that day's cost, whenever it's honored.
+- No gesture is honored for a day after its last day, or for a day before its latest renewal.
+- A promise counts against exactly one month: the one in which it was made or last renewed, at that day's cost, whenever it's honored and even if it lapses.
 - A month's promises never add up to more than its budget.
 - A guest is won back only by a full-price visit on a later day than the one with the gesture. A day on which any gesture was honored for them is never a full-price visit.
 - Once an evening has a gesture, its entry can't be changed, so it can't be moved aside to make room for another.
 - Nothing is recorded for a day that hasn't come, or in someone else's name.
-- Each step of an entry, its call or its promise is written in its history, and so is a correction of its guest.
+- Each step of an entry, its call, its promise or its reminder is written in its history, and so is a correction of its guest.
 - No guest, no bad evening, and no line of its history, is ever removed.
 
 ## Other rules
@@ -36,17 +37,36 @@ Similar entries:
 - The book refuses a second entry for the same guest and date, going by each entry's current date alone.
 - Two entries are similar if they have the same date and table, the same date and name, or the same guest or number less than a week apart.
 - An entry is compared by every date that it has had, each with the tables that it had on that date, and by every name and number that its guest has had.
-- The line of history for an entry's correction shows the old value of whatever changed. An earlier release's corrections kept none.
-- Closing an entry as the same party names another, dated less than a week away, that isn't closed as the same party or a mistake. Each page links to the other.
+- The line of history for an entry's correction shows the old value of whatever changed, except that a host sees only that the story was changed. An earlier release's corrections kept none.
+- Closing an entry as the same party names another, less than a week away by the dates that the two have now, that isn't closed as the same party or a mistake. Each page links to the other.
 - While it's closed, whatever is similar to it is also similar to the named entry, which can't be closed in either of those two ways. After reopening, the two stay similar to each other for good.
 - An entry that an earlier release closed as the same party names none, and stays as it is.
 
 Held promises:
 - When two entries with gestures are similar, and no manager has set them apart, the later promise is held, however long ago they were saved. If that one has been honored, the other is held instead. Of two that were made at the very same time, the later entry's is the later.
-- A held promise can't be honored, and still counts against its month. The desk says to ask a manager, Calls lists it, and its page names the entries that hold it. Its stage is still Promised, and the count beside Calls leaves it out.
-- Any manager frees it by confirming, for all the entries that hold it at once, that each was another occasion. Its history says who did. Taking back the other promise frees it too.
+- A held promise can't be honored, and still counts against its month. The desk says to ask a manager, Calls lists it, and its page names the entries that hold it. A hold doesn't change its stage, or stop it from lapsing or being renewed.
+- Any manager frees it by confirming, for all the entries that hold it at once, that each was another occasion. Its history says who did. Taking back the other promise frees it too, and so does reopening an entry that it was held only through, with nobody confirming.
 - A confirmation is kept with the promise that it was given for, and goes if that's taken back.
 - No correction or closing is refused for causing a hold.
+
+Last days:
+- Promises last from 21 to 365 days, and 60 until an owner changes that. A promise's last day is that many days after it's made, and a later change of the setting doesn't move it.
+- A manager is shown a last day before giving it, whether by promising, renewing or reminding. If the day that would be saved is another, the step is refused. The desk and the evening's page show it to everyone.
+- A promise that an earlier release saved has no last day, and doesn't lapse, until its guest is reached with a reminder. It then gets one, counted from that day.
+- Once its last day is over, an unhonored promise is Lapsed, which writes no line of history. The desk shows it only in a search, and says to ask a manager. It's still its evening's one gesture.
+- Budget shows the count and cost of the promises that are neither honored nor lapsed, from every month, held or not. Results shows how many are lapsed, in all and for each gesture.
+
+Reminders:
+- Calls lists a promise under "To remind" from 14 days before its last day, soonest first, unless it's honored, held or lapsed. Those with no last day come after, oldest first, from 30 days after they were made.
+- A manager takes a listed reminder on the evening's page, or takes it over. Only whoever has it can put it back or end it.
+- "No answer" hides it until tomorrow. "Reached" ends the reminders for that last day. A promise that's given a new last day is reminded of again.
+- The count beside Calls adds up the calls that are waiting, the held promises, and the listed reminders that nobody has taken.
+
+Renewing:
+- Any manager can renew a lapsed promise, and no other, at the menu's cost today and with a last day counted from today. The history says who did, and until when.
+- Its old cost returns to the month that bore it before the new cost is counted against this month. It's refused, changing nothing, if the gesture is retired, if this month would go over its budget, or if what was shown has changed.
+- Lapsing and renewing change no hold or confirmation, nor which promise is the later, nor who may take it back.
+- A renewed promise counts once in the results, at its new cost. Its new month's list has it under the day of the renewal and the manager who renewed it.
 
 The rest:
 - The screens are in English, and amounts are in whole pesos.
@@ -63,9 +83,8 @@ The rest:
 - Changing or retiring a gesture on the menu doesn't change promises that were already made. The results list a renamed gesture under its new name.
 - A manager can take over another's call. No answer puts the call back in the queue.
 - A call can be closed with no gesture, and reopened. Entries closed as a duplicate or a mistake are left out of the results.
-- Until it's honored, a promise can be taken back by the manager who made it, or by an owner, whether or not it's held. Its cost returns to the month that it was made in, and the history keeps both steps.
-- Promises don't expire. One that's never used still counts against its month.
-- A gesture can be marked as honored on any day from its promise until today.
+- Until it's honored, a promise can be taken back by the manager who made it, or by an owner, even if it's held or lapsed. Its cost returns to the month that it counts against, and the history keeps both steps.
+- A gesture can be marked as honored for any day from its promise, or its latest renewal, until today or its last day, whichever comes first.
 - An entry can be corrected, and a full-price visit removed, by whoever recorded it or by a manager.
 - A guest has at most one full-price visit a day, and it's refused unless it's later than their first bad evening. If a gesture is then honored for the same day, the visit stays on their page but doesn't count.
 - A full-price visit counts for an earlier gesture even if the guest left unhappy again. The new bad evening is followed separately.
