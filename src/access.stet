@@ -37,7 +37,8 @@ pub fn permit(rank: Int, permission: Permission) {
 }
 
 // ## The book
-// Everyone who has been invited may read all of it, apart from phone numbers and costs.
+// Everyone who has been invited may read all of it, apart from phone numbers, costs and a
+// story's old text.
 
 pub fn evening(db: State, _user: User, id: Str) -> Evening {
   db.evenings.get(id) else fail calls.not_found("That evening isn't in the book.")
@@ -77,6 +78,9 @@ pub fn evenings_of(db: State, user: User, guest_id: Str) -> List<(Text, Evening)
   theirs = db.evenings.all_with_key(it => it.guest, guest_id).to_list()
   theirs.sorted_by(((_, evening)) => evening.complaint.day).reversed()
 }
+
+// A story may have been corrected to take a phone number out of it.
+pub fn may_read_old_stories(user: User) -> Bool { may(user.role, :call_guests) }
 
 // Whether this person may correct something that was recorded with `stamp`.
 pub fn may_amend(user_id: Str, rank: Int, stamp: Stamp) -> Bool {

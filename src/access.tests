@@ -1,7 +1,7 @@
 import calls { Edit, Seen }
 import test_tabs
 import server/access_test { Customer }
-import server/scenarios { anonymous, wait }
+import server/scenarios { Reply, anonymous, wait }
 import server/two_worlds
 import ./account { signed_in }
 import ./guests
@@ -10,7 +10,7 @@ import ./main { play }
 import ./menu
 import ./people { invited }
 import ./promises
-import ../share/complaints { Complaint, Problem }
+import ../share/complaints { Complaint, Problem, Story }
 import ../share/phones { Phone }
 import ./rows { Name }
 import ./evenings
@@ -232,4 +232,30 @@ test "a host can't tell a guest's number from another with the same last four di
     },
     except: ["POST /_calls/evenings/record"],
   )
+}
+
+// The secret story is in three corrections: as the new text, as one that stays, and as the old.
+test "a host can't tell what a story used to say" with scenarios {
+  set_time_limit(5m)
+  two_worlds.run(play, worlds => {
+    house = open_house()
+    id = house.record(day: date(2, 1))
+    first = copy house.summary(id).complaint
+    _ = worlds.secretly_either(
+      owner: house.mora,
+      outsiders: [copy house.hugo, anonymous()],
+      () => retell(house, id, first, "Ring her on 11 7654-5678"),
+      () => retell(house, id, first, "Ring her on 11 8765-5678"),
+    )
+    told = copy house.mora.send(Server.evenings.one(id)).summary.complaint
+    seated = Complaint { ..told, table_number: 9 }
+    _ = house.mora.send(Server.evenings.correct(id, Edit.of(told, seated)))
+    _ = retell(house, id, seated, "It was burnt.")
+    house.promise(id, "Wine")
+    try_writes(house, id)
+  })
+}
+
+fn retell(house: House, id: Str, was: Complaint, story: Story) -> Reply {
+  house.mora.post_call(Server.evenings.correct(id, Edit.of(was, Complaint { ..was, story })))
 }

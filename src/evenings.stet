@@ -3,7 +3,7 @@ import calls { Edit }
 import time { Date }
 import server/backend { Tx, User }
 import ../share/calendar { day_text }
-import ../share/complaints { Complaint, Story }
+import ../share/complaints { Complaint, Problem, Story, TableNumber }
 import ../share/phones { Phone }
 import ./access
 import ./account { name_of }
@@ -17,7 +17,23 @@ import ./similarity { are_similar }
 import ./state { State }
 import ./summaries { GuestName, Summary, summary }
 
-pub data HistoryLine { key id: Text, by: Text, at: Moment, event: Event }
+// A correction is sent as `:corrected`, with `old_values`. Its saved event has the story from both
+// before and after it, and either may have been replaced since.
+pub data HistoryLine {
+  key id: Text,
+  by: Text,
+  at: Moment,
+  event: Event,
+  old_values: List<OldValue>,
+}
+
+// What a correction replaced.
+pub type OldValue =
+  | day(Date)
+  | table_number(TableNumber?)
+  | problem(Problem)
+  | story(Story)
+  | hidden_story
 
 pub data EveningPage {
   summary: Summary,
@@ -39,6 +55,10 @@ export query one(user: User, db: State, id: Text) -> EveningPage {
     result.phone is none and result.cost is none
   }
 
+  claim if succeeds and user.role < Role.manager.rank() {
+    every line in result.history { not has_old_story(line) }
+  }
+
   claim if succeeds {
     every other_id: Text {
       (any found in result.lookalikes { found.summary.id == other_id })
@@ -52,7 +72,7 @@ export query one(user: User, db: State, id: Text) -> EveningPage {
     summary: summary(db, id, evening),
     phone: access.phone(db, user.role, evening.guest_id),
     cost: access.cost(db, user, id),
-    history: history_of(db, id),
+    history: history_of(db, user, id),
     lookalikes: lookalikes.find(db, id),
     held_by: holds.holders(db, id),
     same_party_as: evening.same_party_as().map(other_id => summaries.of(db, other_id)),
@@ -65,11 +85,31 @@ export query one(user: User, db: State, id: Text) -> EveningPage {
   }
 }
 
-fn history_of(db: State, evening_id: Str) -> List<HistoryLine> {
-  db.history.all().under(evening_id).map(row => {
-    (stamp, event) = (row.value().stamp, row.value().event)
-    HistoryLine { id: row.key().1, by: name_of(db, stamp.by), at: stamp.at, event }
+spec fn has_old_story(line: HistoryLine) -> Bool {
+  line.event is :corrected_from(_, _) or any value in line.old_values { value is :story(_) }
+}
+
+fn history_of(db: State, user: User, evening_id: Str) -> List<HistoryLine> {
+  db.history.all().under(evening_id).to_list().map((((_, id), line)) => {
+    (event, old_values) = match line.event {
+      :corrected_from(was, now) => (Event.corrected, replaced(user, was, now))
+      else => (line.event, List<OldValue>())
+    }
+
+    HistoryLine { id, by: name_of(db, line.stamp.by), at: line.stamp.at, event, old_values }
   })
+}
+
+fn replaced(user: User, was: Complaint, now: Complaint) -> List<OldValue> {
+  var values = List<OldValue>()
+  if was.day != now.day { values.push(:day(was.day)) }
+  if was.table_number != now.table_number { values.push(:table_number(was.table_number)) }
+  if was.problem != now.problem { values.push(:problem(was.problem)) }
+  if was.story != now.story {
+    values.push(if access.may_read_old_stories(user) { :story(was.story) } else { :hidden_story })
+  }
+
+  values
 }
 
 // Lets the form say, as a number is typed, that the book already knows it.

@@ -108,13 +108,37 @@ test "each correction's line shows the old value of what changed, and of nothing
     was = copy house.summary(id).complaint
     retold = Complaint { ..was, table_number: 7, story: "It was raw." }
     _ = house.hugo.send(Server.evenings.correct(id, Edit.of(was, retold)))
-    expect read(house.hugo.open_tab("/evenings/{id}"), ".history blockquote div") == [
+    expect read(house.mora.open_tab("/evenings/{id}"), ".history blockquote div") == [
       "The table was 7.",
       "The date was Feb 27, 2027.",
       "The table was 9.",
       "It had no table.",
       "It said: It was burnt.",
     ]
+  })
+}
+
+test "only managers and owners are sent a story's old text" with scenarios, test_tabs {
+  play(() => {
+    house = open_house()
+    id = house.record(
+      "Marta Pérez",
+      day: date(2, 27),
+      at_table: 7,
+      story: "Ring her on 11 4321-5678",
+    )
+    was = copy house.summary(id).complaint
+    retold = Complaint { ..was, table_number: 9, story: "It was burnt" }
+    _ = house.hugo.send(Server.evenings.correct(id, Edit.of(was, retold)))
+    for reader in [copy house.mora, copy house.owner] {
+      expect read(reader.open_tab("/evenings/{id}"), ".history blockquote div")
+        == ["The table was 7.", "It said: Ring her on 11 4321-5678"]
+    }
+
+    tab = house.hugo.open_tab("/evenings/{id}")
+    expect read(tab, ".history blockquote div") == ["The table was 7.", "The story was changed."]
+    for address in ["/", "/book", "/guests/{house.summary(id).guest.id}"] { tab.visit(address) }
+    expect not tab.received_text().contains("Ring her")
   })
 }
 

@@ -5,7 +5,7 @@ import test_tabs { BrowserTab, css }
 import time { Date, YearMonth }
 import server/scenarios { TestClient, checkpoint, move_clock }
 import ../share/calendar
-import ../share/complaints { Closing, Complaint, Problem, TableNumber }
+import ../share/complaints { Closing, Complaint, Problem, Story, TableNumber }
 import ../share/phones { Phone }
 import ./evenings
 import ./rows { Name }
@@ -59,13 +59,9 @@ pub fn House.record(
   day: Date? = none,
   at_table: TableNumber? = none,
   problem: Problem = :steak,
+  story: Story = "It was burnt.",
 ) -> Text {
-  complaint = Complaint {
-    day: day else today(),
-    table_number: at_table,
-    problem,
-    story: "It was burnt.",
-  }
+  complaint = Complaint { day: day else today(), table_number: at_table, problem, story }
 
   @hugo.send(Server.evenings.record(name, phone, complaint))
 }

@@ -106,7 +106,7 @@ fn add_each<K: store.SavedKey + Equal>(edit index: store.Index<K>, keys: [K]) {
   for key in keys { index.add(key) }
 }
 
-// Hosts read these, so none of them holds a cost.
+// Hosts read these, apart from the stories in a correction, so none of them holds a cost.
 pub type Event =
   | recorded
   | corrected  // Only earlier releases wrote this, and they didn't keep what the entry had said.

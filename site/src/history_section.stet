@@ -1,7 +1,6 @@
 // Who has done what about an evening.
 import locale
-import ../../share/complaints { Complaint }
-import ../../src/evenings { HistoryLine }
+import ../../src/evenings { HistoryLine, OldValue }
 import ../../src/rows { Event }
 import ./dates { house_time, short_day }
 
@@ -13,7 +12,7 @@ pub view HistorySection(evening_id: Text, lines: [HistoryLine]) {
         <li>
           <p><b>{line.by}</b>" {describe(line.event)}"</p>
           if line.event is :noted(note) { <blockquote class="story">{note}</blockquote> }
-          if line.event is :corrected_from(was, now) { <OldValues was={was} now={now}/> }
+          <OldValues values={line.old_values}/>
           <small class="muted">{house_time(line.at)}</small>
         </li>
       }
@@ -37,20 +36,20 @@ pub view HistorySection(evening_id: Text, lines: [HistoryLine]) {
   </aside>
 }
 
-view OldValues(was: Complaint, now: Complaint) {
+view OldValues(values: [OldValue]) {
+  if values.is_empty() { return }
+
   <blockquote>
-    if was.day != now.day { <div>"The date was {locale.date(was.day)}."</div> }
-    if was.table_number != now.table_number {
-      <div>
-        if was.table_number is some(number) {
-          "The table was {number}."
-        } else {
-          "It had no table."
-        }
-      </div>
+    for i, value in values key i {
+      match value {
+        :day(day) => <div>"The date was {locale.date(day)}."</div>
+        :table_number(some(number)) => <div>"The table was {number}."</div>
+        :table_number(none) => <div>"It had no table."</div>
+        :problem(problem) => <div>"The problem was “{problem.label}”."</div>
+        :story(story) => <div class="story">"It said: {story}"</div>
+        :hidden_story => <div>"The story was changed."</div>
+      }
     }
-    if was.problem != now.problem { <div>"The problem was “{was.problem.label}”."</div> }
-    if was.story != now.story { <div class="story">"It said: {was.story}"</div> }
   </blockquote>
 }
 
