@@ -16,13 +16,14 @@ import ./state { State }
 
 table lowest_role(permission: Permission) -> Role {
   :call_guests or :see_money or :invite_hosts => :manager
-  :set_budget or :give_roles                  => :owner
+  :set_budget or :set_lifetime or :give_roles => :owner
 }
 
 table refusal(permission: Permission) -> Str {
   :call_guests or :invite_hosts => "Only a manager can do that."
   :see_money                    => "Only managers and owners can see the money."
   :set_budget                   => "Only an owner can change the budget or the menu."
+  :set_lifetime                 => "Only an owner can change how long promises last."
   :give_roles                   => "Only an owner can give someone a role."
 }
 
@@ -31,6 +32,7 @@ pub fn may(rank: Int, permission: Permission) -> Bool { rank >= lowest_role(perm
 // A host has none of the permissions, and a manager can't raise their own budget or role.
 claim every permission: Permission { not may(Role.host.rank(), permission) }
 claim not may(Role.manager.rank(), :set_budget) and not may(Role.manager.rank(), :give_roles)
+claim not may(Role.manager.rank(), :set_lifetime)
 
 pub fn permit(rank: Int, permission: Permission) {
   if not may(rank, permission) { fail calls.forbidden(refusal(permission)) }

@@ -7,6 +7,7 @@ import ./account { signed_in }
 import ./guests
 import ./house { House, date, open_house }
 import ./main { play }
+import ./last_days
 import ./menu
 import ./people { invited }
 import ./promises
@@ -33,9 +34,9 @@ const not_for_hosts = """
   """
 
 const not_for_managers = """
-  /_calls/people/* /_calls/menu/* /_calls/budget/* except /_calls/people/list /_calls/people/invite
-  /_calls/people/withdraw /_calls/people/set_disabled /_calls/menu/list /_calls/budget/balance
-  /_calls/budget/charges
+  /_calls/people/* /_calls/menu/* /_calls/budget/* /_calls/last_days/* except /_calls/people/list
+  /_calls/people/invite /_calls/people/withdraw /_calls/people/set_disabled /_calls/menu/list
+  /_calls/budget/balance /_calls/budget/charges /_calls/last_days/setting
   """
 
 const not_for_leavers = """
@@ -98,10 +99,13 @@ fn try_writes(house: House, id: Str) {
     table_number: 9,
   })))
 
+  _ = host.post_call(Server.last_days.set(Edit.of(60, 30)))
   _ = host.post_call(Server.calling.put_back(id, true))
   _ = host.post_call(Server.calling.close(id, :apology))
   _ = host.post_call(Server.calling.reopen(id))
-  _ = host.post_call(Server.promises.make(id, Seen.of([]), house.gesture("Wine").id, []))
+  _ = host.post_call(
+    Server.promises.make(id, Seen.of([]), Seen.of(date(4, 30)), house.gesture("Wine").id, [])
+  )
   _ = host.post_call(Server.promises.free(id, [open_id]))
   _ = host.post_call(Server.promises.take_back(seen))
   _ = host.post_call(Server.promises.honor(seen, date(3, 1)))

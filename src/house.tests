@@ -15,6 +15,8 @@ import ./account { signed_in }
 import ./budget
 import ./calling
 import ./guests { Details }
+import ./last_days
+import ../share/lifetimes { Lifetime }
 import ./menu { MenuItem }
 import ./people { invited }
 import ./promises
@@ -42,6 +44,11 @@ pub fn open_house() -> House {
 pub fn House.set_budget(self, amount: Pesos, month: YearMonth? = none) {
   balance = @owner.send(Server.budget.balance(month))
   _ = @owner.send(Server.budget.set(balance.month, Edit.of(balance.budget, amount)))
+}
+
+pub fn House.set_lifetime(self, days: Lifetime) {
+  was = @owner.send(Server.last_days.setting()).lifetime
+  _ = @owner.send(Server.last_days.set(Edit.of(was, days)))
 }
 
 pub fn House.gesture(self, name: Str) -> MenuItem {
@@ -99,6 +106,7 @@ pub fn House.promising(self, id: Str, gesture: Str, set_apart: List<Text> = []) 
   Server.promises.make(
     id,
     Seen.of(@owner.send(Server.menu.list())),
+    Seen.of(@owner.send(Server.last_days.setting()).last_day),
     @gesture(gesture).id,
     set_apart,
   )
@@ -109,6 +117,15 @@ pub fn House.promise(self, id: Str, gesture: Str) {
   @take_call(@mora, id)
   @mora.send(@promising(id, gesture))
 }
+
+// Has Mora promise Marta Pérez the wine, for her evening of 27 February, and returns its id.
+pub fn House.promise_wine(self) -> Text {
+  id = @record("Marta Pérez", day: date(2, 27))
+  @promise(id, "Wine")
+  id
+}
+
+pub fn House.last_day(self, id: Str) -> Date? { @summary(id).gesture?.last_day }
 
 pub fn House.honor(self, id: Str, day: Date? = none) {
   @hugo.send(Server.promises.honor(Seen.of(@summary(id)), day else today()))

@@ -1,13 +1,14 @@
 // Promising a gesture, freeing it, honoring it, and taking back a slip. The store's rules would all
 // hold if every call were refused, so each mutation claims exactly when it's accepted.
 import calls { Seen }
-import time { Date }
+import time { Date, days_between }
 import server/backend { Tx, User }
 import ../share/calendar { day_text }
 import ../share/money { Pesos, pesos }
 import ./access
 import ./evenings
 import ./holds
+import ./last_days
 import ./lookalikes
 import ./menu { MenuItem }
 import ./roles { Role }
@@ -27,6 +28,7 @@ export mutation make(
   edit tx: Tx,
   id: Text,
   offers: Seen<List<MenuItem>>,
+  last_day: Seen<Date>,
   gesture_id: Text,
   set_apart: List<Text>,
 ) {
@@ -35,10 +37,12 @@ export mutation make(
       and lookalikes.are_confirmed(old db, id, set_apart)
       and user.role >= Role.manager.rank()
       and offers.value == menu.items(old db, user)
+      and days_between(calendar.day_of(old tx.now), last_day.value) == (old db).lifetime
       and can_afford(old db, gesture_id, old tx.now))
   claim if succeeds {
     db.promises.row(id) is some(saved)
       and saved.gesture_id == gesture_id
+      and saved.last_day == last_day.value
       and every other_id in saved.set_apart { set_apart.has(other_id) }
   }
 
@@ -50,6 +54,7 @@ export mutation make(
     menu.items(db, user),
     "The owner has just changed the menu. Look at it again.",
   )
+  last_days.check_shown(last_day, last_days.from_today(db, calendar.day_of(tx.now)))
   gesture = access.gesture(db, tx.role, gesture_id)
   if not gesture.is_offered { fail calls.invalid("“{gesture.name}” is no longer offered.") }
 
@@ -62,6 +67,7 @@ export mutation make(
     month,
     made: state.stamp(tx),
     set_apart: confirmed,
+    last_day: last_day.value,
   })
 
   if not confirmed.is_empty() { db.log(edit tx, id, :set_apart) }

@@ -142,6 +142,7 @@ pub data Promise {
   honored: Honor? = none,
   // the similar evenings that its manager confirmed were other occasions
   set_apart: List<Text> = [],
+  last_day: Date? = none,  // An earlier release's promises have none.
 }
 
 pub data Honor { day: Date, recorded: Stamp }

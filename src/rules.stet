@@ -25,6 +25,10 @@ pub fn menu_set_by_owners(before: State, after: State, tx: Tx) -> Bool {
   after.gestures.all_changes(before.gestures, (_, _, _) => is_owner(tx))
 }
 
+pub fn lifetime_set_by_owners(before: State, after: State, tx: Tx) -> Bool {
+  after.lifetime == before.lifetime or is_owner(tx)
+}
+
 // ## The book
 
 pub fn guests_corrected_by_managers(before: State, after: State, tx: Tx) -> Bool {
@@ -162,6 +166,17 @@ pub fn promises_start_right(before: State, after: State, tx: Tx) -> Bool {
       and promise.month == calendar.month_of(tx.now)
       and promise.honored is none
   })
+}
+
+pub fn promises_start_with_last_day(before: State, after: State, tx: Tx) -> Bool {
+  after.promises.all_changes(before.promises, (_, was, now) => {
+    (none, some(promise)) = (was, now) else return true
+    lasts_from_today(before, promise, tx)
+  })
+}
+
+fn lasts_from_today(db: State, promise: Promise, tx: Tx) -> Bool {
+  promise.last_day is some(last) and time.days_between(calendar.day_of(tx.now), last) == db.lifetime
 }
 
 pub fn similar_evenings_are_confirmed(before: State, after: State) -> Bool {

@@ -4,6 +4,7 @@ import time { Date, YearMonth }
 import server/members
 import server/saved_state
 import server/store
+import ../share/lifetimes { Lifetime }
 import ../share/money { Pesos }
 import ./roles { Role }
 import ./rows {
@@ -23,6 +24,7 @@ pub type State {
   pub promises: store.Table<Text, Promise> = store.Table(),  // by evening id
   pub months: store.Table<YearMonth, Month> = store.Table(),
   pub visits: store.Table<(Text, Date), Visit> = store.Table(),  // by guest id and day
+  pub lifetime: Lifetime = 60,
 }
 
 pub State is store.Tables
@@ -57,6 +59,7 @@ pub State is saved_state.Stored {
       promises: _,
       months: _,
       visits: _,
+      lifetime: _,
     } = after
 
     tx.guard_rule(
@@ -69,6 +72,12 @@ pub State is saved_state.Stored {
       rules.menu_set_by_owners(before, after, tx),
     )
     proved require kept_menu
+
+    kept_lifetime = tx.keeps_rule(
+      "only an owner can change how long promises last",
+      rules.lifetime_set_by_owners(before, after, tx),
+    )
+    proved require kept_lifetime
 
     kept_guests = tx.keeps_rule(
       "only a manager can correct a guest",
@@ -123,6 +132,12 @@ pub State is saved_state.Stored {
       rules.promises_start_right(before, after, tx),
     )
     proved require kept_promising
+
+    kept_first_term = tx.keeps_rule(
+      "a new promise lasts as long as the owner has set",
+      rules.promises_start_with_last_day(before, after, tx),
+    )
+    proved require kept_first_term
 
     kept_confirming = tx.keeps_rule(
       "a promise sets apart each similar evening that has a gesture",

@@ -14,6 +14,10 @@ fn march(day: Int) -> Date { Date.of(2027, 3, day) else panic("March has no such
 // Every change here is made on the 10th of March.
 fn now() -> Moment { march(10).start_of_day() + 23h }
 
+fn in_days(count: Int) -> Date {
+  march(10).plus_days(count) else panic("that's in the calendar")
+}
+
 fn signed(by: Str) -> Stamp { Stamp { by, at: now() } }
 
 fn evening(day: Int, by: Str = "hugo", call: Call = :waiting) -> Evening {
@@ -34,7 +38,14 @@ fn sealed(phone: Phone, former_phones: List<Phone> = []) -> Private<Contact> {
 
 fn dessert(by: Str = "mora") -> Promise {
   month = march(1).year_month()
-  Promise { gesture_id: "dessert", name: "Dessert", cost: 10, month, made: signed(by) }
+  Promise {
+    gesture_id: "dessert",
+    name: "Dessert",
+    cost: 10,
+    month,
+    made: signed(by),
+    last_day: in_days(60),
+  }
 }
 
 fn honored(by: Str, day: Int = 10) -> Promise {
@@ -114,6 +125,12 @@ test "only an owner can change the menu" {
   wine = Gesture { name: "Wine", cost: 30 }
   expect verdict("olga", db => db.gestures.put("wine", wine)) is none
   expect verdict("mora", db => db.gestures.put("wine", wine)) == rule
+}
+
+test "only an owner can change how long promises last" {
+  rule = "only an owner can change how long promises last"
+  expect verdict("olga", db => { db.lifetime = 21 }) is none
+  expect verdict("mora", db => { db.lifetime = 21 }) == rule
 }
 
 test "only a manager can correct a guest" {
@@ -315,6 +332,12 @@ test "a promise is made at the menu's cost, from this month's budget" {
   )
 
   expect saving("mora", "calling", wrong) == rule
+}
+
+test "a new promise lasts as long as the owner has set" {
+  rule = "a new promise lasts as long as the owner has set"
+  last_day = each(none, some(in_days(59)), some(in_days(61)))
+  expect saving("mora", "calling", Promise { ..dessert(), last_day }) == rule
 }
 
 // Beto has had a gesture for his evening, and now Mora promises one for Marta's, of 1 March at

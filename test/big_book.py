@@ -48,13 +48,15 @@ def fill_book():
     call("budget/set", month=f"{today:%Y-%m}", change={"was": 0, "now": EVENINGS * COST})
     call("menu/add", name="Flan", cost=COST)
     menu = call("menu/list")
+    last_day = call("last_days/setting")["last_day"]
+    terms = {"offers": menu, "last_day": last_day, "gesture_id": menu[0]["id"], "set_apart": []}
     for n in range(EVENINGS):
         day = today - datetime.timedelta(days=n % 360)
         complaint = {"day": str(day), "problem": "slow", "story": "An hour for the asado. " * 10}
         id = call("evenings/record", name=f"Guest {n}", phone=f"4000-{n:04}", complaint=complaint)
         if n % 2 == 0:
             call("calling/take_call", seen=call("evenings/one", id=id)["summary"])
-            call("promises/make", id=id, offers=menu, gesture_id=menu[0]["id"], set_apart=[])
+            call("promises/make", id=id, **terms)
 
 
 def timed(export, **arguments):

@@ -6,9 +6,11 @@ import ../../share/calendar { month_text }
 import ../../share/money { pesos }
 import ../../src/account
 import ../../src/budget { Balance }
+import ../../src/last_days
 import ../../src/menu
 import ./layout { Shell }
 import ./ledger_section { LedgerSection }
+import ./lifetime_section { LifetimeSection }
 import ./menu_section { MenuSection }
 import ./parts { Bar, FormButtons, FormDialog, PesosField }
 
@@ -17,6 +19,7 @@ view BudgetScreen(month: YearMonth? = none) at "/budget" in Shell {
   live balance = await Server.budget.balance(month)
   live charges = await Server.budget.charges(month)
   live items = await Server.menu.list()
+  live setting = await Server.last_days.setting()
   var is_setting = false
 
   <title>"Budget"</title>
@@ -47,6 +50,7 @@ view BudgetScreen(month: YearMonth? = none) at "/budget" in Shell {
   </div>
   <LedgerSection charges={@charges}/>
   <MenuSection items={@items} may_edit={@me.may.has(:set_budget)}/>
+  <LifetimeSection lifetime={@setting.lifetime} may_edit={@me.may.has(:set_lifetime)}/>
   if @is_setting {
     <BudgetDialog balance={@balance} on.close={@is_setting = false}/>
   }

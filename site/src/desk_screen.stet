@@ -5,7 +5,7 @@ import locale
 import ../../src/account
 import ../../src/desk { Shelf }
 import ../../src/summaries { GuestName, Summary }
-import ./dates { short_day }
+import ./dates { last_day_text, short_day }
 import ./first_steps { FirstSteps }
 import ./honor_dialog { HonorButton, HonorDialog }
 import ./layout { Shell }
@@ -112,6 +112,9 @@ view Ticket(summary: Summary, children: view()) {
           "Promised by {gesture.promised_by} on {short_day(gesture.promised_on)}"
         }
       </p>
+      if gesture.honored_on is none {
+        <p class="muted last-day">{last_day_text(gesture.last_day)}</p>
+      }
     }
     <p class="muted">"{summary.complaint.problem.label}, {short_day(summary.complaint.day)}"</p>
     <div class="row">children()</div>

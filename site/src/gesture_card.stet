@@ -6,7 +6,7 @@ import ../../src/evenings { EveningPage }
 import ../../src/lookalikes { Lookalike }
 import ../../src/promises
 import ../../src/summaries { PromisedGesture, Summary }
-import ./dates { short_day }
+import ./dates { last_day_text, short_day }
 import ./honor_dialog { HonorButton }
 import ./lookalike_notice { LookalikeNotice, SetApartBoxes }
 import ./visit_dialog { VisitButton, VisitDialog }
@@ -24,6 +24,7 @@ pub view GestureCard(page: EveningPage, gesture: PromisedGesture, on.honor) {
         if page.cost is some(cost) { ", at a cost of {pesos(cost)}" }
       </p>
     </hgroup>
+    <p class="last-day">{last_day_text(gesture.last_day)}</p>
     <div class="row">
       if not @holders.is_empty() {
         <span class="badge warning">
