@@ -66,6 +66,7 @@ h2 { font: 600 1.4rem / 1.25 var(--font-heading) }
 
 /* An evening */
 .badge.promised { background: light-dark(#eee3f5, #3a2847); color: light-dark(#59307a, #dcc2f0) }
+.badge.lapsed { background: light-dark(#f3e4d4, #43301c); color: light-dark(#6b4216, #ecc9a0) }
 .badge.honored { background: light-dark(#dde9f6, #1d3247); color: light-dark(#1d4670, #b5d3f2) }
 .main-and-side { display: grid; gap: 2rem; align-items: start }
 .story { white-space: pre-wrap; overflow-wrap: anywhere }

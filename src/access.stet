@@ -1,7 +1,7 @@
 // Who may see and do what. Queries and mutations get their rows from these functions, and don't
 // test the user themselves. A `rank` is `user.role` in a query, and `tx.role` in a mutation.
 import calls
-import time { YearMonth }
+import time { Date, YearMonth }
 import server/backend { Tx, User }
 import server/private_rows
 import ../share/calendar { day_text }
@@ -140,9 +140,15 @@ pub fn own_call(db: State, user: User, tx: Tx, id: Str) -> Evening {
 
 // ## Promises
 
-// Whoever is on duty may honor a promise, but only one of them.
-pub fn promise_to_honor(db: State, _user: User, id: Str) -> Promise {
-  claim succeeds == (db.promises.row(id) is some(saved) and saved.honored is none)
+// Whoever is on duty may honor a promise, but only one of them, and only a manager once it's
+// lapsed.
+pub fn may_honor(rank: Int, promise: Promise, today: Date) -> Bool {
+  promise.honored is none and (may(rank, :call_guests) or not promise.is_lapsed(today))
+}
+
+pub fn promise_to_honor(db: State, tx: Tx, id: Str) -> Promise {
+  claim succeeds
+    == (db.promises.row(id) is some(saved) and may_honor(tx.role, saved, calendar.day_of(tx.now)))
 
   promise = db.promises.get(id)
     else fail calls.invalid("There's no promise for this evening now. Ask a manager.")
@@ -151,6 +157,10 @@ pub fn promise_to_honor(db: State, _user: User, id: Str) -> Promise {
     fail calls.invalid(
       "“{promise.name}” was already honored on {day}, by {host}. Don't give it again."
     )
+  }
+
+  if not may_honor(tx.role, promise, calendar.day_of(tx.now)) {
+    fail calls.invalid("“{promise.name}” has lapsed. Ask a manager.")
   }
 
   promise

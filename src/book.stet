@@ -2,7 +2,8 @@
 import calls
 import text_search
 import extra/data_table { Query, ServerPage }
-import server/backend { User }
+import server/backend { Now, User }
+import ../share/calendar
 import ./desk
 import ./state { State }
 import ./summaries { Summary }
@@ -11,13 +12,13 @@ import ./summaries { Summary }
 // come to about 200 bytes.
 const max_choices_size = 2_000
 
-export query page(user: User, db: State, query: Query) -> ServerPage<Summary> {
+export query page(user: User, db: State, now: Now, query: Query) -> ServerPage<Summary> {
   if query.filter.size + query.sort.size > max_choices_size {
     fail calls.invalid("That's more filters than the book has.")
   }
 
   (stages, problems) = (query.filter_values("stage"), query.filter_values("problem"))
-  var found = desk.matching(db, user, query.search)
+  var found = desk.matching(db, user, query.search, calendar.day_of(now))
   found.retain(it => stages.is_empty() or stages.has(it.stage.name))
   found.retain(it => problems.is_empty() or problems.has(it.complaint.problem.name))
 

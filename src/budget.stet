@@ -37,7 +37,7 @@ pub Charge is fields.Fields
 // The promises that make up a month's total.
 export query charges(user: User, db: State, now: Now, month: YearMonth?) -> List<Charge> {
   access.promises_in(db, user, month else calendar.month_of(now)).map(((id, promise)) => {
-    summary = summaries.summary(db, id, access.evening(db, user, id))
+    summary = summaries.summary(db, id, access.evening(db, user, id), calendar.day_of(now))
     Charge {
       evening_id: id,
       guest: summary.guest.name,

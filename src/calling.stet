@@ -18,16 +18,17 @@ pub data QueuedCall { summary: Summary, is_mine: Bool, days_waiting: Int, unansw
 
 // Whoever has waited longest comes first.
 export query queue(user: User, db: State, now: Now) -> List<QueuedCall> {
+  today = calendar.day_of(now)
   access.open_calls(db, user).map(((id, evening)) => QueuedCall {
-    summary: summary(db, id, evening),
+    summary: summary(db, id, evening, today),
     is_mine: access.has_call(user.id, evening),
-    days_waiting: time.days_between(evening.complaint.day, calendar.day_of(now)),
+    days_waiting: time.days_between(evening.complaint.day, today),
     unanswered: db.history.all().under(id).values().count(line => line.event is :no_answer),
   })
 }
 
 // The promises that are on hold, in the order that their evenings were recorded.
-export query held(user: User, db: State) -> List<Summary> {
+export query held(user: User, db: State, now: Now) -> List<Summary> {
   claim if succeeds {
     every id: Text {
       (any listed in result { listed.id == id }) == not holds.is_free(db, id)
@@ -35,7 +36,8 @@ export query held(user: User, db: State) -> List<Summary> {
   }
 
   access.permit(user.role, :call_guests)
-  db.promises.all().keys().filter(id => holds.is_held(db, id)).map(id => summaries.of(db, id))
+  ids = db.promises.all().keys().filter(id => holds.is_held(db, id))
+  ids.map(id => summaries.of(db, id, calendar.day_of(now)))
 }
 
 export query waiting_count(user: User, db: State) -> Int {
@@ -58,7 +60,7 @@ export mutation take_call(user: User, edit db: State, edit tx: Tx, seen: Seen<Su
   evening = access.evening_to_call(db, user, tx, id)
   if access.has_call(tx.user_id, evening) { return }
   if evening.call is :closed(_) { fail calls.invalid("This call has been closed.") }
-  current = summary(db, id, evening)
+  current = summary(db, id, evening, calendar.day_of(tx.now))
   if current.caller is some(caller) {
     seen.check_unchanged(current, "{caller} has just taken this call.")
   }
@@ -73,13 +75,13 @@ export mutation put_back(user: User, edit db: State, edit tx: Tx, id: Text, was_
 }
 
 // The entries that this one could be closed as the same party as, the nearest in date first.
-export query possible_parties(user: User, db: State, id: Text) -> List<Summary> {
+export query possible_parties(user: User, db: State, now: Now, id: Text) -> List<Summary> {
   access.permit(user.role, :call_guests)
   evening = access.evening(db, user, id)
   found = lookalikes.nearby(db, evening).filter_map(other_id => {
     other = try db.evenings.get(other_id)
     if parties.objection(id, evening, other_id, other) is not none { return none }
-    summary(db, other_id, other)
+    summary(db, other_id, other, calendar.day_of(now))
   })
 
   found.sorted_by(it => time.days_between(evening.complaint.day, it.complaint.day).abs())

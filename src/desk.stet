@@ -11,25 +11,31 @@ import ./summaries { GuestName, Summary }
 // The newest of the evenings that match, and how many match in all.
 pub data Shelf { newest: List<Summary>, total: Int }
 
-// `others` is only filled by a search, so that a host can tell a guest that nothing is owed.
+// `lapsed` and `others` are only filled by a search, so that a host has an answer for any guest.
 // `held` has the ids of those in `promised.newest` that can't be honored for now.
-pub data Desk { today: Date, promised: Shelf, held: List<Text>, honored: Shelf, others: Shelf }
+pub data Desk {
+  today: Date,
+  promised: Shelf,
+  held: List<Text>,
+  lapsed: Shelf,
+  honored: Shelf,
+  others: Shelf,
+}
 
 const shelf_size = 12
 
 export query look_up(user: User, db: State, now: Now, search: Text) -> Desk {
-  found = matching(db, user, search)
+  today = calendar.day_of(now)
+  found = matching(db, user, search, today)
   is_searching = not search.is_blank()
   promised = shelf(found, it => it.stage is :promised)
   Desk {
-    today: calendar.day_of(now),
+    today,
     held: promised.newest.map(it => copy it.id).filter(id => holds.is_held(db, id)),
     promised,
+    lapsed: shelf(found, it => is_searching and it.stage is :lapsed),
     honored: shelf(found, it => it.stage is :honored),
-    others: shelf(
-      found,
-      it => is_searching and it.stage is not :promised and it.stage is not :honored,
-    ),
+    others: shelf(found, it => is_searching and it.stage is not :promised | :lapsed | :honored),
   }
 }
 
@@ -42,13 +48,13 @@ fn shelf(found: [Summary], belongs: fn(Summary) -> Bool) -> Shelf {
 
 // Finds evenings by any words of the guest's name, by their whole number or by its last four
 // digits. The newest come first.
-pub fn matching(db: State, user: User, search: Str) -> List<Summary> {
+pub fn matching(db: State, user: User, search: Str, today: Date) -> List<Summary> {
   by_number = access.guest_id_for(db, user, search)
   words = Set.of(words_of(search))  // so that repeating a word adds no work
   access.evenings(db, user).filter_map(((id, evening)) => {
     guest = summaries.guest_name(db, evening.guest_id)
     is_match = guest.id == by_number or has_words(guest, words)
-    if is_match { summaries.summary(db, id, evening) } else { none }
+    if is_match { summaries.summary(db, id, evening, today) } else { none }
   })
 }
 

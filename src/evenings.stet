@@ -1,7 +1,7 @@
 // Recording a bad evening, reading it, and adding to it.
 import calls { Edit }
 import time { Date }
-import server/backend { Tx, User }
+import server/backend { Now, Tx, User }
 import ../share/calendar { day_text }
 import ../share/complaints { Complaint, Problem, Story, TableNumber }
 import ../share/phones { Phone }
@@ -47,10 +47,11 @@ pub data EveningPage {
   may_correct: Bool,
   may_call: Bool,
   has_call: Bool,
+  may_honor: Bool,  // once no hold is in the way
   may_take_back: Bool,
 }
 
-export query one(user: User, db: State, id: Text) -> EveningPage {
+export query one(user: User, db: State, now: Now, id: Text) -> EveningPage {
   claim if succeeds and user.role < Role.manager.rank() {
     result.phone is none and result.cost is none
   }
@@ -68,18 +69,20 @@ export query one(user: User, db: State, id: Text) -> EveningPage {
 
   evening = access.evening(db, user, id)
   may_call = access.may(user.role, :call_guests)
+  today = calendar.day_of(now)
   EveningPage {
-    summary: summary(db, id, evening),
+    summary: summary(db, id, evening, today),
     phone: access.phone(db, user.role, evening.guest_id),
     cost: access.cost(db, user, id),
     history: history_of(db, user, id),
-    lookalikes: lookalikes.find(db, id),
+    lookalikes: lookalikes.find(db, id, today),
     held_by: holds.holders(db, id),
-    same_party_as: evening.same_party_as().map(other_id => summaries.of(db, other_id)),
-    closed_into: parties.closed_into(db, id).map(other_id => summaries.of(db, other_id)),
+    same_party_as: evening.same_party_as().map(other_id => summaries.of(db, other_id, today)),
+    closed_into: parties.closed_into(db, id).map(other_id => summaries.of(db, other_id, today)),
     may_correct: access.may_amend(user.id, user.role, evening.recorded) and not db.promises.has(id),
     may_call,
     has_call: may_call and access.has_call(user.id, evening),
+    may_honor: db.promises.get(id) is some(promise) and access.may_honor(user.role, promise, today),
     may_take_back: db.promises.get(id) is some(promise)
       and access.may_take_back(user.id, user.role, promise),
   }

@@ -1,6 +1,7 @@
 // One guest's page: their bad evenings, their visits, and how to reach them.
 import calls { Edit }
-import server/backend { Tx, User }
+import server/backend { Now, Tx, User }
+import ../share/calendar
 import ../share/phones { Phone }
 import ./access
 import ./numbers
@@ -21,14 +22,15 @@ pub data GuestPage {
   visits: List<ListedVisit>,
 }
 
-export query one(user: User, db: State, id: Text) -> GuestPage {
+export query one(user: User, db: State, now: Now, id: Text) -> GuestPage {
   claim if succeeds and user.role < Role.manager.rank() { result.details is none }
 
-  name = access.guest(db, user, id).name
+  (name, today) = (access.guest(db, user, id).name, calendar.day_of(now))
   GuestPage {
     guest: summaries.guest_name(db, id),
     details: access.phone(db, user.role, id).map(phone => Details { name, phone }),
-    evenings: access.evenings_of(db, user, id).map(((key, evening)) => summary(db, key, evening)),
+    evenings: access.evenings_of(db, user, id)
+      .map(((key, evening)) => summary(db, key, evening, today)),
     visits: visits.list(db, user, id),
   }
 }

@@ -127,9 +127,11 @@ pub fn House.promise_wine(self) -> Text {
 
 pub fn House.last_day(self, id: Str) -> Date? { @summary(id).gesture?.last_day }
 
-pub fn House.honor(self, id: Str, day: Date? = none) {
-  @hugo.send(Server.promises.honor(Seen.of(@summary(id)), day else today()))
+pub fn House.honoring(self, id: Str, day: Date) -> ExportCall<()> {
+  Server.promises.honor(Seen.of(@summary(id)), day)
 }
+
+pub fn House.honor(self, id: Str, day: Date? = none) { @hugo.send(@honoring(id, day else today())) }
 
 // Has Hugo record a full-price visit by this evening's guest.
 pub fn House.visit(self, id: Str, day: Date, bill: Pesos? = none) {

@@ -2,6 +2,7 @@ import test_tabs
 import server/scenarios { move_clock, wait }
 import ./house { date, open_house, read, says, shows }
 import ./main { play }
+import ./promises
 
 test "a promise lasts 60 days, which the manager sees first and a host sees after"
     with scenarios, test_tabs {
@@ -69,5 +70,78 @@ test "a promise is refused if the day has turned since its last day was shown" w
     as_shown = house.promising(id, "Wine")
     move_clock(23h)
     expect house.mora.send(as_shown) fails e and says(e, "would now be 1 May 2027")
+  })
+}
+
+// ## Lapsing
+
+test "a promise lapses at five on the morning after its last day" with scenarios, test_tabs {
+  play(() => {
+    var house = open_house()
+    id = house.promise_wine()
+    house.skip_to(date(4, 30))
+    move_clock(22h + 58m)
+    desk = house.hugo.open_tab("/")
+    desk.click("Honor Marta Pérez's gesture")
+    wait(1m)
+    expect house.summary(id).stage is :promised
+    wait(1m)
+    expect house.summary(id).stage is :lapsed and house.promised_in(3) == 30_000
+
+    desk.click("Mark it honored")
+    expect shows(desk, "“Wine” has lapsed. Ask a manager.")
+    desk.click("Cancel")
+    wait(1m)
+    expect read(desk, "h3").is_empty() and shows(desk, "No guest is owed anything.")
+    desk.type("Find a guest", "marta")
+    wait(1s)
+    expect read(desk, "h3, .last-day, .ticket .badge, .ticket button")
+      == ["Marta Pérez", "Last day: Apr 30, 2027", "Lapsed. Ask a manager."]
+    expect not shows(desk, "Nobody in the book")
+    desk.visit("/evenings/{id}")
+    expect read(desk, "#gesture .badge, #gesture button") == ["Lapsed. Ask a manager."]
+    desk.visit("/book?filter=stage:lapsed")
+    expect read(desk, "tbody .badge") == ["Lapsed"]
+  })
+}
+
+test "only a manager honors a lapsed promise, and only for a day up to its last"
+    with scenarios, test_tabs {
+  play(() => {
+    var house = open_house()
+    id = house.promise_wine()
+    house.skip_to(date(5, 1))
+    for day in [date(3, 1), date(4, 30), date(5, 1)] {
+      expect house.honor(id, day: day) fails e and says(e, "Ask a manager")
+    }
+
+    tab = house.mateo.open_tab("/evenings/{id}")
+    tab.click("Honor Marta Pérez's gesture")
+    expect tab.value("Day of the visit") == "" and shows(tab, "only if it was served by Apr 30")
+    tab.type("Day of the visit", "2027-05-01")
+    tab.click("Mark it honored")
+    expect read(tab, ".field-error") == ["Its last day was 30 April 2027."]
+    tab.type("Day of the visit", "2027-04-30")
+    tab.click("Mark it honored")
+    expect house.summary(id).stage is :honored
+  })
+}
+
+test "a lapsed promise is still its evening's one gesture, until it's taken back" with scenarios {
+  play(() => {
+    var house = open_house()
+    id = house.promise_wine()
+    house.skip_to(date(5, 1))
+    for manager in [copy house.mora, copy house.mateo, copy house.owner] {
+      expect house.take_call(manager, id) fails e and says(e, "an evening gets one gesture")
+      expect manager.send(house.promising(id, "Dessert")) fails e and says(e, "gets one gesture")
+    }
+
+    again = house.record("Marta Pérez", day: date(2, 28))
+    expect house.promise(again, "Dessert") fails e and says(e, "Confirm that it isn't")
+    taking_back = Server.promises.take_back(Seen.of(house.summary(id)))
+    expect house.mateo.send(taking_back) fails e and says(e, "Only the manager who made")
+    house.mora.send(taking_back)
+    expect house.promised_in(3) == 0
   })
 }

@@ -26,7 +26,7 @@ pub data Lookalike { summary: Summary, likeness: Likeness }
 const days_apart = 6
 
 // What a manager is shown, and so can confirm, is just what the rule on promises asks about.
-pub fn find(db: State, id: Str) -> List<Lookalike> {
+pub fn find(db: State, id: Str, today: Date) -> List<Lookalike> {
   claim every other_id: Text {
     (any found in result { found.summary.id == other_id })
       == (other_id != id and are_similar(db, id, other_id))
@@ -35,7 +35,7 @@ pub fn find(db: State, id: Str) -> List<Lookalike> {
   found =
     candidates(db, id).filter(other_id => other_id != id and compare(db, id, other_id) is not none)
   found.map(other_id => Lookalike {
-    summary: summaries.of(db, other_id),
+    summary: summaries.of(db, other_id, today),
     likeness: compare(db, id, other_id) else panic("it was just found similar"),
   })
 }

@@ -25,7 +25,7 @@ pub fn Returns.won_back_on(self, honored: Date) -> Date? {
   @paid_days.filter(day => @counts(day, honored)).min()
 }
 
-pub fn stage_of(call: Call, promise: Promise?, returns: Returns) -> Stage {
+pub fn stage_of(call: Call, promise: Promise?, returns: Returns, today: Date) -> Stage {
   claim (result is :won_back)
     == (promise?.honored is some(honor)
       and any day in returns.paid_days { day > honor.day and not returns.gesture_days.has(day) })
@@ -35,11 +35,15 @@ pub fn stage_of(call: Call, promise: Promise?, returns: Returns) -> Stage {
     result is not :won_back
   }
 
-  // No host is offered a gesture that has been used, and no manager a call that has its gesture.
-  claim (result is :promised) == (promise is some(made) and made.honored is none)
+  // No host is offered a gesture that has been used or has lapsed, and no manager a call that has
+  // its gesture.
+  claim (result is :promised | :lapsed) == (promise is some(made) and made.honored is none)
+  claim (result is :lapsed)
+    == (promise?.honored is none and promise?.last_day is some(last) and today > last)
   claim if promise is not none { result is not :to_call and result is not :calling }
 
   if promise is some(made) {
+    if made.is_lapsed(today) { return :lapsed }
     honor = made.honored else return :promised
     return if returns.won_back_on(honor.day) is none { :honored } else { :won_back }
   }

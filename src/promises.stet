@@ -130,19 +130,22 @@ export mutation honor(user: User, edit db: State, edit tx: Tx, seen: Seen<Summar
       and saved.honored is none
       and holds.is_free(old db, seen.value.id)
       and calendar.day_of(saved.made.at) <= day <= calendar.day_of(old tx.now)
-      and summaries.is_current(old db, seen.value))
+      and (if saved.last_day is some(last) {
+        day <= last and (calendar.day_of(old tx.now) <= last or old tx.role >= Role.manager.rank())
+      })
+      and summaries.is_current(old db, seen.value, calendar.day_of(old tx.now)))
   claim if succeeds { db.promises.row(seen.value.id)?.honored?.day == day }
   claim if succeeds { db.promises.differs_only_at(old db.promises, seen.value.id) }
 
   id = seen.value.id
-  promise = access.promise_to_honor(db, user, id)
+  promise = access.promise_to_honor(db, tx, id)
   if holds.is_held(db, id) {
     fail calls.invalid(
       "“{promise.name}” is on hold, since this evening may have another gesture. Ask a manager."
     )
   }
 
-  current = summary(db, id, access.evening(db, user, id))
+  current = summary(db, id, access.evening(db, user, id), calendar.day_of(tx.now))
   seen.check_unchanged(
     current,
     "This promise has changed, and it's now “{promise.name}” for {current.guest.name}. Cancel, and open it again.",
@@ -151,6 +154,10 @@ export mutation honor(user: User, edit db: State, edit tx: Tx, seen: Seen<Summar
   promised_on = calendar.day_of(promise.made.at)
   if day < promised_on {
     fail calls.invalid("It was only promised on {day_text(promised_on)}.", field: "day")
+  }
+
+  if promise.last_day is some(last) and day > last {
+    fail calls.invalid("Its last day was {day_text(last)}.", field: "day")
   }
 
   db.promises.put(id, Promise { ..promise, honored: Honor { day, recorded: state.stamp(tx) } })
@@ -164,13 +171,13 @@ export mutation take_back(user: User, edit db: State, edit tx: Tx, seen: Seen<Su
       and saved.honored is none
       and (old tx.role >= Role.owner.rank()
         or (old tx.role >= Role.manager.rank() and saved.made.by == old tx.user_id))
-      and summaries.is_current(old db, seen.value))
+      and summaries.is_current(old db, seen.value, calendar.day_of(old tx.now)))
   claim if succeeds { db.promises.row(seen.value.id) is none }
   claim if succeeds { db.promises.differs_only_at(old db.promises, seen.value.id) }
 
   id = seen.value.id
   promise = access.promise_to_take_back(db, tx, id)
-  seen.check_unchanged(summary(db, id, access.evening(db, user, id)))
+  seen.check_unchanged(summary(db, id, access.evening(db, user, id), calendar.day_of(tx.now)))
   month = db.months.get(promise.month) else panic("a promise's month has a row")
   db.months.put(promise.month, Month { ..month, promised: month.promised - promise.cost })
   db.promises.remove(id)

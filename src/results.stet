@@ -55,8 +55,9 @@ export query report(user: User, db: State, now: Now, period: Period) -> Report {
   }
 
   access.permit(user.role, :see_money)
-  since = period.first_day(calendar.day_of(now))
-  cases = cases_since(db, user, since)
+  today = calendar.day_of(now)
+  since = period.first_day(today)
+  cases = cases_since(db, user, since, today)
   wins = cases.filter(it => it.summary.stage is :won_back)
   Report {
     since,
@@ -69,7 +70,7 @@ export query report(user: User, db: State, now: Now, period: Period) -> Report {
   }
 }
 
-fn cases_since(db: State, user: User, since: Date?) -> List<Case> {
+fn cases_since(db: State, user: User, since: Date?, today: Date) -> List<Case> {
   claim ids_of(result) == covered(db, since) and are_from(db, result)
 
   rows = access.evenings_as_recorded(db, user).filter(((_, evening)) => {
@@ -78,7 +79,7 @@ fn cases_since(db: State, user: User, since: Date?) -> List<Case> {
   })
 
   rows.map(((id, evening)) => Case {
-    summary: summaries.summary(db, id, evening),
+    summary: summaries.summary(db, id, evening, today),
     promise: db.promises.get(id),
   })
 }

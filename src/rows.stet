@@ -145,6 +145,11 @@ pub data Promise {
   last_day: Date? = none,  // An earlier release's promises have none.
 }
 
+// Lapsing is never saved, so that it needs nobody to do anything.
+pub fn Promise.is_lapsed(self, today: Date) -> Bool {
+  @honored is none and @last_day is some(last) and last < today
+}
+
 pub data Honor { day: Date, recorded: Stamp }
 
 pub data Month { budget: Pesos, promised: Pesos } where promised <= budget

@@ -215,6 +215,19 @@ fn sets_more_apart(previous: Promise, promise: Promise) -> Bool {
     and previous.set_apart.all(id => promise.set_apart.has(id))
 }
 
+pub fn lapsed_promises_honored_by_managers(before: State, after: State, tx: Tx) -> Bool {
+  after.promises.all_changes(before.promises, (_, was, now) => {
+    was?.is_lapsed(calendar.day_of(tx.now)) != true or now?.honored is none or is_manager(tx)
+  })
+}
+
+pub fn gestures_are_honored_in_time(before: State, after: State) -> Bool {
+  after.promises.all_changes(before.promises, (_, _, now) => {
+    day = now?.honored?.day else return true
+    day <= (now?.last_day else day)
+  })
+}
+
 // This is the harm itself, and doesn't go by which promise is held.
 pub fn second_gestures_are_confirmed(before: State, after: State) -> Bool {
   after.promises.all_changes(before.promises, (id, was, now) => {

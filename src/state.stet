@@ -157,6 +157,12 @@ pub State is saved_state.Stored {
     )
     proved require kept_one_gesture
 
+    kept_lapsing = tx.keeps_rule(
+      "only a manager honors a lapsed promise",
+      rules.lapsed_promises_honored_by_managers(before, after, tx),
+    )
+    proved require kept_lapsing
+
     kept_one_occasion = tx.keeps_rule(
       "no gesture is honored after a similar entry's, unless they've been set apart",
       rules.second_gestures_are_confirmed(before, after),
@@ -224,6 +230,12 @@ pub State is saved_state.Stored {
     )
     kept_totals = checks.keeps_rule("a month's total is the sum of its promises", totals_add_up)
     proved require kept_totals
+
+    kept_in_time = checks.keeps_rule(
+      "no gesture is honored for a day after its last",
+      rules.gestures_are_honored_in_time(before, after),
+    )
+    proved require kept_in_time
 
     kept_references = checks.keeps_rule(
       "every evening has a guest, whose number is sealed for the managers",

@@ -447,6 +447,37 @@ test "only a manager frees a promise, which changes nothing else of it, and the 
     == "the history says who set a similar evening apart"
 }
 
+// Mora promised this in February, and its last day was the 9th of March.
+fn lapsed() -> Promise {
+  made = Stamp { by: "mora", at: now() - 24h * 22 }
+  Promise { ..dessert(), month: YearMonth { year: 2027, month: 2 }, made, last_day: march(9) }
+}
+
+// This person changes a promise from `was` to `promise`, and writes `event` in its history.
+fn editing(user_id: Str, was: Promise, promise: Promise, event: Event) -> Text? {
+  var before = sample()
+  before.months.put(lapsed().month, Month { budget: 100, promised: 0 })
+  force_promise(edit before, "promised", was)
+  verdict_on(before, user_id, db => force_promise(edit db, "promised", promise), lines: [
+    ("promised", event),
+  ])
+}
+
+fn honoring(user_id: Str, was: Promise, day: Int) -> Text? {
+  promise = Promise { ..was, honored: honored(user_id, day: day).honored }
+  editing(user_id, was, promise, :honored(march(day)))
+}
+
+test "only a manager honors a lapsed promise" {
+  expect honoring("mateo", lapsed(), 9) is none
+  expect honoring("hugo", lapsed(), 9) == "only a manager honors a lapsed promise"
+  expect honoring("hugo", Promise { ..lapsed(), last_day: each(none, some(march(10))) }, 10) is none
+}
+
+test "no gesture is honored for a day after its last" {
+  expect honoring("olga", lapsed(), 10) == "no gesture is honored for a day after its last"
+}
+
 test "of two promises that were made at the very same time, just one is held" {
   var db = sample()
   force_promise(edit db, "honored", dessert())

@@ -33,9 +33,11 @@ pub data PromisedGesture {
   won_back_on: Date?,
 }
 
-pub fn summary(db: State, id: Str, evening: Evening) -> Summary {
+pub fn summary(db: State, id: Str, evening: Evening, today: Date) -> Summary {
   proved require db.evenings.row(id) == evening
   claim result.id == id and result.guest.id == evening.guest_id
+  claim (result.stage is :lapsed) == has_lapsed(db, id, today)
+  claim result.gesture?.last_day == db.promises.row(id)?.last_day
   claim (result.stage is :won_back) == won_back.after(db, id)
   claim if result.gesture?.won_back_on is some(first) {
     won_back.by_visit(db, id, evening.guest_id, first)
@@ -53,7 +55,7 @@ pub fn summary(db: State, id: Str, evening: Evening) -> Summary {
     id,
     guest: guest_name(db, evening.guest_id),
     complaint: evening.complaint,
-    stage: progress.stage_of(evening.call, promise, returns),
+    stage: progress.stage_of(evening.call, promise, returns, today),
     caller: if evening.call is :taken(stamp) { name_of(db, stamp.by) } else { none },
     closing: if evening.call is :closed(closing) { closing } else { none },
     gesture: promise.map(made => promised_gesture(db, made, returns)),
@@ -61,15 +63,23 @@ pub fn summary(db: State, id: Str, evening: Evening) -> Summary {
 }
 
 // This is for an id that the book itself gave.
-pub fn of(db: State, id: Str) -> Summary {
+pub fn of(db: State, id: Str, today: Date) -> Summary {
   claim result.id == id
 
-  summary(db, id, db.evenings.get(id) else panic("an evening is never removed"))
+  summary(db, id, db.evenings.get(id) else panic("an evening is never removed"), today)
+}
+
+// Whether this evening has a promise that's still unhonored now that its last day is over.
+pub spec fn has_lapsed(db: State, id: Str, today: Date) -> Bool {
+  db.promises.row(id) is some(promise)
+    and promise.honored is none
+    and promise.last_day is some(last)
+    and today > last
 }
 
 // Whether a screen that shows this is up to date.
-pub spec fn is_current(db: State, shown: Summary) -> Bool {
-  db.evenings.row(shown.id) is some(evening) and shown == summary(db, shown.id, evening)
+pub spec fn is_current(db: State, shown: Summary, today: Date) -> Bool {
+  db.evenings.row(shown.id) is some(evening) and shown == summary(db, shown.id, evening, today)
 }
 
 pub fn guest_name(db: State, id: Str) -> GuestName {

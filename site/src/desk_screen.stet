@@ -39,7 +39,7 @@ view DeskScreen() at "/" in Shell {
     data-never-store=""
     value={edit @search}
   />
-  if @shown.promised.total + @shown.honored.total + @shown.others.total == 0 {
+  if @shown.promised.total + @shown.lapsed.total + @shown.honored.total + @shown.others.total == 0 {
     <p class="empty">
       if @search.is_blank() {
         "No guest is owed anything. Promises appear here as managers make them."
@@ -59,6 +59,9 @@ view DeskScreen() at "/" in Shell {
         <HonorButton summary={summary} on.click={@honoring = summary}/>
       }
     }
+  </ShelfOf>
+  <ShelfOf id="lapsed" title="Past their last day" shelf={@shown.lapsed}>
+    view footer(_) { <span class="badge lapsed">"Lapsed. Ask a manager."</span> }
   </ShelfOf>
   <ShelfOf id="honored" title="Had their gesture, not back since" shelf={@shown.honored}>
     view footer(summary) {

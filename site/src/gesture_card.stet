@@ -30,8 +30,10 @@ pub view GestureCard(page: EveningPage, gesture: PromisedGesture, on.honor) {
         <span class="badge warning">
           if page.may_call { "On hold" } else { "On hold. Ask a manager." }
         </span>
-      } else if gesture.honored_on is none {
+      } else if page.may_honor {
         <HonorButton class="primary" summary={page.summary} on.click={on.honor()}/>
+      } else if page.summary.stage is :lapsed {
+        <span class="badge lapsed">"Lapsed. Ask a manager."</span>
       } else if gesture.won_back_on is some(day) {
         <p class="success">"They came back on {short_day(day)} and paid in full."</p>
       } else {

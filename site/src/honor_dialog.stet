@@ -5,6 +5,7 @@ import widgets/toasts
 import ../../share/calendar
 import ../../src/promises
 import ../../src/summaries { Summary }
+import ./dates { short_day }
 import ./layout { Field }
 import ./parts { FormButtons, FormDialog }
 
@@ -33,9 +34,20 @@ pub view HonorDialog(summary: Summary, on.close) {
       // The focus starts here, so that a phone doesn't open its date picker.
       <p class="gesture" tabindex="-1" autofocus>{gesture.name}</p>
       <p>
-        "Mark it before you serve it. A gesture is honored only once, and this can't be undone."
+        if summary.stage is :lapsed and gesture.last_day is some(last) {
+          "It has lapsed, so mark it only if it was served by {short_day(last)}."
+        } else {
+          "Mark it before you serve it."
+        }
+        " A gesture is honored only once, and this can't be undone."
       </p>
-      <Field label="Day of the visit" name="day" type="date" value={@today} required/>
+      <Field
+        label="Day of the visit"
+        name="day"
+        type="date"
+        value={if summary.stage is :lapsed { none } else { @today }}
+        required
+      />
       <FormButtons submit="Mark it honored" on.cancel={on.close()}/>
     </form>
   </FormDialog>
