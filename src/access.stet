@@ -220,9 +220,13 @@ pub fn month(db: State, rank: Int, wanted: YearMonth) -> Month {
   db.month(wanted)
 }
 
-pub fn promises_in(db: State, user: User, wanted: YearMonth) -> List<(Text, Promise)> {
+pub fn promises(db: State, user: User) -> List<(Text, Promise)> {
   permit(user.role, :see_money)
-  db.promises.all().to_list().filter(((_, promise)) => promise.month == wanted)
+  db.promises.all().to_list()
+}
+
+pub fn promises_in(db: State, user: User, wanted: YearMonth) -> List<(Text, Promise)> {
+  promises(db, user).filter(((_, promise)) => promise.month == wanted)
 }
 
 pub fn cost(db: State, user: User, evening_id: Str) -> Pesos? {

@@ -36,7 +36,7 @@ const not_for_hosts = """
 const not_for_managers = """
   /_calls/people/* /_calls/menu/* /_calls/budget/* /_calls/last_days/* except /_calls/people/list
   /_calls/people/invite /_calls/people/withdraw /_calls/people/set_disabled /_calls/menu/list
-  /_calls/budget/balance /_calls/budget/charges /_calls/last_days/setting
+  /_calls/budget/balance /_calls/budget/charges /_calls/budget/owed /_calls/last_days/setting
   """
 
 const not_for_leavers = """

@@ -8,7 +8,7 @@ import ../share/money { Pesos, pesos }
 import ../share/stages { Stage }
 import ./access
 import ./account { name_of }
-import ./rows { Month }
+import ./rows { Month, Promise }
 import ./state { State }
 import ./summaries
 
@@ -20,6 +20,27 @@ export query balance(user: User, db: State, now: Now, month: YearMonth?) -> Bala
   Month { budget, promised } = access.month(db, user.role, shown)
   may_set = access.may(user.role, :set_budget) and is_open(shown, now)
   Balance { month: shown, budget, promised, left: budget - promised, may_set }
+}
+
+pub data Owed { count: Int, cost: Int }
+
+// The promises that a guest could still come in for, whichever month paid for them.
+export query owed(user: User, db: State, now: Now) -> Owed {
+  spec standing =
+    db.promises.entries().filter(((_, promise)) => stands(promise, calendar.day_of(now)))
+  claim if succeeds {
+    result.count == standing.size and result.cost == standing.sum(((_, promise)) => promise.cost)
+  }
+
+  today = calendar.day_of(now)
+  open = access.promises(db, user)
+    .filter(((_, promise)) => { promise.honored is none and not promise.is_lapsed(today) })
+
+  Owed { count: open.size, cost: open.sum(((_, promise)) => Int(promise.cost)) }
+}
+
+spec fn stands(promise: Promise, today: Date) -> Bool {
+  promise.honored is none and if promise.last_day is some(last) { today <= last }
 }
 
 pub data Charge {

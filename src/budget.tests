@@ -74,3 +74,21 @@ test "each month lists the promises that it paid for, whenever they're honored"
     expect tab.attribute(css(".bar span"), "style")?.contains("80%") == true
   })
 }
+
+test "what's owed is every promise that's neither honored nor lapsed, whatever its month"
+    with scenarios, test_tabs {
+  play(() => {
+    var house = open_house()
+    expect read(house.mora.open_tab("/budget"), "#owed b") == ["0 promises, at $ 0"]
+    house.promise(house.record("Ana", "4000-0001"), "Wine")
+    house.skip_to(date(3, 2))
+    house.promise(house.record("Beto", "4000-0002"), "Dinner")
+    house.skip_to(date(5, 1))
+    (cora, dani) = (house.record("Cora", "4000-0003"), house.record("Dani", "4000-0004"))
+    for id in [cora, dani] { house.promise(id, "Dessert") }
+    house.honor(cora)
+    for address in ["/budget", "/budget?month=2027-02"] {
+      expect read(house.mora.open_tab(address), "#owed b") == ["2 promises, at $ 80.000"]
+    }
+  })
+}

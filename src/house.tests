@@ -20,6 +20,7 @@ import ../share/lifetimes { Lifetime }
 import ./menu { MenuItem }
 import ./people { invited }
 import ./promises
+import ./results { Tally }
 import ./visits
 
 // Mora and Mateo are managers, and Hugo is a host.
@@ -141,6 +142,14 @@ pub fn House.visit(self, id: Str, day: Date, bill: Pesos? = none) {
 pub fn House.promised_in(self, month: Int) -> Int {
   @owner.send(Server.budget.balance(date(month, 1).year_month())).promised
 }
+
+// The count and the cost.
+pub fn House.owed(self) -> (Int, Int) {
+  owed = @mora.send(Server.budget.owed())
+  (owed.count, owed.cost)
+}
+
+pub fn House.all_time(self) -> Tally { @mora.send(Server.results.report(:ever)).total }
 
 // Moves the clock to the same hour of a later day. Everyone signs in again, as sessions expire.
 pub fn House.skip_to(edit self, day: Date) {

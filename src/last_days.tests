@@ -84,9 +84,10 @@ test "a promise lapses at five on the morning after its last day" with scenarios
     desk = house.hugo.open_tab("/")
     desk.click("Honor Marta Pérez's gesture")
     wait(1m)
-    expect house.summary(id).stage is :promised
+    expect house.summary(id).stage is :promised and house.owed() == (1, 30_000)
     wait(1m)
     expect house.summary(id).stage is :lapsed and house.promised_in(3) == 30_000
+    expect house.owed() == (0, 0) and (house.all_time().promised, house.all_time().lapsed) == (1, 1)
 
     desk.click("Mark it honored")
     expect shows(desk, "“Wine” has lapsed. Ask a manager.")
@@ -123,7 +124,7 @@ test "only a manager honors a lapsed promise, and only for a day up to its last"
     expect read(tab, ".field-error") == ["Its last day was 30 April 2027."]
     tab.type("Day of the visit", "2027-04-30")
     tab.click("Mark it honored")
-    expect house.summary(id).stage is :honored
+    expect house.summary(id).stage is :honored and house.all_time().lapsed == 0
   })
 }
 

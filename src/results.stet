@@ -11,8 +11,15 @@ import ./state { State }
 import ./summaries { Summary }
 import ./won_back
 
-// Each count includes those after it. `spent` is the cost of the gestures that were honored.
-pub data Tally { evenings: Int, promised: Int, honored: Int, won_back: Int, spent: Int }
+// Of those promised, some are honored and some are lapsed. `spent` is the cost of those honored.
+pub data Tally {
+  evenings: Int,
+  promised: Int,
+  lapsed: Int,
+  honored: Int,
+  won_back: Int,
+  spent: Int,
+}
 
 pub data GestureTally { key id: Text, name: Text, tally: Tally }
 pub data ProblemTally { problem: Problem, tally: Tally }
@@ -44,9 +51,12 @@ pub data Report {
 data Case { summary: Summary, promise: Promise? }
 
 export query report(user: User, db: State, now: Now, period: Period) -> Report {
-  claim if succeeds { is_tally(db, covered(db, result.since), result.total) }
   claim if succeeds {
-    are_by_gesture(db, covered(db, result.since), result.gestures)
+    is_tally(db, covered(db, result.since), calendar.day_of(now), result.total)
+  }
+
+  claim if succeeds {
+    are_by_gesture(db, covered(db, result.since), calendar.day_of(now), result.gestures)
   }
 
   claim if succeeds { are_takings(db, covered(db, result.since), result.takings) }
@@ -61,11 +71,11 @@ export query report(user: User, db: State, now: Now, period: Period) -> Report {
   wins = cases.filter(it => it.summary.stage is :won_back)
   Report {
     since,
-    total: tally(db, cases),
+    total: tally(db, cases, today),
     guests_won_back: Set.of(wins.map(it => it.summary.guest.id)).size,
     takings: takings(db, cases),
-    gestures: by_gesture(db, user, cases),
-    problems: by_problem(db, cases),
+    gestures: by_gesture(db, user, cases, today),
+    problems: by_problem(db, cases, today),
     outcomes: outcomes(db, cases),
   }
 }
@@ -84,13 +94,14 @@ fn cases_since(db: State, user: User, since: Date?, today: Date) -> List<Case> {
   })
 }
 
-fn tally(db: State, cases: [Case]) -> Tally {
+fn tally(db: State, cases: [Case], today: Date) -> Tally {
   proved require are_from(db, cases)
-  claim is_tally(db, ids_of(cases), result)
+  claim is_tally(db, ids_of(cases), today, result)
 
   Tally {
     evenings: cases.size,
     promised: cases.count(it => it.promise is not none),
+    lapsed: cases.count(it => it.promise is some(made) and made.is_lapsed(today)),
     honored: cases.count(it => it.promise?.honored is not none),
     won_back: cases.count(it => it.summary.stage is :won_back),
     spent: cases.sum(it => if it.promise is some(made) and made.honored is not none {
@@ -102,14 +113,14 @@ fn tally(db: State, cases: [Case]) -> Tally {
 }
 
 // A gesture that has been renamed goes by its new name.
-fn by_gesture(db: State, user: User, cases: [Case]) -> List<GestureTally> {
+fn by_gesture(db: State, user: User, cases: [Case], today: Date) -> List<GestureTally> {
   proved require are_from(db, cases)
-  claim if succeeds { are_by_gesture(db, ids_of(cases), result) }
+  claim if succeeds { are_by_gesture(db, ids_of(cases), today, result) }
 
   tallies = access.menu(db, user).map(((id, gesture)) => GestureTally {
     id,
     name: gesture.name,
-    tally: tally(db, with_gesture(db, cases, id)),
+    tally: tally(db, with_gesture(db, cases, id), today),
   })
 
   tallies.filter(it => it.tally.promised > 0)
@@ -123,12 +134,12 @@ fn with_gesture(db: State, cases: [Case], gesture_id: Str) -> List<Case> {
 }
 
 // The commonest come first.
-fn by_problem(db: State, cases: [Case]) -> List<ProblemTally> {
+fn by_problem(db: State, cases: [Case], today: Date) -> List<ProblemTally> {
   proved require are_from(db, cases)
 
   tallies = Problem.all.map(problem => ProblemTally {
     problem,
-    tally: tally(db, cases.filter(it => it.summary.complaint.problem == problem)),
+    tally: tally(db, cases.filter(it => it.summary.complaint.problem == problem), today),
   })
 
   tallies.filter(it => it.tally.evenings > 0).sorted_by(it => -it.tally.evenings)
@@ -215,9 +226,10 @@ spec fn covered(db: State, since: Date?) -> [Text] {
   rows.map(row => row.0)
 }
 
-spec fn is_tally(db: State, ids: [Text], figures: Tally) -> Bool {
+spec fn is_tally(db: State, ids: [Text], today: Date, figures: Tally) -> Bool {
   figures.evenings == ids.size
     and figures.promised == ids.count(id => db.promises.row(id) is not none)
+    and figures.lapsed == ids.count(id => summaries.has_lapsed(db, id, today))
     and figures.honored == ids.count(id => db.promises.row(id)?.honored is not none)
     and figures.won_back == ids.count(id => won_back.after(db, id))
     and figures.spent == ids.sum(id => spent_on(db, id))
@@ -235,8 +247,8 @@ spec fn given(db: State, ids: [Text], gesture_id: Str) -> [Text] {
   ids.filter(id => db.promises.row(id)?.gesture_id == gesture_id)
 }
 
-spec fn are_by_gesture(db: State, ids: [Text], rows: [GestureTally]) -> Bool {
-  (every row in rows { is_tally(db, given(db, ids, row.id), row.tally) })
+spec fn are_by_gesture(db: State, ids: [Text], today: Date, rows: [GestureTally]) -> Bool {
+  (every row in rows { is_tally(db, given(db, ids, row.id), today, row.tally) })
     and every (gesture_id, _) in db.gestures.entries() {
       given(db, ids, gesture_id).is_empty() or any row in rows { row.id == gesture_id }
     }

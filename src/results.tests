@@ -63,10 +63,10 @@ test "the results count returns at full price, and each bill once" with scenario
     expect read(tab, "#problems .bar-row > span, #problems small, #problems b")
       == ["Slow service", "1 won back", "4", "Steak not as ordered", "2 won back", "2"]
 
-    expect read(tab, "#gestures tbody tr > *").chunks(6).map(row => row.join(" | ")) == [
-      "Dessert | 2 | 2 | 2 | 100% | $ 10.000",
-      "Wine | 2 | 2 | 1 | 50% | $ 60.000",
-      "Dinner | 1 | 0 | 0 | — | —",
+    expect read(tab, "#gestures tbody tr > *").chunks(7).map(row => row.join(" | ")) == [
+      "Dessert | 2 | 0 | 2 | 2 | 100% | $ 10.000",
+      "Wine | 2 | 0 | 2 | 1 | 50% | $ 60.000",
+      "Dinner | 1 | 0 | 0 | 0 | — | —",
     ]
 
     expect read(tab, "#outcomes tbody tr > *").chunks(4).map(row => row.join(" | ")) == [
@@ -75,6 +75,21 @@ test "the results count returns at full price, and each bill once" with scenario
       "Beto | Wine | Mar 8, 2027 | Not yet",
       "Ana | Wine | Mar 5, 2027 | Mar 13, 2027, 8 days later",
     ]
+  })
+}
+
+test "the results count the lapsed promises, in all and for each gesture"
+    with scenarios, test_tabs {
+  play(() => {
+    var house = busy_spring()
+    house.promise(house.record("Gala", "4000-0007"), "Wine")
+    house.skip_to(date(4, 21))
+    house.promise(house.record("Hilda", "4000-0008"), "Wine")
+    house.skip_to(date(6, 20))
+    tab = house.owner.open_tab("/results")
+    expect read(tab, "#funnel .bar-row:nth-of-type(2) > :is(small, b)") == ["2 lapsed", "7"]
+    expect read(tab, "#gestures tbody tr > *").chunks(7).map(row => row[..4].join(" | "))
+      == ["Dessert | 2 | 0 | 2", "Wine | 4 | 1 | 2", "Dinner | 1 | 1 | 0"]
   })
 }
 
@@ -105,7 +120,7 @@ test "a gesture keeps its results, at its old cost, when it's renamed and repric
     _ = house.owner.send(Server.menu.update(wine.id, Edit.of(wine.terms, malbec)))
     gestures = house.owner.send(Server.results.report(:ever)).gestures
     expect gestures.first_where(it => it.name == "Malbec")?.tally
-      == Tally { evenings: 2, promised: 2, honored: 2, won_back: 1, spent: 60_000 }
+      == Tally { evenings: 2, promised: 2, lapsed: 0, honored: 2, won_back: 1, spent: 60_000 }
   })
 }
 
@@ -117,7 +132,7 @@ test "both of the results' tables call a renamed gesture by its new name"
     malbec = Terms { ..wine.terms, name: "Malbec" }
     _ = house.owner.send(Server.menu.update(wine.id, Edit.of(wine.terms, malbec)))
     tab = house.owner.open_tab("/results")
-    expect read(tab, "#gestures tbody tr > *").chunks(6).map(row => copy row[0])
+    expect read(tab, "#gestures tbody tr > *").chunks(7).map(row => copy row[0])
       == ["Dessert", "Malbec", "Dinner"]
     expect read(tab, "#outcomes tbody tr > *").chunks(4).map(row => copy row[1])
       == ["Dessert", "Dessert", "Malbec", "Malbec"]

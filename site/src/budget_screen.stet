@@ -5,7 +5,7 @@ import time { YearMonth }
 import ../../share/calendar { month_text }
 import ../../share/money { pesos }
 import ../../src/account
-import ../../src/budget { Balance }
+import ../../src/budget { Balance, Owed }
 import ../../src/last_days
 import ../../src/menu
 import ./layout { Shell }
@@ -18,6 +18,7 @@ view BudgetScreen(month: YearMonth? = none) at "/budget" in Shell {
   live me = await Server.account.me()
   live balance = await Server.budget.balance(month)
   live charges = await Server.budget.charges(month)
+  live owed = await Server.budget.owed()
   live items = await Server.menu.list()
   live setting = await Server.last_days.setting()
   var is_setting = false
@@ -48,12 +49,23 @@ view BudgetScreen(month: YearMonth? = none) at "/budget" in Shell {
     </dl>
     <Bar part={@balance.promised} whole={@balance.budget}/>
   </div>
+  <OwedSection owed={@owed}/>
   <LedgerSection charges={@charges}/>
   <MenuSection items={@items} may_edit={@me.may.has(:set_budget)}/>
   <LifetimeSection lifetime={@setting.lifetime} may_edit={@me.may.has(:set_lifetime)}/>
   if @is_setting {
     <BudgetDialog balance={@balance} on.close={@is_setting = false}/>
   }
+}
+
+view OwedSection(owed: Owed) {
+  <section id="owed">
+    <h2>"What we owe"</h2>
+    <p>
+      <b>"{owed.count.with_noun("promise", "promises")}, at {pesos(owed.cost)}"</b>
+      ". That's all that is neither honored nor lapsed today, from any month."
+    </p>
+  </section>
 }
 
 view MonthLink(label: Str, month: YearMonth?, children: view()) {

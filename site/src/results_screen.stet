@@ -85,7 +85,12 @@ view Funnel(total: Tally) {
   <section id="funnel">
     <h2>"From apology to return"</h2>
     <BarRow label="Bad evenings" count={total.evenings} out_of={total.evenings}/>
-    <BarRow label="Promised a gesture" count={total.promised} out_of={total.evenings}/>
+    <BarRow
+      label="Promised a gesture"
+      count={total.promised}
+      out_of={total.evenings}
+      note="{total.lapsed} lapsed"
+    />
     <BarRow label="Came back for it" count={total.honored} out_of={total.evenings}/>
     <BarRow label="Came again at full price" count={total.won_back} out_of={total.evenings}/>
   </section>

@@ -12,6 +12,7 @@ pub data GestureRow {
   id: Text,
   name: Text,
   promised: Int,
+  lapsed: Int,
   honored: Int,
   won_back: Int,
   rate: Int?,
@@ -26,6 +27,7 @@ fn row_for(gesture: GestureTally) -> GestureRow {
     id: gesture.id,
     name: gesture.name,
     promised: tally.promised,
+    lapsed: tally.lapsed,
     honored: tally.honored,
     won_back: tally.won_back,
     rate: if tally.honored > 0 { percent(tally.won_back, tally.honored) } else { none },
@@ -37,6 +39,7 @@ pub view GestureTable(gestures: [GestureTally]) {
   live columns = [
     data_table.column("name", "Gesture"),
     data_table.column("promised", "Promised"),
+    data_table.column("lapsed", "Lapsed"),
     data_table.column("honored", "Honored"),
     data_table.column("won_back", "Won back"),
     data_table.column("rate", "Of those honored"),
