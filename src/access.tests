@@ -11,6 +11,7 @@ import ./last_days
 import ./menu
 import ./people { invited }
 import ./promises
+import ./renewals
 import ../share/complaints { Complaint, Problem, Story }
 import ../share/phones { Phone }
 import ./rows { Name }
@@ -108,6 +109,12 @@ fn try_writes(house: House, id: Str) {
   )
   _ = host.post_call(Server.promises.free(id, [open_id]))
   _ = host.post_call(Server.promises.take_back(seen))
+  _ = host.post_call(Server.renewals.renew(Seen.of(renewals.Renewal {
+    summary: seen.value,
+    cost: 11_111,
+    last_day: date(4, 30),
+  })))
+
   _ = host.post_call(Server.promises.honor(seen, date(3, 1)))
   _ = host.post_call(Server.visits.record(guest_id, date(2, 28), none))
 }

@@ -48,6 +48,7 @@ pub data Charge {
   guest: Text,
   day: Date,
   manager: Text,
+  is_renewal: Bool,  // If so, `day` and `manager` are the renewal's.
   gesture: Text,
   stage: Stage,
   cost: Pesos,
@@ -59,11 +60,13 @@ pub Charge is fields.Fields
 export query charges(user: User, db: State, now: Now, month: YearMonth?) -> List<Charge> {
   access.promises_in(db, user, month else calendar.month_of(now)).map(((id, promise)) => {
     summary = summaries.summary(db, id, access.evening(db, user, id), calendar.day_of(now))
+    charged = promise.renewed else promise.made
     Charge {
       evening_id: id,
       guest: summary.guest.name,
-      day: calendar.day_of(promise.made.at),
-      manager: name_of(db, promise.made.by),
+      day: calendar.day_of(charged.at),
+      manager: name_of(db, charged.by),
+      is_renewal: promise.renewed is not none,
       gesture: promise.name,
       stage: summary.stage,
       cost: promise.cost,

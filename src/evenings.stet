@@ -11,6 +11,7 @@ import ./holds
 import ./lookalikes { Lookalike }
 import ./numbers
 import ./parties
+import ./renewals { Renewal }
 import ./roles { Role }
 import ./rows { Evening, Event, Guest, Name, has_key }
 import ./similarity { are_similar }
@@ -39,6 +40,7 @@ pub data EveningPage {
   summary: Summary,
   phone: Text?,
   cost: Int?,
+  renewal: Renewal?,
   history: List<HistoryLine>,
   lookalikes: List<Lookalike>,
   held_by: List<Text>,  // the ids of the lookalikes that hold its promise
@@ -53,7 +55,7 @@ pub data EveningPage {
 
 export query one(user: User, db: State, now: Now, id: Text) -> EveningPage {
   claim if succeeds and user.role < Role.manager.rank() {
-    result.phone is none and result.cost is none
+    result.phone is none and result.cost is none and result.renewal is none
   }
 
   claim if succeeds and user.role < Role.manager.rank() {
@@ -74,6 +76,7 @@ export query one(user: User, db: State, now: Now, id: Text) -> EveningPage {
     summary: summary(db, id, evening, today),
     phone: access.phone(db, user.role, evening.guest_id),
     cost: access.cost(db, user, id),
+    renewal: renewals.offer(db, user.role, id, today),
     history: history_of(db, user, id),
     lookalikes: lookalikes.find(db, id, today),
     held_by: holds.holders(db, id),

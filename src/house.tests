@@ -17,9 +17,10 @@ import ./calling
 import ./guests { Details }
 import ./last_days
 import ../share/lifetimes { Lifetime }
-import ./menu { MenuItem }
+import ./menu { MenuItem, Terms }
 import ./people { invited }
 import ./promises
+import ./renewals { Renewal }
 import ./results { Tally }
 import ./visits
 
@@ -55,6 +56,12 @@ pub fn House.set_lifetime(self, days: Lifetime) {
 pub fn House.gesture(self, name: Str) -> MenuItem {
   items = @owner.send(Server.menu.list())
   copy (items.first_where(item => item.terms.name == name) else panic("it isn't on the menu"))
+}
+
+pub fn House.change_gesture(self, name: Str, cost: Pesos, is_offered: Bool = true) {
+  item = @gesture(name)
+  changed = Terms { ..item.terms, cost, is_offered }
+  _ = @owner.send(Server.menu.update(item.id, Edit.of(item.terms, changed)))
 }
 
 pub fn today() -> Date { calendar.day_of(Moment.from_ms(checkpoint().at)) }
@@ -127,6 +134,14 @@ pub fn House.promise_wine(self) -> Text {
 }
 
 pub fn House.last_day(self, id: Str) -> Date? { @summary(id).gesture?.last_day }
+
+// Renewing on today's terms, as an evening's page shows them. If it shows none, they're made up.
+pub fn House.renewing(self, id: Str) -> ExportCall<()> {
+  page = @owner.send(Server.evenings.one(id))
+  last_day = @owner.send(Server.last_days.setting()).last_day
+  Server.renewals.renew(Seen.of(page.renewal
+    else Renewal { summary: page.summary, cost: page.cost, last_day }))
+}
 
 pub fn House.honoring(self, id: Str, day: Date) -> ExportCall<()> {
   Server.promises.honor(Seen.of(@summary(id)), day)

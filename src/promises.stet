@@ -74,7 +74,7 @@ export mutation make(
   db.log(edit tx, id, :promised(gesture.name))
 }
 
-fn charged(month: Month, cost: Pesos) -> Month {
+pub fn charged(month: Month, cost: Pesos) -> Month {
   claim succeeds == (month.promised + cost <= month.budget)
   claim if succeeds {
     result.budget == month.budget and result.promised == month.promised + cost
@@ -88,6 +88,12 @@ fn charged(month: Month, cost: Pesos) -> Month {
   }
 
   Month { ..month, promised: month.promised + cost }
+}
+
+// Returns a promise's cost to the month that bore it.
+pub fn refund(edit db: State, promise: Promise) {
+  month = db.months.get(promise.month) else panic("a promise's month has a row")
+  db.months.put(promise.month, Month { ..month, promised: month.promised - promise.cost })
 }
 
 // `set_apart` has the ids of the entries that the manager says were another occasion.
@@ -130,6 +136,7 @@ export mutation honor(user: User, edit db: State, edit tx: Tx, seen: Seen<Summar
       and saved.honored is none
       and holds.is_free(old db, seen.value.id)
       and calendar.day_of(saved.made.at) <= day <= calendar.day_of(old tx.now)
+      and (if saved.renewed is some(renewal) { calendar.day_of(renewal.at) <= day })
       and (if saved.last_day is some(last) {
         day <= last and (calendar.day_of(old tx.now) <= last or old tx.role >= Role.manager.rank())
       })
@@ -151,6 +158,11 @@ export mutation honor(user: User, edit db: State, edit tx: Tx, seen: Seen<Summar
     "This promise has changed, and it's now “{promise.name}” for {current.guest.name}. Cancel, and open it again.",
   )
   evenings.check_has_come(day, tx.now)
+  if promise.renewed is some(renewal) and day < calendar.day_of(renewal.at) {
+    renewed_on = day_text(calendar.day_of(renewal.at))
+    fail calls.invalid("It was only renewed on {renewed_on}.", field: "day")
+  }
+
   promised_on = calendar.day_of(promise.made.at)
   if day < promised_on {
     fail calls.invalid("It was only promised on {day_text(promised_on)}.", field: "day")
@@ -178,8 +190,7 @@ export mutation take_back(user: User, edit db: State, edit tx: Tx, seen: Seen<Su
   id = seen.value.id
   promise = access.promise_to_take_back(db, tx, id)
   seen.check_unchanged(summary(db, id, access.evening(db, user, id), calendar.day_of(tx.now)))
-  month = db.months.get(promise.month) else panic("a promise's month has a row")
-  db.months.put(promise.month, Month { ..month, promised: month.promised - promise.cost })
+  refund(edit db, promise)
   db.promises.remove(id)
   db.log(edit tx, id, :taken_back(promise.name))
 }

@@ -13,6 +13,7 @@ import ./last_days
 import ./menu
 import ./people
 import ./promises
+import ./renewals
 import ./reset
 import ./results
 import ./state { database }
@@ -38,6 +39,7 @@ pub fn add(edit router: backend.Router) {
   menu.add_routes(edit router)
   people.add_routes(edit router)
   promises.add_routes(edit router)
+  renewals.add_routes(edit router)
   reset.add_routes(edit router)
   results.add_routes(edit router)
   visits.add_routes(edit router)

@@ -122,6 +122,7 @@ pub type Event =
   | taken_back(gesture: Text)
   | honored(day: Date)
   | corrected_from(was: Complaint, now: Complaint)
+  | renewed(last_day: Date)
 
 // A line of an evening's history.
 pub data Line { stamp: Stamp, event: Event }
@@ -131,8 +132,9 @@ pub data Line { stamp: Stamp, event: Event }
 // Something on the owner's menu that a manager can promise, and what it costs the house.
 pub data Gesture { name: Name, cost: Pesos, is_offered: Bool = true }
 
-// A promise is saved under its evening's id, so there's no room for a second. It keeps the name and
-// the cost that the gesture had that day, and `month` is the one whose budget paid for it.
+// A promise is saved under its evening's id, so there's no room for a second. It keeps the name
+// that the gesture had that day. `cost` and `month`, whose budget paid for it, change only by
+// renewing.
 pub data Promise {
   gesture_id: Text,
   name: Name,
@@ -143,6 +145,7 @@ pub data Promise {
   // the similar evenings that its manager confirmed were other occasions
   set_apart: List<Text> = [],
   last_day: Date? = none,  // An earlier release's promises have none.
+  renewed: Stamp? = none,  // the latest renewal
 }
 
 // Lapsing is never saved, so that it needs nobody to do anything.

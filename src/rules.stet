@@ -171,7 +171,7 @@ pub fn promises_start_right(before: State, after: State, tx: Tx) -> Bool {
 pub fn promises_start_with_last_day(before: State, after: State, tx: Tx) -> Bool {
   after.promises.all_changes(before.promises, (_, was, now) => {
     (none, some(promise)) = (was, now) else return true
-    lasts_from_today(before, promise, tx)
+    promise.renewed is none and lasts_from_today(before, promise, tx)
   })
 }
 
@@ -198,21 +198,45 @@ fn are_set_apart(db: State, id: Str, set_apart: [Text]) -> Bool {
   })
 }
 
-// Until the edit that honors it, the only one that a promise gets is a manager's, to set more
-// apart.
+// Until the edit that honors it, which changes nothing else, only managers edit a promise.
 pub fn promises_are_honored_once(before: State, after: State, tx: Tx) -> Bool {
   after.promises.all_changes(before.promises, (_, was, now) => {
     (some(previous), some(promise)) = (was, now) else return true
-    honor = promise.honored else return is_manager(tx) and sets_more_apart(previous, promise)
+    honor = promise.honored else return is_manager(tx) and is_same_promise(previous, promise)
     previous == Promise { ..promise, honored: none }
       and is_own(honor.recorded, tx)
       and calendar.day_of(promise.made.at) <= honor.day <= calendar.day_of(tx.now)
   })
 }
 
-fn sets_more_apart(previous: Promise, promise: Promise) -> Bool {
-  previous == Promise { ..promise, set_apart: previous.set_apart }
+fn is_same_promise(previous: Promise, promise: Promise) -> Bool {
+  previous.honored is none
+    and previous.gesture_id == promise.gesture_id
+    and previous.name == promise.name
+    and previous.made == promise.made
     and previous.set_apart.all(id => promise.set_apart.has(id))
+}
+
+pub fn terms_change_by_renewing(before: State, after: State, tx: Tx) -> Bool {
+  after.promises.all_changes(before.promises, (_, was, now) => {
+    (some(previous), some(promise)) = (was, now) else return true
+    if promise.renewed != previous.renewed { return is_renewal(before, previous, promise, tx) }
+    promise.cost == previous.cost
+      and promise.month == previous.month
+      and promise.last_day == previous.last_day
+  })
+}
+
+fn is_renewal(db: State, previous: Promise, promise: Promise, tx: Tx) -> Bool {
+  gesture = db.gestures.get(promise.gesture_id) else return false
+  previous.is_lapsed(calendar.day_of(tx.now))
+    and promise.renewed is some(stamp)
+    and is_own(stamp, tx)
+    and gesture.is_offered
+    and promise.cost == gesture.cost
+    and promise.month == calendar.month_of(tx.now)
+    and lasts_from_today(db, promise, tx)
+    and promise.set_apart == previous.set_apart
 }
 
 pub fn lapsed_promises_honored_by_managers(before: State, after: State, tx: Tx) -> Bool {
@@ -224,7 +248,8 @@ pub fn lapsed_promises_honored_by_managers(before: State, after: State, tx: Tx) 
 pub fn gestures_are_honored_in_time(before: State, after: State) -> Bool {
   after.promises.all_changes(before.promises, (_, _, now) => {
     day = now?.honored?.day else return true
-    day <= (now?.last_day else day)
+    (now?.last_day is not some(last) or day <= last)
+      and (now?.renewed is not some(renewal) or calendar.day_of(renewal.at) <= day)
   })
 }
 
@@ -326,6 +351,10 @@ pub fn promises_are_in_history(before: State, after: State) -> Bool {
     (none, some(promise)) => is_logged(before, after, id, :promised(promise.name))
     (some(promise), none) => is_logged(before, after, id, :taken_back(promise.name))
     else => {
+      if now?.renewed != was?.renewed {
+        return now?.last_day is some(last) and is_logged(before, after, id, :renewed(last))
+      }
+
       honor = now?.honored else return true
       is_logged(before, after, id, :honored(honor.day))
     }

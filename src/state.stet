@@ -157,6 +157,12 @@ pub State is saved_state.Stored {
     )
     proved require kept_one_gesture
 
+    kept_terms = tx.keeps_rule(
+      "a promise gets new terms only by renewing it once it has lapsed, and those are today's",
+      rules.terms_change_by_renewing(before, after, tx),
+    )
+    proved require kept_terms
+
     kept_lapsing = tx.keeps_rule(
       "only a manager honors a lapsed promise",
       rules.lapsed_promises_honored_by_managers(before, after, tx),
@@ -200,7 +206,7 @@ pub State is saved_state.Stored {
     proved require kept_evening_lines
 
     kept_promise_lines = tx.keeps_rule(
-      "the history shows each promise that's made, honored or taken back",
+      "the history shows each promise that's made, renewed, honored or taken back",
       rules.promises_are_in_history(before, after),
     )
     proved require kept_promise_lines
@@ -232,7 +238,7 @@ pub State is saved_state.Stored {
     proved require kept_totals
 
     kept_in_time = checks.keeps_rule(
-      "no gesture is honored for a day after its last",
+      "no gesture is honored for a day after its last, or before its latest renewal",
       rules.gestures_are_honored_in_time(before, after),
     )
     proved require kept_in_time

@@ -338,6 +338,7 @@ test "a new promise lasts as long as the owner has set" {
   rule = "a new promise lasts as long as the owner has set"
   last_day = each(none, some(in_days(59)), some(in_days(61)))
   expect saving("mora", "calling", Promise { ..dessert(), last_day }) == rule
+  expect saving("mora", "calling", Promise { ..dessert(), renewed: signed("mora") }) == rule
 }
 
 // Beto has had a gesture for his evening, and now Mora promises one for Marta's, of 1 March at
@@ -474,8 +475,50 @@ test "only a manager honors a lapsed promise" {
   expect honoring("hugo", Promise { ..lapsed(), last_day: each(none, some(march(10))) }, 10) is none
 }
 
-test "no gesture is honored for a day after its last" {
-  expect honoring("olga", lapsed(), 10) == "no gesture is honored for a day after its last"
+test "no gesture is honored for a day after its last, or before its latest renewal" {
+  rule = "no gesture is honored for a day after its last, or before its latest renewal"
+  expect honoring("olga", lapsed(), 10) == rule
+  expect honoring("olga", renewed(), 9) == rule
+  expect honoring("hugo", renewed(), 10) is none
+}
+
+fn renewed(by: Str = "mateo") -> Promise {
+  Promise { ..dessert(), made: lapsed().made, renewed: signed(by) }
+}
+
+test "a promise gets new terms only by renewing it once it has lapsed, and those are today's" {
+  rule = "a promise gets new terms only by renewing it once it has lapsed, and those are today's"
+  line = Event.renewed(in_days(60))
+  expect editing("mateo", lapsed(), renewed(), line) is none
+  for last_day in [none, some(march(10))] {
+    expect editing("mateo", Promise { ..lapsed(), last_day }, renewed(), line) == rule
+  }
+
+  wrong: List<Promise> = [
+    renewed(by: "mora"),
+    Promise { ..renewed(), cost: 9 },
+    Promise { ..renewed(), month: lapsed().month },
+    Promise { ..renewed(), last_day: in_days(61) },
+    Promise { ..lapsed(), cost: 9 },
+    Promise { ..lapsed(), month: dessert().month },
+    Promise { ..lapsed(), last_day: in_days(60) },
+  ]
+  for promise in wrong { expect editing("mateo", lapsed(), promise, line) == rule }
+  expect editing("mateo", lapsed(), Promise { ..renewed(), set_apart: ["honored"] }, :set_apart)
+    == rule
+  (was, promise) =
+    (Promise { ..lapsed(), gesture_id: "retired" }, Promise { ..renewed(), gesture_id: "retired" })
+  expect editing("mateo", was, promise, line) == rule
+}
+
+test "only a manager renews a promise, which stays the same one, and the history says until when" {
+  rule = "a promise is never replaced, and is honored only once"
+  line = Event.renewed(in_days(60))
+  expect editing("hugo", lapsed(), renewed(by: "hugo"), line) == rule
+  expect editing("mateo", lapsed(), Promise { ..renewed(), made: signed("mateo") }, line) == rule
+  expect editing("mateo", Promise { ..lapsed(), gesture_id: "retired" }, renewed(), line) == rule
+  expect editing("mateo", lapsed(), renewed(), :renewed(in_days(59)))
+    == "the history shows each promise that's made, renewed, honored or taken back"
 }
 
 test "of two promises that were made at the very same time, just one is held" {
@@ -547,8 +590,8 @@ test "the history shows each step of an entry and its call" {
   ) == rule
 }
 
-test "the history shows each promise that's made, honored or taken back" {
-  rule = "the history shows each promise that's made, honored or taken back"
+test "the history shows each promise that's made, renewed, honored or taken back" {
+  rule = "the history shows each promise that's made, renewed, honored or taken back"
   steps: List<(Text, Promise?, Event)> = [
     ("calling", dessert(), :promised("Dessert")),
     ("promised", honored("mora"), :honored(march(10))),

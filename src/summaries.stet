@@ -28,6 +28,7 @@ pub data PromisedGesture {
   name: Text,
   promised_by: Text,
   promised_on: Date,
+  renewed_on: Date?,
   last_day: Date?,
   honored_on: Date?,
   won_back_on: Date?,
@@ -93,6 +94,7 @@ fn promised_gesture(db: State, promise: Promise, returns: Returns) -> PromisedGe
     name: promise.name,
     promised_by: name_of(db, promise.made.by),
     promised_on: calendar.day_of(promise.made.at),
+    renewed_on: promise.renewed.map(stamp => calendar.day_of(stamp.at)),
     last_day: promise.last_day,
     honored_on,
     won_back_on: if honored_on is some(day) { returns.won_back_on(day) } else { none },

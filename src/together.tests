@@ -140,6 +140,33 @@ test "of two managers who free a promise at once, one does" with scenarios {
   })
 }
 
+test "of two managers who renew a promise at once, one does" with scenarios {
+  play(() => {
+    var house = open_house()
+    id = house.promise_wine()
+    house.skip_to(date(5, 10))
+    house.change_gesture("Wine", 40_000)
+    renewing = house.renewing(id)
+    simulate(only: [], () => {
+      expect accepted([(copy house.mora, copy renewing), (copy house.mateo, copy renewing)]) == 1
+      expect (house.promised_in(3), house.promised_in(5)) == (0, 40_000)
+    })
+  })
+}
+
+test "a lapsed promise is renewed or honored, when both are tried at once" with scenarios {
+  play(() => {
+    var house = open_house()
+    id = house.promise_wine()
+    house.skip_to(date(5, 10))
+    (renewing, honoring) = (house.renewing(id), house.honoring(id, date(4, 30)))
+    simulate(only: [], () => {
+      expect accepted([(copy house.mora, copy renewing), (copy house.mateo, copy honoring)]) == 1
+      expect house.promised_in(3) == if house.summary(id).stage is :honored { 30_000 } else { 0 }
+    })
+  })
+}
+
 test "a budget that's set from an old screen doesn't undo a newer one" with scenarios {
   play(() => {
     house = open_house()

@@ -10,6 +10,7 @@ import ./history_section { HistorySection }
 import ./honor_dialog { HonorDialog }
 import ./layout { Shell }
 import ./parts { EntryLink, StageBadge }
+import ./renewal_card { RenewalCard }
 import ./track { Track }
 
 view EveningScreen(id: Text) at "/evenings/{id}" in Shell {
@@ -44,6 +45,7 @@ view EveningScreen(id: Text) at "/evenings/{id}" in Shell {
       } else {
         <CallCard page={@page}/>
       }
+      if @page.renewal is some(renewal) { <RenewalCard renewal={renewal}/> }
       <PartyCard entries={@page.closed_into}/>
     </div>
     <HistorySection evening_id={id} lines={@page.history}/>

@@ -21,6 +21,7 @@ pub view GestureCard(page: EveningPage, gesture: PromisedGesture, on.honor) {
       <h2>{gesture.name}</h2>
       <p>
         "Promised by {gesture.promised_by} on {short_day(gesture.promised_on)}"
+        if gesture.renewed_on is some(day) { ", and renewed on {short_day(day)}" }
         if page.cost is some(cost) { ", at a cost of {pesos(cost)}" }
       </p>
     </hgroup>
@@ -31,7 +32,11 @@ pub view GestureCard(page: EveningPage, gesture: PromisedGesture, on.honor) {
           if page.may_call { "On hold" } else { "On hold. Ask a manager." }
         </span>
       } else if page.may_honor {
-        <HonorButton class="primary" summary={page.summary} on.click={on.honor()}/>
+        <HonorButton
+          class.primary={page.renewal is none}
+          summary={page.summary}
+          on.click={on.honor()}
+        />
       } else if page.summary.stage is :lapsed {
         <span class="badge lapsed">"Lapsed. Ask a manager."</span>
       } else if gesture.won_back_on is some(day) {
@@ -66,7 +71,7 @@ view TakeBackButton(summary: Summary, name: Text) {
   <button
     class="ghost"
     on.click={
-      detail = "This is for a slip. Hosts will no longer find the promise, and its cost goes back to the month it was made in."
+      detail = "This is for a slip. Hosts will no longer find the promise, and its cost goes back to the month that bore it."
       if await dialog.confirm(
         "Take back “{name}”?",
         detail: detail,

@@ -67,6 +67,7 @@ fn describe(event: Event) -> Text {
     :set_apart => "confirmed that a similar entry was another occasion"
     :promised(gesture) => "promised “{gesture}”"
     :taken_back(gesture) => "took back “{gesture}”"
+    :renewed(last_day) => "renewed it until {locale.date(last_day)}"
     :honored(day) => "marked it honored on {short_day(day)}"
   }
 }

@@ -27,7 +27,7 @@ pub view LedgerSection(charges: List<Charge>) {
       view cell(charge, field) {
         match field {
           "guest" => <a class="row-link" href="/evenings/{charge.evening_id}">{charge.guest}</a>
-          "day" => "{short_day(charge.day)}"
+          "day" => "{short_day(charge.day)}{if charge.is_renewal { ", renewed" } else { "" }}"
           "stage" => <StageBadge stage={charge.stage}/>
           "cost" => "{pesos(charge.cost)}"
           else => "{@table.cell_text(charge, field)}"
