@@ -166,6 +166,10 @@ pub fn promise_to_honor(db: State, tx: Tx, id: Str) -> Promise {
   promise
 }
 
+pub fn has_reminder(user_id: Str, promise: Promise) -> Bool {
+  promise.reminder is :taken(stamp) and stamp.by == user_id
+}
+
 pub fn may_take_back(user_id: Str, rank: Int, promise: Promise) -> Bool {
   is_theirs = may(rank, :call_guests) and promise.made.by == user_id
   promise.honored is none and (is_theirs or may(rank, :set_budget))

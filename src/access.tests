@@ -11,6 +11,7 @@ import ./last_days
 import ./menu
 import ./people { invited }
 import ./promises
+import ./reminders
 import ./renewals
 import ../share/complaints { Complaint, Problem, Story }
 import ../share/phones { Phone }
@@ -109,6 +110,9 @@ fn try_writes(house: House, id: Str) {
   )
   _ = host.post_call(Server.promises.free(id, [open_id]))
   _ = host.post_call(Server.promises.take_back(seen))
+  _ = host.post_call(house.taking_reminder(host, id))
+  _ = host.post_call(Server.reminders.put_back(id, true))
+  _ = host.post_call(Server.reminders.reach(id, Seen.of(date(4, 30))))
   _ = host.post_call(Server.renewals.renew(Seen.of(renewals.Renewal {
     summary: seen.value,
     cost: 11_111,

@@ -11,6 +11,7 @@ import ./holds
 import ./lookalikes { Lookalike }
 import ./numbers
 import ./parties
+import ./reminders { ListedReminder }
 import ./renewals { Renewal }
 import ./roles { Role }
 import ./rows { Evening, Event, Guest, Name, has_key }
@@ -40,6 +41,7 @@ pub data EveningPage {
   summary: Summary,
   phone: Text?,
   cost: Int?,
+  reminder: ListedReminder?,
   renewal: Renewal?,
   history: List<HistoryLine>,
   lookalikes: List<Lookalike>,
@@ -76,6 +78,7 @@ export query one(user: User, db: State, now: Now, id: Text) -> EveningPage {
     summary: summary(db, id, evening, today),
     phone: access.phone(db, user.role, evening.guest_id),
     cost: access.cost(db, user, id),
+    reminder: reminders.find(db, user.id, user.role, id, today),
     renewal: renewals.offer(db, user.role, id, today),
     history: history_of(db, user, id),
     lookalikes: lookalikes.find(db, id, today),

@@ -20,6 +20,7 @@ import ../share/lifetimes { Lifetime }
 import ./menu { MenuItem, Terms }
 import ./people { invited }
 import ./promises
+import ./reminders { ListedReminder }
 import ./renewals { Renewal }
 import ./results { Tally }
 import ./visits
@@ -134,6 +135,30 @@ pub fn House.promise_wine(self) -> Text {
 }
 
 pub fn House.last_day(self, id: Str) -> Date? { @summary(id).gesture?.last_day }
+
+// The ids of the evenings that Calls lists under "To remind".
+pub fn House.to_remind(self) -> List<Text> {
+  @mora.send(Server.reminders.list()).map(it => copy it.summary.id)
+}
+
+// Taking a reminder as it's now listed. If it isn't, the listing is made up.
+pub fn House.taking_reminder(self, manager: TestClient, id: Str) -> ExportCall<()> {
+  page = manager.send(Server.evenings.one(id))
+  unlisted = ListedReminder {
+    summary: page.summary,
+    caller: none,
+    is_mine: false,
+    last_day: today(),
+  }
+
+  Server.reminders.take_reminder(Seen.of(page.reminder else unlisted))
+}
+
+// Has Mateo take the reminder and reach the guest.
+pub fn House.remind(self, id: Str, last_day: Date) {
+  @mateo.send(@taking_reminder(@mateo, id))
+  @mateo.send(Server.reminders.reach(id, Seen.of(last_day)))
+}
 
 // Renewing on today's terms, as an evening's page shows them. If it shows none, they're made up.
 pub fn House.renewing(self, id: Str) -> ExportCall<()> {

@@ -79,6 +79,7 @@ export mutation renew(edit db: State, edit tx: Tx, seen: Seen<Renewal>) {
     month,
     last_day: current.last_day,
     renewed: state.stamp(tx),
+    reminder: :waiting,
   })
 
   db.log(edit tx, id, :renewed(current.last_day))

@@ -55,6 +55,8 @@ test "a promise can be renewed within a month that's used up, but not while it's
     id = house.promise_wine()
     house.skip_to(date(3, 10))
     house.promise(house.record("Juan Gómez", "11 5555-0002"), "Dinner")
+    house.skip_to(date(3, 12))
+    house.remind(id, date(3, 22))
     house.skip_to(date(3, 23))
     expect house.summary(id).stage is :lapsed
     house.change_gesture("Wine", 30_000, is_offered: false)
@@ -66,6 +68,11 @@ test "a promise can be renewed within a month that's used up, but not while it's
     house.change_gesture("Wine", 30_000)
     house.mateo.send(house.renewing(id))
     expect house.promised_in(3) == 100_000 and house.last_day(id) == date(4, 13)
+
+    for day in [29, 30] {
+      house.skip_to(date(3, day))
+      expect house.to_remind().has(id) == (day == 30)
+    }
 
     house.skip_to(date(4, 2))
     taking_back = Server.promises.take_back(Seen.of(house.summary(id)))

@@ -13,6 +13,7 @@ import ./last_days
 import ./menu
 import ./people
 import ./promises
+import ./reminders
 import ./renewals
 import ./reset
 import ./results
@@ -39,6 +40,7 @@ pub fn add(edit router: backend.Router) {
   menu.add_routes(edit router)
   people.add_routes(edit router)
   promises.add_routes(edit router)
+  reminders.add_routes(edit router)
   renewals.add_routes(edit router)
   reset.add_routes(edit router)
   results.add_routes(edit router)

@@ -123,6 +123,10 @@ pub type Event =
   | honored(day: Date)
   | corrected_from(was: Complaint, now: Complaint)
   | renewed(last_day: Date)
+  | reminder_taken
+  | reminder_put_back
+  | reminder_unanswered
+  | reminded(last_day: Date)
 
 // A line of an evening's history.
 pub data Line { stamp: Stamp, event: Event }
@@ -146,7 +150,11 @@ pub data Promise {
   set_apart: List<Text> = [],
   last_day: Date? = none,  // An earlier release's promises have none.
   renewed: Stamp? = none,  // the latest renewal
+  reminder: Reminder = :waiting,
 }
+
+// How far the reminder for a promise's present last day has come, whether or not it's due yet.
+pub type Reminder = waiting | taken(Stamp) | unanswered(tried_on: Date) | reached
 
 // Lapsing is never saved, so that it needs nobody to do anything.
 pub fn Promise.is_lapsed(self, today: Date) -> Bool {

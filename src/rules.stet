@@ -171,7 +171,9 @@ pub fn promises_start_right(before: State, after: State, tx: Tx) -> Bool {
 pub fn promises_start_with_last_day(before: State, after: State, tx: Tx) -> Bool {
   after.promises.all_changes(before.promises, (_, was, now) => {
     (none, some(promise)) = (was, now) else return true
-    promise.renewed is none and lasts_from_today(before, promise, tx)
+    promise.renewed is none
+      and promise.reminder is :waiting
+      and lasts_from_today(before, promise, tx)
   })
 }
 
@@ -220,10 +222,12 @@ fn is_same_promise(previous: Promise, promise: Promise) -> Bool {
 pub fn terms_change_by_renewing(before: State, after: State, tx: Tx) -> Bool {
   after.promises.all_changes(before.promises, (_, was, now) => {
     (some(previous), some(promise)) = (was, now) else return true
-    if promise.renewed != previous.renewed { return is_renewal(before, previous, promise, tx) }
+    if is_renewal(before, previous, promise, tx) { return true }
     promise.cost == previous.cost
       and promise.month == previous.month
-      and promise.last_day == previous.last_day
+      and promise.renewed == previous.renewed
+      and (promise.last_day == previous.last_day
+        or is_first_last_day(before, previous, promise, tx))
   })
 }
 
@@ -237,6 +241,28 @@ fn is_renewal(db: State, previous: Promise, promise: Promise, tx: Tx) -> Bool {
     and promise.month == calendar.month_of(tx.now)
     and lasts_from_today(db, promise, tx)
     and promise.set_apart == previous.set_apart
+    and promise.reminder is :waiting
+}
+
+// An earlier release's promise gets its last day from the manager who reaches its guest.
+fn is_first_last_day(db: State, previous: Promise, promise: Promise, tx: Tx) -> Bool {
+  previous.last_day is none
+    and had_reminder(previous, tx)
+    and lasts_from_today(db, promise, tx)
+    and promise.reminder is :waiting
+}
+
+fn had_reminder(previous: Promise, tx: Tx) -> Bool {
+  previous.reminder is :taken(stamp) and stamp.by == tx.user_id
+}
+
+pub fn reminders_ended_by_their_takers(before: State, after: State, tx: Tx) -> Bool {
+  after.promises.all_changes(before.promises, (_, was, now) => {
+    (some(previous), some(promise)) = (was, now) else return true
+    if promise.reminder == previous.reminder { return true }
+    if promise.reminder is :taken(stamp) { return is_own(stamp, tx) }
+    had_reminder(previous, tx) or is_renewal(before, previous, promise, tx)
+  })
 }
 
 pub fn lapsed_promises_honored_by_managers(before: State, after: State, tx: Tx) -> Bool {
@@ -357,6 +383,22 @@ pub fn promises_are_in_history(before: State, after: State) -> Bool {
 
       honor = now?.honored else return true
       is_logged(before, after, id, :honored(honor.day))
+    }
+  })
+}
+
+pub fn reminders_are_in_history(before: State, after: State) -> Bool {
+  after.promises.all_changes(before.promises, (id, was, now) => {
+    (some(previous), some(promise)) = (was, now) else return true
+    if promise.reminder == previous.reminder { return true }
+    match promise.reminder {
+      :taken(_) => is_logged(before, after, id, :reminder_taken)
+      :unanswered(_) => is_logged(before, after, id, :reminder_unanswered)
+      :waiting if promise.last_day == previous.last_day =>
+        is_logged(before, after, id, :reminder_put_back)
+      :waiting | :reached => promise.last_day is some(last)
+        and (is_logged(before, after, id, :reminded(last))
+          or is_logged(before, after, id, :renewed(last)))
     }
   })
 }

@@ -158,10 +158,16 @@ pub State is saved_state.Stored {
     proved require kept_one_gesture
 
     kept_terms = tx.keeps_rule(
-      "a promise gets new terms only by renewing it once it has lapsed, and those are today's",
+      "a promise's cost, month or last day is replaced only by renewing it, on today's terms",
       rules.terms_change_by_renewing(before, after, tx),
     )
     proved require kept_terms
+
+    kept_reminders = tx.keeps_rule(
+      "a reminder is taken in one's own name, and only whoever has it ends it",
+      rules.reminders_ended_by_their_takers(before, after, tx),
+    )
+    proved require kept_reminders
 
     kept_lapsing = tx.keeps_rule(
       "only a manager honors a lapsed promise",
@@ -210,6 +216,12 @@ pub State is saved_state.Stored {
       rules.promises_are_in_history(before, after),
     )
     proved require kept_promise_lines
+
+    kept_reminder_lines = tx.keeps_rule(
+      "the history shows each step of a reminder",
+      rules.reminders_are_in_history(before, after),
+    )
+    proved require kept_reminder_lines
 
     kept_guest_lines = tx.keeps_rule(
       "a guest's correction shows in the history of each of their evenings",

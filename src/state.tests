@@ -7,7 +7,7 @@ import ../share/complaints { Complaint, TableNumber }
 import ../share/phones { Phone }
 import ./holds
 import ./lookalikes
-import ./rows { Call, Contact, Honor, Seating }
+import ./rows { Call, Contact, Honor, Reminder, Seating }
 
 fn march(day: Int) -> Date { Date.of(2027, 3, day) else panic("March has no such day") }
 
@@ -339,6 +339,7 @@ test "a new promise lasts as long as the owner has set" {
   last_day = each(none, some(in_days(59)), some(in_days(61)))
   expect saving("mora", "calling", Promise { ..dessert(), last_day }) == rule
   expect saving("mora", "calling", Promise { ..dessert(), renewed: signed("mora") }) == rule
+  expect saving("mora", "calling", Promise { ..dessert(), reminder: :reached }) == rule
 }
 
 // Beto has had a gesture for his evening, and now Mora promises one for Marta's, of 1 March at
@@ -486,8 +487,8 @@ fn renewed(by: Str = "mateo") -> Promise {
   Promise { ..dessert(), made: lapsed().made, renewed: signed(by) }
 }
 
-test "a promise gets new terms only by renewing it once it has lapsed, and those are today's" {
-  rule = "a promise gets new terms only by renewing it once it has lapsed, and those are today's"
+test "a promise's cost, month or last day is replaced only by renewing it, on today's terms" {
+  rule = "a promise's cost, month or last day is replaced only by renewing it, on today's terms"
   line = Event.renewed(in_days(60))
   expect editing("mateo", lapsed(), renewed(), line) is none
   for last_day in [none, some(march(10))] {
@@ -497,6 +498,7 @@ test "a promise gets new terms only by renewing it once it has lapsed, and those
   wrong: List<Promise> = [
     renewed(by: "mora"),
     Promise { ..renewed(), cost: 9 },
+    Promise { ..renewed(), reminder: :reached },
     Promise { ..renewed(), month: lapsed().month },
     Promise { ..renewed(), last_day: in_days(61) },
     Promise { ..lapsed(), cost: 9 },
@@ -519,6 +521,42 @@ test "only a manager renews a promise, which stays the same one, and the history
   expect editing("mateo", Promise { ..lapsed(), gesture_id: "retired" }, renewed(), line) == rule
   expect editing("mateo", lapsed(), renewed(), :renewed(in_days(59)))
     == "the history shows each promise that's made, renewed, honored or taken back"
+}
+
+fn reminding(reminder: Reminder, last_day: Date? = some(in_days(5))) -> Promise {
+  Promise { ..dessert(), reminder, last_day }
+}
+
+test "a reminder is taken in one's own name, and only whoever has it ends it" {
+  rule = "a reminder is taken in one's own name, and only whoever has it ends it"
+  (waiting, moras) = (reminding(:waiting), reminding(:taken(signed("mora"))))
+  expect editing("mora", waiting, moras, :reminder_taken) is none
+  expect editing("mateo", waiting, moras, :reminder_taken) == rule
+  expect editing("hugo", waiting, reminding(:taken(signed("hugo"))), :reminder_taken)
+    == "a promise is never replaced, and is honored only once"
+  endings: List<(Reminder, Event)> = [
+    (:waiting, :reminder_put_back),
+    (:unanswered(march(10)), :reminder_unanswered),
+    (:reached, :reminded(in_days(5))),
+  ]
+  for (ended, line) in endings {
+    expect editing("mora", moras, reminding(ended), line) is none
+    expect editing("olga", moras, reminding(ended), line) == rule
+    expect editing("mora", moras, reminding(ended), :no_answer)
+      == "the history shows each step of a reminder"
+  }
+
+  expect editing("mora", waiting, moras, :call_taken) == "the history shows each step of a reminder"
+}
+
+test "only whoever has its reminder gives a last day to a promise that has none" {
+  rule = "a promise's cost, month or last day is replaced only by renewing it, on today's terms"
+  (undated, line) = (reminding(:taken(signed("mora")), last_day: none), Event.reminded(in_days(60)))
+  expect editing("mora", undated, dessert(), line) is none
+  expect editing("mateo", undated, dessert(), line) == rule
+  expect editing("mora", undated, reminding(:waiting), line) == rule
+  expect editing("mora", undated, Promise { ..dessert(), reminder: :reached }, line) == rule
+  expect editing("mora", reminding(:taken(signed("mora"))), dessert(), line) == rule
 }
 
 test "of two promises that were made at the very same time, just one is held" {

@@ -11,6 +11,7 @@ import ./main { play }
 import ./promises
 import ./results
 import ./rows { Event }
+import ./reminders
 
 // Sends the calls together, and returns how many were accepted. The rest have to be refused with a
 // reason, and not by a broken rule.
@@ -136,6 +137,23 @@ test "of two managers who free a promise at once, one does" with scenarios {
     simulate(only: [], () => {
       expect accepted([(copy house.mora, copy freeing), (copy house.mateo, copy freeing)]) == 1
       expect events(house.hugo, again).count(event => event is :set_apart) == 1
+    })
+  })
+}
+
+test "of two managers who take a reminder at once, one does, and the other can't end it"
+    with scenarios {
+  play(() => {
+    var house = open_house()
+    id = house.promise_wine()
+    house.skip_to(date(4, 16))
+    (managers, taking) =
+      ([copy house.mora, copy house.mateo], house.taking_reminder(house.mora, id))
+    simulate(only: [], () => {
+      expect accepted(managers.map(manager => (copy manager, copy taking))) == 1
+      other = if house.mora.send(Server.reminders.list())[0].is_mine { 1 } else { 0 }
+      expect managers[other].send(Server.reminders.reach(id, Seen.of(date(4, 30)))) fails e
+        and says(e, "has this reminder now")
     })
   })
 }

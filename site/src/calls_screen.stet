@@ -2,13 +2,15 @@
 import ../../share/money { pesos }
 import ../../src/budget
 import ../../src/calling { QueuedCall }
+import ../../src/reminders { ListedReminder }
 import ../../src/summaries { Summary }
-import ./dates { short_day }
+import ./dates { last_day_text, short_day }
 import ./layout { Shell }
 
 view CallsScreen() at "/calls" in Shell {
   live queue = await Server.calling.queue()
   live held = await Server.calling.held()
+  live due = await Server.reminders.list()
   live balance = await Server.budget.balance(none)
   live mine = @queue.filter(call => call.is_mine)
   live waiting = @queue.filter(call => call.summary.stage is :to_call)
@@ -26,6 +28,33 @@ view CallsScreen() at "/calls" in Shell {
   <CallGroup id="mine" title="Yours to finish" calls={@mine}/>
   <CallGroup id="waiting" title="Waiting for a call" calls={@waiting}/>
   <CallGroup id="others" title="With other managers" calls={@others}/>
+  <Reminders due={@due}/>
+}
+
+view Reminders(due: [ListedReminder]) {
+  <div class="stack shelf" id="reminders">
+    <h2>"To remind"</h2>
+    if due.is_empty() { <p class="empty">"There's nobody to remind."</p> }
+    <ul class="tickets">
+      for reminder in due key reminder.summary.id {
+        summary = reminder.summary
+        gesture = summary.gesture else continue
+        <li class="card ticket voucher">
+          <h3><a class="cover" href="/evenings/{summary.id}">{summary.guest.name}</a></h3>
+          <p class="gesture">{gesture.name}</p>
+          <p class="last-day">{last_day_text(gesture.last_day)}</p>
+          <small class="muted">
+            "Promised by {gesture.promised_by} on {short_day(gesture.promised_on)}"
+            if reminder.is_mine {
+              " · "<b>"You have it"</b>
+            } else if reminder.caller is some(caller) {
+              " · {caller} has it"
+            }
+          </small>
+        </li>
+      }
+    </ul>
+  </div>
 }
 
 view HeldPromises(held: [Summary]) {

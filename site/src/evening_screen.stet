@@ -10,6 +10,7 @@ import ./history_section { HistorySection }
 import ./honor_dialog { HonorDialog }
 import ./layout { Shell }
 import ./parts { EntryLink, StageBadge }
+import ./reminder_card { ReminderCard }
 import ./renewal_card { RenewalCard }
 import ./track { Track }
 
@@ -44,6 +45,9 @@ view EveningScreen(id: Text) at "/evenings/{id}" in Shell {
         <GestureCard page={@page} gesture={gesture} on.honor={@honoring = @summary}/>
       } else {
         <CallCard page={@page}/>
+      }
+      if @page.reminder is some(reminder) {
+        <ReminderCard reminder={reminder} phone={@page.phone else ""}/>
       }
       if @page.renewal is some(renewal) { <RenewalCard renewal={renewal}/> }
       <PartyCard entries={@page.closed_into}/>

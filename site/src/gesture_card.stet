@@ -33,7 +33,7 @@ pub view GestureCard(page: EveningPage, gesture: PromisedGesture, on.honor) {
         </span>
       } else if page.may_honor {
         <HonorButton
-          class.primary={page.renewal is none}
+          class.primary={page.renewal is none and page.reminder?.is_mine != true}
           summary={page.summary}
           on.click={on.honor()}
         />

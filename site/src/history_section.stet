@@ -67,6 +67,10 @@ fn describe(event: Event) -> Text {
     :set_apart => "confirmed that a similar entry was another occasion"
     :promised(gesture) => "promised “{gesture}”"
     :taken_back(gesture) => "took back “{gesture}”"
+    :reminder_taken => "took the reminder"
+    :reminder_put_back => "put the reminder back"
+    :reminder_unanswered => "called to remind them, and got no answer"
+    :reminded(last_day) => "reminded them that the last day is {locale.date(last_day)}"
     :renewed(last_day) => "renewed it until {locale.date(last_day)}"
     :honored(day) => "marked it honored on {short_day(day)}"
   }
