@@ -2,6 +2,7 @@ import test_tabs { css }
 import server/scenarios { wait }
 import ./house { date, open_house, read, says, shows }
 import ./main { play }
+import ./rows { Stamp }
 
 test "a guest is to be reminded from 14 days before the last, until they're reached"
     with scenarios, test_tabs {
@@ -103,4 +104,15 @@ test "the soonest last day comes first, and what's honored or lapsed isn't liste
     house.skip_to(date(3, 23))
     expect house.to_remind() == [1, 0].map(at => copy ids[at])
   })
+}
+
+test "of the promises that have no last day, the oldest comes first" {
+  var db = State {}
+  for (id, day) in [("a", 3), ("b", 1), ("c", 2)] {
+    made = Stamp { by: "mora", at: date(3, day).start_of_day() }
+    month = date(3, day).year_month()
+    db.promises.put(id, Promise { gesture_id: "wine", name: "Wine", cost: 1, month, made })
+  }
+
+  expect due(db, date(6, 10)).map(it => copy it.0) == ["b", "c", "a"]
 }
