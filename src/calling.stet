@@ -9,6 +9,7 @@ import ./access
 import ./holds
 import ./lookalikes
 import ./parties
+import ./reminders
 import ./roles { Role }
 import ./rows { Call, Evening, Event }
 import ./state { State }
@@ -40,8 +41,16 @@ export query held(user: User, db: State, now: Now) -> List<Summary> {
   ids.map(id => summaries.of(db, id, calendar.day_of(now)))
 }
 
-export query waiting_count(user: User, db: State) -> Int {
-  access.open_calls(db, user).count(((_, evening)) => evening.call is :waiting)
+// The calls and reminders that nobody has taken, and the promises that are on hold.
+export query waiting_count(user: User, db: State, now: Now) -> Int {
+  to_call = access.open_calls(db, user).count(((_, evening)) => evening.call is :waiting)
+  today = calendar.day_of(now)
+
+  // A promise that's due is either listed or held, and counts once in both cases.
+  to_call + db.promises.all().to_list().count(((id, promise)) => {
+    (reminders.is_due(promise, today) and promise.reminder is not :taken(_))
+      or holds.is_held(db, id)
+  })
 }
 
 // This also takes over another manager's call, but only from someone who has seen that it's theirs.

@@ -27,6 +27,18 @@ test "the queue has the longest wait first, and says who has which call" with sc
   })
 }
 
+test "each list under Calls has its heading, even when it's empty" with scenarios, test_tabs {
+  play(() => {
+    house = open_house()
+    house.take_call(house.mora, house.record("Cora", "4000-0003"))
+    house.take_call(house.mateo, house.record("Dani", "4000-0004"))
+    expect read(house.mora.open_tab("/calls"), "main h2, main h3, main .empty") == [
+      "Yours to finish", "Cora", "Waiting for a call", "Nobody is waiting for a call.",
+      "With other managers", "Dani", "To remind", "There's nobody to remind.",
+    ]
+  })
+}
+
 test "a manager takes a call, closes it with no gesture, and reopens it" with scenarios, test_tabs {
   play(() => {
     house = open_house()

@@ -7,7 +7,6 @@ import ./account { signed_in }
 import ./desk
 import ./house { House, date, read, says, shows }
 import ./main { play_on }
-import ./reminders
 
 const spare_journal: [u8] = embed "earlier_release/state.0"
 const journal: [u8] = embed "earlier_release/state.1"

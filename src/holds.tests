@@ -130,3 +130,45 @@ test "a closing that ties two gestures together is accepted, and holds the later
     expect held(house).is_empty()
   })
 }
+
+test "a held promise is counted and owed, and lapsing and renewing leave its hold alone"
+    with scenarios {
+  play(() => {
+    var house = open_house()
+    wine = house.promise_wine()
+    house.skip_to(date(3, 2))
+    dinner = house.record("Marta Peres", "11 5555-0001", day: date(2, 27))
+    house.promise(dinner, "Dinner")
+    correct_spelling(house, dinner)
+    expect house.calls_count() == 1
+
+    house.skip_to(date(4, 20))
+    expect house.to_remind() == [copy wine] and house.calls_count() == 2
+    expect house.owed() == (2, 100_000)
+    expect house.remind(dinner, date(5, 1)) fails e and says(e, "isn't to be reminded now")
+
+    house.skip_to(date(5, 1))
+    expect house.summary(wine).stage is :lapsed and house.summary(dinner).stage is :promised
+    expect held(house) == [copy dinner]
+    house.mateo.send(house.renewing(wine))
+    expect held(house) == [copy dinner]
+
+    house.skip_to(date(5, 2))
+    expect house.summary(dinner).stage is :lapsed and house.calls_count() == 1
+    expect house.mateo.send(house.honoring(dinner, date(5, 1))) fails e and says(e, "on hold")
+    house.mateo.send(house.renewing(dinner))
+    expect held(house) == [copy dinner]
+  })
+}
+
+test "a confirmation outlasts a lapse and a renewal" with scenarios {
+  play(() => {
+    var house = open_house()
+    (wine, dinner) = two_gestures(house)
+    correct_spelling(house, dinner)
+    house.mateo.send(Server.promises.free(dinner, [wine]))
+    house.skip_to(date(5, 1))
+    for id in [dinner, wine] { house.mateo.send(house.renewing(id)) }
+    for id in [dinner, wine] { house.honor(id) }
+  })
+}

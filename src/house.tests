@@ -141,6 +141,8 @@ pub fn House.to_remind(self) -> List<Text> {
   @mora.send(Server.reminders.list()).map(it => copy it.summary.id)
 }
 
+pub fn House.calls_count(self) -> Int { @mora.send(Server.calling.waiting_count()) }
+
 // Taking a reminder as it's now listed. If it isn't, the listing is made up.
 pub fn House.taking_reminder(self, manager: TestClient, id: Str) -> ExportCall<()> {
   page = manager.send(Server.evenings.one(id))

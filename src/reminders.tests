@@ -18,15 +18,17 @@ test "a guest is to be reminded from 14 days before the last, until they're reac
     tab = house.mora.open_tab("/calls")
     expect read(tab, "#reminders h3, #reminders p")
       == ["Marta Pérez", "Wine", "Last day: Apr 30, 2027"]
+    expect read(tab, "nav .badge") == ["1"]
     tab.click("Marta Pérez")
     tab.click("Take this reminder")
+    expect read(tab, "nav .badge").is_empty()
     expect tab.attribute(css("#dial"), "href") == "tel:1143215678"
     tab.click("No answer")
-    expect house.to_remind().is_empty()
+    expect house.to_remind().is_empty() and house.calls_count() == 0
     expect house.remind(id, date(4, 30)) fails e and says(e, "isn't to be reminded now")
 
     house.skip_to(date(4, 17))
-    expect house.to_remind() == [copy id]
+    expect house.to_remind() == [copy id] and house.calls_count() == 1
     next_day = house.mateo.open_tab("/evenings/{id}")
     for button in ["Take this reminder", "Put it back", "Take this reminder", "Reached"] {
       next_day.click(button)

@@ -151,6 +151,7 @@ test "of two managers who take a reminder at once, one does, and the other can't
       ([copy house.mora, copy house.mateo], house.taking_reminder(house.mora, id))
     simulate(only: [], () => {
       expect accepted(managers.map(manager => (copy manager, copy taking))) == 1
+      expect house.calls_count() == 0
       other = if house.mora.send(Server.reminders.list())[0].is_mine { 1 } else { 0 }
       expect managers[other].send(Server.reminders.reach(id, Seen.of(date(4, 30)))) fails e
         and says(e, "has this reminder now")

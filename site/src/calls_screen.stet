@@ -24,9 +24,13 @@ view CallsScreen() at "/calls" in Shell {
     </hgroup>
   </header>
   <HeldPromises held={@held}/>
-  if @waiting.is_empty() { <p class="empty">"Nobody is waiting for a call."</p> }
   <CallGroup id="mine" title="Yours to finish" calls={@mine}/>
-  <CallGroup id="waiting" title="Waiting for a call" calls={@waiting}/>
+  <CallGroup
+    id="waiting"
+    title="Waiting for a call"
+    calls={@waiting}
+    empty="Nobody is waiting for a call."
+  />
   <CallGroup id="others" title="With other managers" calls={@others}/>
   <Reminders due={@due}/>
 }
@@ -78,11 +82,13 @@ view HeldPromises(held: [Summary]) {
   </div>
 }
 
-view CallGroup(title: Str, calls: [QueuedCall], ...div) {
-  if calls.is_empty() { return }
+// A group that has no calls is left out, unless it has words for that.
+view CallGroup(title: Str, calls: [QueuedCall], empty: Str? = none, ...div) {
+  if calls.is_empty() and empty is none { return }
 
   <div class="stack shelf" ...>
     <h2>{title}</h2>
+    if calls.is_empty() and empty is some(words) { <p class="empty">{words}</p> }
     <ul class="tickets">
       for call in calls key call.summary.id { <CallTicket call={call}/> }
     </ul>
