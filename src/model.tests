@@ -4,13 +4,15 @@ import calls { CallError, Seen }
 import random
 import time { Date }
 import server/scenarios { kill, start }
+import ../share/lifetimes { Lifetime }
 import ../share/money { Pesos }
 import ../share/phones { Phone }
 import ../share/complaints { Closing, TableNumber }
 import ./calling
-import ./house { House, date, open_house }
-import ./main { play }
+import ./earlier_release { play_upgraded, reopen_house }
+import ./house { House, date }
 import ./promises
+import ./reminders
 import ./results
 import ./rows { Name }
 
@@ -29,18 +31,23 @@ const numbers: List<(Phone, Phone)> = [
   ("+598 99 123 456", "00598 99123456"),
 ]
 
-const gestures: List<(Text, Int)> = [("Dessert", 10_000), ("Wine", 30_000), ("Dinner", 70_000)]
+data Offer { name: Text, cost: Int, is_offered: Bool = true }
 
 // A day is a count from 1 March. A guest's latest name and number come last.
 data Guest { names: List<Int>, numbers: List<Int>, bills: Map<Int, Int> = Map() }
 
 data Gift {
+  gesture: Int,
   cost: Int,
   month: Int,
-  day: Int,
+  day: Int,  // when it was made or last renewed
+  last: Int?,
   turn: Int,
   apart_from: List<Text>,
   honored: Int? = none,
+  reminding: Int? = none,  // the manager who has its reminder
+  unanswered_on: Int? = none,
+  reached_for: Int? = none,  // a last day
 }
 
 data Entry {
@@ -61,6 +68,12 @@ type Model {
   guests: List<Guest> = [],
   entries: List<Entry> = [],
   budgets: List<Int> = List.filled(13, 100_000),  // by month
+  lifetime: Int = 60,
+  menu: List<Offer> = [
+    Offer { name: "Dessert", cost: 10_000 },
+    Offer { name: "Wine", cost: 30_000 },
+    Offer { name: "Dinner", cost: 70_000 },
+  ],
 }
 
 fn on(day: Int) -> Date {
@@ -140,12 +153,35 @@ fn Model.holders_of(self, entry: Entry) -> List<Text> {
   })
 }
 
+fn Model.is_lapsed(self, gift: Gift) -> Bool {
+  gift.honored is none and gift.last is some(last) and @today > last
+}
+
+fn Model.is_to_remind(self, entry: Entry) -> Bool {
+  gift = entry.gift else return false
+  @today >= (gift.last.map(last => last - 14) else gift.day + 30)
+    and gift.honored is none
+    and not @is_lapsed(gift)
+    and gift.unanswered_on != @today
+    and (gift.last is none or gift.reached_for != gift.last)
+    and @holders_of(entry).is_empty()
+}
+
+// The book that the release before last days left, with a name and a number that no step uses.
+fn Model.upgraded(id: Text) -> Model {
+  wine = Gift { gesture: 1, cost: 30_000, month: 3, day: 0, last: none, turn: 0, apart_from: [] }
+  Model {
+    guests: [Guest { names: [names.size], numbers: [numbers.size] }],
+    entries: [Entry { id, guest: 0, day: -2, seats: [(-2, none)], gift: wine }],
+  }
+}
+
 fn Entry.counts(self) -> Bool { @closing is not some(:duplicate | :mistake) }
 
 // ## Steps
 // Each expects the server to accept it just when the model does.
 
-type Shift { house: House, model: Model = Model {}, dice: random.Rng }
+type Shift { house: House, model: Model, dice: random.Rng }
 
 // A refusal has to be one with a reason, and not a broken rule or a panic.
 fn is_accepted(call: fn() fails CallError) -> Bool {
@@ -238,7 +274,8 @@ fn Shift.close_or_reopen(edit self, entry: Entry) -> Entry {
 }
 
 fn Shift.promise(edit self, entry: Entry) -> Gift? {
-  (name, cost) = gestures[@dice.below(gestures.size)]
+  gesture = @dice.below(@model.menu.size)
+  Offer { name, cost, is_offered } = copy @model.menu[gesture]
   is_open = entry.gift is none and entry.closing is none
   expect is_accepted(() => @house.take_call(@house.mora, entry.id)) == is_open
   alike = @model.similar_to(entry).filter(it => it.gift is not none)
@@ -251,11 +288,12 @@ fn Shift.promise(edit self, entry: Entry) -> Gift? {
   }
 
   month: Int = on(@model.today).month
-  is_valid = is_open and @model.promised_in(month) + cost <= @model.budgets[month]
+  is_valid = is_open and is_offered and @model.promised_in(month) + cost <= @model.budgets[month]
   expect is_accepted(() => @house.mora.send(@house.promising(entry.id, name, set_apart: ids)))
     == is_valid
   if is_valid {
-    Gift { cost, month, day: @model.today, turn: @model.turn, apart_from: ids }
+    last = @model.today + @model.lifetime
+    Gift { gesture, cost, month, day: @model.today, last, turn: @model.turn, apart_from: ids }
   } else {
     entry.gift
   }
@@ -276,12 +314,16 @@ fn Shift.free(self, entry: Entry) -> Gift? {
 }
 
 fn Shift.honor(edit self, entry: Entry) -> Gift? {
-  day = @some_day()
+  last = entry.gift?.last else @model.today
+  day = if @dice.below(4) == 0 { last + @dice.below(2) } else { @some_day() }
+  is_host = @dice.below(2) == 0
   is_valid = entry.gift is some(gift)
     and gift.honored is none
-    and gift.day <= day <= @model.today
+    and gift.day <= day <= min(last, @model.today)
+    and not (is_host and @model.is_lapsed(gift))
     and @model.holders_of(entry).is_empty()
-  expect is_accepted(() => @house.honor(entry.id, day: on(day))) == is_valid
+  client = if is_host { @house.hugo } else { @house.mateo }
+  expect is_accepted(() => client.send(@house.honoring(entry.id, on(day)))) == is_valid
   if is_valid { entry.gift.map(gift => Gift { ..gift, honored: day }) } else { entry.gift }
 }
 
@@ -290,6 +332,62 @@ fn Shift.take_back(self, entry: Entry) -> Gift? {
   taking_back = Server.promises.take_back(Seen.of(@house.summary(entry.id)))
   expect is_accepted(() => @house.mora.send(taking_back)) == is_valid
   if is_valid { none } else { entry.gift }
+}
+
+fn Shift.renew(self, entry: Entry) -> Gift? {
+  is_renewed = is_accepted(() => @house.mateo.send(@house.renewing(entry.id)))
+  gift = entry.gift else {
+    expect not is_renewed
+    return none
+  }
+
+  (offer, month) = (@model.menu[gift.gesture], Int(on(@model.today).month))
+  others = @model.promised_in(month) - if gift.month == month { gift.cost } else { 0 }
+  expect is_renewed
+    == (@model.is_lapsed(gift)
+      and offer.is_offered
+      and others + offer.cost <= @model.budgets[month])
+  if not is_renewed { return gift }
+  last = @model.today + @model.lifetime
+  Gift { ..gift, cost: offer.cost, month, day: @model.today, last, reminding: none }
+}
+
+// One of two managers takes the reminder, tries to end it, or does both.
+fn Shift.remind(edit self, entry: Entry) -> Gift? {
+  (who, steps, ending) = (@dice.below(2), @dice.below(3), @dice.below(3))
+  manager = if who == 0 { @house.mora } else { @house.mateo }
+  var gift = copy try entry.gift
+  is_listed = @model.is_to_remind(entry)
+  if steps != 0 {
+    expect is_accepted(() => manager.send(@house.taking_reminder(manager, entry.id))) == is_listed
+    if is_listed { gift.reminding = who }
+  }
+
+  if steps == 1 { return gift }
+  last = gift.last else @model.today + @model.lifetime
+  call = if ending == 2 {
+    Server.reminders.reach(entry.id, Seen.of(on(last)))
+  } else {
+    Server.reminders.put_back(entry.id, ending == 1)
+  }
+
+  is_valid = is_listed and gift.reminding == who
+  expect is_accepted(() => manager.send(call)) == is_valid
+  if not is_valid { return gift }
+  match ending {
+    0 => Gift { ..gift, reminding: none }
+    1 => Gift { ..gift, reminding: none, unanswered_on: @model.today }
+    else => Gift { ..gift, reminding: none, reached_for: gift.last, last }
+  }
+}
+
+fn Shift.change_terms(edit self) {
+  @model.lifetime = [21, 21, 22, 35][@dice.below(4)]
+  @house.set_lifetime(Lifetime(@model.lifetime))
+  (at, cost, is_offered) =
+    (@dice.below(@model.menu.size), Pesos(10_000 * @dice.below(8)), @dice.below(5) > 0)
+  @house.change_gesture(@model.menu[at].name, cost, is_offered: is_offered)
+  @model.menu[at] = Offer { ..@model.menu[at], cost, is_offered }
 }
 
 fn Shift.visit(edit self, entry: Entry) {
@@ -315,34 +413,66 @@ fn Shift.some_entry(edit self) -> Int {
   @model.entries.size - 1 - @dice.below(min(6, @model.entries.size))
 }
 
+// One with an unhonored promise, however old, if there is any.
+fn Shift.some_open_entry(edit self) -> Int {
+  var open = List<Int>()
+  for at, entry in @model.entries {
+    if entry.gift is some(gift) and gift.honored is none { open.push(at) }
+  }
+
+  if open.is_empty() { @some_entry() } else { open[@dice.below(open.size)] }
+}
+
 fn Shift.step(edit self) {
-  if @model.entries.is_empty() { return @record() }
   @model.turn += 1
-  at = @some_entry()
+  roll = @dice.below(45)
+  at = if roll >= 33 { @some_open_entry() } else { @some_entry() }
   entry = copy @model.entries[at]
-  match @dice.below(31) {
+  match roll {
     0..=4 => @record()
     5..=6 => @correct_guest(entry)
     7..=11 => @model.entries[at].gift = @promise(entry)
-    12..=15 => @model.entries[at].gift = @honor(entry)
+    12..=15 | 33 => @model.entries[at].gift = @honor(entry)
     16 => @model.entries[at].gift = @take_back(entry)
     17..=20 => @visit(entry)
     21 => @set_budget()
     22..=23 => @model.entries[at] = @correct(entry)
     24..=27 => @model.entries[at] = @close_or_reopen(entry)
     28 => @model.entries[at].gift = @free(entry)
+    29 => @change_terms()
+    34..=36 => @model.entries[at].gift = @renew(entry)
+    37..=44 => @model.entries[at].gift = @remind(entry)
     else => {
-      @model.today = min(@model.today + [1, 1, 6, 7][@dice.below(4)], 300)
+      @model.today = min(@model.today + [1, 1, 6, 7, 21][@dice.below(5)], 300)
       @house.skip_to(on(@model.today))
+      @compare_follow_ups()
     }
   }
 }
 
+fn Shift.compare_follow_ups(self) {
+  model = @model
+  due = model.entries.filter(entry => model.is_to_remind(entry))
+  in_order = due.sorted_by(it => (it.gift?.last else 9_999, it.gift?.turn else 0))
+  expect @house.to_remind() == in_order.map(it => copy it.id)
+
+  unhonored = model.entries.filter_map(it => it.gift).filter(gift => gift.honored is none)
+  owed = unhonored.filter(gift => not model.is_lapsed(gift))
+  expect @house.owed() == (owed.size, owed.sum(gift => gift.cost))
+  expect @house.all_time().lapsed == unhonored.size - owed.size
+
+  waiting = @house.mora.send(Server.calling.queue()).count(it => it.summary.stage is :to_call)
+  held = model.entries.count(entry => not model.holders_of(entry).is_empty())
+  expect @house.calls_count() == waiting + held + due.count(it => it.gift?.reminding is none)
+}
+
 fn Shift.compare(self) {
+  @compare_follow_ups()
   model = @model
   for entry in model.entries {
     shown = @house.summary(entry.id).gesture
     expect (shown is none) == (entry.gift is none)
+    expect shown?.last_day == entry.gift?.last.map(day => on(day))
     expect shown?.honored_on == entry.gift?.honored.map(day => on(day))
     expect shown?.won_back_on == model.won_back_on(entry).map(day => on(day))
     expect @house.similar_to(entry.id) == model.similar_to(entry).map(it => copy it.id)
@@ -369,10 +499,11 @@ fn Shift.compare(self) {
 
 test "the server agrees with a plain model of the book" (seed: u32) with scenarios {
   set_time_limit(5m)
-  play(() => {
-    var shift = Shift { house: open_house(), dice: random.new(seed) }
+  play_upgraded(() => {
+    (house, id) = reopen_house()
+    var shift = Shift { house, model: Model.upgraded(id), dice: random.new(seed) }
     for _ in 0..2 {
-      for _ in 0..100 { shift.step() }
+      for _ in 0..145 { shift.step() }
       kill()
       start([])
       shift.compare()
