@@ -32,7 +32,7 @@ test "each list under Calls has its heading, even when it's empty" with scenario
     house = open_house()
     house.take_call(house.mora, house.record("Cora", "4000-0003"))
     house.take_call(house.mateo, house.record("Dani", "4000-0004"))
-    expect read(house.mora.open_tab("/calls"), "main h2, main h3, main .empty") == [
+    expect read(house.mora.open_tab("/calls"), "main h2, main h3, main .shelf > p") == [
       "Yours to finish", "Cora", "Waiting for a call", "Nobody is waiting for a call.",
       "With other managers", "Dani", "To remind", "There's nobody to remind.",
     ]

@@ -18,7 +18,7 @@ test "renewing moves a promise to this month, at today's cost, if the budget all
     house.take_call(house.mateo, juan)
     house.mateo.send(house.promising(juan, "Dinner"))
     tab = house.mateo.open_tab("/evenings/{id}")
-    expect read(tab, "#renewal b") == ["$ 40.000", "Last day: Jul 9, 2027"]
+    expect read(tab, "#renewal b") == ["$ 40.000", "New last day: Jul 9, 2027"]
     tab.click("Renew it")
     expect shows(tab, "only $ 30.000 is left")
     expect house.summary(id).stage is :lapsed and house.promised_in(3) == 30_000

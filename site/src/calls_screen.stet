@@ -38,7 +38,7 @@ view CallsScreen() at "/calls" in Shell {
 view Reminders(due: [ListedReminder]) {
   <div class="stack shelf" id="reminders">
     <h2>"To remind"</h2>
-    if due.is_empty() { <p class="empty">"There's nobody to remind."</p> }
+    if due.is_empty() { <p class="muted">"There's nobody to remind."</p> }
     <ul class="tickets">
       for reminder in due key reminder.summary.id {
         summary = reminder.summary
@@ -88,7 +88,7 @@ view CallGroup(title: Str, calls: [QueuedCall], empty: Str? = none, ...div) {
 
   <div class="stack shelf" ...>
     <h2>{title}</h2>
-    if calls.is_empty() and empty is some(words) { <p class="empty">{words}</p> }
+    if calls.is_empty() and empty is some(words) { <p class="muted">{words}</p> }
     <ul class="tickets">
       for call in calls key call.summary.id { <CallTicket call={call}/> }
     </ul>

@@ -1,9 +1,9 @@
 // The terms on which a manager can renew a lapsed promise.
 import calls
 import icons { Icon }
+import locale
 import ../../share/money { pesos }
 import ../../src/renewals { Renewal }
-import ./dates { last_day_text }
 
 pub view RenewalCard(renewal: Renewal) {
   live decision = calls.deciding_on(renewal)
@@ -15,7 +15,7 @@ pub view RenewalCard(renewal: Renewal) {
         "It would cost "<b>{pesos(cost)}</b>
         " of this month's budget, and its old cost would go back to the month that bore it."
       </p>
-      <p><b>{last_day_text(renewal.last_day)}</b>". Tell the guest."</p>
+      <p><b>"New last day: {locale.date(renewal.last_day)}"</b>". Tell the guest."</p>
       <div>
         <button class="primary" on.click={await Server.renewals.renew(@decision.seen)}>
           <Icon name={icons.refresh_cw}/>"Renew it"
