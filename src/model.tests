@@ -414,9 +414,10 @@ fn Shift.some_entry(edit self) -> Int {
 }
 
 // One with an unhonored promise, however old, if there is any.
-fn Shift.some_open_entry(edit self) -> Int {
+fn Shift.some_open_entry(edit self, must_be_due: Bool) -> Int {
   var open = List<Int>()
   for at, entry in @model.entries {
+    if must_be_due and not @model.is_to_remind(entry) { continue }
     if entry.gift is some(gift) and gift.honored is none { open.push(at) }
   }
 
@@ -426,7 +427,7 @@ fn Shift.some_open_entry(edit self) -> Int {
 fn Shift.step(edit self) {
   @model.turn += 1
   roll = @dice.below(45)
-  at = if roll >= 33 { @some_open_entry() } else { @some_entry() }
+  at = if roll >= 33 { @some_open_entry(roll >= 39) } else { @some_entry() }
   entry = copy @model.entries[at]
   match roll {
     0..=4 => @record()
@@ -443,7 +444,7 @@ fn Shift.step(edit self) {
     34..=36 => @model.entries[at].gift = @renew(entry)
     37..=44 => @model.entries[at].gift = @remind(entry)
     else => {
-      @model.today = min(@model.today + [1, 1, 6, 7, 21][@dice.below(5)], 300)
+      @model.today = min(@model.today + [1, 1, 6, 7, 14, 21][@dice.below(6)], 300)
       @house.skip_to(on(@model.today))
       @compare_follow_ups()
     }
