@@ -71,6 +71,9 @@ def check_totals():
     assert timed("desk/look_up", search="4000-1234")["promised"]["total"] == 1
     assert len(timed("calling/queue")) == EVENINGS // 2
     assert timed("calling/held") == []
+    assert timed("reminders/list") == []
+    assert timed("calling/waiting_count") == EVENINGS // 2
+    assert timed("budget/owed") == {"count": EVENINGS // 2, "cost": EVENINGS // 2 * COST}
     assert timed("book/page", query={"sort": "guest"})["total"] == EVENINGS
     total = timed("results/report", period="ever")["total"]
     assert (total["evenings"], total["promised"]) == (EVENINGS, EVENINGS // 2)
@@ -94,6 +97,7 @@ def check_many_dates():
     assert first in timed("calling/possible_parties", id=id)
     timed("calling/close", id=id, closing="duplicate", same_party_as=first["id"])
     assert timed("calling/held") == [last]
+    assert timed("calling/waiting_count") == EVENINGS // 2 + 1
     timed("promises/honor", status=400, seen=last, day=last["gesture"]["promised_on"])
     timed("promises/free", id=last["id"], set_apart=[first["id"]])
     for summary in (first, last):
