@@ -54,9 +54,19 @@ export query list(user: User, db: State, now: Now) -> List<ListedReminder> {
 
 // The soonest last day comes first. Those that have none come after, oldest first.
 fn due(db: State, today: Date) -> List<(Text, Promise)> {
+  claim every id: Text {
+    (any row in result { row.0 == id }) == is_listed(db, id, today)
+  }
+
   found = db.promises.all()
     .to_list()
     .filter(((id, promise)) => { is_due(promise, today) and not holds.is_held(db, id) })
+
+  prove every id: Text {
+    if is_listed(db, id, today) {
+      any row in found { row.0 == id }
+    }
+  }
 
   found.sorted_by(((_, it)) => (it.last_day is none, it.last_day else today, it.made.at))
 }
@@ -72,6 +82,8 @@ pub fn find(db: State, user_id: Str, rank: Int, id: Str, today: Date) -> ListedR
 }
 
 fn listing(db: State, user_id: Str, id: Str, promise: Promise, today: Date) -> ListedReminder {
+  claim result.summary.id == id
+
   ListedReminder {
     summary: summaries.of(db, id, today),
     caller: if promise.reminder is :taken(stamp) { name_of(db, stamp.by) } else { none },

@@ -5,6 +5,7 @@ import server/backend { Tx }
 import ../share/calendar
 import ../share/money { Pesos, pesos }
 import ./access
+import ./holds
 import ./last_days
 import ./promises
 import ./roles { Role }
@@ -59,6 +60,14 @@ export mutation renew(edit db: State, edit tx: Tx, seen: Seen<Renewal>) {
     db.promises.differs_only_at(old db.promises, seen.value.summary.id)
   }
 
+  claim if succeeds {
+    every one: Text {
+      every other: Text {
+        holds.is_held_by(db, one, other) == holds.is_held_by(old db, one, other)
+      }
+    }
+  }
+
   access.permit(tx.role, :call_guests)
   id = seen.value.summary.id
   current = offer(db, tx.role, id, calendar.day_of(tx.now))
@@ -71,8 +80,14 @@ export mutation renew(edit db: State, edit tx: Tx, seen: Seen<Renewal>) {
   )
 
   month = calendar.month_of(tx.now)
-  promises.refund(edit db, promise)
-  db.months.put(month, promises.charged(access.month(db, tx.role, month), cost))
+  var balance = access.month(db, tx.role, month)
+  if promise.month == month {
+    balance.promised -= promise.cost
+  } else {
+    promises.refund(edit db, promise)
+  }
+
+  db.months.put(month, promises.charged(balance, cost))
   db.promises.put(id, Promise {
     ..promise,
     cost,
