@@ -3,14 +3,15 @@
 A Buenos Aires steakhouse's book of disappointed guests. It follows each apology to a return visit, and keeps two managers from compensating the same evening.
 
 1. A **host** records a guest who left unhappy.
-2. A **manager** takes the call, so that no other does, and promises one gesture from the month's budget.
-3. When the guest returns, whoever is at the **front desk** looks up the promise and marks it honored. If a similar entry turns out to have a gesture too, one of them is held until a manager frees it.
+2. A **manager** takes the call, so that no other does, and promises one gesture from the month's budget. The promise has a last day, and Calls lists the guest to remind two weeks before it.
+3. When the guest returns, whoever is at the **front desk** looks up the promise and marks it honored. If a similar entry turns out to have a gesture too, one of them is held until a manager frees it. A promise that isn't used in time lapses, and a manager can renew it.
 4. If they come again and pay in full, they're won back. **Results** shows which gestures did that, and at what cost.
 
-The **owner** sets the budget and the menu of gestures. NOTES.md has the rules, and the questions that are still open.
+The **owner** sets the budget, the menu of gestures and how long promises last, and sees what's still owed. NOTES.md has the rules, and the questions that are still open.
 
 It has these limits:
 - A host who guesses a whole number may learn whose it is, since hosts take the numbers down anyway. With the last four digits, a Buenos Aires number takes at most 10,000 tries.
+- A correction hides a story's old text from hosts, but a note can't be corrected, so they can read whatever is typed in one.
 - A guest is one number, and two guests aren't merged. Someone with two numbers is won back only by a visit that's recorded under the one that had the gesture.
 - It can't know that two entries with different names, numbers and tables were one party until a manager says so, and it takes a manager's word that two similar ones weren't.
 
@@ -29,18 +30,21 @@ The server is in src/, the page in site/, and what both use in share/. Start rea
 ## What's proved and what's tested
 The proofs take it that Stet's store works as documented, and that signing in found the right person. They say nothing of a call that panics, which saves nothing, or of the screens.
 
-**Proved of every change that the server can save,** and checked again as it's saved. No change can skip these proofs. They don't cover what an earlier release saved, apart from the totals, that each evening has a guest and that each named entry stays in the results, which a new release checks as it starts.
-- An entry has at most one promise. It's never replaced, is honored at most once, and is never removed or changed after that. Until then, only its manager or an owner can take it back.
-- Only the manager who has the call makes a promise, at the menu's cost, and against the month in which it's made.
+**Proved of every change that the server can save,** and checked again as it's saved. No change can skip these proofs. They don't cover what an earlier release saved, apart from the totals, the last days and renewals of honored gestures, that each evening has a guest and that each named entry stays in the results, which a new release checks as it starts.
+- An entry has at most one promise. It's never replaced, keeps its gesture, its maker and the time that it was made, is honored at most once, and is never removed or changed after that. Until then, only its manager or an owner can take it back.
+- Only the manager who has the call makes a promise, at the menu's cost, and against the month in which it's made. Its last day is as many days away as the setting says, and only an owner changes that.
+- No gesture is honored for a day after its last day, or before its latest renewal. Only a manager honors a lapsed one.
+- A promise's cost, month or last day is replaced only when a manager renews it, once it has lapsed and while its gesture is offered. It then has the menu's cost, this month and a last day counted from today, and the same confirmations. One that has no last day gets its first only from the manager who has its reminder.
+- Only a manager takes a reminder, in their own name, and only whoever has it ends it, unless a renewal starts it afresh.
 - When a promise is made, it has to set apart every similar entry that has a gesture, and the history then says who did. NOTES.md says what's similar. Whether two spellings are one name or one number is only tested.
 - No gesture is honored once a similar entry's has been, unless a manager has set the two apart. The history says who did.
 - Closing an entry as the same party names another, less than a week away. While it's closed, that one is never closed as the same party or a mistake, so the results count it.
 - An entry keeps every date and table that it has had, and every entry that it has named. From that and the next line, it's proved that only reopening an entry that was closed as the same party can make two entries stop being similar.
 - Only a manager corrects a guest, who keeps every name and number that they've had. Entries are compared by all of those.
-- Each month's total is the sum of its promises, and is never over its budget.
+- A promise counts against one month, however often it's renewed. Each month's total is the sum of its promises, and is never over its budget.
 - Only an owner changes the menu or a budget, and never a past month's.
 - An entry that has a gesture can't be changed, and no guest, entry or line of history is removed.
-- Recording or correcting an entry, each step of its call or its promise, and correcting its guest all write their line of history. An entry's correction saves what it said before in that line. That no line is written without its step is only tested.
+- Recording or correcting an entry, each step of its call, its promise or its reminder, and correcting its guest all write their line of history. An entry's correction saves what it said before in that line. That no line is written without its step is only tested.
 - No evening, honoring or visit is dated after today, or recorded in someone else's name.
 
 **Proved of the calendar and the budget,** which those rules share with the code:
@@ -48,22 +52,26 @@ The proofs take it that Stet's store works as documented, and that signing in fo
 - A month with no budget of its own has the latest earlier one, or else nothing.
 
 **Proved of today's mutations.** One that's added later needs claims of its own.
-- Recording an evening or a visit, closing a call, and making, freeing, honoring or taking back a promise, are each accepted exactly when their rules allow it and any menu or promise that was sent with them is up to date. So a held promise is never honored. A manager can always take a call that's waiting. That the other valid steps are accepted is only tested.
-- Making, freeing, honoring or taking back a promise changes no other promise.
+- Recording an evening or a visit, closing a call, putting back or ending a reminder, and making, freeing, renewing, honoring or taking back a promise, are each accepted exactly when their rules allow it and any menu, promise, cost or last day that was sent with them is up to date. So a held promise is never honored, and a last day that's saved is the one that was sent as shown. A manager can always take a call that's waiting, or a listed reminder that nobody has. That the other valid steps are accepted is only tested.
+- Making, freeing, renewing, honoring or taking back a promise, or a step of its reminder, changes no other promise. Changing how long promises last changes none, and renewing changes no hold.
 - A promise sets apart only entries that a manager confirmed. An evening's page is sent just the entries that the rule counts as similar, and Calls just the promises that are held. That the desk and an evening's page show a hold is only tested.
 
 **Proved of what the queries work out from the saved rows:**
+- An evening shows as lapsed exactly when its promise is unhonored and its last day is over. That the desk has it only in a search is only tested.
+- Calls is sent just the reminders that are due, and aren't held, reached or put off for the day. Their order, that "No answer" and "Reached" mark them so, and the count beside Calls are only tested.
+- What's owed is the count and cost of the promises that are neither honored nor lapsed.
 - An evening shows as won back exactly when its guest has a paid visit on a later day than its gesture, on which none of their gestures was honored. The day that's shown is the first of those.
-- The results count the evenings, promises, gestures honored, evenings won back and money spent correctly, in all and for each gesture. The takings have each visit that followed a gesture once, and no other. Each outcome has its gesture's name on the menu. The day on which a period begins, the count of guests, the figures by problem and the rest of the outcomes are only tested.
+- The results count the evenings, promises, lapsed promises, gestures honored, evenings won back and money spent correctly, in all and for each gesture. The takings have each visit that followed a gesture once, and no other. Each outcome has its gesture's name on the menu. The day on which a period begins, the count of guests, the figures by problem and the rest of the outcomes are only tested.
 
 **Proved of what a host is sent:**
 - The budgets and the menu make no difference to a host's replies, or refusals, from the queries in src/privacy.stet. Those are all that a host has on the book today.
-- An evening's page and a guest's page leave a host's copy of the phone number empty, and the evening's page does the same with the cost. Only those two, and a manager's correction, can take a number from a guest's row. The index that finds a guest by their number is private to src/rows.stet, so a query elsewhere that walks it doesn't compile. test/planted_leak.py tries one.
-- That no other reply or refusal gives away a promise's cost or a number is only tested. A scene is played twice with different costs, numbers or former numbers, and a host tries every export in both. For a current number that leaves out recording an evening, which may confirm a guess.
+- An evening's page and a guest's page leave a host's copy of the phone number empty, and the evening's page does the same with the cost and the terms for renewing. Only those two pages, and a manager's correction, can take a number from a guest's row. The index that finds a guest by their number is private to src/rows.stet, so a query elsewhere that walks it doesn't compile. test/planted_leak.py tries one.
+- The history on an evening's page gives a host no story from a correction.
+- That no other reply or refusal gives away a promise's cost, a number or a story's old text is only tested. A scene is played twice with different costs, numbers, former numbers or former stories, and a host tries every export in both. For a current number that leaves out recording an evening, which may confirm a guess.
 
 **Checked by the store on every save, and tested:** a guest is in the book once for each date, a number belongs to one guest at a time, and only a manager sets a colleague's name. That a foreign number is the same one with its leading 0 is only tested.
 
-**Only tested:** finding a guest's promise at the desk, inviting people and giving roles, which exports each role can use, people acting at once, lost replies, restarts, and everything on the screens. src/model.tests also plays long random shifts against a plain model of the book.
+**Only tested:** finding a guest's promise at the desk, inviting people and giving roles, which exports each role can use, people acting at once, lost replies, restarts, opening the data of the release before last days, and everything on the screens. src/model.tests also plays long random shifts against a plain model of the book.
 
 ## Stet's parts
 It uses the starter's look, data_table, dialog, toasts, avatar and icons. It leaves these:
