@@ -3,15 +3,13 @@
 ## Open questions
 Each says what the app does until the owner decides otherwise.
 
-- **Should a held promise leave Calls once it has lapsed?** It doesn't, since lapsing changes no hold. It stays in the list and in the count beside Calls until it's freed or one of the promises is taken back.
-- **Which name does a renewed promise have, if its gesture has been renamed?** The one that the guest was promised. Only its cost comes from today's menu.
-- **Can a manager end a reminder that stopped being listed while they had it?** No. If its promise lapses, is honored or is held during the call, they can only add a note. If it's then freed, the reminder is still theirs.
+- **Should a correction be able to put a gesture's day after its last day, or before its latest renewal?** It can't. The ticket asked for any day from the promise until today, but a rule below says that no gesture is honored for such a day, and the ticket didn't lift it. So if a gesture is served in time but not marked, and is then renewed and honored, its day can go back only as far as the renewal.
 
 ## Rules that always hold
 Who may do what:
 - Nobody sees anything without an invitation.
-- A **host** records bad evenings, reads the book, adds notes, honors promises that haven't lapsed and records full-price visits. A host is never sent a cost, the budget, the results, a story's old text, or more than the last four digits of a saved phone number. One who guesses a whole number may learn whose it is, even a number that has been corrected, and their tries aren't limited.
-- A **manager** can also call and remind guests, promise gestures, renew or honor lapsed ones, correct a guest's name or number, see the money and the results, and invite or disable hosts.
+- A **host** records bad evenings, reads the book, adds notes, honors promises that haven't lapsed, corrects the day of those that they honored, and records full-price visits. A host is never sent a cost, the budget, the results, a story's old text, or more than the last four digits of a saved phone number. One who guesses a whole number may learn whose it is, even a number that has been corrected, and their tries aren't limited.
+- A **manager** can also call and remind guests, promise gestures, renew or honor lapsed ones, correct the day of any honored gesture, correct a guest's name or number, see the money and the results, and invite or disable hosts.
 - An **owner** can also set the budget and how long promises last, edit the menu of gestures and give out roles. Any owner can demote or disable another.
 
 The book:
@@ -24,6 +22,8 @@ The book:
 - Only the manager who has taken the call can promise a gesture for that evening.
 - A gesture is honored only once, whoever is on duty, and that's never undone.
 - No gesture is honored for a day after its last day, or for a day before its latest renewal.
+- Correcting the day on which a gesture was honored never lets it be honored again or taken back, and moves no money.
+- Every correction of that day is in the history, in the name of whoever made it.
 - A promise counts against exactly one month: the one in which it was made or last renewed, at that day's cost, whenever it's honored and even if it lapses.
 - A month's promises never add up to more than its budget.
 - A guest is won back only by a full-price visit on a later day than the one with the gesture. A day on which any gesture was honored for them is never a full-price visit.
@@ -44,7 +44,7 @@ Similar entries:
 
 Held promises:
 - When two entries with gestures are similar, and no manager has set them apart, the later promise is held, however long ago they were saved. If that one has been honored, the other is held instead. Of two that were made at the very same time, the later entry's is the later.
-- A held promise can't be honored, and still counts against its month. The desk says to ask a manager, Calls lists it, and its page names the entries that hold it. A hold doesn't change its stage, or stop it from lapsing or being renewed.
+- A held promise can't be honored, and still counts against its month. The desk says to ask a manager, Calls lists it, and its page names the entries that hold it. A hold doesn't change its stage, or stop it from lapsing or being renewed. One that has lapsed stays under Calls, and in the count there.
 - Any manager frees it by confirming, for all the entries that hold it at once, that each was another occasion. Its history says who did. Taking back the other promise frees it too, and so does reopening an entry that it was held only through, with nobody confirming.
 - A confirmation is kept with the promise that it was given for, and goes if that's taken back.
 - No correction or closing is refused for causing a hold.
@@ -58,15 +58,22 @@ Last days:
 
 Reminders:
 - Calls lists a promise under "To remind" from 14 days before its last day, soonest first, unless it's honored, held or lapsed. Those with no last day come after, oldest first, from 30 days after they were made.
-- A manager takes a listed reminder on the evening's page, or takes it over. Only whoever has it can put it back or end it.
+- A manager takes a listed reminder on the evening's page, or takes it over. Only whoever has it can put it back or end it, and only while it's listed. If its promise is held during the call and then freed, the reminder is still theirs.
 - "No answer" hides it until tomorrow. "Reached" ends the reminders for that last day. A promise that's given a new last day is reminded of again.
 - The count beside Calls adds up the calls that are waiting, the held promises, and the listed reminders that nobody has taken.
 
 Renewing:
-- Any manager can renew a lapsed promise, and no other, at the menu's cost today and with a last day counted from today. The history says who did, and until when.
+- Any manager can renew a lapsed promise, and no other, at the menu's cost today and with a last day counted from today. The history says who did, and until when. It keeps the name that the guest was promised, even if the gesture has been renamed.
 - Its old cost returns to the month that bore it before the new cost is counted against this month. It's refused, changing nothing, if the gesture is retired, if this month would go over its budget, or if what was shown has changed.
 - Lapsing and renewing change no hold or confirmation, nor which promise is the later, nor who may take it back.
 - A renewed promise counts once in the results, at its new cost. Its new month's list has it under the day of the renewal and the manager who renewed it.
+
+Correcting the day of a gesture:
+- On the evening's page, whoever marked a gesture honored, or any manager, can correct its day, as often as they need to and even once its last day is over. It takes the days that the gesture could be marked as honored for.
+- Only the day changes. The gesture stays honored by the same person, at the same cost and against the same month.
+- The history keeps the honoring's line, and adds who corrected the day, from what and to what. Hosts see that too. Saving the same day adds nothing.
+- If the day has been corrected since the form was opened, the save is refused and says what the day is now. That's so even if it has been corrected back, or to the day that's being saved.
+- Every screen goes by the corrected day at once. No paid visit is added or removed, and each counts, or doesn't, as if the gesture had been marked for that day in the first place.
 
 The rest:
 - The screens are in English, and amounts are in whole pesos.
