@@ -11,7 +11,7 @@ import ../share/phones { Phone }
 import ./account { name_of }
 import ./numbers
 import ./roles { Role }
-import ./rows { Evening, Gesture, Guest, Month, Promise, Stamp, guest_with_key }
+import ./rows { Evening, Gesture, Guest, Honor, Month, Promise, Stamp, guest_with_key }
 import ./state { State }
 
 table lowest_role(permission: Permission) -> Role {
@@ -164,6 +164,17 @@ pub fn promise_to_honor(db: State, tx: Tx, id: Str) -> Promise {
   }
 
   promise
+}
+
+pub fn promise_to_correct(db: State, tx: Tx, id: Str) -> (Promise, Honor) {
+  promise = db.promises.get(id) else fail calls.invalid("There's no promise for this evening.")
+  honor = promise.honored
+    else fail calls.invalid("“{promise.name}” hasn't been honored, so it has no day to correct.")
+  if not may_amend(tx.user_id, tx.role, honor.recorded) {
+    fail calls.forbidden("Only a manager, or whoever marked it honored, can correct the day.")
+  }
+
+  (promise, honor)
 }
 
 pub fn has_reminder(user_id: Str, promise: Promise) -> Bool {

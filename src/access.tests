@@ -32,7 +32,7 @@ test "each role is refused what isn't for it" with scenarios {
 const not_for_hosts = """
   /_calls/* except /_calls/account/* /_calls/reset/* /_calls/session /_calls/sign_out /_calls/live
   /_calls/evenings/* /_calls/desk/* /_calls/promises/honor /_calls/visits/*
-  /_calls/guests/one /_calls/book/*
+  /_calls/guests/one /_calls/book/* /_calls/honored_days/correct
   """
 
 const not_for_managers = """
@@ -120,6 +120,7 @@ fn try_writes(house: House, id: Str) {
   })))
 
   _ = host.post_call(Server.promises.honor(seen, date(3, 1)))
+  _ = host.post_call(house.correcting_day(id, date(3, 1)))
   _ = host.post_call(Server.visits.record(guest_id, date(2, 28), none))
 }
 

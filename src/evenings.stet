@@ -8,6 +8,7 @@ import ../share/phones { Phone }
 import ./access
 import ./account { name_of }
 import ./holds
+import ./honored_days { HonoredDay }
 import ./lookalikes { Lookalike }
 import ./numbers
 import ./parties
@@ -43,6 +44,7 @@ pub data EveningPage {
   cost: Int?,
   reminder: ListedReminder?,
   renewal: Renewal?,
+  day_to_correct: HonoredDay?,
   history: List<HistoryLine>,
   lookalikes: List<Lookalike>,
   held_by: List<Text>,  // the ids of the lookalikes that hold its promise
@@ -80,6 +82,7 @@ export query one(user: User, db: State, now: Now, id: Text) -> EveningPage {
     cost: access.cost(db, user, id),
     reminder: reminders.find(db, user.id, user.role, id, today),
     renewal: renewals.offer(db, user.role, id, today),
+    day_to_correct: honored_days.to_correct(db, user, id),
     history: history_of(db, user, id),
     lookalikes: lookalikes.find(db, id, today),
     held_by: holds.holders(db, id),

@@ -15,6 +15,7 @@ import ./account { signed_in }
 import ./budget
 import ./calling
 import ./guests { Details }
+import ./honored_days { HonoredDay }
 import ./last_days
 import ../share/lifetimes { Lifetime }
 import ./menu { MenuItem, Terms }
@@ -175,6 +176,14 @@ pub fn House.honoring(self, id: Str, day: Date) -> ExportCall<()> {
 }
 
 pub fn House.honor(self, id: Str, day: Date? = none) { @hugo.send(@honoring(id, day else today())) }
+
+// Correcting the day from a form that's opened now. If the page offers none, it's made up.
+pub fn House.correcting_day(self, id: Str, day: Date) -> ExportCall<()> {
+  shown = @owner.send(Server.evenings.one(id)).day_to_correct
+  Server.honored_days.correct(Seen.of(shown else HonoredDay { id, day, corrections: 0 }), day)
+}
+
+pub fn House.honored_on(self, id: Str) -> Date? { @summary(id).gesture?.honored_on }
 
 // Has Hugo record a full-price visit by this evening's guest.
 pub fn House.visit(self, id: Str, day: Date, bill: Pesos? = none) {

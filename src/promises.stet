@@ -157,7 +157,14 @@ export mutation honor(user: User, edit db: State, edit tx: Tx, seen: Seen<Summar
     current,
     "This promise has changed, and it's now “{promise.name}” for {current.guest.name}. Cancel, and open it again.",
   )
-  evenings.check_has_come(day, tx.now)
+  check_day(promise, day, tx.now)
+  db.promises.put(id, Promise { ..promise, honored: Honor { day, recorded: state.stamp(tx) } })
+  db.log(edit tx, id, :honored(day))
+}
+
+// Refuses a day that this gesture can't be honored for.
+pub fn check_day(promise: Promise, day: Date, now: Moment) {
+  evenings.check_has_come(day, now)
   if promise.renewed is some(renewal) and day < calendar.day_of(renewal.at) {
     renewed_on = day_text(calendar.day_of(renewal.at))
     fail calls.invalid("It was only renewed on {renewed_on}.", field: "day")
@@ -171,9 +178,6 @@ export mutation honor(user: User, edit db: State, edit tx: Tx, seen: Seen<Summar
   if promise.last_day is some(last) and day > last {
     fail calls.invalid("Its last day was {day_text(last)}.", field: "day")
   }
-
-  db.promises.put(id, Promise { ..promise, honored: Honor { day, recorded: state.stamp(tx) } })
-  db.log(edit tx, id, :honored(day))
 }
 
 // The cost goes back to the month that paid for it, and the call to the manager who had it.

@@ -9,6 +9,7 @@ import ./calling
 import ./desk
 import ./evenings
 import ./guests
+import ./honored_days
 import ./last_days
 import ./menu
 import ./people
@@ -36,6 +37,7 @@ pub fn add(edit router: backend.Router) {
   desk.add_routes(edit router)
   evenings.add_routes(edit router)
   guests.add_routes(edit router)
+  honored_days.add_routes(edit router)
   last_days.add_routes(edit router)
   menu.add_routes(edit router)
   people.add_routes(edit router)

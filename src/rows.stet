@@ -127,6 +127,7 @@ pub type Event =
   | reminder_put_back
   | reminder_unanswered
   | reminded(last_day: Date)
+  | day_corrected(was: Date, now: Date)  // the day on which the gesture was honored
 
 // A line of an evening's history.
 pub data Line { stamp: Stamp, event: Event }

@@ -200,14 +200,26 @@ fn are_set_apart(db: State, id: Str, set_apart: [Text]) -> Bool {
   })
 }
 
-// Until the edit that honors it, which changes nothing else, only managers edit a promise.
+// Until the edit that honors it, which changes nothing else, only managers edit a promise. After
+// that, only its day changes.
 pub fn promises_are_honored_once(before: State, after: State, tx: Tx) -> Bool {
   after.promises.all_changes(before.promises, (_, was, now) => {
     (some(previous), some(promise)) = (was, now) else return true
     honor = promise.honored else return is_manager(tx) and is_same_promise(previous, promise)
-    previous == Promise { ..promise, honored: none }
-      and is_own(honor.recorded, tx)
+    is_same_but_for_honor = Promise { ..previous, honored: honor } == promise
+    is_same_but_for_honor
       and calendar.day_of(promise.made.at) <= honor.day <= calendar.day_of(tx.now)
+      and match previous.honored {
+        none => is_own(honor.recorded, tx)
+        some(first) => honor.recorded == first.recorded
+      }
+  })
+}
+
+pub fn days_corrected_by_honorers_or_managers(before: State, after: State, tx: Tx) -> Bool {
+  after.promises.all_changes(before.promises, (_, was, now) => {
+    (some(first), some(_)) = (was?.honored, now) else return true
+    first.recorded.by == tx.user_id or is_manager(tx)
   })
 }
 
@@ -382,8 +394,15 @@ pub fn promises_are_in_history(before: State, after: State) -> Bool {
       }
 
       honor = now?.honored else return true
-      is_logged(before, after, id, :honored(honor.day))
+      was?.honored is not none or is_logged(before, after, id, :honored(honor.day))
     }
+  })
+}
+
+pub fn corrected_days_are_in_history(before: State, after: State) -> Bool {
+  after.promises.all_changes(before.promises, (id, was, now) => {
+    (some(first), some(honor)) = (was?.honored, now?.honored) else return true
+    is_logged(before, after, id, :day_corrected(first.day, honor.day))
   })
 }
 

@@ -157,6 +157,12 @@ pub State is saved_state.Stored {
     )
     proved require kept_one_gesture
 
+    kept_honored_days = tx.keeps_rule(
+      "only whoever honored a gesture, or a manager, corrects its day",
+      rules.days_corrected_by_honorers_or_managers(before, after, tx),
+    )
+    proved require kept_honored_days
+
     kept_terms = tx.keeps_rule(
       "a promise's cost, month or last day is replaced only by renewing it, on today's terms",
       rules.terms_change_by_renewing(before, after, tx),
@@ -216,6 +222,12 @@ pub State is saved_state.Stored {
       rules.promises_are_in_history(before, after),
     )
     proved require kept_promise_lines
+
+    kept_day_lines = tx.keeps_rule(
+      "the history shows each correction of a gesture's day, from what and to what",
+      rules.corrected_days_are_in_history(before, after),
+    )
+    proved require kept_day_lines
 
     kept_reminder_lines = tx.keeps_rule(
       "the history shows each step of a reminder",

@@ -483,6 +483,56 @@ test "no gesture is honored for a day after its last, or before its latest renew
   expect honoring("hugo", renewed(), 10) is none
 }
 
+// Mora promised this in February, and Hugo marked it as honored on the 8th of March.
+fn served(day: Date = march(8)) -> Promise {
+  Promise { ..lapsed(), last_day: none, honored: Honor { day, recorded: signed("hugo") } }
+}
+
+fn correcting(user_id: Str, was: Promise, promise: Promise) -> Text? {
+  editing(user_id, was, promise, :day_corrected(march(8), promise.honored?.day else march(8)))
+}
+
+test "only whoever honored a gesture, or a manager, corrects its day" {
+  expect correcting(each("hugo", "mateo", "olga"), served(), served(day: march(6))) is none
+  expect correcting("hana", served(), served(day: march(6)))
+    == "only whoever honored a gesture, or a manager, corrects its day"
+}
+
+test "correcting a gesture's day changes nothing else of it" {
+  corrected = served(day: march(6))
+  wrong = each(
+    Promise { ..corrected, honored: none },
+    Promise { ..corrected, honored: honored("olga", day: 6).honored },
+    Promise { ..corrected, cost: 9 },
+    Promise { ..corrected, month: dessert().month },
+    Promise { ..corrected, last_day: march(9) },
+  )
+  expect correcting("olga", served(), wrong)
+    == "a promise is never replaced, and is honored only once"
+}
+
+test "a corrected day is one that the gesture could have been honored for" {
+  for day in [in_days(-23), in_days(1)] {
+    expect correcting("olga", served(), served(day: day))
+      == "a promise is never replaced, and is honored only once"
+  }
+
+  rule = "no gesture is honored for a day after its last, or before its latest renewal"
+  renewal = Stamp { by: "mateo", at: now() - 24h * 3 }
+  was = Promise { ..served(), renewed: renewal, last_day: march(9) }
+  for day in 6..=10 {
+    expect correcting("olga", was, Promise { ..was, honored: served(day: march(day)).honored })
+      == if 7 <= day <= 9 { none } else { rule }
+  }
+}
+
+test "the history shows each correction of a gesture's day, from what and to what" {
+  wrong: Event =
+    each(:honored(march(6)), :day_corrected(march(7), march(6)), :day_corrected(march(8), march(7)))
+  expect editing("hugo", served(), served(day: march(6)), wrong)
+    == "the history shows each correction of a gesture's day, from what and to what"
+}
+
 fn renewed(by: Str = "mateo") -> Promise {
   Promise { ..dessert(), made: lapsed().made, renewed: signed(by) }
 }

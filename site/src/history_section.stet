@@ -73,5 +73,6 @@ fn describe(event: Event) -> Text {
     :reminded(last_day) => "reminded them that the last day is {locale.date(last_day)}"
     :renewed(last_day) => "renewed it until {locale.date(last_day)}"
     :honored(day) => "marked it honored on {short_day(day)}"
+    :day_corrected(was, now) => "corrected the day from {locale.date(was)} to {locale.date(now)}"
   }
 }
