@@ -1,8 +1,11 @@
-import test_tabs
-import server/scenarios
+import calls { Seen }
+import test_tabs { BrowserTab }
+import server/scenarios { wait }
 import ./evenings
 import ./house { House, date, open_house, read, says, shows }
 import ./main { play }
+import ./people { invited }
+import ./promises
 import ./results
 import ./visits
 
@@ -18,6 +21,113 @@ fn honor_wine() -> (House, Text) {
 fn won_back_on(house: House, id: Str) -> Date? { house.summary(id).gesture?.won_back_on }
 
 fn billed(house: House) -> Int { house.mora.send(Server.results.report(:ever)).takings.billed }
+
+fn correct_on(tab: BrowserTab, day: Str) {
+  tab.click("Correct the day")
+  tab.type("Day of the visit", day)
+  tab.click("Save")
+}
+
+test "a host who marked a gesture two days late corrects it, and the guest is won back"
+    with scenarios, test_tabs {
+  play(() => {
+    (house, id) = honor_wine()
+    expect house.visit(id, date(3, 8)) fails e and says(e, "They had a gesture on 8 March 2027")
+    tab = house.hugo.open_tab("/evenings/{id}")
+    tab.click("Correct the day")
+    expect tab.value("Day of the visit") == "2027-03-08"
+    tab.type("Day of the visit", "2027-03-06")
+    tab.click("Save")
+    expect not tab.is_visible("Save")
+    expect read(tab, ".track small") == ["Feb 27", "Mar 1", "Mar 6", "—"]
+    expect read(tab, ".history p")[3..] == [
+      "Hugo marked it honored on Mar 8",
+      "Hugo corrected the day from Mar 8, 2027 to Mar 6, 2027",
+    ]
+
+    house.visit(id, date(3, 8), bill: 90_000)
+    expect won_back_on(house, id) == date(3, 8)
+    total = house.all_time()
+    expect (total.honored, total.won_back, total.spent, billed(house)) == (1, 1, 30_000, 90_000)
+    wait(3s)
+    expect read(tab, "main > header .badge") == ["Won back"] and tab.is_visible("Correct the day")
+  })
+}
+
+test "only whoever honored a gesture, or a manager, corrects its day, and it stays honored"
+    with scenarios, test_tabs {
+  play(() => {
+    (house, id) = honor_wine()
+    (ines, _) = invited("Ines")
+    tab = ines.open_tab("/evenings/{id}")
+    expect shows(tab, "Wine") and not tab.is_visible("Correct the day")
+    expect ines.send(house.correcting_day(id, date(3, 6))) fails e and e.kind is :forbidden
+    correct_on(house.mateo.open_tab("/evenings/{id}", browser: "office"), "2027-03-06")
+    wait(3s)
+    expect read(tab, ".history p").last()
+      == "Mateo corrected the day from Mar 8, 2027 to Mar 6, 2027"
+    house.hugo.send(house.correcting_day(id, date(3, 5)))
+    for person in [ines, house.hugo, house.mora, house.owner] {
+      expect person.send(house.honoring(id, date(3, 8))) fails e
+        and says(e, "already honored on 5 March 2027, by Hugo")
+    }
+
+    for manager in [house.mora, house.owner] {
+      expect manager.send(Server.promises.take_back(Seen.of(house.summary(id)))) fails e
+        and says(e, "has been honored")
+    }
+  })
+}
+
+test "an evening whose gesture hasn't been honored has no day to correct"
+    with scenarios, test_tabs {
+  play(() => {
+    (house, _) = honor_wine()
+    juan = house.record("Juan Gómez", "11 5555-0002")
+    expect house.mora.send(house.correcting_day(juan, date(3, 8))) fails e and says(e, "no promise")
+    house.promise(juan, "Dessert")
+    expect not house.mora.open_tab("/evenings/{juan}").is_visible("Correct the day")
+    expect house.mora.send(house.correcting_day(juan, date(3, 8))) fails e
+      and says(e, "hasn't been honored")
+    expect house.summary(juan).stage is :promised
+  })
+}
+
+test "a form that was open during another correction is refused, and told the day"
+    with scenarios, test_tabs {
+  (meanwhile, typed) = (each([6], [6, 8]), each("2027-03-05", "2027-03-06", "2027-03-08"))
+  play(() => {
+    (house, id) = honor_wine()
+    tab = house.hugo.open_tab("/evenings/{id}")
+    tab.click("Correct the day")
+    tab.type("Day of the visit", typed)
+    for day in meanwhile { house.mateo.send(house.correcting_day(id, date(3, day))) }
+    saved = meanwhile[meanwhile.size - 1]
+    wait(3s)
+    for _ in 0..2 {
+      tab.click("Save")
+      expect shows(tab, "it's now {saved} March 2027") and house.honored_on(id) == date(3, saved)
+    }
+
+    tab.click("Cancel")
+    tab.click("Correct the day")
+    expect tab.value("Day of the visit") == "2027-03-0{saved}"
+    tab.type("Day of the visit", "2027-03-04")
+    tab.click("Save")
+    expect house.honored_on(id) == date(3, 4)
+  })
+}
+
+test "a note or a paid visit doesn't stop a form that's open" with scenarios {
+  play(() => {
+    (house, id) = honor_wine()
+    correcting = house.correcting_day(id, date(3, 6))
+    house.mora.send(Server.evenings.add_note(id, "She came on Saturday."))
+    house.visit(id, date(3, 7))
+    house.hugo.send(correcting)
+    expect won_back_on(house, id) == date(3, 7)
+  })
+}
 
 test "a day is taken from the promise until today, and the same one adds no line" with scenarios {
   play(() => {

@@ -1,18 +1,22 @@
 // An evening's gesture, and what's left to do about it.
 import calls
+import icons { Icon }
 import widgets/dialog
 import ../../share/money { pesos }
 import ../../src/evenings { EveningPage }
+import ../../src/honored_days { HonoredDay }
 import ../../src/lookalikes { Lookalike }
 import ../../src/promises
 import ../../src/summaries { PromisedGesture, Summary }
 import ./dates { last_day_text, short_day }
 import ./honor_dialog { HonorButton }
+import ./honored_day_dialog { HonoredDayDialog }
 import ./lookalike_notice { LookalikeNotice, SetApartBoxes }
 import ./visit_dialog { VisitButton, VisitDialog }
 
 pub view GestureCard(page: EveningPage, gesture: PromisedGesture, on.honor) {
   var is_visiting = false
+  var correcting: HonoredDay? = none
   live holders = page.lookalikes.filter(other => page.held_by.has(other.summary.id))
 
   <LookalikeNotice lookalikes={@holders}/>
@@ -44,6 +48,11 @@ pub view GestureCard(page: EveningPage, gesture: PromisedGesture, on.honor) {
       } else {
         <VisitButton class="primary" guest={page.summary.guest} on.click={@is_visiting = true}/>
       }
+      if page.day_to_correct is some(saved) {
+        <button class="ghost" on.click={@correcting = saved}>
+          <Icon name={icons.pencil}/>"Correct the day"
+        </button>
+      }
       if page.may_take_back {
         <TakeBackButton summary={page.summary} name={gesture.name}/>
       }
@@ -54,6 +63,9 @@ pub view GestureCard(page: EveningPage, gesture: PromisedGesture, on.honor) {
   </article>
   if @is_visiting {
     <VisitDialog guest={page.summary.guest} on.close={@is_visiting = false}/>
+  }
+  if @correcting is some(opened) {
+    <HonoredDayDialog opened={opened} on.close={@correcting = none}/>
   }
 }
 
