@@ -60,6 +60,19 @@ test "an earlier release's promise has no last day until its guest is reached"
   })
 }
 
+test "while it has no last day, its day can be corrected to any since it was made" with scenarios {
+  play_upgraded(() => {
+    (opened, id) = reopen_house()
+    var house = opened
+    house.skip_to(date(6, 10))
+    house.honor(id, day: date(6, 1))
+    for day in [date(3, 1), date(6, 10)] {
+      house.hugo.send(house.correcting_day(id, day))
+      expect house.honored_on(id) == day
+    }
+  })
+}
+
 test "it's listed after those that have a last day, and gets none that wasn't shown"
     with scenarios {
   play_upgraded(() => {

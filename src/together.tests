@@ -186,6 +186,48 @@ test "a lapsed promise is renewed or honored, when both are tried at once" with 
   })
 }
 
+test "of two managers who correct a gesture's day at once, one does, and the other is told the day"
+    with scenarios {
+  play(() => {
+    var house = open_house()
+    id = house.promise_wine()
+    house.skip_to(date(3, 8))
+    house.honor(id)
+    (managers, days) = ([copy house.mora, copy house.mateo], [date(3, 5), date(3, 6)])
+    saves = days.map(day => house.correcting_day(id, day))
+    simulate(only: [], () => {
+      replies = tasks.map_index(2, i => managers[i].post_call(saves[i]))
+      winner = if replies[0].status() == 200 { 0 } else { 1 }
+      (saved, refusal) = (days[winner], replies[1 - winner])
+      expect (replies[winner].status(), refusal.status()) == (200, 400)
+      expect refusal.body.contains("now {saved.day} March 2027") and house.honored_on(id) == saved
+      expect events(house.hugo, id)[3..]
+        == [:honored(date(3, 8)), :day_corrected(date(3, 8), saved)]
+    })
+  })
+}
+
+test "a gesture's day is corrected once when the reply is lost, and survives a power cut"
+    with scenarios, test_tabs {
+  play(() => {
+    var house = open_house()
+    id = house.promise_wine()
+    house.skip_to(date(3, 8))
+    house.honor(id)
+    tab = house.hugo.open_tab("/evenings/{id}")
+    tab.click("Correct the day")
+    tab.type("Day of the visit", "2027-03-06")
+    tab.set_network(:lost_reply(1))
+    tab.click("Save")
+    wait(20s)
+    expect not tab.is_visible("Save")
+    power_loss()
+    start([])
+    expect house.honored_on(id) == date(3, 6)
+    expect events(house.hugo, id)[4..] == [:day_corrected(date(3, 8), date(3, 6))]
+  })
+}
+
 test "a budget that's set from an old screen doesn't undo a newer one" with scenarios {
   play(() => {
     house = open_house()
