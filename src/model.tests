@@ -10,6 +10,7 @@ import ../share/phones { Phone }
 import ../share/complaints { Closing, TableNumber }
 import ./calling
 import ./earlier_release { play_upgraded, reopen_house }
+import ./evenings
 import ./house { House, date }
 import ./promises
 import ./reminders
@@ -45,7 +46,9 @@ data Gift {
   turn: Int,
   apart_from: List<Text>,
   honored: Int? = none,
-  reminding: Int? = none,  // the manager who has its reminder
+  is_honored_by_host: Bool = false,
+  corrections: List<(Text, Date, Date)> = [],  // of the day: by whom, from what and to what
+  reminding: Int? = none,                      // the manager who has its reminder
   unanswered_on: Int? = none,
   reached_for: Int? = none,  // a last day
 }
@@ -324,7 +327,30 @@ fn Shift.honor(edit self, entry: Entry) -> Gift? {
     and @model.holders_of(entry).is_empty()
   client = if is_host { @house.hugo } else { @house.mateo }
   expect is_accepted(() => client.send(@house.honoring(entry.id, on(day)))) == is_valid
-  if is_valid { entry.gift.map(gift => Gift { ..gift, honored: day }) } else { entry.gift }
+  if not is_valid { return entry.gift }
+  entry.gift.map(gift => Gift { ..gift, honored: day, is_honored_by_host: is_host })
+}
+
+fn Shift.correct_day(edit self, entry: Entry) -> Gift? {
+  (first, last) = (entry.gift?.day else @model.today, entry.gift?.last else @model.today)
+  day = [first - 1, first, last, last + 1, @some_day(), @some_day()][@dice.below(6)]
+  is_host = @dice.below(2) == 0
+  (name, client) = if is_host { ("Hugo", @house.hugo) } else { ("Mora", @house.mora) }
+  correcting = @house.correcting_day(entry.id, on(day))
+  (some(gift), some(was)) = (entry.gift, entry.gift?.honored) else {
+    expect not is_accepted(() => client.send(correcting))
+    return entry.gift
+  }
+
+  if is_host and not gift.is_honored_by_host {
+    expect client.send(correcting) fails e and e.kind is :forbidden
+    return gift
+  }
+
+  is_valid = first <= day <= min(last, @model.today)
+  expect is_accepted(() => client.send(correcting)) == is_valid
+  if not is_valid or day == was { return gift }
+  Gift { ..gift, honored: day, corrections: gift.corrections + [(Text(name), on(was), on(day))] }
 }
 
 fn Shift.take_back(self, entry: Entry) -> Gift? {
@@ -424,10 +450,25 @@ fn Shift.some_open_entry(edit self, must_be_due: Bool) -> Int {
   if open.is_empty() { @some_entry() } else { open[@dice.below(open.size)] }
 }
 
+// Usually one whose gesture has been honored, however long ago.
+fn Shift.some_honored_entry(edit self) -> Int {
+  var honored: List<Int> = [@some_entry()]
+  for at, entry in @model.entries {
+    if entry.gift?.honored is not none { honored.push(at) }
+  }
+
+  honored[@dice.below(honored.size)]
+}
+
 fn Shift.step(edit self) {
   @model.turn += 1
-  roll = @dice.below(45)
-  at = if roll >= 33 { @some_open_entry(roll >= 39) } else { @some_entry() }
+  roll = @dice.below(50)
+  at = match roll {
+    33..=44 => @some_open_entry(roll >= 39)
+    45..=49 => @some_honored_entry()
+    else => @some_entry()
+  }
+
   entry = copy @model.entries[at]
   match roll {
     0..=4 => @record()
@@ -443,6 +484,7 @@ fn Shift.step(edit self) {
     29 => @change_terms()
     34..=36 => @model.entries[at].gift = @renew(entry)
     37..=44 => @model.entries[at].gift = @remind(entry)
+    45..=49 => @model.entries[at].gift = @correct_day(entry)
     else => {
       @model.today = min(@model.today + [1, 1, 6, 7, 14, 21][@dice.below(6)], 300)
       @house.skip_to(on(@model.today))
@@ -467,6 +509,13 @@ fn Shift.compare_follow_ups(self) {
   expect @house.calls_count() == waiting + held + due.count(it => it.gift?.reminding is none)
 }
 
+fn Shift.corrections_of(self, id: Str) -> List<(Text, Date, Date)> {
+  @house.hugo.send(Server.evenings.one(id)).history.filter_map(line => {
+    :day_corrected(was, now) = line.event else return none
+    (copy line.by, was, now)
+  })
+}
+
 fn Shift.compare(self) {
   @compare_follow_ups()
   model = @model
@@ -476,6 +525,7 @@ fn Shift.compare(self) {
     expect shown?.last_day == entry.gift?.last.map(day => on(day))
     expect shown?.honored_on == entry.gift?.honored.map(day => on(day))
     expect shown?.won_back_on == model.won_back_on(entry).map(day => on(day))
+    expect @corrections_of(entry.id) == (entry.gift?.corrections else [])
     expect @house.similar_to(entry.id) == model.similar_to(entry).map(it => copy it.id)
   }
 
@@ -504,7 +554,7 @@ test "the server agrees with a plain model of the book" (seed: u32) with scenari
     (house, id) = reopen_house()
     var shift = Shift { house, model: Model.upgraded(id), dice: random.new(seed) }
     for _ in 0..2 {
-      for _ in 0..145 { shift.step() }
+      for _ in 0..161 { shift.step() }
       kill()
       start([])
       shift.compare()
