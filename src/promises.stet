@@ -13,6 +13,7 @@ import ./lookalikes
 import ./menu { MenuItem }
 import ./roles { Role }
 import ./rows { Honor, Month, Promise }
+import ./similarity { are_similar }
 import ./state { State }
 import ./summaries { Summary, summary }
 
@@ -160,6 +161,11 @@ export mutation honor(user: User, edit db: State, edit tx: Tx, seen: Seen<Summar
   check_day(promise, day, tx.now)
   db.promises.put(id, Promise { ..promise, honored: Honor { day, recorded: state.stamp(tx) } })
   db.log(edit tx, id, :honored(day))
+
+  // So the hold that was looked for above covers each entry that's similar now.
+  prove every other_id: Text {
+    are_similar(db, id, other_id) == are_similar(old db, id, other_id)
+  }
 }
 
 // Refuses a day that this gesture can't be honored for.

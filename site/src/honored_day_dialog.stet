@@ -9,6 +9,7 @@ pub view HonoredDayDialog(opened: HonoredDay, on.close) {
   <FormDialog title="Correct the day" on.close={on.close()}>
     <form
       on.submit={
+        // allow(unchecked-edit): No refresh changes `opened`, and the server checks it.
         await Server.honored_days.correct(Seen.of(opened), form)
         on.close()
       }
