@@ -104,6 +104,17 @@ def check_many_dates():
         timed("promises/honor", seen=summary, day=summary["gesture"]["promised_on"])
 
 
+def check_long_history():
+    """Correcting a day reads the evening's history. On a real clock, only today's can be saved."""
+    id = call("desk/look_up", search="4000-0000")["honored"]["newest"][0]["id"]
+    for n in range(EVENINGS):
+        call("evenings/add_note", id=id, note=f"Note {n}")
+    seen = timed("evenings/one", id=id)["day_to_correct"]
+    timed("honored_days/correct", seen=seen, day=seen["day"])
+    timed("honored_days/correct", status=400, seen=seen, day="9999-12-31")
+    assert call("evenings/one", id=id)["day_to_correct"] == seen
+
+
 def seconds_for(export, **arguments):
     start = time.monotonic()
     call(export, **arguments)
@@ -133,6 +144,7 @@ with open("server.log", "w") as log:
         fill_book()
         check_totals()
         check_many_dates()
+        check_long_history()
         check_long_requests()
     finally:
         server.terminate()
