@@ -4,7 +4,7 @@ A Buenos Aires steakhouse's book of disappointed guests. It follows each apology
 
 1. A **host** records a guest who left unhappy.
 2. A **manager** takes the call, so that no other does, and promises one gesture from the month's budget. The promise has a last day, and Calls lists the guest to remind two weeks before it.
-3. When the guest returns, whoever is at the **front desk** looks up the promise and marks it honored. If a similar entry turns out to have a gesture too, one of them is held until a manager frees it. A promise that isn't used in time lapses, and a manager can renew it.
+3. When the guest returns, whoever is at the **front desk** looks up the promise and marks it honored. They, or a manager, can correct the day later. If a similar entry turns out to have a gesture too, one of them is held until a manager frees it. A promise that isn't used in time lapses, and a manager can renew it.
 4. If they come again and pay in full, they're won back. **Results** shows which gestures did that, and at what cost.
 
 The **owner** sets the budget, the menu of gestures and how long promises last, and sees what's still owed. NOTES.md has the rules, and the questions that are still open.
@@ -31,9 +31,10 @@ The server is in src/, the page in site/, and what both use in share/. Start rea
 The proofs take it that Stet's store works as documented, and that signing in found the right person. They say nothing of a call that panics, which saves nothing, or of the screens.
 
 **Proved of every change that the server can save,** and checked again as it's saved. No change can skip these proofs. They don't cover what an earlier release saved, apart from the totals, the last days and renewals of honored gestures, that each evening has a guest and that each named entry stays in the results, which a new release checks as it starts.
-- An entry has at most one promise. It's never replaced, keeps its gesture, its maker and the time that it was made, is honored at most once, and is never removed or changed after that. Until then, only its manager or an owner can take it back.
+- An entry has at most one promise. It's never replaced, keeps its gesture, its maker and the time that it was made, is honored at most once, and is never removed after that. Until then, only its manager or an owner can take it back.
+- Once a gesture is honored, only its day can change, so it keeps its cost, its month and who honored it. Only that person or a manager corrects the day, and never to one before the promise. Each correction writes a line of history in their name, with the old day and the new.
 - Only the manager who has the call makes a promise, at the menu's cost, and against the month in which it's made. Its last day is as many days away as the setting says, and only an owner changes that.
-- No gesture is honored for a day after its last day, or before its latest renewal. Only a manager honors a lapsed one.
+- No gesture is honored for a day after its last day, or before its latest renewal, even by a correction. Only a manager honors a lapsed one.
 - A promise's cost, month or last day is replaced only when a manager renews it, once it has lapsed and while its gesture is offered. It then has the menu's cost, this month and a last day counted from today, and the same confirmations. One that has no last day gets its first only from the manager who has its reminder.
 - Only a manager takes a reminder, in their own name, and only whoever has it ends it, unless a renewal starts it afresh.
 - When a promise is made, it has to set apart every similar entry that has a gesture, and the history then says who did. NOTES.md says what's similar. Whether two spellings are one name or one number is only tested.
@@ -53,6 +54,7 @@ The proofs take it that Stet's store works as documented, and that signing in fo
 
 **Proved of today's mutations.** One that's added later needs claims of its own.
 - Recording an evening or a visit, closing a call, putting back or ending a reminder, and making, freeing, renewing, honoring or taking back a promise, are each accepted exactly when their rules allow it and any menu, promise, cost or last day that was sent with them is up to date. So a held promise is never honored, and a last day that's saved is the one that was sent as shown. A manager can always take a call that's waiting, or a listed reminder that nobody has. That the other valid steps are accepted is only tested.
+- Correcting a gesture's day is accepted exactly when its rules allow it and the form is up to date, and saves the day that was sent. It changes no other promise, no month's budget or total and no paid visit, and saving the same day changes nothing at all. A form that started from another day than the saved one is refused. That it's also refused if the day was corrected and then put back, and what the refusal says, are only tested.
 - Making, freeing, renewing, honoring or taking back a promise, or a step of its reminder, changes no other promise. Changing how long promises last changes none, and renewing changes no hold.
 - A promise sets apart only entries that a manager confirmed. An evening's page is sent just the entries that the rule counts as similar, and Calls just the promises that are held. That the desk and an evening's page show a hold is only tested.
 
