@@ -7,6 +7,7 @@ import ./account { signed_in }
 import ./desk
 import ./house { House, date, read, says, shows }
 import ./main { play_on }
+import ./evenings
 
 const spare_journal: [u8] = embed "earlier_release/state.0"
 const journal: [u8] = embed "earlier_release/state.1"
@@ -21,6 +22,8 @@ pub fn play_upgraded(scene: fn()) {
 
 // Returns the house, and the id of Marta's evening.
 pub fn reopen_house() -> (House, Text) {
+  // The data was written in a scene's first second, and what's done now has to come after it.
+  scenarios.move_clock(1m)
   house = House {
     owner: signed_in("owner"),
     mora: signed_in("Mora"),
@@ -70,6 +73,16 @@ test "while it has no last day, its day can be corrected to any since it was mad
       house.hugo.send(house.correcting_day(id, day))
       expect house.honored_on(id) == day
     }
+  })
+}
+
+test "it holds a similar promise that's made just after the upgrade" with scenarios {
+  play_upgraded(() => {
+    (house, marta) = reopen_house()
+    again = house.record("Martha", "4000-0002", day: date(2, 27))
+    house.promise(again, "Dessert")
+    house.correct_guest(again, "Marta Pérez", "4000-0002")
+    expect house.mora.send(Server.evenings.one(again)).held_by == [marta]
   })
 }
 
