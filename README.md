@@ -28,52 +28,64 @@ Open http://127.0.0.1:8081 and sign in as the owner. Set the budget and the menu
 The server is in src/, the page in site/, and what both use in share/. Start reading at src/rows.stet (the data), src/rules.stet, src/similarity.stet and src/access.stet.
 
 ## What's proved and what's tested
-The proofs take it that Stet's store works as documented, and that signing in found the right person. They say nothing of a call that panics, which saves nothing, or of the screens.
+The proofs take it that Stet's store works as documented, and that signing in found the right person. They say nothing of a call that panics, which saves nothing. Two gaps apply to everything below:
+- **The screens are only tested.** The proofs are about what the server saves and sends.
+- **Whether two spellings are one name, or one phone number, is only tested.** If the app takes them for two, it may not notice that an evening has been recorded twice, and both entries can get a gesture.
 
-**Proved of every change that the server can save,** and checked again as it's saved. No change can skip these proofs. They don't cover what an earlier release saved, apart from the totals, the last days and renewals of honored gestures, that each evening has a guest and that each named entry stays in the results, which a new release checks as it starts.
-- An entry has at most one promise. It's never replaced, keeps its gesture, its maker and the time that it was made, is honored at most once, and is never removed after that. Until then, only its manager or an owner can take it back.
+NOTES.md says which entries count as similar. To *set two apart* is to confirm that they were different occasions.
+
+**Proved of every change that the server can save,** and checked again as it's saved. No change can skip these proofs.
+- An entry has at most one promise, which keeps its gesture, its maker and the time that it was made. It's honored at most once. Until then its manager or an owner can take it back, and afterward nobody can.
 - Once a gesture is honored, only its day can change, so it keeps its cost, its month and who honored it. Only that person or a manager corrects the day, and never to one before the promise. Each correction writes a line of history in their name, with the old day and the new.
 - Only the manager who has the call makes a promise, at the menu's cost, and against the month in which it's made. Its last day is as many days away as the setting says, and only an owner changes that.
 - No gesture is honored for a day after its last day, or before its latest renewal, even by a correction. Only a manager honors a lapsed one.
 - A promise's cost, month or last day is replaced only when a manager renews it, once it has lapsed and while its gesture is offered. It then has the menu's cost, this month and a last day counted from today, and the same confirmations. One that has no last day gets its first only from the manager who has its reminder.
 - Only a manager takes a reminder, in their own name, and only whoever has it ends it, unless a renewal starts it afresh.
-- When a promise is made, it has to set apart every similar entry that has a gesture, and the history then says who did. NOTES.md says what's similar. Whether two spellings are one name or one number is only tested.
-- No gesture is honored once a similar entry's has been, unless a manager has set the two apart. The history says who did.
-- Closing an entry as the same party names another, less than a week away. While it's closed, that one is never closed as the same party or a mistake, so the results count it.
-- An entry keeps every date and table that it has had, and every entry that it has named. From that and the next line, it's proved that only reopening an entry that was closed as the same party can make two entries stop being similar.
-- Only a manager corrects a guest, who keeps every name and number that they've had. Entries are compared by all of those.
+- To make a promise, the manager has to set it apart from every similar entry that has a gesture.
+- No gesture is honored once a similar entry's has been, unless a manager has set the two apart. The history always says who set entries apart.
+- Closing an entry as the same party names another, less than a week away. While it's closed, the named entry stays in the results.
+- No correction makes two entries stop being similar, since an entry keeps every date and table that it has had, and a guest every name and number. Only reopening an entry that was closed as the same party can do that.
 - A promise counts against one month, however often it's renewed. Each month's total is the sum of its promises, and is never over its budget.
 - Only an owner changes the menu or a budget, and never a past month's.
-- An entry that has a gesture can't be changed, and no guest, entry or line of history is removed.
+- An entry that has a gesture can't be changed. Its guest's name and number still can, and only a manager corrects those.
+- No guest, entry or line of history is removed.
 - Recording or correcting an entry, each step of its call, its promise or its reminder, and correcting its guest all write their line of history. An entry's correction saves what it said before in that line. That no line is written without its step is only tested.
 - No evening, honoring or visit is dated after today, or recorded in someone else's name.
 
-**Proved of the calendar and the budget,** which those rules share with the code:
+Those proofs don't cover what an earlier release saved. As a new release starts, it checks just four things: that each month's total adds up, that no gesture was honored after its last day or before its renewal, that each evening has a guest, and that each entry that's named as the same party is in the results.
+
+**Proved of the calendar and the budget,** which those rules depend on:
 - Days and months turn at 5 a.m., three hours behind UTC, from 1970 to 9999. That this is Buenos Aires's time is tested against the time zone database.
 - A month with no budget of its own has the latest earlier one, or else nothing.
 
-**Proved of today's mutations.** One that's added later needs claims of its own.
-- Recording an evening or a visit, closing a call, putting back or ending a reminder, and making, freeing, renewing, honoring or taking back a promise, are each accepted exactly when their rules allow it and any menu, promise, cost or last day that was sent with them is up to date. So a held promise is never honored, and a last day that's saved is the one that was sent as shown. A manager can always take a call that's waiting, or a listed reminder that nobody has. That the other valid steps are accepted is only tested.
+**Proved of what people can do today.** An action that's added later needs claims of its own.
+- These are accepted exactly when their rules allow it: recording an evening or a visit, closing a call, putting back or ending a reminder, and making, freeing, renewing, honoring or taking back a promise. So a held promise is never honored.
+- One of those rules is that any menu, promise, cost or last day that's sent with the step is up to date. So a last day that's saved is the one that was sent as shown.
+- A manager can always take a call that's waiting, or a listed reminder that nobody has. That valid steps of any other kind are accepted, such as setting a budget, is only tested.
 - Correcting a gesture's day is accepted exactly when its rules allow it and the form is up to date, and saves the day that was sent. It changes no other promise, no month's budget or total and no paid visit, and saving the same day changes nothing at all. A form that started from another day than the saved one is refused. That it's also refused if the day was corrected and then put back, and what the refusal says, are only tested.
 - Making, freeing, renewing, honoring or taking back a promise, or a step of its reminder, changes no other promise. Changing how long promises last changes none, and renewing changes no hold.
-- A promise sets apart only entries that a manager confirmed. An evening's page is sent just the entries that the rule counts as similar, and Calls just the promises that are held. That the desk and an evening's page show a hold is only tested.
+- A promise is set apart only from the entries that a manager confirmed.
 
-**Proved of what the queries work out from the saved rows:**
-- An evening shows as lapsed exactly when its promise is unhonored and its last day is over. That the desk has it only in a search is only tested.
+**Proved of what the server works out for the screens,** whenever it answers. That it doesn't refuse someone who may ask is only tested.
+- On any given day, an evening is lapsed exactly when its promise is unhonored and its last day is over.
+- An evening is won back exactly when its guest has a paid visit on a later day than its gesture, on which none of their gestures was honored. It's won back on the first such day.
+- An evening's page is sent just the entries that are similar, and Calls just the promises that are held.
 - Calls is sent just the reminders that are due, and aren't held, reached or put off for the day. Their order, that "No answer" and "Reached" mark them so, and the count beside Calls are only tested.
-- What's owed is the count and cost of the promises that are neither honored nor lapsed.
-- An evening shows as won back exactly when its guest has a paid visit on a later day than its gesture, on which none of their gestures was honored. The day that's shown is the first of those.
-- The results count the evenings, promises, lapsed promises, gestures honored, evenings won back and money spent correctly, in all and for each gesture. The takings have each visit that followed a gesture once, and no other. Each outcome has its gesture's name on the menu. The day on which a period begins, the count of guests, the figures by problem and the rest of the outcomes are only tested.
+- Under Budget, what's owed is the count and cost of the promises that are neither honored nor lapsed. That the month's figures and its list of promises match what's saved is only tested.
+- Results counts the evenings, promises, lapsed promises, gestures honored, evenings won back and money given away correctly, in all and for each gesture. "Billed since" has each visit that followed a gesture once, and no other. "What followed each gesture" uses the names on today's menu. The rest of Results is only tested, including the guests won back, the percentages, the cost per return and the day on which a period begins.
+
+It's only tested that the desk, the book and the pages for an evening and a guest go by today's date, and are sent the right evenings, with the right stage, hold, guest, gesture and days.
 
 **Proved of what a host is sent:**
-- The budgets and the menu make no difference to a host's replies, or refusals, from the queries in src/privacy.stet. Those are all that a host has on the book today.
-- An evening's page and a guest's page leave a host's copy of the phone number empty, and the evening's page does the same with the cost and the terms for renewing. Only those two pages, and a manager's correction, can take a number from a guest's row. The index that finds a guest by their number is private to src/rows.stet, so a query elsewhere that walks it doesn't compile. test/planted_leak.py tries one.
-- The history on an evening's page gives a host no story from a correction.
-- That no other reply or refusal gives away a promise's cost, a number or a story's old text is only tested. A scene is played twice with different costs, numbers, former numbers or former stories, and a host tries every export in both. For a current number that leaves out recording an evening, which may confirm a guess.
+- The budgets and the menu make no difference to anything that a host can read in the book today, or to how they're refused. src/privacy.stet lists those queries.
+- On an evening's page and a guest's page, the place for the phone number is empty for a host. So are the cost and the terms for renewing, and the history has no story from a correction.
+- Only those two pages, and a manager's correction, can take a number from a guest's row. A query that lists the numbers through their index doesn't compile outside src/rows.stet, and test/planted_leak.py tries one.
 
-**Checked by the store on every save, and tested:** a guest is in the book once for each date, a number belongs to one guest at a time, and only a manager sets a colleague's name. That a foreign number is the same one with its leading 0 is only tested.
+That a promise's cost, a number or a story's old text reaches a host in no other way, even elsewhere on those two pages, is only tested. A scene is played twice with different costs, numbers, former numbers or former stories, and a host tries every export in both. The test of current numbers leaves out recording an evening, since that may confirm a guess.
 
-**Only tested:** finding a guest's promise at the desk, inviting people and giving roles, which exports each role can use, people acting at once, lost replies, restarts, opening the data of the release before last days, and everything on the screens. src/model.tests also plays long random shifts against a plain model of the book.
+**Checked by the store on every save, and tested:** a guest is in the book once for each date, a number belongs to one guest at a time, and only a manager sets a colleague's name.
+
+**Only tested:** searching, which exports each role can use (such as that a host can't open Calls, Budget or Results), inviting people and giving roles, people acting at once, lost replies, restarts, and opening the data of the release before last days. src/model.tests also plays long random shifts against a plain model of the book.
 
 ## Stet's parts
 It uses the starter's look, data_table, dialog, toasts, avatar and icons. It leaves these:
