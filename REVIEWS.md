@@ -30,3 +30,31 @@ README.md or NOTES.md names each of these gaps, or the rule that it follows from
 - **A host can learn a guest's whole number.** From its last four digits, a script tried all 10,000 Buenos Aires numbers in 1.3 s on the server's own machine, and nothing slowed it. A number that's typed in a note is also shown to hosts, and can't be taken out.
 - **Closing an entry as the same party doesn't tell the desk or Results.** If Juan's entry is closed as Marta's party, a search for Juan says "Nothing owed" while their table is owed the Wine. If the closed entry is Marta's own, under a second number, a paid visit that's recorded there doesn't win her back.
 - **Two guests from one party each get a gesture if the table is left blank,** since their names and numbers differ. The form doesn't require a table.
+
+## 9 January 2027, again, at 491bb52
+One small bug, in upgrading from the first release. The code hasn't changed since the review above, so its three bugs still stand.
+
+### What I tried
+I looked where that review didn't.
+- **Upgrades:** books that were written by the servers built at 1b35fbd, e250abd and 8a6e67c, and then opened by this one. Their results, histories, sessions and unused invitations came through.
+- **Accounts:** inviting again, inviting an address that's taken or outranks the inviter, withdrawing, expired links and those of disabled people, changing a password, and restarting with other values of ADMIN_EMAIL.
+- **The data folder:** a second server on it, a link to it, DATA_THERE with no data, and running out of room. All 143 evenings that were accepted before the room ran out were kept.
+- **A shared tablet:** a host signing in after a manager, with a second tab, Back, a half-typed note or an expired session. A manager who's demoted or disabled with screens open. The host saw no whole number or cost.
+- **The page:** sorting and filtering the tables, forms that are left open across 5 a.m. or the month's end, a two-minute outage while honoring, widths from 320 to 1,024, and 18 runs of random clicks as a host, a manager and an owner.
+
+I couldn't try out/backup or the Dockerfile, since `stet deploy docker` needs a tool that wasn't installed.
+
+### Bug
+1. **A promise that a manager set apart in the first release is held after upgrading.** This one is small, since it gives nothing away.
+   - Input: with the server built at 1b35fbd, record Marta at 4000-0001 and Juan at 4000-0002, with the same date and table 4. Promise Marta the Wine. Promise Juan the Wine, confirming that his was another occasion. Honor Marta's. Start today's server on that data, and have a host honor Juan's.
+   - Right: it's honored. NOTES.md holds a promise only if "no manager has set them apart", and makes no exception for an earlier release's. It is honored if the data is from e250abd or 8a6e67c.
+   - Seen: "“Wine” is on hold, since this evening may have another gesture. Ask a manager." His entry's history still has the line that says who confirmed it.
+
+### For the owner to decide
+I saw each one happen. Each follows from a rule in NOTES.md, or from something that it leaves open.
+- **Disabling an owner doesn't end the invitations that they sent.** Ann, an owner, invites a second address of hers as an owner. Another owner disables her. She then uses the link, and disables them. Staff did list the invitation, but not who sent it.
+- **One party can get two gestures even after a manager has said that it's one.** Marta, Juan and Ana are recorded for one date, with no table. Juan's and Ana's entries are closed as Marta's party, and Marta can't be reached. Juan's is reopened and promised the Wine. Ana's is then reopened, and its warning names only Marta's entry, which has no gesture. Another manager promises her the Wine with nothing to confirm, and the results count 60,000 given away.
+- **A name that's typed with a known number is thrown away.** Juan Gómez gives his wife's number, which is in the book as Marta Pérez's, so his evening goes under her name, as the form warns. Once he's promised the Wine, a desk search for "Juan" doesn't find it. A second entry for Juan Gómez, with that date, his own number and no table, isn't similar, and gets a second Wine.
+- **An entry that's closed as a mistake still takes up its guest's date.** If that guest then does have a bad evening on that date, the host is refused, and told to add a note to that entry. The note doesn't bring it back to Calls or the results, so no manager hears of it.
+- **A number that's typed in a story stays in front of hosts once the gesture is honored.** Not even an owner can correct the story then. README.md gives this limit only for notes.
+- **Everyone whom ADMIN_EMAIL adds is called "Owner", and no screen can rename someone who has joined.** A new address adds one even while another owner can sign in, and the history then can't tell the two apart.
