@@ -1,9 +1,11 @@
 // An invitation lasts only while whoever sent it keeps their place.
+import calls { ExportCall }
+import random
 import server/scenarios { TestClient, anonymous, checkpoint, kill, start, wait }
 import ./account { mailed_code, signed_in }
 import ./house { open_house }
 import ./main { play }
-import ./people { id_of, invited }
+import ./people { Person, id_of, invited }
 import ./reset
 import ./roles { Role }
 
@@ -16,7 +18,7 @@ fn invite(sender: TestClient, name: Str, role: Role = :host) -> Text {
 
 fn lets_in(code: Str) -> Bool {
   anonymous().send(Server.reset.set_password(code, "a-password")) catch refusal {
-    expect refusal.kind is :forbidden
+    expect refusal.kind is :invalid
     return false
   }
 
@@ -74,5 +76,90 @@ test "an invitation ends if whoever last sent it is demoted or disabled, and onl
     newer = invite(owner, "Dani")
     owner.send(Server.people.set_disabled(ann_id, true))
     expect lets_in(newer)
+  })
+}
+
+// ## Whatever is done to the staff, in any order
+
+data Link { invitee: Text, sender: Text, code: Text, is_good: Bool = true }
+
+// Only the first owner is left alone, so that someone can always list the staff.
+type Office {
+  owner: TestClient,
+  dice: random.Rng,
+  links: List<Link> = [],
+  joined: List<Text> = ["Ann", "Mora", "Mateo", "Hugo"],
+}
+
+fn Office.staff(self) -> List<Person> { @owner.send(Server.people.list()) }
+
+fn Office.pick<T: Copy>(edit self, choices: [T]) -> T { choices[@dice.below(choices.size)] }
+
+fn Office.spoil(edit self, is_spoiled: fn(Link) -> Bool) {
+  for edit link in @links {
+    if is_spoiled(link) { link.is_good = false }
+  }
+}
+
+fn Office.try_link(edit self, link: Link) {
+  expect lets_in(link.code) == link.is_good
+  if link.is_good { @joined.push(link.invitee) }
+  @spoil(it => it.code == link.code)
+}
+
+// Who may do what is tested elsewhere, so this goes by whether the server accepts a step.
+fn accepts(actor: Person, call: ExportCall<()>) -> Bool {
+  signed_in(actor.name).send(call) catch refusal {
+    expect refusal.kind is :forbidden | :invalid
+    return false
+  }
+
+  true
+}
+
+fn Office.step(edit self) {
+  staff = @staff()
+  actor =
+    @pick(staff.filter(it => it.role is not :host and not it.is_invited and not it.is_disabled))
+  others = staff.filter(it => it.name != "Owner")
+  senders = others.filter(it => @links.any(link => link.is_good and link.sender == it.name))
+  target = @pick(if senders.is_empty() or @dice.below(2) == 0 { others } else { senders })
+  role: Role = if actor.role is :owner { @pick(Role.all) } else { :host }
+  match @dice.below(12) {
+    0..=4 => {
+      (invitee, since) = (@pick(["Bea", "Cora", "Dani", "Eva", "Ines"]), checkpoint())
+      inviting = Server.people.invite(invitee, "{invitee.lower_ascii()}@example.com", role)
+      if not accepts(actor, inviting) { return }
+      @spoil(it => it.invitee == invitee)
+      @links.push(Link { invitee, sender: actor.name, code: mailed_code(invitee, since) })
+    }
+    5..=6 => if accepts(actor, Server.people.set_role(target.id, role)) {
+      @spoil(it => it.sender == target.name and role.rank() < target.role.rank())
+    }
+    7..=8 => if accepts(actor, Server.people.set_disabled(target.id, not target.is_disabled)) {
+      @spoil(it => it.sender == target.name or it.invitee == target.name)
+    }
+    9 => if accepts(actor, Server.people.withdraw(target.id)) {
+      @spoil(it => it.invitee == target.name)
+    }
+    else => if not @links.is_empty() { @try_link(@pick(copy @links)) }
+  }
+}
+
+test "a link works just until it's used, replaced or withdrawn, or its sender loses their place" (
+  seed: u32,
+) with scenarios {
+  set_time_limit(5m)
+  play(() => {
+    var office = Office { owner: open_house().owner, dice: random.new(seed) }
+    _ = invited("Ann", :owner)
+    for _ in 0..60 {
+      office.step()
+      wait(10s)  // to stay under the limits on signing in
+    }
+
+    for link in copy office.links { office.try_link(link) }
+    members = office.staff().filter(it => it.name != "Owner" and not it.is_invited)
+    expect members.map(it => copy it.name).sorted() == office.joined.sorted()
   })
 }
