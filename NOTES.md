@@ -8,6 +8,7 @@ Each says what the app does until the owner decides otherwise.
 ## Rules that always hold
 Who may do what:
 - Nobody sees anything without an invitation.
+- Nobody joins by an invitation whose sender has since been disabled or demoted, unless it was last sent under an earlier release, which saved no sender.
 - A **host** records bad evenings, reads the book, adds notes, honors promises that haven't lapsed, corrects the day of those that they honored, and records full-price visits. A host is never sent a cost, the budget, the results, a story's old text, or more than the last four digits of a saved phone number. One who guesses a whole number may learn whose it is, even a number that has been corrected, and their tries aren't limited.
 - A **manager** can also call and remind guests, promise gestures, renew or honor lapsed ones, correct the day of any honored gesture, correct a guest's name or number, see the money and the results, and invite or disable hosts.
 - An **owner** can also set the budget and how long promises last, edit the menu of gestures and give out roles. Any owner can demote or disable another.
@@ -33,6 +34,10 @@ The book:
 - No guest, no bad evening, and no line of its history, is ever removed.
 
 ## Other rules
+Invitations:
+- Disabling or demoting someone ends, for good, every unused invitation that they were the last to send, whatever its role. Promoting them ends none, and those who have joined stay.
+- An invitation that has ended leaves Staff. Its address can't get in, even by asking for a new password, until it's invited again.
+
 Similar entries:
 - The book refuses a second entry for the same guest and date, going by each entry's current date alone.
 - Two entries are similar if they have the same date and table, the same date and name, or the same guest or number less than a week apart.

@@ -10,6 +10,7 @@ A Buenos Aires steakhouse's book of disappointed guests. It follows each apology
 The **owner** sets the budget, the menu of gestures and how long promises last, and sees what's still owed. NOTES.md has the rules, and the questions that are still open.
 
 It has these limits:
+- Disabling or demoting someone ends their unused invitations, but not those that an earlier release saved, since it kept no sender. Delete any that you don't want under Staff.
 - A host who guesses a whole number may learn whose it is, since hosts take the numbers down anyway. With the last four digits, a Buenos Aires number takes at most 10,000 tries.
 - A correction hides a story's old text from hosts, but a note can't be corrected, so they can read whatever is typed in one.
 - A guest is one number, and two guests aren't merged. Someone with two numbers is won back only by a visit that's recorded under the one that had the gesture.

@@ -1,9 +1,11 @@
 // An invitation lasts only while whoever sent it keeps their place.
 import calls { ExportCall }
 import random
+import tasks
+import test_tabs
 import server/scenarios { TestClient, anonymous, checkpoint, kill, start, wait }
 import ./account { mailed_code, signed_in }
-import ./house { open_house }
+import ./house { open_house, shows }
 import ./main { play }
 import ./people { Person, id_of, invited }
 import ./reset
@@ -76,6 +78,42 @@ test "an invitation ends if whoever last sent it is demoted or disabled, and onl
     newer = invite(owner, "Dani")
     owner.send(Server.people.set_disabled(ann_id, true))
     expect lets_in(newer)
+  })
+}
+
+test "Staff stops listing an invitation that has ended" with scenarios, test_tabs {
+  play(() => {
+    _ = invite(invited("Ann", :owner).0, "Bea")
+    tab = signed_in("owner").open_tab("/people")
+    expect shows(tab, "bea@example.com · invited")
+    tab.click("Disable ann@example.com")
+    expect shows(tab, "ann@example.com · disabled") and not shows(tab, "Bea")
+  })
+}
+
+test "an owner who invites and joins just as she loses her place leaves no invitation behind"
+    with scenarios {
+  is_demoted = each(true, false)
+  set_time_limit(5m)
+  play(() => {
+    (owner, (ann, ann_id)) = (signed_in("owner"), invited("Ann", :owner))
+    code = invite(ann, "Ann2", :owner)
+    ousting = if is_demoted {
+      Server.people.set_role(ann_id, :manager)
+    } else {
+      Server.people.set_disabled(ann_id, true)
+    }
+
+    simulate(only: [], () => {
+      (has_joined, _, status) = tasks.all(
+        () => lets_in(code),
+        () => ann.post_call(Server.people.invite("Ann3", "ann3@example.com", :owner)),
+        () => owner.post_call(ousting).status(),
+      )
+      staff = owner.send(Server.people.list())
+      expect status == 200 and not staff.any(it => it.is_invited)
+      expect staff.any(it => it.name == "Ann2") == has_joined
+    })
   })
 }
 

@@ -21,6 +21,13 @@ pub fn names_set_by_managers(before: State, after: State, tx: Tx) -> Bool {
   after.names.all_changes(before.names, (user_id, _, _) => user_id == tx.user_id or is_manager(tx))
 }
 
+// Otherwise it could outlast its sender's place on the staff.
+pub fn invitations_keep_their_senders(before: State, after: State, tx: Tx) -> Bool {
+  after.inviters.all_changes(before.inviters, (id, _, now) => {
+    is_manager(tx) and if now is none { tx.members.get(id) is none } else { now == tx.user_id }
+  })
+}
+
 pub fn menu_set_by_owners(before: State, after: State, tx: Tx) -> Bool {
   after.gestures.all_changes(before.gestures, (_, _, _) => is_owner(tx))
 }

@@ -25,6 +25,9 @@ pub type State {
   pub months: store.Table<YearMonth, Month> = store.Table(),
   pub visits: store.Table<(Text, Date), Visit> = store.Table(),  // by guest id and day
   pub lifetime: Lifetime = 60,
+
+  // Who last invited each account, both by user id. An earlier release's invitations have no row.
+  pub inviters: store.Table<Text, Text> = store.Table(),
 }
 
 pub State is store.Tables
@@ -60,11 +63,17 @@ pub State is saved_state.Stored {
       months: _,
       visits: _,
       lifetime: _,
+      inviters: _,
     } = after
 
     tx.guard_rule(
       "only a manager can set someone else's name",
       rules.names_set_by_managers(before, after, tx),
+    )
+
+    tx.guard_rule(
+      "an invitation is saved in its sender's name, which stays as long as the account",
+      rules.invitations_keep_their_senders(before, after, tx),
     )
 
     kept_menu = tx.keeps_rule(

@@ -1,0 +1,47 @@
+// three_pairs/ is the data folder that an earlier release wrote, in a scene that opened the house.
+// Mora promised six guests a dessert, in three pairs which that release didn't take for similar.
+// She also invited Ines, which it saved with no sender.
+import server/scenarios { anonymous }
+import ./account { signed_in }
+import ./house { House }
+import ./main { play_on }
+import ./people { id_of }
+import ./reset
+
+const spare_journal: [u8] = embed "three_pairs/state.0"
+const journal: [u8] = embed "three_pairs/state.1"
+const journal_end: [u8] = embed "three_pairs/state.end"
+
+const code_for_ines = "c83b7694c5da59cdc08d8a6120bdd8dn"
+
+fn play_with_pairs(scene: fn(House)) {
+  play_on(
+    [("data/state.0", spare_journal), ("data/state.1", journal), ("data/state.end", journal_end)],
+    () => {
+      // Scenes number their requests alike, so the store has to forget the ones that wrote this.
+      scenarios.move_clock(48h)
+      scenarios.wait(1m)
+      scene(House {
+        owner: signed_in("owner"),
+        mora: signed_in("Mora"),
+        mateo: signed_in("Mateo"),
+        hugo: signed_in("Hugo"),
+      })
+    },
+  )
+}
+
+test "an earlier release's invitation outlasts its sender, unless they send it again"
+    with scenarios {
+  is_sent_again = each(true, false)
+  play_with_pairs(house => {
+    if is_sent_again {
+      house.mora.send(Server.people.invite("Ines", "ines@example.com", :host))
+    }
+
+    house.owner.send(Server.people.set_disabled(id_of(house.owner, "Mora"), true))
+    expect house.owner.send(Server.people.list()).any(it => it.name == "Ines") != is_sent_again
+    joining = anonymous().post_call(Server.reset.set_password(code_for_ines, "a-password"))
+    expect joining.status() == if is_sent_again { 400 } else { 200 }
+  })
+}
