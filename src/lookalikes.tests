@@ -62,8 +62,43 @@ test "an apostrophe that's typed as an accent, or left out, doesn't earn a secon
   play(() => {
     house = open_house()
     house.promise(house.record("Luz D'Angelo", "4000-0001"), "Dessert")
-    again = house.record(each("Luz D´Angelo", "Luz Dangelo"), "4000-0002")
+    again = house.record(each("Luz D´Angelo", "Luz Dangelo", "dangelo, luz"), "4000-0002")
     expect house.promise(again, "Dessert") fails e and says(e, "This may be the evening")
+  })
+}
+
+test "a nickname in any marks doesn't earn a second gesture, or hide a guest from a search"
+    with scenarios {
+  marked: Name = each(
+    "Alberto «Tito» Pérez",
+    "Alberto ¿Tito? Pérez",
+    "Alberto Tito… Pérez",
+    "Alberto Tito·Pérez",
+  )
+
+  play(() => {
+    house = open_house()
+    plain = house.record("Alberto Tito Pérez", "4000-0001", day: date(2, 27))
+    house.promise(plain, "Wine")
+    search = "«Tito» Pérez"
+    at_desk = house.hugo.send(Server.desk.look_up(search)).promised.newest
+    in_book = house.hugo.send(Server.book.page(Query { search })).rows
+    for found in [at_desk, in_book] { expect found.map(it => copy it.id) == [copy plain] }
+
+    again = house.record(marked, "4000-0002", day: date(2, 27))
+    house.take_call(house.mateo, again)
+    expect house.mateo.send(house.promising(again, "Wine")) fails e
+      and says(e, "promised Alberto Tito Pérez")
+    house.mateo.send(house.promising(again, "Wine", set_apart: [plain]))
+  })
+}
+
+test "two names in another alphabet are similar only if they're the same" with scenarios {
+  play(() => {
+    house = open_house()
+    wang = house.record("王伟", "4000-0001")
+    expect house.similar_to(house.record("李娜", "4000-0002")).is_empty()
+    expect house.similar_to(house.record("「王伟」", "4000-0003")) == [wang]
   })
 }
 

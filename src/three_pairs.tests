@@ -1,12 +1,15 @@
 // three_pairs/ is the data folder that an earlier release wrote, in a scene that opened the house.
 // Mora promised six guests a dessert, in three pairs which that release didn't take for similar.
 // She also invited Ines, which it saved with no sender.
+import extra/data_table { Query }
 import server/scenarios { anonymous }
 import ./account { signed_in }
-import ./house { House }
+import ./house { House, says }
 import ./main { play_on }
 import ./people { id_of }
 import ./reset
+import ./book
+import ./evenings
 
 const spare_journal: [u8] = embed "three_pairs/state.0"
 const journal: [u8] = embed "three_pairs/state.1"
@@ -28,6 +31,25 @@ fn play_with_pairs(scene: fn(House)) {
         hugo: signed_in("Hugo"),
       })
     },
+  )
+}
+
+fn entry_of(house: House, name: Str) -> Text {
+  rows = house.hugo.send(Server.book.page(Query {})).rows
+  copy (rows.first_where(it => it.guest.name == name) else panic("{name} isn't in the book")).id
+}
+
+fn expect_later_is_held(house: House, earlier_name: Str, later_name: Str) {
+  (earlier, later) = (entry_of(house, earlier_name), entry_of(house, later_name))
+  expect house.mora.send(Server.evenings.one(later)).held_by == [copy earlier]
+  expect house.honor(later) fails e and says(e, "is on hold")
+  house.honor(earlier)
+  expect house.honor(later) fails e and says(e, "is on hold")
+}
+
+test "a promise that was saved under the same name with other marks is held" with scenarios {
+  play_with_pairs(
+    house => expect_later_is_held(house, "Alberto Tito Pérez", "Alberto «Tito» Pérez")
   )
 }
 
