@@ -228,7 +228,30 @@ test "an entry is compared by each date that it has had, with the tables that it
 // ## However a name is written
 
 const name_parts: List<Text> = ["José", "Muñoz", "D'Angelo", "O'Farrell", "Paz", "Οδυσσέας"]
-const gaps: List<Text> = [" ", ", ", ".", "-", "\t", "\u{a0}", " – ", "/", " (", ") ", ";", " \""]
+
+const gaps: List<Text> = [
+  " ",
+  ", ",
+  ".",
+  "-",
+  "\t",
+  "\u{a0}",
+  " – ",
+  "/",
+  " (",
+  ") ",
+  ";",
+  " \"",
+  " «",
+  "» ",
+  " ¿",
+  "…",
+  "·",
+  "、",
+  "\u{200b}",
+  " ❤️ ",
+]
+
 const apostrophes: List<Text> = ["'", "’", "´", "`", ""]
 
 // Writes the parts in any order and case, with any marks between them.
