@@ -14,6 +14,8 @@ fn is_read_rightly(c: Char) -> Bool {
     return inside == ["ab"] and alone == ["a", "b"]
   }
 
+  // Unicode has kept this place for the capital of ჼ, and folding already takes it for that.
+  if c == '\u{1cbc}' { return inside == ["aჼb"] }
   match unicode.category(c).label {
     "Lu" | "Ll" | "Lt" | "Lm" | "Lo" | "Nd" | "Nl" => inside.size == 1 and inside != ["ab"]
     // An accent or a vowel sign goes with its letter, and is no word by itself.
