@@ -203,3 +203,31 @@ fn pass_days(days: Int, is_asleep: Bool) {
     scenarios.move_clock(24h - 5m)
   }
 }
+
+const one_number_each: List<List<Phone>> = [
+  ["+52 55 1234 5678", "+52 (0)55 1234 5678", "+52 01 55 1234 5678", "+52 1 55 1234 5678"],
+  ["+1 212 555 0100", "+1 (0)212 555 0100"],
+  ["+7 495 123 4567", "+7 (0)495 123 4567"],
+]
+
+test "a 0 after Mexico's, North America's or Russia's code doesn't make a second guest"
+    with scenarios {
+  ways = one_number_each[each(0..one_number_each.size)]
+  first = ways[each(0..ways.size)]
+  play(() => {
+    house = open_house()
+    _ = house.record("Ana Ruiz", first)
+    for second in ways {
+      expect house.record("Sra. Ruiz", second) fails e and says(e, "already recorded Ana Ruiz's")
+    }
+  })
+}
+
+test "a 0 after Italy's code is part of the number" with scenarios {
+  play(() => {
+    house = open_house()
+    _ = house.record("Ana Ruiz", "+39 06 1234 5678")
+    other = house.record("Sra. Ruiz", "+39 6 1234 5678")
+    expect house.summary(other).guest.name == "Sra. Ruiz" and house.similar_to(other).is_empty()
+  })
+}

@@ -53,6 +53,10 @@ test "a promise that was saved under the same name with other marks is held" wit
   )
 }
 
+test "a promise that was saved under the same number with a 0 is held" with scenarios {
+  play_with_pairs(house => expect_later_is_held(house, "Ana Ruiz", "Sra. Ruiz"))
+}
+
 test "an earlier release's invitation outlasts its sender, unless they send it again"
     with scenarios {
   is_sent_again = each(true, false)
