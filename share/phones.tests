@@ -49,6 +49,41 @@ test "only a prefix that's optional in its country is ignored" {
   expect not are_same("+1 202 555 0100", "+1 22 555 0100")
 }
 
+// Every country's code, and every one that's spare. Those with three digits come in tens.
+fn country_codes() -> List<Int> {
+  var codes: List<Int> = [1, 7]
+  for start in 20..=99 {
+    if start is 70..=79 { continue }
+    has_three_digits = start is 21..=26 | 28 | 29 | 35 | 37 | 38 | 42 | 50 | 59 | 67..=69
+      or start is 80 | 83 | 85 | 87..=89 | 96 | 97 | 99
+    codes += if has_three_digits { List.filled_by(10, last => start * 10 + last) } else { [start] }
+  }
+
+  codes
+}
+
+fn abroad(code: Int, rest: Str) -> Phone { Phone.of("+{code} {rest}") else panic("it's a number") }
+
+test "a 0 after any country's code makes no difference, except in Italy" (drawn: u32) {
+  (first, rest) = (2 + Int(drawn) % 8, (Int(drawn) / 8).zero_pad(9))
+  for code in country_codes() {
+    prefixes: [Str] = if code == 52 { ["", "(0)", "1", "01", "1 (0)"] } else { ["", "(0)"] }
+    for ours in prefixes {
+      one = abroad(code, "{ours}{first}{rest}")
+      for theirs in prefixes {
+        expect are_same(one, abroad(code, "{theirs}{first}{rest}"))
+          == (code != 39 or ours == theirs)
+      }
+
+      // Any other 0 or 1 does, and so does the country.
+      if code == 54 { continue }  // Its numbers all have ten digits.
+      expect not are_same(one, abroad(code, "{first}0{rest}"))
+      expect are_same(one, abroad(code, "1{first}{rest}")) == (code == 52)
+      expect are_same(one, abroad(598, "{first}{rest}")) == (code == 598)
+    }
+  }
+}
+
 test "every number that's accepted has a link, which dials that number" {
   number = each("1143215678", "+5491143215678", "0059899123456", "+44(0)2079460958")
   for code in 0..0x2100 {

@@ -303,6 +303,7 @@ const countries: List<(Text, Text, Text)> = [
   ("598", "0", "99"), ("595", "0", "981"), ("55", "0", "11 98"), ("51", "0", "987"),
   ("52", "1", "55 12"), ("44", "0", "20 79"), ("33", "0", "6 12"), ("49", "0", "30"),
   ("972", "0", "50 1"), ("353", "0", "85 1"), ("27", "0", "82 1"), ("61", "0", "412"),
+  ("52", "0", "33 12"), ("52", "01", "81 12"), ("1", "0", "212 5"), ("7", "0", "495 1"),
 ]
 
 // `prefix` is "" to leave it out.
