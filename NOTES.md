@@ -86,7 +86,8 @@ The rest:
 - A day runs until 5 in the morning in Buenos Aires, so a table that leaves at 1 a.m. belongs to the night before. Months turn at that hour too.
 - The form for a bad evening suggests the day on which the host begins to fill it in, by their device's clock.
 - A bad evening can be recorded up to a year late. An older date is taken for a slip.
-- A guest is known by their phone number. One with no area code is taken to be from Buenos Aires, and a foreign one needs its +. A 0 after the country's code makes no difference, except in Italy, and nor does Mexico's 1. Two guests that an earlier release saved with and without it stay two, and their entries count as similar. An evening recorded under a number that's in the book goes to that guest, under the name that the book has.
+- A guest is known by their phone number. One with no area code is taken to be from Buenos Aires, and a foreign one needs its +. A 0 after the country's code makes no difference, except in Italy, and nor does Mexico's 1. An evening recorded under a number that's in the book goes to that guest, under the name that the book has.
+- Guests whom an earlier release saved with and without such a prefix stay two, and are compared as one number. A search for it finds both. A new evening goes to the one whose prefix it's typed with, and is only similar to the other's of that date. With neither's prefix, it goes to the first, and is refused if either has that date.
 - A guest is one number, and two guests are never merged. One can't be given the other's number. A paid visit counts only for the guest that it's recorded under, even if the other had a gesture that day.
 - A number that has been corrected is nobody's, so an evening that's recorded under it is a new guest's.
 - A guest can't be erased. A manager can overwrite their name and number, and no screen then shows the old ones, but those stay saved.

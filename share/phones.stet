@@ -6,8 +6,8 @@ pub type Phone = Text
   where it.size <= 40 and key_of(it) is not none,
     "Enter a number such as 11 4321-5678. Start a foreign one with +."
 
-// Returns the same text for every way of writing a number, or none if it isn't one. A foreign
-// number has a second key, which `other_key` gives.
+// Returns the same text for every way of writing an Argentine number, or none if it isn't a number.
+// A foreign one keeps any prefix that was typed after its country's code.
 pub fn key_of(typed: Str) -> Text? {
   digits = try digits_of(typed)
   has_country = typed.has('+') or digits.starts_with("00")
@@ -20,33 +20,41 @@ pub fn key_of(typed: Str) -> Text? {
   if 8 <= number.size <= 15 { Text(number) } else { none }
 }
 
-// A foreign number is written both with and without the prefix that's dialed inside its country, as
-// in +598 099 123 456. Given the key of either, this returns the other's.
+// The key without the prefixes that are dialed inside the number's country, as in +598 099 123 456
+// or +52 01 55 1234 5678. This is the same for every way of writing a number.
 //
-// They can't be made one key, since a saved book may have a guest under each, and the store won't
+// It can't replace the key, since a saved book may have a guest under each way, and the store won't
 // open if two guests share a key.
-pub fn other_key(key: Str) -> Text? {
-  (code_size, prefix) = try home_prefix(try key.first_bytes(2).to_int())
-  code = key.first_bytes(code_size)
-  number = try key.strip_prefix(code)
-  if number.strip_prefix(prefix) is some(rest) { "{code}{rest}" } else { "{code}{prefix}{number}" }
+pub fn bare_key_of(typed: Str) -> Text? {
+  key = try key_of(typed)
+  code = key.first_bytes(code_size(try key.first_bytes(2).to_int()))
+  var bare = Text(code)
+  for digit in key[code.size..].chars {
+    if bare.size > code.size or not is_prefix(code, digit) { bare.push_char(digit) }
+  }
+
+  bare
 }
 
-// The size of a country's code, and the prefix that may follow it, by a key's first two digits.
-fn home_prefix(first_two: Int) -> (Int, Str)? {
+// The size of a country's code, by a key's first two digits.
+fn code_size(first_two: Int) -> Int {
   match first_two {
-    54 => none                      // An Argentine key has lost its prefixes already.
-    10..=19 | 70..=79 | 39 => none  // In North America, Russia and Italy, there's no such 0.
-    52 => (2, "1")                  // Mexico's mobiles
-    20 | 27 | 30..=34 | 36 | 40 | 41 | 43..=49 | 51 | 53 | 55..=58 => (2, "0")
-    60..=66 | 81 | 82 | 84 | 86 | 90..=95 | 98 => (2, "0")
-    else => (3, "0")
+    10..=19 | 70..=79 => 1
+    20 | 27 | 30..=34 | 36 | 39..=41 | 43..=49 | 51..=58 => 2
+    60..=66 | 81 | 82 | 84 | 86 | 90..=95 | 98 => 2
+    else => 3
   }
 }
 
-pub fn are_same(one: Phone, other: Phone) -> Bool {
-  key_of(one) is some(key) and (key_of(other) == key or key_of(other) == other_key(key))
+fn is_prefix(code: Str, digit: Char) -> Bool {
+  match code {
+    "39" => false               // In Italy, the 0 is part of the number.
+    "52" => digit is '0' | '1'  // Mexico's mobiles had a 1.
+    else => digit == '0'
+  }
 }
+
+pub fn are_same(one: Phone, other: Phone) -> Bool { bare_key_of(one) == bare_key_of(other) }
 
 // Returns none if there's anything in the text but digits and the marks that go between them.
 pub fn digits_of(typed: Str) -> Text? {

@@ -49,11 +49,11 @@ fn shelf(found: [Summary], belongs: fn(Summary) -> Bool) -> Shelf {
 // Finds evenings by any words of the guest's name, by their whole number or by its last four
 // digits. The newest come first.
 pub fn matching(db: State, user: User, search: Str, today: Date) -> List<Summary> {
-  by_number = access.guest_id_for(db, user, search)
+  by_number = access.guests_with_number(db, user, search)
   words = Set.of(words_of(search))  // so that repeating a word adds no work
   access.evenings(db, user).filter_map(((id, evening)) => {
     guest = summaries.guest_name(db, evening.guest_id)
-    is_match = guest.id == by_number or has_words(guest, words)
+    is_match = by_number.has(guest.id) or has_words(guest, words)
     if is_match { summaries.summary(db, id, evening, today) } else { none }
   })
 }

@@ -15,7 +15,7 @@ import ./parties
 import ./reminders { ListedReminder }
 import ./renewals { Renewal }
 import ./roles { Role }
-import ./rows { Evening, Event, Guest, Name, has_key }
+import ./rows { Evening, Event, Guest, Name }
 import ./similarity { are_similar }
 import ./state { State }
 import ./summaries { GuestName, Summary, summary }
@@ -126,24 +126,14 @@ fn replaced(user: User, was: Complaint, now: Complaint) -> List<OldValue> {
 
 // Lets the form say, as a number is typed, that the book already knows it.
 export query guest_with(user: User, db: State, phone: Text) -> GuestName? {
-  access.guest_id_for(db, user, phone).map(id => summaries.guest_name(db, id))
-}
-
-// A foreign number's other key counts unless some guest has the number just as it's written.
-spec fn has_number(db: State, guest_id: Str, phone: Phone) -> Bool {
-  phones.key_of(phone) is some(key)
-    and if any holder: Text { has_key(db.contacts, holder, key) } {
-      has_key(db.contacts, guest_id, key)
-    } else {
-      phones.other_key(key) is some(other) and has_key(db.contacts, guest_id, other)
-    }
+  access.guests_meant_by(db, user, phone).first().map(id => summaries.guest_name(db, id))
 }
 
 spec fn is_in_book(db: State, phone: Phone, day: Date) -> Bool {
   any id: Text {
     db.evenings.row(id) is some(evening)
       and evening.complaint.day == day
-      and has_number(db, evening.guest_id, phone)
+      and access.has_number(db, evening.guest_id, phone)
   }
 }
 
@@ -162,14 +152,19 @@ export mutation record(
   claim if succeeds {
     db.evenings.row(result) is some(saved)
       and saved.complaint == complaint
-      and (has_number(old db, saved.guest_id, phone)
+      and (access.has_number(old db, saved.guest_id, phone)
         or db.contacts.row(saved.guest_id) == numbers.first(phone))
   }
 
   check_is_recent(complaint.day, tx.now)
-  known_id = access.guest_id_for(db, user, phone)
-  if known_id is some(known) { check_day_is_free(db, known, complaint.day) }
-  guest_id = known_id else add_guest(edit db, edit tx, name, phone)
+  known_ids = access.guests_meant_by(db, user, phone)
+  for done, known_id in known_ids {
+    invariant every i in 0..done { is_day_free(db, known_ids[i], complaint.day) }
+
+    check_day_is_free(db, known_id, complaint.day)
+  }
+
+  guest_id = known_ids.first() else add_guest(edit db, edit tx, name, phone)
   id = tx.new_id()
   db.evenings.insert(id, Evening { guest_id, complaint, recorded: state.stamp(tx) })
   db.log(edit tx, id, :recorded)
@@ -238,7 +233,17 @@ fn check_is_recent(day: Date, now: Moment) {
   }
 }
 
+spec fn is_day_free(db: State, guest_id: Str, day: Date) -> Bool {
+  every id: Text {
+    if db.evenings.row(id) is some(evening) {
+      evening.guest_id != guest_id or evening.complaint.day != day
+    }
+  }
+}
+
 fn check_day_is_free(db: State, guest_id: Str, day: Date) {
+  claim succeeds == is_day_free(db, guest_id, day)
+
   (_, earlier) = db.evenings.find(it => it.guest_and_day, (guest_id, day)) else return
   (guest, recorder) = (summaries.guest_name(db, guest_id).name, name_of(db, earlier.recorded.by))
   fail calls.invalid(

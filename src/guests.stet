@@ -60,7 +60,8 @@ export mutation correct(
 
   details = change.over(saved)
   if details == saved { return details }
-  if access.guest_id_for(db, user, details.phone) is some(other_id) and other_id != id {
+  known_ids = access.guests_meant_by(db, user, details.phone)
+  if known_ids.first() is some(other_id) and not known_ids.has(id) {
     other = access.guest(db, user, other_id)
     fail calls.invalid("That number is already in the book, as {other.name}'s.", field: "phone")
   }

@@ -20,7 +20,7 @@ import ./rows { Name }
 // Each row is one name or number, written in two ways.
 const names: List<(Name, Name)> = [
   ("Ana Paz", "paz  ana"), ("José Díaz", "Diaz, Jose"), ("Cora", "CORA"),
-  ("Eva Muñoz", "eva munoz"),
+  ("Eva Muñoz", "«eva»munoz"),
 ]
 
 const numbers: List<(Phone, Phone)> = [
@@ -30,6 +30,7 @@ const numbers: List<(Phone, Phone)> = [
   ("5000-0001", "11 5000-0001"),
   ("0351 15 400-0001", "+54 351 400 0001"),
   ("+598 99 123 456", "00598 99123456"),
+  ("+52 1 55 1234 5678", "+52 (0)55 1234 5678"),
 ]
 
 data Offer { name: Text, cost: Int, is_offered: Bool = true }

@@ -21,15 +21,17 @@ pub data Guest { name: Name, last_four: Text, former_names: List<Name> = [] }
 
 pub data Contact { phone: Phone, former_phones: List<Phone> = [] }
 
-// These keys are whole numbers, which a walk or a page's cursor would give away. So the field is
-// private, and other modules can only ask who has a key that they already know.
-pub type ContactIndexes { number: store.Index<Text> }
+// These keys are whole numbers, which a walk or a page's cursor would give away. So the fields
+// are private, and other modules can only ask who has a key that they already know.
+pub type ContactIndexes { number: store.Index<Text>, bare_number: store.Index<Text> }
 
 pub ContactIndexes is store.Indexes<Text, Private<Contact>> {
   may edit, build
 
   fn add_keys(edit self, _guest_id: Text, contact: Private<Contact>) {
-    if phones.key_of(contact.read_for_index(@number).phone) is some(key) { @number.add_unique(key) }
+    phone = contact.read_for_index(@number).phone
+    if phones.key_of(phone) is some(key) { @number.add_unique(key) }
+    if phones.bare_key_of(phone) is some(key) { @bare_number.add(key) }
   }
 }
 
@@ -41,6 +43,18 @@ pub fn guest_with_key(contacts: Contacts, key: Text) -> Text? {
 
 pub spec fn has_key(contacts: Contacts, guest_id: Str, key: Text) -> Bool {
   contacts.rows_with(it => it.number, key).get(guest_id) is not none
+}
+
+pub fn guests_with_bare_key(contacts: Contacts, key: Text) -> List<Text> {
+  claim every guest_id: Text {
+    result.has(guest_id) == has_bare_key(contacts, guest_id, key)
+  }
+
+  contacts.all_with_key(it => it.bare_number, key).keys()
+}
+
+pub spec fn has_bare_key(contacts: Contacts, guest_id: Str, key: Text) -> Bool {
+  contacts.rows_with(it => it.bare_number, key).get(guest_id) is not none
 }
 
 // ## Evenings

@@ -3,13 +3,15 @@
 // She also invited Ines, which it saved with no sender.
 import extra/data_table { Query }
 import server/scenarios { anonymous }
+import ../share/phones { Phone }
 import ./account { signed_in }
-import ./house { House, says }
+import ./house { House, date, says }
 import ./main { play_on }
 import ./people { id_of }
 import ./reset
 import ./book
 import ./evenings
+import ./desk
 
 const spare_journal: [u8] = embed "three_pairs/state.0"
 const journal: [u8] = embed "three_pairs/state.1"
@@ -55,6 +57,36 @@ test "a promise that was saved under the same name with other marks is held" wit
 
 test "a promise that was saved under the same number with a 0 is held" with scenarios {
   play_with_pairs(house => expect_later_is_held(house, "Ana Ruiz", "Sra. Ruiz"))
+}
+
+test "two guests who were saved with one number stay two, and any way of writing it finds both"
+    with scenarios {
+  play_with_pairs(house => {
+    (plain, with_zero, third): (Phone, Phone, Phone) =
+      ("+52 55 1234 5678", "+52 (0)55 1234 5678", "+52 01 55 1234 5678")
+    for search in [plain, with_zero, third] {
+      found = house.hugo.send(Server.desk.look_up(search)).promised.newest
+      expect found.map(it => copy it.guest.name) == ["Sra. Ruiz", "Ana Ruiz"]
+    }
+
+    for (phone, day, name) in [
+      (plain, date(2, 1), "Ana Ruiz"),
+      (with_zero, date(2, 2), "Sra. Ruiz"),
+      (third, date(2, 3), "Ana Ruiz"),
+    ] {
+      expect house.summary(house.record("Ruiz", phone, day: day)).guest.name == name
+      expect house.record("Ruiz", third, day: day) fails e and says(e, "already recorded {name}'s")
+    }
+
+    later = entry_of(house, "Sra. Ruiz")
+    expect house.correct_guest(later, "Sra. Ruiz", plain) fails e and says(e, "as Ana Ruiz's")
+    for phone in [with_zero, third] { house.correct_guest(later, "Señora Ruiz", phone) }
+    expect house.correct_guest(
+      entry_of(house, "Ana Díaz"),
+      "Ana Díaz",
+      "+52 1 55 1234 5678",
+    ) fails e and says(e, "already in the book")
+  })
 }
 
 test "an earlier release's invitation outlasts its sender, unless they send it again"
