@@ -124,3 +124,32 @@ test "a named entry stays in the results until those that name it are reopened" 
     expect house.similar_to(ana) == [copy beto, copy cora]
   })
 }
+
+test "two entries of one party that are both reopened don't each get a gesture unconfirmed"
+    with scenarios, test_tabs {
+  is_reopened_first = each(true, false)
+  play(() => {
+    house = open_house()
+    marta = house.record("Marta Pérez", "11 4321-5678", day: date(2, 27))
+    juan = house.record("Juan Gómez", "11 5555-0002", day: date(2, 27))
+    ana = house.record("Ana Díaz", "11 5555-0003", day: date(2, 27))
+    house.close(juan, :duplicate, naming: marta)
+    if is_reopened_first { house.mora.send(Server.calling.reopen(juan)) }
+    house.close(ana, :duplicate, naming: marta)
+    house.close(marta, :unreachable)
+    if not is_reopened_first { house.mora.send(Server.calling.reopen(juan)) }
+    house.promise(juan, "Wine")
+    house.mora.send(Server.calling.reopen(ana))
+    expect read(house.mateo.open_tab("/evenings/{ana}"), "#lookalikes p") == [
+      "Marta Pérez, Feb 27 was marked as the same party as this one. It was closed: We couldn't reach the guest.",
+      "Juan Gómez, Feb 27 was marked as part of one party with this one. Mora promised “Wine”.",
+    ]
+
+    house.take_call(house.mateo, ana)
+    expect house.mateo.send(house.promising(ana, "Wine")) fails e and says(e, "promised Juan Gómez")
+    expect house.promised_in(3) == 30_000
+    house.mateo.send(house.promising(ana, "Wine", set_apart: [juan]))
+    expect house.promised_in(3) == 60_000
+    for id in [juan, ana] { house.honor(id) }
+  })
+}

@@ -1,11 +1,12 @@
 // three_pairs/ is the data folder that an earlier release wrote, in a scene that opened the house.
 // Mora promised six guests a dessert, in three pairs which that release didn't take for similar.
 // She also invited Ines, which it saved with no sender.
+import test_tabs
 import extra/data_table { Query }
 import server/scenarios { anonymous }
 import ../share/phones { Phone }
 import ./account { signed_in }
-import ./house { House, date, says }
+import ./house { House, date, read, says }
 import ./main { play_on }
 import ./people { id_of }
 import ./reset
@@ -57,6 +58,20 @@ test "a promise that was saved under the same name with other marks is held" wit
 
 test "a promise that was saved under the same number with a 0 is held" with scenarios {
   play_with_pairs(house => expect_later_is_held(house, "Ana Ruiz", "Sra. Ruiz"))
+}
+
+test "a promise that was saved for a second entry of one party is held" with scenarios {
+  play_with_pairs(house => expect_later_is_held(house, "Juan Gómez", "Ana Díaz"))
+}
+
+test "the book opens with every guest and promise, and Calls lists the three that are held"
+    with scenarios, test_tabs {
+  play_with_pairs(house => {
+    guests = house.hugo.send(Server.book.page(Query {})).rows.map(it => copy it.guest.id)
+    expect Set.of(guests).size == 7 and house.promised_in(3) == 60_000
+    expect read(house.mora.open_tab("/calls"), "#held h3")
+      == ["Alberto «Tito» Pérez", "Sra. Ruiz", "Ana Díaz"]
+  })
 }
 
 test "two guests who were saved with one number stay two, and any way of writing it finds both"
