@@ -329,6 +329,32 @@ spec fn repeats(db: State, id: Str, other_id: Str) -> Bool {
     and are_similar(db, id, other_id)
 }
 
+// This goes by the managers' closings alone, so it holds whatever else counts as similar.
+pub spec fn parties_get_one_gesture(before: State, after: State) -> Bool {
+  every id: Text {
+    every other_id: Text {
+      if before.promises.row(id)?.honored is none
+          and after.promises.row(id) is some(ours)
+          and after.promises.row(other_id) is some(theirs)
+          and ours.honored is not none
+          and theirs.honored is not none
+          and were_one_party(after, id, other_id) {
+        id == other_id or ours.set_apart.has(other_id) or theirs.set_apart.has(id)
+      }
+    }
+  }
+}
+
+spec fn were_one_party(db: State, id: Str, other_id: Str) -> Bool {
+  any head_id: Text {
+    was_in_party(db, id, head_id) and was_in_party(db, other_id, head_id)
+  }
+}
+
+spec fn was_in_party(db: State, id: Str, head_id: Text) -> Bool {
+  db.evenings.row(id) is some(evening) and (id == head_id or evening.named.has(head_id))
+}
+
 pub fn promises_stay(before: State, after: State, tx: Tx) -> Bool {
   after.promises.all_changes(before.promises, (_, was, now) => {
     (some(promise), none) = (was, now) else return true

@@ -250,8 +250,10 @@ pub State is saved_state.Stored {
     )
     proved require kept_guest_lines
 
-    // `similarity.entries_stay_similar` rests on this.
     if not tx.skips_proof {
+      proved require rules.parties_get_one_gesture(before, after)
+
+      // `similarity.entries_stay_similar` rests on this.
       proved require similarity.loses_nothing(before, after)
     }
   }
