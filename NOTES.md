@@ -19,6 +19,7 @@ The book:
 - Each bad evening gets one gesture. Nobody can replace it or add a second, and lapsing, reminding and renewing never do.
 - An evening that's similar to one with a gesture gets its own only if the manager confirms, for each entry that's similar at that time, that it was another occasion. Its history then says who did.
 - No gesture is honored once a similar entry's has been, unless a manager has confirmed that they were different occasions.
+- Two entries that were closed as one party never both have a gesture honored, unless a manager has confirmed that they were different occasions, or an earlier release honored both.
 - No correction makes two entries stop being similar.
 - A party never drops out of the results because its entries were closed as one another.
 - Only the manager who has taken the call can promise a gesture for that evening.
@@ -46,6 +47,7 @@ Similar entries:
 - The line of history for an entry's correction shows the old value of whatever changed, except that a host sees only that the story was changed. An earlier release's corrections kept none.
 - Closing an entry as the same party names another, less than a week away by the dates that the two have now, that isn't closed as the same party or a mistake. Each page links to the other.
 - While it's closed, whatever is similar to it is also similar to the named entry, which can't be closed in either of those two ways. After reopening, the two stay similar to each other for good.
+- Any two entries that have ever been closed as the same party as one entry are similar to each other for good, whatever the order of closing and reopening. It reaches no further, except by the rule above while one of them is closed.
 - An entry that an earlier release closed as the same party names none, and stays as it is.
 
 Held promises:

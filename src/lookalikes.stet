@@ -18,6 +18,7 @@ pub type Likeness =
   | same_number
   | before_correction
   | same_party
+  | named_the_same
   | through_party
 
 pub data Lookalike { summary: Summary, likeness: Likeness }
@@ -73,7 +74,18 @@ fn neighbors(db: State, id: Str) -> List<Text> {
   }
 
   evening = db.evenings.get(id) else return []
-  nearby(db, evening) + evening.named + db.evenings.all_with_key(it => it.named, id).keys()
+  nearby(db, evening) + evening.named + parties.ever_closed_into(db, id) + party_mates(db, evening)
+}
+
+// Returns the ids of the entries that have named one that this has named.
+fn party_mates(db: State, evening: Evening) -> List<Text> {
+  claim every id: Text {
+    every named_id in evening.named {
+      if db.evenings.row(id) is some(other) and other.named.has(named_id) { result.has(id) }
+    }
+  }
+
+  evening.named.flat_map(named_id => parties.ever_closed_into(db, named_id))
 }
 
 // Returns the ids of the evenings that have been less than a week from this one, by any dates.
@@ -168,6 +180,7 @@ fn compare_entries(db: State, id: Str, other_id: Str) -> Likeness? {
 
   (one, other) = (try db.evenings.get(id), try db.evenings.get(other_id))
   if one.named.has(other_id) or other.named.has(id) { return :same_party }
+  if one.named.any(named_id => other.named.has(named_id)) { return :named_the_same }
   as_written = compare_at(db, one.guest_id, [one.seating()], other.guest_id, [other.seating()])
   is_corrected = not one.former_seatings.is_empty() or not other.former_seatings.is_empty()
   if as_written is not none or not is_corrected { return as_written }

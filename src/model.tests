@@ -113,6 +113,10 @@ fn Model.are_alike(self, one: Entry, other: Entry) -> Bool {
     return true
   }
 
+  if @ties.any(((closed, named)) => closed == one.id and @ties.has((copy other.id, copy named))) {
+    return true
+  }
+
   one.seats.any(((day, at_table)) => other.seats.any(((other_day, other_table)) => {
     if ours.numbers.any(n => theirs.numbers.has(n)) { return (day - other_day).abs() < 7 }
     is_same_table = at_table is not none and at_table == other_table

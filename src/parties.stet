@@ -13,8 +13,16 @@ pub fn closed_into(db: State, id: Str) -> List<Text> {
     result.has(other_id) == (db.evenings.row(other_id)?.same_party_as() == id)
   }
 
-  ever_named = db.evenings.all_with_key(it => it.named, id).keys()
-  ever_named.filter(other_id => db.evenings.get(other_id)?.same_party_as() == id)
+  ever_closed_into(db, id).filter(other_id => db.evenings.get(other_id)?.same_party_as() == id)
+}
+
+// This also has those that have been reopened since.
+pub fn ever_closed_into(db: State, id: Str) -> List<Text> {
+  claim every other_id: Text {
+    result.has(other_id) == (db.evenings.row(other_id) is some(other) and other.named.has(id))
+  }
+
+  db.evenings.all_with_key(it => it.named, id).keys()
 }
 
 // The entry itself, and those that it stands for.

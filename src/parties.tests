@@ -153,3 +153,24 @@ test "two entries of one party that are both reopened don't each get a gesture u
     for id in [juan, ana] { house.honor(id) }
   })
 }
+
+test "entries of one party stay similar however far apart, and that reaches no further"
+    with scenarios {
+  play(() => {
+    house = open_house()
+    marta = house.record("Marta", "4000-0001", day: date(2, 20))
+    juan = house.record("Juan", "4000-0002", day: date(2, 26))
+    ana = house.record("Ana", "4000-0003", day: date(2, 14))
+    pedro = house.record("Pedro", "4000-0004", day: date(2, 27))
+    luis = house.record("Luis", "4000-0005", day: date(2, 27))
+    juan_again = house.record("Juan", "4000-0002", day: date(2, 28))
+    for (id, named) in [(juan, marta), (ana, marta), (juan, pedro), (luis, pedro)] {
+      house.close(id, :duplicate, naming: named)
+      house.mora.send(Server.calling.reopen(id))
+    }
+
+    expect house.similar_to(ana) == [copy marta, copy juan]
+    expect house.similar_to(luis) == [copy juan, copy pedro]
+    expect house.similar_to(juan_again) == [copy juan]
+  })
+}

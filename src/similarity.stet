@@ -21,7 +21,10 @@ pub spec fn stands_for(db: State, id: Str, member_id: Str) -> Bool {
 
 pub spec fn are_alike(db: State, id: Str, other_id: Str) -> Bool {
   (some(one), some(other)) = (db.evenings.row(id), db.evenings.row(other_id)) else return false
-  one.named.has(other_id) or other.named.has(id) or have_matched(db, one, other)
+  one.named.has(other_id)
+    or other.named.has(id)
+    or (any named_id in one.named { other.named.has(named_id) })
+    or have_matched(db, one, other)
 }
 
 pub spec fn have_matched(db: State, one: Evening, other: Evening) -> Bool {

@@ -28,6 +28,7 @@ table reason(likeness: Likeness) -> Str {
   :same_week         => "is the same guest, within a week"
   :before_correction => "was similar before a date or a table was corrected"
   :same_party        => "was marked as the same party as this one"
+  :named_the_same    => "was marked as part of one party with this one"
   :through_party     => "is similar through an entry that's closed as the same party"
 }
 
