@@ -1,9 +1,14 @@
-import test_tabs { css }
-import server/scenarios
+import calls { Seen }
+import test_tabs { BrowserTab, css }
+import extra/data_table { Query }
+import server/scenarios { wait }
 import ./calling
 import ./house { House, date, open_house, read, says, shows }
 import ./main { play }
 import ./results
+import ./book
+import ./desk
+import ./promises
 
 // Marta has her wine, and Juan's entry is closed as her party's. Returns hers, and then his.
 fn one_party(house: House) -> (Text, Text) {
@@ -172,5 +177,70 @@ test "entries of one party stay similar however far apart, and that reaches no f
     expect house.similar_to(ana) == [copy marta, copy juan]
     expect house.similar_to(luis) == [copy juan, copy pedro]
     expect house.similar_to(juan_again) == [copy juan]
+  })
+}
+
+// ## At the desk
+
+// Returns the shelves' headings, and the names and gestures on their cards.
+fn look_up(tab: BrowserTab, search: Str) -> List<Text> {
+  tab.type("Find a guest", search)
+  wait(3s)
+  read(tab, ".shelf h2, .ticket h3, .ticket .companions, .ticket .gesture")
+}
+
+fn wine_under(heading: Str) -> List<Text> {
+  ["{heading} 1", "Marta Pérez", "Same party: Juan Gómez (…0002)", "Wine"]
+}
+
+test "a guest who is closed as another's party is shown her gesture, and it's honored once"
+    with scenarios, test_tabs {
+  play(() => {
+    house = open_house()
+    (_, juan) = one_party(house)
+    tab = house.hugo.open_tab("/")
+    for search in ["0002", "11 5555-0002", "ez", "Juan"] {
+      expect look_up(tab, search) == wine_under("Owed a gesture")
+    }
+
+    tab.click("Honor Marta Pérez's gesture")
+    tab.click("Mark it honored")
+    heading = "Had their gesture, not back since"
+    expect look_up(tab, "Juan") == wine_under(heading)
+    for search in ["Marta", ""] {
+      expect look_up(tab, search) == ["{heading} 1", "Marta Pérez", "Wine"]
+    }
+
+    in_book = house.hugo.send(Server.book.page(Query { search: "Juan" })).rows
+    expect in_book.map(it => copy it.id) == [juan]
+  })
+}
+
+test "he's shown that it has lapsed, and only his own entry once that's reopened"
+    with scenarios, test_tabs {
+  play(() => {
+    var house = open_house()
+    (_, juan) = one_party(house)
+    house.skip_to(date(5, 1))
+    tab = house.hugo.open_tab("/")
+    expect look_up(tab, "Juan") == wine_under("Past their last day")
+    house.mora.send(Server.calling.reopen(juan))
+    expect look_up(tab, "Juan") == ["Nothing owed 1", "Juan Gómez"]
+  })
+}
+
+test "a held promise can't be honored under a companion's name" with scenarios, test_tabs {
+  play(() => {
+    house = open_house()
+    earlier = house.record("Martha", "4000-0001", day: date(2, 27))
+    house.promise(earlier, "Dessert")
+    _ = one_party(house)
+    house.correct_guest(earlier, "Marta Pérez", "4000-0001")
+    tab = house.hugo.open_tab("/")
+    expect look_up(tab, "Juan") == wine_under("Owed a gesture")
+    expect read(tab, ".ticket .badge, .ticket button") == ["On hold. Ask a manager."]
+    found = house.hugo.send(Server.desk.look_up("Juan")).promised.newest
+    expect house.hugo.send(Server.promises.honor(Seen.of(found[0]), date(3, 1))) fails e
+      and says(e, "is on hold")
   })
 }
