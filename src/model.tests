@@ -16,6 +16,7 @@ import ./promises
 import ./reminders
 import ./results
 import ./rows { Name }
+import ./desk
 
 // Each row is one name or number, written in two ways.
 const names: List<(Name, Name)> = [
@@ -494,6 +495,7 @@ fn Shift.step(edit self) {
       @model.today = min(@model.today + [1, 1, 6, 7, 14, 21][@dice.below(6)], 300)
       @house.skip_to(on(@model.today))
       @compare_follow_ups()
+      @compare_desk()
     }
   }
 }
@@ -521,8 +523,43 @@ fn Shift.corrections_of(self, id: Str) -> List<(Text, Date, Date)> {
   })
 }
 
+fn Shift.compare_desk(self) {
+  for name, ways in names { @compare_search(ways.1, guest => guest.names.last() == name) }
+  for number, ways in numbers {
+    @compare_search(ways.1, guest => guest.numbers.last() == number)
+  }
+}
+
+// Whoever comes to the door is shown their own entries, or their party's in place of a closed one.
+fn Shift.compare_search(self, search: Str, is_found: fn(Guest) -> Bool) {
+  model = @model
+  found = model.entries.filter(it => is_found(model.guests[it.guest]))
+  shown = model.entries.filter(entry => found.any(it => (it.party_of else it.id) == entry.id))
+  at_desk = @house.hugo.send(Server.desk.look_up(search))
+  for at, shelf in [at_desk.promised, at_desk.lapsed, at_desk.honored, at_desk.others] {
+    entries = shown.filter(it => model.shelf_of(it) == at).sorted_by(it => it.day).reversed()
+    newest = entries[..min(12, entries.size)]
+    expect shelf.total == entries.size
+    expect shelf.newest.map(it => copy it.id) == newest.map(it => copy it.id)
+    if at > 0 { continue }
+    expect at_desk.held
+      == newest.filter(it => not model.holders_of(it).is_empty()).map(it => copy it.id)
+  }
+}
+
+// The desk's shelves are counted from the top.
+fn Model.shelf_of(self, entry: Entry) -> Int {
+  gift = entry.gift else return 3
+  if gift.honored is none {
+    return if @is_lapsed(gift) { 1 } else { 0 }
+  }
+
+  if @won_back_on(entry) is none { 2 } else { 3 }
+}
+
 fn Shift.compare(self) {
   @compare_follow_ups()
+  @compare_desk()
   model = @model
   for entry in model.entries {
     shown = @house.summary(entry.id).gesture
