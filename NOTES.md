@@ -24,6 +24,7 @@ The book:
 - A party never drops out of the results because its entries were closed as one another.
 - Only the manager who has taken the call can promise a gesture for that evening.
 - A gesture is honored only once, whoever is on duty, and that's never undone.
+- Finding a promise under a companion's name never lets it be honored twice, or while it's held.
 - No gesture is honored for a day after its last day, or for a day before its latest renewal.
 - Correcting the day on which a gesture was honored never lets it be honored again or taken back, and moves no money.
 - Every correction of that day is in the history, in the name of whoever made it.
@@ -48,7 +49,8 @@ Similar entries:
 - Closing an entry as the same party names another, less than a week away by the dates that the two have now, that isn't closed as the same party or a mistake. Each page links to the other.
 - While it's closed, whatever is similar to it is also similar to the named entry, which can't be closed in either of those two ways. After reopening, the two stay similar to each other for good.
 - Any two entries that have ever been closed as the same party as one entry are similar to each other for good, whatever the order of closing and reopening. It reaches no further, except by the rule above while one of them is closed.
-- An entry that an earlier release closed as the same party names none, and stays as it is.
+- When a desk search finds an entry that's closed as the same party, it shows the named entry in its place, once, just as a search for that one would. The card names the other guests who were found. The book's search shows the closed entry itself.
+- An entry that an earlier release closed as the same party names none, and stays as it is, at the desk too.
 
 Held promises:
 - When two entries with gestures are similar, and no manager has set them apart, the later promise is held, however long ago they were saved. If that one has been honored, the other is held instead. Of two that were made at the very same time, the later entry's is the later.

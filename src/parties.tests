@@ -244,3 +244,25 @@ test "a held promise can't be honored under a companion's name" with scenarios, 
       and says(e, "is on hold")
   })
 }
+
+test "a card names each companion who is found once, and stands only for the named entry"
+    with scenarios, test_tabs {
+  play(() => {
+    house = open_house()
+    (marta, _) = one_party(house)
+    house.promise(house.record("Marta Pérez", "11 4321-5678", day: date(2, 1)), "Dessert")
+    for id in [
+      house.record("Juan Gómez", "11 5555-0002", day: date(2, 28)),
+      house.record("Ana Gómez", "11 5555-0003", day: date(2, 26)),
+      house.record("Marta Pérez", "11 4321-5678", day: date(2, 26)),
+    ] {
+      house.close(id, :duplicate, naming: marta)
+    }
+
+    tab = house.hugo.open_tab("/")
+    both = "Same party: Juan Gómez (…0002), Ana Gómez (…0003)"
+    expect look_up(tab, "gomez") == ["Owed a gesture 1", "Marta Pérez", both, "Wine"]
+    expect look_up(tab, "marta")
+      == ["Owed a gesture 2", "Marta Pérez", "Wine", "Marta Pérez", "Dessert"]
+  })
+}

@@ -2,12 +2,14 @@
 // rule were weakened or removed. Each refusal names its rule, so that another can't stand in for
 // it.
 import time { Date }
+import server/backend
 import server/private_rows { Private }
 import ../share/complaints { Complaint, TableNumber }
 import ../share/phones { Phone }
 import ./holds
 import ./lookalikes
 import ./rows { Call, Contact, Honor, Reminder, Seating }
+import ./desk
 
 fn march(day: Int) -> Date { Date.of(2027, 3, day) else panic("March has no such day") }
 
@@ -725,4 +727,12 @@ test "two guests whose numbers differ by a foreign prefix each keep theirs, and 
   expect lookalikes.compare(db, "promised", "twin's") is some(:same_number)
   expect rows.guest_with_key(db.contacts, "59899123456") == "marta"
   expect rows.guest_with_key(db.contacts, "598099123456") == "twin"
+}
+
+// An earlier release could save this too.
+test "the desk shows an entry that's closed as the same party as none under its own name" {
+  var db = sample()
+  db.evenings.put("calling", evening(1, call: :closed(:duplicate)))
+  shown = desk.look_up(backend.fake_user("hugo"), db, now(), "Marta").others
+  expect shown.newest.map(it => copy it.id) == ["calling"] and shown.companions.is_empty()
 }

@@ -12,6 +12,7 @@ import ./promises
 import ./results
 import ./rows { Event }
 import ./reminders
+import ./desk
 
 // Sends the calls together, and returns how many were accepted. The rest have to be refused with a
 // reason, and not by a broken rule.
@@ -103,6 +104,21 @@ test "a gesture is honored once or taken back, when all of those are tried at on
       is_honored = house.summary(id).stage is :honored
       expect house.promised_in(3) == if is_honored { 30_000 } else { 0 }
     })
+  })
+}
+
+test "a gesture that's found under two names is honored once, when both are tried at once"
+    with scenarios {
+  play(() => {
+    house = open_house()
+    marta = house.promise_wine()
+    house.close(house.record("Juan Gómez", "11 5555-0002"), :duplicate, naming: marta)
+    attempts = [(house.hugo, "Juan"), (house.mateo, "Marta")].map(((person, search)) => {
+      found = copy person.send(Server.desk.look_up(search)).promised.newest[0]
+      (copy person, Server.promises.honor(Seen.of(found), date(3, 1)))
+    })
+
+    simulate(only: [], () => { expect accepted(attempts) == 1 })
   })
 }
 

@@ -3,7 +3,7 @@ import calls
 import icons { Icon }
 import locale
 import ../../src/account
-import ../../src/desk { Shelf }
+import ../../src/desk { Companion, Shelf }
 import ../../src/summaries { GuestName, Summary }
 import ./dates { last_day_text, short_day }
 import ./first_steps { FirstSteps }
@@ -89,7 +89,8 @@ view ShelfOf(title: Str, shelf: Shelf, footer: view(Summary), ...div) {
     <h2>"{title} " <span class="muted">"{shelf.total}"</span></h2>
     <ul class="tickets">
       for summary in shelf.newest {
-        <Ticket summary={summary}>footer(summary)</Ticket>
+        companions = shelf.companions.filter(it => it.evening_id == summary.id)
+        <Ticket summary={summary} companions={companions}>footer(summary)</Ticket>
       }
     </ul>
     if shelf.total > shelf.newest.size {
@@ -100,12 +101,16 @@ view ShelfOf(title: Str, shelf: Shelf, footer: view(Summary), ...div) {
   </div>
 }
 
-view Ticket(summary: Summary, children: view()) {
+view Ticket(summary: Summary, companions: [Companion], children: view()) {
   <li class="card ticket" class.voucher={summary.stage is :promised}>
     <div class="row">
       <h3><a class="cover" href="/evenings/{summary.id}">{summary.guest.name}</a></h3>
       <small class="muted end">"Tel. …{summary.guest.last_four}"</small>
     </div>
+    if not companions.is_empty() {
+      names = companions.map(it => "{it.guest.name} (…{it.guest.last_four})")
+      <p class="companions">"Same party: {names.join(", ")}"</p>
+    }
     if summary.gesture is some(gesture) {
       <p class="gesture">{gesture.name}</p>
       <p class="muted detail">
