@@ -230,3 +230,20 @@ test "one gesture's day decides whether a visit counts for the guest's other" wi
     expect house.all_time().won_back == 0 and billed(house) == 0
   })
 }
+
+test "a won-back guest's card has the button beside the gesture's day, and not the visit's"
+    with scenarios, test_tabs {
+  play(() => {
+    var house = open_house()
+    id = house.promise_wine()
+    house.skip_to(date(3, 8))
+    house.honor(id, day: date(3, 6))
+    house.visit(id, date(3, 8))
+    tab = house.hugo.open_tab("/evenings/{id}")
+    expect read(tab, ".honored-day > *")
+      == ["“Wine” was honored on Mar 6.", "Correct the gesture's day"]
+    expect read(tab, "#gesture .success") == ["They came back on Mar 8 and paid in full."]
+    tab.click("Correct the gesture's day")
+    expect tab.value("The gesture's day") == "2027-03-06"
+  })
+}
