@@ -247,3 +247,21 @@ test "a won-back guest's card has the button beside the gesture's day, and not t
     expect tab.value("The gesture's day") == "2027-03-06"
   })
 }
+
+test "whoever reads the card, at any stage, the day beside the button is the one that it corrects"
+    with scenarios, test_tabs {
+  (day, is_won_back) = (each(1, 6), each(true, false))
+  play(() => {
+    (house, id) = honor_wine()
+    house.hugo.send(house.correcting_day(id, date(3, day)))
+    if is_won_back { house.visit(id, date(3, 8)) }
+    sentence = "“Wine” was honored on Mar {day}."
+    expect read(invited("Ines").0.open_tab("/evenings/{id}"), ".honored-day > *") == [copy sentence]
+    for person in [house.hugo, house.mora, house.owner] {
+      tab = person.open_tab("/evenings/{id}")
+      expect read(tab, ".honored-day > *") == [copy sentence, "Correct the gesture's day"]
+      tab.click("Correct the gesture's day")
+      expect tab.value("The gesture's day") == "2027-03-0{day}"
+    }
+  })
+}
