@@ -80,6 +80,7 @@ Renewing:
 
 Correcting the day of a gesture:
 - On the evening's page, whoever marked a gesture honored, or any manager, can correct its day, as often as they need to and even once its last day is over. It takes the days that the gesture could be marked as honored for.
+- The gesture's card shows everyone the day on which it was honored. The button stands beside that, and apart from the day on which they were won back.
 - Only the day changes. The gesture stays honored by the same person, at the same cost and against the same month.
 - The history keeps the honoring's line, and adds who corrected the day, from what and to what. Hosts see that too. Saving the same day adds nothing.
 - If the day has been corrected since the form was opened, the save is refused and says what the day is now. That's so even if it has been corrected back, or to the day that's being saved.

@@ -101,6 +101,7 @@ h2 { font: 600 1.4rem / 1.25 var(--font-heading) }
 .offers small { display: block; color: var(--muted-foreground) }
 .offers label:has(:disabled) { opacity: .55; cursor: not-allowed }
 .other-endings { padding-top: 1rem; border-top: 1px solid var(--border) }
+.honored-day { padding-bottom: 1rem; border-bottom: 1px solid var(--border) }
 .voucher { border-top: 3px solid var(--brass) }
 
 /* The front desk */

@@ -23,8 +23,8 @@ fn won_back_on(house: House, id: Str) -> Date? { house.summary(id).gesture?.won_
 fn billed(house: House) -> Int { house.mora.send(Server.results.report(:ever)).takings.billed }
 
 fn correct_on(tab: BrowserTab, day: Str) {
-  tab.click("Correct the day")
-  tab.type("Day of the visit", day)
+  tab.click("Correct the gesture's day")
+  tab.type("The gesture's day", day)
   tab.click("Save")
 }
 
@@ -34,9 +34,9 @@ test "a host who marked a gesture two days late corrects it, and the guest is wo
     (house, id) = honor_wine()
     expect house.visit(id, date(3, 8)) fails e and says(e, "They had a gesture on 8 March 2027")
     tab = house.hugo.open_tab("/evenings/{id}")
-    tab.click("Correct the day")
-    expect tab.value("Day of the visit") == "2027-03-08"
-    tab.type("Day of the visit", "2027-03-06")
+    tab.click("Correct the gesture's day")
+    expect tab.value("The gesture's day") == "2027-03-08"
+    tab.type("The gesture's day", "2027-03-06")
     tab.click("Save")
     expect not tab.is_visible("Save")
     expect read(tab, ".track small") == ["Feb 27", "Mar 1", "Mar 6", "—"]
@@ -50,7 +50,8 @@ test "a host who marked a gesture two days late corrects it, and the guest is wo
     total = house.all_time()
     expect (total.honored, total.won_back, total.spent, billed(house)) == (1, 1, 30_000, 90_000)
     wait(3s)
-    expect read(tab, "main > header .badge") == ["Won back"] and tab.is_visible("Correct the day")
+    expect read(tab, "main > header .badge") == ["Won back"]
+      and tab.is_visible("Correct the gesture's day")
   })
 }
 
@@ -60,7 +61,7 @@ test "only whoever honored a gesture, or a manager, corrects its day, and it sta
     (house, id) = honor_wine()
     (ines, _) = invited("Ines")
     tab = ines.open_tab("/evenings/{id}")
-    expect shows(tab, "Wine") and not tab.is_visible("Correct the day")
+    expect shows(tab, "Wine") and not tab.is_visible("Correct the gesture's day")
     expect ines.send(house.correcting_day(id, date(3, 6))) fails e and e.kind is :forbidden
     correct_on(house.mateo.open_tab("/evenings/{id}", browser: "office"), "2027-03-06")
     wait(3s)
@@ -86,7 +87,7 @@ test "an evening whose gesture hasn't been honored has no day to correct"
     juan = house.record("Juan Gómez", "11 5555-0002")
     expect house.mora.send(house.correcting_day(juan, date(3, 8))) fails e and says(e, "no promise")
     house.promise(juan, "Dessert")
-    expect not house.mora.open_tab("/evenings/{juan}").is_visible("Correct the day")
+    expect not house.mora.open_tab("/evenings/{juan}").is_visible("Correct the gesture's day")
     expect house.mora.send(house.correcting_day(juan, date(3, 8))) fails e
       and says(e, "hasn't been honored")
     expect house.summary(juan).stage is :promised
@@ -99,8 +100,8 @@ test "a form that was open during another correction is refused, and told the da
   play(() => {
     (house, id) = honor_wine()
     tab = house.hugo.open_tab("/evenings/{id}")
-    tab.click("Correct the day")
-    tab.type("Day of the visit", typed)
+    tab.click("Correct the gesture's day")
+    tab.type("The gesture's day", typed)
     for day in meanwhile { house.mateo.send(house.correcting_day(id, date(3, day))) }
     saved = meanwhile[meanwhile.size - 1]
     wait(3s)
@@ -110,9 +111,9 @@ test "a form that was open during another correction is refused, and told the da
     }
 
     tab.click("Cancel")
-    tab.click("Correct the day")
-    expect tab.value("Day of the visit") == "2027-03-0{saved}"
-    tab.type("Day of the visit", "2027-03-04")
+    tab.click("Correct the gesture's day")
+    expect tab.value("The gesture's day") == "2027-03-0{saved}"
+    tab.type("The gesture's day", "2027-03-04")
     tab.click("Save")
     expect house.honored_on(id) == date(3, 4)
   })

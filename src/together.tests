@@ -231,8 +231,8 @@ test "a gesture's day is corrected once when the reply is lost, and survives a p
     house.skip_to(date(3, 8))
     house.honor(id)
     tab = house.hugo.open_tab("/evenings/{id}")
-    tab.click("Correct the day")
-    tab.type("Day of the visit", "2027-03-06")
+    tab.click("Correct the gesture's day")
+    tab.type("The gesture's day", "2027-03-06")
     tab.set_network(:lost_reply(1))
     tab.click("Save")
     wait(20s)

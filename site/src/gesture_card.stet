@@ -30,6 +30,16 @@ pub view GestureCard(page: EveningPage, gesture: PromisedGesture, on.honor) {
       </p>
     </hgroup>
     <p class="last-day">{last_day_text(gesture.last_day)}</p>
+    if gesture.honored_on is some(day) {
+      <div class="row honored-day">
+        <p>"“{gesture.name}” was honored on {short_day(day)}."</p>
+        if page.day_to_correct is some(saved) {
+          <button class="ghost" on.click={@correcting = saved}>
+            <Icon name={icons.pencil}/>"Correct the gesture's day"
+          </button>
+        }
+      </div>
+    }
     <div class="row">
       if not @holders.is_empty() {
         <span class="badge warning">
@@ -47,11 +57,6 @@ pub view GestureCard(page: EveningPage, gesture: PromisedGesture, on.honor) {
         <p class="success">"They came back on {short_day(day)} and paid in full."</p>
       } else {
         <VisitButton class="primary" guest={page.summary.guest} on.click={@is_visiting = true}/>
-      }
-      if page.day_to_correct is some(saved) {
-        <button class="ghost" on.click={@correcting = saved}>
-          <Icon name={icons.pencil}/>"Correct the day"
-        </button>
       }
       if page.may_take_back {
         <TakeBackButton summary={page.summary} name={gesture.name}/>

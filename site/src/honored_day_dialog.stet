@@ -6,7 +6,7 @@ import ./parts { FormButtons, FormDialog }
 
 // Pass the day as it was when the dialog was opened, so that a later correction refuses this one.
 pub view HonoredDayDialog(opened: HonoredDay, on.close) {
-  <FormDialog title="Correct the day" on.close={on.close()}>
+  <FormDialog title="Correct the gesture's day" on.close={on.close()}>
     <form
       on.submit={
         // allow(unchecked-edit): No refresh changes `opened`, and the server checks it.
@@ -18,7 +18,7 @@ pub view HonoredDayDialog(opened: HonoredDay, on.close) {
       <p tabindex="-1" autofocus>
         "The gesture stays honored. Only a paid visit on a later day than this wins them back."
       </p>
-      <Field label="Day of the visit" name="day" type="date" value={opened.day} required/>
+      <Field label="The gesture's day" name="day" type="date" value={opened.day} required/>
       <FormButtons submit="Save" on.cancel={on.close()}/>
     </form>
   </FormDialog>
