@@ -9,6 +9,7 @@ import time
 import uuid
 
 EVENINGS = 2_000
+PARTY = 300
 COST = 15_000
 PORT = int(os.environ["PORT"])
 OWNER = {"email": "owner@example.com", "password": "a-long-password-for-a-test"}
@@ -115,6 +116,25 @@ def check_long_history():
     assert call("evenings/one", id=id)["day_to_correct"] == seen
 
 
+def check_big_party():
+    """A whole banquet is closed as one guest's party, and then reopened."""
+    head = call("desk/look_up", search="4000-0200")["promised"]["newest"][0]
+    ids = []
+    for n in range(PARTY):
+        guest = {"name": f"«Primo» {n}", "phone": f"+52 (0)55 1000 {n:04}"}
+        ids.append(call("evenings/record", complaint=head["complaint"], **guest))
+        call("calling/take_call", seen=call("evenings/one", id=ids[-1])["summary"])
+        call("calling/close", id=ids[-1], closing="duplicate", same_party_as=head["id"])
+    for search, found in [("primo", PARTY), ("+52 01 55 1000 0007", 1)]:
+        owed = timed("desk/look_up", search=search)["promised"]
+        assert owed["newest"] == [head] and len(owed["companions"]) == found
+    assert timed("calling/held") == []
+    for id in ids:
+        call("calling/reopen", id=id)
+    assert len(timed("evenings/one", id=ids[0])["lookalikes"]) == PARTY
+    assert timed("desk/look_up", search="primo")["others"]["total"] == PARTY
+
+
 def seconds_for(export, **arguments):
     start = time.monotonic()
     call(export, **arguments)
@@ -145,6 +165,7 @@ with open("server.log", "w") as log:
         check_totals()
         check_many_dates()
         check_long_history()
+        check_big_party()
         check_long_requests()
     finally:
         server.terminate()
