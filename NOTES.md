@@ -4,19 +4,18 @@
 Each says what the app does until the owner decides otherwise.
 
 - **Should a soft hyphen, or a mark for a text's direction, separate a name's words?** They're ignored, though they aren't accents or apostrophes. They come with pasted text and can't be seen, so two names that look the same would otherwise each get a gesture with no warning.
-- **Should a correction be able to put a gesture's day after its last day, or before its latest renewal?** It can't. The ticket asked for any day from the promise until today, but a rule below says that no gesture is honored for such a day, and the ticket didn't lift it. So if a gesture is served in time but not marked, and is then renewed and honored, its day can go back only as far as the renewal.
 
 ## Rules that always hold
 Who may do what:
 - Nobody sees anything without an invitation.
 - Nobody joins by an invitation whose sender has since been disabled or demoted, unless it was last sent under an earlier release, which saved no sender.
-- A **host** records bad evenings, reads the book, adds notes, honors promises that haven't lapsed, corrects the day of those that they honored, and records full-price visits. A host is never sent a cost, the budget, the results, a story's old text, or more than the last four digits of a saved phone number. One who guesses a whole number may learn whose it is, even a number that has been corrected, and their tries aren't limited.
+- A **host** records bad evenings, reads the book, adds notes, honors promises that haven't lapsed, corrects the day of those that they honored, and records full-price visits. A host is never sent a cost, the budget, the results, a story's old text, or more than the last four digits of a saved phone number. One who guesses a whole number may learn whose it is, even a number that has been corrected, and their tries aren't limited. A number that's typed in a note, or in a story as it now stands, is sent like any other text.
 - A **manager** can also call and remind guests, promise gestures, renew or honor lapsed ones, correct the day of any honored gesture, correct a guest's name or number, see the money and the results, and invite or disable hosts.
 - An **owner** can also set the budget and how long promises last, edit the menu of gestures and give out roles. Any owner can demote or disable another.
 
 The book:
 - A guest's evening is in the book only once, however their phone number is written, as long as a foreign one has its +.
-- Each bad evening gets one gesture. Nobody can replace it or add a second, and lapsing, reminding and renewing never do.
+- Each bad evening gets one gesture. Nobody can replace it or add a second, and lapsing, reminding and renewing never do. Entries that aren't similar count as different evenings.
 - An evening that's similar to one with a gesture gets its own only if the manager confirms, for each entry that's similar at that time, that it was another occasion. Its history then says who did.
 - No gesture is honored once a similar entry's has been, unless a manager has confirmed that they were different occasions.
 - Two entries that were closed as one party never both have a gesture honored, unless a manager has confirmed that they were different occasions, or an earlier release honored both.
@@ -37,12 +36,13 @@ The book:
 - No guest, no bad evening, and no line of its history, is ever removed.
 
 ## Other rules
-Invitations:
+Staff and invitations:
 - Disabling or demoting someone ends, for good, every unused invitation that they were the last to send, whatever its role. Promoting them ends none, and those who have joined stay.
+- Everyone whom ADMIN_EMAIL adds is called "Owner", and no screen renames someone who has joined.
 - An invitation that has ended leaves Staff. Its address can't get in, even by asking for a new password, until it's invited again.
 
 Similar entries:
-- The book refuses a second entry for the same guest and date, going by each entry's current date alone.
+- The book refuses a second entry for the same guest and date, going by each entry's current date alone, even if the first is closed as a mistake.
 - Two entries are similar if they have the same date and table, the same date and name, or the same guest or number less than a week apart.
 - An entry is compared by every date that it has had, each with the tables that it had on that date, and by every name and number that its guest has had.
 - The line of history for an entry's correction shows the old value of whatever changed, except that a host sees only that the story was changed. An earlier release's corrections kept none.
@@ -56,7 +56,7 @@ Held promises:
 - When two entries with gestures are similar, and no manager has set them apart, the later promise is held, however long ago they were saved. If that one has been honored, the other is held instead. Of two that were made at the very same time, the later entry's is the later.
 - A held promise can't be honored, and still counts against its month. The desk says to ask a manager, Calls lists it, and its page names the entries that hold it. A hold doesn't change its stage, or stop it from lapsing or being renewed. One that has lapsed stays under Calls, and in the count there.
 - Any manager frees it by confirming, for all the entries that hold it at once, that each was another occasion. Its history says who did. Taking back the other promise frees it too, and so does reopening an entry that it was held only through, with nobody confirming.
-- A confirmation is kept with the promise that it was given for, and goes if that's taken back.
+- A confirmation is kept with the promise that it was given for, and goes if that's taken back. The first release kept its confirmations only in the history, so those don't stop a hold.
 - No correction or closing is refused for causing a hold.
 
 Last days:
@@ -79,7 +79,7 @@ Renewing:
 - A renewed promise counts once in the results, at its new cost. Its new month's list has it under the day of the renewal and the manager who renewed it.
 
 Correcting the day of a gesture:
-- On the evening's page, whoever marked a gesture honored, or any manager, can correct its day, as often as they need to and even once its last day is over. It takes the days that the gesture could be marked as honored for.
+- On the evening's page, whoever marked a gesture honored, or any manager, can correct its day, as often as they need to and even once its last day is over. It takes the days that the gesture could be marked as honored for, so never one after its last day or before its latest renewal.
 - The gesture's card shows everyone the day on which it was honored. The button stands beside that, and apart from the day on which they were won back.
 - Only the day changes. The gesture stays honored by the same person, at the same cost and against the same month.
 - The history keeps the honoring's line, and adds who corrected the day, from what and to what. Hosts see that too. Saving the same day adds nothing.
@@ -91,9 +91,9 @@ The rest:
 - A day runs until 5 in the morning in Buenos Aires, so a table that leaves at 1 a.m. belongs to the night before. Months turn at that hour too.
 - The form for a bad evening suggests the day on which the host begins to fill it in, by their device's clock.
 - A bad evening can be recorded up to a year late. An older date is taken for a slip.
-- A guest is known by their phone number. One with no area code is taken to be from Buenos Aires, and a foreign one needs its +. A 0 after the country's code makes no difference, except in Italy, and nor does Mexico's 1. An evening recorded under a number that's in the book goes to that guest, under the name that the book has.
+- A guest is known by their phone number. One with no area code is taken to be from Buenos Aires, and a foreign one needs its +. A 0 after the country's code makes no difference, except in Italy, and nor does Mexico's 1. An evening recorded under a number that's in the book goes to that guest, under the name that the book has. The name that was typed isn't kept.
 - Guests whom an earlier release saved with and without such a prefix stay two, and are compared as one number. A search for it finds both. A new evening goes to the one whose prefix it's typed with, and is only similar to the other's of that date. With neither's prefix, it goes to the first, and is refused if either has that date.
-- A guest is one number, and two guests are never merged. One can't be given the other's number. A paid visit counts only for the guest that it's recorded under, even if the other had a gesture that day.
+- A guest is one number, and two guests are never merged. One can't be given the other's number. A paid visit counts only for the guest that it's recorded under, even if the other had a gesture that day, or their entries are closed as one party.
 - A number that has been corrected is nobody's, so an evening that's recorded under it is a new guest's.
 - A guest can't be erased. A manager can overwrite their name and number, and no screen then shows the old ones, but those stay saved.
 - Two names are the same if they have the same words, in any order and case. Accents and apostrophes are ignored, and anything else that isn't a letter or a digit, of any alphabet, only separates words. A vowel sign, as in Hindi or Thai, is part of its letter.

@@ -4,17 +4,29 @@ A Buenos Aires steakhouse's book of disappointed guests. It follows each apology
 
 1. A **host** records a guest who left unhappy.
 2. A **manager** takes the call, so that no other does, and promises one gesture from the month's budget. The promise has a last day, and Calls lists the guest to remind two weeks before it.
-3. When the guest returns, whoever is at the **front desk** looks up the promise and marks it honored. They, or a manager, can correct the day later. If a similar entry turns out to have a gesture too, one of them is held until a manager frees it. A promise that isn't used in time lapses, and a manager can renew it.
+3. When the guest returns, whoever is at the **front desk** looks up the promise, by their name or a companion's, and marks it honored. They, or a manager, can correct the day later. If a similar entry turns out to have a gesture too, one of them is held until a manager frees it. A promise that isn't used in time lapses, and a manager can renew it.
 4. If they come again and pay in full, they're won back. **Results** shows which gestures did that, and at what cost.
 
 The **owner** sets the budget, the menu of gestures and how long promises last, and sees what's still owed. NOTES.md has the rules, and the questions that are still open.
 
-It has these limits:
-- Disabling or demoting someone ends their unused invitations, but not those that an earlier release saved, since it kept no sender. Delete any that you don't want under Staff.
-- A host who guesses a whole number may learn whose it is, since hosts take the numbers down anyway. With the last four digits, a Buenos Aires number takes at most 10,000 tries.
-- A correction hides a story's old text from hosts, but a note can't be corrected, so they can read whatever is typed in one.
-- A guest is one number, and two guests aren't merged. Someone with two numbers is won back only by a visit that's recorded under the one that had the gesture.
-- It can't know that two entries with different names, numbers and tables were one party until a manager says so, and it takes a manager's word that two similar ones weren't.
+It has these limits.
+
+Staff and privacy:
+- Disabling or demoting someone ends their unused invitations, but not those that an earlier release saved, since it kept no sender. Delete any that you don't want under Staff, which doesn't show who sent them.
+- Everyone whom ADMIN_EMAIL adds is called "Owner", and no screen can rename someone who has joined, so the history can't tell two of them apart.
+- A host who guesses a whole number may learn whose it is, since hosts take the numbers down anyway. With the last four digits, a Buenos Aires number takes at most 10,000 tries, and nothing slows a script that makes them.
+- A correction hides a story's old text from hosts, but a note can't be corrected, and nor can a story once its gesture is honored. So hosts can read whatever is typed in those, even a number.
+
+Second gestures:
+- It can't know that two entries with different names and numbers were one party, if their tables differ or were left blank, until a manager says so. Each can then get a gesture, and the form doesn't require a table. It also takes a manager's word that two similar entries weren't one party.
+- A name that's typed with a number that's already in the book is thrown away. The desk can't find that name, and a second entry under it, with another number, isn't similar by name.
+- A promise that a manager set apart in the first release is held after upgrading, though its history shows the confirmation. A manager has to free it.
+
+The book and the results:
+- An entry that's closed as a mistake still takes up its guest's date. If they do have a bad evening on that date, the host is refused, and a note on that entry doesn't bring it back to Calls or the results. A manager has to reopen it.
+- A guest is one number, and two guests aren't merged. Someone with two numbers is won back only by a visit that's recorded under the one that had the gesture, even if their other entry is closed as the same party.
+- A gesture's day can't be corrected to before its latest renewal. So if one is served in time but not marked, and is then renewed and honored, a paid visit from before the renewal never wins the guest back, and the renewal's month bears the cost.
+- The search under Results ignores only case and accents, so it misses "Pérez, Marta" or "dangelo", which the desk and the book find.
 
 ## Starting it
 It's written in Stet, and needs Node 22.15 or later to build.
@@ -44,6 +56,7 @@ NOTES.md says which entries count as similar. To *set two apart* is to confirm t
 - Only a manager takes a reminder, in their own name, and only whoever has it ends it, unless a renewal starts it afresh.
 - To make a promise, the manager has to set it apart from every similar entry that has a gesture.
 - No gesture is honored once a similar entry's has been, unless a manager has set the two apart. The history always says who set entries apart.
+- No gesture is honored once another entry of its party has had one, unless a manager has set the two apart. A party is an entry and all those that have ever been closed as the same party as it, even if they've been reopened.
 - Closing an entry as the same party names another, less than a week away. While it's closed, the named entry stays in the results.
 - No correction makes two entries stop being similar, since an entry keeps every date and table that it has had, and a guest every name and number. Only reopening an entry that was closed as the same party can do that.
 - A promise counts against one month, however often it's renewed. Each month's total is the sum of its promises, and is never over its budget.
@@ -84,9 +97,9 @@ It's only tested that the desk, the book and the pages for an evening and a gues
 
 That a promise's cost, a number or a story's old text reaches a host in no other way, even elsewhere on those two pages, is only tested. A scene is played twice with different costs, numbers, former numbers or former stories, and a host tries every export in both. The test of current numbers leaves out recording an evening, since that may confirm a guess.
 
-**Checked by the store on every save, and tested:** a guest is in the book once for each date, a number belongs to one guest at a time, and only a manager sets a colleague's name.
+**Checked by the store on every save, and tested:** a guest is in the book once for each date, a number belongs to one guest at a time (though the store takes a foreign one with another prefix for another number), only a manager sets a colleague's name, and an invitation's sender is saved under their own id and kept as long as the account.
 
-**Only tested:** searching, which exports each role can use (such as that a host can't open Calls, Budget or Results), inviting people and giving roles, people acting at once, lost replies, restarts, and opening the data of the release before last days. src/model.tests also plays long random shifts against a plain model of the book.
+**Only tested:** searching (such as showing a party's entry under a companion's name), which exports each role can use (such as that a host can't open Calls, Budget or Results), inviting people and giving roles, ending a disabled or demoted sender's invitations, people acting at once, lost replies, restarts, and opening the data of two earlier releases. src/model.tests also plays long random shifts against a plain model of the book, and src/invitations.tests does the same for the staff.
 
 ## Stet's parts
 It uses the starter's look, data_table, dialog, toasts, avatar and icons. It leaves these:
@@ -103,5 +116,5 @@ For a hosting service, run `stet release --verify --target x86_64-linux-gnu` and
 - HOST=0.0.0.0 serves other machines, and PORT is 8080 by default. HOSTS lists the names that people call it by, separated by commas, such as notes.example.com or a router's nas.lan or nas.fritz.box. The server refuses any other, apart from an address or a local name such as localhost.
 - STET_BEHIND_PROXY=https says that a proxy in front of it handles TLS. With no proxy, as on a local network, set it to `none`. Passwords and cookies then travel unencrypted.
 - DATA is the folder that it saves in, which has to be on a disk that lasts. After the first start, set DATA_THERE=1, so that it won't start empty if that disk is missing. Back it up with `out/backup --from FOLDER --to NEW_FOLDER`, and never with cp.
-- ADMIN_EMAIL and ADMIN_PASSWORD add the first owner. Use an address that's yours, since its mail can reset the password. If no owner can sign in, a new address adds another.
+- ADMIN_EMAIL and ADMIN_PASSWORD add the first owner. Use an address that's yours, since its mail can reset the password. A new address adds another, even while the first can still sign in.
 - SMTP is the mail relay's HOST:PORT, and SMTP_LOGIN is user:password@HOST if it needs a login. MAIL_FROM is the sender's address, and SITE_URL is where a mail's links lead.
