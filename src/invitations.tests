@@ -81,6 +81,25 @@ test "an invitation ends if whoever last sent it is demoted or disabled, and onl
   })
 }
 
+test "no state of her invitations keeps an owner from being disabled" with scenarios {
+  (role, is_invitee_disabled, is_expired) =
+    (Role.all[each(0..Role.all.size)], each(true, false), each(true, false))
+  set_time_limit(5m)
+  play(() => {
+    (ann, ann_id) = invited("Ann", :owner)
+    _ = invite(ann, "Bea")
+    ann.send(Server.people.set_role(id_of(ann, "Bea"), role))
+    if is_invitee_disabled {
+      ann.send(Server.people.set_disabled(id_of(ann, "Bea"), true))
+    }
+
+    if is_expired { scenarios.move_clock(24h * 8) }
+    owner = signed_in("owner")
+    owner.send(Server.people.set_disabled(ann_id, true))
+    expect owner.send(Server.people.list()).map(it => copy it.name).sorted() == ["Ann", "Owner"]
+  })
+}
+
 test "Staff stops listing an invitation that has ended" with scenarios, test_tabs {
   play(() => {
     _ = invite(invited("Ann", :owner).0, "Bea")
