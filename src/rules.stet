@@ -150,6 +150,10 @@ fn counts(evening: Evening?) -> Bool {
   evening is some(saved) and saved.call is not :closed(:duplicate | :mistake)
 }
 
+pub spec fn names_one_that_counts(db: State, evening: Evening) -> Bool {
+  if evening.same_party_as() is some(named_id) { counts(db.evenings.row(named_id)) }
+}
+
 pub spec fn every_party_counts(db: State) -> Bool {
   every id: Text {
     if db.evenings.row(id)?.same_party_as() is some(named_id) { counts(db.evenings.row(named_id)) }

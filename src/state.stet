@@ -289,6 +289,14 @@ pub State is saved_state.Stored {
       rules.named_entries_count(before, after),
     )
     proved require kept_parties
+
+    // This step keeps the next one's proof short at a start, when every row is new.
+    proved require every id: Text {
+      if checks.have_passed() and before.evenings.row(id) is none {
+        after.evenings.row(id) is not some(evening) or rules.names_one_that_counts(after, evening)
+      }
+    }
+
     proved require if rules.every_party_counts(before) and checks.have_passed() {
       rules.every_party_counts(after)
     }
