@@ -1,10 +1,5 @@
 # Notes
 
-## Open questions
-Each says what the app does until the owner decides otherwise.
-
-- **Should a soft hyphen, or a mark for a text's direction, separate a name's words?** They're ignored, though they aren't accents or apostrophes. They come with pasted text and can't be seen, so two names that look the same would otherwise each get a gesture with no warning.
-
 ## Rules that always hold
 Who may do what:
 - Nobody sees anything without an invitation.
@@ -96,7 +91,7 @@ The rest:
 - A guest is one number, and two guests are never merged. One can't be given the other's number. A paid visit counts only for the guest that it's recorded under, even if the other had a gesture that day, or their entries are closed as one party.
 - A number that has been corrected is nobody's, so an evening that's recorded under it is a new guest's.
 - A guest can't be erased. A manager can overwrite their name and number, and no screen then shows the old ones, but those stay saved.
-- Two names are the same if they have the same words, in any order and case. Accents and apostrophes are ignored, and anything else that isn't a letter or a digit, of any alphabet, only separates words. A vowel sign, as in Hindi or Thai, is part of its letter.
+- Two names are the same if they have the same words, in any order and case. Accents, apostrophes, soft hyphens and marks for a text's direction are ignored, and anything else that isn't a letter or a digit, of any alphabet, only separates words. A vowel sign, as in Hindi or Thai, is part of its letter.
 - The searches at the desk and in the book read a name in the same way, and also find part of a word. The one under Results ignores only case and accents.
 - A search is never put in the address or stored on the device, since it may be a number. The book keeps its own until the page is reloaded or its user signs out.
 - A budget carries on from month to month until it's changed, but unspent money doesn't. The owner can set this month's and next month's, and never to less than has been promised.

@@ -7,7 +7,7 @@ A Buenos Aires steakhouse's book of disappointed guests. It follows each apology
 3. When the guest returns, whoever is at the **front desk** looks up the promise, by their name or a companion's, and marks it honored. They, or a manager, can correct the day later. If a similar entry turns out to have a gesture too, one of them is held until a manager frees it. A promise that isn't used in time lapses, and a manager can renew it.
 4. If they come again and pay in full, they're won back. **Results** shows which gestures did that, and at what cost.
 
-The **owner** sets the budget, the menu of gestures and how long promises last, and sees what's still owed. NOTES.md has the rules, and the questions that are still open.
+The **owner** sets the budget, the menu of gestures and how long promises last, and sees what's still owed. NOTES.md has the rules.
 
 It has these limits.
 
