@@ -104,3 +104,26 @@ test "a number that's written with a slash can be dialed" with scenarios, test_t
     expect tab.attribute(test_tabs.css("#dial"), "href") == "tel:01143215678"
   })
 }
+
+test "taking over a call or a reminder asks first, and cancelling leaves it with the colleague"
+    with scenarios, test_tabs {
+  play(() => {
+    var house = open_house()
+    (marta, juan) = (house.promise_wine(), house.record("Juan", "4000-0002", day: date(2, 27)))
+    house.take_call(house.mora, juan)
+    house.skip_to(date(4, 16))
+    house.mora.send(house.taking_reminder(house.mora, marta))
+    for (id, risk, holding) in [
+      (juan, "offered something on the phone", "Mora has this call"),
+      (marta, "rung the guest", "Mora has this reminder"),
+    ] {
+      tab = house.mateo.open_tab("/evenings/{id}")
+      tab.click("Take over")
+      expect tab.is_visible("Take over from Mora?")
+      expect tab.is_visible("Check with Mora first. They may already have {risk}.")
+      tab.click("Cancel")
+      wait(3s)
+      expect tab.is_visible(holding) and not tab.is_visible("Take over from Mora?")
+    }
+  })
+}

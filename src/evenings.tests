@@ -67,6 +67,21 @@ test "a day that hasn't come, or is long gone, is refused and saves no guest" wi
   })
 }
 
+test "an evening can be a year late, and keeps its date while it's closed as a mistake"
+    with scenarios {
+  play(() => {
+    house = open_house()
+    day = Date { year: 2026, month: 2, day: 28 }
+    expect house.record(day: day.plus_days(-1)) fails e and says(e, "over a year ago")
+    id = house.record(day: day)
+    house.close(id, :mistake)
+    expect house.record(day: day) fails e and says(e, "already recorded")
+    expect (house.calls_count(), house.all_time().evenings) == (0, 0)
+    house.mora.send(Server.calling.reopen(id))
+    expect (house.calls_count(), house.all_time().evenings) == (1, 1)
+  })
+}
+
 test "a manager gets the whole number, a host doesn't, and a stranger gets nothing" with scenarios {
   play(() => {
     house = open_house()

@@ -1,3 +1,4 @@
+import calls { Seen }
 import random
 import test_tabs
 import unicode
@@ -12,6 +13,7 @@ import ./house { date, open_house, read, says, shows }
 import ./main { play }
 import ./rows { Name }
 import ./calling
+import ./promises
 
 test "a second guest from one table gets a gesture only if it was another party"
     with scenarios, test_tabs {
@@ -93,6 +95,19 @@ test "a nickname in any marks doesn't earn a second gesture, or hide a guest fro
   })
 }
 
+test "a soft hyphen or a mark for the text's direction is ignored in a name, and a hyphen isn't"
+    with scenarios {
+  play(() => {
+    house = open_house()
+    plain = house.record("Alberto Pérez", "4000-0001", day: date(2, 27))
+    house.promise(plain, "Wine")
+    pasted = house.record("Al\u{ad}berto\u{200e} Pérez", "4000-0002", day: date(2, 27))
+    expect house.promise(pasted, "Wine") fails e and says(e, "promised Alberto Pérez")
+    house.mora.send(house.promising(pasted, "Wine", set_apart: [plain]))
+    house.promise(house.record("Al-berto Pérez", "4000-0003", day: date(2, 27)), "Wine")
+  })
+}
+
 test "two names in another alphabet are similar only if they're the same" with scenarios {
   play(() => {
     house = open_house()
@@ -131,6 +146,21 @@ test "confirming one entry doesn't cover another that has had a gesture since" w
     house.mora.send(house.promising(ids[1], "Dessert", set_apart: [ids[0]]))
     expect house.mora.send(house.promising(ids[2], "Dessert", set_apart: [ids[0]])) fails e
       and says(e, "promised Beto")
+  })
+}
+
+test "a confirmation goes with its promise, if that's taken back" with scenarios {
+  play(() => {
+    house = open_house()
+    marta = house.record("Marta", "4000-0001", day: date(2, 27), at_table: 7)
+    juan = house.record("Juan", "4000-0002", day: date(2, 27), at_table: 7)
+    house.promise(marta, "Wine")
+    house.take_call(house.mateo, juan)
+    house.mateo.send(house.promising(juan, "Wine", set_apart: [marta]))
+    house.mateo.send(Server.promises.take_back(Seen.of(house.summary(juan))))
+    expect house.mateo.send(house.promising(juan, "Dessert")) fails e and says(e, "promised Marta")
+    house.mateo.send(house.promising(juan, "Dessert", set_apart: [marta]))
+    expect house.promised_in(3) == 40_000
   })
 }
 

@@ -266,3 +266,44 @@ test "a card names each companion who is found once, and stands only for the nam
       == ["Owed a gesture 2", "Marta Pérez", "Wine", "Marta Pérez", "Dessert"]
   })
 }
+
+test "the named entry's card goes by its own date, even if nothing is owed"
+    with scenarios, test_tabs {
+  play(() => {
+    house = open_house()
+    marta = house.record("Marta Pérez", "11 4321-5678", day: date(2, 23))
+    _ = house.record("Ana Gómez", "11 5555-0003", day: date(2, 25))
+    juan = house.record("Juan Gómez", "11 5555-0002", day: date(2, 28))
+    house.close(juan, :duplicate, naming: marta)
+    tab = house.hugo.open_tab("/")
+    expect look_up(tab, "gomez")
+      == ["Nothing owed 2", "Ana Gómez", "Marta Pérez", "Same party: Juan Gómez (…0002)"]
+    expect read(tab, ".ticket .badge") == ["To call", "To call"]
+  })
+}
+
+test "a companion's visit wins the party back only if it's recorded from the named entry's card"
+    with scenarios, test_tabs {
+  play(() => {
+    var house = open_house()
+    (marta, juan) = one_party(house)
+    house.honor(marta)
+    house.skip_to(date(3, 8))
+    tab = house.hugo.open_tab("/guests/{house.summary(juan).guest.id}")
+    tab.click("Record a full-price visit by Juan Gómez")
+    tab.type("Day of the visit", "2027-03-05")
+    tab.type("Bill (if known)", "50000")
+    tab.click("Record the visit")
+    expect read(tab, "#visits .number") == ["$ 50.000"] and house.summary(marta).stage is :honored
+
+    tab.visit("/")
+    expect look_up(tab, "Juan") == wine_under("Had their gesture, not back since")
+    tab.click("Record a full-price visit by Marta Pérez")
+    tab.type("Bill (if known)", "90000")
+    tab.click("Record the visit")
+    expect look_up(tab, "Juan") == wine_under("Nothing owed")
+    expect read(tab, ".ticket .badge") == ["Won back"]
+    expect house.summary(marta).gesture?.won_back_on == date(3, 8)
+    expect house.mora.send(Server.results.report(:ever)).takings.billed == 90_000
+  })
+}

@@ -3,6 +3,7 @@ import server/scenarios { wait }
 import ./house { date, open_house, read, says, shows }
 import ./main { play }
 import ./rows { Stamp }
+import ./promises
 
 test "a guest is to be reminded from 14 days before the last, until they're reached"
     with scenarios, test_tabs {
@@ -117,4 +118,25 @@ test "of the promises that have no last day, the oldest comes first" {
   }
 
   expect due(db, date(6, 10)).map(it => copy it.0) == ["b", "c", "a"]
+}
+
+test "a reminder whose promise is held during the call is still its taker's once that's freed"
+    with scenarios {
+  play(() => {
+    var house = open_house()
+    (wine, dessert) =
+      (house.promise_wine(), house.record("Marta Peres", "4000-0002", day: date(2, 27)))
+    house.promise(dessert, "Dessert")
+    house.skip_to(date(4, 16))
+    house.mateo.send(house.taking_reminder(house.mateo, dessert))
+    house.correct_guest(dessert, "Marta Pérez", "4000-0002")
+    reaching = Server.reminders.reach(dessert, Seen.of(date(4, 30)))
+    expect house.to_remind() == [copy wine] and house.calls_count() == 2
+    expect house.mateo.send(reaching) fails e and says(e, "isn't to be reminded now")
+
+    house.mora.send(Server.promises.free(dessert, [wine]))
+    expect house.calls_count() == 1
+    expect house.mora.send(reaching) fails e and says(e, "Mateo has this reminder")
+    house.mateo.send(reaching)
+  })
 }

@@ -1,8 +1,10 @@
+import calls { Edit }
 import test_tabs
 import server/scenarios { move_clock }
 import ./house { date, open_house, read, says, shows }
 import ./main { play }
 import ./evenings
+import ./menu { Terms }
 
 test "renewing moves a promise to this month, at today's cost, if the budget allows"
     with scenarios, test_tabs {
@@ -114,5 +116,30 @@ test "a promise that's renewed twice counts against the latest month alone" with
     expect house.honor(id, day: date(6, 30)) fails e and says(e, "renewed on 1 July")
     house.mora.send(Server.promises.take_back(Seen.of(house.summary(id))))
     expect [3, 5, 7].map(month => house.promised_in(month)) == [0, 0, 0]
+  })
+}
+
+test "a renewed promise keeps the name that the guest was promised, except in the results"
+    with scenarios, test_tabs {
+  play(() => {
+    var house = open_house()
+    (id, wine) = (house.promise_wine(), house.gesture("Wine"))
+    malbec = Terms { ..wine.terms, name: "Malbec", cost: 35_000 }
+    _ = house.owner.send(Server.menu.update(wine.id, Edit.of(wine.terms, malbec)))
+    house.skip_to(date(5, 1))
+    house.mateo.send(house.renewing(id))
+    tab = house.mora.open_tab("/evenings/{id}")
+    expect read(tab, "#gesture h2, #gesture p") == [
+      "Wine",
+      "Promised by Mora on Mar 1, and renewed on May 1, at a cost of $ 35.000",
+      "Last day: Jun 30, 2027",
+    ]
+
+    tab.visit("/budget")
+    expect read(tab, "#ledger tbody tr > *")
+      == ["Marta Pérez", "May 1, renewed", "Mateo", "Wine", "Promised", "$ 35.000"]
+    expect (house.promised_in(3), house.promised_in(5)) == (0, 35_000)
+    tab.visit("/results")
+    expect read(tab, "#gestures tbody tr > :first-child") == ["Malbec"]
   })
 }
