@@ -3,12 +3,12 @@
 
 // A number as it was typed, which is the form that's dialed.
 pub type Phone = Text
-  where it.size <= 40 and key_of(it) is not none,
+  where it.size <= 40 and prefixed_key_of(it) is not none,
     "Enter a number such as 11 4321-5678. Start a foreign one with +."
 
 // Returns the same text for every way of writing an Argentine number, or none if it isn't a number.
 // A foreign one keeps any prefix that was typed after its country's code.
-pub fn key_of(typed: Str) -> Text? {
+pub fn prefixed_key_of(typed: Str) -> Text? {
   digits = try digits_of(typed)
   has_country = typed.has('+') or digits.starts_with("00")
   number = digits.strip_prefix("00") else digits
@@ -26,7 +26,7 @@ pub fn key_of(typed: Str) -> Text? {
 // It can't replace the key, since a saved book may have a guest under each way, and the store won't
 // open if two guests share a key.
 pub fn bare_key_of(typed: Str) -> Text? {
-  key = try key_of(typed)
+  key = try prefixed_key_of(typed)
   code = key.first_bytes(code_size(try key.first_bytes(2).to_int()))
   var bare = Text(code)
   for digit in key[code.size..].chars {
@@ -114,6 +114,6 @@ pub fn dial_link(phone: Str) -> Href? {
 
 // This is as much of a saved number as a host sees.
 pub fn last_four(phone: Phone) -> Text {
-  key = key_of(phone) else panic("a Phone has a key")
+  key = prefixed_key_of(phone) else panic("a Phone has a key")
   key[key.size - 4..]
 }

@@ -223,13 +223,13 @@ pub fn guests_with_number(db: State, _user: User, typed: Str) -> List<Text> {
 pub fn guests_meant_by(db: State, user: User, typed: Str) -> List<Text> {
   claim every guest_id: Text { result.has(guest_id) == has_number(db, guest_id, typed) }
 
-  key = phones.key_of(typed) else return []
+  key = phones.prefixed_key_of(typed) else return []
   if guest_with_key(db.contacts, key) is some(id) { return [id] }
   guests_with_number(db, user, typed)
 }
 
 pub spec fn has_number(db: State, guest_id: Str, typed: Str) -> Bool {
-  phones.key_of(typed) is some(key)
+  phones.prefixed_key_of(typed) is some(key)
     and if any holder: Text { rows.has_key(db.contacts, holder, key) } {
       rows.has_key(db.contacts, guest_id, key)
     } else {

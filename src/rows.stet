@@ -30,7 +30,7 @@ pub ContactIndexes is store.Indexes<Text, Private<Contact>> {
 
   fn add_keys(edit self, _guest_id: Text, contact: Private<Contact>) {
     phone = contact.read_for_index(@number).phone
-    if phones.key_of(phone) is some(key) { @number.add_unique(key) }
+    if phones.prefixed_key_of(phone) is some(key) { @number.add_unique(key) }
     if phones.bare_key_of(phone) is some(key) { @bare_number.add(key) }
   }
 }
