@@ -93,7 +93,7 @@ It's only tested that the desk, the book and the pages for an evening and a gues
 **Proved of what a host is sent:**
 - The budgets and the menu make no difference to anything that a host can read in the book today, or to how they're refused. src/privacy.stet lists those queries.
 - On an evening's page and a guest's page, the place for the phone number is empty for a host. So are the cost and the terms for renewing, and the history has no story from a correction.
-- Only those two pages, and a manager's correction, can take a number from a guest's row. A query that lists the numbers through their index doesn't compile outside src/rows.stet, and test/planted_leak.py tries one.
+- Only those two pages, and a manager's correction, can take a number from a guest's row. A query that lists the numbers through their index doesn't compile outside src/phone_book.stet, and test/planted_leak.py tries one.
 
 That a promise's cost, a number or a story's old text reaches a host in no other way, even elsewhere on those two pages, is only tested. A scene is played twice with different costs, numbers, former numbers or former stories, and a host tries every export in both. The test of current numbers leaves out recording an evening, since that may confirm a guess.
 

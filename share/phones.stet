@@ -6,8 +6,20 @@ pub type Phone = Text
   where it.size <= 40 and prefixed_key_of(it) is not none,
     "Enter a number such as 11 4321-5678. Start a foreign one with +."
 
-// Returns the same text for every way of writing an Argentine number, or none if it isn't a number.
-// A foreign one keeps any prefix that was typed after its country's code.
+// Returns the same text for every way of writing a number, or none if it isn't one.
+pub fn key_of(typed: Str) -> Text? {
+  prefixed = try prefixed_key_of(typed)
+  code = prefixed.first_bytes(code_size(try prefixed.first_bytes(2).to_int()))
+  var key = Text(code)
+  for digit in prefixed[code.size..].chars {
+    if key.size > code.size or not is_prefix(code, digit) { key.push_char(digit) }
+  }
+
+  key
+}
+
+// The key, but a foreign number still has any prefix that's dialed inside its country, as in
+// +598 099 123 456 or +52 01 55 1234 5678. So this differs between ways of writing one number.
 pub fn prefixed_key_of(typed: Str) -> Text? {
   digits = try digits_of(typed)
   has_country = typed.has('+') or digits.starts_with("00")
@@ -18,22 +30,6 @@ pub fn prefixed_key_of(typed: Str) -> Text? {
 
   if not has_country { return "54{try ten_digits(number)}" }
   if 8 <= number.size <= 15 { Text(number) } else { none }
-}
-
-// The key without the prefixes that are dialed inside the number's country, as in +598 099 123 456
-// or +52 01 55 1234 5678. This is the same for every way of writing a number.
-//
-// It can't replace the key, since a saved book may have a guest under each way, and the store won't
-// open if two guests share a key.
-pub fn bare_key_of(typed: Str) -> Text? {
-  key = try prefixed_key_of(typed)
-  code = key.first_bytes(code_size(try key.first_bytes(2).to_int()))
-  var bare = Text(code)
-  for digit in key[code.size..].chars {
-    if bare.size > code.size or not is_prefix(code, digit) { bare.push_char(digit) }
-  }
-
-  bare
 }
 
 // The size of a country's code, by a key's first two digits.
@@ -54,7 +50,7 @@ fn is_prefix(code: Str, digit: Char) -> Bool {
   }
 }
 
-pub fn are_same(one: Phone, other: Phone) -> Bool { bare_key_of(one) == bare_key_of(other) }
+pub fn are_same(one: Phone, other: Phone) -> Bool { key_of(one) == key_of(other) }
 
 // Returns none if there's anything in the text but digits and the marks that go between them.
 pub fn digits_of(typed: Str) -> Text? {

@@ -1,3 +1,9 @@
+// The two keys differ only for a foreign number that has a prefix.
+fn both_keys_of(typed: Str) -> Text? {
+  expect key_of(typed) == prefixed_key_of(typed)
+  key_of(typed)
+}
+
 test "every way of writing a Buenos Aires mobile gives one key" {
   typed = each(
     "11 4321-5678",
@@ -13,30 +19,32 @@ test "every way of writing a Buenos Aires mobile gives one key" {
     "\u{202a}+54\u{a0}9\u{a0}11\u{a0}4321\u{2011}5678\u{202c}",
   )
 
-  expect prefixed_key_of(typed) == "541143215678"
+  expect both_keys_of(typed) == "541143215678"
 }
 
 test "the 15 is found after an area code of three or four digits" {
-  expect prefixed_key_of(each("0351 15 415-1567", "+54 9 351 415 1567")) == "543514151567"
-  expect prefixed_key_of(each("02901 15 41-5678", "2901 415678")) == "542901415678"
+  expect both_keys_of(each("0351 15 415-1567", "+54 9 351 415 1567")) == "543514151567"
+  expect both_keys_of(each("02901 15 41-5678", "2901 415678")) == "542901415678"
 }
 
 test "a local number isn't taken for a country code or a prefix" {
-  expect prefixed_key_of("5432-1098") == "541154321098"
-  expect prefixed_key_of("9432-1098") == "541194321098"
+  expect both_keys_of("5432-1098") == "541154321098"
+  expect both_keys_of("9432-1098") == "541194321098"
 }
 
-expect prefixed_key_of(each("+598 99 123 456", "00598 99123456")) == "59899123456"
+expect both_keys_of(each("+598 99 123 456", "00598 99123456")) == "59899123456"
 
-expect prefixed_key_of(
-  each("", "+", "4321", "11 4321 567", "call me", "+54 11 4321", "114321567890")
-) is none
+expect both_keys_of(each("", "+", "4321", "11 4321 567", "call me", "+54 11 4321", "114321567890"))
+  is none
+
+expect key_of("+598 099 123 456") == "59899123456"
+expect prefixed_key_of("+598 099 123 456") == "598099123456"
 
 expect last_four("11 4321-56 78") == "5678"
 
 test "different numbers never share a key, however they're written" (local: u32) {
   digits = (Int(local) % 100_000_000).zero_pad(8)
-  expect prefixed_key_of("{each("11", "15", "011 15", "+54 9 11")} {digits}") == "5411{digits}"
+  expect both_keys_of("{each("11", "15", "011 15", "+54 9 11")} {digits}") == "5411{digits}"
 }
 
 test "any text is either refused or has four last digits" (typed: Text) {

@@ -11,9 +11,7 @@ import ../share/phones { Phone }
 import ./account { name_of }
 import ./numbers
 import ./roles { Role }
-import ./rows {
-  Evening, Gesture, Guest, Honor, Month, Promise, Stamp, guest_with_key, guests_with_bare_key,
-}
+import ./rows { Evening, Gesture, Guest, Honor, Month, Promise, Stamp }
 import ./state { State }
 
 table lowest_role(permission: Permission) -> Role {
@@ -211,30 +209,6 @@ pub fn phone(db: State, rank: Int, guest_id: Str) -> Phone? {
   if not may(rank, :call_guests) { return none }
   contact = try db.contacts.get(guest_id)
   contact.read(private_rows.read_as(numbers.owner))?.phone
-}
-
-// Anyone who already has a whole number may learn whose it is. It's only several guests' if an
-// earlier release saved it in several ways.
-pub fn guests_with_number(db: State, _user: User, typed: Str) -> List<Text> {
-  guests_with_bare_key(db.contacts, phones.bare_key_of(typed) else return [])
-}
-
-// Those guests stay apart, so if one has the number just as it's written, this is only that one.
-pub fn guests_meant_by(db: State, user: User, typed: Str) -> List<Text> {
-  claim every guest_id: Text { result.has(guest_id) == has_number(db, guest_id, typed) }
-
-  key = phones.prefixed_key_of(typed) else return []
-  if guest_with_key(db.contacts, key) is some(id) { return [id] }
-  guests_with_number(db, user, typed)
-}
-
-pub spec fn has_number(db: State, guest_id: Str, typed: Str) -> Bool {
-  phones.prefixed_key_of(typed) is some(key)
-    and if any holder: Text { rows.has_key(db.contacts, holder, key) } {
-      rows.has_key(db.contacts, guest_id, key)
-    } else {
-      phones.bare_key_of(typed) is some(bare) and rows.has_bare_key(db.contacts, guest_id, bare)
-    }
 }
 
 // ## Money

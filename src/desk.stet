@@ -5,6 +5,7 @@ import ../share/calendar
 import ./access
 import ./holds
 import ./names { words_of }
+import ./phone_book
 import ./state { State }
 import ./summaries { GuestName, Summary }
 
@@ -80,7 +81,7 @@ fn shelf(found: [Summary], companions: [Companion], belongs: fn(Summary) -> Bool
 // Finds evenings by any words of the guest's name, by their whole number or by its last four
 // digits. The newest come first.
 pub fn matching(db: State, user: User, search: Str, today: Date) -> List<Summary> {
-  by_number = access.guests_with_number(db, user, search)
+  by_number = phone_book.search(db, search)
   words = Set.of(words_of(search))  // so that repeating a word adds no work
   access.evenings(db, user).filter_map(((id, evening)) => {
     guest = summaries.guest_name(db, evening.guest_id)

@@ -12,6 +12,7 @@ import ./honored_days { HonoredDay }
 import ./lookalikes { Lookalike }
 import ./numbers
 import ./parties
+import ./phone_book
 import ./reminders { ListedReminder }
 import ./renewals { Renewal }
 import ./roles { Role }
@@ -125,21 +126,12 @@ fn replaced(user: User, was: Complaint, now: Complaint) -> List<OldValue> {
 }
 
 // Lets the form say, as a number is typed, that the book already knows it.
-export query guest_with(user: User, db: State, phone: Text) -> GuestName? {
-  access.guests_meant_by(db, user, phone).first().map(id => summaries.guest_name(db, id))
-}
-
-spec fn is_in_book(db: State, phone: Phone, day: Date) -> Bool {
-  any id: Text {
-    db.evenings.row(id) is some(evening)
-      and evening.complaint.day == day
-      and access.has_number(db, evening.guest_id, phone)
-  }
+export query guest_with(db: State, phone: Text) -> GuestName? {
+  phone_book.guest_with(db, phone).map(id => summaries.guest_name(db, id))
 }
 
 // Returns the evening's id.
 export mutation record(
-  user: User,
   edit db: State,
   edit tx: Tx,
   name: Name,
@@ -148,23 +140,20 @@ export mutation record(
 ) -> Text {
   claim succeeds
     == (0 <= time.days_between(complaint.day, calendar.day_of(old tx.now)) <= 366
-      and not is_in_book(old db, phone, complaint.day))
+      and not phone_book.has_entry(old db, phone, complaint.day))
   claim if succeeds {
     db.evenings.row(result) is some(saved)
       and saved.complaint == complaint
-      and (access.has_number(old db, saved.guest_id, phone)
+      and (phone_book.is_meant_by(old db, saved.guest_id, phone)
         or db.contacts.row(saved.guest_id) == numbers.first(phone))
   }
 
   check_is_recent(complaint.day, tx.now)
-  known_ids = access.guests_meant_by(db, user, phone)
-  for done, known_id in known_ids {
-    invariant every i in 0..done { is_day_free(db, known_ids[i], complaint.day) }
-
-    check_day_is_free(db, known_id, complaint.day)
+  if phone_book.entry_for(db, phone, complaint.day) is some(earlier) {
+    fail already_recorded(db, earlier)
   }
 
-  guest_id = known_ids.first() else add_guest(edit db, edit tx, name, phone)
+  guest_id = phone_book.guest_with(db, phone) else add_guest(edit db, edit tx, name, phone)
   id = tx.new_id()
   db.evenings.insert(id, Evening { guest_id, complaint, recorded: state.stamp(tx) })
   db.log(edit tx, id, :recorded)
@@ -195,7 +184,9 @@ export mutation correct(
   if complaint == evening.complaint { return complaint }
   if complaint.day != evening.complaint.day {
     check_is_recent(complaint.day, tx.now)
-    check_day_is_free(db, evening.guest_id, complaint.day)
+    if db.entry_of(evening.guest_id, complaint.day) is some(earlier) {
+      fail already_recorded(db, earlier)
+    }
   }
 
   db.evenings.put(id, corrected(evening, complaint))
@@ -233,20 +224,10 @@ fn check_is_recent(day: Date, now: Moment) {
   }
 }
 
-spec fn is_day_free(db: State, guest_id: Str, day: Date) -> Bool {
-  every id: Text {
-    if db.evenings.row(id) is some(evening) {
-      evening.guest_id != guest_id or evening.complaint.day != day
-    }
-  }
-}
-
-fn check_day_is_free(db: State, guest_id: Str, day: Date) {
-  claim succeeds == is_day_free(db, guest_id, day)
-
-  (_, earlier) = db.evenings.find(it => it.guest_and_day, (guest_id, day)) else return
-  (guest, recorder) = (summaries.guest_name(db, guest_id).name, name_of(db, earlier.recorded.by))
-  fail calls.invalid(
-    "{recorder} has already recorded {guest}'s evening of {day_text(day)}. Add a note to that entry instead."
+fn already_recorded(db: State, earlier: Evening) -> calls.CallError {
+  guest = summaries.guest_name(db, earlier.guest_id).name
+  (recorder, day) = (name_of(db, earlier.recorded.by), day_text(earlier.complaint.day))
+  calls.invalid(
+    "{recorder} has already recorded {guest}'s evening of {day}. Add a note to that entry instead."
   )
 }

@@ -5,6 +5,7 @@ import ../share/calendar
 import ../share/phones { Phone }
 import ./access
 import ./numbers
+import ./phone_book
 import ./roles { Role }
 import ./rows { Guest, Name }
 import ./rules
@@ -60,8 +61,7 @@ export mutation correct(
 
   details = change.over(saved)
   if details == saved { return details }
-  known_ids = access.guests_meant_by(db, user, details.phone)
-  if known_ids.first() is some(other_id) and not known_ids.has(id) {
+  if phone_book.other_guest_with(db, details.phone, id) is some(other_id) {
     other = access.guest(db, user, other_id)
     fail calls.invalid("That number is already in the book, as {other.name}'s.", field: "phone")
   }

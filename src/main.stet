@@ -22,7 +22,7 @@ import ./routes
 import ./state { database }
 
 // Only access.phone can take a number out of a guest's row. The others return a Bool or a sealed
-// row. The keys of the contacts' index are whole numbers too, so rows.stet keeps that private.
+// row. The keys of the contacts' index are whole numbers too, so phone_book.stet keeps it private.
 claim never uses private_rows.read_as except [
   access.phone,
   numbers.corrected,

@@ -38,7 +38,7 @@ pub fn money_changes_no_reply(
     :me => agree(db, other, it => account.me(user, it))
     :evening(id) => agree(db, other, it => evenings.one(user, it, now, id))
     :guest(id) => agree(db, other, it => guests.one(user, it, now, id))
-    :guest_with(phone) => agree(db, other, it => evenings.guest_with(user, it, phone))
+    :guest_with(phone) => agree(db, other, it => evenings.guest_with(it, phone))
     :desk(search) => agree(db, other, it => desk.look_up(user, it, now, search))
     :book(wanted) => agree(db, other, it => book.page(user, it, now, wanted))
   }

@@ -1,6 +1,5 @@
 // The rows that the server saves, and their indexes.
 import time { Date, YearMonth }
-import server/private_rows { Private }
 import server/store
 import ../share/complaints { Closing, Complaint, Story, TableNumber }
 import ../share/money { Pesos }
@@ -15,47 +14,11 @@ pub data Stamp { by: Text, at: Moment }
 
 // ## Guests
 
-// The whole number is in a table of its own, which only managers can read.
+// The whole number is in a table of its own, in phone_book.stet, which only managers can read.
 // What a correction replaces is kept, only to recognize an evening that's recorded again under it.
 pub data Guest { name: Name, last_four: Text, former_names: List<Name> = [] }
 
 pub data Contact { phone: Phone, former_phones: List<Phone> = [] }
-
-// These keys are whole numbers, which a walk or a page's cursor would give away. So the fields
-// are private, and other modules can only ask who has a key that they already know.
-pub type ContactIndexes { number: store.Index<Text>, bare_number: store.Index<Text> }
-
-pub ContactIndexes is store.Indexes<Text, Private<Contact>> {
-  may edit, build
-
-  fn add_keys(edit self, _guest_id: Text, contact: Private<Contact>) {
-    phone = contact.read_for_index(@number).phone
-    if phones.prefixed_key_of(phone) is some(key) { @number.add_unique(key) }
-    if phones.bare_key_of(phone) is some(key) { @bare_number.add(key) }
-  }
-}
-
-pub type Contacts = store.Table<Text, Private<Contact>, store.InMemory, ContactIndexes>
-
-pub fn guest_with_key(contacts: Contacts, key: Text) -> Text? {
-  contacts.find(it => it.number, key)?.0
-}
-
-pub spec fn has_key(contacts: Contacts, guest_id: Str, key: Text) -> Bool {
-  contacts.rows_with(it => it.number, key).get(guest_id) is not none
-}
-
-pub fn guests_with_bare_key(contacts: Contacts, key: Text) -> List<Text> {
-  claim every guest_id: Text {
-    result.has(guest_id) == has_bare_key(contacts, guest_id, key)
-  }
-
-  contacts.all_with_key(it => it.bare_number, key).keys()
-}
-
-pub spec fn has_bare_key(contacts: Contacts, guest_id: Str, key: Text) -> Bool {
-  contacts.rows_with(it => it.bare_number, key).get(guest_id) is not none
-}
 
 // ## Evenings
 

@@ -6,10 +6,10 @@ import server/saved_state
 import server/store
 import ../share/lifetimes { Lifetime }
 import ../share/money { Pesos }
+import ./phone_book { Contacts }
 import ./roles { Role }
 import ./rows {
-  Contacts, Evening, EveningIndexes, Event, Gesture, Stamp, Guest, Line, Month, Name, Promise,
-  Visit,
+  Evening, EveningIndexes, Event, Gesture, Stamp, Guest, Line, Month, Name, Promise, Visit,
 }
 import ./rules
 import ./similarity
@@ -304,6 +304,17 @@ pub State is saved_state.Stored {
 }
 
 pub proof fn new_book_counts_every_party() { claim rules.every_party_counts(State {}) }
+
+// Returns the guest's entry for this date. The store keeps them from having two.
+pub fn State.entry_of(self, guest_id: Str, day: Date) -> Evening? {
+  claim (result is none) == every id: Text {
+    if @evenings.row(id) is some(evening) {
+      evening.guest_id != guest_id or evening.complaint.day != day
+    }
+  }
+
+  @evenings.find(it => it.guest_and_day, (guest_id, day))?.1
+}
 
 // Adds a line to an evening's history, in the name of whoever is making this change.
 pub fn State.log(edit self, edit tx: saved_state.Tx, evening_id: Str, take event: Event) {

@@ -725,8 +725,8 @@ test "two guests whose numbers differ by a foreign prefix each keep theirs, and 
   db.evenings.put("twin's", Evening { ..evening(7), guest_id: "twin" })
   expect lookalikes.compare(db, "twin's", "promised") is some(:same_number)
   expect lookalikes.compare(db, "promised", "twin's") is some(:same_number)
-  expect rows.guest_with_key(db.contacts, "59899123456") == "marta"
-  expect rows.guest_with_key(db.contacts, "598099123456") == "twin"
+  expect phone_book.guest_with(db, "+598 99 123 456") == "marta"
+  expect phone_book.guest_with(db, "+598 099 123 456") == "twin"
 }
 
 // An earlier release could save this too.

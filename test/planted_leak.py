@@ -1,15 +1,16 @@
 #!/usr/bin/env python3
-"""Adds a query that would give a host a whole number to a copy of the app, which mustn't compile."""
+"""Adds queries that would give a host a whole number to a copy of the app, which mustn't compile."""
 import pathlib
 import shutil
 import subprocess
 
 PROJECT = pathlib.Path(__file__).resolve().parent.parent
 
-# A page's cursor has the key of its last row, and this index's keys are whole numbers.
+# A page's cursor has the key of its last row, and these indexes' keys are whole numbers.
+INDEXES = ["number", "prefixed_number"]
 LEAK = """
-export query next_contact(db: State) -> Text? {
-  db.contacts.all_by(it => it.number).page("", 1, (id, _) => some(copy id)).next
+export query next_by_INDEX(db: State) -> Text? {
+  db.contacts.all_by(it => it.INDEX).page("", 1, (id, _) => some(copy id)).next
 }
 """
 
@@ -18,10 +19,11 @@ for folder in ["src", "share", "site/src", "saved"]:
 for file in ["package.stet", "site/index.html", "site/style.css"]:
     shutil.copy(PROJECT / file, f"app/{file}")
 with open("app/src/desk.stet", "a") as desk:
-    desk.write(LEAK)
+    desk.writelines(LEAK.replace("INDEX", index) for index in INDEXES)
 
 check = subprocess.run(["stet", "check", "src/main.stet"], cwd="app", capture_output=True, text=True)
 report = check.stdout + check.stderr
 errors = [line for line in report.splitlines() if ": error: " in line]
-assert check.returncode != 0 and len(errors) == 1, report
-assert errors[0].startswith("src/desk.stet") and "number" in errors[0], report
+assert check.returncode != 0 and len(errors) == len(INDEXES), report
+for error, index in zip(errors, INDEXES):
+    assert error.startswith("src/desk.stet") and index in error, report
