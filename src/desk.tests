@@ -6,6 +6,7 @@ import ./house { date, open_house, read, says, shows }
 import ./main { play }
 import ./promises
 import ./calling
+import ./sample_book { evening, now, sample }
 
 test "a host finds a promise and honors it, at no further cost" with scenarios, test_tabs {
   play(() => {
@@ -230,4 +231,12 @@ test "the desk says that there's nobody only if that's so for what's typed now"
     expect shows(tab, "No guest is owed anything.") == (search == "" and not is_owed)
     expect shows(tab, "Nobody in the book matches that.") == (search == "Dani" and not is_down)
   })
+}
+
+// An earlier release could save this.
+test "the desk shows an entry that's closed as the same party as none under its own name" {
+  var db = sample()
+  db.evenings.put("calling", evening(1, call: :closed(:duplicate)))
+  shown = look_up(backend.fake_user("hugo"), db, now(), "Marta").others
+  expect shown.newest.map(it => copy it.id) == ["calling"] and shown.companions.is_empty()
 }

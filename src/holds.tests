@@ -5,6 +5,7 @@ import ./calling
 import ./house { House, date, open_house, read, says, shows }
 import ./main { play }
 import ./promises
+import ./sample_book { dessert, force_promise, sample }
 
 // Marta is in the book twice, once misspelled. Returns the entry with the wine, and then the one
 // with the dinner, which was promised later.
@@ -171,4 +172,10 @@ test "a confirmation outlasts a lapse and a renewal" with scenarios {
     for id in [dinner, wine] { house.mateo.send(house.renewing(id)) }
     for id in [dinner, wine] { house.honor(id) }
   })
+}
+
+test "of two promises that were made at the very same time, just one is held" {
+  var db = sample()
+  force_promise(edit db, "honored", dessert())
+  expect is_held(db, "promised") != is_held(db, "honored")
 }

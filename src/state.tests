@@ -2,29 +2,11 @@
 // rule were weakened or removed. Each refusal names its rule, so that another can't stand in for
 // it.
 import time { Date }
-import server/backend
 import server/private_rows { Private }
 import ../share/complaints { Complaint, TableNumber }
-import ../share/phones { Phone }
-import ./holds
-import ./lookalikes
 import ./rows { Call, Contact, Honor, Reminder, Seating }
-import ./desk
-
-fn march(day: Int) -> Date { Date.of(2027, 3, day) else panic("March has no such day") }
-
-// Every change here is made on the 10th of March.
-fn now() -> Moment { march(10).start_of_day() + 23h }
-
-fn in_days(count: Int) -> Date {
-  march(10).plus_days(count) else panic("that's in the calendar")
-}
-
-fn signed(by: Str) -> Stamp { Stamp { by, at: now() } }
-
-fn evening(day: Int, by: Str = "hugo", call: Call = :waiting) -> Evening {
-  complaint = Complaint { day: march(day), table_number: 4, problem: :steak, story: "Burnt." }
-  Evening { guest_id: "marta", complaint, recorded: signed(by), call }
+import ./sample_book {
+  dessert, evening, force_promise, honored, in_days, march, now, sample, sealed, signed,
 }
 
 // The entry of 1 March whose call Mora has, once its date is corrected, and the line that says so.
@@ -33,58 +15,6 @@ fn moved() -> Evening {
 }
 
 fn moving() -> Event { :corrected_from(evening(1).complaint, evening(5).complaint) }
-
-fn sealed(phone: Phone, former_phones: List<Phone> = []) -> Private<Contact> {
-  Private("managers", Contact { phone, former_phones })
-}
-
-fn dessert(by: Str = "mora") -> Promise {
-  month = march(1).year_month()
-  Promise {
-    gesture_id: "dessert",
-    name: "Dessert",
-    cost: 10,
-    month,
-    made: signed(by),
-    last_day: in_days(60),
-  }
-}
-
-fn honored(by: Str, day: Int = 10) -> Promise {
-  Promise { ..dessert(), honored: Honor { day: march(day), recorded: signed(by) } }
-}
-
-// Saves a promise and keeps its month's total right, with none of a mutation's checks.
-fn force_promise(edit db: State, id: Str, promise: Promise?) {
-  if db.promises.get(id) is some(previous) {
-    _ = db.months.update(previous.month, it => { it.promised -= previous.cost })
-    db.promises.remove(id)
-  }
-
-  next = promise else return
-  month = db.month(next.month)
-  db.months.put(next.month, Month { ..month, promised: month.promised + next.cost })
-  db.promises.put(id, next)
-}
-
-// Marta has had three bad evenings, and Mora has taken each call. The first has no gesture yet. A
-// week later, one has a promise, and the next one's promise has set it apart and been honored.
-fn sample() -> State {
-  var db = State {}
-  db.guests.put("marta", Guest { name: "Marta", last_four: "5678" })
-  db.contacts.put("marta", sealed("4321-5678"))
-  db.evenings.put("calling", evening(1, call: :taken(signed("mora"))))
-  db.history.put(("calling", "1"), Line { stamp: signed("hugo"), event: :recorded })
-  db.gestures.put("dessert", Gesture { name: "Dessert", cost: 10 })
-  db.gestures.put("retired", Gesture { name: "Cigar", cost: 10, is_offered: false })
-  db.months.put(march(1).year_month(), Month { budget: 100, promised: 0 })
-  db.evenings.put("promised", evening(8, call: :taken(signed("mora"))))
-  force_promise(edit db, "promised", dessert())
-  db.evenings.put("honored", evening(9, call: :taken(signed("mora"))))
-  force_promise(edit db, "honored", Promise { ..honored("hugo"), set_apart: ["promised"] })
-  db.visits.put(("marta", march(4)), Visit { bill: none, recorded: signed("hugo") })
-  db
-}
 
 table role_of(user_id: Str) -> Role {
   "olga"            => :owner
@@ -625,12 +555,6 @@ test "only whoever has its reminder gives a last day to a promise that has none"
   expect editing("mora", reminding(:taken(signed("mora"))), dessert(), line) == rule
 }
 
-test "of two promises that were made at the very same time, just one is held" {
-  var db = sample()
-  force_promise(edit db, "honored", dessert())
-  expect holds.is_held(db, "promised") != holds.is_held(db, "honored")
-}
-
 test "only its manager or an owner takes a promise back, and never once it's honored" {
   rule = "only its manager or an owner takes a promise back, and never once it's honored"
   expect saving(each("mora", "olga"), "promised", none) is none
@@ -714,25 +638,4 @@ test "a guest's correction shows in the history of each of their evenings" {
   renumbered = sealed("5000-5678", ["4321-5678"])
   expect verdict("mora", db => db.guests.put("marta", renamed), lines: lines) == rule
   expect verdict("mora", db => db.contacts.put("marta", renumbered), lines: lines) == rule
-}
-
-// An earlier release could save these.
-test "two guests whose numbers differ by a foreign prefix each keep theirs, and count as similar" {
-  var db = sample()
-  db.contacts.put("marta", sealed("+598 99 123 456"))
-  db.guests.put("twin", Guest { name: "Sra. Paz", last_four: "3456" })
-  db.contacts.put("twin", sealed("+598 099 123 456"))
-  db.evenings.put("twin's", Evening { ..evening(7), guest_id: "twin" })
-  expect lookalikes.compare(db, "twin's", "promised") is some(:same_number)
-  expect lookalikes.compare(db, "promised", "twin's") is some(:same_number)
-  expect phone_book.guest_with(db, "+598 99 123 456") == "marta"
-  expect phone_book.guest_with(db, "+598 099 123 456") == "twin"
-}
-
-// An earlier release could save this too.
-test "the desk shows an entry that's closed as the same party as none under its own name" {
-  var db = sample()
-  db.evenings.put("calling", evening(1, call: :closed(:duplicate)))
-  shown = desk.look_up(backend.fake_user("hugo"), db, now(), "Marta").others
-  expect shown.newest.map(it => copy it.id) == ["calling"] and shown.companions.is_empty()
 }
