@@ -156,7 +156,7 @@ pub spec fn names_one_that_counts(db: State, evening: Evening) -> Bool {
 
 pub spec fn every_party_counts(db: State) -> Bool {
   every id: Text {
-    if db.evenings.row(id)?.same_party_as() is some(named_id) { counts(db.evenings.row(named_id)) }
+    if db.evenings.row(id) is some(evening) { names_one_that_counts(db, evening) }
   }
 }
 
@@ -175,16 +175,10 @@ pub fn promises_start_right(before: State, after: State, tx: Tx) -> Bool {
       and promise.name == gesture.name
       and promise.cost == gesture.cost
       and promise.month == calendar.month_of(tx.now)
-      and promise.honored is none
-  })
-}
-
-pub fn promises_start_with_last_day(before: State, after: State, tx: Tx) -> Bool {
-  after.promises.all_changes(before.promises, (_, was, now) => {
-    (none, some(promise)) = (was, now) else return true
-    promise.renewed is none
-      and promise.reminder is :waiting
       and lasts_from_today(before, promise, tx)
+      and promise.honored is none
+      and promise.renewed is none
+      and promise.reminder is :waiting
   })
 }
 
@@ -211,19 +205,42 @@ fn are_set_apart(db: State, id: Str, set_apart: [Text]) -> Bool {
   })
 }
 
-// Until the edit that honors it, which changes nothing else, only managers edit a promise. After
-// that, only its day changes.
-pub fn promises_are_honored_once(before: State, after: State, tx: Tx) -> Bool {
+// Freeing, reminding and renewing are such edits. Other rules say what each of them may change.
+pub fn promises_are_never_replaced(before: State, after: State, tx: Tx) -> Bool {
   after.promises.all_changes(before.promises, (_, was, now) => {
     (some(previous), some(promise)) = (was, now) else return true
-    honor = promise.honored else return is_manager(tx) and is_same_promise(previous, promise)
-    is_same_but_for_honor = Promise { ..previous, honored: honor } == promise
-    is_same_but_for_honor
-      and calendar.day_of(promise.made.at) <= honor.day <= calendar.day_of(tx.now)
-      and match previous.honored {
-        none => is_own(honor.recorded, tx)
-        some(first) => honor.recorded == first.recorded
-      }
+    if previous.honored is not none or promise.honored is not none { return true }
+    is_manager(tx)
+      and previous.gesture_id == promise.gesture_id
+      and previous.name == promise.name
+      and previous.made == promise.made
+      and previous.set_apart.all(id => promise.set_apart.has(id))
+  })
+}
+
+pub fn honoring_changes_nothing_else(before: State, after: State, tx: Tx) -> Bool {
+  after.promises.all_changes(before.promises, (_, was, now) => {
+    (some(previous), some(promise)) = (was, now) else return true
+    (none, some(honor)) = (previous.honored, promise.honored) else return true
+    is_own(honor.recorded, tx) and promise == Promise { ..previous, honored: honor }
+  })
+}
+
+pub fn gestures_are_honored_once(before: State, after: State) -> Bool {
+  after.promises.all_changes(before.promises, (_, was, now) => {
+    (some(previous), some(promise)) = (was, now) else return true
+    first = previous.honored else return true
+    honor = promise.honored else return false
+    honor.recorded == first.recorded and promise == Promise { ..previous, honored: honor }
+  })
+}
+
+// This covers a corrected day too.
+pub fn honored_days_have_come(before: State, after: State, tx: Tx) -> Bool {
+  after.promises.all_changes(before.promises, (_, _, now) => {
+    promise = now else return true
+    honor = promise.honored else return true
+    calendar.day_of(promise.made.at) <= honor.day <= calendar.day_of(tx.now)
   })
 }
 
@@ -232,14 +249,6 @@ pub fn days_corrected_by_honorers_or_managers(before: State, after: State, tx: T
     (some(first), some(_)) = (was?.honored, now) else return true
     first.recorded.by == tx.user_id or is_manager(tx)
   })
-}
-
-fn is_same_promise(previous: Promise, promise: Promise) -> Bool {
-  previous.honored is none
-    and previous.gesture_id == promise.gesture_id
-    and previous.name == promise.name
-    and previous.made == promise.made
-    and previous.set_apart.all(id => promise.set_apart.has(id))
 }
 
 pub fn terms_change_by_renewing(before: State, after: State, tx: Tx) -> Bool {

@@ -137,16 +137,10 @@ pub State is saved_state.Stored {
     proved require kept_history
 
     kept_promising = tx.keeps_rule(
-      "only the manager who has the call promises, at the menu's cost, from this month's budget",
+      "only the manager who has the call promises, and on today's terms",
       rules.promises_start_right(before, after, tx),
     )
     proved require kept_promising
-
-    kept_first_term = tx.keeps_rule(
-      "a new promise lasts as long as the owner has set",
-      rules.promises_start_with_last_day(before, after, tx),
-    )
-    proved require kept_first_term
 
     kept_confirming = tx.keeps_rule(
       "a promise sets apart each similar evening that has a gesture",
@@ -161,10 +155,28 @@ pub State is saved_state.Stored {
     proved require kept_confirmer
 
     kept_one_gesture = tx.keeps_rule(
-      "a promise is never replaced, and is honored only once",
-      rules.promises_are_honored_once(before, after, tx),
+      "a promise is never replaced, and until it's honored only a manager edits it",
+      rules.promises_are_never_replaced(before, after, tx),
     )
     proved require kept_one_gesture
+
+    kept_honoring = tx.keeps_rule(
+      "a gesture is honored in one's own name, which changes nothing else of it",
+      rules.honoring_changes_nothing_else(before, after, tx),
+    )
+    proved require kept_honoring
+
+    kept_once = tx.keeps_rule(
+      "a gesture is honored only once, and then only its day can change",
+      rules.gestures_are_honored_once(before, after),
+    )
+    proved require kept_once
+
+    kept_days = tx.keeps_rule(
+      "a gesture is honored for a day from its promise until today",
+      rules.honored_days_have_come(before, after, tx),
+    )
+    proved require kept_days
 
     kept_honored_days = tx.keeps_rule(
       "only whoever honored a gesture, or a manager, corrects its day",

@@ -259,7 +259,7 @@ fn saving(user_id: Str, evening_id: Str, promise: Promise?) -> Text? {
 }
 
 test "only the manager who has the call promises" {
-  rule = "only the manager who has the call promises, at the menu's cost, from this month's budget"
+  rule = "only the manager who has the call promises, and on today's terms"
   expect saving("mora", "calling", dessert()) is none
   other = each("hugo", "mateo", "olga")
   expect saving(other, "calling", dessert(by: other)) == rule
@@ -268,7 +268,7 @@ test "only the manager who has the call promises" {
 }
 
 test "a promise is made at the menu's cost, from this month's budget" {
-  rule = "only the manager who has the call promises, at the menu's cost, from this month's budget"
+  rule = "only the manager who has the call promises, and on today's terms"
   wrong = each(
     Promise { ..dessert(), cost: 9 },
     Promise { ..dessert(), name: "Dinner" },
@@ -281,7 +281,7 @@ test "a promise is made at the menu's cost, from this month's budget" {
 }
 
 test "a new promise lasts as long as the owner has set" {
-  rule = "a new promise lasts as long as the owner has set"
+  rule = "only the manager who has the call promises, and on today's terms"
   last_day = each(none, some(in_days(59)), some(in_days(61)))
   expect saving("mora", "calling", Promise { ..dessert(), last_day }) == rule
   expect saving("mora", "calling", Promise { ..dessert(), renewed: signed("mora") }) == rule
@@ -356,15 +356,29 @@ test "the history says who set a similar evening apart" {
   expect promising_beside(other: evening(7), set_apart: ["beto's"], line_under: "beto's") == rule
 }
 
-test "a promise is never replaced, and is honored only once" {
-  rule = "a promise is never replaced, and is honored only once"
-  expect saving("mateo", "promised", dessert(by: "mateo")) == rule
+test "a promise is never replaced" {
+  expect saving("mateo", "promised", dessert(by: "mateo"))
+    == "a promise is never replaced, and until it's honored only a manager edits it"
+}
+
+test "a gesture is honored in one's own name, which changes nothing else of it" {
+  rule = "a gesture is honored in one's own name, which changes nothing else of it"
   expect saving("hana", "promised", honored("hana")) is none
   expect saving("hana", "promised", Promise { ..honored("hana"), name: "Dinner" }) == rule
-  expect saving("hana", "promised", honored("hana", day: each(9, 11))) == rule
   expect saving("hana", "promised", honored("hugo")) == rule
+  freed_too = Promise { ..honored("hugo"), set_apart: ["honored"] }
+  expect saving_held("hugo", freed_too, :set_apart) == rule
+}
+
+test "a gesture is honored only once" {
+  rule = "a gesture is honored only once, and then only its day can change"
   expect saving("hana", "honored", Promise { ..honored("hana"), set_apart: ["promised"] }) == rule
   expect saving("olga", "honored", Promise { ..dessert(), set_apart: ["promised"] }) == rule
+}
+
+test "a gesture is honored for a day from its promise until today" {
+  expect saving("hana", "promised", honored("hana", day: each(9, 11)))
+    == "a gesture is honored for a day from its promise until today"
 }
 
 // This person saves `promise` for an entry that's similar to one that has had its gesture. Nobody
@@ -384,13 +398,11 @@ test "no gesture is honored after a similar entry's, unless they've been set apa
 }
 
 test "only a manager frees a promise, which changes nothing else of it, and the history says who" {
-  rule = "a promise is never replaced, and is honored only once"
+  rule = "a promise is never replaced, and until it's honored only a manager edits it"
   freed = Promise { ..dessert(), set_apart: ["honored"] }
   expect saving_held("mateo", freed, :set_apart) is none
   expect saving_held("hugo", freed, :set_apart) == rule
   expect saving_held("mateo", Promise { ..freed, name: "Dinner" }, :set_apart) == rule
-  expect saving_held("hugo", Promise { ..freed, honored: honored("hugo").honored }, :set_apart)
-    == rule
   expect saving_held("mateo", freed, :no_answer)
     == "the history says who set a similar evening apart"
 }
@@ -454,13 +466,13 @@ test "correcting a gesture's day changes nothing else of it" {
     Promise { ..corrected, last_day: march(9) },
   )
   expect correcting("olga", served(), wrong)
-    == "a promise is never replaced, and is honored only once"
+    == "a gesture is honored only once, and then only its day can change"
 }
 
 test "a corrected day is one that the gesture could have been honored for" {
   for day in [in_days(-23), in_days(1)] {
     expect correcting("olga", served(), served(day: day))
-      == "a promise is never replaced, and is honored only once"
+      == "a gesture is honored for a day from its promise until today"
   }
 
   rule = "no gesture is honored for a day after its last, or before its latest renewal"
@@ -510,7 +522,7 @@ test "a promise's cost, month or last day is replaced only by renewing it, on to
 }
 
 test "only a manager renews a promise, which stays the same one, and the history says until when" {
-  rule = "a promise is never replaced, and is honored only once"
+  rule = "a promise is never replaced, and until it's honored only a manager edits it"
   line = Event.renewed(in_days(60))
   expect editing("hugo", lapsed(), renewed(by: "hugo"), line) == rule
   expect editing("mateo", lapsed(), Promise { ..renewed(), made: signed("mateo") }, line) == rule
@@ -529,7 +541,7 @@ test "a reminder is taken in one's own name, and only whoever has it ends it" {
   expect editing("mora", waiting, moras, :reminder_taken) is none
   expect editing("mateo", waiting, moras, :reminder_taken) == rule
   expect editing("hugo", waiting, reminding(:taken(signed("hugo"))), :reminder_taken)
-    == "a promise is never replaced, and is honored only once"
+    == "a promise is never replaced, and until it's honored only a manager edits it"
   endings: List<(Reminder, Event)> = [
     (:waiting, :reminder_put_back),
     (:unanswered(march(10)), :reminder_unanswered),
