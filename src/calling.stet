@@ -6,8 +6,8 @@ import server/backend { Now, Tx, User }
 import ../share/calendar
 import ../share/complaints { Closing }
 import ./access
+import ./candidates
 import ./holds
-import ./lookalikes
 import ./parties
 import ./reminders
 import ./roles { Role }
@@ -87,7 +87,7 @@ export mutation put_back(user: User, edit db: State, edit tx: Tx, id: Text, was_
 export query possible_parties(user: User, db: State, now: Now, id: Text) -> List<Summary> {
   access.permit(user.role, :call_guests)
   evening = access.evening(db, user, id)
-  found = lookalikes.nearby(db, evening).filter_map(other_id => {
+  found = candidates.dated_within_a_week(db, evening).filter_map(other_id => {
     other = try db.evenings.get(other_id)
     if parties.objection(id, evening, other_id, other) is not none { return none }
     summary(db, other_id, other, calendar.day_of(now))

@@ -1,6 +1,7 @@
 // Promises that can't be honored until a manager has looked at them. A hold is worked out from the
 // book each time and is never saved, so it doesn't matter how or when two entries became similar.
-import ./lookalikes
+import ./candidates
+import ./comparing
 import ./rows { Promise }
 import ./similarity { are_similar }
 import ./state { State }
@@ -26,10 +27,10 @@ pub fn holders(db: State, id: Str) -> List<Text> {
 
   ours = db.promises.get(id) else return []
   if ours.honored is not none { return [] }
-  lookalikes.candidates(db, id).filter(other_id => {
+  candidates.maybe_similar(db, id).filter(other_id => {
     db.promises.get(other_id) is some(theirs)
       and gives_way(id, ours, other_id, theirs)
-      and lookalikes.compare(db, id, other_id) is not none
+      and comparing.why_similar(db, id, other_id) is not none
   })
 }
 

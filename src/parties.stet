@@ -1,7 +1,7 @@
 // Entries that a manager has closed as the same party as another. The entry that they name can't be
 // closed in that way too, so there's never a chain to follow.
 import calls
-import time { days_between }
+import ./days
 import ./rows { Evening }
 import ./similarity
 import ./state { State }
@@ -37,7 +37,7 @@ pub fn members(db: State, id: Str) -> List<Text> {
 // Says why the first entry can't be closed as the same party as the other, or none if it can.
 pub fn objection(id: Str, evening: Evening, other_id: Str, other: Evening) -> Text? {
   if other_id == id { return "An entry can't be the same party as itself." }
-  if days_between(evening.complaint.day, other.complaint.day).abs() >= 7 {
+  if not days.are_within_a_week(evening.complaint.day, other.complaint.day) {
     return "That entry is a week or more from this one."
   }
 

@@ -6,10 +6,10 @@ import server/backend { Tx, User }
 import ../share/calendar { day_text }
 import ../share/money { Pesos, pesos }
 import ./access
+import ./confirming
 import ./evenings
 import ./holds
 import ./last_days
-import ./lookalikes
 import ./menu { MenuItem }
 import ./roles { Role }
 import ./rows { Honor, Month, Promise }
@@ -35,7 +35,7 @@ export mutation make(
 ) {
   claim succeeds
     == (access.has_open_call(old db, old tx, id)
-      and lookalikes.are_confirmed(old db, id, set_apart)
+      and confirming.are_confirmed(old db, id, set_apart)
       and user.role >= Role.manager.rank()
       and offers.value == menu.items(old db, user)
       and days_between(calendar.day_of(old tx.now), last_day.value) == (old db).lifetime
@@ -50,7 +50,7 @@ export mutation make(
   claim if succeeds { db.promises.differs_only_at(old db.promises, id) }
 
   _ = access.own_call(db, user, tx, id)
-  confirmed = lookalikes.set_apart(db, id, set_apart)
+  confirmed = confirming.set_apart(db, id, set_apart)
   offers.check_unchanged(
     menu.items(db, user),
     "The owner has just changed the menu. Look at it again.",
@@ -122,7 +122,7 @@ export mutation free(edit db: State, edit tx: Tx, id: Text, set_apart: List<Text
   if holders.is_empty() { fail calls.invalid("This promise is no longer on hold.") }
   if holders.first_where(other_id => not set_apart.has(other_id)) is some(other_id) {
     fail calls.invalid(
-      "{lookalikes.warning(db, other_id)} Confirm that it isn't, or take a promise back."
+      "{confirming.warning(db, other_id)} Confirm that it isn't, or take a promise back."
     )
   }
 

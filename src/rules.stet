@@ -8,7 +8,9 @@ part rules/history
 import time
 import server/saved_state { Checks, Tx }
 import ../share/calendar
-import ./lookalikes
+import ./candidates
+import ./comparing
+import ./confirming
 import ./numbers
 import ./parties
 import ./roles { Role }

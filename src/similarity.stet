@@ -1,5 +1,5 @@
 // What it means for two entries to be similar. Only claims use this, and it shares no comparing
-// with lookalikes.stet, so that a slip there isn't one here too.
+// with comparing.stet, so that a slip there isn't one here too.
 import time { days_between }
 import ./names { words_of }
 import ./numbers

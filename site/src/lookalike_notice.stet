@@ -1,6 +1,7 @@
 // Warns, before anyone dials, that another entry may be the same evening.
 import icons { Icon }
-import ../../src/lookalikes { Likeness, Lookalike }
+import ../../src/comparing { Likeness }
+import ../../src/lookalikes { Lookalike }
 import ./dates { short_day }
 import ./parts { EntryLink }
 

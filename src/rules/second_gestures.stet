@@ -30,13 +30,13 @@ fn similar_evenings_are_confirmed(before: State, after: State) -> Bool {
 
 // The claim shows that nothing is missed by looking only at the candidates.
 fn are_set_apart(db: State, id: Str, set_apart: [Text]) -> Bool {
-  claim result == lookalikes.are_confirmed(db, id, set_apart)
+  claim result == confirming.are_confirmed(db, id, set_apart)
 
-  lookalikes.candidates(db, id).all(other_id => {
+  candidates.maybe_similar(db, id).all(other_id => {
     other_id == id
       or not db.promises.has(other_id)
       or set_apart.has(other_id)
-      or lookalikes.compare(db, id, other_id) is none
+      or comparing.why_similar(db, id, other_id) is none
   })
 }
 
@@ -64,13 +64,13 @@ fn is_apart_from_honored(db: State, id: Str) -> Bool {
   claim result == every other_id: Text { not repeats(db, id, other_id) }
 
   ours = db.promises.get(id) else return true
-  lookalikes.candidates(db, id).all(other_id => {
+  candidates.maybe_similar(db, id).all(other_id => {
     theirs = db.promises.get(other_id) else return true
     other_id == id
       or theirs.honored is none
       or ours.set_apart.has(other_id)
       or theirs.set_apart.has(id)
-      or lookalikes.compare(db, id, other_id) is none
+      or comparing.why_similar(db, id, other_id) is none
   })
 }
 
