@@ -3,7 +3,7 @@
 import calls { CallError, Edit, ExportCall, Seen }
 import test_tabs { BrowserTab, css }
 import time { Date, YearMonth }
-import server/scenarios { TestClient, checkpoint, move_clock }
+import server/scenarios { TestClient, checkpoint, move_clock, wait }
 import ../share/calendar
 import ../share/complaints { Closing, Complaint, Problem, Story, TableNumber }
 import ../share/phones { Phone }
@@ -18,6 +18,7 @@ import ./guests { Details }
 import ./honored_days { HonoredDay }
 import ./last_days
 import ../share/lifetimes { Lifetime }
+import ./main { play_on }
 import ./menu { MenuItem, Terms }
 import ./people { invited }
 import ./promises
@@ -43,6 +44,34 @@ pub fn open_house() -> House {
   house.owner.send(Server.menu.add("Wine", 30_000))
   house.set_budget(100_000)
   house
+}
+
+// Signs in the staff of a house that's already open.
+fn staff() -> House {
+  House {
+    owner: signed_in("owner"),
+    mora: signed_in("Mora"),
+    mateo: signed_in("Mateo"),
+    hugo: signed_in("Hugo"),
+  }
+}
+
+// A data folder that an earlier release wrote, in a scene that opened the house.
+pub data OldBook { spare_journal: [u8], journal: [u8], journal_end: [u8] }
+
+// Starts today's server on that folder, and plays the scene once `idle` has passed.
+pub fn play_upgraded(book: OldBook, scene: fn(House), idle: Duration = 0s) {
+  files: [(Str, [u8])] = [
+    ("data/state.0", book.spare_journal),
+    ("data/state.1", book.journal),
+    ("data/state.end", book.journal_end),
+  ]
+
+  play_on(files, () => {
+    move_clock(idle)
+    wait(1m)  // The folder was written in a scene's first second, and this has to come after it.
+    scene(staff())
+  })
 }
 
 pub fn House.set_budget(self, amount: Pesos, month: YearMonth? = none) {
@@ -205,8 +234,7 @@ pub fn House.all_time(self) -> Tally { @mora.send(Server.results.report(:ever)).
 // Moves the clock to the same hour of a later day. Everyone signs in again, as sessions expire.
 pub fn House.skip_to(edit self, day: Date) {
   move_clock(24h * time.days_between(today(), day))
-  (@owner, @mora) = (signed_in("owner"), signed_in("Mora"))
-  (@mateo, @hugo) = (signed_in("Mateo"), signed_in("Hugo"))
+  self = staff()
 }
 
 pub fn House.summary(self, id: Str) -> Summary { copy @hugo.send(Server.evenings.one(id)).summary }

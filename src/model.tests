@@ -9,10 +9,10 @@ import ../share/money { Pesos }
 import ../share/phones { Phone }
 import ../share/complaints { Closing, TableNumber }
 import ./calling
-import ./earlier_release { play_upgraded, reopen_house }
 import ./evenings
 import ./house { House, date }
 import ./promises
+import ./release_before_last_days { play_with_undated_promise }
 import ./reminders
 import ./results
 import ./rows { Name }
@@ -592,8 +592,7 @@ fn Shift.compare(self) {
 
 test "the server agrees with a plain model of the book" (seed: u32) with scenarios {
   set_time_limit(5m)
-  play_upgraded(() => {
-    (house, id) = reopen_house()
+  play_with_undated_promise((house, id) => {
     var shift = Shift { house, model: Model.upgraded(id), dice: random.new(seed) }
     for _ in 0..2 {
       for _ in 0..161 { shift.step() }

@@ -1,44 +1,25 @@
-// Promises that were saved before any had a last day. earlier_release/ is the data folder that the
-// release of that time wrote, in a scene that opened the house and had Mora promise Marta the wine.
-import calls { Seen }
+// Opening a book from the release before promises had last days. In the folder of this name, which
+// that release wrote, Mora has promised Marta the wine.
 import test_tabs
 import server/scenarios
-import ./account { signed_in }
 import ./desk
-import ./house { House, date, read, says, shows }
-import ./main { play_on }
 import ./evenings
+import ./house { House, OldBook, date, play_upgraded, read, says }
 
-const spare_journal: [u8] = embed "earlier_release/state.0"
-const journal: [u8] = embed "earlier_release/state.1"
-const journal_end: [u8] = embed "earlier_release/state.end"
+const spare_journal: [u8] = embed "release_before_last_days/state.0"
+const journal: [u8] = embed "release_before_last_days/state.1"
+const journal_end: [u8] = embed "release_before_last_days/state.end"
 
-pub fn play_upgraded(scene: fn()) {
-  play_on(
-    [("data/state.0", spare_journal), ("data/state.1", journal), ("data/state.end", journal_end)],
-    scene,
-  )
-}
-
-// Returns the house, and the id of Marta's evening.
-pub fn reopen_house() -> (House, Text) {
-  // The data was written in a scene's first second, and what's done now has to come after it.
-  scenarios.move_clock(1m)
-  house = House {
-    owner: signed_in("owner"),
-    mora: signed_in("Mora"),
-    mateo: signed_in("Mateo"),
-    hugo: signed_in("Hugo"),
-  }
-
-  id = copy house.hugo.send(Server.desk.look_up("Marta")).promised.newest[0].id
-  (house, id)
+// The scene is also given the id of Marta's evening.
+pub fn play_with_undated_promise(scene: fn(House, Text)) {
+  play_upgraded(OldBook { spare_journal, journal, journal_end }, house => {
+    scene(house, house.hugo.send(Server.desk.look_up("Marta")).promised.newest[0].id)
+  })
 }
 
 test "an earlier release's promise has no last day until its guest is reached"
     with scenarios, test_tabs {
-  play_upgraded(() => {
-    (opened, id) = reopen_house()
+  play_with_undated_promise((opened, id) => {
     var house = opened
     expect read(house.hugo.open_tab("/"), ".last-day") == ["No last day yet"]
     for day in [30, 31] {
@@ -64,8 +45,7 @@ test "an earlier release's promise has no last day until its guest is reached"
 }
 
 test "while it has no last day, its day can be corrected to any since it was made" with scenarios {
-  play_upgraded(() => {
-    (opened, id) = reopen_house()
+  play_with_undated_promise((opened, id) => {
     var house = opened
     house.skip_to(date(6, 10))
     house.honor(id, day: date(6, 1))
@@ -77,8 +57,7 @@ test "while it has no last day, its day can be corrected to any since it was mad
 }
 
 test "it holds a similar promise that's made just after the upgrade" with scenarios {
-  play_upgraded(() => {
-    (house, marta) = reopen_house()
+  play_with_undated_promise((house, marta) => {
     again = house.record("Martha", "4000-0002", day: date(2, 27))
     house.promise(again, "Dessert")
     house.correct_guest(again, "Marta Pérez", "4000-0002")
@@ -88,8 +67,7 @@ test "it holds a similar promise that's made just after the upgrade" with scenar
 
 test "it's listed after those that have a last day, and gets none that wasn't shown"
     with scenarios {
-  play_upgraded(() => {
-    (opened, marta) = reopen_house()
+  play_with_undated_promise((opened, marta) => {
     var house = opened
     house.skip_to(date(3, 2))
     juan = house.record("Juan Gómez", "11 5555-0002")

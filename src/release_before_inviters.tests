@@ -1,40 +1,26 @@
-// three_pairs/ is the data folder that an earlier release wrote, in a scene that opened the house.
-// Mora promised six guests a dessert, in three pairs which that release didn't take for similar.
-// She also invited Ines, which it saved with no sender.
+// Opening a book from the release before invitations kept who sent them. In the folder of this
+// name, which that release wrote, Mora has invited Ines. She has also promised six guests a
+// dessert, in three pairs which that release didn't take for similar.
 import test_tabs
 import extra/data_table { Query }
 import server/scenarios { anonymous }
 import ../share/phones { Phone }
-import ./account { signed_in }
-import ./house { House, date, read, says }
-import ./main { play_on }
+import ./house { House, OldBook, date, play_upgraded, read, says }
 import ./people { id_of }
 import ./reset
 import ./book
 import ./evenings
 import ./desk
 
-const spare_journal: [u8] = embed "three_pairs/state.0"
-const journal: [u8] = embed "three_pairs/state.1"
-const journal_end: [u8] = embed "three_pairs/state.end"
+const spare_journal: [u8] = embed "release_before_inviters/state.0"
+const journal: [u8] = embed "release_before_inviters/state.1"
+const journal_end: [u8] = embed "release_before_inviters/state.end"
 
 const code_for_ines = "c83b7694c5da59cdc08d8a6120bdd8dn"
 
 fn play_with_pairs(scene: fn(House)) {
-  play_on(
-    [("data/state.0", spare_journal), ("data/state.1", journal), ("data/state.end", journal_end)],
-    () => {
-      // Scenes number their requests alike, so the store has to forget the ones that wrote this.
-      scenarios.move_clock(48h)
-      scenarios.wait(1m)
-      scene(House {
-        owner: signed_in("owner"),
-        mora: signed_in("Mora"),
-        mateo: signed_in("Mateo"),
-        hugo: signed_in("Hugo"),
-      })
-    },
-  )
+  // Scenes number their requests alike, so the store has to forget the ones that wrote this.
+  play_upgraded(OldBook { spare_journal, journal, journal_end }, scene, idle: 48h)
 }
 
 fn entry_of(house: House, name: Str) -> Text {
