@@ -6,10 +6,12 @@ import server/scenarios {
 import ./main { play }
 import ./people { invited }
 
+pub fn email_of(name: Str) -> Text { "{name.lower_ascii()}@example.com" }
+
 // Returns the code in the newest mail to them, which starts with that or with a link that ends in
 // it.
 pub fn mailed_code(name: Str, since: Checkpoint) -> Text {
-  to_them: Text = "MAIL {name.lower_ascii()}@example.com"
+  to_them: Text = "MAIL {email_of(name)}"
   expect becomes_true(20s, () => not since.outgoing_calls(to_them).is_empty())
   line = copy last_as_reply(since.outgoing_calls(to_them)).body.lines()[0]
   Text(line.cut('#').1 else line)
@@ -17,12 +19,12 @@ pub fn mailed_code(name: Str, since: Checkpoint) -> Text {
 
 // The settings in `play` add an owner, who is `signed_in("owner")`.
 pub fn signed_in(name: Str) -> TestClient {
-  signing_in = Server.account.sign_in("{name.lower_ascii()}@example.com", "a-password")
+  signing_in = Server.account.sign_in(email_of(name), "a-password")
   as_user(name).with_login(anonymous().post_call(signing_in))
 }
 
 pub fn sign_in_by_form(tab: BrowserTab, name: Str, password: Str) {
-  tab.type("Email", "{name}@example.com")
+  tab.type("Email", email_of(name))
   tab.type("Password", password)
   tab.click("Sign in")
 }

@@ -15,9 +15,7 @@ pub fn maybe_similar(db: State, id: Str) -> List<Text> {
   found = parties.members(db, id).flat_map(member => maybe_alike(db, member))
   prove every member: Text {
     every other_id: Text {
-      if stands_for(db, id, member) and are_alike(db, member, other_id) {
-        found.has(other_id)
-      }
+      if stands_for(db, id, member) and are_alike(db, member, other_id) { found.has(other_id) }
     }
   }
 

@@ -63,8 +63,7 @@ test "a host whose colleague got there first is told who, and when" with scenari
     wait(3s)
     tab.click("Mark it honored")
     expect shows(tab, "“Wine” was already honored on 1 March 2027, by Hugo. Don't give it again.")
-    expect house.owner.send(Server.promises.take_back(Seen.of(house.summary(id)))) fails e
-      and says(e, "has been honored")
+    expect house.owner.send(house.taking_back(id)) fails e and says(e, "has been honored")
   })
 }
 
@@ -157,7 +156,7 @@ test "a host is told if a promise is taken back while they're honoring it from i
     house.promise(id, "Wine")
     tab = house.hugo.open_tab("/evenings/{id}")
     tab.click("Honor Marta's gesture")
-    house.mora.send(Server.promises.take_back(Seen.of(house.summary(id))))
+    house.take_back(id)
     wait(3s)
     tab.click("Mark it honored")
     expect shows(tab, "There's no promise for this evening now.")
@@ -177,7 +176,7 @@ test "the dialog for honoring closes only when it's the host's own press that ho
     tab = house.mateo.open_tab(if is_at_desk { "/" } else { "/evenings/{id}" })
     tab.click("Honor Marta's gesture")
     if meanwhile is :taken_back | :swapped | :closed {
-      house.mora.send(Server.promises.take_back(Seen.of(house.summary(id))))
+      house.take_back(id)
       wait(3s)
     }
 

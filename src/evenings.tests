@@ -77,7 +77,7 @@ test "an evening can be a year late, and keeps its date while it's closed as a m
     house.close(id, :mistake)
     expect house.record(day: day) fails e and says(e, "already recorded")
     expect (house.calls_count(), house.all_time().evenings) == (0, 0)
-    house.mora.send(Server.calling.reopen(id))
+    house.reopen(id)
     expect (house.calls_count(), house.all_time().evenings) == (1, 1)
   })
 }

@@ -1,4 +1,3 @@
-import calls { Seen }
 import test_tabs { css }
 import server/scenarios { wait }
 import ./calling
@@ -24,10 +23,6 @@ fn correct_spelling(house: House, id: Str) {
 
 fn held(house: House) -> List<Text> {
   house.mateo.send(Server.calling.held()).map(it => copy it.id)
-}
-
-fn take_back(house: House, id: Str) {
-  house.mora.send(Server.promises.take_back(Seen.of(house.summary(id))))
 }
 
 test "two gestures that a correction makes alike aren't both honored" with scenarios {
@@ -86,7 +81,7 @@ test "taking back the other promise frees a held one, with no confirming" with s
     house = open_house()
     (wine, dinner) = two_gestures(house)
     correct_spelling(house, dinner)
-    take_back(house, wine)
+    house.take_back(wine)
     house.honor(dinner)
   })
 }
@@ -99,7 +94,7 @@ test "if the later promise has been honored, the earlier one is held" with scena
     correct_spelling(house, dinner)
     expect held(house) == [copy wine]
     expect house.honor(wine) fails e and says(e, "Ask a manager")
-    take_back(house, wine)
+    house.take_back(wine)
     expect held(house).is_empty() and house.promised_in(3) == 70_000
   })
 }
@@ -127,7 +122,7 @@ test "a closing that ties two gestures together is accepted, and holds the later
     between = house.record("Marta Peres", "11 5555-0001", day: date(2, 28))
     house.close(between, :duplicate, naming: wine)
     expect held(house) == [copy dinner]
-    house.mora.send(Server.calling.reopen(between))
+    house.reopen(between)
     expect held(house).is_empty()
   })
 }

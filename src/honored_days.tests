@@ -1,11 +1,9 @@
-import calls { Seen }
 import test_tabs { BrowserTab }
 import server/scenarios { wait }
 import ./evenings
 import ./house { House, date, open_house, read, says, shows }
 import ./main { play }
 import ./people { invited }
-import ./promises
 import ./results
 import ./visits
 
@@ -74,8 +72,7 @@ test "only whoever honored a gesture, or a manager, corrects its day, and it sta
     }
 
     for manager in [house.mora, house.owner] {
-      expect manager.send(Server.promises.take_back(Seen.of(house.summary(id)))) fails e
-        and says(e, "has been honored")
+      expect manager.send(house.taking_back(id)) fails e and says(e, "has been honored")
     }
   })
 }

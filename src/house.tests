@@ -141,6 +141,8 @@ pub fn House.close(self, id: Str, closing: Closing, naming: Text? = none) {
   @mora.send(Server.calling.close(id, closing, same_party_as: naming))
 }
 
+pub fn House.reopen(self, id: Str) { @mora.send(Server.calling.reopen(id)) }
+
 pub fn House.promising(self, id: Str, gesture: Str, set_apart: List<Text> = []) -> ExportCall<()> {
   Server.promises.make(
     id,
@@ -163,6 +165,13 @@ pub fn House.promise_wine(self) -> Text {
   @promise(id, "Wine")
   id
 }
+
+// Taking back a promise as it's now shown.
+pub fn House.taking_back(self, id: Str) -> ExportCall<()> {
+  Server.promises.take_back(Seen.of(@summary(id)))
+}
+
+pub fn House.take_back(self, id: Str) { @mora.send(@taking_back(id)) }
 
 pub fn House.last_day(self, id: Str) -> Date? { @summary(id).gesture?.last_day }
 

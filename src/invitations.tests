@@ -4,19 +4,12 @@ import random
 import tasks
 import test_tabs
 import server/scenarios { TestClient, anonymous, checkpoint, kill, start, wait }
-import ./account { mailed_code, signed_in }
+import ./account { email_of, mailed_code, signed_in }
 import ./house { open_house, shows }
 import ./main { play }
-import ./people { Person, id_of, invited }
+import ./people { Person, id_of, invite_as, invited }
 import ./reset
 import ./roles { Role }
-
-// Returns the code in the link that's mailed to them.
-fn invite(sender: TestClient, name: Str, role: Role = :host) -> Text {
-  since = checkpoint()
-  sender.send(Server.people.invite(name, "{name.lower_ascii()}@example.com", role))
-  mailed_code(name, since)
-}
 
 fn lets_in(code: Str) -> Bool {
   anonymous().send(Server.reset.set_password(code, "a-password")) catch refusal {
@@ -30,7 +23,7 @@ fn lets_in(code: Str) -> Bool {
 // Whether asking for a new password sends them a link. It first waits out the limit on asking.
 fn is_sent_a_new_link(name: Str) -> Bool {
   wait(11m)
-  (address, since) = ("{name.lower_ascii()}@example.com", checkpoint())
+  (address, since) = (email_of(name), checkpoint())
   anonymous().send(Server.reset.send_link(address))
   wait(20s)
   not since.outgoing_calls("MAIL {address}").is_empty()
@@ -41,9 +34,9 @@ fn role_of(name: Str) -> Role { signed_in(name).send(Server.account.me()).role }
 test "an owner who has been disabled can't come back by her own invitation" with scenarios {
   play(() => {
     (house, (ann, ann_id)) = (open_house(), invited("Ann", :owner))
-    way_back = invite(ann, "Ann2", :owner)
-    expect lets_in(invite(ann, "Bea"))
-    for_ines = invite(house.mora, "Ines")
+    way_back = invite_as(ann, "Ann2", :owner)
+    expect lets_in(invite_as(ann, "Bea"))
+    for_ines = invite_as(house.mora, "Ines")
     kill()
     start([])
     for is_disabled in [true, false] {
@@ -52,7 +45,7 @@ test "an owner who has been disabled can't come back by her own invitation" with
     }
 
     expect role_of("Bea") is :host and lets_in(for_ines)
-    again = invite(house.owner, "Ann2")
+    again = invite_as(house.owner, "Ann2")
     expect not lets_in(way_back) and lets_in(again) and role_of("Ann2") is :host
   })
 }
@@ -62,20 +55,20 @@ test "an invitation ends if whoever last sent it is demoted or disabled, and onl
   play(() => {
     (house, (ann, ann_id)) = (open_house(), invited("Ann", :owner))
     owner = house.owner
-    from_ann = invite(ann, "Olga", :owner)
+    from_ann = invite_as(ann, "Olga", :owner)
     owner.send(Server.people.set_role(ann_id, :manager))
     expect not lets_in(from_ann)
 
-    from_mora = invite(house.mora, "Bea")
+    from_mora = invite_as(house.mora, "Bea")
     owner.send(Server.people.set_disabled(id_of(owner, "Mora"), true))
     expect not lets_in(from_mora)
 
-    from_mateo = invite(house.mateo, "Cora")
+    from_mateo = invite_as(house.mateo, "Cora")
     owner.send(Server.people.set_role(id_of(owner, "Mateo"), :owner))
     expect lets_in(from_mateo)
 
-    _ = invite(ann, "Dani")
-    newer = invite(owner, "Dani")
+    _ = invite_as(ann, "Dani")
+    newer = invite_as(owner, "Dani")
     owner.send(Server.people.set_disabled(ann_id, true))
     expect lets_in(newer)
   })
@@ -87,7 +80,7 @@ test "no state of her invitations keeps an owner from being disabled" with scena
   set_time_limit(5m)
   play(() => {
     (ann, ann_id) = invited("Ann", :owner)
-    _ = invite(ann, "Bea")
+    _ = invite_as(ann, "Bea")
     ann.send(Server.people.set_role(id_of(ann, "Bea"), role))
     if is_invitee_disabled {
       ann.send(Server.people.set_disabled(id_of(ann, "Bea"), true))
@@ -102,7 +95,7 @@ test "no state of her invitations keeps an owner from being disabled" with scena
 
 test "Staff stops listing an invitation that has ended" with scenarios, test_tabs {
   play(() => {
-    _ = invite(invited("Ann", :owner).0, "Bea")
+    _ = invite_as(invited("Ann", :owner).0, "Bea")
     tab = signed_in("owner").open_tab("/people")
     expect shows(tab, "bea@example.com · invited")
     tab.click("Disable ann@example.com")
@@ -116,7 +109,7 @@ test "an owner who invites and joins just as she loses her place leaves no invit
   set_time_limit(5m)
   play(() => {
     (owner, (ann, ann_id)) = (signed_in("owner"), invited("Ann", :owner))
-    code = invite(ann, "Ann2", :owner)
+    code = invite_as(ann, "Ann2", :owner)
     ousting = if is_demoted {
       Server.people.set_role(ann_id, :manager)
     } else {
@@ -185,7 +178,7 @@ fn Office.step(edit self) {
   match @dice.below(12) {
     0..=4 => {
       (invitee, since) = (@pick(["Bea", "Cora", "Dani", "Eva", "Ines"]), checkpoint())
-      inviting = Server.people.invite(invitee, "{invitee.lower_ascii()}@example.com", role)
+      inviting = Server.people.invite(invitee, email_of(invitee), role)
       if not accepts(actor, inviting) { return }
       @spoil(it => it.invitee == invitee)
       @links.push(Link { invitee, sender: actor.name, code: mailed_code(invitee, since) })

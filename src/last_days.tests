@@ -2,7 +2,6 @@ import test_tabs
 import server/scenarios { move_clock, wait }
 import ./house { date, open_house, read, says, shows }
 import ./main { play }
-import ./promises
 
 test "a promise lasts 60 days, which the manager sees first and a host sees after"
     with scenarios, test_tabs {
@@ -140,7 +139,7 @@ test "a lapsed promise is still its evening's one gesture, until it's taken back
 
     again = house.record("Marta Pérez", day: date(2, 28))
     expect house.promise(again, "Dessert") fails e and says(e, "Confirm that it isn't")
-    taking_back = Server.promises.take_back(Seen.of(house.summary(id)))
+    taking_back = house.taking_back(id)
     expect house.mateo.send(taking_back) fails e and says(e, "Only the manager who made")
     house.mora.send(taking_back)
     expect house.promised_in(3) == 0

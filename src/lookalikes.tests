@@ -1,4 +1,3 @@
-import calls { Seen }
 import random
 import test_tabs
 import unicode
@@ -13,7 +12,6 @@ import ./house { date, open_house, read, says, shows }
 import ./main { play }
 import ./rows { Name }
 import ./calling
-import ./promises
 
 test "a second guest from one table gets a gesture only if it was another party"
     with scenarios, test_tabs {
@@ -157,7 +155,7 @@ test "a confirmation goes with its promise, if that's taken back" with scenarios
     house.promise(marta, "Wine")
     house.take_call(house.mateo, juan)
     house.mateo.send(house.promising(juan, "Wine", set_apart: [marta]))
-    house.mateo.send(Server.promises.take_back(Seen.of(house.summary(juan))))
+    house.mateo.send(house.taking_back(juan))
     expect house.mateo.send(house.promising(juan, "Dessert")) fails e and says(e, "promised Marta")
     house.mateo.send(house.promising(juan, "Dessert", set_apart: [marta]))
     expect house.promised_in(3) == 40_000
@@ -409,7 +407,7 @@ test "the warning says how the other entry's call ended, however it did" with sc
       house.mora.send(Server.calling.close(other, closing, same_party_as: ana))
       wait(3s)
       expect read(tab, "#lookalikes p")[0].ends_with("{closing.label}.")
-      house.mora.send(Server.calling.reopen(other))
+      house.reopen(other)
     }
   })
 }

@@ -264,7 +264,7 @@ fn Shift.correct(edit self, entry: Entry) -> Entry {
 
 fn Shift.close_or_reopen(edit self, entry: Entry) -> Entry {
   if entry.closing is not none {
-    @house.mora.send(Server.calling.reopen(entry.id))
+    @house.reopen(entry.id)
     return Entry { ..entry, closing: none, party_of: none }
   }
 
@@ -361,8 +361,7 @@ fn Shift.correct_day(edit self, entry: Entry) -> Gift? {
 
 fn Shift.take_back(self, entry: Entry) -> Gift? {
   is_valid = entry.gift is some(gift) and gift.honored is none
-  taking_back = Server.promises.take_back(Seen.of(@house.summary(entry.id)))
-  expect is_accepted(() => @house.mora.send(taking_back)) == is_valid
+  expect is_accepted(() => @house.take_back(entry.id)) == is_valid
   if is_valid { none } else { entry.gift }
 }
 

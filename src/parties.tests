@@ -2,7 +2,6 @@ import calls { Seen }
 import test_tabs { BrowserTab, css }
 import extra/data_table { Query }
 import server/scenarios { wait }
-import ./calling
 import ./house { House, date, open_house, read, says, shows }
 import ./main { play }
 import ./results
@@ -36,7 +35,7 @@ test "a reopened entry stays similar to the one that it named, and its lookalike
     house = open_house()
     (marta, juan) = one_party(house)
     again = house.record("Juan Gómez", "11 5555-0002", day: date(2, 28))
-    house.mora.send(Server.calling.reopen(juan))
+    house.reopen(juan)
     expect house.promise(juan, "Wine") fails e and says(e, "promised Marta Pérez")
     for id in [marta, again] { expect house.similar_to(id) == [copy juan] }
     house.mora.send(house.promising(juan, "Wine", set_apart: [marta]))
@@ -121,7 +120,7 @@ test "a named entry stays in the results until those that name it are reopened" 
       expect house.close(ana, :mistake) fails e and says(e, "Beto's entry is closed as")
       expect house.close(ana, :duplicate, naming: cora) fails e
         and says(e, "Beto's entry is closed as")
-      house.mora.send(Server.calling.reopen(beto))
+      house.reopen(beto)
     }
 
     house.close(ana, :mistake)
@@ -139,12 +138,12 @@ test "two entries of one party that are both reopened don't each get a gesture u
     juan = house.record("Juan Gómez", "11 5555-0002", day: date(2, 27))
     ana = house.record("Ana Díaz", "11 5555-0003", day: date(2, 27))
     house.close(juan, :duplicate, naming: marta)
-    if is_reopened_first { house.mora.send(Server.calling.reopen(juan)) }
+    if is_reopened_first { house.reopen(juan) }
     house.close(ana, :duplicate, naming: marta)
     house.close(marta, :unreachable)
-    if not is_reopened_first { house.mora.send(Server.calling.reopen(juan)) }
+    if not is_reopened_first { house.reopen(juan) }
     house.promise(juan, "Wine")
-    house.mora.send(Server.calling.reopen(ana))
+    house.reopen(ana)
     expect read(house.mateo.open_tab("/evenings/{ana}"), "#lookalikes p") == [
       "Marta Pérez, Feb 27 was marked as the same party as this one. It was closed: We couldn't reach the guest.",
       "Juan Gómez, Feb 27 was marked as part of one party with this one. Mora promised “Wine”.",
@@ -171,7 +170,7 @@ test "entries of one party stay similar however far apart, and that reaches no f
     juan_again = house.record("Juan", "4000-0002", day: date(2, 28))
     for (id, named) in [(juan, marta), (ana, marta), (juan, pedro), (luis, pedro)] {
       house.close(id, :duplicate, naming: named)
-      house.mora.send(Server.calling.reopen(id))
+      house.reopen(id)
     }
 
     expect house.similar_to(ana) == [copy marta, copy juan]
@@ -224,7 +223,7 @@ test "he's shown that it has lapsed, and only his own entry once that's reopened
     house.skip_to(date(5, 1))
     tab = house.hugo.open_tab("/")
     expect look_up(tab, "Juan") == wine_under("Past their last day")
-    house.mora.send(Server.calling.reopen(juan))
+    house.reopen(juan)
     expect look_up(tab, "Juan") == ["Nothing owed 1", "Juan Gómez"]
   })
 }

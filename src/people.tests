@@ -1,23 +1,28 @@
 import test_tabs { open_tab }
 import server/scenarios { TestClient, anonymous, checkpoint }
-import ./account { mailed_code, signed_in }
+import ./account { email_of, mailed_code, signed_in }
 import ./main { play }
 import ./people
 import ./reset
 import ./roles { Role }
 
+// Returns the code in the link that's mailed to them.
+pub fn invite_as(sender: TestClient, name: Str, role: Role = :host) -> Text {
+  since = checkpoint()
+  sender.send(Server.people.invite(name, email_of(name), role))
+  mailed_code(name, since)
+}
+
 // Returns someone whom the owner has invited, and their account's id.
 pub fn invited(name: Str, role: Role = :host) -> (TestClient, Text) {
-  (admin, since) = (signed_in("owner"), checkpoint())
-  admin.send(Server.people.invite(name, "{name.lower_ascii()}@example.com", role))
-  anonymous().send(Server.reset.set_password(mailed_code(name, since), "a-password"))
-  (signed_in(name), id_of(admin, name))
+  owner = signed_in("owner")
+  anonymous().send(Server.reset.set_password(invite_as(owner, name, role), "a-password"))
+  (signed_in(name), id_of(owner, name))
 }
 
 pub fn id_of(staff: TestClient, name: Str) -> Text {
   everyone = staff.send(Server.people.list())
-  copy (everyone.first_where(it => it.email == "{name.lower_ascii()}@example.com")
-    else panic("not listed")).id
+  copy (everyone.first_where(it => it.email == email_of(name)) else panic("not listed")).id
 }
 
 test "an owner invites a manager, demotes them, and disables them" with scenarios, test_tabs {

@@ -102,8 +102,7 @@ test "a manager takes back their own slip, and a colleague can't" with scenarios
     id = house.record()
     house.promise(id, "Dinner")
     expect not house.mateo.open_tab("/evenings/{id}").is_visible("Take back")
-    expect house.mateo.send(Server.promises.take_back(Seen.of(house.summary(id)))) fails e
-      and says(e, "Only the manager who made")
+    expect house.mateo.send(house.taking_back(id)) fails e and says(e, "Only the manager who made")
 
     tab = house.mora.open_tab("/evenings/{id}")
     tab.click("Take back")
@@ -123,7 +122,7 @@ test "taking back last month's promise adds nothing to this month's budget" with
     house.promise(march, "Dinner")
     house.skip_to(date(4, 2))
     house.promise(house.record("Beto", "4000-0002"), "Dinner")
-    house.owner.send(Server.promises.take_back(Seen.of(house.summary(march))))
+    house.owner.send(house.taking_back(march))
     expect (house.promised_in(3), house.promised_in(4)) == (0, 70_000)
   })
 }

@@ -77,7 +77,7 @@ test "a promise can be renewed within a month that's used up, but not while it's
     }
 
     house.skip_to(date(4, 2))
-    taking_back = Server.promises.take_back(Seen.of(house.summary(id)))
+    taking_back = house.taking_back(id)
     expect house.mateo.send(taking_back) fails e and says(e, "Only the manager who made")
     house.mora.send(taking_back)
     expect (house.promised_in(3), house.promised_in(4)) == (70_000, 0)
@@ -114,7 +114,7 @@ test "a promise that's renewed twice counts against the latest month alone" with
 
     expect [3, 5, 7].map(month => house.promised_in(month)) == [0, 0, 30_000]
     expect house.honor(id, day: date(6, 30)) fails e and says(e, "renewed on 1 July")
-    house.mora.send(Server.promises.take_back(Seen.of(house.summary(id))))
+    house.take_back(id)
     expect [3, 5, 7].map(month => house.promised_in(month)) == [0, 0, 0]
   })
 }

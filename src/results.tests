@@ -1,8 +1,6 @@
 import calls { Edit }
 import test_tabs { css }
 import server/scenarios
-import ../share/complaints { Closing }
-import ./calling
 import ./house { House, date, open_house, read, shows }
 import ./main { play }
 import ./menu { Terms }
@@ -41,14 +39,9 @@ fn busy_spring() -> House {
   house.visit(cora, date(4, 9))
 
   house.promise(house.record("Dani", "4000-0004", problem: :slow), "Dinner")
-  close(house, house.record("Eva", "4000-0005", problem: :slow), :apology)
-  close(house, house.record("Fede", "4000-0006", problem: :bill), :mistake)
+  house.close(house.record("Eva", "4000-0005", problem: :slow), :apology)
+  house.close(house.record("Fede", "4000-0006", problem: :bill), :mistake)
   house
-}
-
-fn close(house: House, id: Str, closing: Closing) {
-  house.take_call(house.mora, id)
-  house.mora.send(Server.calling.close(id, closing))
 }
 
 test "the results count returns at full price, and each bill once" with scenarios, test_tabs {
