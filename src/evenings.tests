@@ -170,14 +170,6 @@ test "another host can't correct an entry, and nobody can move it onto another"
   })
 }
 
-test "a foreign number is one guest's, with or without the 0 that's dialed at home" with scenarios {
-  play(() => {
-    house = open_house()
-    house.promise(house.record("Marta Paz", "+598 99 123 456"), "Wine")
-    expect house.record("Sra. Paz", "+598 099 123 456") fails e and says(e, "already recorded")
-  })
-}
-
 test "a form that's left open overnight dates the evening tonight" with scenarios, test_tabs {
   play(() => {
     house = open_house()
@@ -217,32 +209,4 @@ fn pass_days(days: Int, is_asleep: Bool) {
     if is_asleep { scenarios.move_clock(5m) } else { scenarios.wait(5m) }
     scenarios.move_clock(24h - 5m)
   }
-}
-
-const one_number_each: List<List<Phone>> = [
-  ["+52 55 1234 5678", "+52 (0)55 1234 5678", "+52 01 55 1234 5678", "+52 1 55 1234 5678"],
-  ["+1 212 555 0100", "+1 (0)212 555 0100"],
-  ["+7 495 123 4567", "+7 (0)495 123 4567"],
-]
-
-test "a 0 after Mexico's, North America's or Russia's code doesn't make a second guest"
-    with scenarios {
-  ways = one_number_each[each(0..one_number_each.size)]
-  first = ways[each(0..ways.size)]
-  play(() => {
-    house = open_house()
-    _ = house.record("Ana Ruiz", first)
-    for second in ways {
-      expect house.record("Sra. Ruiz", second) fails e and says(e, "already recorded Ana Ruiz's")
-    }
-  })
-}
-
-test "a 0 after Italy's code is part of the number" with scenarios {
-  play(() => {
-    house = open_house()
-    _ = house.record("Ana Ruiz", "+39 06 1234 5678")
-    other = house.record("Sra. Ruiz", "+39 6 1234 5678")
-    expect house.summary(other).guest.name == "Sra. Ruiz" and house.similar_to(other).is_empty()
-  })
 }

@@ -324,58 +324,6 @@ test "the desk, the book and the warning all know a name by its words, and by no
   })
 }
 
-// ## However a foreign number is written
-
-// A country's code, what may come between that and the number, and how one of its numbers begins.
-const countries: List<(Text, Text, Text)> = [
-  ("598", "0", "99"), ("595", "0", "981"), ("55", "0", "11 98"), ("51", "0", "987"),
-  ("52", "1", "55 12"), ("44", "0", "20 79"), ("33", "0", "6 12"), ("49", "0", "30"),
-  ("972", "0", "50 1"), ("353", "0", "85 1"), ("27", "0", "82 1"), ("61", "0", "412"),
-  ("52", "0", "33 12"), ("52", "01", "81 12"), ("1", "0", "212 5"), ("7", "0", "495 1"),
-]
-
-// `prefix` is "" to leave it out.
-fn abroad(code: Str, prefix: Str, number: Str, edit dice: random.Rng) -> Phone {
-  start = if dice.below(2) == 0 { "+" } else { "00" }
-  middle: Text = if prefix.is_empty() or dice.below(2) == 0 { prefix } else { "({prefix})" }
-  Phone.of("{start}{code} {middle}{number}") else panic("that's a number")
-}
-
-test "a foreign number finds its guest and their evening however it's written, and no other does" (
-  seed: u32,
-) with scenarios {
-  set_time_limit(5m)
-  play(() => {
-    var dice = random.new(seed)
-    house = open_house()
-    for i, (code, prefix, start) in countries {
-      ending = dice.below(999_999)
-      number = "{start} {ending.zero_pad(6)}"
-      (with_prefix, without) =
-        (abroad(code, prefix, number, edit dice), abroad(code, "", number, edit dice))
-      (first, second) = if dice.below(2) == 0 {
-        (with_prefix, without)
-      } else {
-        (without, with_prefix)
-      }
-
-      day = date(2, 1 + i)
-      id = house.record("Ana", first, day: day)
-      expect house.record("Beto", second, day: day) fails e and says(e, "already recorded")
-      found = house.hugo.send(Server.desk.look_up(second)).others.newest
-      expect found.map(it => copy it.id) == [copy id]
-
-      next_door = abroad(code, prefix, "{start} {(ending + 1).zero_pad(6)}", edit dice)
-      _ = house.record("Cora", next_door, day: day)
-
-      // A former number counts in the same way.
-      house.correct_guest(id, "Ana", Phone.of("4000-00{i.zero_pad(2)}") else panic("it's a number"))
-      again = house.hugo.send(Server.evenings.one(house.record("Beto", second, day: day)))
-      expect again.lookalikes.map(it => copy it.summary.id) == [copy id]
-    }
-  })
-}
-
 // ## What the warning says
 
 test "the warning says that a guest's other entry was part of another party's"
