@@ -60,12 +60,12 @@ pub Charge is fields.Fields
 export query charges(user: User, db: State, now: Now, month: YearMonth?) -> List<Charge> {
   access.promises_in(db, user, month else calendar.month_of(now)).map(((id, promise)) => {
     summary = summaries.summary(db, id, access.evening(db, user, id), calendar.day_of(now))
-    charged = promise.renewed else promise.made
+    latest = promise.renewed else promise.made
     Charge {
       evening_id: id,
       guest: summary.guest.name,
-      day: calendar.day_of(charged.at),
-      manager: name_of(db, charged.by),
+      day: calendar.day_of(latest.at),
+      manager: name_of(db, latest.by),
       is_renewal: promise.renewed is not none,
       gesture: promise.name,
       stage: summary.stage,
@@ -93,4 +93,44 @@ export mutation set(edit db: State, edit tx: Tx, month: YearMonth, change: Edit<
 
   db.months.put(month, Month { ..saved, budget })
   budget
+}
+
+// ## A month's total
+// Only `charge` and `refund` move it.
+
+// Counts a cost against a month, unless that would take it over its budget. A renewal's old cost
+// comes back first, since this may be the month that bore it.
+pub fn charge(
+  edit db: State,
+  rank: Int,
+  month: YearMonth,
+  cost: Pesos,
+  replacing: Promise? = none,
+) {
+  budget = access.month(db, rank, month).budget
+  if replacing is some(promise) { refund(edit db, promise) }
+  promised = db.months.get(month)?.promised else 0
+  db.months.put(month, charged(Month { budget, promised }, cost))
+}
+
+fn charged(month: Month, cost: Pesos) -> Month {
+  claim succeeds == (month.promised + cost <= month.budget)
+  claim if succeeds {
+    result.budget == month.budget and result.promised == month.promised + cost
+  }
+
+  left = month.budget - month.promised
+  if cost > left {
+    fail calls.invalid(
+      "That costs {pesos(cost)}, and only {pesos(left)} is left in this month's budget."
+    )
+  }
+
+  Month { ..month, promised: month.promised + cost }
+}
+
+// Returns a promise's cost to the month that bore it.
+pub fn refund(edit db: State, promise: Promise) {
+  month = db.months.get(promise.month) else panic("a promise's month has a row")
+  db.months.put(promise.month, Month { ..month, promised: month.promised - promise.cost })
 }

@@ -1,5 +1,16 @@
 // What several steps ask about a date.
+import calls
 import time { Date, days_between }
+import ../share/calendar
+
+pub fn check_has_come(day: Date, now: Moment) {
+  if day > calendar.day_of(now) {
+    fail calls.invalid(
+      "That day hasn't come yet. Until 5 a.m., it's still the night before.",
+      field: "day",
+    )
+  }
+}
 
 // A guest who rings on Monday about Saturday is easily recorded under the wrong date.
 const week = 7

@@ -7,6 +7,7 @@ import ../share/complaints { Complaint, Problem, Story, TableNumber }
 import ../share/phones { Phone }
 import ./access
 import ./account { name_of }
+import ./days
 import ./holds
 import ./honored_days { HonoredDay }
 import ./lookalikes { Lookalike }
@@ -208,17 +209,8 @@ export mutation add_note(user: User, edit db: State, edit tx: Tx, id: Text, note
   db.log(edit tx, id, :noted(note))
 }
 
-pub fn check_has_come(day: Date, now: Moment) {
-  if day > calendar.day_of(now) {
-    fail calls.invalid(
-      "That day hasn't come yet. Until 5 a.m., it's still the night before.",
-      field: "day",
-    )
-  }
-}
-
 fn check_is_recent(day: Date, now: Moment) {
-  check_has_come(day, now)
+  days.check_has_come(day, now)
   if time.days_between(day, calendar.day_of(now)) > 366 {
     fail calls.invalid("That's over a year ago. Check the date.", field: "day")
   }

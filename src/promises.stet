@@ -4,15 +4,15 @@ import calls { Seen }
 import time { Date, days_between }
 import server/backend { Tx, User }
 import ../share/calendar { day_text }
-import ../share/money { Pesos, pesos }
 import ./access
+import ./budget
 import ./confirming
-import ./evenings
+import ./days
 import ./holds
 import ./last_days
 import ./menu { MenuItem }
 import ./roles { Role }
-import ./rows { Honor, Month, Promise }
+import ./rows { Honor, Promise }
 import ./similarity { are_similar }
 import ./state { State }
 import ./summaries { Summary, summary }
@@ -60,7 +60,7 @@ export mutation make(
   if not gesture.is_offered { fail calls.invalid("“{gesture.name}” is no longer offered.") }
 
   month = calendar.month_of(tx.now)
-  db.months.put(month, charged(access.month(db, tx.role, month), gesture.cost))
+  budget.charge(edit db, tx.role, month, gesture.cost)
   db.promises.insert(id, Promise {
     gesture_id,
     name: gesture.name,
@@ -73,28 +73,6 @@ export mutation make(
 
   if not confirmed.is_empty() { db.log(edit tx, id, :set_apart) }
   db.log(edit tx, id, :promised(gesture.name))
-}
-
-pub fn charged(month: Month, cost: Pesos) -> Month {
-  claim succeeds == (month.promised + cost <= month.budget)
-  claim if succeeds {
-    result.budget == month.budget and result.promised == month.promised + cost
-  }
-
-  left = month.budget - month.promised
-  if cost > left {
-    fail calls.invalid(
-      "That costs {pesos(cost)}, and only {pesos(left)} is left in this month's budget."
-    )
-  }
-
-  Month { ..month, promised: month.promised + cost }
-}
-
-// Returns a promise's cost to the month that bore it.
-pub fn refund(edit db: State, promise: Promise) {
-  month = db.months.get(promise.month) else panic("a promise's month has a row")
-  db.months.put(promise.month, Month { ..month, promised: month.promised - promise.cost })
 }
 
 // `set_apart` has the ids of the entries that the manager says were another occasion.
@@ -170,7 +148,7 @@ export mutation honor(user: User, edit db: State, edit tx: Tx, seen: Seen<Summar
 
 // Refuses a day that this gesture can't be honored for.
 pub fn check_day(promise: Promise, day: Date, now: Moment) {
-  evenings.check_has_come(day, now)
+  days.check_has_come(day, now)
   if promise.renewed is some(renewal) and day < calendar.day_of(renewal.at) {
     renewed_on = day_text(calendar.day_of(renewal.at))
     fail calls.invalid("It was only renewed on {renewed_on}.", field: "day")
@@ -200,7 +178,7 @@ export mutation take_back(user: User, edit db: State, edit tx: Tx, seen: Seen<Su
   id = seen.value.id
   promise = access.promise_to_take_back(db, tx, id)
   seen.check_unchanged(summary(db, id, access.evening(db, user, id), calendar.day_of(tx.now)))
-  refund(edit db, promise)
+  budget.refund(edit db, promise)
   db.promises.remove(id)
   db.log(edit tx, id, :taken_back(promise.name))
 }

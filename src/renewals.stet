@@ -5,9 +5,9 @@ import server/backend { Tx }
 import ../share/calendar
 import ../share/money { Pesos, pesos }
 import ./access
+import ./budget
 import ./holds
 import ./last_days
-import ./promises
 import ./roles { Role }
 import ./rows { Promise }
 import ./state { State }
@@ -80,14 +80,7 @@ export mutation renew(edit db: State, edit tx: Tx, seen: Seen<Renewal>) {
   )
 
   month = calendar.month_of(tx.now)
-  var balance = access.month(db, tx.role, month)
-  if promise.month == month {
-    balance.promised -= promise.cost
-  } else {
-    promises.refund(edit db, promise)
-  }
-
-  db.months.put(month, promises.charged(balance, cost))
+  budget.charge(edit db, tx.role, month, cost, replacing: promise)
   db.promises.put(id, Promise {
     ..promise,
     cost,

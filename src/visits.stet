@@ -6,7 +6,7 @@ import ../share/calendar { day_text }
 import ../share/money { Pesos }
 import ./access
 import ./account { name_of }
-import ./evenings
+import ./days
 import ./rows { Visit }
 import ./state { State }
 import ./summaries
@@ -52,7 +52,7 @@ export mutation record(
     db.visits.row((guest_id, day)) is some(saved) and saved.bill == bill
   }
 
-  evenings.check_has_come(day, tx.now)
+  days.check_has_come(day, tx.now)
   if not access.evenings_of(db, user, guest_id).any(((_, evening)) => evening.complaint.day < day) {
     fail calls.invalid("A return visit has to be later than the bad evening.", field: "day")
   }
