@@ -4,9 +4,9 @@ import text_search
 import extra/data_table { Query, ServerPage }
 import server/backend { Now, User }
 import ../share/calendar
-import ./desk
+import ./searching
 import ./state { State }
-import ./summaries { Summary }
+import ./summaries { Summary, summary }
 
 // Reading a filter or an order takes time by the square of its size. With every box ticked, they
 // come to about 200 bytes.
@@ -18,7 +18,9 @@ export query page(user: User, db: State, now: Now, query: Query) -> ServerPage<S
   }
 
   (stages, problems) = (query.filter_values("stage"), query.filter_values("problem"))
-  var found = desk.matching(db, user, query.search, calendar.day_of(now))
+  today = calendar.day_of(now)
+  var found = searching.matching(db, user, query.search)
+    .map(((id, evening)) => summary(db, id, evening, today))
   found.retain(it => stages.is_empty() or stages.has(it.stage.name))
   found.retain(it => problems.is_empty() or problems.has(it.complaint.problem.name))
 

@@ -2,12 +2,11 @@
 import time { Date }
 import server/backend { Now, User }
 import ../share/calendar
-import ./access
 import ./holds
-import ./names { words_of }
-import ./phone_book
+import ./rows { Evening }
+import ./searching
 import ./state { State }
-import ./summaries { GuestName, Summary }
+import ./summaries { GuestName, Summary, summary }
 
 // The newest of the evenings that match, and how many match in all.
 pub data Shelf { newest: List<Summary>, total: Int, companions: List<Companion> }
@@ -31,68 +30,57 @@ const shelf_size = 12
 export query look_up(user: User, db: State, now: Now, search: Text) -> Desk {
   today = calendar.day_of(now)
   is_searching = not search.is_blank()
-  var found = matching(db, user, search, today)
-  companions = if is_searching { replace_closed(db, edit found, today) } else { [] }
-  promised = shelf(found, companions, it => it.stage is :promised)
+  found = searching.matching(db, user, search)
+  (cards, companions) = if is_searching {
+    (by_party(db, found, today), companions_in(db, found))
+  } else {
+    (found.map(((id, evening)) => summary(db, id, evening, today)), List<Companion>())
+  }
+
+  promised = shelf(cards, companions, it => it.stage is :promised)
   Desk {
     today,
     held: promised.newest.map(it => copy it.id).filter(id => holds.is_held(db, id)),
     promised,
-    lapsed: shelf(found, companions, it => is_searching and it.stage is :lapsed),
-    honored: shelf(found, companions, it => it.stage is :honored),
+    lapsed: shelf(cards, companions, it => is_searching and it.stage is :lapsed),
+    honored: shelf(cards, companions, it => it.stage is :honored),
     others: shelf(
-      found,
+      cards,
       companions,
       it => is_searching and it.stage is not :promised | :lapsed | :honored,
     ),
   }
 }
 
-// Each entry that's closed as the same party gives its place to the one that it names, which has
-// the party's gesture. Returns whose entries those were.
-fn replace_closed(db: State, edit found: List<Summary>, today: Date) -> List<Companion> {
-  var companions = Set<Companion>()
-  for edit entry in found {
-    if entry.closing is not some(:duplicate) { continue }
-    named = summaries.of(db, db.evenings.get(entry.id)?.same_party_as() else continue, today)
-    if named.guest.id != entry.guest.id {
-      companions.put(Companion { evening_id: named.id, guest: entry.guest })
-    }
-
-    entry = named
-  }
-
-  var seen = Set<Text>()
-  found.retain(it => seen.add(it.id))
-  found.sort_with(
-    (one, other) => (one.complaint.day, one.id[..]) > (other.complaint.day, other.id[..])
-  )
-  companions.into_list()
+// An entry that's closed as the same party is shown as the one that it names, which has the party's
+// gesture. The newest come first.
+fn by_party(db: State, found: [(Text, Evening)], today: Date) -> List<Summary> {
+  ids = Set.of(found.map(((id, evening)) => evening.same_party_as() else id))
+  var cards = ids.into_list().map(id => summaries.of(db, id, today))
+  cards.sort_with(is_newer)
+  cards
 }
 
-fn shelf(found: [Summary], companions: [Companion], belongs: fn(Summary) -> Bool) -> Shelf {
-  var newest = found.filter(belongs)
+// The book's own order, in which a day's entries go by when they were recorded.
+fn is_newer(one: Summary, other: Summary) -> Bool {
+  (one.complaint.day, one.id[..]) > (other.complaint.day, other.id[..])
+}
+
+// The guests whose entries are shown as another guest's.
+fn companions_in(db: State, found: [(Text, Evening)]) -> List<Companion> {
+  companions = found.filter_map(((_, evening)) => {
+    evening_id = try evening.same_party_as()
+    if db.evenings.get(evening_id)?.guest_id == evening.guest_id { return none }
+    Companion { evening_id, guest: summaries.guest_name(db, evening.guest_id) }
+  })
+
+  Set.of(companions).into_list()
+}
+
+fn shelf(cards: [Summary], companions: [Companion], belongs: fn(Summary) -> Bool) -> Shelf {
+  var newest = cards.filter(belongs)
   total = newest.size
   newest.truncate(shelf_size)
   on_cards = companions.filter(companion => newest.any(it => it.id == companion.evening_id))
   Shelf { newest, total, companions: on_cards }
-}
-
-// Finds evenings by any words of the guest's name, by their whole number or by its last four
-// digits. The newest come first.
-pub fn matching(db: State, user: User, search: Str, today: Date) -> List<Summary> {
-  by_number = phone_book.search(db, search)
-  words = Set.of(words_of(search))  // so that repeating a word adds no work
-  access.evenings(db, user).filter_map(((id, evening)) => {
-    guest = summaries.guest_name(db, evening.guest_id)
-    is_match = by_number.has(guest.id) or has_words(guest, words)
-    if is_match { summaries.summary(db, id, evening, today) } else { none }
-  })
-}
-
-// A word may be just a part of one in the name, since the desk searches as the host types.
-fn has_words(guest: GuestName, words: Set<Text>) -> Bool {
-  if words.is_empty() { return true }
-  name = words_of(guest.name).join(" ")
-  words.all(word => word == guest.last_four or name.contains(word))
 }
