@@ -1,9 +1,7 @@
 // The call to the guest: taking it, making it, and writing down how it ended.
 import calls
 import icons { Icon }
-import widgets/dialog
 import ../../share/complaints { Closing }
-import ../../share/phones
 import ../../src/calling
 import ../../src/evenings { EveningPage }
 import ../../src/lookalikes { Lookalike }
@@ -12,6 +10,7 @@ import ./dates { short_day }
 import ./lookalike_notice { LookalikeNotice, SetApartBoxes }
 import ./parts { EntryLink, FormButtons, FormDialog }
 import ./promise_form { PromiseForm }
+import ./ringing_parts { DialHeading, PutBackButtons, TakeOverButton }
 
 // This is for an evening that has no gesture.
 pub view CallCard(page: EveningPage) {
@@ -34,7 +33,7 @@ pub view CallCard(page: EveningPage) {
     } else if @summary.caller is some(caller) {
       <h2>"{caller} has this call"</h2>
       <p>"Nobody else can promise anything for this evening meanwhile."</p>
-      if page.may_call { <TakeOverButton summary={@summary} caller={caller}/> }
+      if page.may_call { <TakeOverCall summary={@summary} caller={caller}/> }
     } else {
       <h2>"Waiting for a manager's call"</h2>
       <p>"Nothing has been promised yet."</p>
@@ -53,43 +52,25 @@ view TakeButton(summary: Summary) {
   </div>
 }
 
-view TakeOverButton(summary: Summary, caller: Text) {
+view TakeOverCall(summary: Summary, caller: Text) {
   live decision = calls.deciding_on(summary)
 
-  <div>
-    <button
-      on.click={
-        detail = "Check with {caller} first. They may already have offered something on the phone."
-        if await dialog.confirm(
-          "Take over from {caller}?",
-          detail: detail,
-          accept: "Take it over",
-        ) {
-          await Server.calling.take_call(@decision.seen)
-        }
-      }
-    >
-      "Take over"
-    </button>
-  </div>
+  <TakeOverButton
+    caller={caller}
+    warning="They may already have offered something on the phone."
+    on.confirm={await Server.calling.take_call(@decision.seen)}
+  />
 }
 
 view OwnCall(summary: Summary, lookalikes: [Lookalike], phone: Text) {
   var is_closing = false
 
-  <div class="row">
-    <h2>"Your call"</h2>
-    <a class="button end" id="dial" href={phones.dial_link(phone)}>
-      <Icon name={icons.phone}/>{phone}
-    </a>
-  </div>
+  <DialHeading title="Your call" phone={phone}/>
   <PromiseForm id={summary.id}><SetApartBoxes lookalikes={lookalikes}/></PromiseForm>
   <div class="row other-endings">
-    <button on.click={await Server.calling.put_back(summary.id, true)}>"No answer"</button>
-    <button on.click={@is_closing = true}>"Close with no gesture"</button>
-    <button class="ghost" on.click={await Server.calling.put_back(summary.id, false)}>
-      "Put it back"
-    </button>
+    <PutBackButtons on.put_back={await Server.calling.put_back(summary.id, value)}>
+      <button on.click={@is_closing = true}>"Close with no gesture"</button>
+    </PutBackButtons>
   </div>
   if @is_closing {
     <CloseDialog id={summary.id} on.close={@is_closing = false}/>
