@@ -1,6 +1,7 @@
 // A user's own account.
 import ../../src/account
-import ./layout { Field, Shell }
+import ./layout { Shell }
+import ./parts { Field }
 
 view AccountScreen() at "/account" in Shell {
   live me = await Server.account.me()

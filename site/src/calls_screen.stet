@@ -35,64 +35,62 @@ view CallsScreen() at "/calls" in Shell {
   <Reminders due={@due}/>
 }
 
-view Reminders(due: [ListedReminder]) {
-  <div class="stack shelf" id="reminders">
-    <h2>"To remind"</h2>
-    if due.is_empty() { <p class="muted">"There's nobody to remind."</p> }
-    <ul class="tickets">
-      for reminder in due key reminder.summary.id {
-        summary = reminder.summary
-        gesture = summary.gesture else continue
-        <li class="card ticket voucher">
-          <h3><a class="cover" href="/evenings/{summary.id}">{summary.guest.name}</a></h3>
-          <p class="gesture">{gesture.name}</p>
-          <p class="last-day">{last_day_text(gesture.last_day)}</p>
-          <small class="muted">
-            "Promised by {gesture.promised_by} on {short_day(gesture.promised_on)}"
-            if reminder.is_mine {
-              " · "<b>"You have it"</b>
-            } else if reminder.caller is some(caller) {
-              " · {caller} has it"
-            }
-          </small>
-        </li>
-      }
-    </ul>
-  </div>
-}
-
-view HeldPromises(held: [Summary]) {
-  if held.is_empty() { return }
-
-  <div class="stack shelf" id="held">
-    <h2>"Promises on hold"</h2>
-    <ul class="tickets">
-      for summary in held {
-        gesture = summary.gesture else continue
-        <li class="card ticket voucher">
-          <h3><a class="cover" href="/evenings/{summary.id}">{summary.guest.name}</a></h3>
-          <p class="gesture">{gesture.name}</p>
-          <p>"A similar entry has a gesture too."</p>
-          <small class="muted">
-            "{short_day(summary.complaint.day)} · Promised by {gesture.promised_by}"
-          </small>
-        </li>
-      }
-    </ul>
-  </div>
-}
-
-// A group that has no calls is left out, unless it has words for that.
-view CallGroup(title: Str, calls: [QueuedCall], empty: Str? = none, ...div) {
-  if calls.is_empty() and empty is none { return }
+// A shelf that has no tickets is left out, unless it has words for that.
+view Shelf(title: Str, count: Int, children: view(), empty: Str? = none, ...div) {
+  if count == 0 and empty is none { return }
 
   <div class="stack shelf" ...>
     <h2>{title}</h2>
-    if calls.is_empty() and empty is some(words) { <p class="muted">{words}</p> }
-    <ul class="tickets">
-      for call in calls key call.summary.id { <CallTicket call={call}/> }
-    </ul>
+    if count == 0 and empty is some(words) { <p class="muted">{words}</p> }
+    <ul class="tickets">children()</ul>
   </div>
+}
+
+view Reminders(due: [ListedReminder]) {
+  <Shelf id="reminders" title="To remind" count={due.size} empty="There's nobody to remind.">
+    for reminder in due key reminder.summary.id {
+      gesture = reminder.summary.gesture else continue
+      <PromiseTicket summary={reminder.summary} gesture={gesture.name}>
+        <p class="last-day">{last_day_text(gesture.last_day)}</p>
+        <small class="muted">
+          "Promised by {gesture.promised_by} on {short_day(gesture.promised_on)}"
+          if reminder.is_mine {
+            " · "<b>"You have it"</b>
+          } else if reminder.caller is some(caller) {
+            " · {caller} has it"
+          }
+        </small>
+      </PromiseTicket>
+    }
+  </Shelf>
+}
+
+view HeldPromises(held: [Summary]) {
+  <Shelf id="held" title="Promises on hold" count={held.size}>
+    for summary in held {
+      gesture = summary.gesture else continue
+      <PromiseTicket summary={summary} gesture={gesture.name}>
+        <p>"A similar entry has a gesture too."</p>
+        <small class="muted">
+          "{short_day(summary.complaint.day)} · Promised by {gesture.promised_by}"
+        </small>
+      </PromiseTicket>
+    }
+  </Shelf>
+}
+
+view PromiseTicket(summary: Summary, gesture: Text, children: view()) {
+  <li class="card ticket voucher">
+    <h3><a class="cover" href="/evenings/{summary.id}">{summary.guest.name}</a></h3>
+    <p class="gesture">{gesture}</p>
+    children()
+  </li>
+}
+
+view CallGroup(id: Literal, title: Str, calls: [QueuedCall], empty: Str? = none) {
+  <Shelf id={id} title={title} count={calls.size} empty={empty}>
+    for call in calls key call.summary.id { <CallTicket call={call}/> }
+  </Shelf>
 }
 
 view CallTicket(call: QueuedCall) {

@@ -3,8 +3,7 @@ import editing { Draft }
 import icons { Icon }
 import ../../share/complaints { Complaint, Problem }
 import ../../src/evenings
-import ./layout { Field }
-import ./parts { FormButtons, FormDialog }
+import ./parts { Field, FormButtons, FormDialog }
 
 pub view ComplaintCard(id: Text, complaint: Complaint, may_correct: Bool) {
   var is_correcting = false

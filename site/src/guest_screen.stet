@@ -8,8 +8,8 @@ import ../../share/money { pesos }
 import ../../src/guests { Details }
 import ../../src/summaries { Summary }
 import ../../src/visits { ListedVisit }
-import ./layout { Field, Shell }
-import ./parts { FormButtons, FormDialog, StageBadge }
+import ./layout { Shell }
+import ./parts { Field, FormButtons, FormDialog, StageBadge }
 import ./track { Track }
 import ./visit_dialog { VisitButton, VisitDialog }
 

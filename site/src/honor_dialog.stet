@@ -6,8 +6,7 @@ import ../../share/calendar
 import ../../src/promises
 import ../../src/summaries { Summary }
 import ./dates { short_day }
-import ./layout { Field }
-import ./parts { FormButtons, FormDialog }
+import ./parts { Field, FormButtons, FormDialog }
 
 pub view HonorButton(summary: Summary, ...button) {
   <button aria-label="Honor {summary.guest.name}'s gesture" ...>

@@ -1,8 +1,7 @@
 // Corrects the day on which a gesture was honored.
 import calls { Seen }
 import ../../src/honored_days { HonoredDay }
-import ./layout { Field }
-import ./parts { FormButtons, FormDialog }
+import ./parts { Field, FormButtons, FormDialog }
 
 // Pass the day as it was when the dialog was opened, so that a later correction refuses this one.
 pub view HonoredDayDialog(opened: HonoredDay, on.close) {

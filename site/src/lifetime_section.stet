@@ -3,8 +3,7 @@ import editing { Draft }
 import icons { Icon }
 import ../../share/lifetimes { Lifetime }
 import ../../src/last_days
-import ./layout { Field }
-import ./parts { FormButtons, FormDialog }
+import ./parts { Field, FormButtons, FormDialog }
 
 pub view LifetimeSection(lifetime: Lifetime, may_edit: Bool) {
   var is_editing = false

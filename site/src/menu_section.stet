@@ -3,8 +3,7 @@ import editing { Draft }
 import icons { Icon }
 import ../../share/money { pesos }
 import ../../src/menu { MenuItem }
-import ./layout { Field }
-import ./parts { FormButtons, FormDialog, PesosField }
+import ./parts { Field, FormButtons, FormDialog, PesosField }
 
 pub view MenuSection(items: [MenuItem], may_edit: Bool) {
   var is_adding = false

@@ -24,6 +24,10 @@ pub view FormButtons(submit: Str, on.cancel) {
   </footer>
 }
 
+// An input and its label. If what's typed is refused, Stet puts the reason after the label, inside
+// the div.
+pub view Field(label: Str, ...input) {<div><label>{label} <input .../></label></div>}
+
 pub view PesosField(label: Str, ...input) {
   <div>
     <label>

@@ -4,7 +4,8 @@ import widgets/dialog
 import ../../src/account
 import ../../src/people { Person }
 import ../../src/roles { Role }
-import ./layout { Field, Shell }
+import ./layout { Shell }
+import ./parts { Field }
 
 view PeopleScreen() at "/people" in Shell {
   live everyone = await Server.people.list()

@@ -5,7 +5,8 @@ import ../../share/calendar
 import ../../share/complaints { Problem }
 import ../../src/evenings
 import ../../src/summaries { GuestName }
-import ./layout { Field, Shell }
+import ./layout { Shell }
+import ./parts { Field }
 
 view RecordScreen() at "/record" in Shell {
   var today = calendar.day_of(Clock.now())

@@ -1,7 +1,8 @@
 // A form that asks for a link by email, and the form that a reset link or an invitation opens.
 import router
 import ../../src/reset
-import ./layout { Doorway, Field, Layout }
+import ./layout { Doorway, Layout }
+import ./parts { Field }
 
 view ForgotPassword() at "/forgot-password" in Layout {
   var is_sent = false

@@ -4,8 +4,7 @@ import widgets/toasts
 import ../../share/calendar
 import ../../src/summaries { GuestName }
 import ../../src/visits
-import ./layout { Field }
-import ./parts { FormButtons, FormDialog, PesosField }
+import ./parts { Field, FormButtons, FormDialog, PesosField }
 
 pub view VisitButton(guest: GuestName, ...button) {
   <button aria-label="Record a full-price visit by {guest.name}" ...>
